@@ -1,0 +1,92 @@
+// Puts the results of two runs side by side. Other code proposes which belong together, and the
+// claims here hold whatever it proposes.
+import ./results { Result, TestId }
+
+pub data Rename { from: TestId, to: TestId }
+
+// What the tester has said about renames: true for the same test, and false for different tests.
+pub type Answers = Map<Rename, Bool>
+
+// Why two results are taken for one test. A result that has no partner is `alone`.
+pub type Tie = alone | same_name | confirmed | guessed
+
+pub data Pair { before: Result?, after: Result?, tie: Tie }
+
+// Whether a pair has both results, and they're known to be of one test.
+pub spec fn is_certain(pair: Pair, answers: Answers) -> Bool {
+  before = pair.before else return false
+  after = pair.after else return false
+  before.id.name == after.id.name or answers.get(Rename { from: before.id, to: after.id }) == true
+}
+
+fn tie_between(from: TestId, to: TestId, answers: Answers) -> Tie {
+  if from.name == to.name { return :same_name }
+  if answers.get(Rename { from, to }) == true { :confirmed } else { :guessed }
+}
+
+// `partners` maps a position in `after` to one in `before`. A partner that's out of range, or
+// already taken, is ignored.
+pub fn pair_up(
+  before: [Result],
+  after: [Result],
+  partners: Map<Int, Int>,
+  answers: Answers,
+) -> List<Pair> {
+  // No result of either run is lost, repeated or made up.
+  claim every one: Result {
+    result.count(pair => pair.before == one) == before.count(other => other == one)
+  }
+
+  claim every one: Result {
+    result.count(pair => pair.after == one) == after.count(other => other == one)
+  }
+
+  // A guess is never passed off as anything else.
+  claim every pair in result {
+    (pair.tie == :guessed)
+      == (pair.before is not none and pair.after is not none and not is_certain(pair, answers))
+  }
+
+  var waiting: List<Result?> = before.map(earlier => some(earlier))
+  var pairs = List<Pair>()
+  for position, later in after {
+    invariant every one: Result {
+      pairs.count(pair => pair.before == one) + waiting.count(other => other == one)
+        == before.count(other => other == one)
+    }
+
+    partner = partners.get(position) else -1
+    earlier = if 0 <= partner < waiting.size { waiting[partner].take() } else { none }
+    tie: Tie = if earlier is some(found) {
+      tie_between(found.id, later.id, answers)
+    } else {
+      :alone
+    }
+
+    pairs.push(Pair { before: earlier, after: later, tie })
+  }
+
+  for position, earlier in waiting {
+    invariant every one: Result {
+      pairs.count(pair => pair.before == one) + waiting[position..].count(other => other == one)
+        == before.count(other => other == one)
+    }
+
+    if earlier is not none {
+      pairs.push(Pair { before: earlier, after: none, tie: :alone })
+    }
+  }
+
+  pairs
+}
+
+test "a partner that's taken or out of range is ignored" {
+  (a, b, c) = (Result("a", :failed), Result("b", :passed), Result("c", :passed))
+  partners = Map.of_pairs([(0, 0), (1, 0), (2, 7)])
+  expect pair_up([a, c], [b, a, c], partners, Map()) == [
+    Pair { before: a, after: b, tie: :guessed },
+    Pair { before: none, after: a, tie: :alone },
+    Pair { before: none, after: c, tie: :alone },
+    Pair { before: c, after: none, tie: :alone },
+  ]
+}
