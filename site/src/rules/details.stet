@@ -1,0 +1,137 @@
+// Recognizes the details that masks hide. Each function is given a position in a message, and
+// returns where the detail that starts there ends, or none if there isn't one.
+
+const digits = ascii_set("0123456789")
+const hex_digits = ascii_set("0123456789abcdefABCDEF")
+const letters = ascii_set_where(c => c is 'a'..='z' | 'A'..='Z')
+const word_bytes = ascii_set_where(c => c is 'a'..='z' | 'A'..='Z' | '0'..='9')
+const path_enders = ascii_set(" \t\n'\"`,;:)]")
+
+const weekdays: List<Text> = ["Mon", "Tue", "Wed", "Thu", "Fri", "Sat", "Sun"]
+
+const months: List<Text> = [
+  "Jan", "Feb", "Mar", "Apr", "May", "Jun", "Jul", "Aug", "Sep", "Oct", "Nov", "Dec",
+]
+
+const time_units: List<Text> = [
+  "ns", "us", "ms", "s", "sec", "secs", "min", "mins", "millisecond", "milliseconds", "second",
+  "seconds", "minute", "minutes",
+]
+
+const source_endings: List<Text> = [
+  ".c:", ".cc:", ".cpp:", ".cs:", ".go:", ".java:", ".js:", ".jsx:", ".kt:", ".mjs:", ".php:",
+  ".py:", ".rb:", ".rs:", ".swift:", ".ts:", ".tsx:",
+]
+
+pub fn is_in_word(text: [u8], at: Int) -> Bool {
+  text.get(at) is some(byte) and word_bytes.has(byte)
+}
+
+// Matches the first of several shapes that fits.
+fn shape(text: [u8], at: Int, shapes: [Str]) -> Int? {
+  for each in shapes {
+    if one_shape(text, at, each) is some(end) { return end }
+  }
+
+  none
+}
+
+// In a shape, 9 is a digit, # is one or more, and x is a hex digit. B is a month and W a weekday.
+fn one_shape(text: [u8], start: Int, signs: [u8]) -> Int? {
+  var at = start
+  for sign in signs {
+    byte = try text.get(at)
+    at = match sign {
+      '9' if digits.has(byte) => at + 1
+      '#' if digits.has(byte) => text.skip(at, digits)
+      'x' if hex_digits.has(byte) => at + 1
+      'B' if months.any(name => text[at..].starts_with(name)) => at + 3
+      'W' if weekdays.any(name => text[at..].starts_with(name)) => at + 3
+      '#' | 'x' | 'B' | 'W' => return none
+      else => if byte == sign { at + 1 } else { return none }
+    }
+  }
+
+  at
+}
+
+pub fn timestamp(text: [u8], at: Int) -> Int? {
+  date_end = date(text, at) else return time_of_day(text, at) else epoch_milliseconds(text, at)
+  time_start = shape(text, date_end, ["T", " ", ", "]) else return date_end
+  time_of_day(text, time_start) else date_end
+}
+
+fn date(text: [u8], at: Int) -> Int? {
+  start = shape(text, at, ["W, ", "W "]) else at
+  shape(text, start, [
+    "9999-99-99", "9999/99/99", "#/#/9999", "# B 9999", "B #, 9999", "B # 9999", "B #",
+  ])
+}
+
+fn time_of_day(text: [u8], at: Int) -> Int? {
+  end = try shape(text, at, ["#:99:99.#", "#:99:99,999", "#:99:99"])
+  shape(text, end, ["Z", "+99:99", "-99:99", "+9999", "-9999", " UTC", " GMT", " AM", " PM"])
+    else end
+}
+
+fn epoch_milliseconds(text: [u8], at: Int) -> Int? { shape(text, at, ["1999999999999"]) }
+
+pub fn id(text: [u8], at: Int) -> Int? {
+  if shape(text, at, ["xxxxxxxx-xxxx-xxxx-xxxx-xxxxxxxxxxxx"]) is some(end) { return end }
+  word = text[at..text.skip(at, word_bytes)]
+  is_id = if word.all(byte => digits.has(byte)) {
+    word.size >= 4
+      and ["#", "_", " id ", " pid ", "id=", " id: "].any(
+        lead => text[..at].ends_with_no_case_ascii(lead)
+      )
+  } else if word.starts_with("0x") {
+    // One of up to eight digits is likelier to be an error code than a place in memory.
+    word.size > 10
+  } else {
+    word.size >= 7 and (is_hash(word) or is_jumble(word))
+  }
+
+  if is_id { at + word.size } else { none }
+}
+
+fn is_hash(word: [u8]) -> Bool {
+  word.all(byte => hex_digits.has(byte)) and word.any(byte => digits.has(byte))
+}
+
+// A random token keeps going back and forth between letters and digits, as "Base64Error" doesn't.
+fn is_jumble(word: [u8]) -> Bool { word.chunks_by(byte => digits.has(byte)).size >= 6 }
+
+// A port of five digits was probably picked at random, but a shorter one says which service it is.
+pub fn address(text: [u8], at: Int) -> Int? {
+  shape(text, at, ["#.#.#.#:99999", "#.#.#.#", "localhost:99999", "[::1]:99999", "::1:99999"])
+}
+
+pub fn duration(text: [u8], at: Int) -> Int? {
+  if shape(text, at, ["#m#.#s", "#m#s"]) is some(end) { return end }
+  number_end = try number(text, at)
+  unit_start = shape(text, number_end, [" "]) else number_end
+  end = text.skip(unit_start, letters)
+  if time_units.any(unit => unit.bytes == text[unit_start..end]) { end } else { none }
+}
+
+pub fn temp_path(text: [u8], at: Int) -> Int? {
+  inside = try shape(text, at, ["/tmp/", "/var/tmp/", "/var/folders/", "/private/var/", `Temp\`])
+  inside + text[inside..].find_in_or_end(path_enders)
+}
+
+pub fn line_number(text: [u8], at: Int) -> Int? {
+  end = try shape(text, at, ["#:#", "#"])
+  lead = text[..at]
+  if lead.ends_with(" line ") or source_endings.any(ending => lead.ends_with(ending)) {
+    end
+  } else {
+    none
+  }
+}
+
+pub fn number(text: [u8], at: Int) -> Int? { shape(text, at, ["#.#", "#"]) }
+
+pub fn quotation(text: [u8], at: Int) -> Int? {
+  if text[at] is not '"' | '\'' | '`' { return none }
+  at + 2 + (try text[at + 1..].find(text[at]))
+}

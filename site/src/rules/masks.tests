@@ -1,0 +1,56 @@
+fn usually(message: Str) -> Text { masked(message, usual) }
+
+test "dates and times are masked, however they're written" {
+  written = each(
+    "2027-01-08T09:15:02Z",
+    "2027-01-08 09:15:02,113",
+    "2027-01-08T09:15:02.5+01:00",
+    "2027/01/08",
+    "1/8/2027, 9:15:02 AM",
+    "Fri, 08 Jan 2027 09:15:02 GMT",
+    "Jan 8, 2027",
+    "09:15:02.113",
+    "1799399702113",
+  )
+  expect usually("expired at {written}.") == "expired at ‹time›."
+}
+
+test "ids are masked" {
+  written = each("3f2b8c1e-9d4a-4e7b-8a21-5c6d7e8f9a0b", "0x7ffe3a91c2d0", "9fceb02", "k3Jx9Qm2Zt")
+  expect usually("lost {written}!") == "lost ‹id›!"
+}
+
+expect usually("order #48213 of user_9917") == "order #‹id› of user_‹id›"
+expect usually("10.0.4.17:5432 or localhost:49152") == "‹address›:5432 or ‹address›"
+expect usually("took 5012 ms, 1.5s, 2m30s") == "took ‹duration›, ‹duration›, ‹duration›"
+expect usually("open '/tmp/é-81/out.pdf': denied") == "open '‹temp path›': denied"
+expect usually("cart.ts:88:14, at line 3") == "cart.ts:‹line›, at line ‹line›"
+
+test "what tells one error from another is left alone" {
+  message = each(
+    "expected 200, got 503",
+    "expected 19.99 to be 120000",
+    "ORA-00942",
+    "HRESULT 0x80070005",
+    "Base64Error in sha256sum",
+    "3 items in 2 sets",
+    "a defaced façade",
+    "no key 'tax'",
+    "/etc/tmp/app.conf",
+    "invalid 4000",
+    "pipeline 3",
+  )
+  expect usually(message) == message
+}
+
+expect masked("got 503 for 'a', and can't 'b'", [:numbers, :quotes])
+  == "got ‹number› for ‹text›, and can't ‹text›"
+
+test "with no masks, a message is as it was" (message: Text) {
+  expect masked(message, []) == message
+}
+
+test "the pieces of any message add up to it" (words: List<Text>, masks: List<Mask>) {
+  message = words.join(each(" ", " 12:00:01 ", "'", "/tmp/", " 5"))
+  expect pieces_of(message, masks).map(piece => piece.text).join("") == message
+}
