@@ -1,0 +1,40 @@
+test "the gist leaves out a JavaScript or Java stack, but not what caused it" {
+  message = """
+    IOException: no   disk
+        at Store.save(Store.java:41)
+        at /app/store.js:7:12
+    Caused by: ENOSPC
+        ... 12 more
+    """
+  expect gist(message) == "IOException: no disk Caused by: ENOSPC"
+  expect names_in(message) == ["IOException", "ENOSPC"]
+}
+
+test "the gist of a Python traceback is its last part" {
+  message = """
+    Traceback (most recent call last):
+      File "cart.py", line 3, in total
+        return prices[sku]
+    KeyError: 'sku'
+    """
+  expect gist(message) == "KeyError: 'sku'"
+}
+
+expect gist("def test_a():\n>   assert a == 2\nE   assert 1 == 2\n\na.py:3") == "assert 1 == 2"
+expect gist("Expected\nat least 3") == "Expected at least 3"
+expect gist("at main (a.js:1:2)") == "at main (a.js:1:2)"
+expect gist("") == ""
+
+test "a changing detail doesn't change the kind, unless its mask is off" {
+  (earlier, later) = ("Timed out after 5001 ms", "Timed out after 5020 ms")
+  expect kind_of(earlier, masks.usual) == kind_of(later, masks.usual)
+  expect kind_of(earlier, []) != kind_of(later, [])
+}
+
+test "a difference after the first line changes the kind" {
+  expect kind_of("toBe\nReceived: 404", masks.usual) != kind_of("toBe\nReceived: 500", masks.usual)
+}
+
+test "no mask hides an error's name" {
+  expect kind_of("got 'TypeError'", Mask.all) != kind_of("got 'RangeError'", Mask.all)
+}
