@@ -1,6 +1,6 @@
 // Puts the results of two runs side by side. Other code proposes which belong together, and the
 // claims here hold whatever it proposes.
-import ./results { Result, TestId }
+import ./results { Result, Status, TestId }
 
 pub data Rename { from: TestId, to: TestId }
 
@@ -11,6 +11,19 @@ pub type Answers = Map<Rename, Bool>
 pub type Tie = alone | same_name | confirmed | guessed
 
 pub data Pair { before: Result?, after: Result?, tie: Tie }
+  where before is not none or after is not none
+
+// A test goes by its latest name.
+pub fn Pair.id(self) -> TestId {
+  @after?.id else @before?.id else panic("a pair has a result")
+}
+
+pub fn Pair.was(self, status: Status) -> Bool { @before?.status == status }
+pub fn Pair.is_now(self, status: Status) -> Bool { @after?.status == status }
+pub fn Pair.runs_now(self) -> Bool { @is_now(:passed) or @is_now(:failed) }
+
+// Whether the test ran in the last release, and is now skipped or missing.
+pub fn Pair.has_stopped(self) -> Bool { (@was(:passed) or @was(:failed)) and not @runs_now() }
 
 // Whether a pair has both results, and they're known to be of one test.
 pub spec fn is_certain(pair: Pair, answers: Answers) -> Bool {

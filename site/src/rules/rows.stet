@@ -1,0 +1,115 @@
+// Gives each pair of results its one category.
+import ./errors { ErrorKind }
+import ./masks { Mask }
+import ./pairs { Answers, Pair }
+import ./results { Result, TestId }
+
+pub table Category | label: Str    | meaning: Str {
+  new_failure      | "New failure" | "Fails now, and didn't before"
+  changed          | "Changed"     | "Still fails, but with a different kind of error"
+  old_failure      | "Old failure" | "Fails just as it did before"
+  skipped          | "Skipped"     | "Is in the candidate, but wasn't run"
+  vanished         | "Vanished"    | "Is missing from the candidate"
+  fixed            | "Fixed"       | "Failed before, and passes now"
+  renamed          | "Renamed"     | "Passes under a new name"
+  added            | "Added"       | "Is a new test, and passes"
+  passing          | "Passing"     | "Passes, and didn't fail before"
+}
+
+// What a failing test has in common with others, or how a test came to stop running.
+pub type Cause = error(ErrorKind) | vanished(was_failing: Bool) | skipped(was_failing: Bool)
+
+// One test's trouble, which is what a tester makes a decision about.
+pub data Finding { id: TestId, cause: Cause }
+
+// Only this file can make a row, so the claims hold wherever one is used.
+pub type Row {
+  pub readonly pair: Pair,
+  pub readonly category: Category,
+  pub readonly finding: Finding?,
+}
+  // A test is fixed only if it's seen to pass. One that's missing or skipped never is, and nor is
+  // one that merely has a name like that of a test that passes.
+  claim (@category == :fixed)
+    == (@pair.was(:failed) and @pair.is_now(:passed) and @pair.tie != :guessed)
+  claim (@category == :new_failure) == (@pair.is_now(:failed) and not @pair.was(:failed))
+  claim (@category is :changed | :old_failure) == (@pair.is_now(:failed) and @pair.was(:failed))
+  claim (@category == :vanished) == (@pair.after is none)
+  claim (@category == :skipped) == @pair.is_now(:skipped)
+  // There's something to decide about each test that fails, or that ran before and doesn't now.
+  claim (@finding is not none) == (@pair.is_now(:failed) or @pair.has_stopped())
+
+pub fn compare(
+  before: [Result],
+  after: [Result],
+  partners: Map<Int, Int>,
+  answers: Answers,
+  masks: [Mask],
+) -> List<Row> {
+  // Every result is in exactly one row, and so in exactly one category.
+  claim every one: Result {
+    result.count(row => row.pair.before == one) == before.count(other => other == one)
+  }
+
+  claim every one: Result {
+    result.count(row => row.pair.after == one) == after.count(other => other == one)
+  }
+
+  claim every row in result {
+    if row.category == :fixed { pairs.is_certain(row.pair, answers) }
+  }
+
+  pairs.pair_up(before, after, partners, answers).map(pair => Row(pair, masks))
+}
+
+fn Row.new(pair: Pair, masks: [Mask]) -> Row {
+  claim identical(result.pair, pair)
+  claim if pair.before is some(before)
+      and pair.after is some(after)
+      and pair.was(:failed)
+      and pair.is_now(:failed) {
+    (result.category == :changed)
+      == (errors.kind_of(before.message, masks) != errors.kind_of(after.message, masks))
+  }
+
+  // Whichever masks are on, a TypeError that has become a TimeoutError is never an old failure.
+  claim if result.category == :old_failure
+      and pair.before is some(before)
+      and pair.after is some(after) {
+    errors.names_in(before.message) == errors.names_in(after.message)
+  }
+
+  error = error_of(pair.after, masks)
+  Row {
+    pair,
+    category: category_of(pair, error == error_of(pair.before, masks)),
+    finding: finding_of(pair, error),
+  }
+}
+
+pub fn error_of(outcome: Result?, masks: [Mask]) -> ErrorKind? {
+  found = try outcome
+  if found.status == :failed { errors.kind_of(found.message, masks) } else { none }
+}
+
+fn category_of(pair: Pair, is_same_error: Bool) -> Category {
+  after = pair.after else return :vanished
+  match after.status {
+    :skipped => :skipped
+    :failed if not pair.was(:failed) => :new_failure
+    :failed => if is_same_error { :old_failure } else { :changed }
+    :passed if pair.before is none => :added
+    :passed if pair.was(:failed) and pair.tie != :guessed => :fixed
+    :passed => if pair.tie == :same_name { :passing } else { :renamed }
+  }
+}
+
+fn finding_of(pair: Pair, error: ErrorKind?) -> Finding? {
+  if error is some(kind) { return Finding { id: pair.id(), cause: :error(kind) } }
+  if not pair.has_stopped() { return none }
+  was_failing = pair.was(:failed)
+  Finding {
+    id: pair.id(),
+    cause: if pair.after is none { :vanished(was_failing) } else { :skipped(was_failing) },
+  }
+}
