@@ -22,6 +22,11 @@ pub fn Pair.was(self, status: Status) -> Bool { @before?.status == status }
 pub fn Pair.is_now(self, status: Status) -> Bool { @after?.status == status }
 pub fn Pair.runs_now(self) -> Bool { @is_now(:passed) or @is_now(:failed) }
 
+// The candidate's error message, if the test fails there.
+pub fn Pair.failure(self) -> Str? {
+  if @after is some(after) and after.status == :failed { after.message } else { none }
+}
+
 // Whether the test ran in the last release, and is now skipped or missing.
 pub fn Pair.has_stopped(self) -> Bool { (@was(:passed) or @was(:failed)) and not @runs_now() }
 

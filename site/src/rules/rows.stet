@@ -2,7 +2,7 @@
 import ./errors { ErrorKind }
 import ./masks { Mask }
 import ./pairs { Answers, Pair }
-import ./results { Result, TestId }
+import ./results { Result }
 
 pub table Category | label: Str    | meaning: Str {
   new_failure      | "New failure" | "Fails now, and didn't before"
@@ -19,14 +19,11 @@ pub table Category | label: Str    | meaning: Str {
 // What a failing test has in common with others, or how a test came to stop running.
 pub type Cause = error(ErrorKind) | vanished(was_failing: Bool) | skipped(was_failing: Bool)
 
-// One test's trouble, which is what a tester makes a decision about.
-pub data Finding { id: TestId, cause: Cause }
-
 // Only this file can make a row, so the claims hold wherever one is used.
 pub type Row {
   pub readonly pair: Pair,
   pub readonly category: Category,
-  pub readonly finding: Finding?,
+  pub readonly cause: Cause?,
 }
   // A test is fixed only if it's seen to pass. One that's missing or skipped never is, and nor is
   // one that merely has a name like that of a test that passes.
@@ -37,7 +34,7 @@ pub type Row {
   claim (@category == :vanished) == (@pair.after is none)
   claim (@category == :skipped) == @pair.is_now(:skipped)
   // There's something to decide about each test that fails, or that ran before and doesn't now.
-  claim (@finding is not none) == (@pair.is_now(:failed) or @pair.has_stopped())
+  claim (@cause is not none) == (@pair.is_now(:failed) or @pair.has_stopped())
 
 pub fn compare(
   before: [Result],
@@ -83,7 +80,7 @@ fn Row.new(pair: Pair, masks: [Mask]) -> Row {
   Row {
     pair,
     category: category_of(pair, error == error_of(pair.before, masks)),
-    finding: finding_of(pair, error),
+    cause: cause_of(pair, error),
   }
 }
 
@@ -104,12 +101,22 @@ fn category_of(pair: Pair, is_same_error: Bool) -> Category {
   }
 }
 
-fn finding_of(pair: Pair, error: ErrorKind?) -> Finding? {
-  if error is some(kind) { return Finding { id: pair.id(), cause: :error(kind) } }
+fn cause_of(pair: Pair, error: ErrorKind?) -> Cause? {
+  if error is some(kind) { return :error(kind) }
   if not pair.has_stopped() { return none }
-  was_failing = pair.was(:failed)
-  Finding {
-    id: pair.id(),
-    cause: if pair.after is none { :vanished(was_failing) } else { :skipped(was_failing) },
-  }
+  if pair.after is none { :vanished(pair.was(:failed)) } else { :skipped(pair.was(:failed)) }
+}
+
+// What the tester had in front of her when she dealt with a test.
+pub data Sighting { category: Category, cause: Cause?, message: Text? }
+
+pub fn Row.sighting(self) -> Sighting {
+  Sighting { category: @category, cause: @cause, message: @pair.failure().map(text => Text(text)) }
+}
+
+// A later run may have other details in the same error, and other masks may give another cause for
+// the same message. Neither is news.
+pub fn Row.looks_like(self, seen: Sighting) -> Bool {
+  is_same_message = seen.message is some(message) and @pair.failure() == message
+  @category == seen.category and (@cause == seen.cause or is_same_message)
 }

@@ -1,0 +1,60 @@
+// What the tester has decided. She decides for a group, but it's kept for each test, so a test that
+// joins a tolerated group later isn't tolerated unseen.
+import ./results { TestId }
+import ./rows { Row, Sighting }
+
+pub table Decision | label: Str {
+  blocking         | "Blocking"
+  tolerated        | "Tolerated"
+}
+
+data Mark { decision: Decision, seen: Sighting, note: Text }
+
+pub type Decisions { marks: Map<TestId, Mark> = Map() }
+
+pub fn Decisions.new() -> Decisions {
+  claim every row: Row { result.about(row) is none }
+
+  Decisions {}
+}
+
+// A test that's marked blocking stays so for as long as it has any trouble. One that's tolerated
+// has to be decided again if its trouble changes.
+fn Decisions.mark_on(self, row: Row) -> read Mark? {
+  mark = try @marks.get(row.pair.id())
+  if row.cause is not none and (mark.decision == :blocking or row.looks_like(mark.seen)) {
+    mark
+  } else {
+    none
+  }
+}
+
+pub fn Decisions.about(self, row: Row) -> Decision? { @mark_on(row)?.decision }
+
+pub fn Decisions.note_on(self, row: Row) -> Text { @mark_on(row)?.note else "" }
+
+// A decision of none makes the rows undecided again. A note goes with the decision that it
+// explains.
+pub fn Decisions.decide(edit self, chosen: [Row], decision: Decision?) {
+  // No other test is decided along with these.
+  claim every other: Row {
+    if chosen.all(row => row.pair.id() != other.pair.id()) {
+      @about(other) == (old self).about(other)
+    }
+  }
+
+  for row in chosen {
+    if decision is some(made) {
+      note = if @about(row) == made { @note_on(row) } else { "" }
+      @marks[row.pair.id()] = Mark { decision: made, seen: row.sighting(), note }
+    } else {
+      @marks.swap_remove(row.pair.id())
+    }
+  }
+}
+
+pub fn Decisions.explain(edit self, chosen: [Row], note: Str) {
+  for row in chosen {
+    if edit @marks.get(row.pair.id()) is some(mark) { mark.note = note }
+  }
+}

@@ -1,0 +1,47 @@
+import ./helpers { rows_of }
+import ./results { Result }
+
+fn newly_failing(message: Str) -> Row { rows_of([], [Result("a", :failed, message)])[0] }
+
+fn decided(row: Row, decision: Decision) -> Decisions {
+  var made = Decisions()
+  made.decide([row], decision)
+  made.explain([row], "a reason")
+  made
+}
+
+test "a tolerated failure stays so in a later run, unless its error changes" {
+  made = decided(newly_failing("slow: 51 ms"), :tolerated)
+  expect made.about(newly_failing("slow: 73 ms")) == :tolerated
+  expect made.about(newly_failing("data lost")) is none
+}
+
+test "a failure that was tolerated as an old one isn't tolerated as a new one" {
+  run = [Result("a", :failed, "slow")]
+  expect decided(rows_of(run, run)[0], :tolerated).about(newly_failing("slow")) is none
+}
+
+test "a decision outlasts a change of masks" {
+  unmasked = rows_of([], [Result("a", :failed, "slow: 51 ms")], [])[0]
+  expect decided(newly_failing("slow: 51 ms"), :tolerated).about(unmasked) == :tolerated
+}
+
+test "a blocking test blocks until it passes, even if it's skipped or deleted" {
+  made = decided(newly_failing("slow"), :blocking)
+  before = [Result("a", :passed)]
+  expect made.about(newly_failing("data lost")) == :blocking
+  expect made.about(rows_of(before, [Result("a", :skipped)])[0]) == :blocking
+  expect made.about(rows_of(before, [])[0]) == :blocking
+  expect made.about(rows_of(before, before)[0]) is none
+}
+
+test "a note lasts as long as its decision" {
+  row = newly_failing("slow")
+  var made = decided(row, :blocking)
+  made.decide([row], :blocking)
+  expect made.note_on(row) == "a reason"
+  made.decide([row], :tolerated)
+  expect made.note_on(row) == ""
+  made.decide([row], none)
+  expect made.about(row) is none
+}

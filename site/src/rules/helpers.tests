@@ -1,0 +1,8 @@
+import ./masks { Mask }
+import ./partners
+import ./results { Result }
+import ./rows { Row }
+
+pub fn rows_of(before: [Result], after: [Result], enabled: [Mask] = masks.usual) -> List<Row> {
+  rows.compare(before, after, partners.propose(before, after, Map()), Map(), enabled)
+}

@@ -1,0 +1,96 @@
+// Decides whether the candidate may be released, and why.
+import ./decisions { Decisions }
+import ./rows { Row }
+
+pub table Outcome | label: Str {
+  blocked         | "Blocked"
+  on_hold         | "Not approved yet"
+  approved        | "Approved"
+}
+
+// What can be said for or against a release. `allows` is the best outcome that it leaves open.
+pub table Ground     | allows: Outcome {
+  blocking           | :blocked
+  undecided_new      | :on_hold
+  undecided_changed  | :on_hold
+  undecided_stopped  | :on_hold
+  unconfirmed_rename | :on_hold
+  unread_lines       | :on_hold
+  nothing_ran        | :on_hold
+  tolerated          | :approved
+  old_failure        | :approved
+  fixed              | :approved
+}
+
+pub data Reason { key ground: Ground, count: Int }
+pub data Verdict { outcome: Outcome, reasons: List<Reason> }
+
+// If this guess is wrong, then a failing test has vanished, and an old failure may be a new one.
+pub fn needs_confirming(row: Row) -> Bool { row.pair.tie == :guessed and row.pair.was(:failed) }
+
+// `unread_lines` counts the pasted lines that weren't understood, and haven't been waved through.
+pub fn judge(all: [Row], decided: Decisions, unread_lines: Size) -> Verdict {
+  claim (result.outcome == :blocked) == all.any(row => decided.about(row) == :blocking)
+  claim (result.outcome == :approved)
+    == (unread_lines == 0
+      and all.any(row => row.pair.runs_now())
+      and all.all(row => is_settled(row, decided)))
+
+  // A failure is never released unless it was tolerated, or that very test failed before.
+  claim if result.outcome == :approved {
+    every row in all {
+      if row.pair.is_now(:failed) {
+        decided.about(row) == :tolerated or (row.pair.was(:failed) and row.pair.tie != :guessed)
+      }
+    }
+  }
+
+  // Nobody gets an approval just by deleting or skipping a test.
+  claim if result.outcome == :approved {
+    every row in all {
+      if row.pair.has_stopped() { decided.about(row) == :tolerated }
+    }
+  }
+
+  reasons = Ground.all
+    .map(ground => Reason { ground, count: count_for(ground, all, decided, unread_lines) })
+    .filter(reason => reason.count > 0)
+  Verdict { outcome: outcome_of(reasons), reasons }
+}
+
+spec fn is_settled(row: Row, decided: Decisions) -> Bool {
+  needs_decision = row.category is :new_failure | :changed or row.pair.has_stopped()
+  is_accepted = match decided.about(row) {
+    some(decision) => decision == :tolerated
+    none => not needs_decision
+  }
+
+  is_accepted and not (row.pair.was(:failed) and row.pair.tie == :guessed)
+}
+
+fn outcome_of(reasons: [Reason]) -> Outcome {
+  if reasons.any(reason => reason.ground.allows == :blocked) { return :blocked }
+  if reasons.any(reason => reason.ground.allows == :on_hold) { :on_hold } else { :approved }
+}
+
+fn count_for(ground: Ground, all: [Row], decided: Decisions, unread_lines: Size) -> Int {
+  match ground {
+    :unread_lines => unread_lines
+    :nothing_ran => if all.any(row => row.pair.runs_now()) { 0 } else { 1 }
+    else => all.count(row => ground.applies_to(row, decided))
+  }
+}
+
+pub fn Ground.applies_to(self, row: Row, decided: Decisions) -> Bool {
+  match self {
+    :blocking => decided.about(row) == :blocking
+    :undecided_new => row.category == :new_failure and decided.about(row) is none
+    :undecided_changed => row.category == :changed and decided.about(row) is none
+    :undecided_stopped => row.pair.has_stopped() and decided.about(row) is none
+    :unconfirmed_rename => needs_confirming(row)
+    :tolerated => decided.about(row) == :tolerated
+    :old_failure => row.category == :old_failure and decided.about(row) is none
+    :fixed => row.category == :fixed
+    :unread_lines | :nothing_ran => false
+  }
+}

@@ -1,0 +1,31 @@
+import ./helpers { rows_of }
+import ./results { Result }
+
+fn grounds(verdict: Verdict) -> List<(Ground, Int)> {
+  verdict.reasons.map(reason => (reason.ground, reason.count))
+}
+
+test "one undecided new failure is enough to withhold approval" {
+  all = rows_of([Result("one", :passed)], [Result("one", :failed), Result("two", :failed)])
+  var decided = Decisions()
+  decided.decide(all[..1], :tolerated)
+  expect judge(all, decided, 0).outcome == :on_hold
+  expect grounds(judge(all, decided, 0)) == [(:undecided_new, 1), (:tolerated, 1)]
+  decided.decide(all[1..], :blocking)
+  expect judge(all, decided, 0).outcome == :blocked
+  decided.decide(all[1..], :tolerated)
+  expect judge(all, decided, 0).outcome == :approved
+}
+
+test "an old failure needs no decision, unless its rename is only a guess" {
+  before = [Result("adds item", :failed)]
+  expect judge(rows_of(before, before), Decisions(), 0).outcome == :approved
+  expect judge(rows_of(before, [Result("adds items", :failed)]), Decisions(), 0).outcome == :on_hold
+}
+
+test "nothing is approved on no evidence, or on evidence that wasn't all read" {
+  (skipped, passed) = ([Result("a", :skipped)], [Result("a", :passed)])
+  expect grounds(judge([], Decisions(), 0)) == [(:nothing_ran, 1)]
+  expect grounds(judge(rows_of(skipped, skipped), Decisions(), 0)) == [(:nothing_ran, 1)]
+  expect grounds(judge(rows_of(passed, passed), Decisions(), 2)) == [(:unread_lines, 2)]
+}
