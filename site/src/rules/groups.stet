@@ -1,0 +1,80 @@
+// Groups the tests whose trouble seems to have one cause, and lets the tester regroup them.
+import ./likeness
+import ./results { TestId }
+import ./rows { Category, Cause, Row, Sighting }
+
+// Two groups' errors have to be this alike, in percent, for a join to be suggested.
+const least_likeness = 60
+
+pub type GroupId = by_cause(Cause?) | by_hand(Int)
+
+pub data Group { key id: GroupId, rows: List<Row> }
+
+data Placement { number: Int, seen: Sighting }
+
+// The tests that were grouped by hand. One goes back to its cause's group if its trouble changes.
+pub type Grouping { placed: Map<TestId, Placement> = Map(), last_number: Int = 0 }
+
+pub fn Grouping.new() -> Grouping { Grouping {} }
+
+pub fn Grouping.id_for(self, row: Row) -> GroupId {
+  match @placed.get(row.pair.id()) {
+    some(placement) if row.looks_like(placement.seen) => :by_hand(placement.number)
+    else => :by_cause(row.cause)
+  }
+}
+
+// Makes a new group of these rows. That's a split if they're part of a group, and a join if they're
+// all of two.
+pub fn Grouping.gather(edit self, chosen: [Row]) {
+  @last_number += 1
+  for row in chosen {
+    @placed[row.pair.id()] = Placement { number: @last_number, seen: row.sighting() }
+  }
+}
+
+pub fn Grouping.release(edit self, chosen: [Row]) {
+  for row in chosen { @placed.swap_remove(row.pair.id()) }
+}
+
+// The most pressing groups come first.
+pub fn Grouping.groups(self, all: [Row]) -> List<Group> {
+  // However they've been split and joined, the groups hold as many tests as are in trouble.
+  claim result.sum(group => group.rows.size) == all.count(row => row.cause is not none)
+
+  troubled = all.filter(row => row.cause is not none)
+  by_id = troubled.group_by(row => @id_for(row))
+  proof sum_by_groups(troubled, row => @id_for(row), by_id, _ => 1)
+  var found = by_id.map((id, members) => Group { id, rows: members })
+  prove found.sum(group => group.rows.size) == by_id.entry_list().sum(entry => entry.value.size)
+  prove every entry in by_id.entry_list() { entry.value.sum(_ => 1) == entry.value.size }
+  prove found.sum(group => group.rows.size) == troubled.size
+  found.sort_by(group => (Int(group.category()), -group.rows.size))
+  found
+}
+
+// The most pressing category among its tests.
+pub fn Group.category(self) -> Category {
+  @rows.min_by(row => Int(row.category))?.category else panic("a group has a test")
+}
+
+pub fn Group.causes(self) -> List<Cause> { Set.of(@rows.filter_map(row => row.cause)).keys() }
+
+// How alike two groups' first errors are, in percent.
+pub fn Group.likeness_to(self, other: Group) -> Int {
+  (some(:error(mine)), some(:error(theirs))) = (@rows[0].cause, other.rows[0].cause) else return 0
+  likeness.percent(likeness.words_of(mine.pattern), likeness.words_of(theirs.pattern))
+}
+
+// Another group that may have the same cause. A group that was made by hand gets no second guess.
+pub fn Group.lookalike(self, others: [Group]) -> Group? {
+  if @id is :by_hand(_) { return none }
+  score = others.map(other => if other.id == @id or other.id is :by_hand(_) {
+    0
+  } else {
+    @likeness_to(other)
+  })
+
+  best = try score.find_max_by(percent => percent)
+  if score[best] >= least_likeness { others[best] } else { none }
+}
