@@ -44,7 +44,7 @@ fn without_frames(lines: [Str]) -> List<Str> {
   kept
 }
 
-fn is_frame(line: Str) -> Bool {
+pub fn is_frame(line: Str) -> Bool {
   ends_in_place = line.bytes.last() is some(')' | '0'..='9') and (line.has(':') or line.has('('))
   (line.starts_with("at ") and ends_in_place)
     or (line.starts_with("... ") and line.ends_with(" more"))

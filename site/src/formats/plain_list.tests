@@ -1,0 +1,80 @@
+test "a message can be indented below its test" {
+  text = """
+    # Nightly
+    PASS cart: adds item
+    FAIL cart: pays - by card
+      ERROR declined
+
+        at pay (pay.js:1:2)
+    SKIP cart: ships | no carrier
+    """
+  expect read(text) == Reading {
+    results: [
+      Result("cart: adds item", :passed),
+      Result("cart: pays - by card", :failed, "ERROR declined\n\n  at pay (pay.js:1:2)"),
+      Result("cart: ships", :skipped, "no carrier"),
+    ],
+  }
+}
+
+test "a failure can be written on one line in many ways" {
+  line = each(
+    "FAIL a::b: E: boom",
+    "FAILED a::b - E: boom",
+    "[fail] a::b | E: boom",
+    "a::b FAILED - E: boom",
+    "a::b: ERROR: E: boom",
+    "✕ a::b (12 ms)\tE: boom",
+  )
+  expect read(line).results == [Result("a::b", :failed, "E: boom")]
+}
+
+test "so can a pass" {
+  line = each(
+    "pass a b",
+    "a b PASSED [ 40%]",
+    "a b ... ok",
+    "--- PASS: a b (0.01s)",
+    "ok 7 - a b",
+    "✓ a b",
+  )
+  expect read(line).results == [Result("a b", :passed)]
+}
+
+expect read("FAIL a: boom\n  at f (a.js:1)").results
+  == [Result("a", :failed, "boom\nat f (a.js:1)")]
+
+expect read("FAIL a: got 5 - not 4").results == [Result("a", :failed, "got 5 - not 4")]
+
+expect read("not ok 1 - a\nok 2 - b # SKIP slow").results
+  == [Result("a", :failed), Result("b", :skipped, "slow")]
+
+test "a word in a name never turns a failure into a pass" {
+  line = each("returns 200 OK ... FAILED", "pass through FAIL", "pass through: failed")
+  expect read(line).results.map(one => one.status) == [:failed]
+}
+
+test "a line that could be a pass or a failure is left unread" {
+  line = each("ok button works FAILED", "OK button works FAIL", "fail returns 200 OK")
+  expect read(line) == Reading { unread: [Unread { line: 1, text: line }] }
+}
+
+test "a nested test isn't taken for a message" {
+  expect read("FAIL a\n  ✓ b\n    ✕ c").results.map(one => one.status)
+    == [:failed, :passed, :failed]
+}
+
+test "a line that isn't understood is reported with its number" {
+  expect read("PASS a\n\nFLAKY b\nFailed to connect\nFAIL").unread == [
+    Unread { line: 3, text: "FLAKY b" },
+    Unread { line: 4, text: "Failed to connect" },
+    Unread { line: 5, text: "FAIL" },
+  ]
+}
+
+test "every line that isn't indented is a result, a comment or unread" (texts: List<Text>) {
+  lead = each("", "FAIL ", "ok ", "a PASS ")
+  lines = texts.map(text => "{lead}{text.words().list().join(" ")}")
+  found = read(lines.join("\n"))
+  expect found.results.size + found.unread.size == lines.count(line => not is_comment(line.trim()))
+}

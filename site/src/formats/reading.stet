@@ -1,0 +1,20 @@
+// What every format's reader returns.
+import ../rules/results { Result, Status }
+
+// Something in the text that wasn't understood. It might be a failure, so it's never just dropped.
+pub data Unread { line: Int, text: Text }
+
+pub data Reading { results: List<Result> = [], unread: List<Unread> = [] }
+
+pub fn Reading.count(self, status: Status) -> Int { @results.count(one => one.status == status) }
+
+// An expected failure counts as skipped, since it certainly hasn't passed.
+pub fn status_named(word: Str) -> Status? {
+  match word.trim().lower_ascii() {
+    "pass" | "passed" | "ok" | "success" | "xpass" | "✓" | "✔" | "√" => :passed
+    "fail" | "failed" | "failure" | "error" | "broken" | "✗" | "✘" | "✕" | "✖" | "×" => :failed
+    "skip" | "skipped" | "ignored" | "pending" | "disabled" | "xfail" | "○" => :skipped
+    "not run" | "untested" | "blocked" => :skipped
+    else => none
+  }
+}
