@@ -1,0 +1,89 @@
+// Reads CSV, or cells that were copied from a spreadsheet.
+import csv
+import ../rules/results { Result }
+import ./reading { Reading, Unread }
+
+const separators: List<csv.Separator> = ['\t', ',', ';', '|']
+const leniency = csv.Leniency { quotes: :allow_stray, trim_around_quotes: true }
+const padding = ascii_set(" \r\"")
+
+// Which column has what.
+pub type Layout {
+  separator: csv.Separator,
+  has_header: Bool,
+  name: Int,
+  status: Int,
+  message: Int?,
+  suite: Int? = none,
+}
+
+// Returns none unless the first line is a header, or has a status in one of its first two cells.
+pub fn layout_of(text: Str) -> Layout? {
+  (first_line, _) = text.trim().cut('\n')
+  for separator in separators {
+    cells = cells_of(first_line, separator)
+    if cells.size < 2 { continue }
+    if named_layout(cells, separator) is some(layout) { return layout }
+    status =
+      cells[..2].find_last_where(cell => reading.status_named(cell) is not none) else continue
+    return Layout { separator, has_header: false, name: 1 - status, status, message: 2 }
+  }
+
+  none
+}
+
+fn cells_of(line: Str, separator: csv.Separator) -> List<Text> {
+  line.split(separator).list().map(cell => cell.trim_chars(padding).lower_ascii())
+}
+
+fn named_layout(titles: [Text], separator: csv.Separator) -> Layout? {
+  Layout {
+    separator,
+    has_header: true,
+    name: try column(titles, ["test", "name", "test name", "test case", "testcase", "title"]),
+    status: try column(titles, ["status", "result", "outcome"]),
+    message: column(titles, [
+      "message", "error", "error message", "failure", "failure message", "details", "reason",
+    ]),
+    suite: column(titles, ["suite", "class", "classname", "file"]),
+  }
+}
+
+fn column(titles: [Text], names: [Str]) -> Int? {
+  titles.find_where(title => names.has(title.replace("_", " ")))
+}
+
+pub fn read(text: Str, layout: Layout) -> Reading {
+  var found = Reading {}, is_header = layout.has_header
+  repaired = csv.repair(text, layout.separator, leniency)
+  var reader = csv.reader(repaired, layout.separator)
+  while reader.next() {
+    if replace(edit is_header, false) or reader.row.all(cell => cell.is_blank()) { continue }
+    match layout.result_in(reader.row) {
+      some(one) => found.results.push(one)
+      none => found.unread.push(Unread { line: reader.line, text: layout.joined(reader.row) })
+    }
+  }
+
+  found
+}
+
+fn Layout.joined(self, cells: [Text]) -> Text { cells.join("{Char(@separator)}") }
+
+fn Layout.result_in(self, cells: [Text]) -> Result? {
+  status = try reading.status_named(try cells.get(@status))
+  name = (try cells.get(@name)).trim()
+  if name.is_empty() { return none }
+  suite = if @suite is some(at) { cells.get(at)?.trim() else "" } else { "" }
+  Result(
+    if suite.is_empty() { name } else { "{suite} > {name}" },
+    status,
+    @message_in(cells).trim(),
+  )
+}
+
+// With no header, the message is the rest of the row, even if it has commas that aren't in quotes.
+fn Layout.message_in(self, cells: [Text]) -> Text {
+  at = @message else return ""
+  if at >= cells.size { "" } else if @has_header { cells[at] } else { @joined(cells[at..]) }
+}
