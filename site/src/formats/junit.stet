@@ -1,0 +1,80 @@
+// Reads JUnit XML, which nearly every test runner can write.
+import scan
+import ../rules/results { Result, Status }
+import ./reading { Reading, Unread }
+import ./xml_tokens { Tag, Token }
+
+pub fn read(source: Str) -> Reading {
+  tokens = xml_tokens.tokens_of(source)
+  var found = Reading {}, suites = List<Text>(), at = 0
+  while at < tokens.size {
+    match tokens[at] {
+      :open(tag) if tag.name == "testsuite" => suites.push(tag.get("name"))
+      :close("testsuite") => suites.pop()
+      :open(tag) if tag.name == "testcase" => {
+        inside = contents(tokens[at + 1..], tag)
+        found.results.push(
+          Result(full_name(tag, suites.last() else ""), status_of(tag, inside), message_in(inside))
+        )
+        at += inside.size
+      }
+      :open(tag) if tag.name is "failure" | "error" => found.unread.push(stray_failure(source, tag))
+      else => {}
+    }
+
+    at += 1
+  }
+
+  found
+}
+
+fn contents(following: [Token], tag: Tag) -> [Token] {
+  end = following.find_where(token => token is :close(name) and name == tag.name)
+  following[..end else panic("every tag is closed")]
+}
+
+// A suite can fail to set up, in which case none of its tests is listed.
+fn stray_failure(source: Str, tag: Tag) -> Unread {
+  Unread {
+    line: scan.position(source, tag.offset).line,
+    text: "<{tag.name}> outside any test: {tag.get("message")}",
+  }
+}
+
+fn full_name(case: Tag, suite: Str) -> Text {
+  name = case.get("name").trim()
+  class = (case.attributes.get("classname") else suite).trim()
+  if class.is_empty() or class == name { name } else { "{class} > {name}" }
+}
+
+fn status_of(case: Tag, inside: [Token]) -> Status {
+  if inside.any(token => token is :open(tag) and tag.name is "failure" | "error") { return :failed }
+  if inside.any(token => token is :open(tag) and tag.name == "skipped") { return :skipped }
+
+  // Some runners add a status of their own. One that's unknown, such as "notrun", isn't a pass.
+  status = case.get("status")
+  if status is "" | "run" { :passed } else { reading.status_named(status) else :skipped }
+}
+
+fn message_in(inside: [Token]) -> Text {
+  var messages = List<Text>()
+  for at, token in inside {
+    if token is :open(tag) and tag.name is "failure" | "error" | "skipped" {
+      messages.push(describe(tag, contents(inside[at + 1..], tag)))
+    }
+  }
+
+  messages.join("\n")
+}
+
+// Runners put the error in the tag's text, in its attributes or in both.
+fn describe(tag: Tag, inside: [Token]) -> Text {
+  var text = ""
+  for token in inside {
+    if token is :text(part) { text.add(part) }
+  }
+
+  if not text.contains(tag.get("message")) { text = "{tag.get("message")}\n{text.trim()}" }
+  if not text.contains(tag.get("type")) { text = "{tag.get("type")}: {text.trim()}" }
+  text.trim()
+}

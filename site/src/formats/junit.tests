@@ -1,0 +1,30 @@
+const report = """
+  <?xml version="1.0"?>
+  <testsuites><!-- <testcase name="not one"/> -->
+    <testsuite name="cart">
+      <testcase classname="shop.Cart" name="adds"><system-out>FAIL</system-out></testcase>
+      <testcase name='a > b'>
+        <failure type="TypeError" message="1 &lt; 2"><![CDATA[at <main> (a.js:1)]]></failure>
+      </testcase>
+      <testcase name="pays"><error message="boom">IOError: boom</error></testcase>
+      <testcase name="ships"><skipped message="no carrier"/></testcase>
+      <testcase name="wraps" status="notrun"/>
+      <error message="no database"/>
+    </testsuite>
+  </testsuites>
+  """
+
+test "a report's passes, failures, errors and skips are read" {
+  expect read(report).results == [
+    Result("shop.Cart > adds", :passed),
+    Result("cart > a > b", :failed, "TypeError: 1 < 2\nat <main> (a.js:1)"),
+    Result("cart > pays", :failed, "IOError: boom"),
+    Result("cart > ships", :skipped, "no carrier"),
+    Result("cart > wraps", :skipped),
+  ]
+  expect read(report).unread == [Unread { line: 11, text: "<error> outside any test: no database" }]
+}
+
+test "a report that's cut short anywhere is refused" {
+  expect read(report[..each(23..report.size)]) fails scan.ParseError { .. }
+}
