@@ -1,0 +1,47 @@
+.desk {
+  display: grid;
+  grid-template-columns: minmax(0, 1fr);
+  gap: 1rem;
+  max-width: 86rem;
+  margin: auto;
+  padding: 1rem clamp(0.75rem, 3vw, 2rem) 4rem;
+}
+
+.top-bar { display: flex; flex-wrap: wrap; align-items: center; gap: 0.5rem }
+
+h1 {
+  display: flex;
+  align-items: center;
+  gap: 0.6rem;
+  margin-inline-end: auto;
+  font-size: 1.15rem;
+  font-weight: 700;
+}
+
+h1 :global(svg) {
+  box-sizing: content-box;
+  padding: 0.4rem;
+  border-radius: 8px;
+  background: var(--foreground);
+  color: var(--background);
+}
+
+.comparison {
+  display: grid;
+  grid-template-columns: minmax(0, 1fr);
+  gap: 1.25rem;
+  align-items: start;
+  padding: 0;
+}
+
+@media (min-width: 62rem) {
+  .comparison { grid-template-columns: minmax(0, 1fr) 22rem }
+
+  /* The verdict stays in view, to be watched as the decisions are made. */
+  .comparison > :global(aside) {
+    order: 1;
+    position: sticky;
+    top: 1rem;
+    max-height: calc(100dvh - 2rem);
+  }
+}

@@ -1,0 +1,13 @@
+// All that the tester has done with a comparison. It's one value, to be saved and undone as a
+// whole.
+import ./decisions { Decisions }
+import ./groups { Grouping }
+import ./masks { Mask }
+import ./pairs { Answers }
+
+pub data Review {
+  masks: List<Mask> = masks.usual,
+  answers: Answers = Map(),
+  grouping: Grouping = Grouping(),
+  decisions: Decisions = Decisions(),
+}
