@@ -8,3 +8,31 @@
 }
 
 body { background: light-dark(#f3f4f8, var(--sidebar)) }
+
+/* Each category and status has one color, wherever it's drawn. */
+.is-new_failure, .is-failed { --hue: #e0393e }
+.is-changed { --hue: #f07c1e }
+.is-old_failure { --hue: #a5697c }
+.is-skipped { --hue: #d4a617 }
+.is-vanished { --hue: #8b5cf6 }
+.is-fixed, .is-passed { --hue: #1aa260 }
+.is-renamed { --hue: #3b82f6 }
+.is-added { --hue: #12a5b0 }
+.is-passing { --hue: #8fae9c }
+.is-absent { --hue: #8d93a1 }
+
+/* A masked detail. */
+mark {
+  padding: 0.05em 0.35em;
+  border-radius: 4px;
+  background: var(--selected);
+  color: var(--primary-text);
+  box-shadow: inset 0 0 0 1px color-mix(in oklab, currentColor 25%, transparent);
+}
+
+.sheet {
+  padding: 1rem 1.15rem;
+  border: 1px solid var(--border);
+  border-radius: 12px;
+  background: var(--card);
+}

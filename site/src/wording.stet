@@ -1,4 +1,6 @@
 // The sentences that the page and its report share.
+import ./rules/groups { Group }
+import ./rules/rows { Cause, Row }
 import ./rules/verdict { Reason }
 
 pub fn reason(given: Reason) -> Text {
@@ -18,4 +20,40 @@ pub fn reason(given: Reason) -> Text {
   }
 
   given.count.with_noun(one, many)
+}
+
+pub fn cause(given: Cause) -> Text {
+  match given {
+    :error(kind) => if kind.pattern.is_empty() {
+      "Failed with no message"
+    } else {
+      shortened(kind.pattern)
+    }
+    :vanished(true) => "Was failing, and is now missing"
+    :vanished(false) => "Was passing, and is now missing"
+    :skipped(true) => "Was failing, and is now skipped"
+    :skipped(false) => "Was passing, and is now skipped"
+  }
+}
+
+// A message may have a whole snapshot in it. The test's own dialog shows it all.
+pub fn shortened(text: Str) -> Text {
+  start = text.first_chars(240)
+  if start.size < text.size { "{start}…" } else { text }
+}
+
+pub fn title(group: Group) -> Text {
+  causes = group.causes()
+  first = cause(causes[0])
+  if causes.size == 1 { first } else { "{first} (and {causes.size - 1} more)" }
+}
+
+// What's worth knowing about a test, beyond its category.
+pub fn history(row: Row) -> Text? {
+  before = row.pair.before else return "new test"
+  match row.pair.tie {
+    :guessed => "probably renamed from {before.id.label()}"
+    :confirmed => "renamed from {before.id.label()}"
+    :same_name | :alone => if before.status == :skipped { "was skipped" } else { none }
+  }
 }

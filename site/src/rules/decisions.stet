@@ -33,6 +33,16 @@ pub fn Decisions.about(self, row: Row) -> Decision? { @mark_on(row)?.decision }
 
 pub fn Decisions.note_on(self, row: Row) -> Text { @mark_on(row)?.note else "" }
 
+// The decision that all of these rows have, if they have the same one.
+pub fn Decisions.shared_by(self, chosen: [Row]) -> Decision? {
+  first = @about(try chosen.first())
+  if chosen.all(row => @about(row) == first) { first } else { none }
+}
+
+pub fn Decisions.notes_on(self, chosen: [Row]) -> Text {
+  Set.of(chosen.map(row => @note_on(row)).filter(note => not note.is_empty())).keys().join("; ")
+}
+
 // A decision of none makes the rows undecided again. A note goes with the decision that it
 // explains.
 pub fn Decisions.decide(edit self, chosen: [Row], decision: Decision?) {

@@ -4,12 +4,13 @@ import ./masks { Mask }
 import ./pairs { Answers, Pair }
 import ./results { Result }
 
+// The most pressing come first.
 pub table Category | label: Str    | meaning: Str {
   new_failure      | "New failure" | "Fails now, and didn't before"
   changed          | "Changed"     | "Still fails, but with a different kind of error"
-  old_failure      | "Old failure" | "Fails just as it did before"
   skipped          | "Skipped"     | "Is in the candidate, but wasn't run"
   vanished         | "Vanished"    | "Is missing from the candidate"
+  old_failure      | "Old failure" | "Fails just as it did before"
   fixed            | "Fixed"       | "Failed before, and passes now"
   renamed          | "Renamed"     | "Passes under a new name"
   added            | "Added"       | "Is a new test, and passes"

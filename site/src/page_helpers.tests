@@ -1,0 +1,19 @@
+// What the page tests share. The example's groups are, in order:
+//   1. four new timeouts          4. a changed failure           7. a passing test that vanished
+//   2. two new 'taxRate' errors   5. a failure that's skipped    8. two old font errors
+//   3. one new 'taxRegion' error  6. a failure that vanished     9. an old refused connection
+import test_tabs { BrowserTab, css }
+
+pub fn in_group(number: Int, selector: Str) -> Text { "#group-{number - 1} {selector}" }
+
+pub fn press(tab: BrowserTab, group: Int, button: Str) {
+  tab.click(css(in_group(group, "button"), text: button))
+}
+
+pub fn members(tab: BrowserTab, group: Int) -> List<Text> {
+  tab.texts(css(in_group(group, ".test-name")))
+}
+
+pub fn outcome(tab: BrowserTab) -> Text { tab.texts(css(".verdict h2")).join("") }
+
+pub fn reasons(tab: BrowserTab) -> List<Text> { tab.texts(css(".reason")) }

@@ -1,0 +1,33 @@
+.group {
+  display: grid;
+  grid-template-columns: minmax(0, 1fr);
+  gap: 0.6rem;
+  border-inline-start: 4px solid var(--hue);
+  scroll-margin: 3rem;
+}
+
+.group:focus { outline: 2px solid var(--hue) }
+.group > .link { justify-self: start }
+
+header, .tally, .decision { display: flex; flex-wrap: wrap; align-items: center; gap: 0.4rem }
+.tally { margin-inline-end: auto }
+
+.blocking[aria-pressed="true"] { border-color: transparent; background: #b42323; color: white }
+.tolerated[aria-pressed="true"] { border-color: transparent; background: #147a4b; color: white }
+
+h3 { display: grid; gap: 0.25rem; font-size: 0.95rem; font-weight: 600; line-height: 1.6 }
+
+.members { display: grid; gap: 0.35rem; margin: 0; padding: 0; list-style: none }
+.members li { display: flex; gap: 0.6rem }
+
+.member {
+  display: flex;
+  flex: 1;
+  flex-wrap: wrap;
+  align-items: baseline;
+  gap: 0.1rem 0.6rem;
+  min-width: 0;
+}
+
+.member small { color: var(--muted-foreground); overflow-wrap: anywhere }
+.was { flex-basis: 100% }

@@ -1,0 +1,98 @@
+// One group: what its tests share, the decision about them, and the tests themselves.
+import icons { Icon }
+import ../desk
+import ../rules/decisions { Decision }
+import ../rules/groups { Group }
+import ../rules/rows { Category, Row }
+import ../wording
+import ./marks { CategoryBadge, CauseText, TestName }
+
+// A long group shows this many of its tests, and of its messages, until it's opened.
+const preview_size = 6
+
+pub view GroupCard(group: Group, position: Int) {
+  var is_open = false
+
+  live shared = desk.decided.shared_by(group.rows)
+  live is_mixed = @shared is none and group.rows.any(row => desk.decided.about(row) is not none)
+  live limit = if @is_open { group.rows.size } else { preview_size }
+
+  <article
+    id="group-{position}"
+    tabindex="-1"
+    class="group sheet is-{group.category().name}"
+    aria-label={wording.title(group)}
+  >
+    <header>
+      <Tally group={group}/>
+      <DecisionButtons group={group} shared={@shared}/>
+    </header>
+    <h3>
+      for at, cause in group.causes().first_items(@limit) key at { <CauseText cause={cause}/> }
+    </h3>
+    <ul class="members">
+      for row in group.rows.first_items(@limit) key row.pair.id() {
+        <li>
+          <Member
+            row={row}
+            shows_category={row.category != group.category()}
+            shows_decision={@is_mixed}
+          />
+        </li>
+      }
+    </ul>
+    if group.rows.size > preview_size {
+      <button class="link" on.click={@is_open = not @is_open}>
+        if @is_open { "Show fewer" } else { "Show all {group.rows.size.with_commas()} tests" }
+      </button>
+    }
+    if @shared is some(decision) {
+      <input
+        class="note"
+        aria-label="Why it's {decision.name}"
+        placeholder="Why is it {decision.name}? A reason or a ticket goes in the verdict."
+        value={desk.decided.notes_on(group.rows)}
+        on.change={desk.explain(group.rows, value)}
+      />
+    }
+  </article>
+}
+
+view Tally(group: Group) {
+  <div class="tally">
+    for category in Category.all {
+      count = group.rows.count(row => row.category == category)
+      if count > 0 { <CategoryBadge category={category} count={count}/> }
+    }
+  </div>
+}
+
+// Pressing the decision that's been made takes it back.
+view DecisionButtons(group: Group, shared: Decision?) {
+  <div class="decision" role="group" aria-label="Decision">
+    for decision in Decision.all {
+      <button
+        class="small {decision.name}"
+        aria-pressed={shared == decision}
+        on.click={desk.decide(group.rows, if shared == decision { none } else { decision })}
+      >
+        <Icon name={if decision == :blocking { icons.octagon_x } else { icons.check }}/>
+        {decision.label}
+      </button>
+    }
+  </div>
+}
+
+view Member(row: Row, shows_category: Bool, shows_decision: Bool) {
+  <div class="member">
+    <TestName id={row.pair.id()}/>
+    if shows_category { <CategoryBadge category={row.category}/> }
+    if shows_decision {
+      <span class="badge">{desk.decided.about(row)?.label else "Undecided"}</span>
+    }
+    if wording.history(row) is some(history) { <small>{history}</small> }
+    if row.category != :old_failure and rows.error_of(row.pair.before, desk.masks) is some(kind) {
+      <small class="was">"Before: " <CauseText cause={:error(kind)}/></small>
+    }
+  </div>
+}

@@ -1,0 +1,32 @@
+// Small pieces that several views draw.
+import ../rules/renames
+import ../rules/results { TestId }
+import ../rules/rows { Category, Cause }
+import ../wording
+
+pub view CategoryBadge(category: Category, count: Int? = none) {
+  <span class="category-badge is-{category.name}">
+    if count is some(number) { "{category.label} × {number}" } else { {category.label} }
+  </span>
+}
+
+// An error is drawn with a chip in place of each masked detail.
+pub view CauseText(cause: Cause) {
+  <span class="cause" class.error={cause is :error(_)}>
+    for at, part in wording.cause(cause).split_text("‹") key at {
+      if at > 0 and part.cut_text("›") is (word, some(rest)) {
+        <mark>{word}</mark>
+        {rest}
+      } else {
+        {part}
+      }
+    }
+  </span>
+}
+
+pub view TestName(id: TestId) {
+  label = id.label()
+  (suite, title) = renames.split_name(label)
+
+  <span class="test-name"><span class="muted">{suite}</span>{title}</span>
+}

@@ -1,0 +1,54 @@
+import test_tabs { css, open_tab }
+import ../page_helpers { in_group, members, outcome, press, reasons }
+
+with test_tabs
+
+test "the example's failures are grouped by their masked messages" {
+  tab = open_tab("/")
+  expect tab.texts(css(".triage h2"))
+    == ["New breakage", "Changed failures", "Stopped running", "Old failures"]
+  expect tab.texts(css(".group h3")) == [
+    "TimeoutError: gateway silent for duration on req_id, sent time",
+    "TypeError: Cannot read properties of undefined (reading 'taxRate')",
+    "TypeError: Cannot read properties of undefined (reading 'taxRegion')",
+    `DatabaseError: column "reset_token" does not exist`,
+    "Was failing, and is now skipped",
+    "Was failing, and is now missing",
+    "Was passing, and is now missing",
+    "FontError: no glyph for € while writing temp path",
+    "Error: connect ECONNREFUSED address:9200",
+  ]
+  expect tab.texts(css(".tally")) == [
+    "New failure × 4", "New failure × 2", "New failure × 1", "Changed × 1", "Skipped × 1",
+    "Vanished × 1", "Vanished × 1", "Old failure × 2", "Old failure × 1",
+  ]
+  expect members(tab, 2)
+    == ["cart > shows tax for EU addresses", "cart > shows tax for US addresses"]
+  expect tab.texts(css(in_group(4, ".was")))
+    == ["Before: AssertionError: expected 1 email but got 2"]
+}
+
+test "a decision changes the verdict, and pressing it again takes it back" {
+  tab = open_tab("/")
+  press(tab, 1, "Blocking")
+  expect outcome(tab) == "Blocked"
+  expect reasons(tab)[..2] == ["4 tests are marked blocking", "3 new failures are undecided"]
+  press(tab, 1, "Blocking")
+  expect outcome(tab) == "Not approved yet" and reasons(tab)[0] == "7 new failures are undecided"
+}
+
+test "a decision and its note can be undone and redone" {
+  tab = open_tab("/")
+  expect tab.is_disabled("Undo")
+  press(tab, 9, "Blocking")
+  tab.type("Why it's blocking", "SHOP-1")
+  press(tab, 9, "Tolerated")
+  expect tab.value("Why it's tolerated") == ""
+  tab.click("Undo")
+  expect tab.value("Why it's blocking") == "SHOP-1"
+  tab.press("ctrl+z")
+  tab.press("ctrl+z")
+  expect outcome(tab) == "Not approved yet" and tab.is_disabled("Undo")
+  tab.click("Redo")
+  expect outcome(tab) == "Blocked"
+}
