@@ -7,6 +7,7 @@
   --mono: ui-monospace, "SF Mono", Menlo, Consolas, "DejaVu Sans Mono", monospace;
 }
 
+h1, h2, h3, p { margin: 0 }
 body { background: light-dark(#f3f4f8, var(--sidebar)) }
 
 /* Each category and status has one color, wherever it's drawn. */

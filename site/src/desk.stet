@@ -14,6 +14,7 @@ var history = undo.History<Review>.new(max_steps: 100)
 
 pub live masks = @work.masks
 pub live answers = @work.answers
+live grouping = @work.grouping
 pub live decided = @work.decisions
 
 pub live release = formats.read(@pasted.release.text)
@@ -21,7 +22,7 @@ pub live candidate = formats.read(@pasted.candidate.text)
 
 live proposed = partners.propose(@release.results, @candidate.results, @answers)
 pub live all_rows = rows.compare(@release.results, @candidate.results, @proposed, @answers, @masks)
-pub live all_groups = @work.grouping.groups(@all_rows)
+pub live all_groups = @grouping.groups(@all_rows)
 pub live judgement = judge(@all_rows, @decided, @release.unread.size + @candidate.unread.size)
 
 pub live can_undo = @history.can_undo()
@@ -43,3 +44,6 @@ pub fn decide(chosen: [Row], decision: Decision?) {
 }
 
 pub fn explain(chosen: [Row], note: Str) { revise(it => it.decisions.explain(chosen, note.trim())) }
+
+pub fn gather(chosen: [Row]) { revise(it => it.grouping.gather(chosen)) }
+pub fn release_group(chosen: [Row]) { revise(it => it.grouping.release(chosen)) }

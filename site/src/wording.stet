@@ -48,6 +48,11 @@ pub fn title(group: Group) -> Text {
   if causes.size == 1 { first } else { "{first} (and {causes.size - 1} more)" }
 }
 
+pub fn some_names(members: [Row]) -> Text {
+  first = members[0].pair.id().label()
+  if members.size == 1 { first } else { "{first}, and {(members.size - 1).with_commas()} more" }
+}
+
 // What's worth knowing about a test, beyond its category.
 pub fn history(row: Row) -> Text? {
   before = row.pair.before else return "new test"

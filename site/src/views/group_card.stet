@@ -3,16 +3,20 @@ import icons { Icon }
 import ../desk
 import ../rules/decisions { Decision }
 import ../rules/groups { Group }
+import ../rules/results { TestId }
 import ../rules/rows { Category, Row }
 import ../wording
 import ./marks { CategoryBadge, CauseText, TestName }
+import ./regrouping { JoinButtons, SplitButton, Suggestion }
 
 // A long group shows this many of its tests, and of its messages, until it's opened.
 const preview_size = 6
 
 pub view GroupCard(group: Group, position: Int) {
   var is_open = false
+  var ticks = Set<TestId>()
 
+  live ticked = group.rows.filter(row => @ticks.has(row.pair.id()))
   live shared = desk.decided.shared_by(group.rows)
   live is_mixed = @shared is none and group.rows.any(row => desk.decided.about(row) is not none)
   live limit = if @is_open { group.rows.size } else { preview_size }
@@ -25,6 +29,7 @@ pub view GroupCard(group: Group, position: Int) {
   >
     <header>
       <Tally group={group}/>
+      <JoinButtons group={group}/>
       <DecisionButtons group={group} shared={@shared}/>
     </header>
     <h3>
@@ -33,6 +38,17 @@ pub view GroupCard(group: Group, position: Int) {
     <ul class="members">
       for row in group.rows.first_items(@limit) key row.pair.id() {
         <li>
+          if group.rows.size > 1 {
+            <input
+              type="checkbox"
+              title="Tick to split off"
+              aria-label="Split off {row.pair.id().label()}"
+              checked={@ticks.has(row.pair.id())}
+              on.change={
+                if checked { @ticks.add(row.pair.id()) } else { @ticks.swap_remove(row.pair.id()) }
+              }
+            />
+          }
           <Member
             row={row}
             shows_category={row.category != group.category()}
@@ -46,6 +62,9 @@ pub view GroupCard(group: Group, position: Int) {
         if @is_open { "Show fewer" } else { "Show all {group.rows.size.with_commas()} tests" }
       </button>
     }
+    if not @ticked.is_empty() {
+      <SplitButton group={group} ticked={@ticked} on.split={@ticks.clear()}/>
+    }
     if @shared is some(decision) {
       <input
         class="note"
@@ -55,6 +74,7 @@ pub view GroupCard(group: Group, position: Int) {
         on.change={desk.explain(group.rows, value)}
       />
     }
+    <Suggestion group={group}/>
   </article>
 }
 
