@@ -25,23 +25,3 @@ h1 :global(svg) {
   background: var(--foreground);
   color: var(--background);
 }
-
-.comparison {
-  display: grid;
-  grid-template-columns: minmax(0, 1fr);
-  gap: 1.25rem;
-  align-items: start;
-  padding: 0;
-}
-
-@media (min-width: 62rem) {
-  .comparison { grid-template-columns: minmax(0, 1fr) 22rem }
-
-  /* The verdict stays in view, to be watched as the decisions are made. */
-  .comparison > :global(aside) {
-    order: 1;
-    position: sticky;
-    top: 1rem;
-    max-height: calc(100dvh - 2rem);
-  }
-}

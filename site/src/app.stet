@@ -1,10 +1,14 @@
 // A desk for comparing two test runs, and deciding whether the later one may be released.
 import icons { Icon }
+import widgets/dialog
 import widgets/shortcuts { Command }
+import widgets/toasts
+import widgets/tooltips
 import ./desk
-import ./views/triage { Triage }
-import ./views/verdict_panel { VerdictPanel }
+import ./views/comparison { Comparison }
+import ./views/run_editor { RunEditor }
 
+type Screen = comparison | editor(is_new: Bool)
 type Step = back | forward
 
 const commands = [
@@ -12,28 +16,57 @@ const commands = [
   Command { id: Step.forward, label: "Redo", keys: "mod+shift+z" },
 ]
 
-view Page() {
-  var listener = shortcuts.Listener()
+var screen = Screen.comparison
+var listener = shortcuts.Listener()
 
-  <div
-    class="desk"
-    on.keydown={match @listener.press(event, commands) else return {
-      :back => desk.step_back()
-      :forward => desk.step_forward()
-    }}
-  >
+fn press(key: KeyEvent) {
+  if @screen != :comparison { return }
+  step = @listener.press(key, commands) else return
+  if step == :back { desk.step_back() } else { desk.step_forward() }
+}
+
+view Page() {
+  <div class="desk" on.keydown={press(event)}>
     <header class="top-bar">
       <h1><Icon name={icons.git_compare_arrows}/>"Test Run Comparison Desk"</h1>
-      <button class="ghost" disabled={not desk.can_undo} on.click={desk.step_back()}>
-        <Icon name={icons.undo_2}/>"Undo"
-      </button>
-      <button class="ghost" disabled={not desk.can_redo} on.click={desk.step_forward()}>
-        <Icon name={icons.redo_2}/>"Redo"
-      </button>
+      if @screen == :comparison { <Toolbar/> }
     </header>
-    <main class="comparison">
-      <VerdictPanel/>
-      <Triage/>
-    </main>
+    match @screen {
+      :comparison => <Comparison/>
+      :editor(is_new) => <RunEditor is_new={is_new} on.close={@screen = :comparison}/>
+    }
+    <dialog.ConfirmDialog/>
+    <toasts.ToastList/>
+    <tooltips.Tooltips/>
+  </div>
+}
+
+view Toolbar() {
+  <div class="row">
+    <button
+      class="ghost icon"
+      aria-label="Undo"
+      data-tip="Undo"
+      disabled={not desk.can_undo}
+      on.click={desk.step_back()}
+    >
+      <Icon name={icons.undo_2}/>
+    </button>
+    <button
+      class="ghost icon"
+      aria-label="Redo"
+      data-tip="Redo"
+      disabled={not desk.can_redo}
+      on.click={desk.step_forward()}
+    >
+      <Icon name={icons.redo_2}/>
+    </button>
+    <button class="ghost" on.click={@screen = :editor(false)}>
+      <Icon name={icons.pencil}/>"Edit runs"
+    </button>
+    <button class="primary" on.click={@screen = :editor(true)}>
+      <Icon name={icons.clipboard_paste}/>
+      if desk.is_example { "Paste your runs" } else { "New comparison" }
+    </button>
   </div>
 }

@@ -20,10 +20,31 @@ pub live decided = @work.decisions
 pub live release = formats.read(@pasted.release.text)
 pub live candidate = formats.read(@pasted.candidate.text)
 
+pub live release_unread = @release.unread.filter(line => not @work.dismissed_lines.has(line.text))
+
+pub live candidate_unread =
+  @candidate.unread.filter(line => not @work.dismissed_lines.has(line.text))
+
+pub live unread_count = @release_unread.size + @candidate_unread.size
+
 live proposed = partners.propose(@release.results, @candidate.results, @answers)
 pub live all_rows = rows.compare(@release.results, @candidate.results, @proposed, @answers, @masks)
 pub live all_groups = @grouping.groups(@all_rows)
-pub live judgement = judge(@all_rows, @decided, @release.unread.size + @candidate.unread.size)
+pub live judgement = judge(@all_rows, @decided, @unread_count)
+
+pub live is_example = @pasted == runs.example
+
+pub fn change_runs(edited: Runs) {
+  if edited == @pasted { return }
+  @pasted = edited
+  @history.clear()
+}
+
+pub fn start_over(fresh: Runs) {
+  @work = Review {}
+  @pasted = fresh
+  @history.clear()
+}
 
 pub live can_undo = @history.can_undo()
 pub live can_redo = @history.can_redo()
@@ -47,3 +68,8 @@ pub fn explain(chosen: [Row], note: Str) { revise(it => it.decisions.explain(cho
 
 pub fn gather(chosen: [Row]) { revise(it => it.grouping.gather(chosen)) }
 pub fn release_group(chosen: [Row]) { revise(it => it.grouping.release(chosen)) }
+
+pub fn dismiss_unread() {
+  texts = (@release_unread + @candidate_unread).map(line => line.text)
+  revise(it => it.dismissed_lines.extend(texts))
+}

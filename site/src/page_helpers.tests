@@ -2,7 +2,22 @@
 //   1. four new timeouts          4. a changed failure           7. a passing test that vanished
 //   2. two new 'taxRate' errors   5. a failure that's skipped    8. two old font errors
 //   3. one new 'taxRegion' error  6. a failure that vanished     9. an old refused connection
-import test_tabs { BrowserTab, css }
+import test_tabs { BrowserTab, css, open_tab }
+
+pub fn open_with(release: Str, candidate: Str) -> BrowserTab {
+  tab = open_tab("/")
+  tab.click("Paste your runs")
+  tab.type("Last release's results", release)
+  tab.type("Candidate's results", candidate)
+  tab.click("Compare")
+  tab
+}
+
+pub fn change_candidate(tab: BrowserTab, candidate: Str) {
+  tab.click("Edit runs")
+  tab.type("Candidate's results", candidate)
+  tab.click("Compare")
+}
 
 pub fn in_group(number: Int, selector: Str) -> Text { "#group-{number - 1} {selector}" }
 

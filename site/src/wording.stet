@@ -1,5 +1,7 @@
 // The sentences that the page and its report share.
+import ./formats/reading { Reading }
 import ./rules/groups { Group }
+import ./rules/results { Status }
 import ./rules/rows { Cause, Row }
 import ./rules/verdict { Reason }
 
@@ -20,6 +22,12 @@ pub fn reason(given: Reason) -> Text {
   }
 
   given.count.with_noun(one, many)
+}
+
+pub fn totals(found: Reading) -> Text {
+  if found.results.is_empty() { return "No results yet" }
+  parts = Status.all.map(status => "{found.count(status).with_commas()} {status.name}")
+  "{found.results.size.with_noun("result", "results")}: {parts.join(", ")}"
 }
 
 pub fn cause(given: Cause) -> Text {

@@ -10,4 +10,5 @@ pub data Review {
   answers: Answers = Map(),
   grouping: Grouping = Grouping(),
   decisions: Decisions = Decisions(),
+  dismissed_lines: Set<Text> = Set(),
 }

@@ -1,0 +1,84 @@
+// The screen where runs are pasted. It works on a draft, so nothing is lost until Compare is
+// pressed.
+import icons { Icon }
+import widgets/dialog
+import ../desk
+import ../formats/formats
+import ../runs { Runs }
+import ./run_field { RunField }
+
+// A new comparison starts with a blank review, but one whose runs are edited keeps its own.
+pub view RunEditor(is_new: Bool, on.close) {
+  var draft = if is_new { Runs {} } else { desk.pasted }
+
+  live release = formats.read(@draft.release.text)
+  live candidate = formats.read(@draft.candidate.text)
+  live is_ready = not @release.results.is_empty() and not @candidate.results.is_empty()
+
+  action compare() {
+    skip if running
+
+    if is_new and not desk.is_example and not await confirm_replacing() { return }
+    if is_new { desk.start_over(@draft) } else { desk.change_runs(@draft) }
+    await on.close()
+  }
+
+  <main class="editor">
+    <hgroup>
+      <h2>
+        if is_new { "Paste two test runs" } else { "Edit the runs" }
+      </h2>
+      <p>
+        if is_new {
+          "They're compared in this browser, and aren't sent anywhere."
+        } else {
+          "Your decisions are kept, but a tolerated test is asked about again if its error changes."
+        }
+      </p>
+    </hgroup>
+    <div class="pair">
+      <RunField side={:release} run={edit @draft.release} found={@release}/>
+      <RunField side={:candidate} run={edit @draft.candidate} found={@candidate}/>
+    </div>
+    <div class="row">
+      <button class="primary" disabled={not @is_ready} on.click={compare()}>"Compare"</button>
+      <button on.click={on.close()}>"Cancel"</button>
+      if not @is_ready {
+        <span class="muted">"Each run needs at least one result."</span>
+      }
+      <button
+        class="ghost end"
+        on.click={@draft = Runs { release: @draft.candidate, candidate: @draft.release }}
+      >
+        <Icon name={icons.arrow_left_right}/>"Swap them"
+      </button>
+      if @draft.release.text.is_blank() and @draft.candidate.text.is_blank() {
+        <button class="ghost" on.click={@draft = runs.example}>"Fill in the example"</button>
+      }
+    </div>
+    <FormatGuide/>
+  </main>
+}
+
+fn confirm_replacing() -> Bool {
+  await dialog.confirm(
+    "Replace the comparison on the desk?",
+    detail: "Its runs and your decisions about them will be gone.",
+    accept: "Replace",
+    is_destructive: true,
+  )
+}
+
+table Sample  | title: Str                         | text: Str {
+  plain_list  | "A plain list"                     | "PASS adds an item\nFAIL pays by card\n  TimeoutError: no answer"
+  spreadsheet | "CSV, or cells from a spreadsheet" | "name,status,message\nadds an item,passed\npays by card,failed,TimeoutError: no answer"
+  junit       | "JUnit XML"                        | "<testcase name=\"pays by card\">\n  <error>TimeoutError: no answer</error>\n</testcase>"
+}
+
+view FormatGuide() {
+  <section class="formats" aria-label="What you can paste">
+    for sample in Sample.all {
+      <div><h3>{sample.title}</h3><pre>{sample.text}</pre></div>
+    }
+  </section>
+}

@@ -1,0 +1,73 @@
+import test_tabs { css, open_tab }
+import ../page_helpers { change_candidate, members, open_with, outcome, press, reasons }
+import ../rules/results { Result }
+
+with test_tabs
+
+test "each sample in the guide reads as it says" {
+  found = formats.read(Sample.all[each(0..3)].text)
+  expect found.results.last() == Result("pays by card", :failed, "TimeoutError: no answer")
+  expect found.unread.is_empty()
+}
+
+test "a half-filled form can't be compared, and canceling it loses nothing" {
+  tab = open_tab("/")
+  press(tab, 1, "Blocking")
+  tab.click("Paste your runs")
+  tab.type("Last release's results", "PASS a\nPASS b\nPASS c\nFAIL d\nSKIP e\nSKIP f")
+  expect tab.texts(css(".found")) == ["6 results: 1 failed, 2 skipped, 3 passed", "No results yet"]
+  expect tab.is_disabled("Compare")
+  tab.click("Cancel")
+  expect outcome(tab) == "Blocked"
+}
+
+test "runs that were pasted the wrong way round can be swapped" {
+  tab = open_with("PASS a", "FAIL a")
+  tab.click("Edit runs")
+  tab.click("Swap them")
+  tab.click("Compare")
+  expect outcome(tab) == "Approved" and reasons(tab) == ["1 test is fixed"]
+  expect tab.is_visible("No test fails, and none has stopped running.")
+}
+
+test "a failure that joins a tolerated group in the next run is undecided" {
+  tab = open_with("PASS one\nPASS two", "FAIL one | slow: 5s\nPASS two")
+  press(tab, 1, "Tolerated")
+  expect outcome(tab) == "Approved"
+  change_candidate(tab, "FAIL one | slow: 6s\nFAIL two | slow: 7s")
+  expect members(tab, 1) == ["one", "two"] and outcome(tab) == "Not approved yet"
+  expect reasons(tab) == ["1 new failure is undecided", "1 test is tolerated"]
+}
+
+test "a new comparison asks first, and then starts with nothing decided" {
+  tab = open_with("PASS a", "FAIL a")
+  press(tab, 1, "Tolerated")
+  tab.click("New comparison")
+  tab.type("Last release's results", "PASS a")
+  tab.type("Candidate's results", "FAIL a")
+  tab.click("Compare")
+  tab.press("escape")
+  expect tab.value("Candidate's results") == "FAIL a"
+  tab.click("Compare")
+  tab.click("Replace")
+  expect reasons(tab) == ["1 new failure is undecided"] and tab.is_disabled("Undo")
+}
+
+test "a line that wasn't understood withholds approval until it's dismissed" {
+  tab = open_with("PASS a", "PASS a\nFIAL b")
+  expect tab.texts(css(".unread li")) == ["Candidate, line 2: FIAL b"]
+  expect reasons(tab) == ["1 pasted line wasn't understood"]
+  tab.click("These aren't test results")
+  expect outcome(tab) == "Approved"
+  change_candidate(tab, "PASS a\nFIAL b\nFIAL c")
+  expect tab.texts(css(".unread li")) == ["Candidate, line 3: FIAL c"]
+}
+
+test "a file can be dropped on a run, and one that's cut short is refused" {
+  tab = open_tab("/")
+  tab.click("Edit runs")
+  tab.add_file("cut.xml", "text/xml", `<testsuite><testcase name="a"/>`.bytes)
+  tab.drop_files(css(".run.candidate"), ["cut.xml"])
+  expect tab.texts(css(".unread li")) == ["Candidate, line 1: the report ends before </testsuite>"]
+  expect tab.is_disabled("Compare")
+}

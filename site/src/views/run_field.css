@@ -1,0 +1,13 @@
+.run {
+  --code-min-height: 20rem;
+  --code-max-height: 20rem;
+  display: grid;
+  grid-template-columns: minmax(0, 1fr);
+  align-content: start;
+  gap: 0.75rem;
+}
+
+
+header { display: flex; flex-wrap: wrap; align-items: center; gap: 0.6rem }
+header input { flex: 1 8rem; width: auto }
+.found { color: var(--muted-foreground) }
