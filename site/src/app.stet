@@ -5,6 +5,7 @@ import widgets/shortcuts { Command }
 import widgets/toasts
 import widgets/tooltips
 import ./desk
+import ./saved
 import ./views/comparison { Comparison }
 import ./views/run_editor { RunEditor }
 
@@ -22,16 +23,17 @@ var listener = shortcuts.Listener()
 fn press(key: KeyEvent) {
   if @screen != :comparison { return }
   step = @listener.press(key, commands) else return
-  if step == :back { desk.step_back() } else { desk.step_forward() }
+  if step == :back { saved.step_back() } else { saved.step_forward() }
 }
 
 view Page() {
   <div class="desk" on.keydown={press(event)}>
     <header class="top-bar">
       <h1><Icon name={icons.git_compare_arrows}/>"Test Run Comparison Desk"</h1>
-      if @screen == :comparison { <Toolbar/> }
+      if @screen == :comparison and not saved.is_loading { <Toolbar/> }
     </header>
     match @screen {
+      :comparison if saved.is_loading => <p class="empty">"Opening the desk…"</p>
       :comparison => <Comparison/>
       :editor(is_new) => <RunEditor is_new={is_new} on.close={@screen = :comparison}/>
     }
@@ -47,8 +49,8 @@ view Toolbar() {
       class="ghost icon"
       aria-label="Undo"
       data-tip="Undo"
-      disabled={not desk.can_undo}
-      on.click={desk.step_back()}
+      disabled={not saved.can_undo}
+      on.click={saved.step_back()}
     >
       <Icon name={icons.undo_2}/>
     </button>
@@ -56,8 +58,8 @@ view Toolbar() {
       class="ghost icon"
       aria-label="Redo"
       data-tip="Redo"
-      disabled={not desk.can_redo}
-      on.click={desk.step_forward()}
+      disabled={not saved.can_redo}
+      on.click={saved.step_forward()}
     >
       <Icon name={icons.redo_2}/>
     </button>

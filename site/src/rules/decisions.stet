@@ -1,5 +1,6 @@
 // What the tester has decided. She decides for a group, but it's kept for each test, so a test that
 // joins a tolerated group later isn't tolerated unseen.
+import json { Json }
 import ./results { TestId }
 import ./rows { Row, Sighting }
 
@@ -11,6 +12,7 @@ pub table Decision | label: Str {
 data Mark { decision: Decision, seen: Sighting, note: Text }
 
 pub type Decisions { marks: Map<TestId, Mark> = Map() }
+pub Decisions is Json
 
 pub fn Decisions.new() -> Decisions {
   claim every row: Row { result.about(row) is none }

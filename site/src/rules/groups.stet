@@ -1,4 +1,5 @@
 // Groups the tests whose trouble seems to have one cause, and lets the tester regroup them.
+import json { Json }
 import ./likeness
 import ./results { TestId }
 import ./rows { Category, Cause, Row, Sighting }
@@ -14,6 +15,7 @@ data Placement { number: Int, seen: Sighting }
 
 // The tests that were grouped by hand. One goes back to its cause's group if its trouble changes.
 pub type Grouping { placed: Map<TestId, Placement> = Map(), last_number: Int = 0 }
+pub Grouping is Json
 
 pub fn Grouping.new() -> Grouping { Grouping {} }
 

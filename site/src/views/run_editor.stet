@@ -5,11 +5,12 @@ import widgets/dialog
 import ../desk
 import ../formats/formats
 import ../runs { Runs }
+import ../saved
 import ./run_field { RunField }
 
 // A new comparison starts with a blank review, but one whose runs are edited keeps its own.
 pub view RunEditor(is_new: Bool, on.close) {
-  var draft = if is_new { Runs {} } else { desk.pasted }
+  var draft = if is_new { Runs {} } else { saved.pasted }
 
   live release = formats.read(@draft.release.text)
   live candidate = formats.read(@draft.candidate.text)
@@ -19,7 +20,7 @@ pub view RunEditor(is_new: Bool, on.close) {
     skip if running
 
     if is_new and not desk.is_example and not await confirm_replacing() { return }
-    if is_new { desk.start_over(@draft) } else { desk.change_runs(@draft) }
+    if is_new { saved.start_over(@draft) } else { saved.change_runs(@draft) }
     await on.close()
   }
 

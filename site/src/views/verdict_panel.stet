@@ -2,6 +2,7 @@
 import icons { Icon }
 import ../desk
 import ../rules/verdict { Outcome }
+import ../saved
 import ../wording
 
 table summary(outcome: Outcome) -> Str {
@@ -15,7 +16,7 @@ pub view VerdictPanel() {
 
   <aside class="verdict {outcome.name}" aria-label="Verdict">
     <header role="status">
-      <small>"Verdict on {desk.pasted.name_of(:candidate)}"</small>
+      <small>"Verdict on {saved.pasted.name_of(:candidate)}"</small>
       <h2><OutcomeIcon outcome={outcome}/>{outcome.label}</h2>
       <p>{summary(outcome)}</p>
     </header>
