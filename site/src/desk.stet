@@ -1,6 +1,7 @@
 // All that follows from the saved runs and review, and the changes that the tester can make.
 import ./formats/formats
 import ./rules/decisions { Decision }
+import ./rules/pairs { Rename }
 import ./rules/partners
 import ./rules/rows { Row }
 import ./rules/verdict { judge }
@@ -38,6 +39,12 @@ pub fn explain(chosen: [Row], note: Str) { revise(it => it.decisions.explain(cho
 
 pub fn gather(chosen: [Row]) { revise(it => it.grouping.gather(chosen)) }
 pub fn release_group(chosen: [Row]) { revise(it => it.grouping.release(chosen)) }
+
+pub fn answer(renames: [Rename], is_same_test: Bool) {
+  revise(it => {
+    for rename in renames { it.answers[rename] = is_same_test }
+  })
+}
 
 pub fn dismiss_unread() {
   texts = (@release_unread + @candidate_unread).map(line => line.text)

@@ -18,6 +18,10 @@ pub fn Pair.id(self) -> TestId {
   @after?.id else @before?.id else panic("a pair has a result")
 }
 
+pub fn Pair.rename(self) -> Rename? {
+  if @tie == :same_name { none } else { Rename { from: (try @before).id, to: (try @after).id } }
+}
+
 pub fn Pair.was(self, status: Status) -> Bool { @before?.status == status }
 pub fn Pair.is_now(self, status: Status) -> Bool { @after?.status == status }
 pub fn Pair.runs_now(self) -> Bool { @is_now(:passed) or @is_now(:failed) }

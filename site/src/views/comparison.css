@@ -19,3 +19,6 @@
 }
 
 .work { display: grid; grid-template-columns: minmax(0, 1fr); gap: 1rem }
+
+/* A short tab would otherwise make the page jump as it's chosen. */
+.panel { min-height: 80dvh; margin: 0; padding: 0 }

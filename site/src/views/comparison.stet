@@ -1,4 +1,7 @@
 // The main screen: the verdict, beside the work that leads to it.
+import widgets/tabs
+import ../navigation { Tab }
+import ./rename_list { RenameList }
 import ./triage { Triage }
 import ./unread { UnreadNotice }
 import ./verdict_panel { VerdictPanel }
@@ -8,7 +11,21 @@ pub view Comparison() {
     <VerdictPanel/>
     <div class="work">
       <UnreadNotice/>
-      <Triage/>
+      <tabs.Tabs
+        id="work"
+        aria-label="Views"
+        items={Tab.all}
+        selected={navigation.tab}
+        on.select={navigation.show(value)}
+      >
+        view label(tab) { {tab.label} }
+      </tabs.Tabs>
+      <tabs.Panel id="work" class="panel">
+        match navigation.tab {
+          :groups => <Triage/>
+          :renames => <RenameList/>
+        }
+      </tabs.Panel>
     </div>
   </main>
 }

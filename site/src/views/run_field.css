@@ -7,7 +7,6 @@
   gap: 0.75rem;
 }
 
-
 header { display: flex; flex-wrap: wrap; align-items: center; gap: 0.6rem }
 header input { flex: 1 8rem; width: auto }
 .found { color: var(--muted-foreground) }
