@@ -1,21 +1,36 @@
 // Where on the desk the tester is.
+import extra/data_table { Query }
 import ./desk
 import ./rules/results { TestId }
+import ./rules/rows { Category, Row }
 
 pub const groups_per_page = 20
 
 pub table Tab | label: Str {
   groups      | "Groups"
   renames     | "Renames"
+  results     | "All results"
 }
 
 pub var tab = Tab.groups
+pub var query = Query {}
 var wanted_page = 1
+var opened: (TestId, Category)? = none
+
+pub live inspected: Row? = if @opened is some((id, category)) {
+  desk.all_rows.first_where(row => row.category == category and row.pair.id() == id)
+} else {
+  none
+}
 
 pub live page_count = max(1, desk.all_groups.size.ceil_div(groups_per_page))
 pub live shown_page = min(@wanted_page, @page_count)
 
 pub fn show(chosen: Tab) { @tab = chosen }
+
+pub fn search_results(wanted: Query) { @query = wanted }
+pub fn open_test(id: TestId, category: Category) { @opened = (id, category) }
+pub fn close_test() { @opened = none }
 
 pub fn go_to_group(position: Int) {
   @tab = :groups

@@ -24,9 +24,11 @@ pub fn reason(given: Reason) -> Text {
   given.count.with_noun(one, many)
 }
 
+pub fn status(given: Status?) -> Str { given?.label else "Absent" }
+
 pub fn totals(found: Reading) -> Text {
   if found.results.is_empty() { return "No results yet" }
-  parts = Status.all.map(status => "{found.count(status).with_commas()} {status.name}")
+  parts = Status.all.map(each => "{found.count(each).with_commas()} {each.name}")
   "{found.results.size.with_noun("result", "results")}: {parts.join(", ")}"
 }
 

@@ -2,6 +2,8 @@
 import widgets/tabs
 import ../navigation { Tab }
 import ./rename_list { RenameList }
+import ./result_table { ResultTable }
+import ./test_dialog { TestDialog }
 import ./triage { Triage }
 import ./unread { UnreadNotice }
 import ./verdict_panel { VerdictPanel }
@@ -24,8 +26,10 @@ pub view Comparison() {
         match navigation.tab {
           :groups => <Triage/>
           :renames => <RenameList/>
+          :results => <ResultTable/>
         }
       </tabs.Panel>
     </div>
   </main>
+  <TestDialog/>
 }

@@ -6,7 +6,7 @@ import ../rules/groups { Group }
 import ../rules/results { TestId }
 import ../rules/rows { Category, Row }
 import ../wording
-import ./marks { CategoryBadge, CauseText, TestName }
+import ./marks { CategoryBadge, CauseText, TestLink }
 import ./regrouping { JoinButtons, SplitButton, Suggestion }
 
 // A long group shows this many of its tests, and of its messages, until it's opened.
@@ -105,7 +105,7 @@ view DecisionButtons(group: Group, shared: Decision?) {
 
 view Member(row: Row, shows_category: Bool, shows_decision: Bool) {
   <div class="member">
-    <TestName id={row.pair.id()}/>
+    <TestLink id={row.pair.id()} category={row.category}/>
     if shows_category { <CategoryBadge category={row.category}/> }
     if shows_decision {
       <span class="badge">{desk.decided.about(row)?.label else "Undecided"}</span>

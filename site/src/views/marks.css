@@ -10,3 +10,13 @@
 
 .cause, .test-name { overflow-wrap: anywhere }
 .error { font-family: var(--mono); font-size: 0.92em }
+
+.test-link {
+  width: auto;
+  text-align: start;
+  white-space: normal;
+  user-select: text;
+  cursor: pointer;
+}
+
+.test-link:hover { text-decoration: underline }

@@ -1,4 +1,5 @@
 // Small pieces that several views draw.
+import ../navigation
 import ../rules/renames
 import ../rules/results { TestId }
 import ../rules/rows { Category, Cause }
@@ -29,4 +30,10 @@ pub view TestName(id: TestId) {
   (suite, title) = renames.split_name(label)
 
   <span class="test-name"><span class="muted">{suite}</span>{title}</span>
+}
+
+pub view TestLink(id: TestId, category: Category) {
+  <button class="plain test-link" on.click={navigation.open_test(id, category)}>
+    <TestName id={id}/>
+  </button>
 }

@@ -1,0 +1,76 @@
+// Every test of both runs, to search, sort and filter.
+import fields
+import extra/data_table { DataTable, FilterOption }
+import ../desk
+import ../navigation
+import ../rules/results { TestId }
+import ../rules/rows { Category, Row }
+import ../wording
+import ./marks { CategoryBadge, TestLink }
+
+data Entry {
+  id: TestId,
+  history: Text,
+  category: Category,
+  before: Text,
+  after: Text,
+  message: Text,
+}
+
+Entry is fields.Fields
+
+fn entry_for(row: Row) -> Entry {
+  Entry {
+    id: row.pair.id(),
+    history: if row.pair.rename() is none { "" } else { wording.history(row) else "" },
+    category: row.category,
+    before: wording.status(row.pair.before?.status),
+    after: wording.status(row.pair.after?.status),
+    message: row.pair.after?.message else "",
+  }
+}
+
+live entries = desk.all_rows.map(entry_for)
+
+live columns = [
+  data_table.column("id.name", "Test", cell_class: "wrap", also_shows: ["history", "message"]),
+  data_table.column("category", "Category", options: Category.all.map(category => FilterOption {
+    value: category.name,
+    label: category.label,
+  })),
+  data_table.column("before", "Before", filter: true),
+  data_table.column("after", "Now", filter: true),
+]
+
+pub view ResultTable() {
+  live table = data_table.table(
+    @entries,
+    entry => "{entry.id.repeat} {entry.after} {entry.id.name}",
+    @columns,
+    navigation.query,
+    default_sort: "category",
+    on.query: navigation.search_results(value),
+  )
+
+  <div class="sheet results">
+    <DataTable table={@table} label="All results">
+      view cell(entry, field) {
+        match field {
+          "id.name" => <TestCell entry={entry}/>
+          "category" => <CategoryBadge category={entry.category}/>
+          else => "{@table.cell_text(entry, field)}"
+        }
+      }
+    </DataTable>
+  </div>
+}
+
+view TestCell(entry: Entry) {
+  <div class="test">
+    <TestLink id={entry.id} category={entry.category}/>
+    if not entry.history.is_empty() { <small>{entry.history}</small> }
+    if not entry.message.is_empty() {
+      <samp>{wording.shortened(entry.message.cut('\n').0)}</samp>
+    }
+  </div>
+}

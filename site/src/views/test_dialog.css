@@ -1,0 +1,13 @@
+.test-dialog { width: 54rem }
+header { display: flex; align-items: center; justify-content: space-between; gap: 1rem }
+
+dl { display: grid; grid-template-columns: 1fr 1fr; gap: 1rem; margin: 0 }
+
+dl div {
+  display: block;
+  padding-inline-start: 0.7rem;
+  border-inline-start: 4px solid var(--hue);
+  overflow-wrap: anywhere;
+}
+
+dd { margin: 0; font-weight: 600 }
