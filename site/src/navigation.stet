@@ -28,6 +28,12 @@ pub live shown_page = min(@wanted_page, @page_count)
 
 pub fn show(chosen: Tab) { @tab = chosen }
 
+pub fn show_category(category: Category) {
+  @tab = :results
+  @query = Query {}.with_filter("category", category.name, true)
+  Window.scroll_into_view("work")
+}
+
 pub fn search_results(wanted: Query) { @query = wanted }
 pub fn open_test(id: TestId, category: Category) { @opened = (id, category) }
 pub fn close_test() { @opened = none }

@@ -22,3 +22,9 @@
 
 /* A short tab would otherwise make the page jump as it's chosen. */
 .panel { min-height: 80dvh; margin: 0; padding: 0 }
+
+.example {
+  padding: 0.6rem 1rem;
+  border-radius: 10px;
+  background: color-mix(in oklab, var(--primary-text) 12%, var(--card));
+}

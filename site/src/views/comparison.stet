@@ -1,6 +1,8 @@
 // The main screen: the verdict, beside the work that leads to it.
 import widgets/tabs
+import ../desk
 import ../navigation { Tab }
+import ./flow_chart { FlowChart }
 import ./rename_list { RenameList }
 import ./result_table { ResultTable }
 import ./test_dialog { TestDialog }
@@ -9,10 +11,18 @@ import ./unread { UnreadNotice }
 import ./verdict_panel { VerdictPanel }
 
 pub view Comparison() {
+  if desk.is_example {
+    <p class="example">
+      <strong>"This is an example. "</strong>
+      "A shop's last release had 9 failing tests, and its candidate has 11. "
+      "That's only two more, so can it ship? Decide below, or paste your own runs."
+    </p>
+  }
   <main class="comparison">
     <VerdictPanel/>
     <div class="work">
       <UnreadNotice/>
+      <FlowChart/>
       <tabs.Tabs
         id="work"
         aria-label="Views"
