@@ -1,6 +1,7 @@
 // All that follows from the saved runs and review, and the changes that the tester can make.
 import ./formats/formats
 import ./rules/decisions { Decision }
+import ./rules/masks { Mask }
 import ./rules/pairs { Rename }
 import ./rules/partners
 import ./rules/rows { Row }
@@ -8,7 +9,7 @@ import ./rules/verdict { judge }
 import ./runs
 import ./saved { revise }
 
-pub live masks = saved.work.masks
+pub live enabled_masks = saved.work.masks
 pub live answers = saved.work.answers
 live grouping = saved.work.grouping
 pub live decided = saved.work.decisions
@@ -25,7 +26,10 @@ pub live candidate_unread =
 pub live unread_count = @release_unread.size + @candidate_unread.size
 
 live proposed = partners.propose(@release.results, @candidate.results, @answers)
-pub live all_rows = rows.compare(@release.results, @candidate.results, @proposed, @answers, @masks)
+
+pub live all_rows =
+  rows.compare(@release.results, @candidate.results, @proposed, @answers, @enabled_masks)
+
 pub live all_groups = @grouping.groups(@all_rows)
 pub live judgement = judge(@all_rows, @decided, @unread_count)
 
@@ -44,6 +48,11 @@ pub fn answer(renames: [Rename], is_same_test: Bool) {
   revise(it => {
     for rename in renames { it.answers[rename] = is_same_test }
   })
+}
+
+pub fn set_mask(mask: Mask, is_on: Bool) {
+  revise(it => it.masks =
+    Mask.all.filter(other => if other == mask { is_on } else { it.masks.has(other) }))
 }
 
 pub fn dismiss_unread() {

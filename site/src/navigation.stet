@@ -10,6 +10,7 @@ pub table Tab | label: Str {
   groups      | "Groups"
   renames     | "Renames"
   results     | "All results"
+  masks       | "Masks"
 }
 
 pub var tab = Tab.groups

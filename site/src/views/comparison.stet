@@ -3,6 +3,7 @@ import widgets/tabs
 import ../desk
 import ../navigation { Tab }
 import ./flow_chart { FlowChart }
+import ./mask_settings { MaskSettings }
 import ./rename_list { RenameList }
 import ./result_table { ResultTable }
 import ./test_dialog { TestDialog }
@@ -37,6 +38,7 @@ pub view Comparison() {
           :groups => <Triage/>
           :renames => <RenameList/>
           :results => <ResultTable/>
+          :masks => <MaskSettings/>
         }
       </tabs.Panel>
     </div>

@@ -111,7 +111,8 @@ view Member(row: Row, shows_category: Bool, shows_decision: Bool) {
       <span class="badge">{desk.decided.about(row)?.label else "Undecided"}</span>
     }
     if wording.history(row) is some(history) { <small>{history}</small> }
-    if row.category != :old_failure and rows.error_of(row.pair.before, desk.masks) is some(kind) {
+    if row.category != :old_failure
+        and rows.error_of(row.pair.before, desk.enabled_masks) is some(kind) {
       <small class="was">"Before: " <CauseText cause={:error(kind)}/></small>
     }
   </div>
