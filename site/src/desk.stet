@@ -4,7 +4,7 @@ import ./rules/decisions { Decision }
 import ./rules/masks { Mask }
 import ./rules/pairs { Rename }
 import ./rules/partners
-import ./rules/rows { Row }
+import ./rules/rows { Category, Row }
 import ./rules/verdict { judge }
 import ./runs
 import ./saved { revise }
@@ -35,11 +35,15 @@ pub live judgement = judge(@all_rows, @decided, @unread_count)
 
 pub live is_example = saved.pasted == runs.example
 
+pub fn count_of(category: Category) -> Int { @all_rows.count(row => row.category == category) }
+
 pub fn decide(chosen: [Row], decision: Decision?) {
   revise(it => it.decisions.decide(chosen, decision))
 }
 
-pub fn explain(chosen: [Row], note: Str) { revise(it => it.decisions.explain(chosen, note.trim())) }
+pub fn explain(chosen: [Row], note: Str, continues_step: Bool) {
+  revise(it => it.decisions.explain(chosen, note), continues_step: continues_step)
+}
 
 pub fn gather(chosen: [Row]) { revise(it => it.grouping.gather(chosen)) }
 pub fn release_group(chosen: [Row]) { revise(it => it.grouping.release(chosen)) }

@@ -1,8 +1,10 @@
 // Where on the desk the tester is.
 import extra/data_table { Query }
 import ./desk
+import ./rules/evidence
 import ./rules/results { TestId }
 import ./rules/rows { Category, Row }
+import ./rules/verdict { Ground }
 
 pub const groups_per_page = 20
 
@@ -32,7 +34,7 @@ pub fn show(chosen: Tab) { @tab = chosen }
 pub fn show_category(category: Category) {
   @tab = :results
   @query = Query {}.with_filter("category", category.name, true)
-  Window.scroll_into_view("work")
+  Window.scroll_to("work")
 }
 
 pub fn search_results(wanted: Query) { @query = wanted }
@@ -48,4 +50,21 @@ pub fn go_to_group(position: Int) {
 pub fn go_to_group_of(id: TestId) {
   position = desk.all_groups.find_where(group => group.rows.any(row => row.pair.id() == id))
   go_to_group(position else return)
+}
+
+// Goes to where one of the verdict's reasons can be seen or settled.
+pub fn go_to_reason(ground: Ground) {
+  match ground {
+    :unread_lines => Window.focus("unread")
+    :fixed => show_category(:fixed)
+    :nothing_ran => show_category(:skipped)
+    :unconfirmed_rename => {
+      @tab = :renames
+      Window.scroll_to("work")
+    }
+    else => {
+      citations = evidence.citations(ground, desk.all_groups, desk.decided)
+      go_to_group(citations.first()?.position else return)
+    }
+  }
 }

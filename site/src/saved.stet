@@ -40,12 +40,12 @@ pub fn start_over(fresh: Runs) {
   @history.clear()
 }
 
-// Makes a change to the review, as one step for Undo.
-pub fn revise(change: fn(edit Review)) {
+// Makes a change to the review, as one step for Undo, or as more of the latest step.
+pub fn revise(change: fn(edit Review), continues_step: Bool = false) {
   var revised = @work
   change(edit revised)
   if revised == @work { return }
-  @history.record(@work)
+  if not continues_step { @history.record(@work) }
   @parts.set("review", :work(revised))
 }
 

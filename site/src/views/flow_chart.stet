@@ -16,7 +16,7 @@ pub view FlowChart() {
     <Half side={:release} pointed={@pointed}/>
     <div class="categories" on.pointerleave={@pointed = none} on.focusout={@pointed = none}>
       for category in Category.all {
-        count = desk.all_rows.count(row => row.category == category)
+        count = desk.count_of(category)
         <button
           class="plain is-{category.name}"
           disabled={count == 0}

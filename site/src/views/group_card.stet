@@ -65,15 +65,7 @@ pub view GroupCard(group: Group, position: Int) {
     if not @ticked.is_empty() {
       <SplitButton group={group} ticked={@ticked} on.split={@ticks.clear()}/>
     }
-    if @shared is some(decision) {
-      <input
-        class="note"
-        aria-label="Why it's {decision.name}"
-        placeholder="Why is it {decision.name}? A reason or a ticket goes in the verdict."
-        value={desk.decided.notes_on(group.rows)}
-        on.change={desk.explain(group.rows, value)}
-      />
-    }
+    if @shared is some(decision) { <NoteField group={group} decision={decision}/> }
     <Suggestion group={group}/>
   </article>
 }
@@ -101,6 +93,22 @@ view DecisionButtons(group: Group, shared: Decision?) {
       </button>
     }
   </div>
+}
+
+// A note is saved as it's typed, and all that's typed in one visit to the field is undone together.
+view NoteField(group: Group, decision: Decision) {
+  var is_typing = false
+
+  <input
+    aria-label="Why it's {decision.name}"
+    placeholder="Why is it {decision.name}? Add a reason or a ticket."
+    value={desk.decided.notes_on(group.rows)}
+    on.input={
+      desk.explain(group.rows, value, @is_typing)
+      @is_typing = true
+    }
+    on.blur={@is_typing = false}
+  />
 }
 
 view Member(row: Row, shows_category: Bool, shows_decision: Bool) {

@@ -15,7 +15,12 @@ pub view UnreadList(side: Side, lines: [Unread]) {
 
 pub view UnreadNotice() {
   if desk.unread_count == 0 { return }
-  <section class="sheet notice" aria-label="Lines that weren't understood">
+  <section
+    id="unread"
+    tabindex="-1"
+    class="sheet notice"
+    aria-label="Lines that weren't understood"
+  >
     <p>
       <strong>"Some lines weren't understood. "</strong>
       "One might be a failure, so edit the runs, or else say that none is."

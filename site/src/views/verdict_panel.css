@@ -25,3 +25,23 @@ h2 { display: flex; align-items: center; gap: 0.5rem; font-size: 1.65rem; font-w
 .reasons { display: grid; gap: 0.7rem; margin: 0; padding: 1.1rem 1.25rem; list-style: none }
 .reasons > li { display: grid; grid-template-columns: auto minmax(0, 1fr); gap: 0.3rem 0.55rem }
 .reasons > li > :global(svg) { margin-top: 0.2em; color: var(--tone) }
+
+.reasons button { text-align: start; white-space: normal; cursor: pointer }
+.reason:hover, .citation:hover span { text-decoration: underline }
+
+.citation {
+  display: grid;
+  grid-column: 2;
+  grid-template-columns: minmax(0, 1fr);
+  gap: 0;
+  padding-inline-start: 0.55rem;
+  border-inline-start: 2px solid var(--tone);
+  border-radius: 0;
+  color: var(--muted-foreground);
+  font-size: 0.8rem;
+}
+
+.citation span { overflow: hidden; text-overflow: ellipsis; white-space: nowrap }
+.citation q { color: var(--foreground); overflow-wrap: anywhere }
+
+footer { display: grid; grid-template-columns: 1fr 1fr; gap: 0.5rem; padding: 0 1.25rem 1.1rem }

@@ -1,0 +1,60 @@
+// The verdict in full, as plain text for a ticket or a message.
+import ./desk
+import ./rules/evidence
+import ./rules/rows { Category, Row }
+import ./rules/verdict { Reason }
+import ./saved
+import ./wording
+
+pub fn text() -> Text {
+  paragraphs = [opening()] + desk.judgement.reasons.map(paragraph_on) + [method()]
+  paragraphs.map(lines => lines.join("\n")).join("\n\n") + "\n"
+}
+
+fn opening() -> List<Text> {
+  counts = Category.all.map(category => "{category.label} {desk.count_of(category)}")
+  [
+    "Verdict on {saved.pasted.name_of(:candidate)}: {desk.judgement.outcome.label}",
+    "",
+    "{saved.pasted.name_of(:release)} has {wording.totals(desk.release)}",
+    "{saved.pasted.name_of(:candidate)} has {wording.totals(desk.candidate)}",
+    counts.join(", "),
+  ]
+}
+
+fn paragraph_on(reason: Reason) -> List<Text> {
+  var lines: List<Text> = [wording.reason(reason)]
+  if reason.ground is :fixed | :unconfirmed_rename {
+    // Tests that pass are in no group.
+    for row in desk.all_rows {
+      if reason.ground.applies_to(row, desk.decided) { lines.push("- {name_of(row)}") }
+    }
+
+    return lines
+  }
+
+  for citation in evidence.citations(reason.ground, desk.all_groups, desk.decided) {
+    lines.push("- {wording.title(citation.part)}")
+    if not citation.note.is_empty() { lines.push("  Why: {citation.note}") }
+    for row in citation.part.rows { lines.push("  - {name_of(row)}") }
+  }
+
+  lines
+}
+
+fn name_of(row: Row) -> Text {
+  history = if wording.history(row) is some(words) { ", {words}" } else { "" }
+  "{row.pair.id().label()} ({row.category.label.lower_ascii()}{history})"
+}
+
+// A reader should know what was overlooked on the way to the verdict.
+fn method() -> List<Text> {
+  masked = desk.enabled_masks.map(mask => mask.label).join("; ")
+  var lines: List<Text> = ["Masked: {if masked.is_empty() { "nothing" } else { masked }}"]
+  dismissed = desk.release.unread.size + desk.candidate.unread.size - desk.unread_count
+  if dismissed > 0 {
+    lines.push("Set aside as not being results: {dismissed.with_noun("line", "lines")}")
+  }
+
+  lines
+}

@@ -1,0 +1,59 @@
+import test_tabs { css, open_tab }
+import ../page_helpers { open_with, press }
+
+with test_tabs
+
+test "the verdict and its report give each decided group, with the tester's note" {
+  tab = open_with(
+    "PASS one\nPASS two\nFAIL three\nFAIL four",
+    "FAIL one | slow: 5s\nFAIL two | slow: 6s\nPASS three\nDone",
+  )
+  tab.click("These aren't test results")
+  press(tab, 1, "Blocking")
+  tab.type("Why it's blocking", "SHOP-9")
+  tab.click("Copy report")
+  expect tab.texts(css(".citation > *")) == ["2 × slow: ‹duration›", "SHOP-9"]
+  expected = """
+    Verdict on Candidate: Blocked
+
+    Last release has 4 results: 2 failed, 0 skipped, 2 passed
+    Candidate has 3 results: 2 failed, 0 skipped, 1 passed
+    New failure 2, Changed 0, Skipped 0, Vanished 1, Old failure 0, Fixed 1, Renamed 0, Added 0, Passing 0
+
+    2 tests are marked blocking
+    - slow: ‹duration›
+      Why: SHOP-9
+      - one (new failure)
+      - two (new failure)
+
+    1 test that stopped running is undecided
+    - Was failing, and is now missing
+      - four (vanished)
+
+    1 test is fixed
+    - three (fixed)
+
+    Masked: Dates and times; Ids and hashes; IP addresses, random ports; Durations; Temporary paths; Line numbers
+    Set aside as not being results: 1 line
+
+    """
+  expect tab.copied() == expected
+  tab.click("Download")
+  expect tab.downloads().size == 1
+}
+
+test "a reason leads to where it can be settled" {
+  tab = open_tab("/")
+  tab.click("2 failing tests' renames are unconfirmed")
+  expect tab.is_visible("Paired under a new name")
+  tab.click("1 changed failure is undecided")
+  expect tab.is_focused(css("#group-3"))
+}
+
+test "a reason finds its group on a later page" {
+  failures = List.filled_by(25, n => "FAIL t{n} | code {n}").join("\n")
+  tab = open_with("FAIL old", "{failures}\nFAIL old")
+  expect tab.count(css(".group")) == 20
+  tab.click("1 old failure carries over")
+  expect tab.count(css(".group")) == 6 and tab.is_focused(css("#group-25"))
+}
