@@ -2,8 +2,7 @@
 import extra/data_table { Query }
 import ./desk
 import ./rules/evidence
-import ./rules/results { TestId }
-import ./rules/rows { Category, Row }
+import ./rules/rows { Category, Row, RowKey }
 import ./rules/verdict { Ground }
 
 pub const groups_per_page = 20
@@ -18,14 +17,9 @@ pub table Tab | label: Str {
 pub var tab = Tab.groups
 pub var query = Query {}
 var wanted_page = 1
-var opened: (TestId, Category)? = none
+var opened: RowKey? = none
 
-pub live inspected: Row? = if @opened is some((id, category)) {
-  desk.all_rows.first_where(row => row.category == category and row.pair.id() == id)
-} else {
-  none
-}
-
+pub live inspected: Row? = desk.all_rows.first_where(row => @opened == row.new_key)
 pub live page_count = max(1, desk.all_groups.size.ceil_div(groups_per_page))
 pub live shown_page = min(@wanted_page, @page_count)
 
@@ -38,7 +32,7 @@ pub fn show_category(category: Category) {
 }
 
 pub fn search_results(wanted: Query) { @query = wanted }
-pub fn open_test(id: TestId, category: Category) { @opened = (id, category) }
+pub fn open_test(row_key: RowKey) { @opened = row_key }
 pub fn close_test() { @opened = none }
 
 pub fn go_to_group(position: Int) {
@@ -47,8 +41,8 @@ pub fn go_to_group(position: Int) {
   Window.focus("group-{position}")
 }
 
-pub fn go_to_group_of(id: TestId) {
-  position = desk.all_groups.find_where(group => group.rows.any(row => row.pair.id() == id))
+pub fn go_to_group_of(row_key: RowKey) {
+  position = desk.all_groups.find_where(group => group.rows.any(row => row.new_key == row_key))
   go_to_group(position else return)
 }
 

@@ -1,8 +1,7 @@
 // What the tester has decided. She decides for a group, but it's kept for each test, so a test that
 // joins a tolerated group later isn't tolerated unseen.
 import json { Json }
-import ./results { TestId }
-import ./rows { Row, Sighting }
+import ./rows { Row, RowKey, Sighting }
 
 pub table Decision | label: Str {
   blocking         | "Blocking"
@@ -11,7 +10,7 @@ pub table Decision | label: Str {
 
 data Mark { decision: Decision, seen: Sighting, note: Text }
 
-pub type Decisions { marks: Map<TestId, Mark> = Map() }
+pub type Decisions { marks: Map<RowKey, Mark> = Map() }
 pub Decisions is Json
 
 pub fn Decisions.new() -> Decisions {
@@ -20,15 +19,13 @@ pub fn Decisions.new() -> Decisions {
   Decisions {}
 }
 
-// A test that's marked blocking stays so for as long as it has any trouble. One that's tolerated
-// has to be decided again if its trouble changes.
+// A test that's marked blocking stays so for as long as it has any trouble, under either name. One
+// that's tolerated has to be decided again if its trouble changes.
 fn Decisions.mark_on(self, row: Row) -> read Mark? {
-  mark = try @marks.get(row.pair.id())
-  if row.cause is not none and (mark.decision == :blocking or row.looks_like(mark.seen)) {
-    mark
-  } else {
-    none
-  }
+  if row.cause is none { return none }
+  if @marks.get(row.old_key) is some(earlier) and earlier.decision == :blocking { return earlier }
+  mark = try @marks.get(row.new_key)
+  if mark.decision == :blocking or row.looks_like(mark.seen) { mark } else { none }
 }
 
 pub fn Decisions.about(self, row: Row) -> Decision? { @mark_on(row)?.decision }
@@ -50,7 +47,7 @@ pub fn Decisions.notes_on(self, chosen: [Row]) -> Text {
 pub fn Decisions.decide(edit self, chosen: [Row], decision: Decision?) {
   // No other test is decided along with these.
   claim every other: Row {
-    if chosen.all(row => row.pair.id() != other.pair.id()) {
+    if chosen.all(row => have_different_keys(row, other)) {
       @about(other) == (old self).about(other)
     }
   }
@@ -58,15 +55,26 @@ pub fn Decisions.decide(edit self, chosen: [Row], decision: Decision?) {
   for row in chosen {
     if decision is some(made) {
       note = if @about(row) == made { @note_on(row) } else { "" }
-      @marks[row.pair.id()] = Mark { decision: made, seen: row.sighting(), note }
+      mark = Mark { decision: made, seen: row.sighting(), note }
+      @marks[row.old_key] = mark
+      @marks[row.new_key] = mark
     } else {
-      @marks.swap_remove(row.pair.id())
+      @marks.swap_remove(row.old_key)
+      @marks.swap_remove(row.new_key)
     }
   }
 }
 
+spec fn have_different_keys(a: Row, b: Row) -> Bool {
+  a.old_key != b.old_key
+    and a.old_key != b.new_key
+    and a.new_key != b.old_key
+    and a.new_key != b.new_key
+}
+
 pub fn Decisions.explain(edit self, chosen: [Row], note: Str) {
   for row in chosen {
-    if edit @marks.get(row.pair.id()) is some(mark) { mark.note = note }
+    if edit @marks.get(row.old_key) is some(mark) { mark.note = note }
+    if edit @marks.get(row.new_key) is some(mark) { mark.note = note }
   }
 }

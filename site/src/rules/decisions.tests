@@ -1,5 +1,5 @@
 import ./helpers { rows_of }
-import ./results { Result }
+import ./results { Result, Status }
 
 fn newly_failing(message: Str) -> Row { rows_of([], [Result("a", :failed, message)])[0] }
 
@@ -44,4 +44,33 @@ test "a note lasts as long as its decision" {
   expect made.note_on(row) == ""
   made.decide([row], none)
   expect made.about(row) is none
+}
+
+test "a blocking test still blocks when it's renamed" {
+  (before, after) = ([Result("adds item", :failed)], [Result("adds items", :failed)])
+  expect decided(rows_of(before, before)[0], :blocking).about(rows_of(before, after)[0])
+    == :blocking
+  expect decided(rows_of(before, after)[0], :blocking).about(rows_of(after, after)[0]) == :blocking
+}
+
+// The two names are alike, so these runs have both namesakes and renames.
+fn run_of(tests: [(Bool, Status)]) -> List<Result> {
+  var run = tests.map(
+    ((is_plural, status)) => Result(if is_plural { "adds items" } else { "adds item" }, status)
+  )
+  results.number_repeats(edit run)
+  run
+}
+
+test "a decision covers its own test and no other" (
+  was: List<(Bool, Status)>,
+  now: List<(Bool, Status)>,
+  decision: Decision,
+) {
+  troubled = rows_of(run_of(was), run_of(now)).filter(row => row.cause is not none)
+  for row in troubled {
+    made = decided(row, decision)
+    expect made.about(row) == decision
+    expect troubled.count(other => made.about(other) is not none) == 1
+  }
 }

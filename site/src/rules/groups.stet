@@ -1,8 +1,7 @@
 // Groups the tests whose trouble seems to have one cause, and lets the tester regroup them.
 import json { Json }
 import ./likeness
-import ./results { TestId }
-import ./rows { Category, Cause, Row, Sighting }
+import ./rows { Category, Cause, Row, RowKey, Sighting }
 
 // Two groups' errors have to be this alike, in percent, for a join to be suggested.
 const least_likeness = 60
@@ -14,13 +13,13 @@ pub data Group { key id: GroupId, rows: List<Row> }
 data Placement { number: Int, seen: Sighting }
 
 // The tests that were grouped by hand. One goes back to its cause's group if its trouble changes.
-pub type Grouping { placed: Map<TestId, Placement> = Map(), last_number: Int = 0 }
+pub type Grouping { placed: Map<RowKey, Placement> = Map(), last_number: Int = 0 }
 pub Grouping is Json
 
 pub fn Grouping.new() -> Grouping { Grouping {} }
 
 pub fn Grouping.id_for(self, row: Row) -> GroupId {
-  match @placed.get(row.pair.id()) {
+  match @placed.get(row.new_key) {
     some(placement) if row.looks_like(placement.seen) => :by_hand(placement.number)
     else => :by_cause(row.cause)
   }
@@ -31,12 +30,12 @@ pub fn Grouping.id_for(self, row: Row) -> GroupId {
 pub fn Grouping.gather(edit self, chosen: [Row]) {
   @last_number += 1
   for row in chosen {
-    @placed[row.pair.id()] = Placement { number: @last_number, seen: row.sighting() }
+    @placed[row.new_key] = Placement { number: @last_number, seen: row.sighting() }
   }
 }
 
 pub fn Grouping.release(edit self, chosen: [Row]) {
-  for row in chosen { @placed.swap_remove(row.pair.id()) }
+  for row in chosen { @placed.swap_remove(row.new_key) }
 }
 
 // The most pressing groups come first.

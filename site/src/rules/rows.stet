@@ -2,7 +2,7 @@
 import ./errors { ErrorKind }
 import ./masks { Mask }
 import ./pairs { Answers, Pair }
-import ./results { Result }
+import ./results { Result, TestId }
 
 // The most pressing come first.
 pub table Category | label: Str    | meaning: Str {
@@ -20,11 +20,18 @@ pub table Category | label: Str    | meaning: Str {
 // What a failing test has in common with others, or how a test came to stop running.
 pub type Cause = error(ErrorKind) | vanished(was_failing: Bool) | skipped(was_failing: Bool)
 
+// Tells a row from all the others. An id isn't enough, since each run numbers its own namesakes. So
+// `is_extra` marks a candidate's result whose id belongs to another test in the last release.
+pub data RowKey { id: TestId, is_extra: Bool = false }
+
 // Only this file can make a row, so the claims hold wherever one is used.
 pub type Row {
   pub readonly pair: Pair,
   pub readonly category: Category,
   pub readonly cause: Cause?,
+  // These differ only for a renamed test.
+  pub readonly old_key: RowKey,
+  pub readonly new_key: RowKey,
 }
   // A test is fixed only if it's seen to pass. One that's missing or skipped never is, and nor is
   // one that merely has a name like that of a test that passes.
@@ -57,10 +64,11 @@ pub fn compare(
     if row.category == :fixed { pairs.is_certain(row.pair, answers) }
   }
 
-  pairs.pair_up(before, after, partners, answers).map(pair => Row(pair, masks))
+  old_ids = Set.of(before.map(earlier => earlier.id))
+  pairs.pair_up(before, after, partners, answers).map(pair => Row(pair, old_ids, masks))
 }
 
-fn Row.new(pair: Pair, masks: [Mask]) -> Row {
+fn Row.new(pair: Pair, old_ids: Set<TestId>, masks: [Mask]) -> Row {
   claim identical(result.pair, pair)
   claim if pair.before is some(before)
       and pair.after is some(after)
@@ -78,10 +86,14 @@ fn Row.new(pair: Pair, masks: [Mask]) -> Row {
   }
 
   error = error_of(pair.after, masks)
+  own_key = RowKey { id: pair.id(), is_extra: old_ids.has(pair.id()) }
+  old_key = if pair.before is some(earlier) { RowKey { id: earlier.id } } else { own_key }
   Row {
     pair,
     category: category_of(pair, error == error_of(pair.before, masks)),
     cause: cause_of(pair, error),
+    old_key,
+    new_key: if pair.tie == :same_name { old_key } else { own_key },
   }
 }
 

@@ -3,8 +3,7 @@ import icons { Icon }
 import ../desk
 import ../rules/decisions { Decision }
 import ../rules/groups { Group }
-import ../rules/results { TestId }
-import ../rules/rows { Category, Row }
+import ../rules/rows { Category, Row, RowKey }
 import ../wording
 import ./marks { CategoryBadge, CauseText, TestLink }
 import ./regrouping { JoinButtons, SplitButton, Suggestion }
@@ -14,9 +13,9 @@ const preview_size = 6
 
 pub view GroupCard(group: Group, position: Int) {
   var is_open = false
-  var ticks = Set<TestId>()
+  var ticks = Set<RowKey>()
 
-  live ticked = group.rows.filter(row => @ticks.has(row.pair.id()))
+  live ticked = group.rows.filter(row => @ticks.has(row.new_key))
   live shared = desk.decided.shared_by(group.rows)
   live is_mixed = @shared is none and group.rows.any(row => desk.decided.about(row) is not none)
   live limit = if @is_open { group.rows.size } else { preview_size }
@@ -36,16 +35,16 @@ pub view GroupCard(group: Group, position: Int) {
       for at, cause in group.causes().first_items(@limit) key at { <CauseText cause={cause}/> }
     </h3>
     <ul class="members">
-      for row in group.rows.first_items(@limit) key row.pair.id() {
+      for row in group.rows.first_items(@limit) key row.new_key {
         <li>
           if group.rows.size > 1 {
             <input
               type="checkbox"
               title="Tick to split off"
               aria-label="Split off {row.pair.id().label()}"
-              checked={@ticks.has(row.pair.id())}
+              checked={@ticks.has(row.new_key)}
               on.change={
-                if checked { @ticks.add(row.pair.id()) } else { @ticks.swap_remove(row.pair.id()) }
+                if checked { @ticks.add(row.new_key) } else { @ticks.swap_remove(row.new_key) }
               }
             />
           }
@@ -113,7 +112,7 @@ view NoteField(group: Group, decision: Decision) {
 
 view Member(row: Row, shows_category: Bool, shows_decision: Bool) {
   <div class="member">
-    <TestLink id={row.pair.id()} category={row.category}/>
+    <TestLink id={row.pair.id()} row_key={row.new_key}/>
     if shows_category { <CategoryBadge category={row.category}/> }
     if shows_decision {
       <span class="badge">{desk.decided.about(row)?.label else "Undecided"}</span>

@@ -2,7 +2,7 @@
 import ../navigation
 import ../rules/renames
 import ../rules/results { TestId }
-import ../rules/rows { Category, Cause }
+import ../rules/rows { Category, Cause, RowKey }
 import ../wording
 
 pub view CategoryBadge(category: Category, count: Int? = none) {
@@ -32,8 +32,8 @@ pub view TestName(id: TestId) {
   <span class="test-name"><span class="muted">{suite}</span>{title}</span>
 }
 
-pub view TestLink(id: TestId, category: Category) {
-  <button class="plain test-link" on.click={navigation.open_test(id, category)}>
+pub view TestLink(id: TestId, row_key: RowKey) {
+  <button class="plain test-link" on.click={navigation.open_test(row_key)}>
     <TestName id={id}/>
   </button>
 }

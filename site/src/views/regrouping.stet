@@ -10,13 +10,13 @@ import ./picker { Choice, Picker }
 
 // The new group may be anywhere in the list, so the focus follows it there.
 fn gather(chosen: [Row]) {
-  first = chosen[0].pair.id()
+  first = chosen[0].new_key
   desk.gather(chosen)
   navigation.go_to_group_of(first)
 }
 
 fn release(chosen: [Row]) {
-  first = chosen[0].pair.id()
+  first = chosen[0].new_key
   desk.release_group(chosen)
   navigation.go_to_group_of(first)
 }

@@ -4,11 +4,12 @@ import extra/data_table { DataTable, FilterOption }
 import ../desk
 import ../navigation
 import ../rules/results { TestId }
-import ../rules/rows { Category, Row }
+import ../rules/rows { Category, Row, RowKey }
 import ../wording
 import ./marks { CategoryBadge, TestLink }
 
 data Entry {
+  row_key: RowKey,
   id: TestId,
   history: Text,
   category: Category,
@@ -21,6 +22,7 @@ Entry is fields.Fields
 
 fn entry_for(row: Row) -> Entry {
   Entry {
+    row_key: row.new_key,
     id: row.pair.id(),
     history: if row.pair.rename() is none { "" } else { wording.history(row) else "" },
     category: row.category,
@@ -45,7 +47,7 @@ live columns = [
 pub view ResultTable() {
   live table = data_table.table(
     @entries,
-    entry => "{entry.id.repeat} {entry.after} {entry.id.name}",
+    entry => "{entry.row_key.is_extra} {entry.row_key.id.repeat} {entry.id.name}",
     @columns,
     navigation.query,
     default_sort: "category",
@@ -67,7 +69,7 @@ pub view ResultTable() {
 
 view TestCell(entry: Entry) {
   <div class="test">
-    <TestLink id={entry.id} category={entry.category}/>
+    <TestLink id={entry.id} row_key={entry.row_key}/>
     if not entry.history.is_empty() { <small>{entry.history}</small> }
     if not entry.message.is_empty() {
       <samp>{wording.shortened(entry.message.cut('\n').0)}</samp>
