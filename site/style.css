@@ -3,12 +3,13 @@
 @palette { color: #3f51c9; gray: cool; buttons: ink }
 
 :root {
+  --page: light-dark(#f3f4f8, var(--sidebar));
   --radius: 8px;
   --mono: ui-monospace, "SF Mono", Menlo, Consolas, "DejaVu Sans Mono", monospace;
 }
 
 h1, h2, h3, p { margin: 0 }
-body { background: light-dark(#f3f4f8, var(--sidebar)) }
+body { background: var(--page) }
 
 /* Each category and status has one color, wherever it's drawn. */
 .is-new_failure, .is-failed { --hue: #e0393e }

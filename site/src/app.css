@@ -25,3 +25,15 @@ h1 :global(svg) {
   background: var(--foreground);
   color: var(--background);
 }
+
+/* Undo stays within reach, however far down the groups go. */
+@media (min-width: 62rem) {
+  .top-bar {
+    position: sticky;
+    top: 0;
+    z-index: 10;
+    margin: -0.6rem;
+    padding: 0.6rem;
+    background: var(--page);
+  }
+}

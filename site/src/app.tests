@@ -14,3 +14,17 @@ test "the first visit shows the example's verdict and its reasons" {
     "2 tests are fixed",
   ]
 }
+
+test "every tab fits a phone" {
+  tab = open_tab("/")
+  tab.resize(360, 740)
+  for name in ["Groups", "Renames", "All results", "Masks", "Edit runs"] {
+    tab.click(name)
+    expect not tab.overflows_horizontally(css("html"))
+  }
+}
+
+test "clicking and typing at random breaks nothing" {
+  set_time_limit(120s)
+  open_tab("/").run_random_steps(60)
+}

@@ -23,6 +23,13 @@ pub live inspected: Row? = desk.all_rows.first_where(row => @opened == row.new_k
 pub live page_count = max(1, desk.all_groups.size.ceil_div(groups_per_page))
 pub live shown_page = min(@wanted_page, @page_count)
 
+// A filter or a page that suited the old runs would only hide things in new ones.
+pub fn reset() {
+  @tab = :groups
+  @query = Query {}
+  @wanted_page = 1
+}
+
 pub fn show(chosen: Tab) { @tab = chosen }
 
 pub fn show_category(category: Category) {

@@ -5,6 +5,7 @@ with test_tabs
 
 test "the runs, groups, decisions and notes outlast a reload" {
   tab = open_with("PASS one\nPASS two", "FAIL one\nFAIL two")
+  press(tab, 1, "Split…")
   tab.click("Split off two")
   tab.click("Split off 1 test")
   press(tab, 2, "Blocking")

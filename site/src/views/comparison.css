@@ -13,8 +13,8 @@
   .comparison > :global(aside) {
     order: 1;
     position: sticky;
-    top: 1rem;
-    max-height: calc(100dvh - 2rem);
+    top: 4rem;
+    max-height: calc(100dvh - 5rem);
   }
 }
 
@@ -27,4 +27,14 @@
   padding: 0.6rem 1rem;
   border-radius: 10px;
   background: color-mix(in oklab, var(--primary-text) 12%, var(--card));
+}
+
+.waiting::after {
+  content: "";
+  display: inline-block;
+  width: 0.5rem;
+  height: 0.5rem;
+  margin-inline-start: 0.4rem;
+  border-radius: 50%;
+  background: var(--warning-mark);
 }

@@ -2,6 +2,7 @@
 import widgets/tabs
 import ../desk
 import ../navigation { Tab }
+import ../rules/verdict { Ground }
 import ./flow_chart { FlowChart }
 import ./mask_settings { MaskSettings }
 import ./rename_list { RenameList }
@@ -31,7 +32,7 @@ pub view Comparison() {
         selected={navigation.tab}
         on.select={navigation.show(value)}
       >
-        view label(tab) { {tab.label} }
+        view label(tab) { <TabLabel tab={tab}/> }
       </tabs.Tabs>
       <tabs.Panel id="work" class="panel">
         match navigation.tab {
@@ -44,4 +45,17 @@ pub view Comparison() {
     </div>
   </main>
   <TestDialog/>
+}
+
+// A dot marks a tab that has something which the verdict is waiting for.
+view TabLabel(tab: Tab) {
+  is_waiting = desk.judgement.reasons.any(reason => settles(tab, reason.ground))
+
+  <span class.waiting={is_waiting}>{tab.label}</span>
+}
+
+table settles(tab: Tab, ground: Ground) -> Bool {
+  :groups  | :undecided_new or :undecided_changed or :undecided_stopped => true
+  :renames | :unconfirmed_rename => true
+  _        | _                   => false
 }

@@ -3,10 +3,11 @@
   grid-template-columns: minmax(0, 1fr);
   gap: 0.6rem;
   border-inline-start: 4px solid var(--hue);
-  scroll-margin: 3rem;
+  scroll-margin: 4rem;
 }
 
-.group:focus { outline: 2px solid var(--hue) }
+.group.settled { border-inline-start-color: var(--border); background: var(--muted) }
+.group:focus { outline: 2px solid var(--ring) }
 .group > .link { justify-self: start }
 
 header, .tally, .decision { display: flex; flex-wrap: wrap; align-items: center; gap: 0.4rem }
@@ -18,11 +19,9 @@ header, .tally, .decision { display: flex; flex-wrap: wrap; align-items: center;
 h3 { display: grid; gap: 0.25rem; font-size: 0.95rem; font-weight: 600; line-height: 1.6 }
 
 .members { display: grid; gap: 0.35rem; margin: 0; padding: 0; list-style: none }
-.members li { display: flex; gap: 0.6rem }
 
 .member {
   display: flex;
-  flex: 1;
   flex-wrap: wrap;
   align-items: baseline;
   gap: 0.1rem 0.6rem;
@@ -31,3 +30,8 @@ h3 { display: grid; gap: 0.25rem; font-size: 0.95rem; font-weight: 600; line-hei
 
 .member small { color: var(--muted-foreground); overflow-wrap: anywhere }
 .was { flex-basis: 100% }
+
+@media (max-width: 40rem) {
+  .decision { flex-basis: 100% }
+  .decision button { flex: 1 }
+}

@@ -6,67 +6,57 @@ import ../rules/groups { Group }
 import ../rules/rows { Category, Row, RowKey }
 import ../wording
 import ./marks { CategoryBadge, CauseText, TestLink }
-import ./regrouping { JoinButtons, SplitButton, Suggestion }
+import ./regrouping { RegroupButtons, Splitter, Suggestion }
 
 // A long group shows this many of its tests, and of its messages, until it's opened.
 const preview_size = 6
 
 pub view GroupCard(group: Group, position: Int) {
   var is_open = false
-  var ticks = Set<RowKey>()
+  var is_splitting = false
 
-  live ticked = group.rows.filter(row => @ticks.has(row.new_key))
   live shared = desk.decided.shared_by(group.rows)
-  live is_mixed = @shared is none and group.rows.any(row => desk.decided.about(row) is not none)
   live limit = if @is_open { group.rows.size } else { preview_size }
 
   <article
     id="group-{position}"
     tabindex="-1"
     class="group sheet is-{group.category().name}"
+    class.settled={@shared == :tolerated}
     aria-label={wording.title(group)}
   >
     <header>
       <Tally group={group}/>
-      <JoinButtons group={group}/>
+      <RegroupButtons group={group} is_splitting={edit @is_splitting}/>
       <DecisionButtons group={group} shared={@shared}/>
     </header>
     <h3>
       for at, cause in group.causes().first_items(@limit) key at { <CauseText cause={cause}/> }
     </h3>
-    <ul class="members">
-      for row in group.rows.first_items(@limit) key row.new_key {
-        <li>
-          if group.rows.size > 1 {
-            <input
-              type="checkbox"
-              title="Tick to split off"
-              aria-label="Split off {row.pair.id().label()}"
-              checked={@ticks.has(row.new_key)}
-              on.change={
-                if checked { @ticks.add(row.new_key) } else { @ticks.swap_remove(row.new_key) }
-              }
-            />
-          }
-          <Member
-            row={row}
-            shows_category={row.category != group.category()}
-            shows_decision={@is_mixed}
-          />
-        </li>
+    if @is_splitting {
+      <Splitter group={group} on.close={@is_splitting = false}/>
+    } else {
+      <Members group={group} limit={@limit}/>
+      if group.rows.size > preview_size {
+        <button class="link" on.click={@is_open = not @is_open}>
+          if @is_open { "Show fewer" } else { "Show all {group.rows.size.with_commas()} tests" }
+        </button>
       }
-    </ul>
-    if group.rows.size > preview_size {
-      <button class="link" on.click={@is_open = not @is_open}>
-        if @is_open { "Show fewer" } else { "Show all {group.rows.size.with_commas()} tests" }
-      </button>
-    }
-    if not @ticked.is_empty() {
-      <SplitButton group={group} ticked={@ticked} on.split={@ticks.clear()}/>
     }
     if @shared is some(decision) { <NoteField group={group} decision={decision}/> }
     <Suggestion group={group}/>
   </article>
+}
+
+view Members(group: Group, limit: Size) {
+  live is_mixed = Set.of(group.rows.map(row => desk.decided.about(row))).size > 1
+  live category = group.category()
+
+  <ul class="members">
+    for row in group.rows.first_items(limit) key row.new_key {
+      <Member row={row} shows_category={row.category != @category} shows_decision={@is_mixed}/>
+    }
+  </ul>
 }
 
 view Tally(group: Group) {
@@ -111,7 +101,7 @@ view NoteField(group: Group, decision: Decision) {
 }
 
 view Member(row: Row, shows_category: Bool, shows_decision: Bool) {
-  <div class="member">
+  <li class="member">
     <TestLink id={row.pair.id()} row_key={row.new_key}/>
     if shows_category { <CategoryBadge category={row.category}/> }
     if shows_decision {
@@ -122,5 +112,5 @@ view Member(row: Row, shows_category: Bool, shows_decision: Bool) {
         and rows.error_of(row.pair.before, desk.enabled_masks) is some(kind) {
       <small class="was">"Before: " <CauseText cause={:error(kind)}/></small>
     }
-  </div>
+  </li>
 }

@@ -54,10 +54,8 @@ view Catch(mask: Mask) {
       if texts.size > most_shown {
         <small>"and {(texts.size - most_shown).with_commas()} more"</small>
       }
-    } else if desk.enabled_masks.has(mask) {
-      <small>"These runs have none, such as {mask.sample}"</small>
     } else {
-      <small>"It would mask the likes of {mask.sample}"</small>
+      <small>"For details such as {mask.sample}"</small>
     }
   </div>
 }

@@ -3,9 +3,9 @@ import icons { Icon }
 import ../desk
 import ../navigation
 import ../rules/groups { Group }
-import ../rules/rows { Row }
+import ../rules/rows { Row, RowKey }
 import ../wording
-import ./marks { CauseText }
+import ./marks { CategoryBadge, CauseText, TestName }
 import ./picker { Choice, Picker }
 
 // The new group may be anywhere in the list, so the focus follows it there.
@@ -21,30 +21,62 @@ fn release(chosen: [Row]) {
   navigation.go_to_group_of(first)
 }
 
-pub view SplitButton(group: Group, ticked: [Row], on.split) {
-  <div class="row">
-    <button
-      class="small primary"
-      disabled={ticked.size == group.rows.size}
-      on.click={
-        gather(ticked)
-        on.split()
+pub view Splitter(group: Group, on.close) {
+  var ticks = Set<RowKey>()
+
+  live ticked = group.rows.filter(row => @ticks.has(row.new_key))
+
+  fn split() {
+    gather(@ticked)
+    on.close()
+  }
+
+  <fieldset class="splitter">
+    <legend>"Tick the tests that have another cause. At least one has to stay."</legend>
+    <div class="ticks">
+      for row in group.rows key row.new_key {
+        <label>
+          <input
+            type="checkbox"
+            aria-label="Split off {row.pair.id().label()}"
+            checked={@ticks.has(row.new_key)}
+            on.change={
+              if checked { @ticks.add(row.new_key) } else { @ticks.swap_remove(row.new_key) }
+            }
+          />
+          <TestName id={row.pair.id()}/>
+          <CategoryBadge category={row.category}/>
+        </label>
       }
-    >
-      <Icon name={icons.split}/>"Split off {ticked.size.with_noun("test", "tests")}"
-    </button>
-    if ticked.size == group.rows.size {
-      <small class="muted">"At least one test has to stay."</small>
-    }
-  </div>
+    </div>
+    <div class="row">
+      <button
+        class="small primary"
+        disabled={not 0 < @ticked.size < group.rows.size}
+        on.click={split()}
+      >
+        "Split off {@ticked.size.with_noun("test", "tests")}"
+      </button>
+      <button class="small" on.click={on.close()}>"Cancel"</button>
+    </div>
+  </fieldset>
 }
 
-pub view JoinButtons(group: Group) {
+pub view RegroupButtons(group: Group, edit is_splitting: Bool) {
   var is_picking = false
 
   if group.id is :by_hand(_) {
     <button class="small ghost" on.click={release(group.rows)}>
       <Icon name={icons.rotate_ccw}/>"Regroup by message"
+    </button>
+  }
+  if group.rows.size > 1 {
+    <button
+      class="small ghost"
+      aria-expanded={@is_splitting}
+      on.click={@is_splitting = not @is_splitting}
+    >
+      <Icon name={icons.split}/>"Split…"
     </button>
   }
   if desk.all_groups.size > 1 {

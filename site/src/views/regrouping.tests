@@ -5,6 +5,7 @@ with test_tabs
 
 test "a test that's split off gets a decision of its own" {
   tab = open_tab("/")
+  press(tab, 1, "Split…")
   tab.click("Split off refunds > refunds a whole order")
   tab.click("Split off 1 test")
   expect members(tab, 1).size == 3 and members(tab, 3) == ["refunds > refunds a whole order"]
@@ -20,6 +21,8 @@ test "a test that's split off gets a decision of its own" {
 
 test "a whole group can't be split off" {
   tab = open_tab("/")
+  press(tab, 2, "Split…")
+  expect tab.is_disabled("Split off 0 tests")
   tab.click("Split off cart > shows tax for EU addresses")
   tab.click("Split off cart > shows tax for US addresses")
   expect tab.is_disabled("Split off 2 tests")

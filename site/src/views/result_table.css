@@ -1,4 +1,4 @@
-.results { --background: var(--card) }
+.results :global(:is(tr, th, td)) { background: var(--card) }
 
 .test {
   display: grid;

@@ -4,6 +4,7 @@ import icons { Icon }
 import widgets/dialog
 import ../desk
 import ../formats/formats
+import ../navigation
 import ../runs { Runs }
 import ../saved
 import ./run_field { RunField }
@@ -21,6 +22,7 @@ pub view RunEditor(is_new: Bool, on.close) {
 
     if is_new and not desk.is_example and not await confirm_replacing() { return }
     if is_new { saved.start_over(@draft) } else { saved.change_runs(@draft) }
+    navigation.reset()
     await on.close()
   }
 

@@ -11,3 +11,6 @@ dl div {
 }
 
 dd { margin: 0; font-weight: 600 }
+
+/* The diff's toolbar counts files, which means nothing for a message. */
+.message-diff > :global(:first-child) { display: none }

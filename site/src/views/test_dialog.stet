@@ -54,7 +54,7 @@ view Messages(before: Str, after: Str) {
       path="The message, before and now"
       before="{before}\n"
       after="{after}\n"
-      layout={:inline}
+      class="message-diff"
     />
   }
 }

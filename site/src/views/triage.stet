@@ -26,12 +26,12 @@ pub view Triage() {
     if desk.all_groups.is_empty() {
       <p class="empty">"No test fails, and none has stopped running."</p>
     }
-    for at in start..min(start + groups_per_page, desk.all_groups.size) key desk.all_groups[at].id {
-      section = section_of(desk.all_groups[at].category())
+    for at, group in desk.all_groups if start <= at < start + groups_per_page {
+      section = section_of(group.category())
       if at == start or section != section_of(desk.all_groups[at - 1].category()) {
         <hgroup><h2>{section.title}</h2><p>{section.advice}</p></hgroup>
       }
-      <GroupCard group={desk.all_groups[at]} position={at}/>
+      <GroupCard group={group} position={at}/>
     }
     if navigation.page_count > 1 {
       <Pagination
