@@ -11,7 +11,7 @@ import ./regrouping { RegroupButtons, Splitter, Suggestion }
 // A long group shows this many of its tests, and of its messages, until it's opened.
 const preview_size = 6
 
-pub view GroupCard(group: Group, position: Int) {
+pub view GroupCard(group: Group, id: HtmlName) {
   var is_open = false
   var is_splitting = false
 
@@ -19,7 +19,7 @@ pub view GroupCard(group: Group, position: Int) {
   live limit = if @is_open { group.rows.size } else { preview_size }
 
   <article
-    id="group-{position}"
+    id={id}
     tabindex="-1"
     class="group sheet is-{group.category().name}"
     class.settled={@shared == :tolerated}

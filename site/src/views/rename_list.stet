@@ -31,7 +31,7 @@ pub view RenameList() {
         </hgroup>
         if @guesses.size > 1 {
           <button class="small" on.click={desk.answer(@guesses, true)}>
-            "Confirm all {@guesses.size}"
+            "Confirm all {@guesses.size.with_commas()}"
           </button>
         }
       </header>

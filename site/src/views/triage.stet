@@ -31,7 +31,7 @@ pub view Triage() {
       if at == start or section != section_of(desk.all_groups[at - 1].category()) {
         <hgroup><h2>{section.title}</h2><p>{section.advice}</p></hgroup>
       }
-      <GroupCard group={group} position={at}/>
+      <GroupCard group={group} id="group-{at}"/>
     }
     if navigation.page_count > 1 {
       <Pagination

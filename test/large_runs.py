@@ -1,0 +1,124 @@
+#!/usr/bin/env python3
+"""Drives the built page in Chromium with two runs of 10,000 tests, and prints each step's time."""
+import functools
+import http.server
+import json
+import os
+import shutil
+import subprocess
+import sys
+import tempfile
+import threading
+import time
+
+TESTS = 10_000
+
+# These are defined in the page, for the steps to use.
+HELPERS = """
+window.all = selector => [...document.querySelectorAll(selector)]
+window.press = text => all("button").find(button => button.textContent.trim() == text).click()
+window.shows = text => all("p, button, h2").some(it => it.textContent.includes(text))
+window.fill = (label, text) => {
+  const field = all("input, textarea").find(it => it.ariaLabel == label)
+  field.value = text
+  field.dispatchEvent(new InputEvent("input", { bubbles: true }))
+}
+"""
+
+
+def report(is_candidate):
+    """In each 20 tests, one always fails, one starts to fail in its own way, and two are moved."""
+    cases = []
+    for n in range(TESTS):
+        package = "moved" if is_candidate and n % 10 == 2 else "shop"
+        message = None
+        if n % 20 == 0:
+            message = f"TimeoutException: no answer after {n + is_candidate} ms"
+        elif n % 20 == 1 and is_candidate:
+            message = f"AssertionError: expected the basket to hold {n} items, but it was empty"
+        stack = "\n\tat com.shop.Basket.total(Basket.java:41)" * 20
+        failure = f"<failure>{message}{stack}</failure>" if message else ""
+        names = f'classname="com.{package}.Suite{n // 50}" name="handlesCase_{n}"'
+        cases.append(f"<testcase {names}>{failure}</testcase>")
+    return "<testsuite name='é'>\n" + "\n".join(cases) + "\n</testsuite>"
+
+
+class Browser:
+    """Speaks the DevTools protocol, which Chromium reads from descriptor 3 and writes to 4."""
+
+    def __init__(self, program, profile, address):
+        flags = ["--headless", "--remote-debugging-pipe", f"--user-data-dir={profile}"]
+        flags += ["--window-size=1360,900"] + (["--no-sandbox"] if os.geteuid() == 0 else [])
+        command = ["sh", "-c", 'exec "$@" 3<&0 4>&1 >/dev/null 2>&1', "sh", program, *flags]
+        self.process = subprocess.Popen(command, stdin=subprocess.PIPE, stdout=subprocess.PIPE)
+        self.session = {}
+        target = self.call("Target.createTarget", url="about:blank")
+        self.session = self.call("Target.attachToTarget", flatten=True, **target)
+        self.call("Page.enable")
+        self.call("Page.addScriptToEvaluateOnNewDocument", source=HELPERS)
+        self.call("Page.navigate", url=address)
+
+    def call(self, method, **params):
+        request = {"id": 1, "method": method, "params": params, **self.session}
+        self.process.stdin.write(json.dumps(request).encode() + b"\0")
+        self.process.stdin.flush()
+        while True:
+            reply = json.loads(b"".join(iter(lambda: self.process.stdout.read(1) or b"\0", b"\0")))
+            if "id" in reply:
+                return reply["result"]
+
+    def evaluate(self, code):
+        answer = self.call("Runtime.evaluate", expression=code)
+        assert "exceptionDetails" not in answer, answer
+        return answer["result"].get("value")
+
+    def step(self, title, code, expected):
+        start = time.monotonic()
+        self.evaluate(code)
+        while not self.evaluate(f"window.shows?.({json.dumps(expected)})"):
+            assert time.monotonic() - start < 60, f"{title}: never showed {expected!r}"
+            time.sleep(0.01)
+        print(f"{time.monotonic() - start:6.2f} s  {title}", flush=True)
+
+
+def fill(label, text):
+    return f"fill({json.dumps(label)}, {json.dumps(text)})"
+
+
+def work_through(step):
+    step("open", "", "Paste your runs")
+    step("edit", "press('Paste your runs')", "No results yet")
+    step("paste", fill("Last release's results", report(False)), "10,000 results: 500 failed")
+    step("paste", fill("Candidate's results", report(True)), "10,000 results: 1,000 failed")
+    step("name", fill("Candidate's name", "rc1"), "10,000 results")
+    step("compare", "press('Compare')", "500 new failures are undecided")
+    step("decide", "press('Tolerated')", "499 new failures are undecided")
+    step("note", fill("Why it's tolerated", "SHOP-1"), "SHOP-1")
+    step("join", "press('Join them')", "Regroup by message")
+    step("renames", "press('Renames')", "Confirm all 1,000")
+    step("confirm", "press('Confirm all 1,000')", "Renamed 1,000")
+    step("table", "press('All results')", "Columns")
+    step("masks", "press('Masks')", "What doesn't count")
+
+
+def main():
+    program = os.environ.get("CHROME_PATH") or shutil.which("chromium")
+    if not program:
+        with open(os.environ["SKIP_FILE"], "w") as skip:
+            skip.write("Chromium wasn't found.")
+        sys.exit(0)
+
+    files = functools.partial(http.server.SimpleHTTPRequestHandler, directory=os.environ["SITE"])
+    server = http.server.ThreadingHTTPServer(("127.0.0.1", 0), files)
+    threading.Thread(target=server.serve_forever, daemon=True).start()
+    with tempfile.TemporaryDirectory(ignore_cleanup_errors=True) as profile:
+        browser = Browser(program, profile, f"http://127.0.0.1:{server.server_port}/")
+        try:
+            work_through(browser.step)
+        finally:
+            browser.process.terminate()
+            browser.process.wait()
+
+
+if __name__ == "__main__":
+    main()
