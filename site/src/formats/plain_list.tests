@@ -50,12 +50,23 @@ expect read("not ok 1 - a\nok 2 - b # SKIP slow").results
   == [Result("a", :failed), Result("b", :skipped, "slow")]
 
 test "a word in a name never turns a failure into a pass" {
-  line = each("returns 200 OK ... FAILED", "pass through FAIL", "pass through: failed")
+  line = each(
+    "returns 200 OK ... FAILED",
+    "pass through FAIL",
+    "shows PENDING badge FAILED",
+    "shows PENDING badge ... failed",
+    "pass through: failed",
+  )
   expect read(line).results.map(one => one.status) == [:failed]
 }
 
 test "a line that could be a pass or a failure is left unread" {
-  line = each("ok button works FAILED", "OK button works FAIL", "fail returns 200 OK")
+  line = each(
+    "ok button works FAILED",
+    "OK button works FAIL",
+    "fail returns 200 OK",
+    "PENDING orders load FAILED: boom",
+  )
   expect read(line) == Reading { unread: [Unread { line: 1, text: line }] }
 }
 

@@ -11,6 +11,7 @@ const padding = ascii_set(" \r\"")
 pub type Layout {
   separator: csv.Separator,
   has_header: Bool,
+  columns: Int,
   name: Int,
   status: Int,
   message: Int?,
@@ -26,7 +27,7 @@ pub fn layout_of(text: Str) -> Layout? {
     if named_layout(cells, separator) is some(layout) { return layout }
     status =
       cells[..2].find_last_where(cell => reading.status_named(cell) is not none) else continue
-    return Layout { separator, has_header: false, name: 1 - status, status, message: 2 }
+    return Layout { separator, has_header: false, columns: 3, name: 1 - status, status, message: 2 }
   }
 
   none
@@ -40,6 +41,7 @@ fn named_layout(titles: [Text], separator: csv.Separator) -> Layout? {
   Layout {
     separator,
     has_header: true,
+    columns: titles.size,
     name: try column(titles, ["test", "name", "test name", "test case", "testcase", "title"]),
     status: try column(titles, ["status", "result", "outcome"]),
     message: column(titles, [
@@ -82,8 +84,8 @@ fn Layout.result_in(self, cells: [Text]) -> Result? {
   )
 }
 
-// With no header, the message is the rest of the row, even if it has commas that aren't in quotes.
+// A message in the last column is the rest of the row, even if it has commas that aren't in quotes.
 fn Layout.message_in(self, cells: [Text]) -> Text {
   at = @message else return ""
-  if at >= cells.size { "" } else if @has_header { cells[at] } else { @joined(cells[at..]) }
+  if at >= cells.size { "" } else if at + 1 < @columns { cells[at] } else { @joined(cells[at..]) }
 }

@@ -21,3 +21,4 @@ test "a table needs no header" {
 
 expect layout_of("FAIL a | got 1, not 2") is none
 expect read_table("a,fail,\"never closed\nb,fail") fails csv.ParseError { line: 1, .. }
+expect read_table("name,status,error\na,fail,got 1, not 2").results[0].message == "got 1, not 2"

@@ -1,0 +1,103 @@
+// Finds the status and the name on one line of a plain list.
+import ../rules/masks
+import ../rules/results { Status }
+import ./reading
+
+const brackets = ascii_set("[]():")
+const punctuation = ascii_set(" \t.:|-")
+const tap_numbering = ascii_set("0123456789")
+
+// A test's line. If the status comes first, `name` may still have the message on its end.
+pub data Heading { status: Status, name: Str, message: Str? = none }
+
+// A name can have a word such as OK or PENDING in it. So a failure is looked for before any other
+// status inside a line, and a line that may yet be a failure isn't taken for anything else.
+pub fn heading_of(whole_line: Str) -> Heading? {
+  line = whole_line.trim_prefix("--- ").trim()
+  heading = try (tap_heading(line)
+    else status_first(line)
+    else status_inside(line, :failed)
+    else status_last(without_progress(line))
+    else lowercase_first(line)
+    else status_inside(line, :skipped))
+
+  may_have_failed = line.starts_with_no_case_ascii("fail ")
+    or heading.name.words().list().any(word => word.trim_chars(brackets) is "FAIL" | "FAILED")
+  if heading.name.is_blank() or (heading.status != :failed and may_have_failed) { return none }
+  heading
+}
+
+pub fn is_plainly_test(line: Str) -> Bool {
+  word = line.trim_prefix("--- ").words_n(2).first() else return false
+  tap_heading(line) is not none or (loud_status(word) is not none and not word.contains("ERROR"))
+}
+
+// A status in capitals, or a tick or a cross, which is unlikely to be just a word in a sentence.
+fn loud_status(word: Str) -> Status? {
+  if word == word.upper_ascii() { status_of(word) } else { none }
+}
+
+fn status_of(word: Str) -> Status? { reading.status_named(word.trim_chars(brackets)) }
+
+// "not ok 3 - name", or "ok 4 - name # SKIP reason".
+fn tap_heading(line: Str) -> Heading? {
+  rest = try (line.strip_prefix("ok ") else line.strip_prefix("not ok "))
+  title = rest.trim_start_chars(tap_numbering).trim_start_chars(punctuation)
+  for directive in ["# SKIP", "# skip", "# TODO", "# todo"] {
+    if title.cut_text(directive) is (name, some(reason)) {
+      return Heading { status: :skipped, name, message: reason }
+    }
+  }
+
+  Heading {
+    status: if line.starts_with("ok") { :passed } else { :failed },
+    name: title,
+    message: "",
+  }
+}
+
+// "FAIL name" or "✓ name".
+fn status_first(line: Str) -> Heading? {
+  word = try line.words_n(2).first()
+  Heading { status: try loud_status(word), name: line[word.size..].trim_start_chars(punctuation) }
+}
+
+// "name FAILED message".
+fn status_inside(line: Str, status: Status) -> Heading? {
+  var rest = line
+  while rest.words_n(2).first() is some(word) {
+    name = line[..line.size - rest.size].trim_end_chars(punctuation)
+    rest = rest[word.size..].trim_start()
+    if loud_status(word) == status {
+      return Heading { status, name, message: without_progress(rest.trim_start_chars(punctuation)) }
+    }
+  }
+
+  none
+}
+
+// "name PASSED", "name ... ok" or "name: failed".
+fn status_last(line: Str) -> Heading? {
+  word = try line.words().list().last()
+  start = line.trim_suffix(word).trim_end()
+  is_set_apart = start.ends_with("...") or start.ends_with(":") or start.ends_with(" -")
+  status = try if is_set_apart { status_of(word) } else { loud_status(word) }
+  Heading { status, name: start.trim_end_chars(punctuation), message: "" }
+}
+
+// "pass name". Only the short words count, since "Failed to connect" is a stray message.
+fn lowercase_first(line: Str) -> Heading? {
+  (first, some(name)) = line.cut(' ') else return none
+  if first.lower_ascii().trim_chars(brackets) is not "pass" | "fail" | "skip" { return none }
+  Heading { status: try status_of(first), name }
+}
+
+// Drops what runners put after a status, such as "[ 40%]" or "(12 ms)".
+fn without_progress(text: Str) -> Str {
+  if text.ends_with("%]") { text.cut_last('[').0.trim() } else { without_duration(text) }
+}
+
+pub fn without_duration(text: Str) -> Str {
+  (start, some(end)) = text.cut_last('(') else return text
+  if masks.masked(end, [:durations]) == "‹duration›)" { start.trim() } else { text }
+}
