@@ -73,6 +73,8 @@ spec fn have_different_keys(a: Row, b: Row) -> Bool {
 }
 
 pub fn Decisions.explain(edit self, chosen: [Row], note: Str) {
+  claim every other: Row { @about(other) == (old self).about(other) }
+
   for row in chosen {
     if edit @marks.get(row.old_key) is some(mark) { mark.note = note }
     if edit @marks.get(row.new_key) is some(mark) { mark.note = note }

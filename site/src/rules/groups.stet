@@ -40,8 +40,13 @@ pub fn Grouping.release(edit self, chosen: [Row]) {
 
 // The most pressing groups come first.
 pub fn Grouping.groups(self, all: [Row]) -> List<Group> {
-  // However they've been split and joined, the groups hold as many tests as are in trouble.
+  // However they've been split and joined, the groups hold each test in trouble, and no more.
   claim result.sum(group => group.rows.size) == all.count(row => row.cause is not none)
+  claim every row in all {
+    if row.cause is not none {
+      any group in result { group.rows.has(row) }
+    }
+  }
 
   troubled = all.filter(row => row.cause is not none)
   by_id = troubled.group_by(row => @id_for(row))
@@ -50,6 +55,11 @@ pub fn Grouping.groups(self, all: [Row]) -> List<Group> {
   prove found.sum(group => group.rows.size) == by_id.entry_list().sum(entry => entry.value.size)
   prove every entry in by_id.entry_list() { entry.value.sum(_ => 1) == entry.value.size }
   prove found.sum(group => group.rows.size) == troubled.size
+  prove every row in troubled { by_id[@id_for(row)].has(row) }
+  prove every row in troubled {
+    any group in found { group.rows.has(row) }
+  }
+
   found.sort_by(group => (Int(group.category()), -group.rows.size))
   found
 }

@@ -61,7 +61,10 @@ pub fn compare(
   }
 
   claim every row in result {
-    if row.category == :fixed { pairs.is_certain(row.pair, answers) }
+    (row.category == :fixed)
+      == (row.pair.was(:failed)
+        and row.pair.is_now(:passed)
+        and pairs.is_certain(row.pair, answers))
   }
 
   old_ids = Set.of(before.map(earlier => earlier.id))

@@ -48,7 +48,10 @@ pub fn judge(all: [Row], decided: Decisions, unread_lines: Size) -> Verdict {
   // Nobody gets an approval just by deleting or skipping a test.
   claim if result.outcome == :approved {
     every row in all {
-      if row.pair.has_stopped() { decided.about(row) == :tolerated }
+      if row.pair.before?.status is some(:passed | :failed)
+          and row.pair.after?.status is none | some(:skipped) {
+        decided.about(row) == :tolerated
+      }
     }
   }
 
