@@ -46,8 +46,9 @@ test "a vanished test can be paired by hand" {
 
 test "the example is approved once its groups are tolerated and its renames confirmed" {
   tab = open_tab("/")
+  expect tab.texts(css(".waiting")) == ["Groups", "Renames"]
   for group in 1..=7 { press(tab, group, "Tolerated") }
-  expect outcome(tab) == "Not approved yet"
+  expect outcome(tab) == "Not approved yet" and tab.texts(css(".waiting")) == ["Renames"]
   tab.click("Renames")
   tab.click("Confirm all 4")
   expect outcome(tab) == "Approved"

@@ -25,4 +25,6 @@ test "a test's dialog has its unmasked messages" {
   expect tab.has_text(css("dialog"), "#48213") and tab.has_text(css("dialog"), "SHOP-412")
   tab.click("Close")
   expect tab.count(css("dialog")) == 0
+  tab.click("checkout > pays by card")
+  expect tab.is_visible("The message now") and tab.has_text(css("dialog"), "5003 ms")
 }

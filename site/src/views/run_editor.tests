@@ -23,6 +23,7 @@ test "a half-filled form can't be compared, and canceling it loses nothing" {
 
 test "runs that were pasted the wrong way round can be swapped" {
   tab = open_with("PASS a", "FAIL a")
+  tab.click("Masks")
   tab.click("Edit runs")
   tab.click("Swap them")
   tab.click("Compare")
@@ -61,6 +62,10 @@ test "a line that wasn't understood withholds approval until it's dismissed" {
   expect outcome(tab) == "Approved"
   change_candidate(tab, "PASS a\nFIAL b\nFIAL c")
   expect tab.texts(css(".unread li")) == ["Candidate, line 3: FIAL c"]
+}
+
+test "so does one in the last release" {
+  expect reasons(open_with("PASS a\nPSAS b", "PASS a")) == ["1 pasted line wasn't understood"]
 }
 
 test "a file can be dropped on a run, and one that's cut short is refused" {

@@ -1,5 +1,5 @@
 import test_tabs { css, open_tab }
-import ../page_helpers { in_group, members, outcome, press, reasons }
+import ../page_helpers { in_group, members, open_with, outcome, press, reasons }
 
 with test_tabs
 
@@ -51,4 +51,25 @@ test "a decision and its note can be undone and redone" {
   expect outcome(tab) == "Not approved yet" and tab.is_disabled("Undo")
   tab.click("Redo")
   expect outcome(tab) == "Blocked"
+}
+
+test "each visit to a note is one step to undo" {
+  tab = open_tab("/")
+  press(tab, 1, "Blocking")
+  for text in ["a", "a ", "a b"] { tab.type("Why it's blocking", text) }
+  tab.focus("Undo")
+  tab.type("Why it's blocking", "a b c")
+  tab.click("Undo")
+  expect tab.value("Why it's blocking") == "a b"
+  tab.click("Undo")
+  expect tab.value("Why it's blocking") == ""
+}
+
+test "a decision covers the tests that a long group doesn't show at first" {
+  tab = open_with("PASS t0", List.filled_by(8, n => "FAIL t{n}").join("\n"))
+  expect members(tab, 1).size == 6
+  press(tab, 1, "Tolerated")
+  expect reasons(tab) == ["8 tests are tolerated"]
+  tab.click("Show all 8 tests")
+  expect members(tab, 1).size == 8
 }

@@ -39,7 +39,7 @@ test "the verdict and its report give each decided group, with the tester's note
     """
   expect tab.copied() == expected
   tab.click("Download")
-  expect tab.downloads().size == 1
+  expect tab.downloads().map(file => file.text()) == [expected]
 }
 
 test "a reason leads to where it can be settled" {
@@ -51,9 +51,12 @@ test "a reason leads to where it can be settled" {
 }
 
 test "a reason finds its group on a later page" {
+  set_time_limit(120s)
   failures = List.filled_by(25, n => "FAIL t{n} | code {n}").join("\n")
   tab = open_with("FAIL old", "{failures}\nFAIL old")
   expect tab.count(css(".group")) == 20
   tab.click("1 old failure carries over")
   expect tab.count(css(".group")) == 6 and tab.is_focused(css("#group-25"))
+  tab.click(css(".triage nav button", text: "1"))
+  expect tab.is_focused(css("#group-0"))
 }
