@@ -37,7 +37,7 @@ These are proved, in site/src/rules/, for any two lists of results.
 | The release is blocked just when a test is marked blocking, and approved just when none is and nothing above withholds it. So an undecided new failure always prevents approval. | verdict |
 | In an approved release, each failing test is tolerated or is known to have failed before, and each that stopped running is tolerated. | verdict |
 | After any splits and joins, each test that fails or stopped running is in a group, and the groups hold no more tests than those. | groups |
-| Nothing starts out decided. A decision changes only the tests that have its tests' keys, and a note changes no decision. | decisions |
+| Nothing starts out decided. A decision never changes a test that's filed under another key (its name and number), and a note changes no decision. | decisions |
 
 The rest is only tested:
 

@@ -28,6 +28,7 @@ pub fn reset() {
   @tab = :groups
   @query = Query {}
   @wanted_page = 1
+  Window.focus("verdict")
 }
 
 pub fn show(chosen: Tab) { @tab = chosen }

@@ -36,7 +36,10 @@ pub view FlowChart() {
 view RunTitle(side: Side, count: Int) {
   <div class="run-title {side.name}">
     <h2>{saved.pasted.name_of(side)}</h2>
-    <small>"{side.title}, {count.with_noun("result", "results")}"</small>
+    <small>
+      if saved.pasted.name_of(side) != side.title { "{side.title}, " }
+      {count.with_noun("result", "results")}
+    </small>
   </div>
 }
 

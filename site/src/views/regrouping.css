@@ -13,4 +13,4 @@
 .splitter { display: grid; gap: 0.7rem }
 .splitter legend { color: var(--muted-foreground); font-weight: 400 }
 .ticks { display: grid; gap: 0.45rem; max-height: 22rem; padding: 3px; overflow: auto }
-.ticks label { align-items: center }
+.ticks label { display: flex; gap: 0.6rem; align-items: center }

@@ -29,6 +29,7 @@ test "runs that were pasted the wrong way round can be swapped" {
   tab.click("Compare")
   expect outcome(tab) == "Approved" and reasons(tab) == ["1 test is fixed"]
   expect tab.is_visible("No test fails, and none has stopped running.")
+  expect tab.is_focused(css("#verdict"))
 }
 
 test "a failure that joins a tolerated group in the next run is undecided" {

@@ -8,5 +8,5 @@
 }
 
 header { display: flex; flex-wrap: wrap; align-items: center; gap: 0.6rem }
-header input { flex: 1 8rem; width: auto }
+header input { flex: 1 11rem; width: auto }
 .found { color: var(--muted-foreground) }

@@ -47,7 +47,7 @@ pub view RunField(side: Side, edit run: Run, found: Reading) {
     </header>
     <CodeField
       aria-label="{side.title}'s results"
-      placeholder="Paste the results here, or drop a file."
+      placeholder="Paste results or drop a file"
       autofocus={side == :release}
       value={edit @run.text}
     />

@@ -31,7 +31,7 @@ action copy_report() {
 pub view VerdictPanel() {
   outcome = desk.judgement.outcome
 
-  <aside class="verdict {outcome.name}" aria-label="Verdict">
+  <aside id="verdict" tabindex="-1" class="verdict {outcome.name}" aria-label="Verdict">
     <header role="status">
       <small>"Verdict on {saved.pasted.name_of(:candidate)}"</small>
       <h2><OutcomeIcon outcome={outcome}/>{outcome.label}</h2>
