@@ -1,0 +1,34 @@
+// From the text that's pasted to the verdict that's shown.
+import test_tabs { BrowserTab, css }
+import ./page_helpers { open_with, outcome }
+
+with test_tabs
+
+// Each test with its category, as the table of all results has them.
+fn categories(tab: BrowserTab) -> List<Text> {
+  tab.click("All results")
+  names = tab.texts(css(".results .test-name"))
+  badges = tab.texts(css(".results tbody .category-badge"))
+  List.filled_by(names.size, at => "{names[at]}: {badges[at]}")
+}
+
+fn suite(name: Str, inside: Str) -> Text { "<testsuite name='{name}'>{inside}</testsuite>" }
+
+test "namesakes in two suites are two tests" {
+  start = "<testcase classname='test' name='rejects bad input'>"
+  passes = "{start}</testcase>"
+  breaks = "{start}<failure message='Missing expected exception'/></testcase>"
+  tab = open_with(
+    suite("cart", breaks) + suite("orders", passes),
+    suite("cart", passes) + suite("orders", breaks),
+  )
+  expect outcome(tab) == "Not approved yet"
+  expect categories(tab)
+    == ["orders > test > rejects bad input: New failure", "cart > test > rejects bad input: Fixed"]
+}
+
+test "a suite that's stamped with the time of its run is no rename" {
+  adds = "<testcase classname='shop.Cart' name='adds'/>"
+  tab = open_with(suite("shop.Cart", adds), suite("shop.Cart-20270108104200", adds))
+  expect categories(tab) == ["shop.Cart > adds: Passing"]
+}
