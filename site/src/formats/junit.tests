@@ -28,3 +28,36 @@ test "a report's passes, failures, errors and skips are read" {
 test "a report that's cut short anywhere is refused" {
   expect read(report[..each(23..report.size)]) fails scan.ParseError { .. }
 }
+
+// There are few, so that the parts of a name often repeat.
+table Part | text: Str {
+  blank    | ""
+  cart     | "cart"
+  orders   | "orders"
+  stamped  | "cart-20270108"
+  lettered | "cart-2b"
+  dashed   | "cart-"
+}
+
+data Case { suites: List<Part>, class: Part, own: Part }
+
+fn Case.xml(self) -> Text {
+  opening = @suites.map(suite => "<testsuite name='{suite.text}'>").join("")
+  closing = "</testsuite>".repeat(@suites.size)
+  "{opening}<testcase classname='{@class.text}' name='{@own.text}'/>{closing}"
+}
+
+fn Case.expected_name(self) -> Text {
+  var parts = @suites.filter(suite => suite != :stamped or @class != :cart) + [@class, @own]
+  parts.retain(part => part != :blank)
+  for at in reverse 1..parts.size {
+    if parts[at - 1] == parts[at] { parts.remove(at) }
+  }
+
+  parts.map(part => part.text).join(" > ")
+}
+
+test "a test is named by its own suites, its class and itself" (cases: List<Case>) {
+  found = read("<testsuites name='nightly'>{cases.map(one => one.xml()).join("")}</testsuites>")
+  expect found.results.map(one => one.id.name) == cases.map(one => one.expected_name())
+}

@@ -69,6 +69,13 @@ pub fn pair_up(
       == (pair.before is not none and pair.after is not none and not is_certain(pair, answers))
   }
 
+  // Two results whose names differ are paired only as a rename.
+  claim every pair in result {
+    if pair.before is some(earlier) and pair.after is some(later) {
+      (pair.rename() is none) == (earlier.id.name == later.id.name)
+    }
+  }
+
   var waiting: List<Result?> = before.map(earlier => some(earlier))
   var pairs = List<Pair>()
   for position, later in after {
