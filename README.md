@@ -16,9 +16,13 @@ It opens on an example. Press **Paste your runs** for your own.
 
 Ctrl+Z and Ctrl+Shift+Z undo and redo, back to the last reload or change of runs.
 
+## How a run is read
+
+- **A JUnit test's name** is its enclosing suites, outermost first, then its class name, then its own, joined by " > ". That leaves out an empty part, a part equal to the next, and a suite that's just the class name with a dash and digits after it. The `<testsuites>` around a report isn't a suite.
+
 ## Where the brief is silent
 
-These are open to the owner. Each was settled on the cautious side.
+The owner has accepted these choices.
 
 - **What else withholds approval?** Besides an undecided new failure: an undecided changed failure, an undecided test that ran before and is now skipped or missing, an unconfirmed rename of a test that was failing, a pasted line that wasn't understood and hasn't been dismissed, or a candidate in which nothing ran. An old failure doesn't, unless it's marked blocking. A guessed rename of a test that wasn't failing is taken on trust.
 - **What's a different kind of error?** Any difference that's left once stack traces, spacing and masked details are taken out. So "got 404" and "got 500" differ, unless you mask all numbers.
@@ -32,6 +36,7 @@ These are proved, in site/src/rules/, for any two lists of results.
 | Rule | Where |
 |-|-|
 | Every result of either run is in exactly one row, which has one category, whatever pairs are proposed. | pairs, rows |
+| Two results whose names differ are paired only as a rename. Putting the suites in a name is only tested. | pairs |
 | A test is fixed just when it failed, and now passes under the same name or a confirmed rename. So a missing or skipped test never is. | rows |
 | A test that fails in both runs is changed just when its kind of error differs. No choice of masks makes it an old failure if the error names that were found, such as TypeError, differ. | rows |
 | The release is blocked just when a test is marked blocking, and approved just when none is and nothing above withholds it. So an undecided new failure always prevents approval. | verdict |

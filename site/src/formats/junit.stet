@@ -9,12 +9,12 @@ pub fn read(source: Str) -> Reading {
   var found = Reading {}, suites = List<Text>(), at = 0
   while at < tokens.size {
     match tokens[at] {
-      :open(tag) if tag.name == "testsuite" => suites.push(tag.get("name"))
+      :open(tag) if tag.name == "testsuite" => suites.push(tag.get("name").trim())
       :close("testsuite") => suites.pop()
       :open(tag) if tag.name == "testcase" => {
         inside = contents(tokens[at + 1..], tag)
         found.results.push(
-          Result(full_name(tag, suites.last() else ""), status_of(tag, inside), message_in(inside))
+          Result(full_name(tag, suites), status_of(tag, inside), message_in(inside))
         )
         at += inside.size
       }
@@ -41,10 +41,20 @@ fn stray_failure(source: Str, tag: Tag) -> Unread {
   }
 }
 
-fn full_name(case: Tag, suite: Str) -> Text {
-  name = case.get("name").trim()
-  class = (case.attributes.get("classname") else suite).trim()
-  if class.is_empty() or class == name { name } else { "{class} > {name}" }
+fn full_name(case: Tag, suites: [Text]) -> Text {
+  class = case.get("classname").trim()
+  var parts = suites.filter(suite => not is_stamped_class(suite, class))
+  parts.push(class)
+  parts.push(case.get("name").trim())
+  parts.retain(part => not part.is_empty())
+  parts.dedup()
+  parts.join(" > ")
+}
+
+// Some runners name a suite after its class and the time of the run, as in "Cart-20270108104200".
+fn is_stamped_class(suite: Str, class: Str) -> Bool {
+  stamp = suite.strip_prefix("{class}-") else return false
+  not class.is_empty() and not stamp.is_empty() and stamp.bytes.all(byte => byte.is_digit())
 }
 
 fn status_of(case: Tag, inside: [Token]) -> Status {

@@ -16,7 +16,7 @@ const report = """
 
 test "a report's passes, failures, errors and skips are read" {
   expect read(report).results == [
-    Result("shop.Cart > adds", :passed),
+    Result("cart > shop.Cart > adds", :passed),
     Result("cart > a > b", :failed, "TypeError: 1 < 2\nat <main> (a.js:1)"),
     Result("cart > pays", :failed, "IOError: boom"),
     Result("cart > ships", :skipped, "no carrier"),
