@@ -1,6 +1,6 @@
 // From the text that's pasted to the verdict that's shown.
 import test_tabs { BrowserTab, css }
-import ./page_helpers { open_with, outcome }
+import ./page_helpers { change_candidate, open_with, outcome, reasons }
 
 with test_tabs
 
@@ -31,4 +31,15 @@ test "a suite that's stamped with the time of its run is no rename" {
   adds = "<testcase classname='shop.Cart' name='adds'/>"
   tab = open_with(suite("shop.Cart", adds), suite("shop.Cart-20270108104200", adds))
   expect categories(tab) == ["shop.Cart > adds: Passing"]
+}
+
+test "a change in any column of the error is a changed failure" {
+  header = "name,status,exception,ErrorMessage,seconds"
+  tab = open_with(
+    "{header}\na,fail,TypeError,request failed,3",
+    "{header}\na,fail,TimeoutError,request failed,4",
+  )
+  expect outcome(tab) == "Not approved yet" and reasons(tab) == ["1 changed failure is undecided"]
+  change_candidate(tab, "{header}\na,fail,TypeError,request failed,4")
+  expect outcome(tab) == "Approved" and reasons(tab) == ["1 old failure carries over"]
 }
