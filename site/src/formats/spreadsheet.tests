@@ -1,3 +1,5 @@
+import ../rules/helpers { rows_of }
+
 fn read_table(text: Str) -> Reading { read(text, layout_of(text) else panic("it's a table")) }
 
 test "columns are found by their titles, and a message can have several lines" {
@@ -22,3 +24,44 @@ test "a table needs no header" {
 expect layout_of("FAIL a | got 1, not 2") is none
 expect read_table("a,fail,\"never closed\nb,fail") fails csv.ParseError { line: 1, .. }
 expect read_table("name,status,error\na,fail,got 1, not 2").results[0].message == "got 1, not 2"
+
+table Title | text: Str          | is_message: Bool {
+  message   | "message"          | true
+  error     | "Last ERROR"       | true
+  exception | "ExceptionType"    | true
+  failure   | "failure_text"     | true
+  reason    | "Why, or reason"   | true
+  detail    | "Details"          | true
+  comment   | "Comment"          | false
+  seconds   | "Time, in seconds" | false
+}
+
+// A table of one failure. Its name and status come after the first `lead` of the other columns.
+fn table_of(titles: [Title], cells: [Text], lead: u8) -> Reading {
+  at = min(Int(lead), titles.size)
+  quoted = titles.map(title => "\"{title.text}\"")
+  header = quoted[..at].list() + ["name", "status"] + quoted[at..]
+  row = cells[..at].list() + ["a", "fail"] + cells[at..]
+  read_table("{header.join(",")}\n{row.join(",")}")
+}
+
+test "a difference counts just when it's in a message's column" (titles: List<Title>, lead: u8) {
+  cells = List.filled_by(titles.size, at => "cell {at}")
+  before = table_of(titles, cells, lead).results
+  var wanted = List<Text>()
+  for at, title in titles {
+    if title.is_message { wanted.push(cells[at]) }
+    var edited = copy cells
+    edited[at] = "other"
+    rows = rows_of(before, table_of(titles, edited, lead).results)
+    expect rows.map(row => row.category) == [if title.is_message { :changed } else { :old_failure }]
+  }
+
+  expect before.map(one => one.message) == [wanted.join("\n")]
+}
+
+test "pytest's output in one column doesn't hide another column" {
+  before = read_table("name,status,exception,details\na,fail,TypeError,E   no answer").results
+  after = read_table("name,status,exception,details\na,fail,IOError,E   no answer").results
+  expect rows_of(before, after)[0].category == :changed
+}
