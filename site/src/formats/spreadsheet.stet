@@ -6,6 +6,7 @@ import ./reading { Reading, Unread }
 const separators: List<csv.Separator> = ['\t', ',', ';', '|']
 const leniency = csv.Leniency { quotes: :allow_stray, trim_around_quotes: true }
 const padding = ascii_set(" \r\"")
+const message_words: List<Text> = ["message", "error", "exception", "failure", "reason", "detail"]
 
 // Which column has what.
 pub type Layout {
@@ -14,7 +15,7 @@ pub type Layout {
   columns: Int,
   name: Int,
   status: Int,
-  message: Int?,
+  messages: List<Int>,
   suite: Int? = none,
 }
 
@@ -24,17 +25,33 @@ pub fn layout_of(text: Str) -> Layout? {
   for separator in separators {
     cells = cells_of(first_line, separator)
     if cells.size < 2 { continue }
-    if named_layout(cells, separator) is some(layout) { return layout }
+    if named_layout(titles_in(first_line, separator), separator) is some(layout) { return layout }
     status =
       cells[..2].find_last_where(cell => reading.status_named(cell) is not none) else continue
-    return Layout { separator, has_header: false, columns: 3, name: 1 - status, status, message: 2 }
+    return Layout {
+      separator,
+      has_header: false,
+      columns: 3,
+      name: 1 - status,
+      status,
+      messages: [2],
+    }
   }
 
   none
 }
 
 fn cells_of(line: Str, separator: csv.Separator) -> List<Text> {
-  line.split(separator).list().map(cell => cell.trim_chars(padding).lower_ascii())
+  line.split(separator).list().map(cell => Text(cell.trim_chars(padding)))
+}
+
+// A title in quotes may have the separator in it. A line that isn't a whole row is just split.
+fn titles_in(line: Str, separator: csv.Separator) -> List<Text> {
+  rows = csv.rows(csv.repair(line, separator, leniency), separator) catch _ {
+    return cells_of(line, separator)
+  }
+
+  rows.flatten().map(title => Text(title.trim_chars(padding)))
 }
 
 fn named_layout(titles: [Text], separator: csv.Separator) -> Layout? {
@@ -44,15 +61,17 @@ fn named_layout(titles: [Text], separator: csv.Separator) -> Layout? {
     columns: titles.size,
     name: try column(titles, ["test", "name", "test name", "test case", "testcase", "title"]),
     status: try column(titles, ["status", "result", "outcome"]),
-    message: column(titles, [
-      "message", "error", "error message", "failure", "failure message", "details", "reason",
-    ]),
+    messages: List.filled_by(titles.size, at => at).filter(at => is_message_title(titles[at])),
     suite: column(titles, ["suite", "class", "classname", "file"]),
   }
 }
 
 fn column(titles: [Text], names: [Str]) -> Int? {
-  titles.find_where(title => names.has(title.replace("_", " ")))
+  titles.find_where(title => names.has(title.lower_ascii().replace("_", " ")))
+}
+
+fn is_message_title(title: Str) -> Bool {
+  message_words.any(word => title.lower_ascii().contains(word))
 }
 
 pub fn read(text: Str, layout: Layout) -> Reading {
@@ -77,15 +96,14 @@ fn Layout.result_in(self, cells: [Text]) -> Result? {
   name = (try cells.get(@name)).trim()
   if name.is_empty() { return none }
   suite = if @suite is some(at) { cells.get(at)?.trim() else "" } else { "" }
-  Result(
+  Result.of_parts(
     if suite.is_empty() { name } else { "{suite} > {name}" },
     status,
-    @message_in(cells).trim(),
+    @messages.map(at => Text(@message_at(cells, at).trim())),
   )
 }
 
 // A message in the last column is the rest of the row, even if it has commas that aren't in quotes.
-fn Layout.message_in(self, cells: [Text]) -> Text {
-  at = @message else return ""
+fn Layout.message_at(self, cells: [Text], at: Int) -> Text {
   if at >= cells.size { "" } else if at + 1 < @columns { cells[at] } else { @joined(cells[at..]) }
 }

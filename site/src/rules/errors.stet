@@ -5,16 +5,16 @@ import ./masks { Mask }
 // ECONNRESET. They're found before any masking, so that no mask can make two of them look alike.
 pub data ErrorKind { names: List<Text>, pattern: Text }
 
-pub fn kind_of(message: Str, enabled: [Mask]) -> ErrorKind {
-  claim result.names == names_in(message)
+pub fn kind_of(error_gist: Str, enabled: [Mask]) -> ErrorKind {
+  claim result.names == names_in(error_gist)
 
-  ErrorKind { names: names_in(message), pattern: masks.masked(gist(message), enabled) }
+  ErrorKind { names: names_in(error_gist), pattern: masks.masked(error_gist, enabled) }
 }
 
 const separators = ascii_set_where(c => c is not 'a'..='z' | 'A'..='Z' | '0'..='9')
 
-pub fn names_in(message: Str) -> List<Text> {
-  gist(message).split_in(separators).filter(is_error_name).map(name => Text(name))
+pub fn names_in(error_gist: Str) -> List<Text> {
+  error_gist.split_in(separators).filter(is_error_name).map(name => Text(name))
 }
 
 fn is_error_name(word: Str) -> Bool {

@@ -7,7 +7,7 @@ test "the gist leaves out a JavaScript or Java stack, but not what caused it" {
         ... 12 more
     """
   expect gist(message) == "IOException: no disk Caused by: ENOSPC"
-  expect names_in(message) == ["IOException", "ENOSPC"]
+  expect names_in(gist(message)) == ["IOException", "ENOSPC"]
 }
 
 test "the gist of a Python traceback is its last part" {
@@ -32,7 +32,8 @@ test "a changing detail doesn't change the kind, unless its mask is off" {
 }
 
 test "a difference after the first line changes the kind" {
-  expect kind_of("toBe\nReceived: 404", masks.usual) != kind_of("toBe\nReceived: 500", masks.usual)
+  expect kind_of(gist("toBe\nReceived: 404"), masks.usual)
+    != kind_of(gist("toBe\nReceived: 500"), masks.usual)
 }
 
 test "no mask hides an error's name" {

@@ -1,4 +1,5 @@
 // What one run says about each of its tests.
+import ./errors
 
 pub table Status | label: Str {
   failed         | "Failed"
@@ -13,10 +14,21 @@ pub fn TestId.label(self) -> Text {
   if @repeat == 0 { @name } else { "{@name} (#{@repeat + 1})" }
 }
 
-pub data Result { id: TestId, status: Status, message: Text = "" }
+// `message` is what's shown. `error_parts` has the parts of it that are compared, such as each of a
+// table's cells, so that what's in one can't hide another.
+pub data Result { id: TestId, status: Status, message: Text, error_parts: List<Text> }
 
 pub fn Result.new(name: Str, status: Status, message: Str = "") -> Result {
-  Result { id: TestId { name }, status, message }
+  Result.of_parts(name, status, [message])
+}
+
+pub fn Result.of_parts(name: Str, status: Status, parts: [Text]) -> Result {
+  error_parts = parts.filter(part => not part.is_empty())
+  Result { id: TestId { name }, status, message: error_parts.join("\n"), error_parts }
+}
+
+pub fn Result.gist(self) -> Text {
+  @error_parts.map(part => errors.gist(part)).filter(part => not part.is_empty()).join(" ")
 }
 
 // Gives each result an id of its own, so that a decision about one never covers its namesake.

@@ -78,14 +78,14 @@ fn Row.new(pair: Pair, old_ids: Set<TestId>, masks: [Mask]) -> Row {
       and pair.was(:failed)
       and pair.is_now(:failed) {
     (result.category == :changed)
-      == (errors.kind_of(before.message, masks) != errors.kind_of(after.message, masks))
+      == (errors.kind_of(before.gist(), masks) != errors.kind_of(after.gist(), masks))
   }
 
   // Whichever masks are on, a TypeError that has become a TimeoutError is never an old failure.
   claim if result.category == :old_failure
       and pair.before is some(before)
       and pair.after is some(after) {
-    errors.names_in(before.message) == errors.names_in(after.message)
+    errors.names_in(before.gist()) == errors.names_in(after.gist())
   }
 
   error = error_of(pair.after, masks)
@@ -102,7 +102,7 @@ fn Row.new(pair: Pair, old_ids: Set<TestId>, masks: [Mask]) -> Row {
 
 pub fn error_of(outcome: Result?, masks: [Mask]) -> ErrorKind? {
   found = try outcome
-  if found.status == :failed { errors.kind_of(found.message, masks) } else { none }
+  if found.status == :failed { errors.kind_of(found.gist(), masks) } else { none }
 }
 
 fn category_of(pair: Pair, is_same_error: Bool) -> Category {
