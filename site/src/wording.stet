@@ -1,5 +1,5 @@
 // The sentences that the page and its report share.
-import ./formats/reading { Reading }
+import ./formats/reading { Column, Reading }
 import ./rules/groups { Group }
 import ./rules/results { Status }
 import ./rules/rows { Cause, Row }
@@ -30,6 +30,13 @@ pub fn totals(found: Reading) -> Text {
   if found.results.is_empty() { return "No results yet" }
   parts = Status.all.map(each => "{found.count(each).with_commas()} {each.name}")
   "{found.results.size.with_noun("result", "results")}: {parts.join(", ")}"
+}
+
+pub fn ignored(columns: [Column]) -> Text {
+  names = columns
+    .map(column => if column.title.is_empty() { "{column.number}" } else { "\"{column.title}\"" })
+    .join(", ")
+  if columns.size == 1 { "Column {names} was ignored." } else { "Columns {names} were ignored." }
 }
 
 pub fn cause(given: Cause) -> Text {

@@ -4,7 +4,14 @@ import ../rules/results { Result, Status }
 // Something in the text that wasn't understood. It might be a failure, so it's never just dropped.
 pub data Unread { line: Int, text: Text }
 
-pub data Reading { results: List<Result> = [], unread: List<Unread> = [] }
+// A table's column, counted from 1.
+pub data Column { number: Int, title: Text }
+
+pub data Reading {
+  results: List<Result> = [],
+  unread: List<Unread> = [],
+  ignored_columns: List<Column> = [],
+}
 
 pub fn Reading.count(self, status: Status) -> Int { @results.count(one => one.status == status) }
 

@@ -1,7 +1,7 @@
 // Reads CSV, or cells that were copied from a spreadsheet.
 import csv
 import ../rules/results { Result }
-import ./reading { Reading, Unread }
+import ./reading { Column, Reading, Unread }
 
 const separators: List<csv.Separator> = ['\t', ',', ';', '|']
 const leniency = csv.Leniency { quotes: :allow_stray, trim_around_quotes: true }
@@ -11,7 +11,7 @@ const message_words: List<Text> = ["message", "error", "exception", "failure", "
 // Which column has what.
 pub type Layout {
   separator: csv.Separator,
-  has_header: Bool,
+  titles: List<Text> = [],
   columns: Int,
   name: Int,
   status: Int,
@@ -28,14 +28,7 @@ pub fn layout_of(text: Str) -> Layout? {
     if named_layout(titles_in(first_line, separator), separator) is some(layout) { return layout }
     status =
       cells[..2].find_last_where(cell => reading.status_named(cell) is not none) else continue
-    return Layout {
-      separator,
-      has_header: false,
-      columns: 3,
-      name: 1 - status,
-      status,
-      messages: [2],
-    }
+    return Layout { separator, columns: 3, name: 1 - status, status, messages: [2] }
   }
 
   none
@@ -57,7 +50,7 @@ fn titles_in(line: Str, separator: csv.Separator) -> List<Text> {
 fn named_layout(titles: [Text], separator: csv.Separator) -> Layout? {
   Layout {
     separator,
-    has_header: true,
+    titles,
     columns: titles.size,
     name: try column(titles, ["test", "name", "test name", "test case", "testcase", "title"]),
     status: try column(titles, ["status", "result", "outcome"]),
@@ -75,7 +68,8 @@ fn is_message_title(title: Str) -> Bool {
 }
 
 pub fn read(text: Str, layout: Layout) -> Reading {
-  var found = Reading {}, is_header = layout.has_header
+  var found = Reading { ignored_columns: layout.ignored_columns() }
+  var is_header = not layout.titles.is_empty()
   repaired = csv.repair(text, layout.separator, leniency)
   var reader = csv.reader(repaired, layout.separator)
   while reader.next() {
@@ -87,6 +81,16 @@ pub fn read(text: Str, layout: Layout) -> Reading {
   }
 
   found
+}
+
+fn Layout.ignored_columns(self) -> List<Column> {
+  var ignored = List<Column>()
+  for at, title in @titles {
+    is_used = at == @name or at == @status or @suite == at or @messages.has(at)
+    if not is_used { ignored.push(Column { number: at + 1, title }) }
+  }
+
+  ignored
 }
 
 fn Layout.joined(self, cells: [Text]) -> Text { cells.join("{Char(@separator)}") }

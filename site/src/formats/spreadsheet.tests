@@ -60,6 +60,12 @@ test "a difference counts just when it's in a message's column" (titles: List<Ti
   expect before.map(one => one.message) == [wanted.join("\n")]
 }
 
+test "every column is read, or is named as ignored" (titles: List<Title>, lead: u8) {
+  found = table_of(titles, titles.map(_ => Text("cell")), lead)
+  expect found.ignored_columns.map(ignored => ignored.title)
+    == titles.filter(title => not title.is_message).map(title => Text(title.text))
+}
+
 test "pytest's output in one column doesn't hide another column" {
   before = read_table("name,status,exception,details\na,fail,TypeError,E   no answer").results
   after = read_table("name,status,exception,details\na,fail,IOError,E   no answer").results

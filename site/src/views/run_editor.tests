@@ -21,6 +21,18 @@ test "a half-filled form can't be compared, and canceling it loses nothing" {
   expect outcome(tab) == "Blocked"
 }
 
+test "the columns that were ignored are named" {
+  tab = open_tab("/")
+  tab.click("Paste your runs")
+  tab.type("Last release's results", "name,status,exception,ErrorMessage,seconds\na,pass,,,3")
+  tab.type("Candidate's results", "Test,Result,Comment\na,Failed,IOError")
+  expect tab.texts(css(".ignored"))
+    == [`Column "seconds" was ignored.`, `Column "Comment" was ignored.`]
+  tab.type("Last release's results", "a,fail,boom")
+  tab.type("Candidate's results", "Suite,File,Test,Result,\ncart,cart.js,a,fail,boom")
+  expect tab.texts(css(".ignored")) == [`Columns "File", 5 were ignored.`]
+}
+
 test "runs that were pasted the wrong way round can be swapped" {
   tab = open_with("PASS a", "FAIL a")
   tab.click("Masks")

@@ -52,6 +52,9 @@ pub view RunField(side: Side, edit run: Run, found: Reading) {
       value={edit @run.text}
     />
     <p class="found" role="status">{wording.totals(found)}</p>
+    if not found.ignored_columns.is_empty() {
+      <p class="ignored" role="status">{wording.ignored(found.ignored_columns)}</p>
+    }
     if not found.unread.is_empty() {
       <div class="warning">
         <strong>"Not understood:"</strong>
