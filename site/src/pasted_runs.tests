@@ -1,6 +1,6 @@
 // From the text that's pasted to the verdict that's shown.
 import test_tabs { BrowserTab, css }
-import ./page_helpers { change_candidate, open_with, outcome, reasons }
+import ./page_helpers { change_candidate, open_with, outcome, press, reasons }
 
 with test_tabs
 
@@ -42,4 +42,17 @@ test "a change in any column of the error is a changed failure" {
   expect outcome(tab) == "Not approved yet" and reasons(tab) == ["1 changed failure is undecided"]
   change_candidate(tab, "{header}\na,fail,TypeError,request failed,4")
   expect outcome(tab) == "Approved" and reasons(tab) == ["1 old failure carries over"]
+}
+
+test "an old failure with no message withholds approval until it's decided" {
+  (release, candidate) = each(
+    ("Test,Result,Comment\na,Failed,TypeError", "Test,Result,Comment\na,Failed,IOError"),
+    ("FAIL a", "FAIL a"),
+  )
+  tab = open_with(release, candidate)
+  expect outcome(tab) == "Not approved yet"
+  expect reasons(tab) == ["1 failure has no message to compare"]
+  expect tab.texts(css(".tally")) == ["Old failure × 1"]
+  press(tab, 1, "Tolerated")
+  expect outcome(tab) == "Approved" and reasons(tab) == ["1 test is tolerated"]
 }
