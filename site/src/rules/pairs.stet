@@ -34,6 +34,13 @@ pub fn Pair.failure(self) -> Str? {
 // Whether the test ran in the last release, and is now skipped or missing.
 pub fn Pair.has_stopped(self) -> Bool { (@was(:passed) or @was(:failed)) and not @runs_now() }
 
+// Whether both runs say something about the test that can be compared.
+pub spec fn Pair.has_both_messages(self) -> Bool {
+  before = @before else return false
+  after = @after else return false
+  not before.gist().is_empty() and not after.gist().is_empty()
+}
+
 // Whether a pair has both results, and they're known to be of one test.
 pub spec fn is_certain(pair: Pair, answers: Answers) -> Bool {
   before = pair.before else return false

@@ -45,6 +45,13 @@ pub fn judge(all: [Row], decided: Decisions, unread_lines: Size) -> Verdict {
     }
   }
 
+  // A release is never approved on an undecided failure whose error wasn't read in both runs.
+  claim if result.outcome == :approved {
+    every row in all {
+      if row.pair.is_now(:failed) and decided.about(row) is none { row.pair.has_both_messages() }
+    }
+  }
+
   // Nobody gets an approval just by deleting or skipping a test.
   claim if result.outcome == :approved {
     every row in all {
