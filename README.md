@@ -25,7 +25,7 @@ Ctrl+Z and Ctrl+Shift+Z undo and redo, back to the last reload or change of runs
 
 The owner has accepted these choices.
 
-- **What else withholds approval?** Besides an undecided new failure: an undecided changed failure, an undecided test that ran before and is now skipped or missing, an unconfirmed rename of a test that was failing, a pasted line that wasn't understood and hasn't been dismissed, or a candidate in which nothing ran. An old failure doesn't, unless it's marked blocking. A guessed rename of a test that wasn't failing is taken on trust.
+- **What else withholds approval?** Besides an undecided new failure: an undecided changed failure, an undecided test that ran before and is now skipped or missing, an unconfirmed rename of a test that was failing, a pasted line that wasn't understood and hasn't been dismissed, or a candidate in which nothing ran. An old failure doesn't, unless it's marked blocking, or is undecided and has no message in either run, since nobody can then tell whether it changed. A guessed rename of a test that wasn't failing is taken on trust.
 - **What's a different kind of error?** Any difference that's left once stack traces, spacing and masked details are taken out. So "got 404" and "got 500" differ, unless you mask all numbers.
 - **How long does a decision last?** It's kept for each test. A test that joins a tolerated group is undecided, and so is a tolerated one whose error or category changes. A blocking test blocks for as long as it's in any group. Only two runs are ever compared, so a test that one candidate adds and the next drops leaves no trace.
 - **What if tests share a name?** Each is a result of its own, and a failure is paired with a pass only if there's no other partner for either.
@@ -41,7 +41,7 @@ These are proved, in site/src/rules/, for any two lists of results.
 | A test is fixed just when it failed, and now passes under the same name or a confirmed rename. So a missing or skipped test never is. | rows |
 | A test that fails in both runs is changed just when its kind of error differs. No choice of masks makes it an old failure if the error names that were found, such as TypeError, differ. | rows |
 | The release is blocked just when a test is marked blocking, and approved just when none is and nothing above withholds it. So an undecided new failure always prevents approval. | verdict |
-| In an approved release, each failing test is tolerated or is known to have failed before, and each that stopped running is tolerated. | verdict |
+| In an approved release, each failing test is tolerated or is known to have failed before, with a message in both runs, and each that stopped running is tolerated. | verdict |
 | After any splits and joins, each test that fails or stopped running is in a group, and the groups hold no more tests than those. | groups |
 | Nothing starts out decided. A decision never changes a test that's filed under another key (its name and number), and a note changes no decision. | decisions |
 

@@ -52,7 +52,9 @@ test "an old failure with no message withholds approval until it's decided" {
   tab = open_with(release, candidate)
   expect outcome(tab) == "Not approved yet"
   expect reasons(tab) == ["1 failure has no message to compare"]
-  expect tab.texts(css(".tally")) == ["Old failure × 1"]
+  expect tab.texts(css(".tally")) == ["Old failure × 1"] and tab.texts(css(".waiting")) == ["Groups"]
+  expect tab.has_text(css(".group"), "needs a decision")
   press(tab, 1, "Tolerated")
   expect outcome(tab) == "Approved" and reasons(tab) == ["1 test is tolerated"]
+  expect not tab.has_text(css(".group"), "needs a decision")
 }

@@ -12,6 +12,7 @@ pub fn reason(given: Reason) -> Text {
     :undecided_changed => ("changed failure is undecided", "changed failures are undecided")
     :undecided_stopped =>
       ("test that stopped running is undecided", "tests that stopped running are undecided")
+    :no_message => ("failure has no message to compare", "failures have no message to compare")
     :unconfirmed_rename =>
       ("failing test's rename is unconfirmed", "failing tests' renames are unconfirmed")
     :unread_lines => ("pasted line wasn't understood", "pasted lines weren't understood")

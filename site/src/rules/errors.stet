@@ -7,6 +7,7 @@ pub data ErrorKind { names: List<Text>, pattern: Text }
 
 pub fn kind_of(error_gist: Str, enabled: [Mask]) -> ErrorKind {
   claim result.names == names_in(error_gist)
+  claim result.pattern.is_empty() == error_gist.is_empty()
 
   ErrorKind { names: names_in(error_gist), pattern: masks.masked(error_gist, enabled) }
 }

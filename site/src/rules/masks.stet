@@ -20,6 +20,9 @@ pub const usual: List<Mask> = Mask.all.filter(mask => mask.is_usual)
 pub data Piece { text: Text, mask: Mask? = none }
 
 pub fn pieces_of(message: Str, masks: [Mask]) -> List<Piece> {
+  claim result.is_empty() == message.is_empty()
+  claim every piece in result { piece.mask is not none or not piece.text.is_empty() }
+
   var pieces = List<Piece>(), done = 0, at = 0
   while at < message.size {
     (mask, end) = detail_at(message, at, masks) else {
@@ -38,6 +41,8 @@ pub fn pieces_of(message: Str, masks: [Mask]) -> List<Piece> {
 
 // Returns the message with a word such as ‹time› in place of each detail.
 pub fn masked(message: Str, masks: [Mask]) -> Text {
+  claim result.is_empty() == message.is_empty()
+
   pieces_of(message, masks)
     .map(piece => if piece.mask is some(mask) { "‹{mask.word}›" } else { piece.text })
     .join("")

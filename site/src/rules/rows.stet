@@ -43,6 +43,12 @@ pub type Row {
   claim (@category == :skipped) == @pair.is_now(:skipped)
   // There's something to decide about each test that fails, or that ran before and doesn't now.
   claim (@cause is not none) == (@pair.is_now(:failed) or @pair.has_stopped())
+  claim @lacks_message() == (@category == :old_failure and not @pair.has_both_messages())
+
+// It fails in both runs with no message in either, so nobody can tell whether its error changed.
+pub fn Row.lacks_message(self) -> Bool {
+  @category == :old_failure and @cause is some(:error(kind)) and kind.pattern.is_empty()
+}
 
 pub fn compare(
   before: [Result],

@@ -14,6 +14,7 @@ pub table Ground     | allows: Outcome {
   undecided_new      | :on_hold
   undecided_changed  | :on_hold
   undecided_stopped  | :on_hold
+  no_message         | :on_hold
   unconfirmed_rename | :on_hold
   unread_lines       | :on_hold
   nothing_ran        | :on_hold
@@ -69,7 +70,9 @@ pub fn judge(all: [Row], decided: Decisions, unread_lines: Size) -> Verdict {
 }
 
 spec fn is_settled(row: Row, decided: Decisions) -> Bool {
-  needs_decision = row.category is :new_failure | :changed or row.pair.has_stopped()
+  needs_decision = row.category is :new_failure | :changed
+    or row.pair.has_stopped()
+    or (row.category == :old_failure and not row.pair.has_both_messages())
   is_accepted = match decided.about(row) {
     some(decision) => decision == :tolerated
     none => not needs_decision
@@ -97,9 +100,10 @@ pub fn Ground.applies_to(self, row: Row, decided: Decisions) -> Bool {
     :undecided_new => row.category == :new_failure and decided.about(row) is none
     :undecided_changed => row.category == :changed and decided.about(row) is none
     :undecided_stopped => row.pair.has_stopped() and decided.about(row) is none
+    :no_message => row.lacks_message() and decided.about(row) is none
     :unconfirmed_rename => needs_confirming(row)
     :tolerated => decided.about(row) == :tolerated
-    :old_failure => row.category == :old_failure and decided.about(row) is none
+    :old_failure => row.category == :old_failure and not row.lacks_message() and decided.about(row) is none
     :fixed => row.category == :fixed
     :unread_lines | :nothing_ran => false
   }

@@ -18,9 +18,16 @@ test "one undecided new failure is enough to withhold approval" {
 }
 
 test "an old failure needs no decision, unless its rename is only a guess" {
-  before = [Result("adds item", :failed)]
+  before = [Result("adds item", :failed, "boom")]
   expect judge(rows_of(before, before), Decisions(), 0).outcome == :approved
-  expect judge(rows_of(before, [Result("adds items", :failed)]), Decisions(), 0).outcome == :on_hold
+  expect judge(rows_of(before, [Result("adds items", :failed, "boom")]), Decisions(), 0).outcome == :on_hold
+}
+
+test "a message in just one run is a change, and in neither is a reason of its own" {
+  (silent, told) = ([Result("a", :failed)], [Result("a", :failed, "boom")])
+  expect grounds(judge(rows_of(silent, told), Decisions(), 0)) == [(:undecided_changed, 1)]
+  expect grounds(judge(rows_of(told, silent), Decisions(), 0)) == [(:undecided_changed, 1)]
+  expect grounds(judge(rows_of(silent, silent), Decisions(), 0)) == [(:no_message, 1)]
 }
 
 test "nothing is approved on no evidence, or on evidence that wasn't all read" {

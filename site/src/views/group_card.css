@@ -18,6 +18,8 @@ header, .tally, .decision { display: flex; flex-wrap: wrap; align-items: center;
 
 h3 { display: grid; gap: 0.25rem; font-size: 0.95rem; font-weight: 600; line-height: 1.6 }
 
+.needs-decision { padding: 0.5rem 0.75rem; border-radius: 0.4rem; background: var(--warning-soft) }
+
 .members { display: grid; gap: 0.35rem; margin: 0; padding: 0; list-style: none }
 
 .member {

@@ -4,6 +4,7 @@ import ../desk
 import ../rules/decisions { Decision }
 import ../rules/groups { Group }
 import ../rules/rows { Category, Row, RowKey }
+import ../rules/verdict { Ground }
 import ../wording
 import ./marks { CategoryBadge, CauseText, TestLink }
 import ./regrouping { RegroupButtons, Splitter, Suggestion }
@@ -33,6 +34,12 @@ pub view GroupCard(group: Group, id: HtmlName) {
     <h3>
       for at, cause in group.causes().first_items(@limit) key at { <CauseText cause={cause}/> }
     </h3>
+    if group.rows.any(row => Ground.no_message.applies_to(row, desk.decided)) {
+      <p class="needs-decision">
+        <strong>"This group needs a decision. "</strong>
+        "With no message in either run, nobody can tell whether a failure has changed."
+      </p>
+    }
     if @is_splitting {
       <Splitter group={group} on.close={@is_splitting = false}/>
     } else {

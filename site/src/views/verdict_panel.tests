@@ -42,6 +42,18 @@ test "the verdict and its report give each decided group, with the tester's note
   expect tab.downloads().map(file => file.text()) == [expected]
 }
 
+test "failures with no message are reported apart from the old failures that carry over" {
+  run = "FAIL one\nFAIL two\nFAIL three | boom"
+  tab = open_with(run, run)
+  tab.click("Copy report")
+  copied = tab.copied() else panic("the report was copied")
+  expect copied.split_text("\n\n")[2..4] == [
+    "2 failures have no message to compare\n- Failed with no message\n  - one (old failure)\n  - two (old failure)",
+    "1 old failure carries over\n- boom\n  - three (old failure)",
+  ]
+  expect tab.count(css(".needs-decision")) == 1
+}
+
 test "a reason leads to where it can be settled" {
   tab = open_tab("/")
   tab.click("2 failing tests' renames are unconfirmed")
@@ -53,7 +65,7 @@ test "a reason leads to where it can be settled" {
 test "a reason finds its group on a later page" {
   set_time_limit(120s)
   failures = List.filled_by(25, n => "FAIL t{n} | code {n}").join("\n")
-  tab = open_with("FAIL old", "{failures}\nFAIL old")
+  tab = open_with("FAIL old | boom", "{failures}\nFAIL old | boom")
   expect tab.count(css(".group")) == 20
   tab.click("1 old failure carries over")
   expect tab.count(css(".group")) == 6 and tab.is_focused(css("#group-25"))
