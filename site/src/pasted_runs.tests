@@ -52,9 +52,18 @@ test "an old failure with no message withholds approval until it's decided" {
   tab = open_with(release, candidate)
   expect outcome(tab) == "Not approved yet"
   expect reasons(tab) == ["1 failure has no message to compare"]
-  expect tab.texts(css(".tally")) == ["Old failure × 1"] and tab.texts(css(".waiting")) == ["Groups"]
+  expect tab.texts(css(".tally")) == ["Old failure × 1"]
+    and tab.texts(css(".waiting")) == ["Groups"]
   expect tab.has_text(css(".group"), "needs a decision")
   press(tab, 1, "Tolerated")
   expect outcome(tab) == "Approved" and reasons(tab) == ["1 test is tolerated"]
   expect not tab.has_text(css(".group"), "needs a decision")
+}
+
+test "another error code is a change, and another order number isn't" {
+  tab = open_with(
+    "FAIL a | failed with ERR_1045\nFAIL b | error #1045\nFAIL c | order #48213 is late",
+    "FAIL a | failed with ERR_2013\nFAIL b | error #1146\nFAIL c | order #50001 is late",
+  )
+  expect categories(tab) == ["a: Changed", "b: Changed", "c: Old failure"]
 }
