@@ -43,6 +43,28 @@ test "what tells one error from another is left alone" {
   expect usually(message) == message
 }
 
+test "whether a number is a code or an id goes by the word before it" (capitals: u8) {
+  start = each("", "failed with ", "(SQL_")
+  (gap, number) = each(
+    ("_", "1045"),
+    ("#", "1045"),
+    (": #", "48213"),
+    (" — #", "48213"),
+    ("=", "0xffffffffc0000005"),
+  )
+  for word in ["err", "error", "errno", "code"] {
+    cut = Int(capitals) % (word.size + 1)
+    message = "{start}{word[..cut].upper_ascii()}{word[cut..]}{gap}{number}"
+    expect usually(message) == message
+  }
+
+  for word in ["order", "error in order", "barcode", "errors", "error: заказ"] {
+    expect usually("{start}{word}{gap}{number}") == "{start}{word}{gap}‹id›"
+  }
+}
+
+expect usually("Error: 9fceb02 is missing") == "Error: ‹id› is missing"
+
 expect masked("got 503 for 'a', and can't 'b'", [:numbers, :quotes])
   == "got ‹number› for ‹text›, and can't ‹text›"
 
