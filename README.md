@@ -21,6 +21,12 @@ Ctrl+Z and Ctrl+Shift+Z undo and redo, back to the last reload or change of runs
 - **A JUnit test's name** is its enclosing suites, outermost first, then its class name, then its own, joined by " > ". That leaves out an empty part, a part equal to the next, and a suite that's just the class name with a dash and digits after it. The `<testsuites>` around a report isn't a suite.
 - **A table's message** is every column, in order, whose title contains message, error, exception, failure, reason or detail, in any case. The paste screen names the columns that it ignored.
 
+## Masking, and its limits
+
+Masking is a guess from a detail's shape. The **Masks** tab shows what it hid in your runs.
+
+- **Ids** are UUIDs, hashes, long `0x` numbers, and numbers of four or more digits after `#`, `_`, "id" or "pid". A number whose preceding word is err, error, errno or code, in any case, isn't one. A code after any other word, as in `status #1045` or `errorCode_1045`, is still hidden, and so is one that looks like a hash, such as `C0000005`. A change in those is missed unless you switch the mask off.
+
 ## Where the brief is silent
 
 The owner has accepted these choices.

@@ -13,6 +13,8 @@ const months: List<Text> = [
   "Jan", "Feb", "Mar", "Apr", "May", "Jun", "Jul", "Aug", "Sep", "Oct", "Nov", "Dec",
 ]
 
+const code_words: List<Text> = ["err", "error", "errno", "code"]
+
 const time_units: List<Text> = [
   "ns", "us", "ms", "s", "sec", "secs", "min", "mins", "millisecond", "milliseconds", "second",
   "seconds", "minute", "minutes",
@@ -84,14 +86,29 @@ pub fn id(text: [u8], at: Int) -> Int? {
       and ["#", "_", " id ", " pid ", "id=", " id: "].any(
         lead => text[..at].ends_with_no_case_ascii(lead)
       )
+      and not follows_code_word(text, at)
   } else if word.starts_with("0x") {
     // One of up to eight digits is likelier to be an error code than a place in memory.
-    word.size > 10
+    word.size > 10 and not follows_code_word(text, at)
   } else {
     word.size >= 7 and (is_hash(word) or is_jumble(word))
   }
 
   if is_id { at + word.size } else { none }
+}
+
+// The number in "ERR_1045" or "error #1045" says which error it is.
+fn follows_code_word(text: [u8], at: Int) -> Bool {
+  last = text[..at].find_last_where(starts_letter_or_digit) else return false
+  lead = text[..=last]
+  code_words.any(
+    word => lead.ends_with_no_case_ascii(word) and not is_in_word(lead, last - word.size)
+  )
+}
+
+// In UTF-8, dashes, curly quotes and most other signs start with C2 or E2.
+fn starts_letter_or_digit(byte: u8) -> Bool {
+  word_bytes.has(byte) or (byte > 0xc2 and byte != 0xe2)
 }
 
 fn is_hash(word: [u8]) -> Bool {
