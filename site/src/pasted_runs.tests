@@ -67,3 +67,18 @@ test "another error code is a change, and another order number isn't" {
   )
   expect categories(tab) == ["a: Changed", "b: Changed", "c: Old failure"]
 }
+
+fn failure(name: Str, text: Str) -> Text {
+  "<testcase name='{name}'><failure><![CDATA[{text}]]></failure></testcase>"
+}
+
+test "failures that differ only in their stack lines are one group" {
+  tab = open_with(
+    "PASS a\nPASS b\nPASS c",
+    failure("a", "Error: no config\n    at Array.map (<anonymous>) \{")
+      + failure("b", "Error: no config\n    at async Promise.all (index 0) \{")
+      + failure("c", "Error: no config\n    at load (shop.js:4:7)"),
+  )
+  expect tab.texts(css(".group h3")) == ["Error: no config"]
+  expect tab.texts(css(".tally")) == ["New failure × 3"]
+}
