@@ -1,5 +1,6 @@
 // Reads JUnit XML, which nearly every test runner can write.
 import scan
+import ../rules/errors
 import ../rules/results { Result, Status }
 import ./reading { Reading, Unread }
 import ./xml_tokens { Tag, Token }
@@ -84,7 +85,16 @@ fn describe(tag: Tag, inside: [Token]) -> Text {
     if token is :text(part) { text.add(part) }
   }
 
-  if not text.contains(tag.get("message")) { text = "{tag.get("message")}\n{text.trim()}" }
-  if not text.contains(tag.get("type")) { text = "{tag.get("type")}: {text.trim()}" }
+  if not says(text, tag.get("message")) { text = "{tag.get("message")}\n{text.trim()}" }
+  if not says(text, tag.get("type")) {
+    starts_with_stack = errors.gist(text.trim().cut('\n').0).is_empty()
+    text = "{tag.get("type")}:{if starts_with_stack { "\n" } else { " " }}{text.trim()}"
+  }
+
   text.trim()
+}
+
+// Words that are only in the stack don't count, since the stack is never compared.
+fn says(text: Str, words: Str) -> Bool {
+  words.is_empty() or (text.contains(words) and errors.gist(text).contains(errors.gist(words)))
 }

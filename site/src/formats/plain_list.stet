@@ -1,5 +1,5 @@
 // Reads a list with a test on each line, and its message either there or indented below.
-import ../rules/errors
+import ../rules/errors { indent_of }
 import ../rules/results { Result }
 import ./headings { Heading, heading_of, is_plainly_test, without_duration }
 import ./reading { Reading, Unread }
@@ -27,8 +27,6 @@ pub fn read(text: Str) -> Reading {
 fn is_comment(line: Str) -> Bool {
   line.is_empty() or ["# ", "TAP version ", "1.."].any(start => line.starts_with(start))
 }
-
-fn indent_of(line: Str) -> Int { line.size - line.trim_start().size }
 
 // How many of these lines are indented under a test, and aren't plainly tests themselves.
 fn message_size(lines: [Str], indent: Int) -> Int {

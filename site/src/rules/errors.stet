@@ -31,22 +31,69 @@ pub fn gist(message: Str) -> Text {
   // pytest prints the test's source, and marks the lines of the error itself with an E.
   marked = lines.filter_map(line => line.strip_prefix("E   "))
   kept = if marked.is_empty() { without_frames(lines) } else { marked }
-  (if kept.is_empty() { lines } else { kept }).join(" ").words().list().join(" ")
+  without_error_brackets(kept.join(" ").words().list()).join(" ")
 }
 
 fn without_frames(lines: [Str]) -> List<Str> {
-  var kept = List<Str>(), is_in_traceback = false
-  for line in lines {
-    // All of a Python traceback is indented, up to the line that has the error.
-    is_in_traceback = line.starts_with("Traceback (") or (is_in_traceback and line.starts_with(" "))
-    if not is_in_traceback and not is_frame(line.trim()) { kept.push(line) }
+  var kept = List<Str>(), at = 0
+  while lines.get(at) is some(line) {
+    at += 1
+    if line.trim().starts_with("Traceback (") {
+      at += traceback_size(lines[at..], indent_of(line))
+    } else if not is_frame(line.trim()) {
+      kept.push(line)
+    }
   }
 
   kept
 }
 
-pub fn is_frame(line: Str) -> Bool {
-  ends_in_place = line.bytes.last() is some(')' | '0'..='9') and (line.has(':') or line.has('('))
-  (line.starts_with("at ") and ends_in_place)
-    or (line.starts_with("... ") and line.ends_with(" more"))
+// All of a Python traceback is indented, up to the line that has the error.
+fn traceback_size(below: [Str], indent: Int) -> Int {
+  first = below.first() else return 0
+  depth = max(indent + 1, indent_of(first))
+  below.find_where(line => indent_of(line) < depth) else below.size
+}
+
+pub fn indent_of(line: Str) -> Int { line.size - line.trim_start().size }
+
+// Node opens an error's fields at the end of its stack's last line. If there's no stack, it writes
+// "[Error: boom] {" instead.
+fn without_error_brackets(words: [Str]) -> List<Str> {
+  var kept = words.list(), opening: Int? = none
+  for at, word in words {
+    if opening is some(start) {
+      if word != "\{" or not words[at - 1].ends_with("]") { continue }
+      kept[start] = words[start].trim_prefix("[")
+      kept[at - 1] = words[at - 1].trim_suffix("]")
+      kept[at] = ""
+      opening = none
+    } else if word.strip_prefix("[") is some(name) and is_error_name(name.trim_suffix(":")) {
+      opening = at
+    }
+  }
+
+  kept.filter(word => not word.is_empty())
+}
+
+// A sentence can start with "at" too, as in "at least 3 items (got 2)".
+pub fn is_frame(whole_line: Str) -> Bool {
+  line = whole_line.trim_suffix(" \{").trim_suffix(",")
+  if line.strip_prefix("at ") is some(rest) { return ends_in_place(rest) or is_call(rest) }
+  line.starts_with("... ") and (line.ends_with(" more") or line.ends_with(" stack trace ..."))
+}
+
+// "load (shop.js:4:7)", "Total() in Cart.cs:line 12" or "new Promise (<anonymous>)".
+fn ends_in_place(text: Str) -> Bool {
+  place = text.trim_suffix(")")
+  if place.ends_with("<anonymous>") { return true }
+  (_, some(end)) = place.cut_last(':') else return false
+  end.trim_prefix(" line ").trim_prefix("line ").parse_digits(10) is not none
+}
+
+// "async Promise.all (index 0)", "Cart.total(Native Method)" or "map (native)".
+fn is_call(text: Str) -> Bool {
+  (callee, some(_)) = text.trim_prefix("async ").trim_prefix("new ").cut('(') else return false
+  (name, more) = callee.trim().cut(' ')
+  text.ends_with(")") and not name.ends_with(":") and (more is none or name.has('.'))
 }

@@ -22,8 +22,20 @@ test "the gist of a Python traceback is its last part" {
 
 expect gist("def test_a():\n>   assert a == 2\nE   assert 1 == 2\n\na.py:3") == "assert 1 == 2"
 expect gist("Expected\nat least 3") == "Expected at least 3"
-expect gist("at main (a.js:1:2)") == "at main (a.js:1:2)"
+expect gist("at main (a.js:1:2)") == ""
 expect gist("") == ""
+expect gist("Traceback (…):\n      File a.py\n    KeyError: 'sku'") == "KeyError: 'sku'"
+expect gist("[ERROR] got [1] \{") == "[ERROR] got [1] \{"
+
+test "a sentence isn't taken for a stack line" {
+  line = each(
+    "at least 3 items (got 2)",
+    "at index 3: expected 4,",
+    "at $.price: expected 4 (got 5)",
+    "expected Cart (id 3) \{",
+  )
+  expect gist(line) == line and gist("Error\n  {line}") == "Error {line}"
+}
 
 test "a changing detail doesn't change the kind, unless its mask is off" {
   (earlier, later) = ("Timed out after 5001 ms", "Timed out after 5020 ms")
