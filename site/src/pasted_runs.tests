@@ -82,3 +82,40 @@ test "failures that differ only in their stack lines are one group" {
   expect tab.texts(css(".group h3")) == ["Error: no config"]
   expect tab.texts(css(".tally")) == ["New failure × 3"]
 }
+
+const tap_list = """
+  ok 1 - adds
+    ---
+    duration_ms: 3.249577
+    ...
+  not ok 2 - syncs
+    ---
+    duration_ms: 1.387136
+    location: '/app/shop.test.js:12:2'
+    error: 'no config'
+    name: 'RangeError'
+    stack: |-
+      TestContext.<anonymous> (/app/shop.test.js:12:24)
+      async Promise.all (index 0)
+    ...
+  """
+
+test "a block's duration, location and stack are shown, but only its other entries are compared" {
+  rerun = tap_list
+    .replace("3.249577", "2.5")
+    .replace("1.387136", "0.912")
+    .replace("shop.test.js:12:2'", "sync.test.js:20:2'")
+    .replace("async Promise.all (index 0)", "Array.map (<anonymous>)")
+  tab = open_with(tap_list, rerun)
+  expect reasons(tab) == ["1 old failure carries over"] and outcome(tab) == "Approved"
+  expect categories(tab) == ["syncs: Old failure", "adds: Passing"]
+
+  tab.click("syncs")
+  for part in ["duration_ms: 0.912", "sync.test.js:20:2", "no config", "Array.map"] {
+    expect tab.has_text(css("dialog"), part)
+  }
+
+  tab.click("Close")
+  change_candidate(tab, rerun.replace("RangeError", "TypeError"))
+  expect reasons(tab) == ["1 changed failure is undecided"]
+}
