@@ -1,4 +1,5 @@
 import ../rules/helpers { rows_of }
+import ../rules/rows { Category }
 
 table Frame   | text: Str {
   named       | "at load (shop.js:4:7)"
@@ -50,4 +51,58 @@ test "where a stack went changes no category or group" (
     expect rows_of(before, after).map(row => row.category) == [:old_failure]
     expect rows_of([], before)[0].cause == rows_of([], after)[0].cause
   }
+}
+
+// A % stands for what differs from run to run.
+table Entry    | text: Str                                        | is_compared: Bool {
+  duration     | "duration_ms: %.5"                               | false
+  location     | "location: '/app/%.js:1:2'"                      | false
+  stack        | "stack: |-\n  load% (shop.js:4:7)\n\n  error: %" | false
+  listed_stack | "stack:\n- load%"                                | false
+  error        | "error: 'no config %'"                           | true
+  locations    | "locations: %"                                   | true
+  nested       | "actual:\n  location: 'shelf %'"                 | true
+  sentence     | "message: |-\n  at least 3 items (got %)"        | true
+  output       | "output: |-\n  ---\n  ok 1 - inner\n  ...\n  FAIL other %" | true
+}
+
+fn list_with_block(heading: Str, entries: [Entry], margin: Str, run: Int) -> Reading {
+  inside = entries.map(entry => "\n{entry.text}").join("").replace("%", "{run}")
+  read("{heading}\n  ---{inside.replace("\n", "\n{margin}")}\n  ...\nok 2 - last")
+}
+
+test "a block belongs to its result, and counts by its entries" (entries: List<Entry>) {
+  margin = each("  ", "    ")
+  failing = if entries.any(entry => entry.is_compared) { Category.changed } else { :old_failure }
+  (heading, category) = each(
+    ("not ok 1 - a", failing),
+    ("not ok 1 - a\n# a comment", failing),
+    ("FAIL a\n  E   boom", failing),
+    ("ok 1 - a", :passing),
+    ("ok 1 - a # SKIP", :skipped),
+  )
+  before = list_with_block(heading, entries, margin, 1)
+  after = list_with_block(heading, entries, margin, 2)
+  expect before.unread.is_empty()
+  expect rows_of(before.results, after.results).map(row => row.category) == [category, :passing]
+}
+
+test "how long a test took changes no category" (took: u16, then_took: u16) {
+  line = each("✕ a (% ms) | boom", "not ok 1 - a # time=%ms", "name,status,time\na,fail,%")
+  (before, after) = (read(line.replace("%", "{took}")), read(line.replace("%", "{then_took}")))
+  expect rows_of(before.results, after.results).map(row => (row.category, row.pair.tie))
+    == [(:old_failure, :same_name)]
+}
+
+test "in every format, a failure with nothing to compare has no message" {
+  run = read(
+    each(
+      "FAIL a\n  at load (shop.js:4:7)",
+      "not ok 1 - a\n  ---\n  duration_ms: 1.5\n  ...",
+      "name,status,error,details\na,fail, ,",
+      "a,fail",
+      "<testcase name='a'><failure/><system-err>boom</system-err></testcase>",
+    )
+  ).results
+  expect rows_of(run, run).map(row => row.lacks_message()) == [true]
 }
