@@ -1,6 +1,7 @@
 // Reads a list with a test on each line, and its message either there or indented below.
 import ../rules/errors { indent_of }
-import ../rules/results { Result }
+import ../rules/results { Result, Status, TestId }
+import ./blocks
 import ./headings { Heading, heading_of, is_plainly_test, without_duration }
 import ./reading { Reading, Unread }
 
@@ -16,7 +17,8 @@ pub fn read(text: Str) -> Reading {
       continue
     }
 
-    size = if heading.status == :passed { 0 } else { message_size(lines[at..], indent_of(line)) }
+    at += comments_before_block(lines[at..], indent_of(line))
+    size = size_below(lines[at..], indent_of(line), heading.status)
     found.results.push(result_of(heading, lines[at..at + size]))
     at += size
   }
@@ -28,11 +30,28 @@ fn is_comment(line: Str) -> Bool {
   line.is_empty() or ["# ", "TAP version ", "1.."].any(start => line.starts_with(start))
 }
 
-// How many of these lines are indented under a test, and aren't plainly tests themselves.
-fn message_size(lines: [Str], indent: Int) -> Int {
-  lines.find_where(
-    line => not line.is_blank() and (indent_of(line) <= indent or is_plainly_test(line.trim()))
-  ) else lines.size
+// A comment doesn't part a test from its block.
+fn comments_before_block(lines: [Str], indent: Int) -> Int {
+  size = lines.find_where(line => indent_of(line) > indent or not is_comment(line.trim())) else return 0
+  if blocks.size_at(lines[size..]) is none { 0 } else { size }
+}
+
+// How many of these lines belong to the test above them. A block always does. Unless the test
+// passed, so does any other line that's indented under it, and isn't plainly a test itself.
+fn size_below(lines: [Str], indent: Int, status: Status) -> Int {
+  var size = 0
+  while lines.get(size) is some(line) {
+    if blocks.size_at(lines[size..]) is some(block_size) {
+      size += block_size
+    } else if line.is_blank()
+        or (status != :passed and indent_of(line) > indent and not is_plainly_test(line.trim())) {
+      size += 1
+    } else {
+      break
+    }
+  }
+
+  size
 }
 
 fn result_of(heading: Heading, below: [Str]) -> Result {
@@ -42,9 +61,37 @@ fn result_of(heading: Heading, below: [Str]) -> Result {
     split_off_message(heading, below)
   }
 
+  id = TestId { name: without_duration(name.trim()) }
+  if heading.status == :passed { return Result(id.name, :passed, opening.trim()) }
+  Result {
+    id,
+    status: heading.status,
+    message: text_of(opening, below),
+    error_parts: error_parts(opening, below),
+  }
+}
+
+fn text_of(opening: Str, below: [Str]) -> Text {
   indent = below.filter(line => not line.is_blank()).map(indent_of).min() else 0
   rest = below.map(line => if line.is_blank() { "" } else { line[indent..] }).join("\n")
-  Result(without_duration(name.trim()), heading.status, "{opening.trim()}\n{rest}".trim())
+  "{opening.trim()}\n{rest}".trim()
+}
+
+// What's written outside any block, and then what each block says about the error.
+fn error_parts(opening: Str, below: [Str]) -> List<Text> {
+  var outside = List<Str>(), parts = List<Text>(), at = 0
+  while at < below.size {
+    if blocks.size_at(below[at..]) is some(size) {
+      parts.push(blocks.error_in(below[at..at + size]))
+      at += size
+    } else {
+      outside.push(below[at])
+      at += 1
+    }
+  }
+
+  parts.insert(0, text_of(opening, outside))
+  parts.filter(part => not part.is_empty())
 }
 
 // A bar or a tab always ends a name. A colon or a dash may be part of one, so it only ends the name

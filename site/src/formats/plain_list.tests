@@ -75,6 +75,18 @@ test "a nested test isn't taken for a message" {
     == [:failed, :passed, :failed]
 }
 
+test "a block that's never closed swallows no test" {
+  found = read("ok 1 - a\n  ---\n  duration_ms: 1\nnot ok 2 - b\n  ---\n  error: boom\n  ...")
+  expect found.results.map(one => one.gist()) == ["", "error: boom"]
+  expect found.unread.map(unread => unread.line) == [2, 3]
+}
+
+test "the block under a line that wasn't understood is no other test's error" {
+  found = read("not ok 1 - a\nFLAKY b\n  ---\n  code: 5\n  ...")
+  expect found.results == [Result("a", :failed)]
+  expect found.unread.map(unread => unread.line) == [2, 3, 4, 5]
+}
+
 test "a line that isn't understood is reported with its number" {
   expect read("PASS a\n\nFLAKY b\nFailed to connect\nFAIL").unread == [
     Unread { line: 3, text: "FLAKY b" },
