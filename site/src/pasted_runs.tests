@@ -119,3 +119,27 @@ test "a block's duration, location and stack are shown, but only its other entri
   change_candidate(tab, rerun.replace("RangeError", "TypeError"))
   expect reasons(tab) == ["1 changed failure is undecided"]
 }
+
+fn late_at(times: [Str]) -> Text {
+  List.filled_by(times.size, at => "FAIL t{at} | late at {times[at]}").join("\n")
+}
+
+test "failures that differ only in their timestamps are old ones, in one group" {
+  tab = open_with(
+    late_at([
+      "2027-01-07 09:15",
+      "2027-01-07T09:15Z",
+      "07.01.2027 09:15:00",
+      "Fri Dec 18 09:15:02 UTC 2026",
+    ]),
+    late_at([
+      "2027-01-08 10:42",
+      "2027-01-08T10:42Z",
+      "08.01.2027 10:42:00",
+      "Fri Jan 08 10:15:02 UTC 2027",
+    ]),
+  )
+  expect outcome(tab) == "Approved"
+  expect tab.texts(css(".tally")) == ["Old failure × 4"]
+  expect tab.texts(css(".group h3")) == ["late at time"]
+}
