@@ -15,6 +15,36 @@ test "dates and times are masked, however they're written" {
   expect usually("expired at {written}.") == "expired at ‹time›."
 }
 
+type Day = Int where 1 <= it <= 31
+type Hour = Int where 0 <= it < 24
+type Year = Int where 1970 <= it < 2100
+
+test "any date with any time is one timestamp" (day: Day, hour: Hour, year: Year) {
+  padded = day.zero_pad(2)
+  clock = "{hour.zero_pad(2)}:15{each("", ":02", ":02.113")}"
+  var stamps = List<Text>()
+  for zone in ["", "Z", "+01:00", " UTC"] {
+    for date in [
+      "{year}-01-{padded}T",
+      "{year}-01-{padded} ",
+      "{padded}.01.{year} ",
+      "1/{day}/{year}, ",
+    ] {
+      stamps.push("{date}{clock}{zone}")
+    }
+  }
+
+  for zone in ["", " UTC", " CEST", " +0100"] { stamps.push("Fri Dec {day} {clock}{zone} {year}") }
+  for stamp in stamps {
+    for rest in ["", ".", " 2013 rows", " AMQP down", " ERR 2013"] {
+      expect usually("late at {stamp}{rest}") == "late at ‹time›{rest}"
+    }
+  }
+}
+
+expect usually("on 2027-01-07 09:150") == "on ‹time› 09:150"
+expect usually("Fri Dec 18 09:15:02 1045 rows") == "‹time› 1045 rows"
+
 test "ids are masked" {
   written = each("3f2b8c1e-9d4a-4e7b-8a21-5c6d7e8f9a0b", "0x7ffe3a91c2d0", "9fceb02", "k3Jx9Qm2Zt")
   expect usually("lost {written}!") == "lost ‹id›!"
@@ -39,6 +69,8 @@ test "what tells one error from another is left alone" {
     "/etc/tmp/app.conf",
     "invalid 4000",
     "pipeline 3",
+    "the score is 10:42",
+    "version 10.11.2024",
   )
   expect usually(message) == message
 }
