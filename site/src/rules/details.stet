@@ -13,6 +13,12 @@ const months: List<Text> = [
   "Jan", "Feb", "Mar", "Apr", "May", "Jun", "Jul", "Aug", "Sep", "Oct", "Nov", "Dec",
 ]
 
+// Not just any capitals will do, since "ERR 2013" isn't a zone and a year.
+const zone_names: List<Text> = [
+  "WET", "WEST", "BST", "CET", "CEST", "EET", "EEST", "MSK", "IST", "JST", "KST", "AEST", "AEDT",
+  "EST", "EDT", "CST", "CDT", "MST", "MDT", "PST", "PDT",
+]
+
 const code_words: List<Text> = ["err", "error", "errno", "code"]
 
 const time_units: List<Text> = [
@@ -57,10 +63,20 @@ fn one_shape(text: [u8], start: Int, signs: [u8]) -> Int? {
   at
 }
 
+// A shape that doesn't stop in the middle of a word.
+fn whole_shape(text: [u8], at: Int, shapes: [Str]) -> Int? {
+  end = try shape(text, at, shapes)
+  if is_in_word(text, end) { none } else { end }
+}
+
 pub fn timestamp(text: [u8], at: Int) -> Int? {
+  // With no time after it, 10.11.2024 may be a version.
+  if shape(text, at, ["#.#.9999"]) is some(dotted_end) { return time_after_date(text, dotted_end) }
+
   date_end = date(text, at) else return time_of_day(text, at) else epoch_milliseconds(text, at)
-  time_start = shape(text, date_end, ["T", " ", ", "]) else return date_end
-  time_of_day(text, time_start) else date_end
+  end = time_after_date(text, date_end) else return date_end
+  has_year_last = shape(text, at, ["W B #"]) == date_end
+  if has_year_last { year_after_time(text, end) else end } else { end }
 }
 
 fn date(text: [u8], at: Int) -> Int? {
@@ -71,9 +87,28 @@ fn date(text: [u8], at: Int) -> Int? {
 }
 
 fn time_of_day(text: [u8], at: Int) -> Int? {
-  end = try shape(text, at, ["#:99:99.#", "#:99:99,999", "#:99:99"])
-  shape(text, end, ["Z", "+99:99", "-99:99", "+9999", "-9999", " UTC", " GMT", " AM", " PM"])
-    else end
+  time_with_zone(text, try shape(text, at, ["#:99:99.#", "#:99:99,999", "#:99:99"]))
+}
+
+// Only here does a time need no seconds, since 10:42 by itself may be a score or a position.
+fn time_after_date(text: [u8], date_end: Int) -> Int? {
+  start = try shape(text, date_end, ["T", " ", ", "])
+  time_of_day(text, start) else time_with_zone(text, try shape(text, start, ["#:99"]))
+}
+
+fn time_with_zone(text: [u8], time_end: Int) -> Int? {
+  whole_shape(text, time_end, ["Z", "+99:99", "-99:99", "+9999", "-9999", " UTC", " GMT", " AM", " PM"])
+    else if is_in_word(text, time_end) { none } else { time_end }
+}
+
+// The end of "Fri Dec 18 09:15:02 CET 2026".
+fn year_after_time(text: [u8], time_end: Int) -> Int? {
+  start = try shape(text, time_end, [" "])
+  word_end = text.skip(start, letters)
+  is_zone = zone_names.any(name => name.bytes == text[start..word_end])
+  at = if is_zone { word_end } else { shape(text, start, ["+9999", "-9999"]) else time_end }
+  if not [" 19", " 20"].any(century => text[at..].starts_with(century)) { return none }
+  whole_shape(text, at, [" 9999"])
 }
 
 fn epoch_milliseconds(text: [u8], at: Int) -> Int? { shape(text, at, ["1999999999999"]) }
