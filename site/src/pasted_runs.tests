@@ -109,6 +109,7 @@ test "a block's duration, location and stack are shown, but only its other entri
   tab = open_with(tap_list, rerun)
   expect reasons(tab) == ["1 old failure carries over"] and outcome(tab) == "Approved"
   expect categories(tab) == ["syncs: Old failure", "adds: Passing"]
+  expect tab.texts(css(".results samp")) == ["error: 'no config' name: 'RangeError'"]
 
   tab.click("syncs")
   for part in ["duration_ms: 0.912", "sync.test.js:20:2", "no config", "Array.map"] {

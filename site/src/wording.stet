@@ -71,6 +71,10 @@ pub fn some_names(members: [Row]) -> Text {
   if members.size == 1 { first } else { "{first}, and {(members.size - 1).with_commas()} more" }
 }
 
+pub fn meaning(row: Row) -> Str {
+  if row.lacks_message() { "Still fails, with no message to compare" } else { row.category.meaning }
+}
+
 // What's worth knowing about a test, beyond its category.
 pub fn history(row: Row) -> Text? {
   before = row.pair.before else return "new test"

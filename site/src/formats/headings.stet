@@ -98,7 +98,10 @@ fn without_progress(text: Str) -> Str {
 }
 
 pub fn without_duration(text: Str) -> Str {
-  if text.cut_last_text(" # time=") is (name, some(time)) and is_duration(time) { return name.trim() }
+  if text.cut_last_text(" # time=") is (name, some(time)) and is_duration(time) {
+    return name.trim()
+  }
+
   (start, some(end)) = text.cut_last('(') else return text
   if end.strip_suffix(")") is some(time) and is_duration(time) { start.trim() } else { text }
 }

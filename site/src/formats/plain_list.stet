@@ -32,7 +32,8 @@ fn is_comment(line: Str) -> Bool {
 
 // A comment doesn't part a test from its block.
 fn comments_before_block(lines: [Str], indent: Int) -> Int {
-  size = lines.find_where(line => indent_of(line) > indent or not is_comment(line.trim())) else return 0
+  size =
+    lines.find_where(line => indent_of(line) > indent or not is_comment(line.trim())) else return 0
   if blocks.size_at(lines[size..]) is none { 0 } else { size }
 }
 

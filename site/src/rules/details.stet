@@ -97,8 +97,9 @@ fn time_after_date(text: [u8], date_end: Int) -> Int? {
 }
 
 fn time_with_zone(text: [u8], time_end: Int) -> Int? {
-  whole_shape(text, time_end, ["Z", "+99:99", "-99:99", "+9999", "-9999", " UTC", " GMT", " AM", " PM"])
-    else if is_in_word(text, time_end) { none } else { time_end }
+  whole_shape(text, time_end, [
+    "Z", "+99:99", "-99:99", "+9999", "-9999", " UTC", " GMT", " AM", " PM",
+  ]) else if is_in_word(text, time_end) { none } else { time_end }
 }
 
 // The end of "Fri Dec 18 09:15:02 CET 2026".

@@ -103,7 +103,8 @@ pub fn Ground.applies_to(self, row: Row, decided: Decisions) -> Bool {
     :no_message => row.lacks_message() and decided.about(row) is none
     :unconfirmed_rename => needs_confirming(row)
     :tolerated => decided.about(row) == :tolerated
-    :old_failure => row.category == :old_failure and not row.lacks_message() and decided.about(row) is none
+    :old_failure =>
+      row.category == :old_failure and not row.lacks_message() and decided.about(row) is none
     :fixed => row.category == :fixed
     :unread_lines | :nothing_ran => false
   }

@@ -20,7 +20,8 @@ test "one undecided new failure is enough to withhold approval" {
 test "an old failure needs no decision, unless its rename is only a guess" {
   before = [Result("adds item", :failed, "boom")]
   expect judge(rows_of(before, before), Decisions(), 0).outcome == :approved
-  expect judge(rows_of(before, [Result("adds items", :failed, "boom")]), Decisions(), 0).outcome == :on_hold
+  expect judge(rows_of(before, [Result("adds items", :failed, "boom")]), Decisions(), 0).outcome
+    == :on_hold
 }
 
 test "a message in just one run is a change, and in neither is a reason of its own" {

@@ -3,7 +3,7 @@ import fields
 import extra/data_table { DataTable, FilterOption }
 import ../desk
 import ../navigation
-import ../rules/results { TestId }
+import ../rules/results { Result, TestId }
 import ../rules/rows { Category, Row, RowKey }
 import ../wording
 import ./marks { CategoryBadge, TestLink }
@@ -16,6 +16,7 @@ data Entry {
   before: Text,
   after: Text,
   message: Text,
+  preview: Text,
 }
 
 Entry is fields.Fields
@@ -29,7 +30,14 @@ fn entry_for(row: Row) -> Entry {
     before: wording.status(row.pair.before?.status),
     after: wording.status(row.pair.after?.status),
     message: row.pair.after?.message else "",
+    preview: if row.pair.after is some(after) { preview_of(after) } else { "" },
   }
+}
+
+// The line that opens a block says nothing.
+fn preview_of(outcome: Result) -> Text {
+  (first_line, _) = outcome.message.cut('\n')
+  if first_line == "---" { outcome.gist() } else { first_line }
 }
 
 live entries = desk.all_rows.map(entry_for)
@@ -71,8 +79,8 @@ view TestCell(entry: Entry) {
   <div class="test">
     <TestLink id={entry.id} row_key={entry.row_key}/>
     if not entry.history.is_empty() { <small>{entry.history}</small> }
-    if not entry.message.is_empty() {
-      <samp>{wording.shortened(entry.message.cut('\n').0)}</samp>
+    if not entry.preview.is_empty() {
+      <samp>{wording.shortened(entry.preview)}</samp>
     }
   </div>
 }

@@ -18,6 +18,16 @@ test "every result is in the table once, with its category and both statuses" {
   ]
 }
 
+test "a dialog says that a test fails as it did only if there are messages to go by" {
+  run = "FAIL one\nFAIL two | boom"
+  tab = open_with(run, run)
+  tab.click("one")
+  expect tab.has_text(css("dialog"), "Still fails, with no message to compare")
+  tab.click("Close")
+  tab.click("two")
+  expect tab.has_text(css("dialog"), "Fails just as it did before")
+}
+
 test "a test's dialog has its unmasked messages" {
   tab = open_tab("/")
   tab.click(css(".test-link", text: "refunds > refunds part of an order"))

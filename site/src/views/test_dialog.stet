@@ -23,7 +23,7 @@ pub view TestDialog() {
       </header>
       <p class="row">
         <CategoryBadge category={row.category}/>
-        <span>{row.category.meaning}</span>
+        <span>{wording.meaning(row)}</span>
         if wording.history(row) is some(history) { <small class="muted">{history}</small> }
       </p>
       <dl>
