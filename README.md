@@ -5,6 +5,10 @@ The last release has failing tests, and so does today's candidate. This page pai
     stet run --watch    # serves it at http://127.0.0.1:8080
     stet prove --thorough && stet test --thorough --scripts
 
+## An open question
+
+Should a list's or a table's test be named by all of its suites too? A nested `not ok` line has just its own name, and a table takes its suite from just the first column titled suite, class, classname or file. So two tests there can be namesakes though their suites differ, and one's new failure can pass for the other's old one. Longer names would mend that, but saved decisions about those tests would lapse.
+
 ## Using it
 
 It opens on an example. Press **Paste your runs** for your own.
@@ -19,12 +23,12 @@ Ctrl+Z and Ctrl+Shift+Z undo and redo, back to the last reload or change of runs
 ## How a run is read
 
 - **A JUnit test's name** is its enclosing suites, outermost first, then its class name, then its own, joined by " > ". That leaves out an empty part, a part equal to the next, and a suite that's just the class name with a dash and digits after it. The `<testsuites>` around a report isn't a suite.
-- **A table's message** is every column, in order, whose title contains message, error, exception, failure, reason or detail, in any case. The paste screen names the columns that it ignored.
+- **A table's message** is every column, in order, whose title contains message, error, exception, failure, reason or detail, in any case. The paste screen names the columns that it ignored. A cell with the separator in it needs quotes, unless it's the last.
 - **In a list, an indented block** from `---` to `...` belongs to the result above it, whatever its status. Its `duration_ms`, `location` and `stack` entries are no part of the kind of error, and its other entries are. A failing test's dialog shows them all.
 
 ## Masking, and its limits
 
-Masking is a guess from a detail's shape. The **Masks** tab shows what it hid in your runs.
+Masking is a guess from a detail's shape. The **Masks** tab shows what it hid in your runs. It can hide a real difference, such as a wrong date, and a detail that it misses makes an old failure Changed.
 
 - **Timestamps** are masked whole, as in `2027-01-07 09:15`, `2027-01-07T09:15Z`, `07.01.2027 09:15:00` and `Fri Dec 18 09:15:02 UTC 2026`. A time without seconds needs a date before it, and a date with dots needs a time after it. Only English names of days and months are known. A zone's name has to be UTC or GMT, though the last form takes other common ones too.
 - **Ids** are UUIDs, hashes, long `0x` numbers, and numbers of four or more digits after `#`, `_`, "id" or "pid". A number whose preceding word is err, error, errno or code, in any case, isn't one. A code after any other word, as in `status #1045` or `errorCode_1045`, is still hidden, and so is one that looks like a hash, such as `C0000005`. A change in those is missed unless you switch the mask off.
@@ -49,6 +53,7 @@ These are proved, in site/src/rules/, for any two lists of results.
 | Two results whose names differ are paired only as a rename. Putting the suites in a name is only tested. | pairs |
 | A test is fixed just when it failed, and now passes under the same name or a confirmed rename. So a missing or skipped test never is. | rows |
 | A test that fails in both runs is changed just when its kind of error differs. No choice of masks makes it an old failure if the error names that were found, such as TypeError, differ. | rows |
+| An undecided old failure needs a decision just when no message was read for it, and no mask turns a message into none. | rows, verdict, masks |
 | The release is blocked just when a test is marked blocking, and approved just when none is and nothing above withholds it. So an undecided new failure always prevents approval. | verdict |
 | In an approved release, each failing test is tolerated or is known to have failed before, with a message in both runs, and each that stopped running is tolerated. | verdict |
 | After any splits and joins, each test that fails or stopped running is in a group, and the groups hold no more tests than those. | groups |
@@ -57,10 +62,12 @@ These are proved, in site/src/rules/, for any two lists of results.
 The rest is only tested:
 
 - reading the formats, finding namesakes and guessing renames
-- masking, and finding a message's kind of error and its error names
+- masking, leaving out stacks and a test's own duration, and finding a message's kind of error and its error names
 - that no two tests share a key, that a decision reaches its own tests, and when it lapses
 - which group a test is in, and the counts in the verdict's reasons
 - all that the page draws, the report, saving, two tabs at once and undo
+
+The reports in the tests are written by hand or generated, and none is a real runner's own file.
 
 test/large_runs.py drives the built page with two runs of 10,000 tests. When it was written, each step took under a second.
 
