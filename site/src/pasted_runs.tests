@@ -101,6 +101,7 @@ const tap_list = """
   """
 
 test "a block's duration, location and stack are shown, but only its other entries are compared" {
+  set_time_limit(120s)
   rerun = tap_list
     .replace("3.249577", "2.5")
     .replace("1.387136", "0.912")
