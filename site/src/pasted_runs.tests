@@ -4,7 +4,8 @@ import ./page_helpers { change_candidate, open_with, outcome, press, reasons }
 
 with test_tabs
 
-// Each test with its category, as the table of all results has them.
+// Each test with its category, as the table of all results has them. That table needs Chromium, so
+// a test that calls this is given more time.
 fn categories(tab: BrowserTab) -> List<Text> {
   tab.click("All results")
   names = tab.texts(css(".results .test-name"))
@@ -15,6 +16,7 @@ fn categories(tab: BrowserTab) -> List<Text> {
 fn suite(name: Str, inside: Str) -> Text { "<testsuite name='{name}'>{inside}</testsuite>" }
 
 test "namesakes in two suites are two tests" {
+  set_time_limit(120s)
   start = "<testcase classname='test' name='rejects bad input'>"
   passes = "{start}</testcase>"
   breaks = "{start}<failure message='Missing expected exception'/></testcase>"
@@ -28,6 +30,7 @@ test "namesakes in two suites are two tests" {
 }
 
 test "a suite that's stamped with the time of its run is no rename" {
+  set_time_limit(120s)
   adds = "<testcase classname='shop.Cart' name='adds'/>"
   tab = open_with(suite("shop.Cart", adds), suite("shop.Cart-20270108104200", adds))
   expect categories(tab) == ["shop.Cart > adds: Passing"]
@@ -61,6 +64,7 @@ test "an old failure with no message withholds approval until it's decided" {
 }
 
 test "another error code is a change, and another order number isn't" {
+  set_time_limit(120s)
   tab = open_with(
     "FAIL a | failed with ERR_1045\nFAIL b | error #1045\nFAIL c | order #48213 is late",
     "FAIL a | failed with ERR_2013\nFAIL b | error #1146\nFAIL c | order #50001 is late",
@@ -144,4 +148,41 @@ test "failures that differ only in their timestamps are old ones, in one group" 
   expect outcome(tab) == "Approved"
   expect tab.texts(css(".tally")) == ["Old failure × 4"]
   expect tab.texts(css(".group h3")) == ["late at time"]
+}
+
+fn logins(cells: [Str]) -> Text {
+  "Test,Browser,Result,Error\n" + cells.map(rest => "login,{rest}").join("\n")
+}
+
+test "a failure in a browser that's no longer run isn't fixed" {
+  set_time_limit(120s)
+  tab = open_with(
+    logins(["Safari,Failed,boom", "Chrome,Passed,"]),
+    logins(["Chrome,Passed,", "Firefox,Passed,"]),
+  )
+  expect outcome(tab) == "Not approved yet"
+  expect categories(tab) == ["Firefox > login: Renamed", "Chrome > login: Passing"]
+  tab.click("Edit runs")
+  expect tab.count(css(".ignored")) == 0
+}
+
+test "a failure that moves to another browser is a new one" {
+  set_time_limit(120s)
+  tab = open_with(
+    logins(["Safari,Failed,boom", "Chrome,Passed,"]),
+    logins(["Safari,Passed,", "Chrome,Failed,boom"]),
+  )
+  expect outcome(tab) == "Not approved yet"
+  expect categories(tab) == ["Chrome > login: New failure", "Safari > login: Fixed"]
+}
+
+test "a test has one name, however its table's columns are titled and ordered" {
+  set_time_limit(120s)
+  tab = open_with(
+    "Class Name,name,File,status,Log file\nCart,adds,t.py,pass,a.log",
+    "file,test_suite,classname,name,status\nt.py,Cart,Cart,adds,pass",
+  )
+  expect categories(tab) == ["t.py > Cart > adds: Passing"]
+  tab.click("Edit runs")
+  expect tab.texts(css(".ignored")) == [`Column "Log file" was ignored.`]
 }
