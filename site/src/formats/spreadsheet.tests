@@ -71,3 +71,54 @@ test "pytest's output in one column doesn't hide another column" {
   after = read_table("name,status,exception,details\na,fail,IOError,E   no answer").results
   expect rows_of(before, after)[0].category == :changed
 }
+
+type Scope = browser | platform | file | suite | class
+
+// A % stands for a scope's word.
+table Spelling | text: Str     | is_match: Bool {
+  bare         | "%"           | true
+  spaced       | "Test % Name" | true
+  joined       | "test%name"   | true
+  underscored  | "_TEST__%_"   | true
+  named        | "% name"      | true
+  other_lead   | "Log %"       | false
+  other_end    | "% version"   | false
+  swapped      | "name % test" | false
+}
+
+// "a" is also the name of the table's test.
+table Cell | text: Str {
+  blank    | " "
+  own_name | "a"
+  padded   | " x "
+  plain    | "x"
+  other    | "y"
+}
+
+data Scoped { scope: Scope, spelling: Spelling, is_upper: Bool, cell: Cell }
+
+fn Scoped.title(self) -> Text {
+  @spelling.text.replace("%", if @is_upper { @scope.name.upper_ascii() } else { @scope.name })
+}
+
+test "a test is named by every column that says where it ran" (left: [Scoped], right: [Scoped]) {
+  header = left.map(one => one.title()) + ["name", "status"] + right.map(one => one.title())
+  row = left.map(one => one.cell.text) + ["a", "pass"] + right.map(one => one.cell.text)
+  found = read_table("{header.join(",")}\n{row.join(",")}")
+
+  drawn = left.list() + right
+  var name = "a", following = "a"
+  for one in reverse drawn.sorted_by(other => Int(other.scope)) {
+    part = one.cell.text.trim()
+    if one.spelling.is_match and part != "" and part != following {
+      name = "{part} > {name}"
+      following = part
+    }
+  }
+
+  expect found.results == [Result(name, :passed)]
+  expect found.ignored_columns.map(ignored => ignored.title)
+    == drawn.filter(one => not one.spelling.is_match).map(one => one.title())
+}
+
+expect read_table("name,status,browser\na,pass").results == [Result("a", :passed)]
