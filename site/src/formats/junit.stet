@@ -47,9 +47,7 @@ fn full_name(case: Tag, suites: [Text]) -> Text {
   var parts = suites.filter(suite => not is_stamped_class(suite, class))
   parts.push(class)
   parts.push(case.get("name").trim())
-  parts.retain(part => not part.is_empty())
-  parts.dedup()
-  parts.join(" > ")
+  reading.joined_name(parts)
 }
 
 // Some runners name a suite after its class and the time of the run, as in "Cart-20270108104200".

@@ -15,6 +15,13 @@ pub data Reading {
 
 pub fn Reading.count(self, status: Status) -> Int { @results.count(one => one.status == status) }
 
+// Joins the parts of a test's name, without any that's empty or equal to the next.
+pub fn joined_name(parts: [Text]) -> Text {
+  var kept = parts.filter(part => not part.is_empty())
+  kept.dedup()
+  kept.join(" > ")
+}
+
 // An expected failure counts as skipped, since it certainly hasn't passed.
 pub fn status_named(word: Str) -> Status? {
   match word.trim().lower_ascii() {

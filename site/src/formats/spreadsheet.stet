@@ -8,6 +8,9 @@ const leniency = csv.Leniency { quotes: :allow_stray, trim_around_quotes: true }
 const padding = ascii_set(" \r\"")
 const message_words: List<Text> = ["message", "error", "exception", "failure", "reason", "detail"]
 
+// The columns that say where a test ran, in the order that they take in its name.
+const scope_words: List<Text> = ["browser", "platform", "file", "suite", "class"]
+
 // Which column has what.
 pub type Layout {
   separator: csv.Separator,
@@ -16,7 +19,7 @@ pub type Layout {
   name: Int,
   status: Int,
   messages: List<Int>,
-  suite: Int? = none,
+  scopes: List<Int> = [],
 }
 
 // Returns none unless the first line is a header, or has a status in one of its first two cells.
@@ -54,13 +57,22 @@ fn named_layout(titles: [Text], separator: csv.Separator) -> Layout? {
     columns: titles.size,
     name: try column(titles, ["test", "name", "test name", "test case", "testcase", "title"]),
     status: try column(titles, ["status", "result", "outcome"]),
-    messages: List.filled_by(titles.size, at => at).filter(at => is_message_title(titles[at])),
-    suite: column(titles, ["suite", "class", "classname", "file"]),
+    messages: columns_where(titles, is_message_title),
+    scopes: scope_words.flat_map(word => columns_where(titles, title => stem_of(title) == word)),
   }
 }
 
 fn column(titles: [Text], names: [Str]) -> Int? {
   titles.find_where(title => names.has(title.lower_ascii().replace("_", " ")))
+}
+
+fn columns_where(titles: [Text], matches: fn(Str) -> Bool) -> List<Int> {
+  List.filled_by(titles.size, at => at).filter(at => matches(titles[at]))
+}
+
+// "Test Class_Name" is "class".
+fn stem_of(title: Str) -> Text {
+  title.lower_ascii().replace(" ", "").replace("_", "").trim_prefix("test").trim_suffix("name")
 }
 
 fn is_message_title(title: Str) -> Bool {
@@ -86,7 +98,7 @@ pub fn read(text: Str, layout: Layout) -> Reading {
 fn Layout.ignored_columns(self) -> List<Column> {
   var ignored = List<Column>()
   for at, title in @titles {
-    is_used = at == @name or at == @status or @suite == at or @messages.has(at)
+    is_used = at == @name or at == @status or @scopes.has(at) or @messages.has(at)
     if not is_used { ignored.push(Column { number: at + 1, title }) }
   }
 
@@ -99,9 +111,9 @@ fn Layout.result_in(self, cells: [Text]) -> Result? {
   status = try reading.status_named(try cells.get(@status))
   name = (try cells.get(@name)).trim()
   if name.is_empty() { return none }
-  suite = if @suite is some(at) { cells.get(at)?.trim() else "" } else { "" }
+  parts = (@scopes + [@name]).map(at => Text(cells.get(at)?.trim() else ""))
   Result.of_parts(
-    if suite.is_empty() { name } else { "{suite} > {name}" },
+    reading.joined_name(parts),
     status,
     @messages.map(at => Text(@message_at(cells, at).trim())),
   )

@@ -29,8 +29,8 @@ test "the columns that were ignored are named" {
   expect tab.texts(css(".ignored"))
     == [`Column "seconds" was ignored.`, `Column "Comment" was ignored.`]
   tab.type("Last release's results", "a,fail,boom")
-  tab.type("Candidate's results", "Suite,File,Test,Result,\ncart,cart.js,a,fail,boom")
-  expect tab.texts(css(".ignored")) == [`Columns "File", 5 were ignored.`]
+  tab.type("Candidate's results", "Suite,Log file,Test,Result,\ncart,cart.log,a,fail,boom")
+  expect tab.texts(css(".ignored")) == [`Columns "Log file", 5 were ignored.`]
 }
 
 test "runs that were pasted the wrong way round can be swapped" {
