@@ -186,3 +186,53 @@ test "a test has one name, however its table's columns are titled and ordered" {
   tab.click("Edit runs")
   expect tab.texts(css(".ignored")) == [`Column "Log file" was ignored.`]
 }
+
+test "a failure that moves to another suite of a nested list is a new one" {
+  set_time_limit(120s)
+  release = """
+    # Subtest: cart
+        not ok 1 - rejects
+          boom
+    not ok 1 - cart
+      1 subtest failed
+    # Subtest: orders
+        not ok 1 - lists
+          no db
+        ok 2 - rejects
+    not ok 2 - orders
+      1 subtest failed
+    """
+  candidate = """
+    # Subtest: cart
+        ok 1 - rejects
+    ok 1 - cart
+    # Subtest: orders
+        ok 1 - lists
+        not ok 2 - rejects
+          boom
+    not ok 2 - orders
+      1 subtest failed
+    """
+  tab = open_with(release, candidate)
+  expect outcome(tab) == "Not approved yet"
+  expect categories(tab) == [
+    "orders > rejects: New failure",
+    "orders: Old failure",
+    "cart > rejects: Fixed",
+    "cart: Fixed",
+    "orders > lists: Fixed",
+  ]
+}
+
+test "a nested result is named by all that enclose it, and a stray one keeps its name" {
+  set_time_limit(120s)
+  run = """
+    # Subtest: cart
+            ok 1 - adds
+        ok 1 - items
+    ok 1 - cart
+        ok 1 - stray
+    """
+  expect categories(open_with(run, run))
+    == ["cart > items > adds: Passing", "cart > items: Passing", "cart: Passing", "stray: Passing"]
+}
