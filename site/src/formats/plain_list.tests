@@ -101,3 +101,37 @@ test "every line that isn't indented is a result, a comment or unread" (texts: L
   found = read(lines.join("\n"))
   expect found.results.size + found.unread.size == lines.count(line => not is_comment(line.trim()))
 }
+
+// A % stands for the test's own name.
+table Form | text: Str              | nests: Bool {
+  passed   | "ok 1 - %"             | true
+  timed    | "ok 2 - % # time=5ms"  | true
+  skipped  | "ok 3 - % # SKIP slow" | true
+  failed   | "not ok 4 - %\n  boom" | true
+  block    | "# Subtest: %\nnot ok %\n  ---\n  output: |-\n    ok 1 - inner\n  ...\n1..4" | true
+  loud     | "OK %"                 | false
+  crossed  | "✕ % | boom"           | false
+}
+
+type Depth = Int where 0 <= it <= 4
+
+test "an ok line is inside the next one that's indented less" (drawn: List<(Depth, Form)>) {
+  step = each(" ", "    ", "\t")
+  var lines = List<Text>(), wanted = List<Text>()
+  for at, (depth, form) in drawn {
+    var name = "t{at / 2}", least = depth
+    for line in form.text.replace("%", name).lines() { lines.push(step.repeat(depth) + line) }
+    for later in at + 1..drawn.size {
+      if form.nests and drawn[later].1.nests and drawn[later].0 < least {
+        name = "t{later / 2} > {name}"
+        least = drawn[later].0
+      }
+    }
+
+    wanted.push(name)
+  }
+
+  found = read(lines.join("\n"))
+  expect found.results.map(one => one.id.name) == wanted
+  expect found.unread.is_empty()
+}
