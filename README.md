@@ -5,10 +5,6 @@ The last release has failing tests, and so does today's candidate. This page pai
     stet run --watch    # serves it at http://127.0.0.1:8080
     stet prove --thorough && stet test --thorough --scripts
 
-## An open question
-
-Should a list's or a table's test be named by all of its suites too? A nested `not ok` line has just its own name, and a table takes its suite from just the first column titled suite, class, classname or file. So two tests there can be namesakes though their suites differ, and one's new failure can pass for the other's old one. Longer names would mend that, but saved decisions about those tests would lapse.
-
 ## Using it
 
 It opens on an example. Press **Paste your runs** for your own.
@@ -25,6 +21,7 @@ Ctrl+Z and Ctrl+Shift+Z undo and redo, back to the last reload or change of runs
 - **A JUnit test's name** is its enclosing suites, outermost first, then its class name, then its own, joined by " > ". That leaves out an empty part, a part equal to the next, and a suite that's just the class name with a dash and digits after it. The `<testsuites>` around a report isn't a suite.
 - **A table's test** is named by its browser, platform, file, suite and class, in that order whatever the columns' order, and then its own name, joined by " > ". A title matches one of those five words once case, spaces, underscores, a leading "test" and a trailing "name" are set aside. Two columns that match one word both count, left first. An empty part, and a part equal to the next, are left out.
 - **A table's message** is every column, in order, whose title contains message, error, exception, failure, reason or detail, in any case. The paste screen names the columns that it ignored. A cell with the separator in it needs quotes, unless it's the last.
+- **In a list, an indented `ok` or `not ok` result** is inside the next such result that's indented less. Its name is that result's whole name, " > ", and its own. If none follows, it keeps its name. The enclosing line is a result too, and other kinds of line keep their names.
 - **In a list, an indented block** from `---` to `...` belongs to the result above it, whatever its status. Its `duration_ms`, `location` and `stack` entries are no part of the kind of error, and its other entries are. A failing test's dialog shows them all.
 
 ## Masking, and its limits
@@ -51,7 +48,7 @@ These are proved, in site/src/rules/, for any two lists of results.
 | Rule | Where |
 |-|-|
 | Every result of either run is in exactly one row, which has one category, whatever pairs are proposed. | pairs, rows |
-| Two results whose names differ are paired only as a rename. Putting the suites in a name is only tested. | pairs |
+| Two results whose names differ are paired only as a rename. Putting a browser, platform, file, suite, class or enclosing result in a name is only tested. | pairs |
 | A test is fixed just when it failed, and now passes under the same name or a confirmed rename. So a missing or skipped test never is. | rows |
 | A test that fails in both runs is changed just when its kind of error differs. No choice of masks makes it an old failure if the error names that were found, such as TypeError, differ. | rows |
 | An undecided old failure needs a decision just when no message was read for it, and no mask turns a message into none. | rows, verdict, masks |

@@ -8,7 +8,8 @@ const punctuation = ascii_set(" \t.:|-")
 const tap_numbering = ascii_set("0123456789")
 
 // A test's line. If the status comes first, `name` may still have the message on its end.
-pub data Heading { status: Status, name: Str, message: Str? = none }
+// `is_tap` marks an `ok` or `not ok` line.
+pub data Heading { status: Status, name: Str, message: Str? = none, is_tap: Bool = false }
 
 // A name can have a word such as OK or PENDING in it. So a failure is looked for before any other
 // status inside a line, and a line that may yet be a failure isn't taken for anything else.
@@ -45,7 +46,7 @@ fn tap_heading(line: Str) -> Heading? {
   title = rest.trim_start_chars(tap_numbering).trim_start_chars(punctuation)
   for directive in ["# SKIP", "# skip", "# TODO", "# todo"] {
     if title.cut_text(directive) is (name, some(reason)) {
-      return Heading { status: :skipped, name, message: reason }
+      return Heading { status: :skipped, name, message: reason, is_tap: true }
     }
   }
 
@@ -53,6 +54,7 @@ fn tap_heading(line: Str) -> Heading? {
     status: if line.starts_with("ok") { :passed } else { :failed },
     name: title,
     message: "",
+    is_tap: true,
   }
 }
 

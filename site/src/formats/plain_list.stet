@@ -5,9 +5,12 @@ import ./blocks
 import ./headings { Heading, heading_of, is_plainly_test, without_duration }
 import ./reading { Reading, Unread }
 
+// An `ok` or `not ok` line, with its result's position in the run.
+type TapLine { position: Int, indent: Int }
+
 pub fn read(text: Str) -> Reading {
   lines = text.lines()
-  var found = Reading {}, at = 0
+  var found = Reading {}, tap_lines = List<TapLine>(), at = 0
   while at < lines.size {
     line = lines[at]
     at += 1
@@ -17,13 +20,31 @@ pub fn read(text: Str) -> Reading {
       continue
     }
 
+    if heading.is_tap {
+      tap_lines.push(TapLine { position: found.results.size, indent: indent_of(line) })
+    }
+
     at += comments_before_block(lines[at..], indent_of(line))
     size = size_below(lines[at..], indent_of(line), heading.status)
     found.results.push(result_of(heading, lines[at..at + size]))
     at += size
   }
 
+  add_enclosing_names(edit found.results, tap_lines)
   found
+}
+
+// A suite's line comes after those of its tests, so the lines are taken from the last.
+fn add_enclosing_names(edit run: [Result], tap_lines: [TapLine]) {
+  var enclosing = List<TapLine>()
+  for line in reverse tap_lines {
+    enclosing.retain(outer => outer.indent < line.indent)
+    if enclosing.last() is some(suite) {
+      run[line.position].id.name = "{run[suite.position].id.name} > {run[line.position].id.name}"
+    }
+
+    enclosing.push(line)
+  }
 }
 
 fn is_comment(line: Str) -> Bool {
