@@ -22,6 +22,11 @@ pub fn Pair.rename(self) -> Rename? {
   if @tie == :same_name { none } else { Rename { from: (try @before).id, to: (try @after).id } }
 }
 
+pub fn Pair.has_name_in(self, names: Set<Text>) -> Bool {
+  (@before is some(before) and names.has(before.id.name))
+    or (@after is some(after) and names.has(after.id.name))
+}
+
 pub fn Pair.was(self, status: Status) -> Bool { @before?.status == status }
 pub fn Pair.is_now(self, status: Status) -> Bool { @after?.status == status }
 pub fn Pair.runs_now(self) -> Bool { @is_now(:passed) or @is_now(:failed) }

@@ -40,6 +40,25 @@ pub fn number_repeats(edit results: [Result]) {
   }
 }
 
+// The names that a run has more than once.
+pub fn repeated_names(run: [Result]) -> Set<Text> {
+  claim every name: Text {
+    result.has(name) == (run.count(one => one.id.name == name) > 1)
+  }
+
+  var seen = Set<Text>(), repeated = Set<Text>()
+  for at, one in run {
+    invariant every name: Text {
+      times = run[..at].count(other => other.id.name == name)
+      seen.has(name) == (times > 0) and repeated.has(name) == (times > 1)
+    }
+
+    if not seen.add(one.id.name) { repeated.add(one.id.name) }
+  }
+
+  repeated
+}
+
 test "tests that share a name are numbered in order" {
   var results = [Result("a", :passed), Result("b", :passed), Result("a", :failed)]
   number_repeats(edit results)

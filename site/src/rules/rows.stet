@@ -29,6 +29,8 @@ pub type Row {
   pub readonly pair: Pair,
   pub readonly category: Category,
   pub readonly cause: Cause?,
+  // Nothing in the runs says which of several namesakes this is.
+  pub readonly has_shared_name: Bool,
   // These differ only for a renamed test.
   pub readonly old_key: RowKey,
   pub readonly new_key: RowKey,
@@ -73,11 +75,25 @@ pub fn compare(
         and pairs.is_certain(row.pair, answers))
   }
 
+  // A name is shared if either run has it more than once, and both of a renamed test's names count.
+  claim every row in result {
+    row.has_shared_name
+      == (has_namesake(row.pair.before, before, after)
+        or has_namesake(row.pair.after, before, after))
+  }
+
   old_ids = Set.of(before.map(earlier => earlier.id))
-  pairs.pair_up(before, after, partners, answers).map(pair => Row(pair, old_ids, masks))
+  shared = results.repeated_names(before).union(results.repeated_names(after))
+  pairs.pair_up(before, after, partners, answers).map(pair => Row(pair, old_ids, shared, masks))
 }
 
-fn Row.new(pair: Pair, old_ids: Set<TestId>, masks: [Mask]) -> Row {
+spec fn has_namesake(outcome: Result?, before: [Result], after: [Result]) -> Bool {
+  one = outcome else return false
+  before.count(other => other.id.name == one.id.name) > 1
+    or after.count(other => other.id.name == one.id.name) > 1
+}
+
+fn Row.new(pair: Pair, old_ids: Set<TestId>, shared: Set<Text>, masks: [Mask]) -> Row {
   claim identical(result.pair, pair)
   claim if pair.before is some(before)
       and pair.after is some(after)
@@ -101,6 +117,7 @@ fn Row.new(pair: Pair, old_ids: Set<TestId>, masks: [Mask]) -> Row {
     pair,
     category: category_of(pair, error == error_of(pair.before, masks)),
     cause: cause_of(pair, error),
+    has_shared_name: pair.has_name_in(shared),
     old_key,
     new_key: if pair.tie == :same_name { old_key } else { own_key },
   }

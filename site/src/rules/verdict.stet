@@ -53,6 +53,13 @@ pub fn judge(all: [Row], decided: Decisions, unread_lines: Size) -> Verdict {
     }
   }
 
+  // Nor on a failure with a shared name, unless it's tolerated.
+  claim if result.outcome == :approved {
+    every row in all {
+      if row.pair.is_now(:failed) and row.has_shared_name { decided.about(row) == :tolerated }
+    }
+  }
+
   // Nobody gets an approval just by deleting or skipping a test.
   claim if result.outcome == :approved {
     every row in all {
