@@ -24,6 +24,14 @@ Ctrl+Z and Ctrl+Shift+Z undo and redo, back to the last reload or change of runs
 - **In a list, an indented `ok` or `not ok` result** is inside the next such result that's indented less. Its name is that result's whole name, " > ", and its own. If none follows, it keeps its name. The enclosing line is a result too, and other kinds of line keep their names.
 - **In a list, an indented block** from `---` to `...` belongs to the result above it, whatever its status. Its `duration_ms`, `location` and `stack` entries are no part of the kind of error, and its other entries are. A failing test's dialog shows them all.
 
+## Tests that share a name
+
+A name is shared if either run has it more than once. For a renamed test, either of its names counts. Each namesake is a result of its own, and a failure is paired with a pass only if there's no other partner for either. The runs can't say which is which, so the tester must.
+
+- An old failure with a shared name withholds approval until it's decided. That's a reason of its own in the verdict and the report, and its group says why. One that also has no message is counted only under that reason.
+
+**A limit:** where nothing that the page reads tells namesakes apart, one that's replaced by another can still look fixed.
+
 ## Masking, and its limits
 
 Masking is a guess from a detail's shape. The **Masks** tab shows what it hid in your runs. It can hide a real difference, such as a wrong date, and a detail that it misses makes an old failure Changed.
@@ -36,10 +44,9 @@ Masking is a guess from a detail's shape. The **Masks** tab shows what it hid in
 
 The owner has accepted these choices.
 
-- **What else withholds approval?** Besides an undecided new failure: an undecided changed failure, an undecided test that ran before and is now skipped or missing, an unconfirmed rename of a test that was failing, a pasted line that wasn't understood and hasn't been dismissed, or a candidate in which nothing ran. An old failure doesn't, unless it's marked blocking, or is undecided and has no message in either run, since nobody can then tell whether it changed. A guessed rename of a test that wasn't failing is taken on trust.
+- **What else withholds approval?** Besides an undecided new failure: an undecided changed failure, an undecided test that ran before and is now skipped or missing, an unconfirmed rename of a test that was failing, a pasted line that wasn't understood and hasn't been dismissed, or a candidate in which nothing ran. An old failure doesn't, unless it's marked blocking, or is undecided and has a shared name or no message in either run, since nobody can then tell whether it's the same failure. A guessed rename of a test that wasn't failing is taken on trust.
 - **What's a different kind of error?** Any difference that's left once stack traces, spacing and masked details are taken out. So "got 404" and "got 500" differ, unless you mask all numbers.
 - **How long does a decision last?** It's kept for each test. A test that joins a tolerated group is undecided, and so is a tolerated one whose error or category changes. A blocking test blocks for as long as it's in any group. Only two runs are ever compared, so a test that one candidate adds and the next drops leaves no trace.
-- **What if tests share a name?** Each is a result of its own, and a failure is paired with a pass only if there's no other partner for either.
 
 ## The rules, and how they're checked
 
@@ -51,7 +58,8 @@ These are proved, in site/src/rules/, for any two lists of results.
 | Two results whose names differ are paired only as a rename. Putting a browser, platform, file, suite, class or enclosing result in a name is only tested. | pairs |
 | A test is fixed just when it failed, and now passes under the same name or a confirmed rename. So a missing or skipped test never is. | rows |
 | A test that fails in both runs is changed just when its kind of error differs. No choice of masks makes it an old failure if the error names that were found, such as TypeError, differ. | rows |
-| An undecided old failure needs a decision just when no message was read for it, and no mask turns a message into none. | rows, verdict, masks |
+| A test's name counts as shared just when either run has it, or its former name, more than once. | rows |
+| An undecided old failure needs a decision just when its name is shared or no message was read for it, and no mask turns a message into none. | rows, verdict, masks |
 | The release is blocked just when a test is marked blocking, and approved just when none is and nothing above withholds it. So an undecided new failure always prevents approval. | verdict |
 | In an approved release, each failing test is tolerated or is known to have failed before, with a message in both runs, and each that stopped running is tolerated. | verdict |
 | After any splits and joins, each test that fails or stopped running is in a group, and the groups hold no more tests than those. | groups |

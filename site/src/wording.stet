@@ -13,6 +13,8 @@ pub fn reason(given: Reason) -> Text {
     :undecided_stopped =>
       ("test that stopped running is undecided", "tests that stopped running are undecided")
     :no_message => ("failure has no message to compare", "failures have no message to compare")
+    :shared_name =>
+      ("failure shares its name with another test", "failures share their names with other tests")
     :unconfirmed_rename =>
       ("failing test's rename is unconfirmed", "failing tests' renames are unconfirmed")
     :unread_lines => ("pasted line wasn't understood", "pasted lines weren't understood")

@@ -15,6 +15,7 @@ pub table Ground     | allows: Outcome {
   undecided_changed  | :on_hold
   undecided_stopped  | :on_hold
   no_message         | :on_hold
+  shared_name        | :on_hold
   unconfirmed_rename | :on_hold
   unread_lines       | :on_hold
   nothing_ran        | :on_hold
@@ -79,7 +80,7 @@ pub fn judge(all: [Row], decided: Decisions, unread_lines: Size) -> Verdict {
 spec fn is_settled(row: Row, decided: Decisions) -> Bool {
   needs_decision = row.category is :new_failure | :changed
     or row.pair.has_stopped()
-    or (row.category == :old_failure and not row.pair.has_both_messages())
+    or (row.category == :old_failure and (row.has_shared_name or not row.pair.has_both_messages()))
   is_accepted = match decided.about(row) {
     some(decision) => decision == :tolerated
     none => not needs_decision
@@ -108,11 +109,16 @@ pub fn Ground.applies_to(self, row: Row, decided: Decisions) -> Bool {
     :undecided_changed => row.category == :changed and decided.about(row) is none
     :undecided_stopped => row.pair.has_stopped() and decided.about(row) is none
     :no_message => row.lacks_message() and decided.about(row) is none
+    :shared_name => has_undecided_old_error(row, decided) and row.has_shared_name
     :unconfirmed_rename => needs_confirming(row)
     :tolerated => decided.about(row) == :tolerated
-    :old_failure =>
-      row.category == :old_failure and not row.lacks_message() and decided.about(row) is none
+    :old_failure => has_undecided_old_error(row, decided) and not row.has_shared_name
     :fixed => row.category == :fixed
     :unread_lines | :nothing_ran => false
   }
+}
+
+// An error that was read in both runs is the same in each, and nobody has decided about it.
+fn has_undecided_old_error(row: Row, decided: Decisions) -> Bool {
+  row.category == :old_failure and not row.lacks_message() and decided.about(row) is none
 }

@@ -37,3 +37,15 @@ test "nothing is approved on no evidence, or on evidence that wasn't all read" {
   expect grounds(judge(rows_of(skipped, skipped), Decisions(), 0)) == [(:nothing_ran, 1)]
   expect grounds(judge(rows_of(passed, passed), Decisions(), 2)) == [(:unread_lines, 2)]
 }
+
+test "either run, and either name of a renamed test, can make a name shared" {
+  (was, now) = (Result("adds item", :failed, "boom"), Result("adds items", :failed, "boom"))
+  (before, after) = each(
+    ([was, Result("adds item", :skipped)].list(), [was].list()),
+    ([was].list(), [was, Result("adds item", :passed)].list()),
+    ([was, Result("adds item", :skipped)].list(), [now].list()),
+    ([was].list(), [now, Result("adds items", :passed)].list()),
+  )
+  found = grounds(judge(rows_of(before, after), Decisions(), 0))
+  expect found.filter(ground => ground.0 != :unconfirmed_rename) == [(:shared_name, 1)]
+}

@@ -34,12 +34,7 @@ pub view GroupCard(group: Group, id: HtmlName) {
     <h3>
       for at, cause in group.causes().first_items(@limit) key at { <CauseText cause={cause}/> }
     </h3>
-    if group.rows.any(row => Ground.no_message.applies_to(row, desk.decided)) {
-      <p class="needs-decision">
-        <strong>"This group needs a decision. "</strong>
-        "With no message in either run, nobody can tell whether a failure has changed."
-      </p>
-    }
+    <Doubts group={group}/>
     if @is_splitting {
       <Splitter group={group} on.close={@is_splitting = false}/>
     } else {
@@ -53,6 +48,24 @@ pub view GroupCard(group: Group, id: HtmlName) {
     if @shared is some(decision) { <NoteField group={group} decision={decision}/> }
     <Suggestion group={group}/>
   </article>
+}
+
+// Why a group's old failures can't just carry over.
+view Doubts(group: Group) {
+  live lacks_message = group.rows.any(row => Ground.no_message.applies_to(row, desk.decided))
+  live shares_name = group.rows.any(row => Ground.shared_name.applies_to(row, desk.decided))
+
+  if @lacks_message or @shares_name {
+    <p class="needs-decision">
+      <strong>"This group needs a decision."</strong>
+      if @lacks_message {
+        " With no message in either run, nobody can tell whether a failure has changed."
+      }
+      if @shares_name {
+        " When tests share a name, the runs can't say whether it's the same one that failed before."
+      }
+    </p>
+  }
 }
 
 view Members(group: Group, limit: Size) {

@@ -9,7 +9,7 @@ table Section | title: Str         | advice: Str {
   new         | "New breakage"     | "Each group has tests that didn't fail before, and needs a decision."
   changed     | "Changed failures" | "These failed before, but not like this. Each needs a decision."
   stopped     | "Stopped running"  | "A missing or skipped test isn't fixed. Each needs a decision."
-  known       | "Old failures"     | "These hold up the release only if they have no message, or you mark them blocking."
+  known       | "Old failures"     | "These hold up the release only if they have no message or a shared name, or you mark them blocking."
 }
 
 table section_of(category: Category) -> Section {
