@@ -27,8 +27,11 @@ pub live unread_count = @release_unread.size + @candidate_unread.size
 
 live proposed = partners.propose(@release.results, @candidate.results, @answers)
 
-pub live all_rows =
-  rows.compare(@release.results, @candidate.results, @proposed, @answers, @enabled_masks)
+live fingerprint = saved.pasted.fingerprint()
+
+pub live all_rows = rows.compare(
+  @release.results, @candidate.results, @proposed, @answers, @enabled_masks, @fingerprint,
+)
 
 pub live all_groups = @grouping.groups(@all_rows)
 pub live judgement = judge(@all_rows, @decided, @unread_count)

@@ -52,6 +52,15 @@ pub fn Decisions.decide(edit self, chosen: [Row], decision: Decision?) {
     }
   }
 
+  // Nothing becomes tolerated in other runs, unless its name is unshared both here and there.
+  claim every other: Row {
+    if (old self).about(other) is none and @about(other) == :tolerated {
+      any row in chosen {
+        row.fingerprint == other.fingerprint or not (row.has_shared_name or other.has_shared_name)
+      }
+    }
+  }
+
   for row in chosen {
     if decision is some(made) {
       note = if @about(row) == made { @note_on(row) } else { "" }

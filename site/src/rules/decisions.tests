@@ -74,3 +74,20 @@ test "a decision covers its own test and no other" (
     expect troubled.count(other => made.about(other) is not none) == 1
   }
 }
+
+// A new failure, beside a skipped namesake in neither run, in one or in both.
+fn beside_namesakes(in_release: Bool, in_candidate: Bool, fingerprint: Str) -> Row {
+  before = run_of([(false, :passed), (false, :skipped)]).first_items(1 + Int(in_release)).list()
+  after = run_of([(false, :failed), (false, :skipped)]).first_items(1 + Int(in_candidate)).list()
+  rows_of(before, after, fingerprint: fingerprint)[0]
+}
+
+test "in other runs, blocking always lasts, and tolerating just if the name was never shared" {
+  shared = [each(false, true), each(false, true), each(false, true), each(false, true)]
+  earlier = beside_namesakes(shared[0], shared[1], "earlier")
+  later = beside_namesakes(shared[2], shared[3], "later")
+  expect decided(earlier, :blocking).about(later) == :blocking
+  expect decided(earlier, :tolerated).about(earlier) == :tolerated
+  expect decided(earlier, :tolerated).about(later)
+    == if shared.has(true) { none } else { some(Decision.tolerated) }
+}

@@ -31,6 +31,8 @@ pub type Row {
   pub readonly cause: Cause?,
   // Nothing in the runs says which of several namesakes this is.
   pub readonly has_shared_name: Bool,
+  // Says which two runs the row is from.
+  pub readonly fingerprint: Text,
   // These differ only for a renamed test.
   pub readonly old_key: RowKey,
   pub readonly new_key: RowKey,
@@ -58,6 +60,7 @@ pub fn compare(
   partners: Map<Int, Int>,
   answers: Answers,
   masks: [Mask],
+  fingerprint: Str,
 ) -> List<Row> {
   // Every result is in exactly one row, and so in exactly one category.
   claim every one: Result {
@@ -82,9 +85,12 @@ pub fn compare(
         or has_namesake(row.pair.after, before, after))
   }
 
+  claim every row in result { row.fingerprint == fingerprint }
+
   old_ids = Set.of(before.map(earlier => earlier.id))
   shared = results.repeated_names(before).union(results.repeated_names(after))
-  pairs.pair_up(before, after, partners, answers).map(pair => Row(pair, old_ids, shared, masks))
+  pairs.pair_up(before, after, partners, answers)
+    .map(pair => Row(pair, old_ids, shared, masks, fingerprint))
 }
 
 spec fn has_namesake(outcome: Result?, before: [Result], after: [Result]) -> Bool {
@@ -93,7 +99,13 @@ spec fn has_namesake(outcome: Result?, before: [Result], after: [Result]) -> Boo
     or after.count(other => other.id.name == one.id.name) > 1
 }
 
-fn Row.new(pair: Pair, old_ids: Set<TestId>, shared: Set<Text>, masks: [Mask]) -> Row {
+fn Row.new(
+  pair: Pair,
+  old_ids: Set<TestId>,
+  shared: Set<Text>,
+  masks: [Mask],
+  fingerprint: Str,
+) -> Row {
   claim identical(result.pair, pair)
   claim if pair.before is some(before)
       and pair.after is some(after)
@@ -118,6 +130,7 @@ fn Row.new(pair: Pair, old_ids: Set<TestId>, shared: Set<Text>, masks: [Mask]) -
     category: category_of(pair, error == error_of(pair.before, masks)),
     cause: cause_of(pair, error),
     has_shared_name: pair.has_name_in(shared),
+    fingerprint,
     old_key,
     new_key: if pair.tie == :same_name { old_key } else { own_key },
   }

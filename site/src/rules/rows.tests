@@ -2,7 +2,7 @@ import ./pairs { Rename }
 import ./results { Status }
 
 fn categories(before: [Result], after: [Result], answers: Answers = Map()) -> List<Category> {
-  compare(before, after, Map.of_pairs([(0, 0)]), answers, masks.usual).map(row => row.category)
+  compare(before, after, Map.of_pairs([(0, 0)]), answers, masks.usual, "").map(row => row.category)
 }
 
 test "each way that a test's status can change has its category" {
