@@ -29,6 +29,7 @@ Ctrl+Z and Ctrl+Shift+Z undo and redo, back to the last reload or change of runs
 A name is shared if either run has it more than once. For a renamed test, either of its names counts. Each namesake is a result of its own, and a failure is paired with a pass only if there's no other partner for either. The runs can't say which is which, so the tester must.
 
 - An old failure with a shared name withholds approval until it's decided. That's a reason of its own in the verdict and the report, and its group says why. One that also has no message is counted only under that reason.
+- When either run's text changes, a tolerated decision carries over only if the name wasn't shared when it was made, and isn't now. Otherwise it holds for just the two texts that it was made for. So a reload loses none, and nor does renaming a run, or comparing the same two texts again, even after others. Blocking lasts as it does for any test.
 
 **A limit:** where nothing that the page reads tells namesakes apart, one that's replaced by another can still look fixed.
 
@@ -62,6 +63,7 @@ These are proved, in site/src/rules/, for any two lists of results.
 | An undecided old failure needs a decision just when its name is shared or no message was read for it, and no mask turns a message into none. | rows, verdict, masks |
 | The release is blocked just when a test is marked blocking, and approved just when none is and nothing above withholds it. So an undecided new failure always prevents approval. | verdict |
 | In an approved release, each failing test is tolerated or is known to have failed before, with a message in both runs, and each that stopped running is tolerated. | verdict |
+| In an approved release, each failure with a shared name was tolerated for runs with the same fingerprint, a SHA-256 of their two texts. Tolerating a test reaches runs with another fingerprint only if its name is shared in neither. Making the fingerprint is only tested. | verdict, decisions |
 | After any splits and joins, each test that fails or stopped running is in a group, and the groups hold no more tests than those. | groups |
 | Nothing starts out decided. A decision never changes a test that's filed under another key (its name and number), and a note changes no decision. | decisions |
 

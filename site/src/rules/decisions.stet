@@ -8,7 +8,19 @@ pub table Decision | label: Str {
   tolerated        | "Tolerated"
 }
 
-data Mark { decision: Decision, seen: Sighting, note: Text }
+data Mark {
+  decision: Decision,
+  seen: Sighting,
+  note: Text,
+  // The runs that it was made for. The page's earlier versions saved neither of these.
+  fingerprint: Text? = none,
+  was_shared: Bool = false,
+}
+
+// In other runs, a shared name's key may belong to any of its namesakes.
+fn Mark.is_surely_about(self, row: Row) -> Bool {
+  @fingerprint == row.fingerprint or not (@was_shared or row.has_shared_name)
+}
 
 pub type Decisions { marks: Map<RowKey, Mark> = Map() }
 pub Decisions is Json
@@ -20,15 +32,22 @@ pub fn Decisions.new() -> Decisions {
 }
 
 // A test that's marked blocking stays so for as long as it has any trouble, under either name. One
-// that's tolerated has to be decided again if its trouble changes.
+// that's tolerated has to be decided again if its trouble changes, or if it may be another test
+// now.
 fn Decisions.mark_on(self, row: Row) -> read Mark? {
   if row.cause is none { return none }
   if @marks.get(row.old_key) is some(earlier) and earlier.decision == :blocking { return earlier }
   mark = try @marks.get(row.new_key)
-  if mark.decision == :blocking or row.looks_like(mark.seen) { mark } else { none }
+  if mark.decision == :blocking { return mark }
+  if row.looks_like(mark.seen) and mark.is_surely_about(row) { mark } else { none }
 }
 
 pub fn Decisions.about(self, row: Row) -> Decision? { @mark_on(row)?.decision }
+
+// Whether the row's decision was made for the very runs that it's from.
+pub spec fn Decisions.is_firsthand(self, row: Row) -> Bool {
+  @marks.get(row.new_key) is some(mark) and mark.fingerprint == row.fingerprint
+}
 
 pub fn Decisions.note_on(self, row: Row) -> Text { @mark_on(row)?.note else "" }
 
@@ -62,9 +81,22 @@ pub fn Decisions.decide(edit self, chosen: [Row], decision: Decision?) {
   }
 
   for row in chosen {
+    invariant every row_key, kept in @marks {
+      (old @marks).get(row_key) == kept or any one in chosen {
+        kept.fingerprint == one.fingerprint and kept.was_shared == one.has_shared_name
+      }
+    }
+
     if decision is some(made) {
       note = if @about(row) == made { @note_on(row) } else { "" }
-      mark = Mark { decision: made, seen: row.sighting(), note }
+      mark = Mark {
+        decision: made,
+        seen: row.sighting(),
+        note,
+        fingerprint: row.fingerprint,
+        was_shared: row.has_shared_name,
+      }
+
       @marks[row.old_key] = mark
       @marks[row.new_key] = mark
     } else {

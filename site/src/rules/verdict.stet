@@ -54,10 +54,12 @@ pub fn judge(all: [Row], decided: Decisions, unread_lines: Size) -> Verdict {
     }
   }
 
-  // Nor on a failure with a shared name, unless it's tolerated.
+  // Nor on a failure with a shared name, unless it was tolerated for these very two runs.
   claim if result.outcome == :approved {
     every row in all {
-      if row.pair.is_now(:failed) and row.has_shared_name { decided.about(row) == :tolerated }
+      if row.pair.is_now(:failed) and row.has_shared_name {
+        decided.about(row) == :tolerated and decided.is_firsthand(row)
+      }
     }
   }
 

@@ -35,7 +35,8 @@ pub view RunEditor(is_new: Bool, on.close) {
         if is_new {
           "They're compared in this browser, and aren't sent anywhere."
         } else {
-          "Your decisions are kept, but a tolerated test is asked about again if its error changes."
+          "Your decisions are kept, but a tolerated test is asked about again if its error changes, "
+          "or if its name is shared and either run changes."
         }
       </p>
     </hgroup>
