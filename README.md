@@ -30,6 +30,7 @@ A name is shared if either run has it more than once. For a renamed test, either
 
 - An old failure with a shared name withholds approval until it's decided. That's a reason of its own in the verdict and the report, and its group says why. One that also has no message is counted only under that reason.
 - When either run's text changes, a tolerated decision carries over only if the name wasn't shared when it was made, and isn't now. Otherwise it holds for just the two texts that it was made for. So a reload loses none, and nor does renaming a run, or comparing the same two texts again, even after others. Blocking lasts as it does for any test.
+- A decision that an earlier version of the page saved doesn't record its runs. It lapses if it tolerates a name that's shared in the runs on the desk, and is otherwise taken to have been made about an unshared one.
 
 **A limit:** where nothing that the page reads tells namesakes apart, one that's replaced by another can still look fixed.
 

@@ -6,7 +6,7 @@ import ./rules/pairs { Rename }
 import ./rules/partners
 import ./rules/rows { Category, Row }
 import ./rules/verdict { judge }
-import ./runs
+import ./runs { Runs }
 import ./saved { revise }
 
 pub live enabled_masks = saved.work.masks
@@ -39,6 +39,12 @@ pub live judgement = judge(@all_rows, @decided, @unread_count)
 pub live is_example = saved.pasted == runs.example
 
 pub fn count_of(category: Category) -> Int { @all_rows.count(row => row.category == category) }
+
+pub fn change_runs(edited: Runs) {
+  outgoing = @all_rows
+  revise(it => it.decisions.complete_old_marks(outgoing), continues_step: true)
+  saved.change_runs(edited)
+}
 
 pub fn decide(chosen: [Row], decision: Decision?) {
   revise(it => it.decisions.decide(chosen, decision))

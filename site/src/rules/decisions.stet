@@ -121,3 +121,15 @@ pub fn Decisions.explain(edit self, chosen: [Row], note: Str) {
     if edit @marks.get(row.new_key) is some(mark) { mark.note = note }
   }
 }
+
+// A mark from an earlier version doesn't say whether its name was shared. The rows on the desk are
+// the only witness of that, so call this before they're replaced.
+pub fn Decisions.complete_old_marks(edit self, all: [Row]) {
+  for row in all.filter(one => one.has_shared_name) {
+    for row_key in [row.old_key, row.new_key] {
+      if edit @marks.get(row_key) is some(mark) and mark.fingerprint is none {
+        mark.was_shared = true
+      }
+    }
+  }
+}

@@ -91,3 +91,17 @@ test "in other runs, blocking always lasts, and tolerating just if the name was 
   expect decided(earlier, :tolerated).about(later)
     == if shared.has(true) { none } else { some(Decision.tolerated) }
 }
+
+test "what an earlier version tolerated still is, just if its name wasn't shared" {
+  is_shared = each(false, true)
+  row = beside_namesakes(is_shared, false, "earlier")
+  var made = json.decode<Decisions>(
+    `{"marks":[[{"id":{"name":"adds item","repeat":0},"is_extra":false},{"decision":"tolerated",`
+      + `"seen":{"category":"new_failure","cause":{"error":{"names":[],"pattern":""}},`
+      + `"message":""},"note":"a reason"}]]}`
+  )
+  wanted = if is_shared { none } else { some(Decision.tolerated) }
+  expect made.about(row) == wanted
+  made.complete_old_marks([row])
+  expect made.about(beside_namesakes(false, false, "later")) == wanted
+}
