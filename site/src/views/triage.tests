@@ -73,3 +73,44 @@ test "a decision covers the tests that a long group doesn't show at first" {
   tab.click("Show all 8 tests")
   expect members(tab, 1).size == 8
 }
+
+fn node_failure(name: Str, error: Str, code: Str = "ERR_TEST_FAILURE") -> Text {
+  entries = "failureType: 'testCodeFailure'\n  error: '{error}'\n  code: '{code}'"
+  "not ok 1 - {name}\n  ---\n  {entries}\n  ...\n"
+}
+
+const usual_entries = "failureType: 'testCodeFailure' code: 'ERR_TEST_FAILURE'"
+
+test "a block's error leads its group's title, and the other entries suggest no join" {
+  tab = open_with(
+    "PASS a\nPASS b",
+    node_failure("a", "sync stalled") + node_failure("b", "no printer"),
+  )
+  expect tab.texts(css(".group h3"))
+    == ["sync stalled · {usual_entries}", "no printer · {usual_entries}"]
+  expect tab.texts(css(".group h3 .rest")) == ["· {usual_entries}", "· {usual_entries}"]
+  expect tab.count(css(".suggestion")) == 0
+  tab.click("Copy report")
+  copied = tab.copied() else panic("the report was copied")
+  expect copied.lines().filter(line => line.starts_with("- "))
+    == ["- sync stalled · {usual_entries}", "- no printer · {usual_entries}"]
+}
+
+test "one error with two codes is two groups, and a join is suggested" {
+  tab = open_with(
+    "PASS a\nPASS b",
+    node_failure("a", "no printer") + node_failure("b", "no printer", "EPIPE"),
+  )
+  titles: List<Text> = [
+    "no printer · {usual_entries}",
+    "no printer · failureType: 'testCodeFailure' code: 'EPIPE'",
+  ]
+  expect tab.texts(css(".group h3")) == titles
+  expect tab.texts(css(".suggestion .cause")) == titles.reversed()
+}
+
+test "a changed failure's earlier error reads as its title does" {
+  tab = open_with(node_failure("a", "no printer"), node_failure("a", "stalled for 51 ms"))
+  expect tab.texts(css(".group h3")) == ["stalled for duration · {usual_entries}"]
+  expect tab.texts(css(".was")) == ["Before: no printer · {usual_entries}"]
+}
