@@ -23,6 +23,7 @@ Ctrl+Z and Ctrl+Shift+Z undo and redo, back to the last reload or change of runs
 - **A table's message** is every column, in order, whose title contains message, error, exception, failure, reason or detail, in any case. The paste screen names the columns that it ignored. A cell with the separator in it needs quotes, unless it's the last.
 - **In a list, an indented `ok` or `not ok` result** is inside the next such result that's indented less. Its name is that result's whole name, " > ", and its own. If none follows, it keeps its name. The enclosing line is a result too, and other kinds of line keep their names.
 - **In a list, an indented block** from `---` to `...` belongs to the result above it, whatever its status. Its `duration_ms`, `location` and `stack` entries are no part of the kind of error, and its other entries are. A failing test's dialog shows them all.
+- **A block's `error` entry, or else its `message` entry,** leads its group's title, on the page and in the report, without its key, enclosing quotes or `|-`. The other compared entries follow after " · ", with any text from outside the block, and are quieter on the page. Only the leading text counts toward a suggested join, though all of it makes the kind of error. An entry with no text doesn't lead, and an escape inside quotes is shown as it's written.
 
 ## Tests that share a name
 
@@ -73,7 +74,7 @@ The rest is only tested:
 - reading the formats, finding namesakes and guessing renames
 - masking, leaving out stacks and a test's own duration, and finding a message's kind of error and its error names
 - that no two tests share a key, that a decision reaches its own tests, and when it lapses
-- which group a test is in, and the counts in the verdict's reasons
+- which group a test is in, its title, the joins that are suggested, and the counts in the verdict's reasons
 - all that the page draws, the report, saving, two tabs at once and undo
 
 The reports in the tests are written by hand or generated, and none is a real runner's own file.

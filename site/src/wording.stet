@@ -1,6 +1,7 @@
 // The sentences that the page and its report share.
 import ./formats/reading { Column, Reading }
 import ./rules/groups { Group }
+import ./rules/headlines { Headline }
 import ./rules/results { Status }
 import ./rules/rows { Cause, Row }
 import ./rules/verdict { Reason }
@@ -42,18 +43,24 @@ pub fn ignored(columns: [Column]) -> Text {
   if columns.size == 1 { "Column {names} was ignored." } else { "Columns {names} were ignored." }
 }
 
-pub fn cause(given: Cause) -> Text {
+// What leads a title.
+pub fn cause(given: Cause, headline: Headline) -> Text {
   match given {
     :error(kind) => if kind.pattern.is_empty() {
       "Failed with no message"
     } else {
-      shortened(kind.pattern)
+      shortened(headline.lead)
     }
     :vanished(true) => "Was failing, and is now missing"
     :vanished(false) => "Was passing, and is now missing"
     :skipped(true) => "Was failing, and is now skipped"
     :skipped(false) => "Was passing, and is now skipped"
   }
+}
+
+// What follows that, if anything does.
+pub fn rest_of(headline: Headline) -> Text {
+  if headline.rest.is_empty() { "" } else { " · {shortened(headline.rest)}" }
 }
 
 // A message may have a whole snapshot in it. The test's own dialog shows it all.
@@ -64,7 +71,8 @@ pub fn shortened(text: Str) -> Text {
 
 pub fn title(group: Group) -> Text {
   causes = group.causes()
-  first = cause(causes[0])
+  (given, headline) = causes[0]
+  first = cause(given, headline) + rest_of(headline)
   if causes.size == 1 { first } else { "{first} (and {causes.size - 1} more)" }
 }
 

@@ -20,15 +20,20 @@ pub fn size_at(lines: [Str]) -> Int? {
 }
 
 // The entries of a whole block that say what kind of error it is.
-pub fn error_in(block: [Str]) -> Text {
+pub fn compared_entries(block: [Str]) -> List<Text> {
   inside = block[1..block.size - 1].filter(line => not line.is_blank())
-  margin = inside.map(indent_of).min() else return ""
-  var kept = List<Str>(), is_incidental = false
+  margin = inside.map(indent_of).min() else return []
+  var kept = List<Text>(), is_incidental = false
   for line in inside {
     starts_entry = indent_of(line) == margin and not line.trim().starts_with("- ")
     if starts_entry { is_incidental = incidental_keys.has(line.cut(':').0.trim()) }
-    if not is_incidental { kept.push(line) }
+    if is_incidental { continue }
+    if starts_entry or kept.is_empty() {
+      kept.push(line)
+    } else {
+      kept[kept.size - 1].add("\n{line}")
+    }
   }
 
-  kept.join("\n")
+  kept
 }

@@ -1,5 +1,6 @@
 // Reads a list with a test on each line, and its message either there or indented below.
 import ../rules/errors { indent_of }
+import ../rules/headlines
 import ../rules/results { Result, Status, TestId }
 import ./blocks
 import ./headings { Heading, heading_of, is_plainly_test, without_duration }
@@ -85,11 +86,14 @@ fn result_of(heading: Heading, below: [Str]) -> Result {
 
   id = TestId { name: without_duration(name.trim()) }
   if heading.status == :passed { return Result(id.name, :passed, opening.trim()) }
+  (outside, entries) = split_off_blocks(opening, below)
+  parts = [outside] + entries.map(of_block => of_block.join("\n"))
   Result {
     id,
     status: heading.status,
     message: text_of(opening, below),
-    error_parts: error_parts(opening, below),
+    error_parts: parts.filter(part => not part.is_empty()),
+    outline: headlines.outline_of(outside, entries.flatten()),
   }
 }
 
@@ -99,12 +103,12 @@ fn text_of(opening: Str, below: [Str]) -> Text {
   "{opening.trim()}\n{rest}".trim()
 }
 
-// What's written outside any block, and then what each block says about the error.
-fn error_parts(opening: Str, below: [Str]) -> List<Text> {
-  var outside = List<Str>(), parts = List<Text>(), at = 0
+// What's written outside any block, and each block's entries about the error.
+fn split_off_blocks(opening: Str, below: [Str]) -> (Text, List<List<Text>>) {
+  var outside = List<Str>(), entries = List<List<Text>>(), at = 0
   while at < below.size {
     if blocks.size_at(below[at..]) is some(size) {
-      parts.push(blocks.error_in(below[at..at + size]))
+      entries.push(blocks.compared_entries(below[at..at + size]))
       at += size
     } else {
       outside.push(below[at])
@@ -112,8 +116,7 @@ fn error_parts(opening: Str, below: [Str]) -> List<Text> {
     }
   }
 
-  parts.insert(0, text_of(opening, outside))
-  parts.filter(part => not part.is_empty())
+  (text_of(opening, outside), entries)
 }
 
 // A bar or a tab always ends a name. A colon or a dash may be part of one, so it only ends the name

@@ -1,5 +1,6 @@
 // Groups the tests whose trouble seems to have one cause, and lets the tester regroup them.
 import json { Json }
+import ./headlines { Headline }
 import ./likeness
 import ./rows { Category, Cause, Row, RowKey, Sighting }
 
@@ -69,12 +70,22 @@ pub fn Group.category(self) -> Category {
   @rows.min_by(row => Int(row.category))?.category else panic("a group has a test")
 }
 
-pub fn Group.causes(self) -> List<Cause> { Set.of(@rows.filter_map(row => row.cause)).keys() }
+// Each cause, with the headline of the first test that has it.
+pub fn Group.causes(self) -> List<(Cause, Headline)> {
+  var found = Map<Cause, Headline>()
+  for row in @rows {
+    if row.cause is some(cause) and not found.has(cause) { found[cause] = row.headline }
+  }
+
+  found.map((cause, headline) => (cause, headline))
+}
 
 // How alike two groups' first errors are, in percent.
 pub fn Group.likeness_to(self, other: Group) -> Int {
-  (some(:error(mine)), some(:error(theirs))) = (@rows[0].cause, other.rows[0].cause) else return 0
-  likeness.percent(likeness.words_of(mine.pattern), likeness.words_of(theirs.pattern))
+  mine = @rows[0]
+  theirs = other.rows[0]
+  if not (mine.pair.is_now(:failed) and theirs.pair.is_now(:failed)) { return 0 }
+  likeness.percent(likeness.words_of(mine.headline.lead), likeness.words_of(theirs.headline.lead))
 }
 
 // Another group that may have the same cause. A group that was made by hand gets no second guess.

@@ -1,5 +1,6 @@
 // What one run says about each of its tests.
 import ./errors
+import ./headlines { Outline }
 
 pub table Status | label: Str {
   failed         | "Failed"
@@ -15,8 +16,14 @@ pub fn TestId.label(self) -> Text {
 }
 
 // `message` is what's shown. `error_parts` has the parts of it that are compared, such as each of a
-// table's cells, so that what's in one can't hide another.
-pub data Result { id: TestId, status: Status, message: Text, error_parts: List<Text> }
+// table's cells, so that what's in one can't hide another. A block's error also has an `outline`.
+pub data Result {
+  id: TestId,
+  status: Status,
+  message: Text,
+  error_parts: List<Text>,
+  outline: Outline? = none,
+}
 
 pub fn Result.new(name: Str, status: Status, message: Str = "") -> Result {
   Result.of_parts(name, status, [message])

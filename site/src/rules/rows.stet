@@ -1,5 +1,6 @@
 // Gives each pair of results its one category.
 import ./errors { ErrorKind }
+import ./headlines { Headline }
 import ./masks { Mask }
 import ./pairs { Answers, Pair }
 import ./results { Result, TestId }
@@ -29,6 +30,8 @@ pub type Row {
   pub readonly pair: Pair,
   pub readonly category: Category,
   pub readonly cause: Cause?,
+  // This is empty unless the test fails now.
+  pub readonly headline: Headline,
   // Nothing in the runs says which of several namesakes this is.
   pub readonly has_shared_name: Bool,
   // Says which two runs the row is from.
@@ -129,6 +132,7 @@ fn Row.new(
     pair,
     category: category_of(pair, error == error_of(pair.before, masks)),
     cause: cause_of(pair, error),
+    headline: if error is some(kind) { headline_of(pair.after, kind, masks) } else { Headline {} },
     has_shared_name: pair.has_name_in(shared),
     fingerprint,
     old_key,
@@ -139,6 +143,11 @@ fn Row.new(
 pub fn error_of(outcome: Result?, masks: [Mask]) -> ErrorKind? {
   found = try outcome
   if found.status == :failed { errors.kind_of(found.gist(), masks) } else { none }
+}
+
+// How to show a failure whose error is of this kind.
+pub fn headline_of(failure: Result?, kind: ErrorKind, masks: [Mask]) -> Headline {
+  failure?.outline?.masked(masks) else Headline { lead: kind.pattern }
 }
 
 fn category_of(pair: Pair, is_same_error: Bool) -> Category {

@@ -32,7 +32,9 @@ pub view GroupCard(group: Group, id: HtmlName) {
       <DecisionButtons group={group} shared={@shared}/>
     </header>
     <h3>
-      for at, cause in group.causes().first_items(@limit) key at { <CauseText cause={cause}/> }
+      for at, (cause, headline) in group.causes().first_items(@limit) key at {
+        <CauseText cause={cause} headline={headline}/>
+      }
     </h3>
     <Doubts group={group}/>
     if @is_splitting {
@@ -130,7 +132,8 @@ view Member(row: Row, shows_category: Bool, shows_decision: Bool) {
     if wording.history(row) is some(history) { <small>{history}</small> }
     if row.category != :old_failure
         and rows.error_of(row.pair.before, desk.enabled_masks) is some(kind) {
-      <small class="was">"Before: " <CauseText cause={:error(kind)}/></small>
+      headline = rows.headline_of(row.pair.before, kind, desk.enabled_masks)
+      <small class="was">"Before: " <CauseText cause={:error(kind)} headline={headline}/></small>
     }
   </li>
 }

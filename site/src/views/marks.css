@@ -10,6 +10,7 @@
 
 .cause, .test-name { overflow-wrap: anywhere }
 .error { font-family: var(--mono); font-size: 0.92em }
+.rest { color: var(--muted-foreground); font-size: 0.9em; font-weight: 400 }
 
 .test-link {
   width: auto;

@@ -1,5 +1,6 @@
 // Small pieces that several views draw.
 import ../navigation
+import ../rules/headlines { Headline }
 import ../rules/renames
 import ../rules/results { TestId }
 import ../rules/rows { Category, Cause, RowKey }
@@ -11,18 +12,25 @@ pub view CategoryBadge(category: Category, count: Int? = none) {
   </span>
 }
 
-// An error is drawn with a chip in place of each masked detail.
-pub view CauseText(cause: Cause) {
+pub view CauseText(cause: Cause, headline: Headline) {
   <span class="cause" class.error={cause is :error(_)}>
-    for at, part in wording.cause(cause).split_text("‹") key at {
-      if at > 0 and part.cut_text("›") is (word, some(rest)) {
-        <mark>{word}</mark>
-        {rest}
-      } else {
-        {part}
-      }
+    <MaskedText text={wording.cause(cause, headline)}/>
+    if not headline.rest.is_empty() {
+      <span class="rest"><MaskedText text={wording.rest_of(headline)}/></span>
     }
   </span>
+}
+
+// Draws a chip in place of each masked detail.
+view MaskedText(text: Str) {
+  for at, part in text.split_text("‹") key at {
+    if at > 0 and part.cut_text("›") is (word, some(rest)) {
+      <mark>{word}</mark>
+      {rest}
+    } else {
+      {part}
+    }
+  }
 }
 
 pub view TestName(id: TestId) {

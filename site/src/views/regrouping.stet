@@ -119,9 +119,11 @@ pub view Suggestion(group: Group) {
   live lookalike = group.lookalike(desk.all_groups)
 
   if @lookalike is some(other) {
+    (cause, headline) = other.causes()[0]
     <div class="suggestion">
       <span>
-        <span class="muted">"May share a cause with "</span><CauseText cause={other.causes()[0]}/>
+        <span class="muted">"May share a cause with "</span>
+        <CauseText cause={cause} headline={headline}/>
       </span>
       <button class="small" on.click={gather(group.rows + other.rows)}>"Join them"</button>
     </div>
