@@ -79,7 +79,7 @@ The rest is only tested:
 
 The reports in the tests are written by hand or generated, and none is a real runner's own file.
 
-test/large_runs.py drives the built page with two runs of 10,000 tests. When it was written, each step took under a second.
+test/large_runs.py drives the built page with two runs of 10,000 tests, as JUnit and then as nested lists with blocks. Pasting or comparing those takes up to three seconds, and each step after that well under one.
 
 ## The code
 

@@ -43,6 +43,22 @@ def report(is_candidate):
     return "<testsuite name='é'>\n" + "\n".join(cases) + "\n</testsuite>"
 
 
+def nested_list(is_candidate):
+    """Each suite of 20 results has two failures of one name, and one that starts to fail."""
+    lines = []
+    for n in range(TESTS):
+        indent, name = ("", f"suite {n}") if n % 20 == 19 else ("    ", f"case {max(n % 20, 1)}")
+        entries = [f"duration_ms: {n + is_candidate}.5"]
+        fails = n % 20 < 2 + is_candidate
+        if fails:
+            error = f"the basket lacks {n} items" if n % 20 == 2 else "no printer"
+            entries += ["failureType: 'testCodeFailure'", f"error: '{error}'", "code: 'ERR_TEST'"]
+            entries += ["stack: |-"] + ["  total (basket.js:41:7)"] * 20
+        lines.append(f"{indent}{'not ok' if fails else 'ok'} {n} - {name}")
+        lines += [f"{indent}  {line}" for line in ["---", *entries, "..."]]
+    return "\n".join(lines)
+
+
 class Browser:
     """Speaks the DevTools protocol, which Chromium reads from descriptor 3 and writes to 4."""
 
@@ -99,6 +115,12 @@ def work_through(step):
     step("confirm", "press('Confirm all 1,000')", "Renamed 1,000")
     step("table", "press('All results')", "Columns")
     step("masks", "press('Masks')", "What doesn't count")
+
+    step("edit", "press('Edit runs')", "Edit the runs")
+    step("paste list", fill("Last release's results", nested_list(False)), "1,000 failed")
+    step("paste list", fill("Candidate's results", nested_list(True)), "1,500 failed")
+    step("compare lists", "press('Compare')", "1,000 failures share their names")
+    step("decide", "press('Tolerated')", "499 new failures are undecided")
 
 
 def main():
