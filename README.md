@@ -5,6 +5,10 @@ The last release has failing tests, and so does today's candidate. This page pai
     stet run --watch    # serves it at http://127.0.0.1:8080
     stet prove --thorough && stet test --thorough --scripts
 
+## An open question
+
+Should a passing test that moves to another browser or platform need confirming? If Safari is dropped as Firefox is added, "Safari > login" is guessed to be renamed "Firefox > login". That withholds approval if it was failing, but if it was passing it's taken on trust, as any guessed rename is.
+
 ## Using it
 
 It opens on an example. Press **Paste your runs** for your own.
@@ -49,7 +53,7 @@ The owner has accepted these choices.
 
 - **What else withholds approval?** Besides an undecided new failure: an undecided changed failure, an undecided test that ran before and is now skipped or missing, an unconfirmed rename of a test that was failing, a pasted line that wasn't understood and hasn't been dismissed, or a candidate in which nothing ran. An old failure doesn't, unless it's marked blocking, or is undecided and has a shared name or no message in either run, since nobody can then tell whether it's the same failure. A guessed rename of a test that wasn't failing is taken on trust.
 - **What's a different kind of error?** Any difference that's left once stack traces, spacing and masked details are taken out. So "got 404" and "got 500" differ, unless you mask all numbers.
-- **How long does a decision last?** It's kept for each test. A test that joins a tolerated group is undecided, and so is a tolerated one whose error or category changes. A blocking test blocks for as long as it's in any group. Only two runs are ever compared, so a test that one candidate adds and the next drops leaves no trace.
+- **How long does a decision last?** It's kept for each test. A test that joins a tolerated group is undecided, and so is a tolerated one whose error or category changes, or whose name is shared when a run changes. A blocking test blocks for as long as it's in any group. Only two runs are ever compared, so a test that one candidate adds and the next drops leaves no trace.
 
 ## The rules, and how they're checked
 
@@ -71,9 +75,9 @@ These are proved, in site/src/rules/, for any two lists of results.
 
 The rest is only tested:
 
-- reading the formats, finding namesakes and guessing renames
+- reading the formats, pairing namesakes and guessing renames
 - masking, leaving out stacks and a test's own duration, and finding a message's kind of error and its error names
-- that no two tests share a key, that a decision reaches its own tests, and when it lapses
+- that no two tests share a key, that a decision reaches its own tests, and when else it lapses
 - which group a test is in, its title, the joins that are suggested, and the counts in the verdict's reasons
 - all that the page draws, the report, saving, two tabs at once and undo
 
