@@ -73,6 +73,10 @@ pub fn judge(all: [Row], decided: Decisions, unread_lines: Size) -> Verdict {
     }
   }
 
+  prove every row in all { is_settled(row, decided) == is_unopposed(row, decided) } by {
+    settled_is_unopposed(row, decided)
+  }
+
   reasons = Ground.all
     .map(ground => Reason { ground, count: count_for(ground, all, decided, unread_lines) })
     .filter(reason => reason.count > 0)
@@ -89,6 +93,17 @@ spec fn is_settled(row: Row, decided: Decisions) -> Bool {
   }
 
   is_accepted and not (row.pair.was(:failed) and row.pair.tie == :guessed)
+}
+
+spec fn is_unopposed(row: Row, decided: Decisions) -> Bool {
+  every ground: Ground {
+    ground.allows == :approved or not ground.applies_to(row, decided)
+  }
+}
+
+// A test is settled just when none of the reasons against a release applies to it.
+proof fn settled_is_unopposed(row: Row, decided: Decisions) {
+  claim is_settled(row, decided) == is_unopposed(row, decided)
 }
 
 fn outcome_of(reasons: [Reason]) -> Outcome {
