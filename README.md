@@ -69,7 +69,7 @@ These are proved, in site/src/rules/, for any two lists of results.
 | An undecided old failure needs a decision just when its name is shared or no message was read for it, and no mask turns a message into none. | rows, verdict, masks |
 | The release is blocked just when a test is marked blocking, and approved just when none is and nothing above withholds it. So an undecided new failure always prevents approval. | verdict |
 | In an approved release, each failing test is tolerated or is known to have failed before, with a message in both runs, and each that stopped running is tolerated. | verdict |
-| In an approved release, each failure with a shared name was tolerated for runs with the same fingerprint, a SHA-256 of their two texts. Tolerating a test reaches runs with another fingerprint only if its name is shared in neither. Making the fingerprint is only tested. | verdict, decisions |
+| In an approved release, each failure with a shared name was tolerated for runs with the same fingerprint, a SHA-256 of their two texts. Tolerating a test covers an undecided one in runs with another fingerprint only if the name is shared in neither. Making the fingerprint is only tested. | verdict, decisions |
 | After any splits and joins, each test that fails or stopped running is in a group, and the groups hold no more tests than those. | groups |
 | Nothing starts out decided. A decision never changes a test that's filed under another key (its name and number), and a note changes no decision. | decisions |
 
