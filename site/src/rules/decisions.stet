@@ -12,13 +12,16 @@ data Mark {
   decision: Decision,
   seen: Sighting,
   note: Text,
-  // The runs that it was made for. The page's earlier versions saved neither of these.
+  // The runs and the test that it was made for. The page's earlier versions didn't save these.
   fingerprint: Text? = none,
   was_shared: Bool = false,
+  name: Text? = none,
 }
 
-// In other runs, a shared name's key may belong to any of its namesakes.
+// A key isn't enough. A renamed test's may come to stand for another that has stopped running, and
+// in other runs, a shared name's may belong to any of its namesakes.
 fn Mark.is_surely_about(self, row: Row) -> Bool {
+  if @name is some(name) and name != row.pair.name_in_trouble() { return false }
   @fingerprint == row.fingerprint or not (@was_shared or row.has_shared_name)
 }
 
@@ -95,9 +98,11 @@ pub fn Decisions.decide(edit self, chosen: [Row], decision: Decision?) {
         note,
         fingerprint: row.fingerprint,
         was_shared: row.has_shared_name,
+        name: row.pair.name_in_trouble(),
       }
 
-      @marks[row.old_key] = mark
+      // A renamed test's former name may come back as another test, which she hasn't seen fail.
+      if made == :blocking { @marks[row.old_key] = mark } else { @marks.swap_remove(row.old_key) }
       @marks[row.new_key] = mark
     } else {
       @marks.swap_remove(row.old_key)

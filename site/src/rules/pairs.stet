@@ -39,6 +39,11 @@ pub fn Pair.failure(self) -> Str? {
 // Whether the test ran in the last release, and is now skipped or missing.
 pub fn Pair.has_stopped(self) -> Bool { (@was(:passed) or @was(:failed)) and not @runs_now() }
 
+// A rename may be wrong. It's the candidate's test that fails, and the release's that has stopped.
+pub fn Pair.name_in_trouble(self) -> Text {
+  if @before is some(before) and not @runs_now() { before.id.name } else { @id().name }
+}
+
 // Whether both runs say something about the test that can be compared.
 pub spec fn Pair.has_both_messages(self) -> Bool {
   before = @before else return false
