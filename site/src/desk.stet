@@ -6,7 +6,7 @@ import ./rules/pairs { Rename }
 import ./rules/partners
 import ./rules/rows { Category, Row }
 import ./rules/verdict { judge }
-import ./runs { Runs }
+import ./runs
 import ./saved { revise }
 
 pub live enabled_masks = saved.work.masks
@@ -40,10 +40,12 @@ pub live is_example = saved.pasted == runs.example
 
 pub fn count_of(category: Category) -> Int { @all_rows.count(row => row.category == category) }
 
-pub fn change_runs(edited: Runs) {
-  outgoing = @all_rows
-  revise(it => it.decisions.complete_old_marks(outgoing), continues_step: true)
-  saved.change_runs(edited)
+// This runs as the page opens, before the runs that those decisions were made for can be replaced.
+task complete_old_decisions {
+  run while @decided.has_old_marks()
+
+  witnesses = @all_rows
+  revise(it => it.decisions.complete_old_marks(witnesses), continues_step: true)
 }
 
 pub fn decide(chosen: [Row], decision: Decision?) {

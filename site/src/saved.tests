@@ -1,5 +1,5 @@
-import test_tabs { open_tab, wait }
-import ./page_helpers { members, open_with, outcome, press, reasons }
+import test_tabs { BrowserTab, open_tab, wait }
+import ./page_helpers { change_candidate, members, open_with, outcome, press, reasons }
 
 with test_tabs
 
@@ -25,4 +25,47 @@ test "two tabs share one review, and neither can undo the other's work" {
   expect outcome(first) == "Blocked" and reasons(first).has("4 tests are tolerated")
   expect reasons(second) == reasons(first)
   expect first.is_disabled("Undo")
+}
+
+const release = "PASS Safari > login\nPASS pays"
+const firefox_fails = "FAIL Firefox > login | boom\nFAIL pays | slow"
+const safari_fails = "FAIL Safari > login | boom\nPASS Firefox > login\nFAIL pays | slow"
+
+fn old_mark(name: Str, error: Str) -> Text {
+  text = `[{"id":{"name":"NAME","repeat":0},"is_extra":false},{"decision":"tolerated",`
+    + `"seen":{"category":"new_failure","cause":{"error":{"names":[],"pattern":"ERROR"}},`
+    + `"message":"ERROR"},"note":"","was_shared":false,`
+    + `"fingerprint":"04282d5e80a1f9397ef80f4fc6c173437773dc4e522d6c707f9a33d1bed1c72f"}]`
+  text.replace("NAME", name).replace("ERROR", error)
+}
+
+// The last version saved this review once both failures in `firefox_fails` were tolerated.
+fn open_old_review(candidate: Str) -> BrowserTab {
+  marks = [
+    old_mark("Safari > login", "boom"),
+    old_mark("Firefox > login", "boom"),
+    old_mark("pays", "slow"),
+  ]
+  tab = open_with(release, candidate)
+  wait(1s)
+  text = `{"work":{"decisions":{"marks":[` + marks.join(",") + "]}}}"
+  tab.store_file("desk/review", text.bytes)
+  tab.reload()
+  tab
+}
+
+test "what the last version tolerated still is, but not under a renamed test's former name" {
+  set_time_limit(120s)
+  tab = open_old_review(firefox_fails)
+  expect reasons(tab) == ["2 tests are tolerated"] and tab.is_disabled("Undo")
+  change_candidate(tab, "{firefox_fails}\nPASS ships")
+  expect reasons(tab) == ["2 tests are tolerated"]
+  change_candidate(tab, safari_fails)
+  expect reasons(tab) == ["1 new failure is undecided", "1 test is tolerated"]
+}
+
+test "a failure that the last version wrongly showed as tolerated is undecided" {
+  tab = open_old_review(safari_fails)
+  expect reasons(tab) == ["1 new failure is undecided", "1 test is tolerated"]
+  expect tab.is_visible("1 × slow")
 }

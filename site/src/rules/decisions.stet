@@ -127,14 +127,34 @@ pub fn Decisions.explain(edit self, chosen: [Row], note: Str) {
   }
 }
 
-// A mark from an earlier version doesn't say whether its name was shared. The rows on the desk are
-// the only witness of that, so call this before they're replaced.
+// An earlier version of the page didn't save which test it was that she tolerated.
+fn Mark.is_old(self) -> Bool { @decision == :tolerated and @name is none }
+
+pub fn Decisions.has_old_marks(self) -> Bool { @marks.any((_, mark) => mark.is_old()) }
+
+// The rows on the desk are the only witness of what an old mark was for, so one that covers none of
+// them lapses. So does one from other runs that may be a renamed test's, since those versions filed
+// a copy under the former name.
 pub fn Decisions.complete_old_marks(edit self, all: [Row]) {
-  for row in all.filter(one => one.has_shared_name) {
-    for row_key in [row.old_key, row.new_key] {
-      if edit @marks.get(row_key) is some(mark) and mark.fingerprint is none {
-        mark.was_shared = true
-      }
+  maybe_copied = @seen_under_new_names(all)
+  for row in all {
+    if @about(row) == :tolerated and edit @marks.get(row.new_key) is some(mark) {
+      is_doubtful = row.pair.tie == :same_name
+        and mark.fingerprint != row.fingerprint
+        and maybe_copied.has(mark.seen)
+      if not is_doubtful { mark.name = row.pair.name_in_trouble() }
     }
   }
+
+  @marks.retain((_, mark) => not mark.is_old())
+}
+
+fn Decisions.seen_under_new_names(self, all: [Row]) -> Set<Sighting> {
+  released = Set.of(all.filter(row => row.pair.before is not none).map(row => row.old_key))
+  var found = Set<Sighting>()
+  for row_key, mark in @marks {
+    if not released.has(row_key) { found.add(mark.seen) }
+  }
+
+  found
 }

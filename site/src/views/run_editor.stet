@@ -21,7 +21,7 @@ pub view RunEditor(is_new: Bool, on.close) {
     skip if running
 
     if is_new and not desk.is_example and not await confirm_replacing() { return }
-    if is_new { saved.start_over(@draft) } else { desk.change_runs(@draft) }
+    if is_new { saved.start_over(@draft) } else { saved.change_runs(@draft) }
     navigation.reset()
     await on.close()
   }
