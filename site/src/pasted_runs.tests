@@ -1,6 +1,6 @@
 // From the text that's pasted to the verdict that's shown.
 import test_tabs { BrowserTab, css }
-import ./page_helpers { change_candidate, open_with, outcome, press, reasons }
+import ./page_helpers { change_candidate, members, open_with, outcome, press, reasons }
 
 with test_tabs
 
@@ -235,4 +235,10 @@ test "a nested result is named by all that enclose it, and a stray one keeps its
     """
   expect categories(open_with(run, run))
     == ["cart > items > adds: Passing", "cart > items: Passing", "cart: Passing", "stray: Passing"]
+}
+
+test "a failure that's indented under a skipped test is a new one" {
+  tab = open_with("SKIP a\nPASS c", "SKIP a\n  b ... FAILED\nPASS c")
+  expect outcome(tab) == "Not approved yet" and reasons(tab) == ["1 new failure is undecided"]
+  expect members(tab, 1) == ["b"]
 }

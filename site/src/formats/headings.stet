@@ -22,11 +22,25 @@ pub fn heading_of(whole_line: Str) -> Heading? {
     else lowercase_first(line)
     else status_inside(line, :skipped))
 
-  may_have_failed = line.starts_with_no_case_ascii("fail ")
-    or heading.name.words().list().any(word => word.trim_chars(brackets) is "FAIL" | "FAILED")
-  if heading.name.is_blank() or (heading.status != :failed and may_have_failed) { return none }
+  if heading.name.is_blank() { return none }
+  if heading.status != :failed and hints_at_failure(line, heading.name) { return none }
   heading
 }
+
+// Whether a line, if it stood alone, would be read as a failure or left unread as a possible one.
+pub fn may_be_failure(line: Str) -> Bool {
+  heading = heading_of(line) else return hints_at_failure(line, line)
+  heading.status == :failed
+}
+
+fn hints_at_failure(line: Str, name: Str) -> Bool {
+  first_word(line).trim_chars(brackets).equals_no_case_ascii("fail")
+    or line == "not ok"
+    or line.split_text(" ... ")[1..].any(rest => status_of(first_word(rest)) == :failed)
+    or name.words().list().any(word => word.trim_chars(brackets) is "FAIL" | "FAILED")
+}
+
+fn first_word(text: Str) -> Str { text.words_n(2).first() else "" }
 
 pub fn is_plainly_test(line: Str) -> Bool {
   word = line.trim_prefix("--- ").words_n(2).first() else return false

@@ -6,34 +6,46 @@ import ./blocks
 import ./headings { Heading, heading_of, is_plainly_test, without_duration }
 import ./reading { Reading, Unread }
 
+// A result, whose own line is at `start`. The lines before `end` belong to it.
+type Entry { found: Result, start: Int, end: Int }
+
 // An `ok` or `not ok` line, with its result's position in the run.
 type TapLine { position: Int, indent: Int }
 
+type Listing { entries: List<Entry>, unread: List<Unread>, tap_lines: List<TapLine> }
+
 pub fn read(text: Str) -> Reading {
-  lines = text.lines()
-  var found = Reading {}, tap_lines = List<TapLine>(), at = 0
+  Listing { entries, unread, tap_lines } = listing_of(text.lines())
+  var run = entries.map(entry => entry.found)
+  add_enclosing_names(edit run, tap_lines)
+  Reading { results: run, unread }
+}
+
+fn listing_of(lines: [Str]) -> Listing {
+  var entries = List<Entry>(), unread = List<Unread>(), tap_lines = List<TapLine>(), at = 0
   while at < lines.size {
-    line = lines[at]
+    (start, line) = (at, lines[at])
     at += 1
     if is_comment(line.trim()) { continue }
     heading = heading_of(line.trim()) else {
-      found.unread.push(Unread { line: at, text: line.trim() })
+      unread.push(unread_at(lines, start))
       continue
     }
 
-    if heading.is_tap {
-      tap_lines.push(TapLine { position: found.results.size, indent: indent_of(line) })
-    }
-
-    at += comments_before_block(lines[at..], indent_of(line))
-    size = size_below(lines[at..], indent_of(line), heading.status)
-    found.results.push(result_of(heading, lines[at..at + size]))
-    at += size
+    indent = indent_of(line)
+    if heading.is_tap { tap_lines.push(TapLine { position: entries.size, indent }) }
+    at += comments_before_block(lines[at..], indent)
+    (end, suspects) = message_from(lines, at, indent, heading.status)
+    found = result_of(heading, lines[at..end])
+    unread.append(left_out_of(found, lines, suspects))
+    entries.push(Entry { found, start, end })
+    at = end
   }
 
-  add_enclosing_names(edit found.results, tap_lines)
-  found
+  Listing { entries, unread, tap_lines }
 }
+
+fn unread_at(lines: [Str], at: Int) -> Unread { Unread { line: at + 1, text: lines[at].trim() } }
 
 // A suite's line comes after those of its tests, so the lines are taken from the last.
 fn add_enclosing_names(edit run: [Result], tap_lines: [TapLine]) {
@@ -49,7 +61,19 @@ fn add_enclosing_names(edit run: [Result], tap_lines: [TapLine]) {
 }
 
 fn is_comment(line: Str) -> Bool {
-  line.is_empty() or ["# ", "TAP version ", "1.."].any(start => line.starts_with(start))
+  line.is_empty() or line.starts_with("# ") or line.starts_with("TAP version ") or is_plan(line)
+}
+
+// "1..4", or "1..0 # no tests".
+fn is_plan(line: Str) -> Bool {
+  rest = line.strip_prefix("1..") else return false
+  rest.cut('#').0.trim().parse_digits(10) is not none
+}
+
+fn is_suspect(line: Str) -> Bool {
+  not is_comment(line.trim())
+    and not errors.is_frame(line.trim())
+    and headings.may_be_failure(line.trim())
 }
 
 // A comment doesn't part a test from its block.
@@ -59,22 +83,40 @@ fn comments_before_block(lines: [Str], indent: Int) -> Int {
   if blocks.size_at(lines[size..]) is none { 0 } else { size }
 }
 
-// How many of these lines belong to the test above them. A block always does. Unless the test
-// passed, so does any other line that's indented under it, and isn't plainly a test itself.
-fn size_below(lines: [Str], indent: Int, status: Status) -> Int {
-  var size = 0
-  while lines.get(size) is some(line) {
-    if blocks.size_at(lines[size..]) is some(block_size) {
-      size += block_size
-    } else if line.is_blank()
-        or (status != :passed and indent_of(line) > indent and not is_plainly_test(line.trim())) {
-      size += 1
-    } else {
+// Finds the end of the lines that belong to the test above `from`. A block always does. Unless the
+// test passed, so does any other line that's indented under it, and isn't plainly a test itself.
+// Only a failure's message can have lines that may be failures, and their positions are returned.
+fn message_from(lines: [Str], from: Int, indent: Int, status: Status) -> (Int, List<Int>) {
+  var end = from, suspects = List<Int>()
+  while lines.get(end) is some(line) {
+    if blocks.size_at(lines[end..]) is some(size) {
+      end += size
+      continue
+    }
+
+    if not line.is_blank()
+        and (status == :passed or indent_of(line) <= indent or is_plainly_test(line.trim())) {
       break
     }
+
+    if is_suspect(line) {
+      if status != :failed { break }
+      suspects.push(end)
+    }
+
+    end += 1
   }
 
-  size
+  (end, suspects)
+}
+
+// Another test's failure is noticed in a message only if it changes the kind of error.
+fn left_out_of(failure: Result, lines: [Str], suspects: [Int]) -> List<Unread> {
+  if suspects.is_empty() { return [] }
+  compared = failure.gist()
+  suspects
+    .filter(at => not compared.contains(errors.gist(lines[at].trim())))
+    .map(at => unread_at(lines, at))
 }
 
 fn result_of(heading: Heading, below: [Str]) -> Result {

@@ -66,6 +66,10 @@ test "a line that could be a pass or a failure is left unread" {
     "OK button works FAIL",
     "fail returns 200 OK",
     "PENDING orders load FAILED: boom",
+    "PENDING orders load ... failed",
+    "ok button works ... ERROR",
+    "[fail] returns 200 OK",
+    "pays ... failed: expected OK",
   )
   expect read(line) == Reading { unread: [Unread { line: 1, text: line }] }
 }
@@ -135,3 +139,63 @@ test "an ok line is inside the next one that's indented less" (drawn: List<(Dept
   expect found.results.map(one => one.id.name) == wanted
   expect found.unread.is_empty()
 }
+
+// The lines above a failure, and then its indent.
+const surroundings: List<Text> = [
+  "",
+  "PASS a\n  ",
+  "SKIP a\n",
+  "SKIP a\n  ",
+  "SKIP a\n  no device\n\n\t",
+  "a ... ignored\n    ",
+  "ok 1 - a # SKIP\n  ---\n  duration_ms: 1\n  ...\n  ",
+  "not ok 1 - a # TODO\n  # a comment\n  ",
+  "SKIP a\n  ---\n  ",
+  "FLAKY a\n  ",
+  "FAIL a | boom\n  ",
+  "FAIL a\n  E   boom\n  ",
+  "FAIL a | boom\n  Traceback (most recent call last):\n    ",
+]
+
+const failures: List<Text> = [
+  "FAIL b",
+  "fail b",
+  "✕ b",
+  "ERROR b",
+  "not ok 2 - b",
+  "not ok 2",
+  "not ok",
+  "--- FAIL: b (0.01s)",
+  "b ... FAILED",
+  "b ... ERROR",
+  "b ... failed: boom",
+  "b: failed",
+  "b FAILED [ 40%]",
+  "b FAILED - boom",
+  "fail returns 200 OK",
+  "1..5 is a range ... FAILED",
+]
+
+test "wherever a failure is added, there's one more, or an unread line, or another error" {
+  (above, failure) = (each(surroundings), each(failures))
+  (without, added) = (read("{above}\nPASS c"), read("{above}{failure}\nPASS c"))
+  expect errors_in(added) != errors_in(without) or added.unread.any(line => line.text == failure)
+}
+
+fn errors_in(found: Reading) -> List<Text> {
+  found.results.filter(one => one.status == :failed).map(one => one.gist())
+}
+
+test "a skipped test keeps its reason, and a failure under it has its own message" {
+  expect read("SKIP a\n  broken since it failed twice\n  b ... FAILED\n    boom") == Reading {
+    results: [Result("a", :skipped, "broken since it failed twice"), Result("b", :failed, "boom")],
+  }
+}
+
+test "a line of a message is unread only if it may be a failure, and isn't compared" {
+  found = read("FAIL a\n  def test_a():\n  E   sync   FAILED\n  b ... FAILED")
+  expect errors_in(found) == ["sync FAILED"]
+  expect found.unread == [Unread { line: 4, text: "b ... FAILED" }]
+}
+
+expect read("1..0 # Skipped: no tests\n1..12") == Reading {}
