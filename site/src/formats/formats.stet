@@ -9,7 +9,7 @@ import ./spreadsheet
 
 // A damaged file gives no results at all, and says where the damage is.
 pub fn read(pasted: Str) -> Reading {
-  text = without_colors(pasted.trim_prefix("\u{feff}"))
+  text = with_newlines(without_colors(pasted.trim_prefix("\u{feff}")))
   var found = read_clean(text) catch e {
     return match e {
       csv.ParseError(problem) => damaged(problem.line, "{problem.kind.message()}")
@@ -28,6 +28,11 @@ fn read_clean(text: Str) -> Reading {
 }
 
 fn damaged(line: Int, why: Str) -> Reading { Reading { unread: [Unread { line, text: why }] } }
+
+// A field does this to what's pasted, but a dropped file may still end its lines with returns.
+fn with_newlines(take text: Text) -> Text {
+  if text.has('\r') { text.replace("\r\n", "\n").replace("\r", "\n") } else { text }
+}
 
 const color_numbers = ascii_set("0123456789;")
 

@@ -1,4 +1,5 @@
 import ../rules/helpers { rows_of }
+import ../rules/results { Status }
 import ../rules/rows { Category }
 
 table Frame   | text: Str {
@@ -105,4 +106,35 @@ test "in every format, a failure with nothing to compare has no message" {
     )
   ).results
   expect rows_of(run, run).map(row => row.lacks_message()) == [true]
+}
+
+// A $ stands for the test's name.
+table Style | header: Str      | passed: Str            | skipped: Str                               | failed: Str {
+  first     | ""               | "PASS $"               | "SKIP $"                                   | "FAIL $ | blocked"
+  tap       | "TAP version 14" | "ok 1 - $"             | "ok 1 - $ # SKIP"                          | "not ok 1 - $"
+  dotted    | ""               | "$ ... ok"             | "$ ... ignored"                            | "  $ ... FAILED"
+  pytest    | ""               | "$ PASSED [ 9%]"       | "$ SKIPPED (slow)"                         | "  $ FAILED"
+  titled    | "Result;Test"    | "ok;$"                 | "not run;$"                                | "Broken;$"
+  untitled  | ""               | "$\tpass"              | "$\tskip\tfailed before"                   | "$\tfail\t5\" wide"
+  xml       | "<?xml?>"        | "<testcase name='$'/>" | "<testcase name='$'><skipped/></testcase>" | "<testcase name='$'><error/></testcase>"
+}
+
+fn Style.line(self, status: Status, name: Str) -> Text {
+  form = match status {
+    :passed => @passed
+    :skipped => @skipped
+    :failed => @failed
+  }
+
+  form.replace("$", name)
+}
+
+test "in every format, each test is read with its own status" (first: Status, rest: List<Status>) {
+  (style, line_end) = (each(Style.all), each("\n", "\r\n", "\r", "\n\n"))
+  statuses = [first].list() + rest
+  wanted = List.filled_by(statuses.size, at => (Text("t{at}"), statuses[at]))
+  lines = wanted.map(((name, status)) => style.line(status, name))
+  found = read("{style.header}{line_end}{lines.join(line_end)}")
+  expect found.results.map(one => (one.id.name, one.status)) == wanted
+  expect found.unread.is_empty()
 }

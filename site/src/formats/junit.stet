@@ -5,11 +5,12 @@ import ../rules/results { Result, Status }
 import ./reading { Reading, Unread }
 import ./xml_tokens { Tag, Token }
 
-pub fn read(source: Str) -> Reading {
-  tokens = xml_tokens.tokens_of(source)
-  var found = Reading {}, suites = List<Text>(), at = 0
-  while at < tokens.size {
-    match tokens[at] {
+pub fn read(source: Str) -> Reading { read_tokens(source, xml_tokens.tokens_of(source)) }
+
+fn read_tokens(source: Str, tokens: [Token]) -> Reading {
+  var found = Reading {}, suites = List<Text>(), case_end = 0
+  for at, token in tokens {
+    match token {
       :open(tag) if tag.name == "testsuite" => suites.push(tag.get("name").trim())
       :close("testsuite") => suites.pop()
       :open(tag) if tag.name == "testcase" => {
@@ -17,13 +18,13 @@ pub fn read(source: Str) -> Reading {
         found.results.push(
           Result(full_name(tag, suites), status_of(tag, inside), message_in(inside))
         )
-        at += inside.size
+        case_end = max(case_end, at + 1 + inside.size)
       }
-      :open(tag) if tag.name is "failure" | "error" => found.unread.push(stray_failure(source, tag))
+      :open(tag) if tag.name is "failure" | "error" and at >= case_end =>
+        found.unread.push(stray_failure(source, tag, contents(tokens[at + 1..], tag)))
+      :stray(text, offset) => found.unread.append(stray_lines(source, text, offset))
       else => {}
     }
-
-    at += 1
   }
 
   found
@@ -34,12 +35,24 @@ fn contents(following: [Token], tag: Tag) -> [Token] {
   following[..end else panic("every tag is closed")]
 }
 
-// A suite can fail to set up, in which case none of its tests is listed.
-fn stray_failure(source: Str, tag: Tag) -> Unread {
+// A suite can fail to set up, in which case none of its tests is listed. A line is dismissed by its
+// text, so that has the error in it.
+fn stray_failure(source: Str, tag: Tag, inside: [Token]) -> Unread {
   Unread {
     line: scan.position(source, tag.offset).line,
-    text: "<{tag.name}> outside any test: {tag.get("message")}",
+    text: "<{tag.name}> outside any test: {errors.gist(describe(tag, inside))}",
   }
+}
+
+// These may be more results, pasted in another format.
+fn stray_lines(source: Str, text: Str, offset: Size) -> List<Unread> {
+  first = scan.position(source, offset).line
+  var unread = List<Unread>()
+  for at, line in text.lines() {
+    if not line.is_blank() { unread.push(Unread { line: first + at, text: line.trim() }) }
+  }
+
+  unread
 }
 
 fn full_name(case: Tag, suites: [Text]) -> Text {
@@ -58,11 +71,12 @@ fn is_stamped_class(suite: Str, class: Str) -> Bool {
 
 fn status_of(case: Tag, inside: [Token]) -> Status {
   if inside.any(token => token is :open(tag) and tag.name is "failure" | "error") { return :failed }
-  if inside.any(token => token is :open(tag) and tag.name == "skipped") { return :skipped }
 
   // Some runners add a status of their own. One that's unknown, such as "notrun", isn't a pass.
-  status = case.get("status")
-  if status is "" | "run" { :passed } else { reading.status_named(status) else :skipped }
+  word = case.get("status")
+  own: Status = if word is "" | "run" { :passed } else { reading.status_named(word) else :skipped }
+  is_skipped = inside.any(token => token is :open(tag) and tag.name == "skipped")
+  if own == :passed and is_skipped { :skipped } else { own }
 }
 
 fn message_in(inside: [Token]) -> Text {

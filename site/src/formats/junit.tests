@@ -61,3 +61,27 @@ test "a test is named by its own suites, its class and itself" (cases: List<Case
   found = read("<testsuites name='nightly'>{cases.map(one => one.xml()).join("")}</testsuites>")
   expect found.results.map(one => one.id.name) == cases.map(one => one.expected_name())
 }
+
+test "a test has failed if anything in it says so" {
+  (status, skip) = (each("", "run", "passed", "notrun", "FAILED"), each("", "<skipped/>"))
+  error = each("", "<error/>", "<attempt><failure>boom</failure></attempt>")
+  found = read("<testcase name='a' status='{status}'>{skip}{error}</testcase>")
+  expect found.count(:failed) == Int(status == "FAILED" or error != "")
+  expect found.results.size == 1 and found.unread.is_empty()
+}
+
+test "a test inside another is a result too" {
+  expect read("<testcase name='a'><testcase name='b' status='failed'/></testcase>").results
+    == [Result("a", :passed), Result("b", :failed)]
+}
+
+test "what's pasted after a report, or between two, is unread" {
+  expect read("<testcase name='a'/>\n\nFAIL b\n<testcase name='c'/>\n d,fail\n").unread
+    == [Unread { line: 3, text: "FAIL b" }, Unread { line: 5, text: "d,fail" }]
+}
+
+test "two errors outside any test can't be dismissed as one" {
+  found = read("<testsuite><error>no database</error><error>no disk</error></testsuite>")
+  expect found.unread.map(line => line.text)
+    == ["<error> outside any test: no database", "<error> outside any test: no disk"]
+}

@@ -1,6 +1,7 @@
 // Reads CSV, or cells that were copied from a spreadsheet.
 import csv
 import ../rules/results { Result }
+import ./headings
 import ./reading { Column, Reading, Unread }
 
 const separators: List<csv.Separator> = ['\t', ',', ';', '|']
@@ -31,10 +32,17 @@ pub fn layout_of(text: Str) -> Layout? {
     if named_layout(titles_in(first_line, separator), separator) is some(layout) { return layout }
     status =
       cells[..2].find_last_where(cell => reading.status_named(cell) is not none) else continue
+
+    // "FAIL a | blocked" is a list's failure, whose message happens to be a status.
+    if status == 1 and is_failure_line(cells[0]) { continue }
     return Layout { separator, columns: 3, name: 1 - status, status, messages: [2] }
   }
 
   none
+}
+
+fn is_failure_line(cell: Str) -> Bool {
+  headings.is_plainly_test(cell) and headings.heading_of(cell)?.status == :failed
 }
 
 fn cells_of(line: Str, separator: csv.Separator) -> List<Text> {

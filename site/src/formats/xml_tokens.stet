@@ -7,8 +7,8 @@ pub data Tag { name: Str, attributes: Map<Text, Text>, offset: Size }
 
 pub fn Tag.get(self, attribute: Str) -> Str { @attributes.get(attribute) else "" }
 
-// A tag that closes itself is an `open` and then a `close`.
-pub type Token = open(Tag) | close(Str) | text(Text)
+// A tag that closes itself is an `open` and then a `close`. Text outside all the tags is `stray`.
+pub type Token = open(Tag) | close(Str) | text(Text) | stray(text: Str, offset: Size)
 
 // Fails unless every tag is closed, so that a report which was cut short isn't taken for whole.
 pub fn tokens_of(source: Str) -> List<Token> fails scan.ParseError {
@@ -33,6 +33,10 @@ pub fn tokens_of(source: Str) -> List<Token> fails scan.ParseError {
       tokens.push(:open(tag))
       if input.eat("/") { tokens.push(:close(name)) } else { unclosed.push(name) }
       input.expect_token(">")
+    } else if unclosed.is_empty() {
+      offset = input.offset()
+      text = input.eat_until('<')
+      if not text.is_blank() { tokens.push(:stray(text, offset)) }
     } else {
       tokens.push(:text(unescape(input.eat_until('<'))))
     }
