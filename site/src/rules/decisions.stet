@@ -1,7 +1,7 @@
 // What the tester has decided. She decides for a group, but it's kept for each test, so a test that
 // joins a tolerated group later isn't tolerated unseen.
 import json { Json }
-import ./rows { Row, RowKey, Sighting }
+import ./rows { Row, RowKey, Sighting, have_different_keys }
 
 pub table Decision | label: Str {
   blocking         | "Blocking"
@@ -29,7 +29,7 @@ pub type Decisions { marks: Map<RowKey, Mark> = Map() }
 pub Decisions is Json
 
 pub fn Decisions.new() -> Decisions {
-  claim every row: Row { result.about(row) is none }
+  claim every row: Row { result.about(row) is none and not result.excuses(row) }
 
   Decisions {}
 }
@@ -46,6 +46,15 @@ fn Decisions.mark_on(self, row: Row) -> read Mark? {
 }
 
 pub fn Decisions.about(self, row: Row) -> Decision? { @mark_on(row)?.decision }
+
+// Whether the row is tolerated, or would be if its former name weren't marked blocking.
+pub spec fn Decisions.excuses(self, row: Row) -> Bool {
+  row.cause is not none
+    and @marks.get(row.new_key) is some(mark)
+    and mark.decision == :tolerated
+    and row.looks_like(mark.seen)
+    and mark.is_surely_about(row)
+}
 
 // Whether the row's decision was made for the very runs that it's from.
 pub spec fn Decisions.is_firsthand(self, row: Row) -> Bool {
@@ -74,6 +83,38 @@ pub fn Decisions.decide(edit self, chosen: [Row], decision: Decision?) {
     }
   }
 
+  // Each of these gets the decision, or loses the one that it had.
+  claim if rows.have_own_keys(chosen) {
+    every row in chosen { row.cause is none or @about(row) == decision }
+  }
+
+  // A blocking test blocks in any runs, under either of its keys, whatever its trouble is there.
+  claim if decision == :blocking {
+    every row in chosen {
+      every later: Row {
+        have_different_keys(row, later) or later.cause is none or @about(later) == :blocking
+      }
+    }
+  }
+
+  // A tolerated one stays so in any runs just if it's the same test, in the same trouble.
+  claim if decision == :tolerated and rows.have_own_keys(chosen) {
+    every row in chosen {
+      every later: Row {
+        if later.old_key == row.old_key and later.new_key == row.new_key and row.cause is not none {
+          (@about(later) == :tolerated) == is_same_trouble(row, later)
+        }
+      }
+    }
+  }
+
+  // Nothing else becomes tolerated, under any key.
+  claim every other: Row {
+    if @excuses(other) and not (old self).excuses(other) {
+      decision == :tolerated and any row in chosen { is_same_trouble(row, other) }
+    }
+  }
+
   // Nothing becomes tolerated in other runs, unless its name is unshared both here and there.
   claim every other: Row {
     if (old self).about(other) is none and @about(other) == :tolerated {
@@ -83,43 +124,93 @@ pub fn Decisions.decide(edit self, chosen: [Row], decision: Decision?) {
     }
   }
 
-  for row in chosen {
+  for at, row in chosen {
     invariant every row_key, kept in @marks {
       (old @marks).get(row_key) == kept or any one in chosen {
-        kept.fingerprint == one.fingerprint and kept.was_shared == one.has_shared_name
+        kept.records(one, decision) and (decision == :blocking or row_key == one.new_key)
       }
     }
 
-    if decision is some(made) {
-      note = if @about(row) == made { @note_on(row) } else { "" }
-      mark = Mark {
-        decision: made,
-        seen: row.sighting(),
-        note,
-        fingerprint: row.fingerprint,
-        was_shared: row.has_shared_name,
-        name: row.pair.name_in_trouble(),
-      }
-
-      // A renamed test's former name may come back as another test, which she hasn't seen fail.
-      if made == :blocking { @marks[row.old_key] = mark } else { @marks.swap_remove(row.old_key) }
-      @marks[row.new_key] = mark
-    } else {
-      @marks.swap_remove(row.old_key)
-      @marks.swap_remove(row.new_key)
+    invariant if rows.have_own_keys(chosen) {
+      every done in 0..at { @has_filed(chosen[done], decision) }
     }
+
+    invariant if decision == :blocking {
+      every done in chosen[..at] {
+        @marks.get(done.old_key)?.decision == decision
+          and @marks.get(done.new_key)?.decision == decision
+      }
+    }
+
+    @decide_one(row, decision)
   }
 }
 
-spec fn have_different_keys(a: Row, b: Row) -> Bool {
-  a.old_key != b.old_key
-    and a.old_key != b.new_key
-    and a.new_key != b.old_key
-    and a.new_key != b.new_key
+fn Decisions.decide_one(edit self, row: Row, decision: Decision?) {
+  claim @has_filed(row, decision)
+  claim every other: RowKey {
+    other == row.old_key or other == row.new_key or @marks.get(other) == (old @marks).get(other)
+  }
+
+  made = decision else {
+    @marks.swap_remove(row.old_key)
+    @marks.swap_remove(row.new_key)
+    return
+  }
+
+  mark = Mark {
+    decision: made,
+    seen: row.sighting(),
+    note: if @about(row) == made { @note_on(row) } else { "" },
+    fingerprint: row.fingerprint,
+    was_shared: row.has_shared_name,
+    name: row.pair.name_in_trouble(),
+  }
+
+  // A renamed test's former name may come back as another test, which she hasn't seen fail.
+  if made == :blocking { @marks[row.old_key] = mark } else { @marks.swap_remove(row.old_key) }
+  @marks[row.new_key] = mark
+}
+
+spec fn Decisions.has_filed(self, row: Row, decision: Decision?) -> Bool {
+  (former, latest) = (@marks.get(row.old_key), @marks.get(row.new_key))
+  mark = latest else return decision is none and former is none
+  mark.records(row, decision)
+    and if decision == :blocking or row.old_key == row.new_key {
+      former == mark
+    } else {
+      former is none
+    }
+}
+
+spec fn Mark.records(self, row: Row, decision: Decision?) -> Bool {
+  decision == @decision
+    and @seen == row.sighting()
+    and @fingerprint == row.fingerprint
+    and @was_shared == row.has_shared_name
+    and @name == row.pair.name_in_trouble()
+}
+
+// Whether `later` shows the tester nothing that she didn't see in `seen`. It's worded by the
+// results themselves, and uses none of the code that matches a mark to a row.
+pub spec fn is_same_trouble(seen: Row, later: Row) -> Bool {
+  is_same_result = if later.pair.is_now(:failed) {
+    seen.pair.after?.id.name == later.pair.after?.id.name
+      and (seen.cause == later.cause or seen.pair.after?.message == later.pair.after?.message)
+  } else {
+    seen.pair.before?.id.name == later.pair.before?.id.name and seen.cause == later.cause
+  }
+
+  is_same_result
+    and seen.category == later.category
+    and seen.new_key == later.new_key
+    and (seen.fingerprint == later.fingerprint
+      or not (seen.has_shared_name or later.has_shared_name))
 }
 
 pub fn Decisions.explain(edit self, chosen: [Row], note: Str) {
   claim every other: Row { @about(other) == (old self).about(other) }
+  claim every other: Row { @excuses(other) == (old self).excuses(other) }
 
   for row in chosen {
     if edit @marks.get(row.old_key) is some(mark) { mark.note = note }
@@ -136,6 +227,15 @@ pub fn Decisions.has_old_marks(self) -> Bool { @marks.any((_, mark) => mark.is_o
 // them lapses. So does one from other runs that may be a renamed test's, since those versions filed
 // a copy under the former name.
 pub fn Decisions.complete_old_marks(edit self, all: [Row]) {
+  claim not @has_old_marks()
+  claim every row: Row {
+    if @excuses(row) { (old self).excuses(row) }
+  }
+
+  claim every row: Row {
+    (@about(row) == :blocking) == ((old self).about(row) == :blocking)
+  }
+
   maybe_copied = @seen_under_new_names(all)
   for row in all {
     if @about(row) == :tolerated and edit @marks.get(row.new_key) is some(mark) {
@@ -157,4 +257,38 @@ fn Decisions.seen_under_new_names(self, all: [Row]) -> Set<Sighting> {
   }
 
   found
+}
+
+// Each way in which decisions can change. The rows may be of any runs, and differ at every step.
+pub type Step = decide(List<Row>, Decision?) | explain(List<Row>, Text) | open_page(List<Row>)
+
+// The page never calls this. It states the rule for a whole session at the desk.
+pub fn after_session(steps: [Step]) -> Decisions {
+  // A tolerated test is one that the tester tolerated, in the trouble that it has now.
+  claim every row: Row {
+    if result.about(row) == :tolerated {
+      any step in steps { step.tolerates(row) }
+    }
+  }
+
+  var decided = Decisions()
+  for at, step in steps {
+    invariant every row: Row {
+      if decided.excuses(row) {
+        any done in steps[..at] { done.tolerates(row) }
+      }
+    }
+
+    match step {
+      :decide(chosen, decision) => decided.decide(chosen, decision)
+      :explain(chosen, note) => decided.explain(chosen, note)
+      :open_page(all) => decided.complete_old_marks(all)
+    }
+  }
+
+  decided
+}
+
+pub spec fn Step.tolerates(self, row: Row) -> Bool {
+  self is :decide(chosen, some(:tolerated)) and any seen in chosen { is_same_trouble(seen, row) }
 }

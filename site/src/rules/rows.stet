@@ -57,6 +57,19 @@ pub fn Row.lacks_message(self) -> Bool {
   @category == :old_failure and @cause is some(:error(kind)) and kind.pattern.is_empty()
 }
 
+pub spec fn have_different_keys(a: Row, b: Row) -> Bool {
+  a.old_key != b.old_key
+    and a.old_key != b.new_key
+    and a.new_key != b.old_key
+    and a.new_key != b.new_key
+}
+
+pub spec fn have_own_keys(all: [Row]) -> Bool {
+  every later in 0..all.size {
+    every earlier in 0..later { have_different_keys(all[earlier], all[later]) }
+  }
+}
+
 pub fn compare(
   before: [Result],
   after: [Result],
