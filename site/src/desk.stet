@@ -1,9 +1,9 @@
 // All that follows from the saved runs and review, and the changes that the tester can make.
 import ./formats/formats
+import ./rules/comparison
 import ./rules/decisions { Decision }
 import ./rules/masks { Mask }
 import ./rules/pairs { Rename }
-import ./rules/partners
 import ./rules/rows { Category, Row }
 import ./rules/verdict { judge }
 import ./runs
@@ -25,13 +25,10 @@ pub live candidate_unread =
 
 pub live unread_count = @release_unread.size + @candidate_unread.size
 
-live proposed = partners.propose(@release.results, @candidate.results, @answers)
-
 live fingerprint = saved.pasted.fingerprint()
 
-pub live all_rows = rows.compare(
-  @release.results, @candidate.results, @proposed, @answers, @enabled_masks, @fingerprint,
-)
+pub live all_rows =
+  comparison.rows_for(@release.results, @candidate.results, @answers, @enabled_masks, @fingerprint)
 
 pub live all_groups = @grouping.groups(@all_rows)
 pub live judgement = judge(@all_rows, @decided, @unread_count)

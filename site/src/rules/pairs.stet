@@ -63,6 +63,40 @@ fn tie_between(from: TestId, to: TestId, answers: Answers) -> Tie {
   if answers.get(Rename { from, to }) == true { :confirmed } else { :guessed }
 }
 
+pub spec fn is_one_to_one(partners: Map<Int, Int>) -> Bool {
+  every to, from in partners {
+    every other_to, other_from in partners { to == other_to or from != other_from }
+  }
+}
+
+pub spec fn is_in_range(partners: Map<Int, Int>, before: [Result], after: [Result]) -> Bool {
+  every to, from in partners { 0 <= to < after.size and 0 <= from < before.size }
+}
+
+// Whether every partner can be used, and of any two results with one name, one from each run, at
+// least one has a partner of that name.
+pub spec fn joins_namesakes(partners: Map<Int, Int>, before: [Result], after: [Result]) -> Bool {
+  if not (is_one_to_one(partners) and is_in_range(partners, before, after)) { return false }
+  every from in 0..before.size {
+    every to in 0..after.size {
+      if before[from].id.name == after[to].id.name {
+        any later, earlier in partners {
+          (later == to or earlier == from) and before[earlier].id.name == after[later].id.name
+        }
+      }
+    }
+  }
+}
+
+// Whether a name has gone from the release in one pair, only to turn up in the other's candidate.
+pub spec fn part_namesakes(gone: Pair, come: Pair) -> Bool {
+  before = gone.before else return false
+  after = come.after else return false
+  before.id.name == after.id.name
+    and gone.after?.id.name != before.id.name
+    and come.before?.id.name != after.id.name
+}
+
 // `partners` maps a position in `after` to one in `before`. A partner that's out of range, or
 // already taken, is ignored.
 pub fn pair_up(
@@ -93,12 +127,33 @@ pub fn pair_up(
     }
   }
 
+  claim if joins_namesakes(partners, before, after) {
+    every gone in result {
+      every come in result { not part_namesakes(gone, come) }
+    }
+  }
+
+  spec is_usable = is_one_to_one(partners) and is_in_range(partners, before, after)
   var waiting: List<Result?> = before.map(earlier => some(earlier))
   var pairs = List<Pair>()
   for position, later in after {
     invariant every one: Result {
       pairs.count(pair => pair.before == one) + waiting.count(other => other == one)
         == before.count(other => other == one)
+    }
+
+    invariant pairs.size == position and waiting.size == before.size
+    invariant every from in 0..before.size {
+      waiting[from] is none or waiting[from] == before[from]
+    }
+
+    invariant every from in 0..before.size {
+      (waiting[from] is none) == any to in 0..position { partners.get(to) == from }
+    }
+
+    invariant every to in 0..position {
+      pairs[to].after == after[to]
+        and if is_usable { pairs[to].before == before.get(partners.get(to) else -1) }
     }
 
     partner = partners.get(position) else -1
@@ -112,10 +167,16 @@ pub fn pair_up(
     pairs.push(Pair { before: earlier, after: later, tie })
   }
 
+  spec paired = pairs
   for position, earlier in waiting {
     invariant every one: Result {
       pairs.count(pair => pair.before == one) + waiting[position..].count(other => other == one)
         == before.count(other => other == one)
+    }
+
+    invariant pairs.size >= after.size and every to in 0..after.size { pairs[to] == paired[to] }
+    invariant every at in after.size..pairs.size {
+      pairs[at].after is none and any from in 0..position { pairs[at].before == waiting[from] }
     }
 
     if earlier is not none {

@@ -19,30 +19,141 @@ const status_order: List<(Status, Status)> = [
 ]
 
 type Partners { of_later: Map<Int, Int> = Map(), taken: Set<Int> = Set() }
+  claim pairs.is_one_to_one(@of_later)
+  claim every _, earlier in @of_later { @taken.has(earlier) }
+  claim every earlier in @taken {
+    any _, partner in @of_later { partner == earlier }
+  }
 
 // Does nothing if either result already has a partner.
 fn Partners.offer(edit self, earlier: Int, later: Int) {
   if not @of_later.has(later) and @taken.add(earlier) { @of_later[later] = earlier }
 }
 
+spec fn Partners.keeps(self, former: Partners) -> Bool {
+  (every later, earlier in former.of_later { @of_later.get(later) == earlier })
+    and every earlier in former.taken { @taken.has(earlier) }
+}
+
+// Whether no two namesakes with these statuses are both without a partner.
+spec fn Partners.has_used_up(
+  self,
+  before: [Result],
+  after: [Result],
+  was: Status,
+  now: Status,
+) -> Bool {
+  every from in 0..before.size {
+    every to in 0..after.size {
+      if before[from].id.name == after[to].id.name
+          and before[from].status == was
+          and after[to].status == now {
+        @taken.has(from) or @of_later.has(to)
+      }
+    }
+  }
+}
+
 // Maps a position in `after` to its partner's in `before`.
 pub fn propose(before: [Result], after: [Result], answers: Answers) -> Map<Int, Int> {
-  var partners = Partners {}
-  for (was, now) in status_order { partners.add_namesakes(before, after, was, now) }
+  claim pairs.joins_namesakes(result, before, after)
+
+  // Two tests that she has called different are never paired.
+  claim every to, from in result {
+    before[from].id.name == after[to].id.name
+      or answers.get(Rename { from: before[from].id, to: after[to].id }) != false
+  }
+
+  var partners = namesakes_in(before, after)
   partners.add_confirmed(before, after, answers)
   partners.add_guesses(before, after, answers)
   partners.of_later
 }
 
+fn namesakes_in(before: [Result], after: [Result]) -> Partners {
+  claim every to, from in result.of_later { before[from].id.name == after[to].id.name }
+  claim pairs.joins_namesakes(result.of_later, before, after)
+
+  var partners = Partners {}
+  for at, (was, now) in status_order {
+    invariant pairs.is_in_range(partners.of_later, before, after)
+    invariant every to, from in partners.of_later { before[from].id.name == after[to].id.name }
+    invariant every done in status_order[..at] {
+      partners.has_used_up(before, after, done.0, done.1)
+    }
+
+    partners.add_namesakes(before, after, was, now)
+  }
+
+  prove every was: Status {
+    every now: Status { status_order.has((was, now)) }
+  }
+
+  prove every was: Status {
+    every now: Status { partners.has_used_up(before, after, was, now) }
+  }
+
+  partners
+}
+
 fn Partners.add_namesakes(edit self, before: [Result], after: [Result], was: Status, now: Status) {
+  claim @keeps(old self)
+  claim @has_used_up(before, after, was, now)
+  claim every to, from in @of_later {
+    (old @of_later).get(to) == from
+      or (0 <= from < before.size
+        and 0 <= to < after.size
+        and before[from].id.name == after[to].id.name)
+  }
+
   var waiting = Map<Text, List<Int>>()
   for at, earlier in reverse before {
+    invariant every name, positions in waiting {
+      every from in positions {
+        at <= from < before.size and before[from].id.name == name and not @taken.has(from)
+      }
+    }
+
+    invariant every _, positions in waiting { is_descending(positions) }
+    invariant every from in at..before.size {
+      before[from].status != was
+        or @taken.has(from)
+        or is_waiting(waiting, before[from].id.name, from)
+    }
+
     if earlier.status == was and not @taken.has(at) {
       waiting.get_or_insert(earlier.id.name, []).push(at)
     }
   }
 
   for at, later in after {
+    invariant @keeps(old self)
+    invariant every to, from in @of_later {
+      (old @of_later).get(to) == from
+        or (0 <= from < before.size
+          and 0 <= to < after.size
+          and before[from].id.name == after[to].id.name)
+    }
+
+    invariant every _, positions in waiting { is_descending(positions) }
+    invariant every name, positions in waiting {
+      every from in positions {
+        0 <= from < before.size and before[from].id.name == name and not @taken.has(from)
+      }
+    }
+
+    invariant every from in 0..before.size {
+      before[from].status != was
+        or @taken.has(from)
+        or is_waiting(waiting, before[from].id.name, from)
+    }
+
+    invariant every to in 0..at {
+      after[to].status != now
+        or @of_later.has(to)
+        or (waiting.get(after[to].id.name)?.size else 0) == 0
+    }
+
     if later.status != now or @of_later.has(at) { continue }
     if edit waiting.get(later.id.name) is some(namesakes) and namesakes.pop() is some(earlier) {
       @offer(earlier, at)
@@ -50,7 +161,35 @@ fn Partners.add_namesakes(edit self, before: [Result], after: [Result], was: Sta
   }
 }
 
+spec fn is_waiting(waiting: Map<Text, List<Int>>, name: Text, position: Int) -> Bool {
+  waiting.get(name) is some(positions) and positions.has(position)
+}
+
+spec fn is_descending(positions: [Int]) -> Bool {
+  every later in 0..positions.size {
+    every earlier in 0..later { positions[earlier] > positions[later] }
+  }
+}
+
+// Whether all that has been added to `former` is renames that the tester hasn't rejected.
+spec fn Partners.adds_renames(
+  self,
+  former: Partners,
+  before: [Result],
+  after: [Result],
+  answers: Answers,
+) -> Bool {
+  @keeps(former) and every to, from in @of_later {
+    former.of_later.get(to) == from
+      or (0 <= from < before.size
+        and 0 <= to < after.size
+        and answers.get(Rename { from: before[from].id, to: after[to].id }) != false)
+  }
+}
+
 fn Partners.add_confirmed(edit self, before: [Result], after: [Result], answers: Answers) {
+  claim @adds_renames(old self, before, after, answers)
+
   (earlier, later) = (positions_of(before), positions_of(after))
   for rename, is_same_test in answers {
     if is_same_test
@@ -62,10 +201,14 @@ fn Partners.add_confirmed(edit self, before: [Result], after: [Result], answers:
 }
 
 fn positions_of(run: [Result]) -> Map<results.TestId, Int> {
+  claim every id, at in result { 0 <= at < run.size and run[at].id == id }
+
   Map.of(up_to(run.size), at => (run[at].id, at))
 }
 
 fn Partners.add_guesses(edit self, before: [Result], after: [Result], answers: Answers) {
+  claim @adds_renames(old self, before, after, answers)
+
   gone = up_to(before.size).filter(at => not @taken.has(at))
   come = up_to(after.size).filter(at => not @of_later.has(at))
   old_names = gone.map(at => Name(before[at].id.name))

@@ -103,6 +103,12 @@ pub fn compare(
 
   claim every row in result { row.fingerprint == fingerprint }
 
+  claim if pairs.joins_namesakes(partners, before, after) {
+    every gone in result {
+      every come in result { not pairs.part_namesakes(gone.pair, come.pair) }
+    }
+  }
+
   old_ids = Set.of(before.map(earlier => earlier.id))
   shared = results.repeated_names(before).union(results.repeated_names(after))
   pairs.pair_up(before, after, partners, answers)
@@ -176,6 +182,9 @@ fn category_of(pair: Pair, is_same_error: Bool) -> Category {
 }
 
 fn cause_of(pair: Pair, error: ErrorKind?) -> Cause? {
+  proved require (error is not none) == pair.is_now(:failed)
+  claim (result is not none) == (pair.is_now(:failed) or pair.has_stopped())
+
   if error is some(kind) { return :error(kind) }
   if not pair.has_stopped() { return none }
   if pair.after is none { :vanished(pair.was(:failed)) } else { :skipped(pair.was(:failed)) }
