@@ -9,6 +9,8 @@ import ./spreadsheet
 
 // A damaged file gives no results at all, and says where the damage is.
 pub fn read(pasted: Str) -> Reading {
+  claim results.have_own_ids(result.results) and results.numbers_only_namesakes(result.results)
+
   text = with_newlines(without_colors(pasted.trim_prefix("\u{feff}")))
   var found = read_clean(text) catch e {
     return match e {

@@ -49,6 +49,11 @@ pub fn Grouping.groups(self, all: [Row]) -> List<Group> {
     }
   }
 
+  // A decision is made for a group's rows, and reaches them all if their keys differ.
+  claim if rows.have_own_keys(all) {
+    every group in result { rows.have_own_keys(group.rows) }
+  }
+
   troubled = all.filter(row => row.cause is not none)
   by_id = troubled.group_by(row => @id_for(row))
   proof sum_by_groups(troubled, row => @id_for(row), by_id, _ => 1)
@@ -59,6 +64,13 @@ pub fn Grouping.groups(self, all: [Row]) -> List<Group> {
   prove every row in troubled { by_id[@id_for(row)].has(row) }
   prove every row in troubled {
     any group in found { group.rows.has(row) }
+  }
+
+  proof rows.keep_own_keys(all, row => row.cause is not none)
+  prove every group in found {
+    if rows.have_own_keys(all) { rows.have_own_keys(group.rows) }
+  } by {
+    rows.keep_own_keys(troubled, row => @id_for(row) == group.id)
   }
 
   found.sort_by(group => (Int(group.category()), -group.rows.size))

@@ -97,6 +97,16 @@ pub spec fn part_namesakes(gone: Pair, come: Pair) -> Bool {
     and come.before?.id.name != after.id.name
 }
 
+pub spec fn share_no_id(all: [Pair]) -> Bool {
+  every later in 0..all.size {
+    every earlier in 0..later {
+      (a, b) = (all[earlier], all[later])
+      (a.before is none or a.before?.id != b.before?.id)
+        and (a.after is none or a.after?.id != b.after?.id)
+    }
+  }
+}
+
 // `partners` maps a position in `after` to one in `before`. A partner that's out of range, or
 // already taken, is ignored.
 pub fn pair_up(
@@ -133,6 +143,8 @@ pub fn pair_up(
     }
   }
 
+  claim if results.have_own_ids(before) and results.have_own_ids(after) { share_no_id(result) }
+
   spec is_usable = is_one_to_one(partners) and is_in_range(partners, before, after)
   var waiting: List<Result?> = before.map(earlier => some(earlier))
   var pairs = List<Pair>()
@@ -154,6 +166,12 @@ pub fn pair_up(
     invariant every to in 0..position {
       pairs[to].after == after[to]
         and if is_usable { pairs[to].before == before.get(partners.get(to) else -1) }
+    }
+
+    invariant if results.have_own_ids(before) and results.have_own_ids(after) {
+      share_no_id(pairs) and every pair in pairs {
+        every from in 0..before.size { waiting[from] is none or pair.before?.id != before[from].id }
+      }
     }
 
     partner = partners.get(position) else -1
@@ -178,6 +196,8 @@ pub fn pair_up(
     invariant every at in after.size..pairs.size {
       pairs[at].after is none and any from in 0..position { pairs[at].before == waiting[from] }
     }
+
+    invariant if results.have_own_ids(before) and results.have_own_ids(after) { share_no_id(pairs) }
 
     if earlier is not none {
       pairs.push(Pair { before: earlier, after: none, tie: :alone })

@@ -38,10 +38,39 @@ pub fn Result.gist(self) -> Text {
   @error_parts.map(part => errors.gist(part)).filter(part => not part.is_empty()).join(" ")
 }
 
+pub spec fn have_own_ids(run: [Result]) -> Bool {
+  every later in 0..run.size {
+    every earlier in 0..later { run[earlier].id != run[later].id }
+  }
+}
+
+pub spec fn numbers_only_namesakes(run: [Result]) -> Bool {
+  every one in run {
+    one.id.repeat == 0 or run.count(other => other.id.name == one.id.name) > 1
+  }
+}
+
 // Gives each result an id of its own, so that a decision about one never covers its namesake.
 pub fn number_repeats(edit results: [Result]) {
+  claim have_own_ids(results) and numbers_only_namesakes(results)
+  claim every at in 0..results.size {
+    was = (old results)[at]
+    results[at] == Result { ..was, id: TestId { name: was.id.name, repeat: results[at].id.repeat } }
+  }
+
   var seen = Map<Text, Int>()
-  for edit each in results {
+  for at, edit each in results {
+    invariant every done in 0..at {
+      results[done].id.repeat < (seen.get(results[done].id.name) else 0)
+    }
+
+    invariant every name: Text {
+      (seen.get(name) else 0) == results[..at].count(one => one.id.name == name)
+    }
+
+    invariant every done in 0..at { results[done].id.repeat >= 0 }
+    invariant have_own_ids(results[..at])
+
     each.id.repeat = seen.get(each.id.name) else 0
     seen.increment(each.id.name)
   }

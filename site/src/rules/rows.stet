@@ -36,7 +36,7 @@ pub type Row {
   pub readonly has_shared_name: Bool,
   // Says which two runs the row is from.
   pub readonly fingerprint: Text,
-  // These differ only for a renamed test.
+  // These differ only for a test that was renamed or has vanished.
   pub readonly old_key: RowKey,
   pub readonly new_key: RowKey,
 }
@@ -68,6 +68,16 @@ pub spec fn have_own_keys(all: [Row]) -> Bool {
   every later in 0..all.size {
     every earlier in 0..later { have_different_keys(all[earlier], all[later]) }
   }
+}
+
+pub proof fn keep_own_keys(all: [Row], is_chosen: fn(Row) -> Bool) {
+  claim if have_own_keys(all) { have_own_keys(all.filter(is_chosen)) }
+
+  if all.size > 0 { keep_own_keys(all[..all.size - 1], is_chosen) }
+}
+
+pub spec fn Row.has_key(self, id: TestId) -> Bool {
+  @old_key == RowKey { id } or @new_key == RowKey { id }
 }
 
 pub fn compare(
@@ -109,10 +119,51 @@ pub fn compare(
     }
   }
 
+  // A vanished test's second key is free only because no namesake of it is left over.
+  claim if pairs.joins_namesakes(partners, before, after)
+      and results.have_own_ids(before)
+      and results.have_own_ids(after) {
+    have_own_keys(result)
+  }
+
+  // A row is filed under its id in the release, and under its new one if the release lacks that.
+  claim every row in result {
+    if row.pair.before is some(one) { row.has_key(one.id) }
+  }
+
+  claim every row in result {
+    if row.pair.after is some(one) and row.pair.before?.id.name != one.id.name {
+      row.has_key(one.id) or any earlier in before { earlier.id == one.id }
+    }
+  }
+
   old_ids = Set.of(before.map(earlier => earlier.id))
   shared = results.repeated_names(before).union(results.repeated_names(after))
-  pairs.pair_up(before, after, partners, answers)
-    .map(pair => Row(pair, old_ids, shared, masks, fingerprint))
+  paired = pairs.pair_up(before, after, partners, answers)
+  prove every pair in paired {
+    if pair.before is some(earlier) { before.count(other => other == earlier) > 0 }
+  }
+
+  prove every pair in paired {
+    if pair.before is some(earlier) { old_ids.has(earlier.id) }
+  }
+
+  var all = List<Row>()
+  for at, pair in paired {
+    invariant all.size == at and every done in 0..at { identical(all[done].pair, paired[done]) }
+    invariant every row in all { row.is_keyed_by(old_ids) }
+
+    all.push(Row(pair, old_ids, shared, masks, fingerprint))
+  }
+
+  all
+}
+
+spec fn Row.is_keyed_by(self, old_ids: Set<TestId>) -> Bool {
+  own_key = RowKey { id: @pair.id(), is_extra: old_ids.has(@pair.id()) }
+  earlier = @pair.before else return @old_key == own_key and @new_key == own_key
+  @old_key == RowKey { id: earlier.id }
+    and @new_key == if @pair.tie == :same_name { @old_key } else { own_key }
 }
 
 spec fn has_namesake(outcome: Result?, before: [Result], after: [Result]) -> Bool {
@@ -129,6 +180,7 @@ fn Row.new(
   fingerprint: Str,
 ) -> Row {
   claim identical(result.pair, pair)
+  claim result.is_keyed_by(old_ids)
   claim if pair.before is some(before)
       and pair.after is some(after)
       and pair.was(:failed)
