@@ -12,10 +12,26 @@ pub fn rows_for(
   masks: [Mask],
   fingerprint: Str,
 ) -> List<Row> {
+  // Every result is in exactly one row, and so in exactly one category.
+  claim holds_each_result(result, before, after)
+
+  claim every row in result { row.is_changed_just_by_kind(masks) }
+
+  // The rest of what `rows.compare` claims holds of these rows too.
+  claim identical(
+    result,
+    rows.compare(
+      before,
+      after,
+      partners.propose(before, after, answers),
+      answers,
+      masks,
+      fingerprint,
+    ),
+  )
+
   // No name is vanished or renamed in one row while it's new in another.
-  claim every gone in result {
-    every come in result { not pairs.part_namesakes(gone.pair, come.pair) }
-  }
+  claim parts_no_namesakes(result)
 
   // So a name that's in both runs is on both sides of a row.
   claim every earlier in before {
@@ -35,12 +51,7 @@ pub fn rows_for(
 
   // A name that isn't shared has the same key in any two runs, so a blocking mark finds it again.
   claim if results.numbers_only_namesakes(before) and results.numbers_only_namesakes(after) {
-    every row in result {
-      if not row.has_shared_name {
-        (if row.pair.before is some(one) { row.has_key(TestId { name: one.id.name }) })
-          and if row.pair.after is some(one) { row.has_key(TestId { name: one.id.name }) }
-      }
-    }
+    every row in result { row.has_shared_name or is_keyed_by_names(row) }
   }
 
   proposed = partners.propose(before, after, answers)
@@ -55,5 +66,58 @@ pub fn rows_for(
     if row.pair.after is some(one) { after.count(other => other == one) > 0 }
   }
 
+  prove every row in all {
+    if row.pair.after is some(one) and not row.has_shared_name {
+      every earlier in before {
+        earlier.id.name != one.id.name or row.pair.before?.id.name == one.id.name
+      }
+    }
+  } by {
+    only_bearer_is_paired(all, before, after, row)
+  }
+
   all
+}
+
+spec fn holds_each_result(all: [Row], before: [Result], after: [Result]) -> Bool {
+  every one: Result {
+    all.count(row => row.pair.before == one) == before.count(other => other == one)
+      and all.count(row => row.pair.after == one) == after.count(other => other == one)
+  }
+}
+
+spec fn parts_no_namesakes(all: [Row]) -> Bool {
+  every gone in all {
+    every come in all { not pairs.part_namesakes(gone.pair, come.pair) }
+  }
+}
+
+spec fn is_keyed_by_names(row: Row) -> Bool {
+  if row.pair.before is some(earlier) and not row.has_key(TestId { name: earlier.id.name }) {
+    return false
+  }
+
+  later = row.pair.after else return true
+  row.has_key(TestId { name: later.id.name })
+}
+
+// If the candidate has a name just once, and the release has it too, then that result is paired.
+proof fn only_bearer_is_paired(all: [Row], before: [Result], after: [Result], row: Row) {
+  require all.has(row), holds_each_result(all, before, after), parts_no_namesakes(all)
+  claim if row.pair.after is some(one) and after.count(other => other.id.name == one.id.name) <= 1 {
+    every earlier in before {
+      earlier.id.name != one.id.name or row.pair.before?.id.name == one.id.name
+    }
+  }
+
+  if row.pair.after is some(one) and after.count(other => other.id.name == one.id.name) <= 1 {
+    prove every other in all {
+      if other.pair.after is some(later) { after.count(each => each == later) > 0 }
+    }
+
+    prove every later in after { later.id.name != one.id.name or later == one }
+    prove after.count(other => other == one) <= 1
+    prove every other in all { other.pair.after != one or other == row }
+    prove every earlier in before { all.count(other => other.pair.before == earlier) > 0 }
+  }
 }

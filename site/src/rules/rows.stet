@@ -80,6 +80,23 @@ pub spec fn Row.has_key(self, id: TestId) -> Bool {
   @old_key == RowKey { id } or @new_key == RowKey { id }
 }
 
+// A test that fails in both runs is changed if its kind of error differs. Otherwise it's an old
+// failure, and has the same error names whichever masks are on. No other test is either.
+pub spec fn Row.is_changed_just_by_kind(self, masks: [Mask]) -> Bool {
+  if @pair.before is some(before)
+      and before.status == :failed
+      and @pair.after is some(after)
+      and after.status == :failed {
+    if errors.kind_of(before.gist(), masks) != errors.kind_of(after.gist(), masks) {
+      @category == :changed
+    } else {
+      @category == :old_failure and errors.names_in(before.gist()) == errors.names_in(after.gist())
+    }
+  } else {
+    @category is not :changed | :old_failure
+  }
+}
+
 pub fn compare(
   before: [Result],
   after: [Result],
@@ -103,6 +120,8 @@ pub fn compare(
         and row.pair.is_now(:passed)
         and pairs.is_certain(row.pair, answers))
   }
+
+  claim every row in result { row.is_changed_just_by_kind(masks) }
 
   // A name is shared if either run has it more than once, and both of a renamed test's names count.
   claim every row in result {
@@ -152,6 +171,7 @@ pub fn compare(
   for at, pair in paired {
     invariant all.size == at and every done in 0..at { identical(all[done].pair, paired[done]) }
     invariant every row in all { row.is_keyed_by(old_ids) }
+    invariant every row in all { row.is_changed_just_by_kind(masks) }
 
     all.push(Row(pair, old_ids, shared, masks, fingerprint))
   }
