@@ -7,6 +7,10 @@ const incidental_keys: List<Text> = ["duration_ms", "location", "stack"]
 // How many lines are in the block that these start with. One that's never closed isn't a block, so
 // it can't swallow the tests after it.
 pub fn size_at(lines: [Str]) -> Int? {
+  claim if result is some(size) {
+    2 <= size <= lines.size and lines[0].trim() == "---" and lines[size - 1].trim() == "..."
+  }
+
   opening = try lines.first()
   indent = indent_of(opening)
   if indent == 0 or opening.trim() != "---" { return none }

@@ -8,8 +8,16 @@ import ./xml_tokens { Tag, Token }
 pub fn read(source: Str) -> Reading { read_tokens(source, xml_tokens.tokens_of(source)) }
 
 fn read_tokens(source: Str, tokens: [Token]) -> Reading {
+  // Each test is a result, and a report with a failure anywhere in it never reads as clean.
+  claim result.results.size == tokens.count(token => token is :open(tag) and tag.name == "testcase")
+  claim if tokens.any(opens_failure) { result.count(:failed) > 0 or not result.unread.is_empty() }
+
   var found = Reading {}, suites = List<Text>(), case_end = 0
   for at, token in tokens {
+    invariant every done in 0..min(max(at, case_end), tokens.size) {
+      if opens_failure(tokens[done]) { found.count(:failed) > 0 or not found.unread.is_empty() }
+    }
+
     match token {
       :open(tag) if tag.name == "testsuite" => suites.push(tag.get("name").trim())
       :close("testsuite") => suites.pop()
@@ -28,6 +36,10 @@ fn read_tokens(source: Str, tokens: [Token]) -> Reading {
   }
 
   found
+}
+
+spec fn opens_failure(token: Token) -> Bool {
+  token is :open(tag) and tag.name is "failure" | "error"
 }
 
 fn contents(following: [Token], tag: Tag) -> [Token] {
@@ -70,6 +82,8 @@ fn is_stamped_class(suite: Str, class: Str) -> Bool {
 }
 
 fn status_of(case: Tag, inside: [Token]) -> Status {
+  claim if inside.any(opens_failure) { result == :failed }
+
   if inside.any(token => token is :open(tag) and tag.name is "failure" | "error") { return :failed }
 
   // Some runners add a status of their own. One that's unknown, such as "notrun", isn't a pass.

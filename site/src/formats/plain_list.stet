@@ -15,15 +15,59 @@ type TapLine { position: Int, indent: Int }
 type Listing { entries: List<Entry>, unread: List<Unread>, tap_lines: List<TapLine> }
 
 pub fn read(text: Str) -> Reading {
-  Listing { entries, unread, tap_lines } = listing_of(text.lines())
-  var run = entries.map(entry => entry.found)
-  add_enclosing_names(edit run, tap_lines)
-  Reading { results: run, unread }
+  // A list never reads as clean if a line outside its blocks may be a failure.
+  claim if result.count(:failed) == 0 and result.unread.is_empty() {
+    every at, line in text.lines() { not is_suspect(line) or is_in_block(text.lines(), at) }
+  }
+
+  listing_of(text.lines()).reading()
+}
+
+fn Listing.reading(self) -> Reading {
+  claim result.unread == @unread
+    and differ_only_in_name(result.results, @entries.map(entry => entry.found))
+
+  var run = @entries.map(entry => entry.found)
+  add_enclosing_names(edit run, @tap_lines)
+  Reading { results: run, unread: @unread }
+}
+
+spec fn differ_only_in_name(a: [Result], b: [Result]) -> Bool {
+  a.size == b.size and every at in 0..a.size { a[at] == Result { ..b[at], id: a[at].id } }
+}
+
+// Whether this is a failure, and the line is its own or a compared part of its message.
+spec fn Entry.fails_by(self, lines: [Str], at: Int) -> Bool {
+  @found.status == :failed
+    and (at == @start or (@start < at < @end and is_part_of(@found.gist(), lines[at])))
+}
+
+spec fn is_in_block(lines: [Str], at: Int) -> Bool {
+  any start in 0..=at {
+    blocks.size_at(lines[start..]) is some(size) and at < start + size
+  }
 }
 
 fn listing_of(lines: [Str]) -> Listing {
+  // No failure is lost. Outside a block, a line that may be one is in a failed result, or is
+  // unread.
+  claim every at in 0..lines.size {
+    if is_suspect(lines[at]) and not is_in_block(lines, at) {
+      (any entry in result.entries { entry.fails_by(lines, at) })
+        or any one in result.unread { one.line == at + 1 }
+    }
+  }
+
   var entries = List<Entry>(), unread = List<Unread>(), tap_lines = List<TapLine>(), at = 0
   while at < lines.size {
+    invariant 0 <= at <= lines.size
+    invariant every done in 0..at {
+      if is_suspect(lines[done]) and not is_in_block(lines, done) {
+        (any entry in entries { entry.fails_by(lines, done) })
+          or any one in unread { one.line == done + 1 }
+      }
+    }
+
     (start, line) = (at, lines[at])
     at += 1
     if is_comment(line.trim()) { continue }
@@ -78,6 +122,8 @@ fn is_suspect(line: Str) -> Bool {
 
 // A comment doesn't part a test from its block.
 fn comments_before_block(lines: [Str], indent: Int) -> Int {
+  claim 0 <= result <= lines.size and every at in 0..result { is_comment(lines[at].trim()) }
+
   size =
     lines.find_where(line => indent_of(line) > indent or not is_comment(line.trim())) else return 0
   if blocks.size_at(lines[size..]) is none { 0 } else { size }
@@ -87,8 +133,22 @@ fn comments_before_block(lines: [Str], indent: Int) -> Int {
 // test passed, so does any other line that's indented under it, and isn't plainly a test itself.
 // Only a failure's message can have lines that may be failures, and their positions are returned.
 fn message_from(lines: [Str], from: Int, indent: Int, status: Status) -> (Int, List<Int>) {
+  require 0 <= from <= lines.size
+  claim from <= result.0 <= lines.size and every at in result.1 { from <= at < result.0 }
+  claim every at in from..result.0 {
+    if is_suspect(lines[at]) and not is_in_block(lines, at) {
+      status == :failed and result.1.has(at)
+    }
+  }
+
   var end = from, suspects = List<Int>()
   while lines.get(end) is some(line) {
+    invariant every at in from..end {
+      if is_suspect(lines[at]) and not is_in_block(lines, at) {
+        status == :failed and suspects.has(at)
+      }
+    }
+
     if blocks.size_at(lines[end..]) is some(size) {
       end += size
       continue
@@ -112,14 +172,26 @@ fn message_from(lines: [Str], from: Int, indent: Int, status: Status) -> (Int, L
 
 // Another test's failure is noticed in a message only if it changes the kind of error.
 fn left_out_of(failure: Result, lines: [Str], suspects: [Int]) -> List<Unread> {
+  require every at in suspects { 0 <= at < lines.size }
+  claim every at in suspects {
+    is_part_of(failure.gist(), lines[at]) or any one in result { one.line == at + 1 }
+  }
+
   if suspects.is_empty() { return [] }
   compared = failure.gist()
-  suspects
-    .filter(at => not compared.contains(errors.gist(lines[at].trim())))
-    .map(at => unread_at(lines, at))
+  var unread = List<Unread>()
+  for at in suspects {
+    if not is_part_of(compared, lines[at]) { unread.push(unread_at(lines, at)) }
+  }
+
+  unread
 }
 
+fn is_part_of(gist: Str, line: Str) -> Bool { gist.contains(errors.gist(line.trim())) }
+
 fn result_of(heading: Heading, below: [Str]) -> Result {
+  claim result.status == heading.status
+
   (name, opening) = if heading.message is some(message) {
     (heading.name, message)
   } else {
