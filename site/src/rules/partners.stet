@@ -54,6 +54,21 @@ spec fn Partners.has_used_up(
   }
 }
 
+// If a failure is paired with a pass, then any namesake that's left over is just like one of those.
+spec fn Partners.fixes_as_last_resort(self, before: [Result], after: [Result]) -> Bool {
+  every to, from in @of_later {
+    if before.get(from)?.status == :failed and after.get(to)?.status == :passed {
+      name = before[from].id.name
+      (every at, one in before {
+        one.id.name != name or @taken.has(at) or one.status == :failed
+      })
+        and every at, one in after {
+          one.id.name != name or @of_later.has(at) or one.status == :passed
+        }
+    }
+  }
+}
+
 // Maps a position in `after` to its partner's in `before`.
 pub fn propose(before: [Result], after: [Result], answers: Answers) -> Map<Int, Int> {
   claim pairs.joins_namesakes(result, before, after)
@@ -73,6 +88,7 @@ pub fn propose(before: [Result], after: [Result], answers: Answers) -> Map<Int, 
 fn namesakes_in(before: [Result], after: [Result]) -> Partners {
   claim every to, from in result.of_later { before[from].id.name == after[to].id.name }
   claim pairs.joins_namesakes(result.of_later, before, after)
+  claim result.fixes_as_last_resort(before, after)
 
   var partners = Partners {}
   for at, (was, now) in status_order {
@@ -80,6 +96,15 @@ fn namesakes_in(before: [Result], after: [Result]) -> Partners {
     invariant every to, from in partners.of_later { before[from].id.name == after[to].id.name }
     invariant every done in status_order[..at] {
       partners.has_used_up(before, after, done.0, done.1)
+    }
+
+    invariant partners.fixes_as_last_resort(before, after)
+
+    prove if was == :failed and now == :passed {
+      every other: Status {
+        (other == now or partners.has_used_up(before, after, was, other))
+          and (other == was or partners.has_used_up(before, after, other, now))
+      }
     }
 
     partners.add_namesakes(before, after, was, now)
@@ -99,27 +124,11 @@ fn namesakes_in(before: [Result], after: [Result]) -> Partners {
 fn Partners.add_namesakes(edit self, before: [Result], after: [Result], was: Status, now: Status) {
   claim @keeps(old self)
   claim @has_used_up(before, after, was, now)
-  claim every to, from in @of_later {
-    (old @of_later).get(to) == from
-      or (0 <= from < before.size
-        and 0 <= to < after.size
-        and before[from].id.name == after[to].id.name)
-  }
+  claim @adds_namesakes(old self, before, after, was, now)
 
   var waiting = Map<Text, List<Int>>()
   for at, earlier in reverse before {
-    invariant every name, positions in waiting {
-      every from in positions {
-        at <= from < before.size and before[from].id.name == name and not @taken.has(from)
-      }
-    }
-
-    invariant every _, positions in waiting { is_descending(positions) }
-    invariant every from in at..before.size {
-      before[from].status != was
-        or @taken.has(from)
-        or is_waiting(waiting, before[from].id.name, from)
-    }
+    invariant @lists_free(waiting, before, at, was)
 
     if earlier.status == was and not @taken.has(at) {
       waiting.get_or_insert(earlier.id.name, []).push(at)
@@ -128,26 +137,8 @@ fn Partners.add_namesakes(edit self, before: [Result], after: [Result], was: Sta
 
   for at, later in after {
     invariant @keeps(old self)
-    invariant every to, from in @of_later {
-      (old @of_later).get(to) == from
-        or (0 <= from < before.size
-          and 0 <= to < after.size
-          and before[from].id.name == after[to].id.name)
-    }
-
-    invariant every _, positions in waiting { is_descending(positions) }
-    invariant every name, positions in waiting {
-      every from in positions {
-        0 <= from < before.size and before[from].id.name == name and not @taken.has(from)
-      }
-    }
-
-    invariant every from in 0..before.size {
-      before[from].status != was
-        or @taken.has(from)
-        or is_waiting(waiting, before[from].id.name, from)
-    }
-
+    invariant @adds_namesakes(old self, before, after, was, now)
+    invariant @lists_free(waiting, before, 0, was)
     invariant every to in 0..at {
       after[to].status != now
         or @of_later.has(to)
@@ -161,8 +152,48 @@ fn Partners.add_namesakes(edit self, before: [Result], after: [Result], was: Sta
   }
 }
 
-spec fn is_waiting(waiting: Map<Text, List<Int>>, name: Text, position: Int) -> Bool {
-  waiting.get(name) is some(positions) and positions.has(position)
+// Whether all that has been added to `former` is namesakes with these statuses, which were free.
+spec fn Partners.adds_namesakes(
+  self,
+  former: Partners,
+  before: [Result],
+  after: [Result],
+  was: Status,
+  now: Status,
+) -> Bool {
+  every to, from in @of_later {
+    former.of_later.get(to) == from
+      or (not former.of_later.has(to)
+        and not former.taken.has(from)
+        and before.get(from)?.status == was
+        and after.get(to)?.status == now
+        and before[from].id.name == after[to].id.name)
+  }
+}
+
+// Whether `waiting` has, by name, just the results from `start` on that have this status and no
+// partner.
+spec fn Partners.lists_free(
+  self,
+  waiting: Map<Text, List<Int>>,
+  run: [Result],
+  start: Int,
+  status: Status,
+) -> Bool {
+  has_only_those = every name, positions in waiting {
+    is_descending(positions) and every at in positions {
+      start <= at < run.size
+        and run[at].id.name == name
+        and run[at].status == status
+        and not @taken.has(at)
+    }
+  }
+
+  has_only_those and every at in start..run.size {
+    if run[at].status == status and not @taken.has(at) {
+      waiting.get(run[at].id.name) is some(positions) and positions.has(at)
+    }
+  }
 }
 
 spec fn is_descending(positions: [Int]) -> Bool {
