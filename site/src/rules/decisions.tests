@@ -105,3 +105,44 @@ test "what an earlier version tolerated still is, just if its name wasn't shared
   made.complete_old_marks([row])
   expect made.about(beside_namesakes(false, false, "later")) == wanted
 }
+
+// Every run of two tests whose names are alike enough for either to be taken for the other.
+fn runs_of_lookalikes() -> List<List<Result>> {
+  var all: List<List<Result>> = [[]]
+  for name in ["Safari > login", "Firefox > login"] {
+    all += all.flat_map(run => Status.all.map(status => run + [Result(name, status, "boom")]))
+  }
+
+  all
+}
+
+fn failing_name(row: Row) -> Text? {
+  if row.pair.is_now(:failed) { row.pair.after?.id.name } else { none }
+}
+
+fn names_on(row: Row) -> List<Text> {
+  [row.pair.before, row.pair.after].filter_map(one => one?.id.name)
+}
+
+test "in any next candidate, tolerating covers just the same trouble, and blocking either name" {
+  runs = runs_of_lookalikes()
+  (release, candidate) = (each(runs), each(runs))
+  laters = runs
+    .flat_map(next => rows_of(release, next, fingerprint: "next"))
+    .filter(row => row.cause is not none)
+  for row in rows_of(release, candidate).filter(one => one.cause is not none) {
+    (tolerated, blocking) = (decided(row, :tolerated), decided(row, :blocking))
+    for later in laters {
+      is_same_test = if failing_name(row) is some(name) {
+        failing_name(later) == name
+      } else {
+        names_on(later) == names_on(row)
+      }
+
+      expect (tolerated.about(later) == :tolerated)
+        == (is_same_test and later.category == row.category)
+      expect (blocking.about(later) == :blocking)
+        == names_on(later).any(name => names_on(row).has(name))
+    }
+  }
+}
