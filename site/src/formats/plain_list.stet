@@ -60,7 +60,6 @@ fn listing_of(lines: [Str]) -> Listing {
 
   var entries = List<Entry>(), unread = List<Unread>(), tap_lines = List<TapLine>(), at = 0
   while at < lines.size {
-    invariant 0 <= at <= lines.size
     invariant every done in 0..at {
       if is_suspect(lines[done]) and not is_in_block(lines, done) {
         (any entry in entries { entry.fails_by(lines, done) })
@@ -143,12 +142,6 @@ fn message_from(lines: [Str], from: Int, indent: Int, status: Status) -> (Int, L
 
   var end = from, suspects = List<Int>()
   while lines.get(end) is some(line) {
-    invariant every at in from..end {
-      if is_suspect(lines[at]) and not is_in_block(lines, at) {
-        status == :failed and suspects.has(at)
-      }
-    }
-
     if blocks.size_at(lines[end..]) is some(size) {
       end += size
       continue

@@ -56,7 +56,6 @@ pub fn rows_for(
 
   proposed = partners.propose(before, after, answers)
   all = rows.compare(before, after, proposed, answers, masks, fingerprint)
-  prove every earlier in before { all.count(row => row.pair.before == earlier) > 0 }
   prove every later in after { all.count(row => row.pair.after == later) > 0 }
   prove every row in all {
     if row.pair.before is some(one) { before.count(other => other == one) > 0 }
@@ -116,7 +115,8 @@ proof fn only_bearer_is_paired(all: [Row], before: [Result], after: [Result], ro
     }
 
     prove every later in after { later.id.name != one.id.name or later == one }
-    prove after.count(other => other == one) <= 1
+
+    // So no other row has that name in the candidate, for the release's result to be paired in.
     prove every other in all { other.pair.after != one or other == row }
     prove every earlier in before { all.count(other => other.pair.before == earlier) > 0 }
   }

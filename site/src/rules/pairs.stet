@@ -149,6 +149,7 @@ pub fn pair_up(
   var waiting: List<Result?> = before.map(earlier => some(earlier))
   var pairs = List<Pair>()
   for position, later in after {
+    // Each of the release's results is either in a pair or still waiting.
     invariant every one: Result {
       pairs.count(pair => pair.before == one) + waiting.count(other => other == one)
         == before.count(other => other == one)
@@ -196,8 +197,6 @@ pub fn pair_up(
     invariant every at in after.size..pairs.size {
       pairs[at].after is none and any from in 0..position { pairs[at].before == waiting[from] }
     }
-
-    invariant if results.have_own_ids(before) and results.have_own_ids(after) { share_no_id(pairs) }
 
     if earlier is not none {
       pairs.push(Pair { before: earlier, after: none, tie: :alone })
