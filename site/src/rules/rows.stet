@@ -97,6 +97,11 @@ pub spec fn Row.is_changed_just_by_kind(self, masks: [Mask]) -> Bool {
   }
 }
 
+pub spec fn Row.has_its_error_as_cause(self, masks: [Mask]) -> Bool {
+  after = @pair.after else return true
+  after.status != :failed or @cause == Cause.error(errors.kind_of(after.gist(), masks))
+}
+
 pub fn compare(
   before: [Result],
   after: [Result],
@@ -122,6 +127,9 @@ pub fn compare(
   }
 
   claim every row in result { row.is_changed_just_by_kind(masks) }
+
+  // Groups are made by a row's cause, and decisions lapse by it.
+  claim every row in result { row.has_its_error_as_cause(masks) }
 
   // A name is shared if either run has it more than once, and both of a renamed test's names count.
   claim every row in result {
@@ -172,6 +180,7 @@ pub fn compare(
     invariant all.size == at and every done in 0..at { identical(all[done].pair, paired[done]) }
     invariant every row in all { row.is_keyed_by(old_ids) }
     invariant every row in all { row.is_changed_just_by_kind(masks) }
+    invariant every row in all { row.has_its_error_as_cause(masks) }
 
     all.push(Row(pair, old_ids, shared, masks, fingerprint))
   }
