@@ -172,15 +172,21 @@ fn left_out_of(failure: Result, lines: [Str], suspects: [Int]) -> List<Unread> {
 
   if suspects.is_empty() { return [] }
   compared = failure.gist()
-  var unread = List<Unread>()
+
+  // The lines are in order, so each search goes on from the last, and a long log is read just once.
+  var unread = List<Unread>(), from = 0
   for at in suspects {
-    if not is_part_of(compared, lines[at]) { unread.push(unread_at(lines, at)) }
+    if compared.bytes[from..].find_bytes(errors.gist(lines[at].trim())) is some(distance) {
+      from += distance
+    } else {
+      unread.push(unread_at(lines, at))
+    }
   }
 
   unread
 }
 
-fn is_part_of(gist: Str, line: Str) -> Bool { gist.contains(errors.gist(line.trim())) }
+spec fn is_part_of(gist: Str, line: Str) -> Bool { gist.contains(errors.gist(line.trim())) }
 
 fn result_of(heading: Heading, below: [Str]) -> Result {
   claim result.status == heading.status
