@@ -5,9 +5,11 @@ The last release has failing tests, and so does today's candidate. This page pai
     stet run --watch    # serves it at http://127.0.0.1:8080
     stet prove --thorough && stet test --thorough --scripts
 
-## An open question
+## Open questions
 
 Should a passing test that moves to another browser or platform need confirming? If Safari is dropped as Firefox is added, "Safari > login" is guessed to be renamed "Firefox > login". That withholds approval if it was failing, but if it was passing it's taken on trust, as any guessed rename is.
+
+Should a failure's line inside the block of a passing or skipped test withhold approval? A block belongs to the result above it, so today such a line is only that test's output.
 
 ## Using it
 
@@ -28,14 +30,17 @@ Ctrl+Z and Ctrl+Shift+Z undo and redo, back to the last reload or change of runs
 - **In a list, an indented `ok` or `not ok` result** is inside the next such result that's indented less. Its name is that result's whole name, " > ", and its own. If none follows, it keeps its name. The enclosing line is a result too, and other kinds of line keep their names.
 - **In a list, an indented block** from `---` to `...` belongs to the result above it, whatever its status. Its `duration_ms`, `location` and `stack` entries are no part of the kind of error, and its other entries are. A failing test's dialog shows them all.
 - **A block's `error` entry, or else its `message` entry,** leads its group's title, on the page and in the report, without its key, enclosing quotes or `|-`. The other compared entries follow after " · ", with any text from outside the block, and are quieter on the page. Only the leading text counts toward a suggested join, though all of it makes the kind of error. An entry with no text doesn't lead, and an escape inside quotes is shown as it's written.
+- **In a list, a failure that's indented under a passing or skipped test** is a result of its own. Under a failing test, a line such as `b ... FAILED` is part of the message, unless it starts as a test does, with `FAIL` or `not ok`. If that part isn't compared, being in a traceback or beside pytest's `E` lines, it's also listed as not understood.
+- **These aren't understood either:** a line that could be a pass or a failure, such as `PENDING orders load ... failed`, and any text outside a JUnit report's tags.
+
+**A limit:** no failure is looked for in a comment, a block, a stack frame, a quoted cell or an ignored column. `not ok` with `# SKIP` or `# TODO` is a skip, and `PASS payment: failed` is a pass.
 
 ## Tests that share a name
 
 A name is shared if either run has it more than once. For a renamed test, either of its names counts. Each namesake is a result of its own, and a failure is paired with a pass only if there's no other partner for either. The runs can't say which is which, so the tester must.
 
 - An old failure with a shared name withholds approval until it's decided. That's a reason of its own in the verdict and the report, and its group says why. One that also has no message is counted only under that reason.
-- When either run's text changes, a tolerated decision carries over only if the name wasn't shared when it was made, and isn't now. Otherwise it holds for just the two texts that it was made for. So a reload loses none, and nor does renaming a run, or comparing the same two texts again, even after others. Blocking lasts as it does for any test.
-- A decision that an earlier version of the page saved doesn't record its runs. It lapses if it tolerates a name that's shared in the runs on the desk, and is otherwise taken to have been made about an unshared one.
+- When either run's text changes, a tolerated decision carries over only if the name wasn't shared when it was made, and isn't now. Otherwise it holds for just the two texts that it was made for. So a reload loses none, and nor does renaming a run, or comparing the same two texts again, even after others. Blocking lasts as it does for any test, but goes by the namesake's number, so if they change places its failure may be undecided instead.
 
 **A limit:** where nothing that the page reads tells namesakes apart, one that's replaced by another can still look fixed.
 
@@ -49,36 +54,57 @@ Masking is a guess from a detail's shape. The **Masks** tab shows what it hid in
 
 ## Where the brief is silent
 
-The owner has accepted these choices.
+The owner has accepted the first three of these choices.
 
 - **What else withholds approval?** Besides an undecided new failure: an undecided changed failure, an undecided test that ran before and is now skipped or missing, an unconfirmed rename of a test that was failing, a pasted line that wasn't understood and hasn't been dismissed, or a candidate in which nothing ran. An old failure doesn't, unless it's marked blocking, or is undecided and has a shared name or no message in either run, since nobody can then tell whether it's the same failure. A guessed rename of a test that wasn't failing is taken on trust.
 - **What's a different kind of error?** Any difference that's left once stack traces, spacing and masked details are taken out. So "got 404" and "got 500" differ, unless you mask all numbers.
 - **How long does a decision last?** It's kept for each test. A test that joins a tolerated group is undecided, and so is a tolerated one whose error or category changes, or whose name is shared when a run changes. A blocking test blocks for as long as it's in any group. Only two runs are ever compared, so a test that one candidate adds and the next drops leaves no trace.
+- **Which name is a renamed test's decision for?** Blocking is for both of the names that it had when it was marked. Tolerating a failure is for the name that failed, so a later failure under the former name is undecided. Tolerating a skip is for that pair of names.
+- **What about decisions that an earlier version of the page saved?** Blocking ones are kept. A tolerated one is kept if it covers a test on the desk when this version first opens, unless it was made for other runs and may be a copy from a renamed test. The oldest don't record their runs, so those lapse if the name is shared.
 
 ## The rules, and how they're checked
 
-These are proved, in site/src/rules/, for any two lists of results.
+These are proved, in site/src/, for any text, any two lists of results and any decisions. A proof covers the calls that return, so that the page never panics is only tested. None of these rules rests on a check at run time.
 
-| Rule | Where |
+| Reading | Where |
 |-|-|
-| Every result of either run is in exactly one row, which has one category, whatever pairs are proposed. | pairs, rows |
-| Two results whose names differ are paired only as a rename. Putting a browser, platform, file, suite, class or enclosing result in a name is only tested. | pairs |
+| In a list, each line outside a block that may be a failure is a failed result, a compared part of one's message, or not understood. Telling which lines may be failures, and where a block ends, is only tested. | formats/plain_list |
+| A JUnit report has a result for each `<testcase>`. If it has a `<failure>` or an `<error>`, it has a failed result or a line that isn't understood. Finding its tags is only tested. | formats/junit |
+| No two results of a run have the same name and number. | formats/formats |
+
+| Comparing | Where, in rules/ |
+|-|-|
+| Every result of either run is in exactly one row, which has one category. | comparison |
+| A name that's in both runs is paired with itself. It's never vanished or renamed in one row while it's new in another. | comparison |
+| Among namesakes, a failure is paired with a pass only if neither has a partner of another status left. | partners |
+| Two results whose names differ are paired only as a rename, and never once the tester has called them different tests. Putting a browser, platform, file, suite, class or enclosing result in a name is only tested. | pairs, partners |
 | A test is fixed just when it failed, and now passes under the same name or a confirmed rename. So a missing or skipped test never is. | rows |
-| A test that fails in both runs is changed just when its kind of error differs. No choice of masks makes it an old failure if the error names that were found, such as TypeError, differ. | rows |
+| A test that fails in both runs is changed just when its kind of error differs. No choice of masks makes it an old failure if the error names that were found, such as TypeError, differ. | comparison |
 | A test's name counts as shared just when either run has it, or its former name, more than once. | rows |
+| No two rows, and so no two in a group, have a key in common. A key is the name and number that a decision is filed under. A name that isn't shared has the same key in any runs. | comparison, groups |
+| After any splits and joins, each test that fails or stopped running is in a group, and the groups hold no more tests than those. | groups |
+
+| Deciding | Where, in rules/ |
+|-|-|
+| Nothing starts out decided. A decision reaches each test that it's made for, and changes no test with other keys. A note changes no decision. | decisions |
+| After any series of decisions about any runs, a test is tolerated only if the tester tolerated one of that name and category, with that kind of error or that very message, or that stopped in that way. So it lapses when one of those changes. This leaves out what an earlier version saved. | decisions |
+| A tolerated test stays so in later runs if those and its keys are the same, and its name is shared in neither. | decisions |
+| A blocking test blocks in any later runs, under either of its keys, for as long as it fails or has stopped running, or until it's decided again. | decisions |
+| Taking over an earlier version's decisions tolerates nothing more, and changes no blocking. Which of them it keeps is only tested. | decisions |
+
+| The verdict | Where, in rules/ |
+|-|-|
 | An undecided old failure needs a decision just when its name is shared or no message was read for it, and no mask turns a message into none. | rows, verdict, masks |
 | The release is blocked just when a test is marked blocking, and approved just when none is and nothing above withholds it. So an undecided new failure always prevents approval. | verdict |
 | In an approved release, each failing test is tolerated or is known to have failed before, with a message in both runs, and each that stopped running is tolerated. | verdict |
 | In an approved release, each failure with a shared name was tolerated for runs with the same fingerprint, a SHA-256 of their two texts. Tolerating a test covers an undecided one in runs with another fingerprint only if the name is shared in neither. Making the fingerprint is only tested. | verdict, decisions |
-| After any splits and joins, each test that fails or stopped running is in a group, and the groups hold no more tests than those. | groups |
-| Nothing starts out decided. A decision never changes a test that's filed under another key (its name and number), and a note changes no decision. | decisions |
 
 The rest is only tested:
 
-- reading the formats, pairing namesakes and guessing renames
+- choosing a run's format, reading a table, reading names and messages, and guessing renames
 - masking, leaving out stacks and a test's own duration, and finding a message's kind of error and its error names
-- that no two tests share a key, that a decision reaches its own tests, and when else it lapses
 - which group a test is in, its title, the joins that are suggested, and the counts in the verdict's reasons
+- that desk.stet hands each step's answer to the next, and counts the lines that haven't been dismissed
 - all that the page draws, the report, saving, two tabs at once and undo
 
 The reports in the tests are written by hand or generated, and none is a real runner's own file.
