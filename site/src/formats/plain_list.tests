@@ -199,3 +199,10 @@ test "a line of a message is unread only if it may be a failure, and isn't compa
 }
 
 expect read("1..0 # Skipped: no tests\n1..12") == Reading {}
+
+test "a failure with a hash in its name isn't a skip" {
+  expect read(`not ok 2 - finds \# TODO comments`).results
+    == [Result(`finds \# TODO comments`, :failed)]
+}
+
+expect read("ok 1 - pays # Skip no db").results == [Result("pays", :skipped, "no db")]
