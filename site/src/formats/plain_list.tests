@@ -206,3 +206,23 @@ test "a failure with a hash in its name isn't a skip" {
 }
 
 expect read("ok 1 - pays # Skip no db").results == [Result("pays", :skipped, "no db")]
+
+// Parts of a name that only look like a directive.
+table Lookalike | text: Str {
+  escaped       | `\# TODO`
+  language      | "C# todo"
+  method        | "Query#skip"
+  bare_method   | "#skip()"
+  longer_word   | "# todos"
+  number        | "# 5"
+  no_hash       | "skip"
+}
+
+test "an ok line is skipped just when it has a directive" (parts: List<Lookalike>) {
+  name = "a{parts.map(part => " {part.text}").join("")}"
+  (start, status) = each(("ok", Status.passed), ("not ok", :failed))
+  expect read("{start} 1 - {name}").results == [Result(name, status)]
+  for directive in ["# SKIP", "# todo", "# Skip", "#  ToDo", "#SKIP", "# Skipped:"] {
+    expect read("{start} 1 - {name} {directive} no db").results == [Result(name, :skipped, "no db")]
+  }
+}
