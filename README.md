@@ -28,6 +28,7 @@ Ctrl+Z and Ctrl+Shift+Z undo and redo, back to the last reload or change of runs
 - **A table's test** is named by its browser, platform, file, suite and class, in that order whatever the columns' order, and then its own name, joined by " > ". A title matches one of those five words once case, spaces, underscores, a leading "test" and a trailing "name" are set aside. Two columns that match one word both count, left first. An empty part, and a part equal to the next, are left out.
 - **A table's message** is every column, in order, whose title contains message, error, exception, failure, reason or detail, in any case. The paste screen names the columns that it ignored. A cell with the separator in it needs quotes, unless it's the last.
 - **In a list, an indented `ok` or `not ok` result** is inside the next such result that's indented less. Its name is that result's whole name, " > ", and its own. If none follows, it keeps its name. The enclosing line is a result too, and other kinds of line keep their names.
+- **An `ok` or `not ok` result is a skip** if it has `# SKIP`, `# skipped`, `# skipping` or `# TODO`, in any case. The hash needs a space before it, and one after it unless the word is in capitals. So `\# TODO`, `C# todo` and `#skip()` are part of a name.
 - **In a list, an indented block** from `---` to `...` belongs to the result above it, whatever its status. Its `duration_ms`, `location` and `stack` entries are no part of the kind of error, and its other entries are. A failing test's dialog shows them all.
 - **A block's `error` entry, or else its `message` entry,** leads its group's title, on the page and in the report, without its key, enclosing quotes or `|-`. The other compared entries follow after " · ", with any text from outside the block, and are quieter on the page. Only the leading text counts toward a suggested join, though all of it makes the kind of error. An entry with no text doesn't lead, and an escape inside quotes is shown as it's written.
 - **In a list, a failure that's indented under a passing or skipped test** is a result of its own. Under a failing test, a line such as `b ... FAILED` is part of the message, unless it starts as a test does, with `FAIL` or `not ok`. If that part isn't compared, being in a traceback or beside pytest's `E` lines, it's also listed as not understood.

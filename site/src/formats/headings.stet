@@ -6,6 +6,7 @@ import ./reading
 const brackets = ascii_set("[]():")
 const punctuation = ascii_set(" \t.:|-")
 const tap_numbering = ascii_set("0123456789")
+const letters = ascii_set_where(c => c is 'a'..='z' | 'A'..='Z')
 
 // A test's line. If the status comes first, `name` may still have the message on its end.
 // `is_tap` marks an `ok` or `not ok` line.
@@ -58,10 +59,8 @@ fn status_of(word: Str) -> Status? { reading.status_named(word.trim_chars(bracke
 fn tap_heading(line: Str) -> Heading? {
   rest = try (line.strip_prefix("ok ") else line.strip_prefix("not ok "))
   title = rest.trim_start_chars(tap_numbering).trim_start_chars(punctuation)
-  for directive in ["# SKIP", "# skip", "# TODO", "# todo"] {
-    if title.cut_text(directive) is (name, some(reason)) {
-      return Heading { status: :skipped, name, message: reason, is_tap: true }
-    }
+  if cut_at_directive(title) is some((name, reason)) {
+    return Heading { status: :skipped, name, message: reason, is_tap: true }
   }
 
   Heading {
@@ -70,6 +69,23 @@ fn tap_heading(line: Str) -> Heading? {
     message: "",
     is_tap: true,
   }
+}
+
+// A directive's hash has a space before it, as those in "C#" and the escape "\#" don't.
+fn cut_at_directive(title: Str) -> (Str, Str)? {
+  for at, byte in title.bytes {
+    if byte != '#' or (at > 0 and not title[at - 1].is_space()) { continue }
+    rest = title[at + 1..].trim_start()
+    word = rest[..rest.bytes.skip(0, letters)]
+
+    // "#skip" is how some suites name a method.
+    is_method = title[at + 1..] == rest and word != word.upper_ascii()
+    if word.lower_ascii() is "skip" | "skipped" | "skipping" | "todo" and not is_method {
+      return (title[..at], rest[word.size..].trim_prefix(":"))
+    }
+  }
+
+  none
 }
 
 // "FAIL name" or "✓ name".
