@@ -226,3 +226,8 @@ test "an ok line is skipped just when it has a directive" (parts: List<Lookalike
     expect read("{start} 1 - {name} {directive} no db").results == [Result(name, :skipped, "no db")]
   }
 }
+
+test "a status in a name or a reason does not hide the real one" {
+  line = each("PENDING orders are listed - failed", "pays SKIPPED (gateway not OK)")
+  expect read(line) == Reading { unread: [Unread { line: 1, text: line }] }
+}
