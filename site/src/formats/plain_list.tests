@@ -231,3 +231,27 @@ test "a status in a name or a reason does not hide the real one" {
   line = each("PENDING orders are listed - failed", "pays SKIPPED (gateway not OK)")
   expect read(line) == Reading { unread: [Unread { line: 1, text: line }] }
 }
+
+test "a line that ends in its status is read with that status, or is unread" {
+  word = each("OK", "ok", "SUCCESS", "PENDING", "DISABLED", "BLOCKED", "IGNORED", "UNTESTED")
+  (status, ending) =
+    each((Status.failed, "failed"), (:failed, "error"), (:skipped, "skipped"), (:passed, "passed"))
+  loud = ending.upper_ascii()
+  var ends: List<Text> = [": {ending}", " - {ending}", " ... {ending}", " {loud}", " {loud} [ 5%]"]
+  if status != :passed {
+    ends.extend([" {loud} (not {word})", " ... {ending}: not {word}"])
+  }
+
+  for name in ["{word} button works", "shows the {word} button"] {
+    for end in ends {
+      found = read("{name}{end}")
+      expect found.count(status) + found.unread.size == 1
+    }
+  }
+}
+
+test "a line that can only start with its status may end in any word" {
+  start = each("PASS", "✓", "ok 1 -", "ok -", "[OK]", "OK:")
+  name = each("level: error", "logs an ERROR", "button is DISABLED", "payment - failed")
+  expect read("{start} {name}") == Reading { results: [Result(name, :passed)] }
+}
