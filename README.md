@@ -32,9 +32,9 @@ Ctrl+Z and Ctrl+Shift+Z undo and redo, back to the last reload or change of runs
 - **In a list, an indented block** from `---` to `...` belongs to the result above it, whatever its status. Its `duration_ms`, `location` and `stack` entries are no part of the kind of error, and its other entries are. A failing test's dialog shows them all.
 - **A block's `error` entry, or else its `message` entry,** leads its group's title, on the page and in the report, without its key, enclosing quotes or `|-`. The other compared entries follow after " · ", with any text from outside the block, and are quieter on the page. Only the leading text counts toward a suggested join, though all of it makes the kind of error. An entry with no text doesn't lead, and an escape inside quotes is shown as it's written.
 - **In a list, a failure that's indented under a passing or skipped test** is a result of its own. Under a failing test, a line such as `b ... FAILED` is part of the message, unless it starts as a test does, with `FAIL` or `not ok`. If that part isn't compared, being in a traceback or beside pytest's `E` lines, it's also listed as not understood.
-- **These aren't understood either:** a line that could be a pass or a failure, such as `PENDING orders load ... failed`, and any text outside a JUnit report's tags.
+- **These aren't understood either:** a line that looks like a pass or a skip but may have another status, such as `OK button closes: failed` or `pays SKIPPED (gateway not OK)`, and any text outside a JUnit report's tags.
 
-**A limit:** no failure is looked for in a comment, a block, a stack frame, a quoted cell or an ignored column. `not ok` with `# SKIP` or `# TODO` is a skip, and `PASS payment: failed` is a pass.
+**A limit:** no failure is looked for in a comment, a block, a stack frame, a quoted cell or an ignored column. A name isn't expected to start with PASS or SKIP, so `PASS payment: failed` is a pass. A name with ERROR in it, as in `logs ERROR lines ... ok`, makes a failure unless the status comes first.
 
 ## Tests that share a name
 

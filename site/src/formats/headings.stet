@@ -8,12 +8,16 @@ const punctuation = ascii_set(" \t.:|-")
 const tap_numbering = ascii_set("0123456789")
 const letters = ascii_set_where(c => c is 'a'..='z' | 'A'..='Z')
 
+const everyday_words: List<Text> = [
+  "OK", "SUCCESS", "PENDING", "DISABLED", "BLOCKED", "IGNORED", "UNTESTED",
+]
+
 // A test's line. If the status comes first, `name` may still have the message on its end.
 // `is_tap` marks an `ok` or `not ok` line.
 pub data Heading { status: Status, name: Str, message: Str? = none, is_tap: Bool = false }
 
 // A name can have a word such as OK or PENDING in it. So a failure is looked for before any other
-// status inside a line, and a line that may yet be a failure isn't taken for anything else.
+// status inside a line, and a line that may have another status isn't taken for a pass or a skip.
 pub fn heading_of(whole_line: Str) -> Heading? {
   line = whole_line.trim_prefix("--- ").trim()
   heading = try (tap_heading(line)
@@ -24,7 +28,9 @@ pub fn heading_of(whole_line: Str) -> Heading? {
     else status_inside(line, :skipped))
 
   if heading.name.is_blank() { return none }
-  if heading.status != :failed and hints_at_failure(line, heading.name) { return none }
+  if heading.status == :failed { return heading }
+  if hints_at_failure(line, heading.name) { return none }
+  if statuses_after_name(line).any(status => status != heading.status) { return none }
   heading
 }
 
@@ -37,8 +43,29 @@ pub fn may_be_failure(line: Str) -> Bool {
 fn hints_at_failure(line: Str, name: Str) -> Bool {
   first_word(line).trim_chars(brackets).equals_no_case_ascii("fail")
     or line == "not ok"
-    or line.split_text(" ... ")[1..].any(rest => status_of(first_word(rest)) == :failed)
+    or statuses_after_dots(line).has(:failed)
+    or statuses_after_name(line).has(:failed)
     or name.words().list().any(word => word.trim_chars(brackets) is "FAIL" | "FAILED")
+}
+
+// The statuses that a line may have, if it may start with its name.
+fn statuses_after_name(line: Str) -> List<Status> {
+  if surely_starts_with_status(line) { return [] }
+  found = [status_inside(line, :failed), status_last(without_progress(line))]
+  var statuses = found.filter_map(heading => heading?.status) + statuses_after_dots(line)
+  if line.contains(" SKIPPED") or line.contains(" XFAIL") { statuses.push(:skipped) }
+  statuses
+}
+
+// "OK button closes" and "PENDING orders load" may be names.
+fn surely_starts_with_status(line: Str) -> Bool {
+  if line.strip_prefix("ok ") is some(rest) { return rest.bytes.first() is some('0'..='9' | '-') }
+  word = first_word(line)
+  line.starts_with("not ok ") or (loud_status(word) is not none and not everyday_words.has(word))
+}
+
+fn statuses_after_dots(line: Str) -> List<Status> {
+  line.split_text(" ... ")[1..].filter_map(rest => status_of(first_word(rest)))
 }
 
 fn first_word(text: Str) -> Str { text.words_n(2).first() else "" }
