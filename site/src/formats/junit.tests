@@ -85,3 +85,6 @@ test "two errors outside any test can't be dismissed as one" {
   expect found.unread.map(line => line.text)
     == ["<error> outside any test: no database", "<error> outside any test: no disk"]
 }
+
+expect read("<testcase name='a' status='run' result='skipped'/>").results == [Result("a", :skipped)]
+expect read("<testcase name='a'/><![CDATA[FAIL b]]>").unread == [Unread { line: 1, text: "FAIL b" }]

@@ -122,3 +122,12 @@ test "a test is named by every column that says where it ran" (left: [Scoped], r
 }
 
 expect read_table("name,status,browser\na,pass").results == [Result("a", :passed)]
+
+test "a row is also unread if it has a second status, or a cell under no title" {
+  (header, row) = each(
+    ("Test,Status,Result", "a,OK,Failed"),
+    ("name,status,message,time", "a,fail,request failed, IOError,0.3"),
+  )
+  found = read_table("{header}\n{row}")
+  expect found.results.size == 1 and found.unread == [Unread { line: 2, text: row }]
+}
