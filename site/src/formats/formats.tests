@@ -138,3 +138,26 @@ test "in every format, each test is read with its own status" (first: Status, re
   expect found.results.map(one => (one.id.name, one.status)) == wanted
   expect found.unread.is_empty()
 }
+
+test "a result with two statuses has the worse one, or is unread" (first: Status, second: Status) {
+  found = read(
+    each(
+      "<testcase name='a' status='%1' result='%2'/>",
+      "Test,Status,Result\na,%1,%2",
+      "outcome\tname\ttime\tstatus\n%1\ta\t5\t%2",
+    )
+      .replace("%1", first.name)
+      .replace("%2", second.name)
+  )
+  worse = [Status.failed, :skipped, :passed].first_where(one => one == first or one == second)
+  expect found.results.size == 1
+  expect if found.unread.is_empty() { worse == found.results[0].status } else { first != second }
+}
+
+type Few = Int where 0 <= it <= 3
+
+test "a message's end is compared or unread, even with no quotes" (commas: Few, after: Few) {
+  header = "name,status,message{",time".repeat(after)}"
+  found = read("{header}\na,fail,{"no, ".repeat(commas)}IOError{each(",5", ",").repeat(after)}")
+  expect found.results[0].gist().contains("IOError") == found.unread.is_empty()
+}
