@@ -25,8 +25,10 @@ Ctrl+Z and Ctrl+Shift+Z undo and redo, back to the last reload or change of runs
 ## How a run is read
 
 - **A JUnit test's name** is its enclosing suites, outermost first, then its class name, then its own, joined by " > ". That leaves out an empty part, a part equal to the next, and a suite that's just the class name with a dash and digits after it. The `<testsuites>` around a report isn't a suite.
+- **A JUnit test's status** is the worst that its tags, its `status` and its `result` give. An unknown word there is a skip.
 - **A table's test** is named by its browser, platform, file, suite and class, in that order whatever the columns' order, and then its own name, joined by " > ". A title matches one of those five words once case, spaces, underscores, a leading "test" and a trailing "name" are set aside. Two columns that match one word both count, left first. An empty part, and a part equal to the next, are left out.
-- **A table's message** is every column, in order, whose title contains message, error, exception, failure, reason or detail, in any case. The paste screen names the columns that it ignored. A cell with the separator in it needs quotes, unless it's the last.
+- **A table's message** is every column, in order, whose title contains message, error, exception, failure, reason or detail, in any case. The paste screen names the columns that it ignored. A cell with the separator in it needs quotes, unless it's a message in the last column.
+- **A table's status** is in the first column titled status, result or outcome. If another of those gives a different one, or the row has cells beyond the titles, it's read and also listed as not understood. Blank cells there count only in a failure's row.
 - **In a list, an indented `ok` or `not ok` result** is inside the next such result that's indented less. Its name is that result's whole name, " > ", and its own. If none follows, it keeps its name. The enclosing line is a result too, and other kinds of line keep their names.
 - **An `ok` or `not ok` result is a skip** if it has `# SKIP`, `# skipped`, `# skipping` or `# TODO`, in any case. The hash needs a space before it, and one after it unless the word is in capitals. So `\# TODO`, `C# todo` and `#skip()` are part of a name.
 - **In a list, an indented block** from `---` to `...` belongs to the result above it, whatever its status. Its `duration_ms`, `location` and `stack` entries are no part of the kind of error, and its other entries are. A failing test's dialog shows them all.

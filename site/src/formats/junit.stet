@@ -86,11 +86,15 @@ fn status_of(case: Tag, inside: [Token]) -> Status {
 
   if inside.any(token => token is :open(tag) and tag.name is "failure" | "error") { return :failed }
 
-  // Some runners add a status of their own. One that's unknown, such as "notrun", isn't a pass.
-  word = case.get("status")
-  own: Status = if word is "" | "run" { :passed } else { reading.status_named(word) else :skipped }
+  own = [own_status(case.get("status"), "run"), own_status(case.get("result"), "completed")]
+  if own.has(:failed) { return :failed }
   is_skipped = inside.any(token => token is :open(tag) and tag.name == "skipped")
-  if own == :passed and is_skipped { :skipped } else { own }
+  if is_skipped or own.has(:skipped) { :skipped } else { :passed }
+}
+
+// Some runners add a status of their own. One that's unknown, such as "notrun", isn't a pass.
+fn own_status(word: Str, usual_word: Str) -> Status {
+  if word == "" or word == usual_word { :passed } else { reading.status_named(word) else :skipped }
 }
 
 fn message_in(inside: [Token]) -> Text {

@@ -1,6 +1,6 @@
 // Reads CSV, or cells that were copied from a spreadsheet.
 import csv
-import ../rules/results { Result }
+import ../rules/results { Result, Status }
 import ./headings
 import ./reading { Column, Reading, Unread }
 
@@ -19,6 +19,7 @@ pub type Layout {
   columns: Int,
   name: Int,
   status: Int,
+  other_statuses: List<Int> = [],
   messages: List<Int>,
   scopes: List<Int> = [],
 }
@@ -59,19 +60,23 @@ fn titles_in(line: Str, separator: csv.Separator) -> List<Text> {
 }
 
 fn named_layout(titles: [Text], separator: csv.Separator) -> Layout? {
+  names = columns_titled(titles, ["test", "name", "test name", "test case", "testcase", "title"])
+  statuses = columns_titled(titles, ["status", "result", "outcome"])
+  (name, status) = (try names.first(), try statuses.first())
   Layout {
     separator,
     titles,
     columns: titles.size,
-    name: try column(titles, ["test", "name", "test name", "test case", "testcase", "title"]),
-    status: try column(titles, ["status", "result", "outcome"]),
+    name,
+    status,
+    other_statuses: statuses[1..],
     messages: columns_where(titles, is_message_title),
     scopes: scope_words.flat_map(word => columns_where(titles, title => stem_of(title) == word)),
   }
 }
 
-fn column(titles: [Text], names: [Str]) -> Int? {
-  titles.find_where(title => names.has(title.lower_ascii().replace("_", " ")))
+fn columns_titled(titles: [Text], names: [Str]) -> List<Int> {
+  columns_where(titles, title => names.has(title.lower_ascii().replace("_", " ")))
 }
 
 fn columns_where(titles: [Text], matches: fn(Str) -> Bool) -> List<Int> {
@@ -94,10 +99,12 @@ pub fn read(text: Str, layout: Layout) -> Reading {
   var reader = csv.reader(repaired, layout.separator)
   while reader.next() {
     if replace(edit is_header, false) or reader.row.all(cell => cell.is_blank()) { continue }
-    match layout.result_in(reader.row) {
-      some(one) => found.results.push(one)
-      none => found.unread.push(Unread { line: reader.line, text: layout.joined(reader.row) })
+    if layout.result_in(reader.row) is some(one) {
+      found.results.push(one)
+      if not layout.says_more(reader.row, one.status) { continue }
     }
+
+    found.unread.push(Unread { line: reader.line, text: layout.joined(reader.row) })
   }
 
   found
@@ -125,6 +132,14 @@ fn Layout.result_in(self, cells: [Text]) -> Result? {
     status,
     @messages.map(at => Text(@message_at(cells, at).trim())),
   )
+}
+
+// Whether a row has a second status that differs, or a cell that may have spilled into the next.
+fn Layout.says_more(self, cells: [Text], status: Status) -> Bool {
+  others = @other_statuses.filter_map(at => reading.status_named(try cells.get(at)))
+  if others.any(other => other != status) { return true }
+  if cells.size <= @columns or @messages.has(@columns - 1) { return false }
+  status == :failed or cells[@columns..].any(cell => not cell.is_blank())
 }
 
 // A message in the last column is the rest of the row, even if it has commas that aren't in quotes.

@@ -15,7 +15,9 @@ pub fn tokens_of(source: Str) -> List<Token> fails scan.ParseError {
   var input = scan.new(source), tokens = List<Token>(), unclosed = List<Str>()
   while not input.is_at_end() {
     if input.eat("<![CDATA[") {
-      tokens.push(:text(eat_through(edit input, "]]>")))
+      offset = input.offset()
+      text = eat_through(edit input, "]]>")
+      tokens.push(if unclosed.is_empty() { :stray(text, offset) } else { :text(text) })
     } else if input.eat("<!--") {
       _ = eat_through(edit input, "-->")
     } else if input.eat("<?") or input.eat("<!") {
