@@ -131,3 +131,5 @@ test "a row is also unread if it has a second status, or a cell under no title" 
   found = read_table("{header}\n{row}")
   expect found.results.size == 1 and found.unread == [Unread { line: 2, text: row }]
 }
+
+expect read_table("\tname\tstatus\n0\ta\tfail").results == [Result("a", :failed)]
