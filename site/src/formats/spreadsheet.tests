@@ -133,3 +133,13 @@ test "a row is also unread if it has a second status, or a cell under no title" 
 }
 
 expect read_table("\tname\tstatus\n0\ta\tfail").results == [Result("a", :failed)]
+
+test "blank lines and untitled columns change no result" {
+  (separator, above) = (each("\t", ",", ";", "|"), each("", "\n", " \n\t\n"))
+  var header: List<Text> = ["name", "status", "error"], row: List<Text> = ["a", "fail", "boom"]
+  at = each(0..=3)
+  header.insert(at, "")
+  row.insert(at, "7")
+  found = read_table("{above}{header.join(separator)}\n{row.join(separator)}")
+  expect found.results == [Result("a", :failed, "boom")] and found.unread.is_empty()
+}
