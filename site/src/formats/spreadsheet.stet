@@ -26,7 +26,7 @@ pub type Layout {
 
 // Returns none unless the first line is a header, or has a status in one of its first two cells.
 pub fn layout_of(text: Str) -> Layout? {
-  (first_line, _) = text.trim().cut('\n')
+  first_line = try text.lines().first_where(line => not line.is_blank())
   for separator in separators {
     cells = cells_of(first_line, separator)
     if cells.size < 2 { continue }
@@ -98,7 +98,7 @@ pub fn read(text: Str, layout: Layout) -> Reading {
   repaired = csv.repair(text, layout.separator, leniency)
   var reader = csv.reader(repaired, layout.separator)
   while reader.next() {
-    if replace(edit is_header, false) or reader.row.all(cell => cell.is_blank()) { continue }
+    if reader.row.all(cell => cell.is_blank()) or replace(edit is_header, false) { continue }
     if layout.result_in(reader.row) is some(one) {
       found.results.push(one)
       if not layout.says_more(reader.row, one.status) { continue }
