@@ -161,3 +161,17 @@ test "a message's end is compared or unread, even with no quotes" (commas: Few, 
   found = read("{header}\na,fail,{"no, ".repeat(commas)}IOError{each(",5", ",").repeat(after)}")
   expect found.results[0].gist().contains("IOError") == found.unread.is_empty()
 }
+
+// The categories when a % in a run stands for one error, and then for another.
+fn after_other_error(run: Str) -> List<Category> {
+  (before, after) = (read(run.replace("%", "TypeError")), read(run.replace("%", "IOError")))
+  rows_of(before.results, after.results).map(row => row.category)
+}
+
+test "a line that starts with E doesn't hide the error" {
+  run = each(
+    "FAIL a\n  %: grades differ\n  A    1\n  E    5",
+    "<testcase name='a'><failure>def t():\nE   boom</failure><error message='%'/></testcase>",
+  )
+  expect after_other_error(run) == [:changed]
+}
