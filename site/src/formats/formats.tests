@@ -175,3 +175,27 @@ test "a line that starts with E doesn't hide the error" {
   )
   expect after_other_error(run) == [:changed]
 }
+
+table Output | text: Str {
+  sentence   | "no answer"
+  marked     | "E   assert 1 == 2"
+  long       | "def test_a():\n>   assert a == 2\nE   assert 1 == 2\n\na.py:3: AssertionError"
+  short      | "a.py:3: in test_a\n    assert a == 2\nE   assert 1 == 2"
+  traceback  | "Traceback (most recent call last):\n  File a.py\nKeyError: 'a'"
+  stack      | "at load (shop.js:4:7)"
+}
+
+test "an error in a place of its own is compared, whatever output is beside it" (beside: [Output]) {
+  output = beside.map(one => one.text).join("\n")
+  run = each(
+    "FAIL a | %\n  {output.replace("\n", "\n  ")}",
+    "a FAILED - %\n  {output.replace("\n", "\n  ")}",
+    "not ok 1 - a\n  {output.replace("\n", "\n  ")}\n  ---\n  name: %\n  ...",
+    "name,status,exception,details\na,fail,%,\"{output}\"",
+    "<testcase name='a'><failure type='%'>{output}</failure></testcase>",
+    "<testcase name='a'><failure message='%'>{output}</failure></testcase>",
+    "<testcase name='a'><failure message=\"{output}\">%</failure></testcase>",
+    "<testcase name='a'><failure>{output}</failure><error>%</error></testcase>",
+  )
+  expect after_other_error(run) == [:changed]
+}
