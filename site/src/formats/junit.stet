@@ -23,9 +23,7 @@ fn read_tokens(source: Str, tokens: [Token]) -> Reading {
       :close("testsuite") => suites.pop()
       :open(tag) if tag.name == "testcase" => {
         inside = contents(tokens[at + 1..], tag)
-        found.results.push(
-          Result(full_name(tag, suites), status_of(tag, inside), message_in(inside))
-        )
+        found.results.push(result_of(full_name(tag, suites), status_of(tag, inside), inside))
         case_end = max(case_end, at + 1 + inside.size)
       }
       :open(tag) if tag.name is "failure" | "error" and at >= case_end =>
@@ -52,7 +50,7 @@ fn contents(following: [Token], tag: Tag) -> [Token] {
 fn stray_failure(source: Str, tag: Tag, inside: [Token]) -> Unread {
   Unread {
     line: scan.position(source, tag.offset).line,
-    text: "<{tag.name}> outside any test: {errors.gist(describe(tag, inside))}",
+    text: "<{tag.name}> outside any test: {errors.gist(describe(tag, text_in(inside)))}",
   }
 }
 
@@ -97,24 +95,33 @@ fn own_status(word: Str, usual_word: Str) -> Status {
   if word == "" or word == usual_word { :passed } else { reading.status_named(word) else :skipped }
 }
 
-fn message_in(inside: [Token]) -> Text {
-  var messages = List<Text>()
+fn result_of(name: Str, status: Status, inside: [Token]) -> Result {
+  claim result.status == status
+
+  var messages = List<Text>(), pieces = List<Text>()
   for at, token in inside {
     if token is :open(tag) and tag.name is "failure" | "error" | "skipped" {
-      messages.push(describe(tag, contents(inside[at + 1..], tag)))
+      text = text_in(contents(inside[at + 1..], tag))
+      messages.push(describe(tag, text))
+      pieces.extend([tag.get("type"), tag.get("message"), text.trim()])
     }
   }
 
-  messages.join("\n")
+  message = messages.join("\n")
+  Result { ..Result.of_parts(name, status, errors.parts_of(message, pieces)), message }
 }
 
-// Runners put the error in the tag's text, in its attributes or in both.
-fn describe(tag: Tag, inside: [Token]) -> Text {
+fn text_in(inside: [Token]) -> Text {
   var text = ""
   for token in inside {
     if token is :text(part) { text.add(part) }
   }
 
+  text
+}
+
+// Runners put the error in the tag's text, in its attributes or in both.
+fn describe(tag: Tag, take text: Text) -> Text {
   if not says(text, tag.get("message")) { text = "{tag.get("message")}\n{text.trim()}" }
   if not says(text, tag.get("type")) {
     starts_with_stack = errors.gist(text.trim().cut('\n').0).is_empty()

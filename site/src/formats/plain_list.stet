@@ -200,7 +200,7 @@ fn result_of(heading: Heading, below: [Str]) -> Result {
   id = TestId { name: without_duration(name.trim()) }
   if heading.status == :passed { return Result(id.name, :passed, opening.trim()) }
   (outside, entries) = split_off_blocks(opening, below)
-  parts = [outside] + entries.map(of_block => of_block.join("\n"))
+  parts = errors.parts_of(outside, [opening.trim()]) + entries.map(of_block => of_block.join("\n"))
   Result {
     id,
     status: heading.status,

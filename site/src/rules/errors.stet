@@ -27,11 +27,35 @@ fn is_error_name(word: Str) -> Bool {
 // even when the cause is the same.
 pub fn gist(message: Str) -> Text {
   lines = message.lines()
-
-  // pytest prints the test's source, and marks the lines of the error itself with an E.
-  marked = lines.filter_map(line => line.strip_prefix("E   "))
-  kept = if marked.is_empty() { without_frames(lines) } else { marked }
+  kept = marked_by_pytest(lines) else without_frames(lines)
   without_error_brackets(kept.join(" ").words().list()).join(" ")
+}
+
+// What to compare of a message that was put together from these pieces. One piece may hide another,
+// as pytest's output does, and then that's a part of its own.
+pub fn parts_of(message: Str, pieces: [Text]) -> List<Text> {
+  claim every piece in pieces {
+    gist(piece).is_empty() or any part in result { gist(part).contains(gist(piece)) }
+  }
+
+  others = pieces.filter(piece => piece != message and not gist(piece).is_empty())
+  compared = if others.is_empty() { "" } else { gist(message) }
+  others.filter(piece => not compared.contains(gist(piece))) + [Text(message)]
+}
+
+// pytest prints the test's source, and marks the lines of the error itself with an E. With no sign
+// of Python beside it, such a line may be just a row of a table.
+fn marked_by_pytest(lines: [Str]) -> List<Str>? {
+  marked = lines.filter_map(line => line.strip_prefix("E   "))
+  if marked.is_empty() { return none }
+  others = lines.filter(line => not line.starts_with("E   ") and line.trim() is not "" | "E")
+  if others.all(line => is_frame(line.trim())) or others.any(is_python) { marked } else { none }
+}
+
+fn is_python(line: Str) -> Bool {
+  line.starts_with(">   ")
+    or line.contains(".py:")
+    or line.trim().trim_prefix("async ").starts_with("def ")
 }
 
 fn without_frames(lines: [Str]) -> List<Str> {
