@@ -199,3 +199,8 @@ test "an error in a place of its own is compared, whatever output is beside it" 
   )
   expect after_other_error(run) == [:changed]
 }
+
+test "an error isn't left out for looking like a stack" {
+  line = each("at startup: % from db:5432", "Traceback (most recent call last): File a.py %: boom")
+  expect after_other_error("FAIL a\n  no answer\n  {line}") == [:changed]
+}
