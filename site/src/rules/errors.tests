@@ -51,3 +51,22 @@ test "a difference after the first line changes the kind" {
 test "no mask hides an error's name" {
   expect kind_of("got 'TypeError'", Mask.all) != kind_of("got 'RangeError'", Mask.all)
 }
+
+test "a sentence that starts with `at` is compared, however it ends" {
+  start = each("startup:", "line 3:", "09:15:02", "least one shard", "$.price")
+  end = each("refused db:5432", "stopped at 09:15", "expected 4 (got 5)", "expected 4,", "is \{")
+  line = "at {start} {end}"
+  expect gist("Error\n  {line}\n  at load (shop.js:4:7)") == "Error {line}"
+}
+
+test "a frame may have spaces and colons in its name" {
+  frame = each(
+    "at shop.CartTest.adds an item(Unknown Source)",
+    "at Object.cart: adds (shop.js:4:7)",
+    "at Object.run [as start] (native)",
+    "at async node:internal/main/run:28:49",
+    "at Shop.Cart.Total () [0x00000] in <5f2b>:0",
+    "at Shop.Cart.Total (System.Int32 n)",
+  )
+  expect gist("Error\n  {frame}") == "Error"
+}
