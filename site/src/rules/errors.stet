@@ -62,7 +62,7 @@ fn without_frames(lines: [Str]) -> List<Str> {
   var kept = List<Str>(), at = 0
   while lines.get(at) is some(line) {
     at += 1
-    if line.trim().starts_with("Traceback (") {
+    if line.trim().starts_with("Traceback (") and line.trim().trim_suffix(":").cut(')').1 == "" {
       at += traceback_size(lines[at..], indent_of(line))
     } else if not is_frame(line.trim()) {
       kept.push(line)
@@ -112,12 +112,23 @@ fn ends_in_place(text: Str) -> Bool {
   place = text.trim_suffix(")")
   if place.ends_with("<anonymous>") { return true }
   (_, some(end)) = place.cut_last(':') else return false
-  end.trim_prefix(" line ").trim_prefix("line ").parse_digits(10) is not none
+  has_line = end.trim_prefix(" line ").trim_prefix("line ").parse_digits(10) is not none
+  has_line and (text.ends_with(")") or not is_sentence(text.trim_prefix("async ")))
+}
+
+const path_signs = ascii_set(`/\(<`)
+
+// "startup: refused db:5432" ends in a number too, but has several words and no file.
+fn is_sentence(text: Str) -> Bool {
+  (start, some(last_word)) = text.cut_last(' ') else return false
+  if start.ends_with("line") { return false }
+  text.contains(": ") or (text.bytes.find_in(path_signs) is none and not last_word.has('.'))
 }
 
 // "async Promise.all (index 0)", "Cart.total(Native Method)" or "map (native)".
 fn is_call(text: Str) -> Bool {
   (callee, some(_)) = text.trim_prefix("async ").trim_prefix("new ").cut('(') else return false
   (name, more) = callee.trim().cut(' ')
-  text.ends_with(")") and not name.ends_with(":") and (more is none or name.has('.'))
+  is_long_name = name.has('.') and (not callee.ends_with(" ") or callee.ends_with("] "))
+  text.ends_with(")") and not name.ends_with(":") and (more is none or is_long_name)
 }
