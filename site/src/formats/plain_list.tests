@@ -255,3 +255,5 @@ test "a line that can only start with its status may end in any word" {
   name = each("level: error", "logs an ERROR", "button is DISABLED", "payment - failed")
   expect read("{start} {name}") == Reading { results: [Result(name, :passed)] }
 }
+
+expect errors_in(read("not ok 1 - a\n    # Subtest: b\n    ok 1 - c\nok 2 - b")) == [""]
