@@ -257,3 +257,14 @@ test "a line that can only start with its status may end in any word" {
 }
 
 expect errors_in(read("not ok 1 - a\n    # Subtest: b\n    ok 1 - c\nok 2 - b")) == [""]
+
+test "the tests after a failure are no part of its error" (drawn: List<(Depth, Form)>) {
+  failure = each("not ok 1 - a", "not ok 1 - a\n  boom", "not ok 1 - a\n  not in\n  1..5\n  days")
+  opening = each("", "# Subtest\n", "# Subtest: b\n1..2\n", "1..2\n")
+  var lines: List<Text> = [failure]
+  for (depth, form) in drawn {
+    for line in "{opening}{form.text}".lines() { lines.push("    ".repeat(depth) + line) }
+  }
+
+  expect errors_in(read(lines.join("\n")))[0] == errors_in(read(failure))[0]
+}
