@@ -113,6 +113,13 @@ fn is_plan(line: Str) -> Bool {
   rest.cut('#').0.trim().parse_digits(10) is not none
 }
 
+// A message may have a line like a plan, so that counts only if a test follows it.
+fn opens_subtests(lines: [Str]) -> Bool {
+  (line, next) = (lines[0].trim(), lines.get(1)?.trim() else "")
+  line.starts_with("# Subtest")
+    or (is_plan(line) and (next.starts_with("# Subtest") or is_plainly_test(next)))
+}
+
 fn is_suspect(line: Str) -> Bool {
   not is_comment(line.trim())
     and not errors.is_frame(line.trim())
@@ -152,6 +159,7 @@ fn message_from(lines: [Str], from: Int, indent: Int, status: Status) -> (Int, L
       break
     }
 
+    if opens_subtests(lines[end..]) { break }
     if is_suspect(line) {
       if status != :failed { break }
       suspects.push(end)
