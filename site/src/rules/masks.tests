@@ -108,3 +108,6 @@ test "the pieces of any message add up to it" (words: List<Text>, masks: List<Ma
   message = words.join(each(" ", " 12:00:01 ", "'", "/tmp/", " 5"))
   expect pieces_of(message, masks).map(piece => piece.text).join("") == message
 }
+
+expect usually("exit code C0000005") == "exit code C0000005"
+expect usually("errorCode_1045") == "errorCode_1045"
