@@ -111,3 +111,11 @@ test "the pieces of any message add up to it" (words: List<Text>, masks: List<Ma
 
 expect usually("exit code C0000005") == "exit code C0000005"
 expect usually("errorCode_1045") == "errorCode_1045"
+
+test "a code of up to 32 bits is left alone, in decimal or in hex" (code: u32, other: u32) {
+  lead = each("exit code ", "Error: ", "errno=0x", "errorCode_", "sqlError #", "ExitCode: #")
+  hex = (code | 0x8000_0000).hex(8)
+  for written in [hex, hex.upper_ascii(), "{other}"] {
+    expect usually("{lead}{written}") == "{lead}{written}"
+  }
+}
