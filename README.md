@@ -52,7 +52,7 @@ A name is shared if either run has it more than once. For a renamed test, either
 Masking is a guess from a detail's shape. The **Masks** tab shows what it hid in your runs. It can hide a real difference, such as a wrong date, and a detail that it misses makes an old failure Changed.
 
 - **Timestamps** are masked whole, as in `2027-01-07 09:15`, `2027-01-07T09:15Z`, `07.01.2027 09:15:00` and `Fri Dec 18 09:15:02 UTC 2026`. A time without seconds needs a date before it, and a date with dots needs a time after it. Only English names of days and months are known. A zone's name has to be UTC or GMT, though the last form takes other common ones too.
-- **Ids** are UUIDs, hashes, long `0x` numbers, and numbers of four or more digits after `#`, `_`, "id" or "pid". A number whose preceding word is err, error, errno or code, in any case, isn't one. A code after any other word, as in `status #1045` or `errorCode_1045`, is still hidden, and so is one that looks like a hash, such as `C0000005`. A change in those is missed unless you switch the mask off.
+- **Ids** are UUIDs, hashes, long `0x` numbers, and numbers of four or more digits after `#`, `_`, "id" or "pid". A number whose preceding word is err, error, errno or code, in any case, isn't one. That includes `errorCode_1045`, and eight hex digits, as in `exit code C0000005`. A code after any other word, as in `status #1045`, is still hidden. A change in that is missed unless you switch the mask off.
 - **Stack traces** of two shapes are left out, whichever masks are on: Python's tracebacks, and lines such as `at load (shop.js:4:7)`, even if they end in " {". A message that's only a stack counts as no message. Stacks of other shapes, such as Go's, Ruby's and a traceback on one line, are compared as text. A sentence that has just a frame's shape, as `at startup (db:5432)` does, is left out too.
 - **Of pytest's output,** only the lines marked `E` are compared. It's known by a `def`, a `>` line or a `.py:` beside them. A message on the test's own line, a JUnit attribute, another tag and another cell are still compared.
 

@@ -127,19 +127,24 @@ pub fn id(text: [u8], at: Int) -> Int? {
     // One of up to eight digits is likelier to be an error code than a place in memory.
     word.size > 10 and not follows_code_word(text, at)
   } else {
-    word.size >= 7 and (is_hash(word) or is_jumble(word))
+    is_code = word.size == 8 and is_hash(word) and follows_code_word(text, at)
+    word.size >= 7 and (is_hash(word) or is_jumble(word)) and not is_code
   }
 
   if is_id { at + word.size } else { none }
 }
 
-// The number in "ERR_1045" or "error #1045" says which error it is.
+// The number in "ERR_1045", "error #1045" or "exitCode=C0000005" says which error it is.
 fn follows_code_word(text: [u8], at: Int) -> Bool {
   last = text[..at].find_last_where(starts_letter_or_digit) else return false
   lead = text[..=last]
   code_words.any(
-    word => lead.ends_with_no_case_ascii(word) and not is_in_word(lead, last - word.size)
+    word => lead.ends_with_no_case_ascii(word) and starts_word(lead, lead.size - word.size)
   )
+}
+
+fn starts_word(text: [u8], at: Int) -> Bool {
+  not is_in_word(text, at - 1) or (text[at - 1] is 'a'..='z' and text[at] is 'A'..='Z')
 }
 
 // In UTF-8, dashes, curly quotes and most other signs start with C2 or E2.
