@@ -30,3 +30,15 @@ test "tolerating that one test stopped doesn't cover another that's guessed to h
   change_candidate(tab, "SKIP Firefox > login\nPASS Safari > login")
   expect reasons(tab) == ["1 test that stopped running is undecided"]
 }
+
+test "a confirmed rename of one namesake doesn't fix it when another passes in its place" {
+  set_time_limit(120s)
+  candidate = "FAIL adds items | boom\nPASS adds items"
+  tab = open_with("FAIL adds item | boom", candidate)
+  tab.click("Renames")
+  tab.click("Same test: adds items")
+  change_candidate(tab, "PASS adds items\nSKIP adds items")
+  expect reasons(tab) == ["1 failing test's rename is unconfirmed"]
+  change_candidate(tab, candidate)
+  expect reasons(tab) == ["1 failure shares its name with another test"]
+}
