@@ -1,16 +1,19 @@
 // All that follows from the saved runs and review, and the changes that the tester can make.
 import ./formats/formats
 import ./rules/comparison
+import ./rules/confirmations { Setting }
 import ./rules/decisions { Decision }
 import ./rules/masks { Mask }
 import ./rules/pairs { Rename }
+import ./rules/results
 import ./rules/rows { Category, Row }
 import ./rules/verdict { judge }
 import ./runs
 import ./saved { revise }
 
 pub live enabled_masks = saved.work.masks
-pub live answers = saved.work.answers
+live given_answers = saved.work.answers
+live occasions = saved.work.occasions
 live grouping = saved.work.grouping
 pub live decided = saved.work.decisions
 
@@ -26,6 +29,13 @@ pub live candidate_unread =
 pub live unread_count = @release_unread.size + @candidate_unread.size
 
 live fingerprint = saved.pasted.fingerprint()
+
+live setting = Setting {
+  fingerprint: @fingerprint,
+  shared_names: results.shared_names(@release.results, @candidate.results),
+}
+
+live answers = @occasions.standing(@given_answers, @setting)
 
 pub live all_rows =
   comparison.rows_for(@release.results, @candidate.results, @answers, @enabled_masks, @fingerprint)
@@ -58,7 +68,10 @@ pub fn release_group(chosen: [Row]) { revise(it => it.grouping.release(chosen)) 
 
 pub fn answer(renames: [Rename], is_same_test: Bool) {
   revise(it => {
-    for rename in renames { it.answers[rename] = is_same_test }
+    for rename in renames {
+      it.answers[rename] = is_same_test
+      it.occasions.record(rename, @setting)
+    }
   })
 }
 

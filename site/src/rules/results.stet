@@ -76,8 +76,12 @@ pub fn number_repeats(edit results: [Result]) {
   }
 }
 
-// The names that a run has more than once.
-pub fn repeated_names(run: [Result]) -> Set<Text> {
+// The names that either run has more than once.
+pub fn shared_names(before: [Result], after: [Result]) -> Set<Text> {
+  repeated_names(before).union(repeated_names(after))
+}
+
+fn repeated_names(run: [Result]) -> Set<Text> {
   claim every name: Text {
     result.has(name) == (run.count(one => one.id.name == name) > 1)
   }

@@ -165,7 +165,7 @@ pub fn compare(
   }
 
   old_ids = Set.of(before.map(earlier => earlier.id))
-  shared = results.repeated_names(before).union(results.repeated_names(after))
+  shared = results.shared_names(before, after)
   paired = pairs.pair_up(before, after, partners, answers)
   prove every pair in paired {
     if pair.before is some(earlier) { before.count(other => other == earlier) > 0 }

@@ -1,0 +1,54 @@
+// How long the tester's word on a rename lasts.
+import json { Json }
+import ./pairs { Answers, Rename }
+
+// Two runs, as far as an answer depends on them.
+pub data Setting { fingerprint: Text, shared_names: Set<Text> }
+
+fn Setting.shares(self, rename: Rename) -> Bool {
+  @shared_names.has(rename.from.name) or @shared_names.has(rename.to.name)
+}
+
+// The runs that an answer was given for. The page's earlier versions didn't save this.
+data Occasion { fingerprint: Text, was_shared: Bool }
+
+pub type Occasions { of_rename: Map<Rename, Occasion> = Map() }
+pub Occasions is Json
+
+pub fn Occasions.new() -> Occasions { Occasions {} }
+
+pub fn Occasions.record(edit self, rename: Rename, setting: Setting) {
+  @of_rename[rename] = Occasion {
+    fingerprint: setting.fingerprint,
+    was_shared: setting.shares(rename),
+  }
+}
+
+// The answers that hold for these runs.
+pub fn Occasions.standing(self, given: Answers, _setting: Setting) -> Answers { given }
+
+// In other runs, a namesake's number may be another's. So a confirmation holds there just if
+// neither name is shared, then or now. A rejection can't make a test look fixed, and always holds.
+pub proof fn lasts_just_for_the_same_tests(
+  occasions: Occasions,
+  given: Answers,
+  rename: Rename,
+  then: Setting,
+  now: Setting,
+) {
+  claim if given.get(rename) is some(is_same_test) {
+    is_shared = any setting in [then, now] {
+      setting.shared_names.has(rename.from.name) or setting.shared_names.has(rename.to.name)
+    }
+
+    lapses = is_same_test and is_shared and then.fingerprint != now.fingerprint
+    recorded(occasions, rename, then).standing(given, now).get(rename)
+      == if lapses { none } else { some(is_same_test) }
+  }
+}
+
+spec fn recorded(occasions: Occasions, rename: Rename, setting: Setting) -> Occasions {
+  var later = occasions
+  later.record(rename, setting)
+  later
+}
