@@ -34,8 +34,9 @@ pub fn gist(message: Str) -> Text {
 // What to compare of a message that was put together from these pieces. One piece may hide another,
 // as pytest's output does, and then that's a part of its own.
 pub fn parts_of(message: Str, pieces: [Text]) -> List<Text> {
+  claim result.last() == message
   claim every piece in pieces {
-    gist(piece).is_empty() or any part in result { gist(part).contains(gist(piece)) }
+    result.has(piece) or gist(piece).is_empty() or gist(message).contains(gist(piece))
   }
 
   others = pieces.filter(piece => piece != message and not gist(piece).is_empty())
