@@ -44,6 +44,7 @@ A name is shared if either run has it more than once. For a renamed test, either
 
 - An old failure with a shared name withholds approval until it's decided. That's a reason of its own in the verdict and the report, and its group says why. One that also has no message is counted only under that reason.
 - When either run's text changes, a tolerated decision carries over only if the name wasn't shared when it was made, and isn't now. Otherwise it holds for just the two texts that it was made for. So a reload loses none, and nor does renaming a run, or comparing the same two texts again, even after others. Blocking lasts as it does for any test, but goes by the namesake's number, so if they change places its failure may be undecided instead.
+- A confirmed rename carries over just as a tolerated decision does. Otherwise it's a guess again, or its two tests are unpaired.
 
 **A limit:** where nothing that the page reads tells namesakes apart, one that's replaced by another can still look fixed.
 

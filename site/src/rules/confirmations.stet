@@ -25,7 +25,24 @@ pub fn Occasions.record(edit self, rename: Rename, setting: Setting) {
 }
 
 // The answers that hold for these runs.
-pub fn Occasions.standing(self, given: Answers, _setting: Setting) -> Answers { given }
+pub fn Occasions.standing(self, given: Answers, setting: Setting) -> Answers {
+  // No answer is made up, and none confirms a namesake unless it was given for these very runs.
+  claim every rename, is_same_test in result {
+    given.get(rename) == is_same_test
+      and if is_same_test and setting.shares(rename) {
+        @of_rename.get(rename)?.fingerprint == setting.fingerprint
+      }
+  }
+
+  var kept = given
+  kept.retain((rename, is_same_test) => not is_same_test or @still_confirms(rename, setting))
+  kept
+}
+
+fn Occasions.still_confirms(self, rename: Rename, setting: Setting) -> Bool {
+  occasion = @of_rename.get(rename) else return not setting.shares(rename)
+  occasion.fingerprint == setting.fingerprint or not (occasion.was_shared or setting.shares(rename))
+}
 
 // In other runs, a namesake's number may be another's. So a confirmation holds there just if
 // neither name is shared, then or now. A rejection can't make a test look fixed, and always holds.
@@ -47,8 +64,7 @@ pub proof fn lasts_just_for_the_same_tests(
   }
 }
 
-spec fn recorded(occasions: Occasions, rename: Rename, setting: Setting) -> Occasions {
-  var later = occasions
-  later.record(rename, setting)
-  later
+fn recorded(take occasions: Occasions, rename: Rename, setting: Setting) -> Occasions {
+  occasions.record(rename, setting)
+  occasions
 }
