@@ -1,4 +1,4 @@
-import test_tabs { css, open_tab }
+import test_tabs { css, open_tab, wait }
 import ../page_helpers { change_candidate, members, open_with, outcome, press, reasons }
 import ../rules/results { Result }
 
@@ -88,4 +88,17 @@ test "a file can be dropped on a run, and one that's cut short is refused" {
   tab.drop_files(css(".run.candidate"), ["cut.xml"])
   expect tab.texts(css(".unread li")) == ["Candidate, line 1: the report ends before </testsuite>"]
   expect tab.is_disabled("Compare")
+}
+
+test "an editor that was left open doesn't put back the runs that another tab replaced" {
+  first = open_with("PASS a", "PASS a")
+  wait(1s)
+  second = open_tab("/")
+  second.click("Edit runs")
+  change_candidate(first, "FAIL a | boom")
+  wait(1s)
+  second.type("Candidate's name", "rc2")
+  second.click("Compare")
+  wait(1s)
+  expect reasons(first) == ["1 new failure is undecided"]
 }
