@@ -102,3 +102,29 @@ test "an editor that was left open doesn't put back the runs that another tab re
   wait(1s)
   expect reasons(first) == ["1 new failure is undecided"]
 }
+
+const fields: List<Text> = [
+  "Last release's name",
+  "Last release's results",
+  "Candidate's name",
+  "Candidate's results",
+]
+
+test "whatever another tab changed in the runs is replaced only once she agrees" {
+  set_time_limit(120s)
+  (first, second) = (open_tab("/"), open_tab("/"))
+  second.click(each("Edit runs", "Paste your runs"))
+  second.type("Last release's results", "FAIL mine")
+  second.type("Candidate's results", "PASS mine")
+  first.click("Edit runs")
+  first.type(each(fields), "FAIL theirs")
+  first.click("Compare")
+  wait(1s)
+  theirs = first.stored_file("desk/runs")
+  second.click("Compare")
+  wait(1s)
+  expect theirs is not none and first.stored_file("desk/runs") == theirs
+  second.click("Replace")
+  wait(1s)
+  expect reasons(first) == ["1 test is fixed"]
+}
