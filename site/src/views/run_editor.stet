@@ -11,7 +11,8 @@ import ./run_field { RunField }
 
 // A new comparison starts with a blank review, but one whose runs are edited keeps its own.
 pub view RunEditor(is_new: Bool, on.close) {
-  var draft = if is_new { Runs {} } else { saved.pasted }
+  var opened_with = if is_new { Runs {} } else { saved.pasted }
+  var draft = @opened_with
 
   live release = formats.read(@draft.release.text)
   live candidate = formats.read(@draft.candidate.text)
@@ -21,6 +22,7 @@ pub view RunEditor(is_new: Bool, on.close) {
     skip if running
 
     if is_new and not desk.is_example and not await confirm_replacing() { return }
+    if not is_new and saved.pasted != @opened_with and not await confirm_overwriting() { return }
     if is_new { saved.start_over(@draft) } else { saved.change_runs(@draft) }
     navigation.reset()
     await on.close()
@@ -68,6 +70,15 @@ fn confirm_replacing() -> Bool {
   await dialog.confirm(
     "Replace the comparison on the desk?",
     detail: "Its runs and your decisions about them will be gone.",
+    accept: "Replace",
+    is_destructive: true,
+  )
+}
+
+fn confirm_overwriting() -> Bool {
+  await dialog.confirm(
+    "Replace the runs that another tab saved?",
+    detail: "They've changed since you began editing, and those changes will be gone.",
     accept: "Replace",
     is_destructive: true,
   )
