@@ -128,3 +128,16 @@ test "whatever another tab changed in the runs is replaced only once she agrees"
   wait(1s)
   expect reasons(first) == ["1 test is fixed"]
 }
+
+test "the browser asks before a reload just while the editor has something to lose" {
+  set_time_limit(120s)
+  tab = open_tab("/")
+  button = each("Edit runs", "Paste your runs")
+  tab.click(button)
+  tab.reload()
+  expect tab.browser_messages().is_empty()
+  tab.click(button)
+  tab.type(each(fields), "FAIL typed by hand")
+  tab.reload()
+  expect tab.browser_messages() == ["Leave site?"]
+}
