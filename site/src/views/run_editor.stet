@@ -1,6 +1,7 @@
 // The screen where runs are pasted. It works on a draft, so nothing is lost until Compare is
 // pressed.
 import icons { Icon }
+import router
 import widgets/dialog
 import ../desk
 import ../formats/formats
@@ -17,6 +18,12 @@ pub view RunEditor(is_new: Bool, on.close) {
   live release = formats.read(@draft.release.text)
   live candidate = formats.read(@draft.candidate.text)
   live is_ready = not @release.results.is_empty() and not @candidate.results.is_empty()
+
+  task guard_draft {
+    run while @draft != @opened_with
+
+    await router.ask_before_leaving("Leave without comparing these runs?")
+  }
 
   action compare() {
     skip if running
