@@ -59,6 +59,12 @@ def nested_list(is_candidate):
     return "\n".join(lines)
 
 
+def snapshots():
+    """Each of 500 tests fails with a message of its own, of about 4 KB."""
+    rows = "".join(f"\n  - <li>row {n} x</li>" for n in range(200))
+    return "\n".join(f"FAIL page {n}\n  snapshot {n} differs{rows}" for n in range(500))
+
+
 class Browser:
     """Speaks the DevTools protocol, which Chromium reads from descriptor 3 and writes to 4."""
 
@@ -94,7 +100,9 @@ class Browser:
         while not self.evaluate(f"window.shows?.({json.dumps(expected)})"):
             assert time.monotonic() - start < 60, f"{title}: never showed {expected!r}"
             time.sleep(0.01)
-        print(f"{time.monotonic() - start:6.2f} s  {title}", flush=True)
+        seconds = time.monotonic() - start
+        print(f"{seconds:6.2f} s  {title}", flush=True)
+        return seconds
 
 
 def fill(label, text):
@@ -121,6 +129,14 @@ def work_through(step):
     step("paste list", fill("Candidate's results", nested_list(True)), "1,500 failed")
     step("compare lists", "press('Compare')", "1,000 failures share their names")
     step("decide", "press('Tolerated')", "499 new failures are undecided")
+
+    # Reading the messages once is the yardstick, so that this holds on a slow machine too.
+    step("edit", "press('Edit runs')", "Edit the runs")
+    step("paste one", fill("Last release's results", "PASS page 0"), "1 result:")
+    reading = step("paste snapshots", fill("Candidate's results", snapshots()), "500 results")
+    step("compare snapshots", "press('Compare')", "500 new failures are undecided")
+    joining = step("join", "press('Join them')", "Regroup by message")
+    assert joining < reading, "joining two groups took longer than reading every message"
 
 
 def main():
