@@ -3,6 +3,7 @@ import ./formats/formats
 import ./rules/comparison
 import ./rules/confirmations { Setting }
 import ./rules/decisions { Decision }
+import ./rules/groups { Vocabulary }
 import ./rules/masks { Mask }
 import ./rules/pairs { Rename }
 import ./rules/results
@@ -41,6 +42,7 @@ pub live all_rows =
   comparison.rows_for(@release.results, @candidate.results, @answers, @enabled_masks, @fingerprint)
 
 pub live all_groups = @grouping.groups(@all_rows)
+pub live vocabulary = Vocabulary(@all_groups)
 pub live judgement = judge(@all_rows, @decided, @unread_count)
 
 pub live is_example = saved.pasted == runs.example

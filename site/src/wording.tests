@@ -1,5 +1,5 @@
 import ./formats/formats
-import ./rules/groups { Grouping }
+import ./rules/groups { Grouping, Vocabulary }
 import ./rules/helpers { rows_of }
 import ./rules/masks { Mask }
 
@@ -52,7 +52,7 @@ test "a block's error alone leads its title, and suggests a join" (
   shown = above.map(one => one.shown) + [loser] + below.map(one => one.shown) + [" code: 1"]
   rest = shortened(shown.join("").trim())
   expect found.map(title) == ["sync stalled · {rest}", "no printer · {rest}", "no printer"]
-  expect found.map(group => group.lookalike(found)?.id)
+  expect found.map(group => group.lookalike(found, Vocabulary(found))?.id)
     == [none, some(found[2].id), some(found[1].id)]
 }
 

@@ -92,21 +92,28 @@ pub fn Group.causes(self) -> List<(Cause, Headline)> {
   found.map((cause, headline) => (cause, headline))
 }
 
+// The words of each group's first error. A message may be long, so they're found just once.
+pub type Vocabulary { words: Map<RowKey, Set<Text>> }
+
+pub fn Vocabulary.new(all: [Group]) -> Vocabulary {
+  failing = all.map(group => group.rows[0]).filter(row => row.pair.is_now(:failed))
+  Vocabulary { words: Map.of(failing, row => (row.new_key, likeness.words_of(row.headline.lead))) }
+}
+
 // How alike two groups' first errors are, in percent.
-pub fn Group.likeness_to(self, other: Group) -> Int {
-  mine = @rows[0]
-  theirs = other.rows[0]
-  if not (mine.pair.is_now(:failed) and theirs.pair.is_now(:failed)) { return 0 }
-  likeness.percent(likeness.words_of(mine.headline.lead), likeness.words_of(theirs.headline.lead))
+pub fn Group.likeness_to(self, other: Group, vocabulary: Vocabulary) -> Int {
+  mine = vocabulary.words.get(@rows[0].new_key) else return 0
+  theirs = vocabulary.words.get(other.rows[0].new_key) else return 0
+  likeness.percent(mine, theirs)
 }
 
 // Another group that may have the same cause. A group that was made by hand gets no second guess.
-pub fn Group.lookalike(self, others: [Group]) -> Group? {
+pub fn Group.lookalike(self, others: [Group], vocabulary: Vocabulary) -> Group? {
   if @id is :by_hand(_) { return none }
   score = others.map(other => if other.id == @id or other.id is :by_hand(_) {
     0
   } else {
-    @likeness_to(other)
+    @likeness_to(other, vocabulary)
   })
 
   best = try score.find_max_by(percent => percent)

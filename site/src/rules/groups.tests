@@ -33,7 +33,7 @@ test "a test leaves the group it was put in when its error changes" {
 test "a join is suggested only for errors that are alike" {
   found =
     Grouping().groups(failing(["cannot read the tax rate", "cannot read the tax zone", "lost"]))
-  expect found.map(group => group.lookalike(found)?.id)
+  expect found.map(group => group.lookalike(found, Vocabulary(found))?.id)
     == [some(found[1].id), some(found[0].id), none]
 }
 

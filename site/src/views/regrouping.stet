@@ -2,7 +2,7 @@
 import icons { Icon }
 import ../desk
 import ../navigation
-import ../rules/groups { Group }
+import ../rules/groups { Group, Vocabulary }
 import ../rules/rows { Row, RowKey }
 import ../wording
 import ./marks { CategoryBadge, CauseText, TestName }
@@ -88,7 +88,7 @@ pub view RegroupButtons(group: Group, edit is_splitting: Bool) {
     <Picker
       title="Join with which group?"
       subject={wording.title(group)}
-      choices={choices_for(group, desk.all_groups)}
+      choices={choices_for(group, desk.all_groups, desk.vocabulary)}
       on.close={@is_picking = false}
       on.pick={
         @is_picking = false
@@ -99,7 +99,7 @@ pub view RegroupButtons(group: Group, edit is_splitting: Bool) {
 }
 
 // The other groups, with the most alike first.
-fn choices_for(group: Group, all: [Group]) -> List<Choice> {
+fn choices_for(group: Group, all: [Group], vocabulary: Vocabulary) -> List<Choice> {
   var choices = List<(Int, Choice)>()
   for position, other in all {
     if other.id == group.id { continue }
@@ -109,14 +109,14 @@ fn choices_for(group: Group, all: [Group]) -> List<Choice> {
       detail: wording.some_names(other.rows),
     }
 
-    choices.push((-group.likeness_to(other), choice))
+    choices.push((-group.likeness_to(other, vocabulary), choice))
   }
 
   choices.sorted_by(ranked => ranked.0).map(ranked => ranked.1)
 }
 
 pub view Suggestion(group: Group) {
-  live lookalike = group.lookalike(desk.all_groups)
+  live lookalike = group.lookalike(desk.all_groups, desk.vocabulary)
 
   if @lookalike is some(other) {
     (cause, headline) = other.causes()[0]
