@@ -204,3 +204,37 @@ test "an error isn't left out for looking like a stack" {
   line = each("at startup: % from db:5432", "Traceback (most recent call last): File a.py %: boom")
   expect after_other_error("FAIL a\n  no answer\n  {line}") == [:changed]
 }
+
+// These are the result lines that Python's unittest, Rust's test harness and `go test -v` printed.
+const real_lines = """
+  test_adds (test_cart.Cart.test_adds) ... ok
+  test_loads (test_cart.Cart.test_loads) ... ERROR
+  test_pays (test_cart.Cart.test_pays) ... FAIL
+  test_ships (test_cart.Cart.test_ships) ... skipped 'gateway not OK'
+  test_wraps (test_cart.Cart.test_wraps) ... expected failure
+  test adds ... ok
+  test pays ... FAILED
+  test ships ... ignored, gateway not OK
+  test wraps ... ignored
+  --- FAIL: TestCart (0.00s)
+      --- PASS: TestCart/adds (0.00s)
+      --- FAIL: TestCart/pays (0.00s)
+      --- SKIP: TestCart/ships (0.00s)
+  """
+
+test "each line from a real runner has its own status, or is unread" {
+  found = read(real_lines)
+  expect found.unread.map(one => one.line) == [4, 5, 8]
+  expect found.results.map(one => "{one.status.name} {one.id.name}") == [
+    "passed test_adds (test_cart.Cart.test_adds)",
+    "failed test_loads (test_cart.Cart.test_loads)",
+    "failed test_pays (test_cart.Cart.test_pays)",
+    "passed test adds",
+    "failed test pays",
+    "skipped test wraps",
+    "failed TestCart",
+    "passed TestCart/adds",
+    "failed TestCart/pays",
+    "skipped TestCart/ships",
+  ]
+}
