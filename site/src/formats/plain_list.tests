@@ -239,7 +239,7 @@ test "a line that ends in its status is read with that status, or is unread" {
   loud = ending.upper_ascii()
   var ends: List<Text> = [": {ending}", " - {ending}", " ... {ending}", " {loud}", " {loud} [ 5%]"]
   if status != :passed {
-    ends.extend([" {loud} (not {word})", " ... {ending}: not {word}"])
+    ends.extend([" {loud} (not {word})", " ... {ending}: not {word}", " ... {ending}, not {word}"])
   }
 
   for name in ["{word} button works", "shows the {word} button"] {
