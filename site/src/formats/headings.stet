@@ -65,7 +65,7 @@ fn surely_starts_with_status(line: Str) -> Bool {
 }
 
 fn statuses_after_dots(line: Str) -> List<Status> {
-  line.split_text(" ... ")[1..].filter_map(rest => status_of(first_word(rest)))
+  line.split_text(" ... ")[1..].filter_map(rest => status_of(first_word(rest).trim_suffix(",")))
 }
 
 fn first_word(text: Str) -> Str { text.words_n(2).first() else "" }
