@@ -1,4 +1,5 @@
 import ../rules/helpers { rows_of }
+import ../rules/masks { Mask }
 import ../rules/results { Status }
 import ../rules/rows { Category }
 
@@ -237,4 +238,16 @@ test "each line from a real runner has its own status, or is unread" {
     "failed TestCart/pays",
     "skipped TestCart/ships",
   ]
+}
+
+test "any two pasted texts can be compared, with any masks" (
+  release: Text,
+  candidate: Text,
+  enabled: List<Mask>,
+) {
+  others = reports_of(candidate) + [candidate, "ok 1 - {candidate}"]
+  for at, report in reports_of(release) + [release, "ok 1 - {release}"] {
+    (before, after) = (read(report).results, read(others[at]).results)
+    expect rows_of(before, after, enabled).filter_map(row => row.pair.after) == after
+  }
 }

@@ -119,7 +119,8 @@ fn ends_in_place(text: Str) -> Bool {
 
 const path_signs = ascii_set(`/\(<`)
 
-// "startup: refused db:5432" ends in a number too, but has several words and no file.
+// "startup: refused db:5432" ends in a number too. A frame of several words names a file, and has a
+// colon and a space only in "cart.ps1: line 12".
 fn is_sentence(text: Str) -> Bool {
   (start, some(last_word)) = text.cut_last(' ') else return false
   if start.ends_with("line") { return false }

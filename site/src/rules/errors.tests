@@ -67,6 +67,7 @@ test "a frame may have spaces and colons in its name" {
     "at async node:internal/main/run:28:49",
     "at Shop.Cart.Total () [0x00000] in <5f2b>:0",
     "at Shop.Cart.Total (System.Int32 n)",
+    "at Get-Total, cart.ps1: line 12",
   )
   expect gist("Error\n  {frame}") == "Error"
 }
