@@ -251,3 +251,12 @@ test "any two pasted texts can be compared, with any masks" (
     expect rows_of(before, after, enabled).filter_map(row => row.pair.after) == after
   }
 }
+
+test "a space that isn't ASCII is no message, and no line to understand" {
+  space = each("\u{a0}", "\u{2028}", "\u{3000}")
+  for report in reports_of(space) + ["a,fail,{space}", "FAIL a | {space}"] {
+    expect read(report).results[0].gist() == read(report.replace(space, "")).results[0].gist()
+  }
+
+  expect read("{space}\nFaIL a\n{space}") == read("FAIL a")
+}
