@@ -104,7 +104,7 @@ fn add_enclosing_names(edit run: [Result], tap_lines: [TapLine]) {
 }
 
 fn is_comment(line: Str) -> Bool {
-  line.is_empty() or line.starts_with("# ") or line.starts_with("TAP version ") or is_plan(line)
+  line.is_blank() or line.starts_with("# ") or line.starts_with("TAP version ") or is_plan(line)
 }
 
 // "1..4", or "1..0 # no tests".

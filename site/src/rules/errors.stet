@@ -98,7 +98,7 @@ fn without_error_brackets(words: [Str]) -> List<Str> {
     }
   }
 
-  kept.filter(word => not word.is_empty())
+  kept.filter(word => not word.is_blank())
 }
 
 // A sentence can start with "at" too, as in "at least 3 items (got 2)".
