@@ -7,9 +7,19 @@ The last release has failing tests, and so does today's candidate. This page pai
 
 ## Open questions
 
-Should a passing test that moves to another browser or platform need confirming? If Safari is dropped as Firefox is added, "Safari > login" is guessed to be renamed "Firefox > login". That withholds approval if it was failing, but if it was passing it's taken on trust, as any guessed rename is.
+Each of these is Approved today, so settle them before relying on an approval. The likeliest come first.
 
-Should a failure's line inside the block of a passing or skipped test withhold approval? A block belongs to the result above it, so today such a line is only that test's output.
+1. **Should skipping or deleting a new test lift its block?** A candidate adds `FAIL b`, which is marked blocking, and the next has `SKIP b` or no b. It's in no group, so it no longer blocks. It could block until it passes or is decided again.
+2. **Is a JUnit message such as "Failed" a message?** If the real error is in `<system-out>`, it can change unnoticed. That output could be compared, or the failure could need a decision.
+3. **Should a JUnit suite's own counts be checked?** A new `<testsuite errors="1"/>` with nothing inside is passed over. It could be listed as not understood.
+4. **Should a passing test that moves to another browser or platform need confirming?** If Safari is dropped as Firefox is added, "Safari > login" is guessed to be renamed "Firefox > login", and taken on trust unless it was failing.
+5. **Should a dismissed line stay dismissed in the next candidate?** It goes by its text, so dismissing one bare `not ok` dismisses any number of later ones. It could last for just those two runs.
+6. **Should blocking one namesake block them all?** It goes by the namesake's number. If the second of two failures named a is blocking, and the next candidate has only that one, it can carry over as an old failure.
+7. **Should an indented line that may be a test or a message be listed as not understood?** Under a failure, `PENDING != SHIPPED` is a skipped test, so a change in it isn't a changed error. Under a failure or a skip, `b ... ok` is message text, so b isn't counted.
+8. **Is `FAIL cart: pays` a test with no message?** It's read as "cart", failing with "pays", so it carries over with no decision. A bar or a tab could be required before a message.
+9. **Should a failure be looked for in a comment, in the block of a passing or skipped test, or after PASS or SKIP?** `# of items ... FAILED` is a comment, a block's `not ok` is only output, and `PASS payment: failed` is a pass. Listing them would list harmless lines too.
+10. **Is a number after "status" an error code?** `status #1045` and `status #2013` are masked alike, since only err, error, errno and code count.
+11. **Should all that an early version tolerated for other runs lapse?** One wrong decision can survive, if it was copied to a renamed test's former name and the new name's was changed before this version opened. It can be taken back by hand.
 
 ## Using it
 
@@ -20,7 +30,7 @@ It opens on an example. Press **Paste your runs** for your own.
 3. Under **Renames**, confirm or reject the guesses, or pair a vanished test by hand. **Masks** chooses which details don't count as a difference.
 4. Copy or download the report. For the next candidate, use **Edit runs**, which keeps your decisions.
 
-Ctrl+Z and Ctrl+Shift+Z undo and redo, back to the last reload or change of runs.
+Ctrl+Z and Ctrl+Shift+Z undo and redo, back to the last reload or change of runs. Runs are saved when you press Compare. Until then the browser asks before it leaves them, and Compare asks first if another tab has changed the runs meanwhile. A saved review that this version can't read, as may happen after a rollback, is taken for a blank one with no warning.
 
 ## How a run is read
 
@@ -40,10 +50,10 @@ Ctrl+Z and Ctrl+Shift+Z undo and redo, back to the last reload or change of runs
 
 ## Tests that share a name
 
-A name is shared if either run has it more than once. For a renamed test, either of its names counts. Each namesake is a result of its own, and a failure is paired with a pass only if there's no other partner for either. The runs can't say which is which, so the tester must.
+A name is shared if either run has it more than once. For a renamed test, either of its names counts. Each namesake is a result of its own, and a failure is paired with a pass of its own name only if there's no other partner for either. Renamed namesakes are guessed in order, whatever their statuses. The runs can't say which is which, so the tester must.
 
 - An old failure with a shared name withholds approval until it's decided. That's a reason of its own in the verdict and the report, and its group says why. One that also has no message is counted only under that reason.
-- When either run's text changes, a tolerated decision carries over only if the name wasn't shared when it was made, and isn't now. Otherwise it holds for just the two texts that it was made for. So a reload loses none, and nor does renaming a run, or comparing the same two texts again, even after others. Blocking lasts as it does for any test, but goes by the namesake's number, so if they change places its failure may be undecided instead.
+- When either run's text changes, a tolerated decision carries over only if the name wasn't shared when it was made, and isn't now. Otherwise it holds for just the two texts that it was made for. So a reload loses none, and nor does renaming a run, or comparing the same two texts again, even after others. Blocking lasts as it does for any test, but goes by the namesake's number, so if they change places or one goes, its failure may no longer block.
 - A confirmed rename carries over just as a tolerated decision does. Otherwise it's a guess again, or its two tests are unpaired.
 
 **A limit:** where nothing that the page reads tells namesakes apart, one that's replaced by another can still look fixed.
@@ -75,15 +85,16 @@ These are proved, in site/src/, for any text, any two lists of results and any d
 |-|-|
 | In a list, each line outside a block that may be a failure is a failed result, a compared part of one's message, or not understood. Telling which lines may be failures, and where a block ends, is only tested. | formats/plain_list |
 | A JUnit report has a result for each `<testcase>`. If it has a `<failure>` or an `<error>`, it has a failed result or a line that isn't understood. Finding its tags is only tested. | formats/junit |
-| No two results of a run have the same name and number. | formats/formats |
+| No two results of a run have the same name and number. That it keeps all that its format's reader found is only tested. | formats/formats |
 
 | Comparing | Where, in rules/ |
 |-|-|
 | Every result of either run is in exactly one row, which has one category. | comparison |
 | A name that's in both runs is paired with itself. It's never vanished or renamed in one row while it's new in another. | comparison |
-| Among namesakes, a failure is paired with a pass only if neither has a partner of another status left. | partners |
+| Among namesakes that weren't renamed, a failure is paired with a pass only if neither has a partner of another status left. | partners |
 | Two results whose names differ are paired only as a rename, and never once the tester has called them different tests. Putting a browser, platform, file, suite, class or enclosing result in a name is only tested. | pairs, partners |
 | A test is fixed just when it failed, and now passes under the same name or a confirmed rename. So a missing or skipped test never is. | rows |
+| A confirmed rename holds for runs with the fingerprint that it was given for, and for others just if neither name is shared, then or now. A rejected one always holds. For one that an earlier version saved, it's only proved that it lapses if a name is shared now. | confirmations |
 | A test that fails in both runs is changed just when its kind of error differs. No choice of masks makes it an old failure if the error names that were found, such as TypeError, differ. | comparison |
 | A test's name counts as shared just when either run has it, or its former name, more than once. | rows |
 | No two rows, and so no two in a group, have a key in common. A key is the name and number that a decision is filed under. A name that isn't shared has the same key in any runs. | comparison, groups |
@@ -94,7 +105,7 @@ These are proved, in site/src/, for any text, any two lists of results and any d
 | Nothing starts out decided. A decision reaches each test that it's made for, and changes no test with other keys. A note changes no decision. | decisions |
 | After any series of decisions about any runs, a test is tolerated only if the tester tolerated one of that name and category, with that kind of error or that very message, or that stopped in that way. So it lapses when one of those changes. This leaves out what an earlier version saved. | decisions |
 | A tolerated test stays so in later runs if those and its keys are the same, and its name is shared in neither. | decisions |
-| A blocking test blocks in any later runs, under either of its keys, for as long as it fails or has stopped running, or until it's decided again. | decisions |
+| A blocking test blocks in any later runs, under either of its keys, for as long as it fails, or ran in the last release and doesn't now, or until it's decided again. | decisions |
 | Taking over an earlier version's decisions tolerates nothing more, and changes no blocking. Which of them it keeps is only tested. | decisions |
 
 | The verdict | Where, in rules/ |
@@ -112,9 +123,9 @@ The rest is only tested:
 - that desk.stet hands each step's answer to the next, and counts the lines that haven't been dismissed
 - all that the page draws, the report, saving, two tabs at once and undo
 
-The reports in the tests are written by hand or generated, and none is a real runner's own file.
+One test has the result lines of real runs of unittest, Rust's test harness and `go test`. The other lists, and all the JUnit reports and tables, are written by hand or generated.
 
-test/large_runs.py drives the built page with two runs of 10,000 tests, as JUnit and then as nested lists with blocks. Pasting or comparing those takes up to three seconds, and each step after that well under one.
+test/large_runs.py drives the built page with two runs of 10,000 tests, as JUnit and then as nested lists with blocks, and with 500 messages of 4 KB. Pasting, comparing or editing those takes up to about five seconds, and each other step well under one.
 
 ## The code
 

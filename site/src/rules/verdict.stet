@@ -63,7 +63,7 @@ pub fn judge(all: [Row], decided: Decisions, unread_lines: Size) -> Verdict {
     }
   }
 
-  // Nobody gets an approval just by deleting or skipping a test.
+  // Nobody gets an approval just by deleting or skipping a test that ran in the last release.
   claim if result.outcome == :approved {
     every row in all {
       if row.pair.before?.status is some(:passed | :failed)
