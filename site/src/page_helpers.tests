@@ -32,3 +32,8 @@ pub fn members(tab: BrowserTab, group: Int) -> List<Text> {
 pub fn outcome(tab: BrowserTab) -> Text { tab.texts(css(".verdict h2")).join("") }
 
 pub fn reasons(tab: BrowserTab) -> List<Text> { tab.texts(css(".reason")) }
+
+// The categories that have any tests, as in "Skipped 1".
+pub fn counts(tab: BrowserTab) -> List<Text> {
+  tab.texts(css(".categories button")).filter(text => not text.ends_with(" 0"))
+}
