@@ -83,6 +83,28 @@ pub fn judge(all: [Row], decided: Decisions, unread_lines: Size) -> Verdict {
   Verdict { outcome: outcome_of(reasons), reasons }
 }
 
+// Skipping or deleting a test that she marked blocking never gets a release approved. In any later
+// runs, it has to pass under a name that it had, or under one that she has confirmed for it.
+pub proof fn blocks_until_it_passes(marked: Row, later: [Row]) {
+  claim if judge(later, blocking_only(marked), 0).outcome != :blocked {
+    (every row in later {
+      row.pair.after?.id != marked.pair.id() or row.pair.is_now(:passed)
+    }) and any row in later { row.pair.is_now(:passed) and is_later_form_of(row, marked) }
+  }
+}
+
+fn blocking_only(marked: Row) -> Decisions {
+  var decided = Decisions()
+  decided.decide([marked], :blocking)
+  decided
+}
+
+spec fn is_later_form_of(row: Row, marked: Row) -> Bool {
+  any id in [marked.pair.id(), marked.old_key.id, marked.new_key.id] {
+    row.pair.after?.id == id or (row.pair.tie == :confirmed and row.pair.before?.id == id)
+  }
+}
+
 spec fn is_settled(row: Row, decided: Decisions) -> Bool {
   needs_decision = row.category is :new_failure | :changed
     or row.pair.has_stopped()

@@ -1,5 +1,5 @@
 import ./helpers { rows_of }
-import ./results { Result }
+import ./results { Result, Status }
 
 fn grounds(verdict: Verdict) -> List<(Ground, Int)> {
   verdict.reasons.map(reason => (reason.ground, reason.count))
@@ -48,4 +48,32 @@ test "either run, and either name of a renamed test, can make a name shared" {
   )
   found = grounds(judge(rows_of(before, after), Decisions(), 0))
   expect found.filter(ground => ground.0 != :unconfirmed_rename) == [(:shared_name, 1)]
+}
+
+// The two names are alike, so these runs have both namesakes and renames.
+fn run_of(tests: [(Bool, Status)]) -> List<Result> {
+  var run = tests.first_items(3)
+    .map(((is_moved, status)) => Result("{if is_moved { "shop" } else { "cart" }} > pays", status))
+  results.number_repeats(edit run)
+  run
+}
+
+test "in any next candidate, a blocking test blocks unless it's there and passes" (
+  was: List<(Bool, Status)>,
+  now: List<(Bool, Status)>,
+  next: List<(Bool, Status)>,
+) {
+  later = rows_of(run_of(was), run_of(next), fingerprint: "next")
+  for row in rows_of(run_of(was), run_of(now)).filter(one => one.cause is not none) {
+    var decided = Decisions()
+    decided.decide([row], :blocking)
+    is_blocked = judge(later, decided, 0).outcome == :blocked
+
+    found = run_of(next).filter(one => one.id == row.pair.id() or one.id == row.pair.rename()?.from)
+    if found.is_empty() or found.any(one => one.status != :passed) {
+      expect is_blocked
+    } else if not row.has_shared_name and later.all(one => not one.has_shared_name) {
+      expect not is_blocked
+    }
+  }
 }
