@@ -9,12 +9,10 @@ The last release has failing tests, and so does today's candidate. This page pai
 
 Each of these is Approved today, so settle them before relying on an approval. The likeliest come first.
 
-1. **Should skipping or deleting a new test lift its block?** A candidate adds `FAIL b`, which is marked blocking, and the next has `SKIP b` or no b. It's in no group, so it no longer blocks. It could block until it passes or is decided again.
 2. **Is a JUnit message such as "Failed" a message?** If the real error is in `<system-out>`, it can change unnoticed. That output could be compared, or the failure could need a decision.
 3. **Should a JUnit suite's own counts be checked?** A new `<testsuite errors="1"/>` with nothing inside is passed over. It could be listed as not understood.
 4. **Should a passing test that moves to another browser or platform need confirming?** If Safari is dropped as Firefox is added, "Safari > login" is guessed to be renamed "Firefox > login", and taken on trust unless it was failing.
 5. **Should a dismissed line stay dismissed in the next candidate?** It goes by its text, so dismissing one bare `not ok` dismisses any number of later ones. It could last for just those two runs.
-6. **Should blocking one namesake block them all?** It goes by the namesake's number. If the second of two failures named a is blocking, and the next candidate has only that one, it can carry over as an old failure.
 7. **Should an indented line that may be a test or a message be listed as not understood?** Under a failure, `PENDING != SHIPPED` is a skipped test, so a change in it isn't a changed error. Under a failure or a skip, `b ... ok` is message text, so b isn't counted.
 8. **Is `FAIL cart: pays` a test with no message?** It's read as "cart", failing with "pays", so it carries over with no decision. A bar or a tab could be required before a message.
 9. **Should a failure be looked for in a comment, in the block of a passing or skipped test, or after PASS or SKIP?** `# of items ... FAILED` is a comment, a block's `not ok` is only output, and `PASS payment: failed` is a pass. Listing them would list harmless lines too.
@@ -48,12 +46,24 @@ Ctrl+Z and Ctrl+Shift+Z undo and redo, back to the last reload or change of runs
 
 **A limit:** no failure is looked for in a comment, a block, a stack frame, a quoted cell or an ignored column. A name isn't expected to start with PASS or SKIP, so `PASS payment: failed` is a pass. A name with ERROR in it, as in `logs ERROR lines ... ok`, makes a failure unless the status comes first.
 
+## How long a block lasts
+
+A test that's marked blocking blocks whenever the candidate fails it, skips it, or has it under neither of its names, until it's decided again.
+
+- **If no group shows the block,** as when a new test is skipped or deleted, it's listed under **Still blocking** and in the report, with its note and whether it's skipped or missing. It can be lifted there, and Undo puts it back. A test in neither run isn't a result, so it's in no category.
+- **Its names** are the two that it had when it was marked, even if that rename was only a guess. Rejecting the rename makes them two tests, each with a block. A later guess doesn't give it another name until that's confirmed.
+- **Deciding again** ends the block under both names, unless another test on the desk has the other one.
+- **A namesake goes by its number** in the candidate, as in `a (#2)`. If that one fails where its group doesn't show the block, it's listed too.
+- **A block that an earlier version saved** may be listed although its test was decided again, or passes under its other name. Lift it if so.
+
+**A limit:** if namesakes change places, or one goes, a passing one may take the blocking one's number. The block then counts as met.
+
 ## Tests that share a name
 
 A name is shared if either run has it more than once. For a renamed test, either of its names counts. Each namesake is a result of its own, and a failure is paired with a pass of its own name only if there's no other partner for either. Renamed namesakes are guessed in order, whatever their statuses. The runs can't say which is which, so the tester must.
 
 - An old failure with a shared name withholds approval until it's decided. That's a reason of its own in the verdict and the report, and its group says why. One that also has no message is counted only under that reason.
-- When either run's text changes, a tolerated decision carries over only if the name wasn't shared when it was made, and isn't now. Otherwise it holds for just the two texts that it was made for. So a reload loses none, and nor does renaming a run, or comparing the same two texts again, even after others. Blocking lasts as it does for any test, but goes by the namesake's number, so if they change places or one goes, its failure may no longer block.
+- When either run's text changes, a tolerated decision carries over only if the name wasn't shared when it was made, and isn't now. Otherwise it holds for just the two texts that it was made for. So a reload loses none, and nor does renaming a run, or comparing the same two texts again, even after others.
 - A confirmed rename carries over just as a tolerated decision does. Otherwise it's a guess again, or its two tests are unpaired.
 
 **A limit:** where nothing that the page reads tells namesakes apart, one that's replaced by another can still look fixed.
@@ -73,7 +83,7 @@ The owner has accepted the first three of these choices.
 
 - **What else withholds approval?** Besides an undecided new failure: an undecided changed failure, an undecided test that ran before and is now skipped or missing, an unconfirmed rename of a test that was failing, a pasted line that wasn't understood and hasn't been dismissed, or a candidate in which nothing ran. An old failure doesn't, unless it's marked blocking, or is undecided and has a shared name or no message in either run, since nobody can then tell whether it's the same failure. A guessed rename of a test that wasn't failing is taken on trust.
 - **What's a different kind of error?** Any difference that's left once stack traces, spacing and masked details are taken out. So "got 404" and "got 500" differ, unless you mask all numbers.
-- **How long does a decision last?** It's kept for each test. A test that joins a tolerated group is undecided, and so is a tolerated one whose error or category changes, or whose name is shared when a run changes. A blocking test blocks for as long as it's in any group. Only two runs are ever compared, so a test that one candidate adds and the next drops leaves no trace.
+- **How long does a decision last?** It's kept for each test. A test that joins a tolerated group is undecided, and so is a tolerated one whose error or category changes, or whose name is shared when a run changes. Only two runs are ever compared, so a test that one candidate adds and the next drops leaves no trace, unless it was marked blocking.
 - **Which name is a renamed test's decision for?** Blocking is for both of the names that it had when it was marked. Tolerating a failure is for the name that failed, so a later failure under the former name is undecided. Tolerating a skip is for that pair of names.
 - **What about decisions that an earlier version of the page saved?** Blocking ones are kept. A tolerated one is kept if it covers a test on the desk when this version first opens, unless it was made for other runs and may be a copy from a renamed test. The oldest don't record their runs, so those lapse if the name is shared.
 
@@ -106,12 +116,14 @@ These are proved, in site/src/, for any text, any two lists of results and any d
 | After any series of decisions about any runs, a test is tolerated only if the tester tolerated one of that name and category, with that kind of error or that very message, or that stopped in that way. So it lapses when one of those changes. This leaves out what an earlier version saved. | decisions |
 | A tolerated test stays so in later runs if those and its keys are the same, and its name is shared in neither. | decisions |
 | A blocking test blocks in any later runs, under either of its keys, for as long as it fails, or ran in the last release and doesn't now, or until it's decided again. | decisions |
+| Marking a test blocking puts a block on its name and number, and on no other but its former name. Lifting a block tolerates nothing, and changes no other decision. Which blocks end when a test is decided again is only tested, as is finding a renamed test's two names in what an earlier version saved. | decisions |
 | Taking over an earlier version's decisions tolerates nothing more, and changes no blocking. Which of them it keeps is only tested. | decisions |
 
 | The verdict | Where, in rules/ |
 |-|-|
 | An undecided old failure needs a decision just when its name is shared or no message was read for it, and no mask turns a message into none. | rows, verdict, masks |
-| The release is blocked just when a test is marked blocking, and approved just when none is and nothing above withholds it. So an undecided new failure always prevents approval. | verdict |
+| The release is blocked just when a test in a group is marked blocking, or the candidate fails, skips or lacks a test that has a block. It's approved just when it isn't blocked and nothing above withholds it. So an undecided new failure always prevents approval. | verdict, blocking |
+| Once a test is marked blocking, any later runs are blocked unless it passes there, under a name that it had or a confirmed rename. This is proved for a review with that one decision. | verdict |
 | In an approved release, each failing test is tolerated or is known to have failed before, with a message in both runs, and each that stopped running is tolerated. | verdict |
 | In an approved release, each failure with a shared name was tolerated for runs with the same fingerprint, a SHA-256 of their two texts. Tolerating a test covers an undecided one in runs with another fingerprint only if the name is shared in neither. Making the fingerprint is only tested. | verdict, decisions |
 

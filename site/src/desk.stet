@@ -1,5 +1,6 @@
 // All that follows from the saved runs and review, and the changes that the tester can make.
 import ./formats/formats
+import ./rules/blocking { Hold }
 import ./rules/comparison
 import ./rules/confirmations { Setting }
 import ./rules/decisions { Decision }
@@ -43,7 +44,7 @@ pub live all_rows =
 
 pub live all_groups = @grouping.groups(@all_rows)
 pub live vocabulary = Vocabulary(@all_groups)
-pub live judgement = judge(@all_rows, @decided, @unread_count)
+pub live judgement = judge(@all_rows, @decided, @answers, @unread_count)
 
 pub live is_example = saved.pasted == runs.example
 
@@ -58,7 +59,15 @@ task complete_old_decisions {
 }
 
 pub fn decide(chosen: [Row], decision: Decision?) {
-  revise(it => it.decisions.decide(chosen, decision))
+  leftovers = blocking.leftovers(@decided.blocks(@answers), chosen, @all_rows)
+  revise(it => {
+    it.decisions.lift(leftovers)
+    it.decisions.decide(chosen, decision)
+  })
+}
+
+pub fn lift(holds: [Hold]) {
+  revise(it => it.decisions.lift(holds.flat_map(hold => hold.blocks)))
 }
 
 pub fn explain(chosen: [Row], note: Str, continues_step: Bool) {

@@ -39,6 +39,13 @@ fn paragraph_on(reason: Reason) -> List<Text> {
     for row in citation.part.rows { lines.push("  - {name_of(row)}") }
   }
 
+  if reason.ground == :blocking {
+    for hold in desk.judgement.holds {
+      lines.push("- {wording.hold(hold)}")
+      if not hold.note().is_empty() { lines.push("  Why: {hold.note()}") }
+    }
+  }
+
   lines
 }
 

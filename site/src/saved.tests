@@ -69,3 +69,21 @@ test "a failure that the last version wrongly showed as tolerated is undecided" 
   expect reasons(tab) == ["1 new failure is undecided", "1 test is tolerated"]
   expect tab.is_visible("1 × slow")
 }
+
+test "what the last version marked blocking blocks while it has neither of its names" {
+  set_time_limit(120s)
+  marks = ["Safari > login", "Firefox > login"].map(
+    name => old_mark(name, "boom").replace(`"tolerated"`, `"blocking","name":"Firefox > login"`)
+  )
+  tab = open_with("PASS pays", "PASS pays")
+  wait(1s)
+  tab.store_file(
+    "desk/review",
+    (`{"work":{"decisions":{"marks":[` + marks.join(",") + "]}}}").bytes,
+  )
+  tab.reload()
+  expect reasons(tab) == ["1 test is marked blocking"]
+  expect tab.is_visible("Safari > login or Firefox > login (missing)")
+  change_candidate(tab, "PASS pays\nPASS {each("Safari", "Firefox")} > login")
+  expect outcome(tab) == "Approved"
+}

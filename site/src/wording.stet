@@ -1,5 +1,6 @@
 // The sentences that the page and its report share.
 import ./formats/reading { Column, Reading }
+import ./rules/blocking { Hold }
 import ./rules/groups { Group }
 import ./rules/headlines { Headline }
 import ./rules/results { Status }
@@ -27,6 +28,8 @@ pub fn reason(given: Reason) -> Text {
 
   given.count.with_noun(one, many)
 }
+
+pub fn hold(given: Hold) -> Text { "{given.label()} ({given.status?.name else "missing"})" }
 
 pub fn status(given: Status?) -> Str { given?.label else "Absent" }
 

@@ -1,6 +1,9 @@
 // What the tester has decided. She decides for a group, but it's kept for each test, so a test that
 // joins a tolerated group later isn't tolerated unseen.
 import json { Json }
+import ./blocking { Block }
+import ./pairs { Answers, Rename }
+import ./results { TestId }
 import ./rows { Row, RowKey, Sighting, have_different_keys }
 
 pub table Decision | label: Str {
@@ -16,6 +19,7 @@ data Mark {
   fingerprint: Text? = none,
   was_shared: Bool = false,
   name: Text? = none,
+  id: TestId? = none,
 }
 
 // A key isn't enough. A renamed test's may come to stand for another that has stopped running, and
@@ -63,6 +67,48 @@ pub spec fn Decisions.is_firsthand(self, row: Row) -> Bool {
 
 pub fn Decisions.note_on(self, row: Row) -> Text { @mark_on(row)?.note else "" }
 
+// Each blocking mark, whether or not its test is in the runs.
+pub fn Decisions.blocks(self, answers: Answers) -> List<Block> {
+  // A test in trouble is blocking just when there's a block under one of its keys.
+  claim every row: Row {
+    (@about(row) == :blocking)
+      == (row.cause is not none
+        and any block in result { block.row_key == row.old_key or block.row_key == row.new_key })
+  }
+
+  @marks
+    .filter((_, mark) => mark.decision == :blocking)
+    .map((row_key, mark) => mark.block_at(row_key, answers))
+}
+
+// A key has a namesake's number in the release, and it's the one in the candidate that she saw. A
+// renamed test's two names are two tests once she has rejected the rename.
+fn Mark.block_at(self, row_key: RowKey, answers: Answers) -> Block {
+  test = @id else @likely_id(row_key)
+  id = if row_key.id.name == test.name { test } else { row_key.id }
+  is_rejected = answers.get(Rename { from: id, to: test }) == false
+    or answers.get(Rename { from: test, to: id }) == false
+  Block { row_key, id, test: if is_rejected { id } else { test }, note: @note }
+}
+
+// An earlier version saved no id, but may have saved one name in both of a renamed test's marks.
+fn Mark.likely_id(self, row_key: RowKey) -> TestId {
+  if @name is some(name) and not @was_shared { TestId { name } } else { row_key.id }
+}
+
+pub fn Decisions.lift(edit self, lifted: [Block]) {
+  // Only these blocks end, and nothing becomes tolerated.
+  claim every row_key, mark in old @marks {
+    @marks.get(row_key) == mark or any block in lifted { block.row_key == row_key }
+  }
+
+  claim every row: Row {
+    if @excuses(row) { (old self).excuses(row) }
+  }
+
+  for block in lifted { @marks.swap_remove(block.row_key) }
+}
+
 // The decision that all of these rows have, if they have the same one.
 pub fn Decisions.shared_by(self, chosen: [Row]) -> Decision? {
   first = @about(try chosen.first())
@@ -97,6 +143,22 @@ pub fn Decisions.decide(edit self, chosen: [Row], decision: Decision?) {
     }
   }
 
+  // It's followed into those runs by the name and number that she saw, and by its former name.
+  claim every answers: Answers {
+    if decision == :blocking and rows.have_own_keys(chosen) {
+      every row in chosen {
+        any block in @blocks(answers) { block.id == row.pair.id() }
+      }
+    }
+  }
+
+  claim every answers: Answers {
+    every block in @blocks(answers) {
+      (old self).blocks(answers).has(block)
+        or any row in chosen { block.id == row.pair.id() or block.id == row.old_key.id }
+    }
+  }
+
   // A tolerated one stays so in any runs just if it's the same test, in the same trouble.
   claim if decision == :tolerated and rows.have_own_keys(chosen) {
     every row in chosen {
@@ -127,7 +189,8 @@ pub fn Decisions.decide(edit self, chosen: [Row], decision: Decision?) {
   for at, row in chosen {
     invariant every row_key, kept in @marks {
       (old @marks).get(row_key) == kept or any one in chosen {
-        kept.records(one, decision) and (decision == :blocking or row_key == one.new_key)
+        kept.records(one, decision)
+          and (row_key == one.new_key or (decision == :blocking and row_key == one.old_key))
       }
     }
 
@@ -165,6 +228,7 @@ fn Decisions.decide_one(edit self, row: Row, decision: Decision?) {
     fingerprint: row.fingerprint,
     was_shared: row.has_shared_name,
     name: row.pair.name_in_trouble(),
+    id: row.pair.id(),
   }
 
   // A renamed test's former name may come back as another test, which she hasn't seen fail.
@@ -189,6 +253,7 @@ spec fn Mark.records(self, row: Row, decision: Decision?) -> Bool {
     and @fingerprint == row.fingerprint
     and @was_shared == row.has_shared_name
     and @name == row.pair.name_in_trouble()
+    and @id == row.pair.id()
 }
 
 // Whether `later` shows the tester nothing that she didn't see in `seen`. It's worded by the
@@ -260,7 +325,11 @@ fn Decisions.seen_under_new_names(self, all: [Row]) -> Set<Sighting> {
 }
 
 // Each way in which decisions can change. The rows may be of any runs, and differ at every step.
-pub type Step = decide(List<Row>, Decision?) | explain(List<Row>, Text) | open_page(List<Row>)
+pub type Step =
+  | decide(List<Row>, Decision?)
+  | explain(List<Row>, Text)
+  | lift(List<Block>)
+  | open_page(List<Row>)
 
 // The page never calls this. It states the rule for a whole session at the desk.
 pub fn after_session(steps: [Step]) -> Decisions {
@@ -282,6 +351,7 @@ pub fn after_session(steps: [Step]) -> Decisions {
     match step {
       :decide(chosen, decision) => decided.decide(chosen, decision)
       :explain(chosen, note) => decided.explain(chosen, note)
+      :lift(lifted) => decided.lift(lifted)
       :open_page(all) => decided.complete_old_marks(all)
     }
   }

@@ -50,6 +50,7 @@ pub type Row {
   claim (@category == :skipped) == @pair.is_now(:skipped)
   // There's something to decide about each test that fails, or that ran before and doesn't now.
   claim (@cause is not none) == (@pair.is_now(:failed) or @pair.has_stopped())
+  claim @new_key.id.name == @pair.id().name
   claim @lacks_message() == (@category == :old_failure and not @pair.has_both_messages())
 
 // It fails in both runs with no message in either, so nobody can tell whether its error changed.
@@ -208,6 +209,8 @@ fn Row.new(
   masks: [Mask],
   fingerprint: Str,
 ) -> Row {
+  proved require pair.tie != :same_name
+    or (pair.before?.id.name else pair.id().name) == pair.id().name
   claim identical(result.pair, pair)
   claim result.is_keyed_by(old_ids)
   claim if pair.before is some(before)

@@ -1,5 +1,7 @@
 // Decides whether the candidate may be released, and why.
+import ./blocking { Hold }
 import ./decisions { Decisions }
+import ./pairs { Answers }
 import ./rows { Row }
 
 pub table Outcome | label: Str {
@@ -25,16 +27,18 @@ pub table Ground     | allows: Outcome {
 }
 
 pub data Reason { key ground: Ground, count: Int }
-pub data Verdict { outcome: Outcome, reasons: List<Reason> }
+pub data Verdict { outcome: Outcome, reasons: List<Reason>, holds: List<Hold> }
 
 // If this guess is wrong, then a failing test has vanished, and an old failure may be a new one.
 pub fn needs_confirming(row: Row) -> Bool { row.pair.tie == :guessed and row.pair.was(:failed) }
 
 // `unread_lines` counts the pasted lines that weren't understood, and haven't been waved through.
-pub fn judge(all: [Row], decided: Decisions, unread_lines: Size) -> Verdict {
-  claim (result.outcome == :blocked) == all.any(row => decided.about(row) == :blocking)
+pub fn judge(all: [Row], decided: Decisions, answers: Answers, unread_lines: Size) -> Verdict {
+  claim (result.outcome == :blocked)
+    == (all.any(row => decided.about(row) == :blocking) or not passes_blocks(all, decided, answers))
   claim (result.outcome == :approved)
     == (unread_lines == 0
+      and passes_blocks(all, decided, answers)
       and all.any(row => row.pair.runs_now())
       and all.all(row => is_settled(row, decided)))
 
@@ -77,19 +81,34 @@ pub fn judge(all: [Row], decided: Decisions, unread_lines: Size) -> Verdict {
     settled_is_unopposed(row, decided)
   }
 
-  reasons = Ground.all
-    .map(ground => Reason { ground, count: count_for(ground, all, decided, unread_lines) })
-    .filter(reason => reason.count > 0)
-  Verdict { outcome: outcome_of(reasons), reasons }
+  holds = blocking.holds(decided.blocks(answers), all)
+  prove holds.is_empty() or not passes_blocks(all, decided, answers)
+  prove if holds.is_empty() and not passes_blocks(all, decided, answers) {
+    all.any(row => decided.about(row) == :blocking)
+  }
+
+  reasons = reasons_for(all, decided, holds, unread_lines)
+  Verdict { outcome: outcome_of(reasons), reasons, holds }
+}
+
+spec fn passes_blocks(all: [Row], decided: Decisions, answers: Answers) -> Bool {
+  blocks = decided.blocks(answers)
+  every block in blocks { blocking.has_passed(block.test, blocks, all) }
 }
 
 // Skipping or deleting a test that she marked blocking never gets a release approved. In any later
 // runs, it has to pass under a name that it had, or under one that she has confirmed for it.
-pub proof fn blocks_until_it_passes(marked: Row, later: [Row]) {
-  claim if judge(later, blocking_only(marked), 0).outcome != :blocked {
+pub proof fn blocks_until_it_passes(marked: Row, later: [Row], answers: Answers) {
+  claim if judge(later, blocking_only(marked), answers, 0).outcome != :blocked {
     (every row in later {
       row.pair.after?.id != marked.pair.id() or row.pair.is_now(:passed)
     }) and any row in later { row.pair.is_now(:passed) and is_later_form_of(row, marked) }
+  }
+
+  blocks = blocking_only(marked).blocks(answers)
+  prove any block in blocks { block.id == marked.pair.id() }
+  prove every block in blocks {
+    block.id == marked.pair.id() or block.id == marked.old_key.id
   }
 }
 
@@ -100,7 +119,7 @@ fn blocking_only(marked: Row) -> Decisions {
 }
 
 spec fn is_later_form_of(row: Row, marked: Row) -> Bool {
-  any id in [marked.pair.id(), marked.old_key.id, marked.new_key.id] {
+  any id in [marked.pair.id(), marked.old_key.id] {
     row.pair.after?.id == id or (row.pair.tie == :confirmed and row.pair.before?.id == id)
   }
 }
@@ -133,8 +152,39 @@ fn outcome_of(reasons: [Reason]) -> Outcome {
   if reasons.any(reason => reason.ground.allows == :on_hold) { :on_hold } else { :approved }
 }
 
-fn count_for(ground: Ground, all: [Row], decided: Decisions, unread_lines: Size) -> Int {
+fn reasons_for(all: [Row], decided: Decisions, holds: [Hold], unread_lines: Size) -> List<Reason> {
+  claim every ground: Ground {
+    result.any(reason => reason.ground == ground)
+      == (count_for(ground, all, decided, holds, unread_lines) > 0)
+  }
+
+  counted = Ground.all.map(ground => Reason {
+    ground,
+    count: count_for(ground, all, decided, holds, unread_lines),
+  })
+
+  prove every ground: Ground {
+    any reason in counted { reason.ground == ground }
+  }
+
+  counted.filter(reason => reason.count > 0)
+}
+
+fn count_for(
+  ground: Ground,
+  all: [Row],
+  decided: Decisions,
+  holds: [Hold],
+  unread_lines: Size,
+) -> Int {
+  claim (result > 0)
+    == (all.any(row => ground.applies_to(row, decided))
+      or (ground == :blocking and not holds.is_empty())
+      or (ground == :unread_lines and unread_lines > 0)
+      or (ground == :nothing_ran and not all.any(row => row.pair.runs_now())))
+
   match ground {
+    :blocking => all.count(row => ground.applies_to(row, decided)) + holds.size
     :unread_lines => unread_lines
     :nothing_ran => if all.any(row => row.pair.runs_now()) { 0 } else { 1 }
     else => all.count(row => ground.applies_to(row, decided))

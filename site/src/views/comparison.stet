@@ -4,6 +4,7 @@ import ../desk
 import ../navigation { Tab }
 import ../rules/verdict { Ground }
 import ./flow_chart { FlowChart }
+import ./holds { HoldNotice }
 import ./mask_settings { MaskSettings }
 import ./rename_list { RenameList }
 import ./result_table { ResultTable }
@@ -23,6 +24,7 @@ pub view Comparison() {
   <main class="comparison">
     <VerdictPanel/>
     <div class="work">
+      <HoldNotice/>
       <UnreadNotice/>
       <FlowChart/>
       <tabs.Tabs
