@@ -1,6 +1,6 @@
 // From the text that's pasted to the verdict that's shown.
 import test_tabs { BrowserTab, css }
-import ./page_helpers { change_candidate, members, open_with, outcome, press, reasons }
+import ./page_helpers { change_candidate, counts, members, open_with, outcome, press, reasons }
 
 with test_tabs
 
@@ -241,4 +241,25 @@ test "a failure that's indented under a skipped test is a new one" {
   tab = open_with("SKIP a\nPASS c", "SKIP a\n  b ... FAILED\nPASS c")
   expect outcome(tab) == "Not approved yet" and reasons(tab) == ["1 new failure is undecided"]
   expect members(tab, 1) == ["b"]
+}
+
+fn with_output(message: Str, output: Str) -> Text {
+  "<testcase name='b'><failure message='{message}'/><system-out>{output}</system-out></testcase>"
+}
+
+test "an old failure that says only Failed withholds approval until it's decided" {
+  tab = open_with(with_output("Failed", "TypeError: x"), with_output("Failed", "IOError: y"))
+  expect outcome(tab) == "Not approved yet" and counts(tab) == ["Old failure 1"]
+  expect reasons(tab) == ["1 failure has no message to compare"]
+  expect tab.has_text(css(".group"), "needs a decision")
+  press(tab, 1, "Tolerated")
+  expect outcome(tab) == "Approved"
+}
+
+test "one that says more carries over, whatever its output is" {
+  tab = open_with(
+    with_output("Failed to pay", "TypeError: x"),
+    with_output("Failed to pay", "IOError: y"),
+  )
+  expect outcome(tab) == "Approved" and reasons(tab) == ["1 old failure carries over"]
 }
