@@ -1,7 +1,9 @@
+import ../rules/decisions { Decisions }
 import ../rules/helpers { rows_of }
 import ../rules/masks { Mask }
 import ../rules/results { Status }
 import ../rules/rows { Category }
+import ../rules/verdict { Ground, judge }
 
 table Frame   | text: Str {
   named       | "at load (shop.js:4:7)"
@@ -107,6 +109,62 @@ test "in every format, a failure with nothing to compare has no message" {
     )
   ).results
   expect rows_of(run, run).map(row => row.lacks_message()) == [true]
+}
+
+// Each place where a failure's whole message can be, for which a % stands.
+const message_places: List<Text> = [
+  "FAIL a | %",
+  "a FAILED - %",
+  "FAIL a\n  % \n    at load (shop.js:4:7)",
+  "not ok 1 - a\n  ---\n  message: %\n  ...",
+  "not ok 1 - a\n  ---\n  duration_ms: 1.5\n  error: '%'\n  ...",
+  "name,status,error,details\na,fail,,%",
+  "a,fail,%",
+  "<testcase name='a'><failure message='%'/><system-out>boom</system-out></testcase>",
+  "<testcase name='a'><error type='%'/></testcase>",
+  "<testcase name='a'><error message='%'>%\n at load (shop.js:4:7)</error></testcase>",
+]
+
+fn grounds_between(release: Str, candidate: Str, enabled: [Mask]) -> List<Ground> {
+  all = rows_of(read(release).results, read(candidate).results, enabled)
+  judge(all, Decisions(), Map(), 0).reasons.map(reason => reason.ground)
+}
+
+test "in every format, a failure carries over just if it says more than that it failed" (
+  capitals: u16,
+  enabled: List<Mask>,
+) {
+  for word in ["failed", "failure", "error", "test failed"] {
+    // An indented line that starts with a status in capitals is a test's own line.
+    spelled = List
+      .filled_by(word.size, at => {
+        letter = Text(word[at..at + 1])
+        if at != 1 and (capitals >> at) & 1 == 1 { letter.upper_ascii() } else { letter }
+      })
+      .join("")
+    for place in message_places {
+      bare = place.replace("%", spelled)
+      expect grounds_between(bare, bare, enabled) == [:no_message]
+      for longer in ["{spelled} to pay", "{spelled}s", "sync {spelled}", "{spelled} 5"] {
+        told = place.replace("%", longer)
+        expect grounds_between(told, told, enabled) == [:old_failure]
+      }
+    }
+  }
+}
+
+test "it's the same in capitals" {
+  run = "FAIL a | {each("FAILED", "FAILURE", "ERROR", "TEST  FAILED")}"
+  expect grounds_between(run, run, []) == [:no_message]
+}
+
+test "a block's other entries say more, and no mask passes one run's message off as both runs'" {
+  block = "not ok 1 - a\n  ---\n  error: '%'\n  ..."
+  (bare, told) = (block.replace("%", "Failed"), block.replace("%", "no printer"))
+  expect grounds_between(bare, told, [:quotes]) == [:no_message]
+  expect grounds_between(told, bare, [:quotes]) == [:no_message]
+  coded = block.replace("%'", "Failed'\n  code: 5")
+  expect grounds_between(coded, coded, []) == [:old_failure]
 }
 
 // A $ stands for the test's name.
