@@ -9,7 +9,6 @@ The last release has failing tests, and so does today's candidate. This page pai
 
 Each of these is Approved today, so settle them before relying on an approval. The likeliest come first.
 
-2. **Is a JUnit message such as "Failed" a message?** If the real error is in `<system-out>`, it can change unnoticed. That output could be compared, or the failure could need a decision.
 3. **Should a JUnit suite's own counts be checked?** A new `<testsuite errors="1"/>` with nothing inside is passed over. It could be listed as not understood.
 4. **Should a passing test that moves to another browser or platform need confirming?** If Safari is dropped as Firefox is added, "Safari > login" is guessed to be renamed "Firefox > login", and taken on trust unless it was failing.
 5. **Should a dismissed line stay dismissed in the next candidate?** It goes by its text, so dismissing one bare `not ok` dismisses any number of later ones. It could last for just those two runs.
@@ -43,6 +42,7 @@ Ctrl+Z and Ctrl+Shift+Z undo and redo, back to the last reload or change of runs
 - **A block's `error` entry, or else its `message` entry,** leads its group's title, on the page and in the report, without its key, enclosing quotes or `|-`. The other compared entries follow after " · ", with any text from outside the block, and are quieter on the page. Only the leading text counts toward a suggested join, though all of it makes the kind of error. An entry with no text doesn't lead, and an escape inside quotes is shown as it's written.
 - **In a list, a failure that's indented under a passing or skipped test** is a result of its own. Under a failing test, a line such as `b ... FAILED` is part of the message, unless it starts as a test does, with `FAIL` or `not ok`. If that part isn't compared, being in a traceback or beside pytest's `E` lines, it's also listed as not understood.
 - **These aren't understood either:** a line that looks like a pass or a skip but may have another status, such as `OK button closes: failed` or `pays SKIPPED (gateway not OK)`, and any text outside a JUnit report's tags.
+- **A failure has no message** if all that's compared of it is "Failed", "Failure", "Error" or "Test failed", in any case. That includes a block's one compared `error` or `message` entry, and the word with a colon after it, which is how a JUnit `type` alone is read. A test's `<system-out>` is never compared.
 
 **A limit:** no failure is looked for in a comment, a block, a stack frame, a quoted cell or an ignored column. A name isn't expected to start with PASS or SKIP, so `PASS payment: failed` is a pass. A name with ERROR in it, as in `logs ERROR lines ... ok`, makes a failure unless the status comes first.
 
@@ -81,7 +81,7 @@ Masking is a guess from a detail's shape. The **Masks** tab shows what it hid in
 
 The owner has accepted the first three of these choices.
 
-- **What else withholds approval?** Besides an undecided new failure: an undecided changed failure, an undecided test that ran before and is now skipped or missing, an unconfirmed rename of a test that was failing, a pasted line that wasn't understood and hasn't been dismissed, or a candidate in which nothing ran. An old failure doesn't, unless it's marked blocking, or is undecided and has a shared name or no message in either run, since nobody can then tell whether it's the same failure. A guessed rename of a test that wasn't failing is taken on trust.
+- **What else withholds approval?** Besides an undecided new failure: an undecided changed failure, an undecided test that ran before and is now skipped or missing, an unconfirmed rename of a test that was failing, a pasted line that wasn't understood and hasn't been dismissed, or a candidate in which nothing ran. An old failure doesn't, unless it's marked blocking, or is undecided and has a shared name, or no message in one run or both, since nobody can then tell whether it's the same failure. A guessed rename of a test that wasn't failing is taken on trust.
 - **What's a different kind of error?** Any difference that's left once stack traces, spacing and masked details are taken out. So "got 404" and "got 500" differ, unless you mask all numbers.
 - **How long does a decision last?** It's kept for each test. A test that joins a tolerated group is undecided, and so is a tolerated one whose error or category changes, or whose name is shared when a run changes. Only two runs are ever compared, so a test that one candidate adds and the next drops leaves no trace, unless it was marked blocking.
 - **Which name is a renamed test's decision for?** Blocking is for both of the names that it had when it was marked. Tolerating a failure is for the name that failed, so a later failure under the former name is undecided. Tolerating a skip is for that pair of names.
@@ -121,7 +121,7 @@ These are proved, in site/src/, for any text, any two lists of results and any d
 
 | The verdict | Where, in rules/ |
 |-|-|
-| An undecided old failure needs a decision just when its name is shared or no message was read for it, and no mask turns a message into none. | rows, verdict, masks |
+| An undecided old failure needs a decision just when its name is shared or a run has no message for it, whichever masks are on. An empty one counts as none, and so do "Failed" and its like. That those count in a block too, and that other messages don't, is only tested. | results, rows, verdict |
 | The release is blocked just when a test in a group is marked blocking, or the candidate fails, skips or lacks a test that has a block. It's approved just when it isn't blocked and nothing above withholds it. So an undecided new failure always prevents approval. | verdict, blocking |
 | Once a test is marked blocking, any later runs are blocked unless it passes there, under a name that it had or a confirmed rename. This is proved for a review with that one decision. | verdict |
 | In an approved release, each failing test is tolerated or is known to have failed before, with a message in both runs, and each that stopped running is tolerated. | verdict |

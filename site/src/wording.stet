@@ -85,7 +85,7 @@ pub fn some_names(members: [Row]) -> Text {
 }
 
 pub fn meaning(row: Row) -> Str {
-  if row.lacks_message() { "Still fails, with no message to compare" } else { row.category.meaning }
+  if row.lacks_message { "Still fails, with no message to compare" } else { row.category.meaning }
 }
 
 // What's worth knowing about a test, beyond its category.

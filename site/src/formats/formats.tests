@@ -108,7 +108,7 @@ test "in every format, a failure with nothing to compare has no message" {
       "<testcase name='a'><failure/><system-err>boom</system-err></testcase>",
     )
   ).results
-  expect rows_of(run, run).map(row => row.lacks_message()) == [true]
+  expect rows_of(run, run).map(row => row.lacks_message) == [true]
 }
 
 // Each place where a failure's whole message can be, for which a % stands.

@@ -45,10 +45,10 @@ pub fn Pair.name_in_trouble(self) -> Text {
 }
 
 // Whether both runs say something about the test that can be compared.
-pub spec fn Pair.has_both_messages(self) -> Bool {
+pub fn Pair.has_both_messages(self) -> Bool {
   before = @before else return false
   after = @after else return false
-  not before.gist().is_empty() and not after.gist().is_empty()
+  before.has_message() and after.has_message()
 }
 
 // Whether a pair has both results, and they're known to be of one test.

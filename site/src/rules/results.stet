@@ -38,6 +38,20 @@ pub fn Result.gist(self) -> Text {
   @error_parts.map(part => errors.gist(part)).filter(part => not part.is_empty()).join(" ")
 }
 
+// Whether its message says more than that it failed.
+pub fn Result.has_message(self) -> Bool {
+  claim if result {
+    not @gist().is_empty() and @gist().lower_ascii() is not "failed" | "failure" | "error" | "test failed"
+  }
+
+  not is_bare(@gist()) and not (@outline?.sole_text() is some(text) and is_bare(text))
+}
+
+// A JUnit error that has only a type is read with a colon after it.
+fn is_bare(text: Str) -> Bool {
+  text.is_empty() or text.lower_ascii().trim_suffix(":") is "failed" | "failure" | "error" | "test failed"
+}
+
 pub spec fn have_own_ids(run: [Result]) -> Bool {
   every later in 0..run.size {
     every earlier in 0..later { run[earlier].id != run[later].id }

@@ -32,6 +32,8 @@ pub type Row {
   pub readonly cause: Cause?,
   // This is empty unless the test fails now.
   pub readonly headline: Headline,
+  // It's an old failure, but with no message to compare, nobody can tell whether its error changed.
+  pub readonly lacks_message: Bool,
   // Nothing in the runs says which of several namesakes this is.
   pub readonly has_shared_name: Bool,
   // Says which two runs the row is from.
@@ -51,12 +53,7 @@ pub type Row {
   // There's something to decide about each test that fails, or that ran before and doesn't now.
   claim (@cause is not none) == (@pair.is_now(:failed) or @pair.has_stopped())
   claim @new_key.id.name == @pair.id().name
-  claim @lacks_message() == (@category == :old_failure and not @pair.has_both_messages())
-
-// It fails in both runs with no message in either, so nobody can tell whether its error changed.
-pub fn Row.lacks_message(self) -> Bool {
-  @category == :old_failure and @cause is some(:error(kind)) and kind.pattern.is_empty()
-}
+  claim @lacks_message == (@category == :old_failure and not @pair.has_both_messages())
 
 pub spec fn have_different_keys(a: Row, b: Row) -> Bool {
   a.old_key != b.old_key
@@ -231,9 +228,11 @@ fn Row.new(
   error = error_of(pair.after, masks)
   own_key = RowKey { id: pair.id(), is_extra: old_ids.has(pair.id()) }
   old_key = if pair.before is some(earlier) { RowKey { id: earlier.id } } else { own_key }
+  category = category_of(pair, error == error_of(pair.before, masks))
   Row {
     pair,
-    category: category_of(pair, error == error_of(pair.before, masks)),
+    category,
+    lacks_message: category == :old_failure and not pair.has_both_messages(),
     cause: cause_of(pair, error),
     headline: if error is some(kind) { headline_of(pair.after, kind, masks) } else { Headline {} },
     has_shared_name: pair.has_name_in(shared),

@@ -197,7 +197,7 @@ pub fn Ground.applies_to(self, row: Row, decided: Decisions) -> Bool {
     :undecided_new => row.category == :new_failure and decided.about(row) is none
     :undecided_changed => row.category == :changed and decided.about(row) is none
     :undecided_stopped => row.pair.has_stopped() and decided.about(row) is none
-    :no_message => row.lacks_message() and decided.about(row) is none
+    :no_message => row.lacks_message and decided.about(row) is none
     :shared_name => has_undecided_old_error(row, decided) and row.has_shared_name
     :unconfirmed_rename => needs_confirming(row)
     :tolerated => decided.about(row) == :tolerated
@@ -209,5 +209,5 @@ pub fn Ground.applies_to(self, row: Row, decided: Decisions) -> Bool {
 
 // An error that was read in both runs is the same in each, and nobody has decided about it.
 fn has_undecided_old_error(row: Row, decided: Decisions) -> Bool {
-  row.category == :old_failure and not row.lacks_message() and decided.about(row) is none
+  row.category == :old_failure and not row.lacks_message and decided.about(row) is none
 }

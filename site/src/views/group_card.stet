@@ -61,7 +61,7 @@ view Doubts(group: Group) {
     <p class="needs-decision">
       <strong>"This group needs a decision."</strong>
       if @lacks_message {
-        " With no message in either run, nobody can tell whether a failure has changed."
+        " With no message, or just a word such as “Failed”, nobody can tell whether a failure has changed."
       }
       if @shares_name {
         " When tests share a name, the runs can't say whether it's the same one that failed before."
