@@ -263,3 +263,14 @@ test "one that says more carries over, whatever its output is" {
   )
   expect outcome(tab) == "Approved" and reasons(tab) == ["1 old failure carries over"]
 }
+
+test "a suite that crashed is listed, and the report around it isn't" {
+  passes = suite("C", "<testcase name='a'/>")
+  tab = open_with(
+    "<testsuites>{passes}</testsuites>",
+    "<testsuites errors='1'>{passes}\n<testsuite name='D' errors='1'/></testsuites>",
+  )
+  expect outcome(tab) == "Not approved yet"
+  expect tab.texts(css(".unread li"))
+    == [`Candidate, line 2: <testsuite name="D"> counts an error or a failure, but shows none`]
+}
