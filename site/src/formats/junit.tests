@@ -88,3 +88,63 @@ test "two errors outside any test can't be dismissed as one" {
 
 expect read("<testcase name='a' status='run' result='skipped'/>").results == [Result("a", :skipped)]
 expect read("<testcase name='a'/><![CDATA[FAIL b]]>").unread == [Unread { line: 1, text: "FAIL b" }]
+
+expect read("<testsuite failures='2'><testcase name='a'><failure/></testcase></testsuite>").unread
+  .is_empty()
+
+table Counts | text: Str                       | is_above_zero: Bool {
+  absent     | ""                              | false
+  zeros      | "errors='0' failures='00'"      | false
+  others     | "tests='3' skipped='1'"         | false
+  unknown    | "errors='' failures='-1'"       | false
+  errors     | "errors='1' failures='0'"       | true
+  failures   | "errors='0' failures=' 2 '"     | true
+  huge       | "errors='99999999999999999999'" | true
+}
+
+table Content | text: Str                                  | is_noticed: Bool {
+  passes      | "<testcase name='a' errors='1'/>"          | false
+  skips       | "<testcase name='a'><skipped/></testcase>" | false
+  output      | "<system-err>crashed</system-err>"         | false
+  breaks      | "<testcase name='a'><failure/></testcase>" | true
+  has_status  | "<testcase name='a' status='failed'/>"     | true
+  has_result  | "<testcase name='a' result='error'/>"      | true
+  stray_error | "<error>no database</error>"               | true
+}
+
+// Each piece of a report is on a line of its own.
+type Piece = open(is_plural: Bool, counts: Counts) | content(Content) | close
+data OpenSuite { tag: Text, line: Int, counts: Counts, is_explained: Bool = false }
+
+test "a suite is listed just if nothing inside it explains its counts" (pieces: List<Piece>) {
+  var lines = List<Text>(), unclosed = List<OpenSuite>(), wanted = List<(Int, Text)>()
+  for piece in pieces + List.filled(pieces.size, Piece.close) {
+    var is_noticed = false
+    match piece {
+      :open(is_plural, counts) => {
+        tag = if is_plural { "testsuites" } else { "testsuite" }
+        lines.push("<{tag} name='s{lines.size + 1}' {counts.text}>")
+        unclosed.push(OpenSuite { tag, line: lines.size, counts })
+      }
+      :content(content) => {
+        lines.push(content.text)
+        is_noticed = content.is_noticed
+      }
+      :close => {
+        suite = unclosed.pop() else continue
+        lines.push("</{suite.tag}>")
+        is_noticed = suite.counts.is_above_zero and not suite.is_explained
+        if is_noticed {
+          wanted.push((suite.line, "<{suite.tag} name=\"s{suite.line}\">"))
+        }
+      }
+    }
+
+    if is_noticed {
+      for edit outer in unclosed { outer.is_explained = true }
+    }
+  }
+
+  listed = read(lines.join("\n")).unread.filter(one => not one.text.starts_with("<error>"))
+  expect listed.map(one => (one.line, Text(one.text.cut_text(" counts").0))) == wanted
+}
