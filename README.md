@@ -9,7 +9,6 @@ The last release has failing tests, and so does today's candidate. This page pai
 
 Each of these is Approved today, so settle them before relying on an approval. The likeliest come first.
 
-3. **Should a JUnit suite's own counts be checked?** A new `<testsuite errors="1"/>` with nothing inside is passed over. It could be listed as not understood.
 4. **Should a passing test that moves to another browser or platform need confirming?** If Safari is dropped as Firefox is added, "Safari > login" is guessed to be renamed "Firefox > login", and taken on trust unless it was failing.
 5. **Should a dismissed line stay dismissed in the next candidate?** It goes by its text, so dismissing one bare `not ok` dismisses any number of later ones. It could last for just those two runs.
 7. **Should an indented line that may be a test or a message be listed as not understood?** Under a failure, `PENDING != SHIPPED` is a skipped test, so a change in it isn't a changed error. Under a failure or a skip, `b ... ok` is message text, so b isn't counted.
@@ -33,6 +32,7 @@ Ctrl+Z and Ctrl+Shift+Z undo and redo, back to the last reload or change of runs
 
 - **A JUnit test's name** is its enclosing suites, outermost first, then its class name, then its own, joined by " > ". That leaves out an empty part, a part equal to the next, and a suite that's just the class name with a dash and digits after it. The `<testsuites>` around a report isn't a suite.
 - **A JUnit test's status** is the worst that its tags, its `status` and its `result` give. An unknown word there is a skip.
+- **A JUnit suite that crashed** is listed as not understood, with its name. That's a `<testsuite>` or `<testsuites>` whose `errors` or `failures` is above zero, when nothing inside it, at any depth, failed or is listed. No other count is checked.
 - **A table's test** is named by its browser, platform, file, suite and class, in that order whatever the columns' order, and then its own name, joined by " > ". A title matches one of those five words once case, spaces, underscores, a leading "test" and a trailing "name" are set aside. Two columns that match one word both count, left first. An empty part, and a part equal to the next, are left out.
 - **A table's message** is every column, in order, whose title contains message, error, exception, failure, reason or detail, in any case. The paste screen names the columns that it ignored. A cell with the separator in it needs quotes, unless it's a message in the last column.
 - **A table's status** is in the first column titled status, result or outcome. If another of those gives a different one, or the row has cells beyond the titles, it's read and also listed as not understood. Blank cells there count only in a failure's row.
@@ -94,7 +94,7 @@ These are proved, in site/src/, for any text, any two lists of results and any d
 | Reading | Where |
 |-|-|
 | In a list, each line outside a block that may be a failure is a failed result, a compared part of one's message, or not understood. Telling which lines may be failures, and where a block ends, is only tested. | formats/plain_list |
-| A JUnit report has a result for each `<testcase>`. If it has a `<failure>` or an `<error>`, it has a failed result or a line that isn't understood. Finding its tags is only tested. | formats/junit |
+| A JUnit report has a result for each `<testcase>`. If it has a `<failure>`, an `<error>` or a suite that counts one, it has a failed result or a line that isn't understood. Finding its tags, reading a suite's counts and choosing which suites to list are only tested. | formats/junit |
 | No two results of a run have the same name and number. That it keeps all that its format's reader found is only tested. | formats/formats |
 
 | Comparing | Where, in rules/ |

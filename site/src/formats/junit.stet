@@ -12,10 +12,24 @@ fn read_tokens(source: Str, tokens: [Token]) -> Reading {
   claim result.results.size == tokens.count(token => token is :open(tag) and tag.name == "testcase")
   claim if tokens.any(opens_failure) { result.count(:failed) > 0 or not result.unread.is_empty() }
 
+  // Nor does one in which a suite counts an error or a failure.
+  claim if tokens.any(token => token is :open(tag) and counts_failures(tag)) {
+    result.count(:failed) > 0 or not result.unread.is_empty()
+  }
+
+  lines = scan.LineIndex(source)
   var found = Reading {}, suites = List<Text>(), case_end = 0
   for at, token in tokens {
     invariant every done in 0..min(max(at, case_end), tokens.size) {
       if opens_failure(tokens[done]) { found.count(:failed) > 0 or not found.unread.is_empty() }
+    }
+
+    invariant if tokens[..at].any(tells_of_failure) {
+      found.count(:failed) > 0 or not found.unread.is_empty() or tokens[at..].any(tells_of_failure)
+    }
+
+    if token is :open(tag) and counts_failures(tag) and not has_failure_inside(tokens[at + 1..]) {
+      found.unread.push(crashed_suite(lines, tag))
     }
 
     match token {
@@ -38,6 +52,41 @@ fn read_tokens(source: Str, tokens: [Token]) -> Reading {
 
 spec fn opens_failure(token: Token) -> Bool {
   token is :open(tag) and tag.name is "failure" | "error"
+}
+
+fn counts_failures(tag: Tag) -> Bool {
+  tag.name is "testsuite" | "testsuites"
+    and ["errors", "failures"].any(count => tag.get(count).trim().to_float() is some(n) and n > 0.0)
+}
+
+// Each of these leads to a failed result, or to a line that isn't understood.
+fn tells_of_failure(token: Token) -> Bool {
+  :open(tag) = token else return false
+  tag.name is "failure" | "error"
+    or counts_failures(tag)
+    or (tag.name == "testcase" and status_of(tag, []) == :failed)
+}
+
+// `following` starts just inside a tag. Suites nest, so the first closing tag may be another's.
+fn has_failure_inside(following: [Token]) -> Bool {
+  claim if result { following.any(tells_of_failure) }
+
+  var depth = 0
+  for token in following {
+    if tells_of_failure(token) { return true }
+    if token is :open(_) { depth += 1 } else if token is :close(_) { depth -= 1 }
+    if depth < 0 { break }
+  }
+
+  false
+}
+
+fn crashed_suite(lines: scan.LineIndex, tag: Tag) -> Unread {
+  name = if tag.get("name").is_blank() { "" } else { " name=\"{tag.get("name").trim()}\"" }
+  Unread {
+    line: lines.line_at(tag.offset),
+    text: "<{tag.name}{name}> counts an error or a failure, but shows none",
+  }
 }
 
 fn contents(following: [Token], tag: Tag) -> [Token] {
