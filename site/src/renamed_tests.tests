@@ -1,6 +1,6 @@
-// Which tests a decision about a renamed one covers in the next candidate.
-import test_tabs
-import ./page_helpers { change_candidate, open_with, outcome, press, reasons }
+// Which renames need confirming, and which tests a decision about a renamed one covers.
+import test_tabs { css }
+import ./page_helpers { change_candidate, counts, open_with, outcome, press, reasons }
 
 with test_tabs
 
@@ -41,4 +41,32 @@ test "a confirmed rename of one namesake doesn't fix it when another passes in i
   expect reasons(tab) == ["1 failing test's rename is unconfirmed"]
   change_candidate(tab, candidate)
   expect reasons(tab) == ["1 failure shares its name with another test"]
+}
+
+test "a test that's guessed to have moved to another browser waits for her word" {
+  set_time_limit(120s)
+  tab = open_with(
+    "Test,Browser,Result\nlogin,Safari,Passed",
+    "Test,Browser,Result\nlogin,Firefox,Passed",
+  )
+  expect outcome(tab) == "Not approved yet" and counts(tab) == ["Renamed 1"]
+  expect tab.texts(css(".waiting")) == ["Renames"]
+  tab.click("Copy report")
+  copied = tab.copied() else panic("the report was copied")
+  expect copied.split_text("\n\n")[2].lines() == [
+    "1 test's change of browser or platform is unconfirmed",
+    "- Firefox > login (renamed, probably renamed from Safari > login)",
+  ]
+
+  tab.click("1 test's change of browser or platform is unconfirmed")
+  expect tab.texts(css(".paired .warning")) == ["Other browser or platform"]
+  tab.click("Same test: Firefox > login")
+  expect outcome(tab) == "Approved"
+  tab.click("Different tests: Firefox > login")
+  expect outcome(tab) == "Not approved yet" and counts(tab) == ["Vanished 1", "Added 1"]
+}
+
+test "one that has moved to another file doesn't" {
+  tab = open_with("Test,File,Result\nlogin,a.js,Passed", "Test,File,Result\nlogin,b.js,Passed")
+  expect outcome(tab) == "Approved" and counts(tab) == ["Renamed 1"]
 }
