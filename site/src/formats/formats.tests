@@ -1,6 +1,7 @@
 import ../rules/decisions { Decisions }
 import ../rules/helpers { rows_of }
 import ../rules/masks { Mask }
+import ../rules/pairs { Rename }
 import ../rules/results { Status }
 import ../rules/rows { Category }
 import ../rules/verdict { Ground, judge }
@@ -317,4 +318,49 @@ test "a space that isn't ASCII is no message, and no line to understand" {
   }
 
   expect read("{space}\nFaIL a\n{space}") == read("FAIL a")
+}
+
+// Where a table's test ran.
+data Place { browser: Cell, platform: Cell, file: Cell }
+
+table Cell  | text: Str {
+  no_column | ""
+  blank     | " "
+  first     | "one"
+  second    | "two"
+}
+
+fn Place.run(self, name: Str, status: Status) -> List<results.Result> {
+  columns = [("Browser", @browser), ("test_platform", @platform), ("File", @file)].filter(
+    column => column.1 != :no_column
+  )
+  titles = columns.map(column => ",{column.0}").join("")
+  cells = columns.map(column => ",{column.1.text}").join("")
+  read("Test,Result{titles}\n{name},{status.name}{cells}\nother,passed").results
+}
+
+test "a guess withholds approval just if the test was failing, or its browser or platform differs" (
+  was: Place,
+  now: Place,
+) {
+  is_moved = was.browser.text.trim() != now.browser.text.trim()
+    or was.platform.text.trim() != now.platform.text.trim()
+  for old_status in Status.all {
+    for new_status in Status.all {
+      before = was.run("logs in with a long password", old_status)
+      after = now.run("logs in with a very long password", new_status)
+      for is_confirmed in [false, true] {
+        var answers = Map<Rename, Bool>()
+        if is_confirmed {
+          answers[Rename { from: before[0].id, to: after[0].id }] = true
+        }
+
+        all = rows.compare(before, after, Map.of_pairs([(0, 0), (1, 1)]), answers, [], "")
+        var decided = Decisions()
+        decided.decide(all, :tolerated)
+        expect (judge(all, decided, answers, 0).outcome == :approved)
+          == (is_confirmed or not (is_moved or old_status == :failed))
+      }
+    }
+  }
 }
