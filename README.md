@@ -9,7 +9,6 @@ The last release has failing tests, and so does today's candidate. This page pai
 
 Each of these is Approved today, so settle them before relying on an approval. The likeliest come first.
 
-4. **Should a passing test that moves to another browser or platform need confirming?** If Safari is dropped as Firefox is added, "Safari > login" is guessed to be renamed "Firefox > login", and taken on trust unless it was failing.
 5. **Should a dismissed line stay dismissed in the next candidate?** It goes by its text, so dismissing one bare `not ok` dismisses any number of later ones. It could last for just those two runs.
 7. **Should an indented line that may be a test or a message be listed as not understood?** Under a failure, `PENDING != SHIPPED` is a skipped test, so a change in it isn't a changed error. Under a failure or a skip, `b ... ok` is message text, so b isn't counted.
 8. **Is `FAIL cart: pays` a test with no message?** It's read as "cart", failing with "pays", so it carries over with no decision. A bar or a tab could be required before a message.
@@ -34,6 +33,7 @@ Ctrl+Z and Ctrl+Shift+Z undo and redo, back to the last reload or change of runs
 - **A JUnit test's status** is the worst that its tags, its `status` and its `result` give. An unknown word there is a skip.
 - **A JUnit suite that crashed** is listed as not understood, with its name. That's a `<testsuite>` or `<testsuites>` whose `errors` or `failures` is above zero, when nothing inside it, at any depth, failed or is listed. No other count is checked.
 - **A table's test** is named by its browser, platform, file, suite and class, in that order whatever the columns' order, and then its own name, joined by " > ". A title matches one of those five words once case, spaces, underscores, a leading "test" and a trailing "name" are set aside. Two columns that match one word both count, left first. An empty part, and a part equal to the next, are left out.
+- **A table's browser and platform** are what its columns for those two words hold. A blank cell, or a run with no such column, has none, and that differs from any that's given. If either differs between a guessed rename's two tests, it withholds approval until it's confirmed or rejected, whatever their statuses. One that was also failing is counted only under that reason.
 - **A table's message** is every column, in order, whose title contains message, error, exception, failure, reason or detail, in any case. The paste screen names the columns that it ignored. A cell with the separator in it needs quotes, unless it's a message in the last column.
 - **A table's status** is in the first column titled status, result or outcome. If another of those gives a different one, or the row has cells beyond the titles, it's read and also listed as not understood. Blank cells there count only in a failure's row.
 - **In a list, an indented `ok` or `not ok` result** is inside the next such result that's indented less. Its name is that result's whole name, " > ", and its own. If none follows, it keeps its name. The enclosing line is a result too, and other kinds of line keep their names.
@@ -81,7 +81,7 @@ Masking is a guess from a detail's shape. The **Masks** tab shows what it hid in
 
 The owner has accepted the first three of these choices.
 
-- **What else withholds approval?** Besides an undecided new failure: an undecided changed failure, an undecided test that ran before and is now skipped or missing, an unconfirmed rename of a test that was failing, a pasted line that wasn't understood and hasn't been dismissed, or a candidate in which nothing ran. An old failure doesn't, unless it's marked blocking, or is undecided and has a shared name, or no message in one run or both, since nobody can then tell whether it's the same failure. A guessed rename of a test that wasn't failing is taken on trust.
+- **What else withholds approval?** Besides an undecided new failure: an undecided changed failure, an undecided test that ran before and is now skipped or missing, an unconfirmed rename of a test that was failing or whose browser or platform differs, a pasted line that wasn't understood and hasn't been dismissed, or a candidate in which nothing ran. An old failure doesn't, unless it's marked blocking, or is undecided and has a shared name, or no message in one run or both, since nobody can then tell whether it's the same failure. Any other guessed rename is taken on trust.
 - **What's a different kind of error?** Any difference that's left once stack traces, spacing and masked details are taken out. So "got 404" and "got 500" differ, unless you mask all numbers.
 - **How long does a decision last?** It's kept for each test. A test that joins a tolerated group is undecided, and so is a tolerated one whose error or category changes, or whose name is shared when a run changes. Only two runs are ever compared, so a test that one candidate adds and the next drops leaves no trace, unless it was marked blocking.
 - **Which name is a renamed test's decision for?** Blocking is for both of the names that it had when it was marked. Tolerating a failure is for the name that failed, so a later failure under the former name is undecided. Tolerating a skip is for that pair of names.
@@ -125,6 +125,7 @@ These are proved, in site/src/, for any text, any two lists of results and any d
 | The release is blocked just when a test in a group is marked blocking, or the candidate fails, skips or lacks a test that has a block. It's approved just when it isn't blocked and nothing above withholds it. So an undecided new failure always prevents approval. | verdict, blocking |
 | Once a test is marked blocking, any later runs are blocked unless it passes there, under a name that it had or a confirmed rename. This is proved for a review with that one decision. | verdict |
 | In an approved release, each failing test is tolerated or is known to have failed before, with a message in both runs, and each that stopped running is tolerated. | verdict |
+| In an approved release, no guessed rename joins two browsers or two platforms. Reading those from a table is only tested. | verdict |
 | In an approved release, each failure with a shared name was tolerated for runs with the same fingerprint, a SHA-256 of their two texts. Tolerating a test covers an undecided one in runs with another fingerprint only if the name is shared in neither. Making the fingerprint is only tested. | verdict, decisions |
 
 The rest is only tested:

@@ -61,7 +61,7 @@ pub fn go_to_reason(ground: Ground) {
     :unread_lines => Window.focus("unread")
     :fixed => show_category(:fixed)
     :nothing_ran => show_category(:skipped)
-    :unconfirmed_rename => {
+    :unconfirmed_rename | :unconfirmed_move => {
       @tab = :renames
       Window.scroll_to("work")
     }

@@ -24,7 +24,7 @@ fn opening() -> List<Text> {
 
 fn paragraph_on(reason: Reason) -> List<Text> {
   var lines: List<Text> = [wording.reason(reason)]
-  if reason.ground is :fixed | :unconfirmed_rename {
+  if reason.ground is :fixed | :unconfirmed_rename | :unconfirmed_move {
     // Tests that pass are in no group.
     for row in desk.all_rows {
       if reason.ground.applies_to(row, desk.decided) { lines.push("- {name_of(row)}") }

@@ -19,6 +19,10 @@ pub fn reason(given: Reason) -> Text {
       ("failure shares its name with another test", "failures share their names with other tests")
     :unconfirmed_rename =>
       ("failing test's rename is unconfirmed", "failing tests' renames are unconfirmed")
+    :unconfirmed_move => (
+      "test's change of browser or platform is unconfirmed",
+      "tests' changes of browser or platform are unconfirmed",
+    )
     :unread_lines => ("pasted line wasn't understood", "pasted lines weren't understood")
     :nothing_ran => return "No test ran in the candidate"
     :tolerated => ("test is tolerated", "tests are tolerated")

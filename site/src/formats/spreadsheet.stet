@@ -1,6 +1,6 @@
 // Reads CSV, or cells that were copied from a spreadsheet.
 import csv
-import ../rules/results { Result, Status }
+import ../rules/results { Result, Status, Target }
 import ./headings
 import ./reading { Column, Reading, Unread }
 
@@ -22,6 +22,8 @@ pub type Layout {
   other_statuses: List<Int> = [],
   messages: List<Int>,
   scopes: List<Int> = [],
+  browsers: List<Int> = [],
+  platforms: List<Int> = [],
 }
 
 // Returns none unless the first line is a header, or has a status in one of its first two cells.
@@ -71,12 +73,18 @@ fn named_layout(titles: [Text], separator: csv.Separator) -> Layout? {
     status,
     other_statuses: statuses[1..],
     messages: columns_where(titles, is_message_title),
-    scopes: scope_words.flat_map(word => columns_where(titles, title => stem_of(title) == word)),
+    scopes: scope_words.flat_map(word => columns_for(titles, word)),
+    browsers: columns_for(titles, "browser"),
+    platforms: columns_for(titles, "platform"),
   }
 }
 
 fn columns_titled(titles: [Text], names: [Str]) -> List<Int> {
   columns_where(titles, title => names.has(title.lower_ascii().replace("_", " ")))
+}
+
+fn columns_for(titles: [Text], scope_word: Str) -> List<Int> {
+  columns_where(titles, title => stem_of(title) == scope_word)
 }
 
 fn columns_where(titles: [Text], matches: fn(Str) -> Bool) -> List<Int> {
@@ -126,12 +134,17 @@ fn Layout.result_in(self, cells: [Text]) -> Result? {
   status = try reading.status_named(try cells.get(@status))
   name = (try cells.get(@name)).trim()
   if name.is_empty() { return none }
-  parts = (@scopes + [@name]).map(at => Text(cells.get(at)?.trim() else ""))
-  Result.of_parts(
-    reading.joined_name(parts),
+  found = Result.of_parts(
+    name_in(cells, @scopes + [@name]),
     status,
     @messages.map(at => Text(@message_at(cells, at).trim())),
   )
+  target = Target { browser: name_in(cells, @browsers), platform: name_in(cells, @platforms) }
+  Result { ..found, target }
+}
+
+fn name_in(cells: [Text], columns: [Int]) -> Text {
+  reading.joined_name(columns.map(at => Text(cells.get(at)?.trim() else "")))
 }
 
 // Whether a row has a second status that differs, or a cell that may have spilled into the next.

@@ -101,6 +101,11 @@ fn Scoped.title(self) -> Text {
   @spelling.text.replace("%", if @is_upper { @scope.name.upper_ascii() } else { @scope.name })
 }
 
+fn scope_in(drawn: [Scoped], scope: Scope) -> Text {
+  matching = drawn.filter(one => one.scope == scope and one.spelling.is_match)
+  reading.joined_name(matching.map(one => Text(one.cell.text.trim())))
+}
+
 test "a test is named by every column that says where it ran" (left: [Scoped], right: [Scoped]) {
   header = left.map(one => one.title()) + ["name", "status"] + right.map(one => one.title())
   row = left.map(one => one.cell.text) + ["a", "pass"] + right.map(one => one.cell.text)
@@ -116,7 +121,8 @@ test "a test is named by every column that says where it ran" (left: [Scoped], r
     }
   }
 
-  expect found.results == [Result(name, :passed)]
+  target = Target { browser: scope_in(drawn, :browser), platform: scope_in(drawn, :platform) }
+  expect found.results == [Result { ..Result(name, :passed), target }]
   expect found.ignored_columns.map(ignored => ignored.title)
     == drawn.filter(one => not one.spelling.is_match).map(one => one.title())
 }

@@ -15,6 +15,9 @@ pub fn TestId.label(self) -> Text {
   if @repeat == 0 { @name } else { "{@name} (#{@repeat + 1})" }
 }
 
+// What a table says that a test ran on.
+pub data Target { browser: Text = "", platform: Text = "" }
+
 // `message` is what's shown. `error_parts` has the parts of it that are compared, such as each of a
 // table's cells, so that what's in one can't hide another. A block's error also has an `outline`.
 pub data Result {
@@ -23,6 +26,7 @@ pub data Result {
   message: Text,
   error_parts: List<Text>,
   outline: Outline? = none,
+  target: Target = Target {},
 }
 
 pub fn Result.new(name: Str, status: Status, message: Str = "") -> Result {

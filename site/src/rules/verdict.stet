@@ -1,7 +1,7 @@
 // Decides whether the candidate may be released, and why.
 import ./blocking { Hold }
 import ./decisions { Decisions }
-import ./pairs { Answers }
+import ./pairs { Answers, Pair }
 import ./rows { Row }
 
 pub table Outcome | label: Str {
@@ -19,6 +19,7 @@ pub table Ground     | allows: Outcome {
   no_message         | :on_hold
   shared_name        | :on_hold
   unconfirmed_rename | :on_hold
+  unconfirmed_move   | :on_hold
   unread_lines       | :on_hold
   nothing_ran        | :on_hold
   tolerated          | :approved
@@ -29,8 +30,12 @@ pub table Ground     | allows: Outcome {
 pub data Reason { key ground: Ground, count: Int }
 pub data Verdict { outcome: Outcome, reasons: List<Reason>, holds: List<Hold> }
 
-// If this guess is wrong, then a failing test has vanished, and an old failure may be a new one.
-pub fn needs_confirming(row: Row) -> Bool { row.pair.tie == :guessed and row.pair.was(:failed) }
+// Why a guess about this pair can't be taken on trust. If it's wrong, then a failing test has
+// vanished and an old failure may be a new one, or else a browser or a platform is no longer tested.
+pub fn doubt_about(pair: Pair) -> Ground? {
+  if pair.was(:failed) { return :unconfirmed_rename }
+  if pair.before?.target != pair.after?.target { :unconfirmed_move } else { none }
+}
 
 // `unread_lines` counts the pasted lines that weren't understood, and haven't been waved through.
 pub fn judge(all: [Row], decided: Decisions, answers: Answers, unread_lines: Size) -> Verdict {
@@ -75,6 +80,11 @@ pub fn judge(all: [Row], decided: Decisions, answers: Answers, unread_lines: Siz
         decided.about(row) == :tolerated
       }
     }
+  }
+
+  // Nor by a guess that a test on one browser or platform is a test on another.
+  claim if result.outcome == :approved {
+    every row in all { row.pair.tie != :guessed or row.pair.before?.target == row.pair.after?.target }
   }
 
   prove every row in all { is_settled(row, decided) == is_unopposed(row, decided) } by {
@@ -133,7 +143,8 @@ spec fn is_settled(row: Row, decided: Decisions) -> Bool {
     none => not needs_decision
   }
 
-  is_accepted and not (row.pair.was(:failed) and row.pair.tie == :guessed)
+  is_doubtful = row.pair.was(:failed) or row.pair.before?.target != row.pair.after?.target
+  is_accepted and not (is_doubtful and row.pair.tie == :guessed)
 }
 
 spec fn is_unopposed(row: Row, decided: Decisions) -> Bool {
@@ -199,7 +210,7 @@ pub fn Ground.applies_to(self, row: Row, decided: Decisions) -> Bool {
     :undecided_stopped => row.pair.has_stopped() and decided.about(row) is none
     :no_message => row.lacks_message and decided.about(row) is none
     :shared_name => has_undecided_old_error(row, decided) and row.has_shared_name
-    :unconfirmed_rename => needs_confirming(row)
+    :unconfirmed_rename | :unconfirmed_move => row.pair.tie == :guessed and doubt_about(row.pair) == self
     :tolerated => decided.about(row) == :tolerated
     :old_failure => has_undecided_old_error(row, decided) and not row.has_shared_name
     :fixed => row.category == :fixed

@@ -13,7 +13,7 @@ import ./picker { Choice, Picker }
 // Those that the verdict depends on come first.
 live paired = desk.all_rows
   .filter(row => row.pair.rename() is not none)
-  .sorted_by(row => not row.pair.was(:failed))
+  .sorted_by(row => verdict.doubt_about(row.pair) is none)
 
 live gone = desk.all_rows.filter(row => row.category == :vanished)
 live newcomers = desk.all_rows.filter(row => row.pair.before is none)
@@ -26,7 +26,8 @@ pub view RenameList() {
         <hgroup>
           <h2>"Paired under a new name"</h2>
           <p>
-            "These are guessed from the names. If the test was failing, the verdict waits for your word."
+            "These are guessed from the names. If the test was failing, or its browser or platform "
+            "differs, the verdict waits for your word."
           </p>
         </hgroup>
         if @guesses.size > 1 {
@@ -48,7 +49,11 @@ view PairedTest(row: Row) {
   rename = row.pair.rename() else return
 
   <NameChange from={rename.from.label()} to={rename.to.label()}/>
-  if verdict.needs_confirming(row) { <span class="badge warning">"Was failing"</span> }
+  if row.pair.tie == :guessed and verdict.doubt_about(row.pair) is some(doubt) {
+    <span class="badge warning">
+      if doubt == :unconfirmed_move { "Other browser or platform" } else { "Was failing" }
+    </span>
+  }
   <CategoryBadge category={row.category}/>
   <button
     class="small"
