@@ -15,3 +15,36 @@ test "dismissing one bare line doesn't dismiss those in the next candidate" {
   expect outcome(tab) == "Not approved yet"
   expect tab.texts(css(".unread li")) == ["Candidate, line 2: not ok", "Candidate, line 3: not ok"]
 }
+
+test "a dismissal outlasts a change just if both texts stay the same" {
+  set_time_limit(120s)
+  (release, candidate) = ("PASS a\nnot ok", "PASS a\nPASS b\nnot ok")
+  (field, text) = each(
+    ("Last release's name", "v1"),
+    ("Candidate's name", "rc2"),
+    ("Last release's results", "{release}\n# again"),
+    ("Candidate's results", "{candidate}\nPASS c"),
+  )
+  tab = open_with(release, candidate)
+  tab.click("These aren't test results")
+  tab.click("Edit runs")
+  earlier = tab.value(field)
+  tab.type(field, text)
+  tab.click("Compare")
+  expect tab.count(css(".unread li")) == if field.ends_with("name") { 0 } else { 2 }
+
+  tab.click("Edit runs")
+  tab.type(field, earlier)
+  tab.click("Compare")
+  expect outcome(tab) == "Approved"
+}
+
+test "what an earlier version dismissed lapses, and the rest of its review is kept" {
+  tab = open_with("PASS a", "PASS a\nnot ok")
+  wait(1s)
+  tab.store_file("desk/review", `{"work":{"masks":[],"dismissed_lines":["not ok"]}}`.bytes)
+  tab.reload()
+  expect reasons(tab) == ["1 pasted line wasn't understood"]
+  tab.click("Copy report")
+  expect tab.copied()?.ends_with("Masked: nothing\n") == true
+}
