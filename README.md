@@ -9,7 +9,6 @@ The last release has failing tests, and so does today's candidate. This page pai
 
 Each of these is Approved today, so settle them before relying on an approval. The likeliest come first.
 
-5. **Should a dismissed line stay dismissed in the next candidate?** It goes by its text, so dismissing one bare `not ok` dismisses any number of later ones. It could last for just those two runs.
 7. **Should an indented line that may be a test or a message be listed as not understood?** Under a failure, `PENDING != SHIPPED` is a skipped test, so a change in it isn't a changed error. Under a failure or a skip, `b ... ok` is message text, so b isn't counted.
 8. **Is `FAIL cart: pays` a test with no message?** It's read as "cart", failing with "pays", so it carries over with no decision. A bar or a tab could be required before a message.
 9. **Should a failure be looked for in a comment, in the block of a passing or skipped test, or after PASS or SKIP?** `# of items ... FAILED` is a comment, a block's `not ok` is only output, and `PASS payment: failed` is a pass. Listing them would list harmless lines too.
@@ -84,6 +83,7 @@ The owner has accepted the first three of these choices.
 - **What else withholds approval?** Besides an undecided new failure: an undecided changed failure, an undecided test that ran before and is now skipped or missing, an unconfirmed rename of a test that was failing or whose browser or platform differs, a pasted line that wasn't understood and hasn't been dismissed, or a candidate in which nothing ran. An old failure doesn't, unless it's marked blocking, or is undecided and has a shared name, or no message in one run or both, since nobody can then tell whether it's the same failure. Any other guessed rename is taken on trust.
 - **What's a different kind of error?** Any difference that's left once stack traces, spacing and masked details are taken out. So "got 404" and "got 500" differ, unless you mask all numbers.
 - **How long does a decision last?** It's kept for each test. A test that joins a tolerated group is undecided, and so is a tolerated one whose error or category changes, or whose name is shared when a run changes. Only two runs are ever compared, so a test that one candidate adds and the next drops leaves no trace, unless it was marked blocking.
+- **How long does a dismissal last?** It holds just for the two texts that it was made for. So a reload keeps it, as does renaming a run, or comparing the same two texts again. Those that an earlier version saved have lapsed.
 - **Which name is a renamed test's decision for?** Blocking is for both of the names that it had when it was marked. Tolerating a failure is for the name that failed, so a later failure under the former name is undecided. Tolerating a skip is for that pair of names.
 - **What about decisions that an earlier version of the page saved?** Blocking ones are kept. A tolerated one is kept if it covers a test on the desk when this version first opens, unless it was made for other runs and may be a copy from a renamed test. The oldest don't record their runs, so those lapse if the name is shared.
 
@@ -117,6 +117,7 @@ These are proved, in site/src/, for any text, any two lists of results and any d
 | A tolerated test stays so in later runs if those and its keys are the same, and its name is shared in neither. | decisions |
 | A blocking test blocks in any later runs, under either of its keys, for as long as it fails, or ran in the last release and doesn't now, or until it's decided again. | decisions |
 | Marking a test blocking puts a block on its name and number, and on no other but its former name. Lifting a block tolerates nothing, and changes no other decision. Which blocks end when a test is decided again is only tested, as is finding a renamed test's two names in what an earlier version saved. | decisions |
+| No line starts out dismissed. Dismissing lines covers just those, and just for runs with that fingerprint. | dismissals |
 | Taking over an earlier version's decisions tolerates nothing more, and changes no blocking. Which of them it keeps is only tested. | decisions |
 
 | The verdict | Where, in rules/ |

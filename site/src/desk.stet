@@ -22,15 +22,15 @@ pub live decided = saved.work.decisions
 pub live release = formats.read(saved.pasted.release.text)
 pub live candidate = formats.read(saved.pasted.candidate.text)
 
+live fingerprint = saved.pasted.fingerprint()
+
 pub live release_unread =
-  @release.unread.filter(line => not saved.work.dismissed_lines.has(line.text))
+  @release.unread.filter(line => not saved.work.dismissals.cover(@fingerprint, line.text))
 
 pub live candidate_unread =
-  @candidate.unread.filter(line => not saved.work.dismissed_lines.has(line.text))
+  @candidate.unread.filter(line => not saved.work.dismissals.cover(@fingerprint, line.text))
 
 pub live unread_count = @release_unread.size + @candidate_unread.size
-
-live fingerprint = saved.pasted.fingerprint()
 
 live setting = Setting {
   fingerprint: @fingerprint,
@@ -93,5 +93,5 @@ pub fn set_mask(mask: Mask, is_on: Bool) {
 
 pub fn dismiss_unread() {
   texts = (@release_unread + @candidate_unread).map(line => line.text)
-  revise(it => it.dismissed_lines.extend(texts))
+  revise(it => it.dismissals.add(@fingerprint, texts))
 }

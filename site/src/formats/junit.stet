@@ -94,8 +94,7 @@ fn contents(following: [Token], tag: Tag) -> [Token] {
   following[..end else panic("every tag is closed")]
 }
 
-// A suite can fail to set up, in which case none of its tests is listed. A line is dismissed by its
-// text, so that has the error in it.
+// A suite can fail to set up, in which case none of its tests is listed.
 fn stray_failure(source: Str, tag: Tag, inside: [Token]) -> Unread {
   Unread {
     line: scan.position(source, tag.offset).line,

@@ -26,7 +26,9 @@ pub fn Outline.masked(self, enabled: [Mask]) -> Headline {
 }
 
 // What the leading entry says, if nothing else is compared.
-pub fn Outline.sole_text(self) -> Str? { if @rest.is_empty() { text_of(@leading_entry) } else { none } }
+pub fn Outline.sole_text(self) -> Str? {
+  if @rest.is_empty() { text_of(@leading_entry) } else { none }
+}
 
 fn find_entry(entries: [Text], name: Str) -> Int? {
   entries.find_where(entry => entry.cut(':').0.trim() == name and not text_of(entry).is_empty())

@@ -45,7 +45,8 @@ pub fn Result.gist(self) -> Text {
 // Whether its message says more than that it failed.
 pub fn Result.has_message(self) -> Bool {
   claim if result {
-    not @gist().is_empty() and @gist().lower_ascii() is not "failed" | "failure" | "error" | "test failed"
+    not @gist().is_empty()
+      and @gist().lower_ascii() is not "failed" | "failure" | "error" | "test failed"
   }
 
   not is_bare(@gist()) and not (@outline?.sole_text() is some(text) and is_bare(text))
@@ -53,7 +54,8 @@ pub fn Result.has_message(self) -> Bool {
 
 // A JUnit error that has only a type is read with a colon after it.
 fn is_bare(text: Str) -> Bool {
-  text.is_empty() or text.lower_ascii().trim_suffix(":") is "failed" | "failure" | "error" | "test failed"
+  text.is_empty()
+    or text.lower_ascii().trim_suffix(":") is "failed" | "failure" | "error" | "test failed"
 }
 
 pub spec fn have_own_ids(run: [Result]) -> Bool {

@@ -1,7 +1,9 @@
 // All that the tester has done with a comparison. It's one value, to be saved and undone as a
 // whole.
+import json { Json }
 import ./confirmations { Occasions }
 import ./decisions { Decisions }
+import ./dismissals { Dismissals }
 import ./groups { Grouping }
 import ./masks { Mask }
 import ./pairs { Answers }
@@ -12,5 +14,8 @@ pub data Review {
   occasions: Occasions = Occasions(),
   grouping: Grouping = Grouping(),
   decisions: Decisions = Decisions(),
-  dismissed_lines: Set<Text> = Set(),
+  dismissals: Dismissals = Dismissals(),
 }
+
+// An earlier version didn't save which runs its dismissals were for.
+pub Review is Json { removed = ["dismissed_lines"] }

@@ -31,7 +31,8 @@ pub data Reason { key ground: Ground, count: Int }
 pub data Verdict { outcome: Outcome, reasons: List<Reason>, holds: List<Hold> }
 
 // Why a guess about this pair can't be taken on trust. If it's wrong, then a failing test has
-// vanished and an old failure may be a new one, or else a browser or a platform is no longer tested.
+// vanished and an old failure may be a new one, or else a browser or a platform is no longer
+// tested.
 pub fn doubt_about(pair: Pair) -> Ground? {
   if pair.was(:failed) { return :unconfirmed_rename }
   if pair.before?.target != pair.after?.target { :unconfirmed_move } else { none }
@@ -84,7 +85,9 @@ pub fn judge(all: [Row], decided: Decisions, answers: Answers, unread_lines: Siz
 
   // Nor by a guess that a test on one browser or platform is a test on another.
   claim if result.outcome == :approved {
-    every row in all { row.pair.tie != :guessed or row.pair.before?.target == row.pair.after?.target }
+    every row in all {
+      row.pair.tie != :guessed or row.pair.before?.target == row.pair.after?.target
+    }
   }
 
   prove every row in all { is_settled(row, decided) == is_unopposed(row, decided) } by {
@@ -210,7 +213,8 @@ pub fn Ground.applies_to(self, row: Row, decided: Decisions) -> Bool {
     :undecided_stopped => row.pair.has_stopped() and decided.about(row) is none
     :no_message => row.lacks_message and decided.about(row) is none
     :shared_name => has_undecided_old_error(row, decided) and row.has_shared_name
-    :unconfirmed_rename | :unconfirmed_move => row.pair.tie == :guessed and doubt_about(row.pair) == self
+    :unconfirmed_rename | :unconfirmed_move =>
+      row.pair.tie == :guessed and doubt_about(row.pair) == self
     :tolerated => decided.about(row) == :tolerated
     :old_failure => has_undecided_old_error(row, decided) and not row.has_shared_name
     :fixed => row.category == :fixed

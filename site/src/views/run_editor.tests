@@ -74,7 +74,7 @@ test "a line that wasn't understood withholds approval until it's dismissed" {
   tab.click("These aren't test results")
   expect outcome(tab) == "Approved"
   change_candidate(tab, "PASS a\nFIAL b\nFIAL c")
-  expect tab.texts(css(".unread li")) == ["Candidate, line 3: FIAL c"]
+  expect tab.texts(css(".unread li")) == ["Candidate, line 2: FIAL b", "Candidate, line 3: FIAL c"]
 }
 
 test "so does one in the last release" {
