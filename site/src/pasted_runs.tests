@@ -274,3 +274,12 @@ test "a suite that crashed is listed, and the report around it isn't" {
   expect tab.texts(css(".unread li"))
     == [`Candidate, line 2: <testsuite name="D"> counts an error or a failure, but shows none`]
 }
+
+test "a change in a message's line that starts with PENDING is a changed error" {
+  tab = open_with(
+    "FAIL t\n  bad state\n  PENDING != SHIPPED",
+    "FAIL t\n  bad state\n  PENDING != CANCELLED",
+  )
+  expect outcome(tab) == "Not approved yet" and counts(tab) == ["Changed 1"]
+  expect tab.texts(css(".run-title small")) == ["1 result", "1 result"]
+}
