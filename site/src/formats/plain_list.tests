@@ -268,3 +268,31 @@ test "the tests after a failure are no part of its error" (drawn: List<(Depth, F
 
   expect errors_in(read(lines.join("\n")))[0] == errors_in(read(failure))[0]
 }
+
+const everyday: List<Text> = [
+  "OK", "SUCCESS", "PENDING", "DISABLED", "BLOCKED", "IGNORED", "UNTESTED",
+]
+
+test "under a failure, a line that starts with an everyday word is compared, as is the next" {
+  above = each(
+    "FAIL t",
+    "not ok 1 - t\n  bad state\n",
+    "t ... FAILED\n  1..5",
+    "not ok 1 - t\n  ---\n  code: 5\n  ...",
+    "PASS s\n FAIL t | boom",
+  )
+  (word, rest) = (each(everyday), each("", " != SHIPPED", ": 3 orders", " orders ... FAILED"))
+  found = read("{above}\n  {word}{rest}\n  in shop\nPASS c")
+  expect found.results.map(one => one.id.name).filter(name => name != "s") == ["t", "c"]
+  expect errors_in(found)[0].contains("{word}{rest} in shop") and found.unread.is_empty()
+}
+
+test "anywhere else it's a test, as is any other status under a failure" {
+  (above, start) = each(
+    everyday.flat_map(
+      word => ["FAIL t\n", "PASS t\n  ", "SKIP t\n  "].map(lead => (Text(lead), word))
+    ) + ["ok", "ok 2 -", "PASS", "SKIP", "[OK]", "✓"].map(word => (Text("FAIL t\n  "), Text(word)))
+  )
+  found = read("{above}{start} b")
+  expect found.results.map(one => one.id.name) == ["t", "b"] and found.unread.is_empty()
+}
