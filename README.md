@@ -9,7 +9,7 @@ The last release has failing tests, and so does today's candidate. This page pai
 
 Each of these is Approved today, so settle them before relying on an approval. The likeliest come first.
 
-7. **Should an indented line that may be a test or a message be listed as not understood?** Under a failure, `PENDING != SHIPPED` is a skipped test, so a change in it isn't a changed error. Under a failure or a skip, `b ... ok` is message text, so b isn't counted.
+7. **Should an indented line that may be a test or a message be listed as not understood?** Under a failure or a skip, `b ... ok` is message text, so b isn't counted.
 8. **Is `FAIL cart: pays` a test with no message?** It's read as "cart", failing with "pays", so it carries over with no decision. A bar or a tab could be required before a message.
 9. **Should a failure be looked for in a comment, in the block of a passing or skipped test, or after PASS or SKIP?** `# of items ... FAILED` is a comment, a block's `not ok` is only output, and `PASS payment: failed` is a pass. Listing them would list harmless lines too.
 10. **Is a number after "status" an error code?** `status #1045` and `status #2013` are masked alike, since only err, error, errno and code count.
@@ -40,6 +40,7 @@ Ctrl+Z and Ctrl+Shift+Z undo and redo, back to the last reload or change of runs
 - **In a list, an indented block** from `---` to `...` belongs to the result above it, whatever its status. Its `duration_ms`, `location` and `stack` entries are no part of the kind of error, and its other entries are. A failing test's dialog shows them all.
 - **A block's `error` entry, or else its `message` entry,** leads its group's title, on the page and in the report, without its key, enclosing quotes or `|-`. The other compared entries follow after " · ", with any text from outside the block, and are quieter on the page. Only the leading text counts toward a suggested join, though all of it makes the kind of error. An entry with no text doesn't lead, and an escape inside quotes is shown as it's written.
 - **In a list, a failure that's indented under a passing or skipped test** is a result of its own. Under a failing test, a line such as `b ... FAILED` is part of the message, unless it starts as a test does, with `FAIL` or `not ok`. If that part isn't compared, being in a traceback or beside pytest's `E` lines, it's also listed as not understood.
+- **Under a failure, an indented line that starts with OK, SUCCESS, PENDING, DISABLED, BLOCKED, IGNORED or UNTESTED** is part of the message, which ends at the next test. A lowercase `ok` line is a test, and so is `[OK] b`.
 - **These aren't understood either:** a line that looks like a pass or a skip but may have another status, such as `OK button closes: failed` or `pays SKIPPED (gateway not OK)`, and any text outside a JUnit report's tags.
 - **A failure has no message** if all that's compared of it is "Failed", "Failure", "Error" or "Test failed", in any case. That includes a block's one compared `error` or `message` entry, and the word with a colon after it, which is how a JUnit `type` alone is read. A test's `<system-out>` is never compared.
 

@@ -75,6 +75,12 @@ pub fn is_plainly_test(line: Str) -> Bool {
   tap_heading(line) is not none or (loud_status(word) is not none and not word.contains("ERROR"))
 }
 
+// A failure's message may have a line such as "PENDING != SHIPPED".
+pub fn is_test_under(status: Status, line: Str) -> Bool {
+  is_plainly_test(line)
+    and not (status == :failed and everyday_words.has(first_word(line).trim_end_chars(brackets)))
+}
+
 // A status in capitals, or a tick or a cross, which is unlikely to be just a word in a sentence.
 fn loud_status(word: Str) -> Status? {
   if word == word.upper_ascii() { status_of(word) } else { none }

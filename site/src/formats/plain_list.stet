@@ -3,7 +3,7 @@ import ../rules/errors { indent_of }
 import ../rules/headlines
 import ../rules/results { Result, Status, TestId }
 import ./blocks
-import ./headings { Heading, heading_of, is_plainly_test, without_duration }
+import ./headings { Heading, heading_of, is_test_under, without_duration }
 import ./reading { Reading, Unread }
 
 // A result, whose own line is at `start`. The lines before `end` belong to it.
@@ -114,10 +114,10 @@ fn is_plan(line: Str) -> Bool {
 }
 
 // A message may have a line like a plan, so that counts only if a test follows it.
-fn opens_subtests(lines: [Str]) -> Bool {
+fn opens_subtests(lines: [Str], status: Status) -> Bool {
   (line, next) = (lines[0].trim(), lines.get(1)?.trim() else "")
   line.starts_with("# Subtest")
-    or (is_plan(line) and (next.starts_with("# Subtest") or is_plainly_test(next)))
+    or (is_plan(line) and (next.starts_with("# Subtest") or is_test_under(status, next)))
 }
 
 fn is_suspect(line: Str) -> Bool {
@@ -155,11 +155,11 @@ fn message_from(lines: [Str], from: Int, indent: Int, status: Status) -> (Int, L
     }
 
     if not line.is_blank()
-        and (status == :passed or indent_of(line) <= indent or is_plainly_test(line.trim())) {
+        and (status == :passed or indent_of(line) <= indent or is_test_under(status, line.trim())) {
       break
     }
 
-    if opens_subtests(lines[end..]) { break }
+    if opens_subtests(lines[end..], status) { break }
     if is_suspect(line) {
       if status != :failed { break }
       suspects.push(end)

@@ -121,10 +121,12 @@ type Depth = Int where 0 <= it <= 4
 
 test "an ok line is inside the next one that's indented less" (drawn: List<(Depth, Form)>) {
   step = each(" ", "    ", "\t")
-  var lines = List<Text>(), wanted = List<Text>()
+  var lines = List<Text>(), wanted = List<Text>(), failure_depth: Int? = none
   for at, (depth, form) in drawn {
     var name = "t{at / 2}", least = depth
     for line in form.text.replace("%", name).lines() { lines.push(step.repeat(depth) + line) }
+    if form == :loud and failure_depth is some(outer) and outer < depth { continue }
+    failure_depth = if form is :failed | :crossed { depth } else { none }
     for later in at + 1..drawn.size {
       if form.nests and drawn[later].1.nests and drawn[later].0 < least {
         name = "t{later / 2} > {name}"
@@ -262,8 +264,10 @@ test "the tests after a failure are no part of its error" (drawn: List<(Depth, F
   failure = each("not ok 1 - a", "not ok 1 - a\n  boom", "not ok 1 - a\n  not in\n  1..5\n  days")
   opening = each("", "# Subtest\n", "# Subtest: b\n1..2\n", "1..2\n")
   var lines: List<Text> = [failure]
-  for (depth, form) in drawn {
-    for line in "{opening}{form.text}".lines() { lines.push("    ".repeat(depth) + line) }
+  for at, (depth, form) in drawn {
+    // Right under a failure, a bare OK is part of its message.
+    text = if at == 0 { form.text.replace("OK", "[OK]") } else { form.text }
+    for line in "{opening}{text}".lines() { lines.push("    ".repeat(depth) + line) }
   }
 
   expect errors_in(read(lines.join("\n")))[0] == errors_in(read(failure))[0]
