@@ -1,6 +1,6 @@
 // What the page does when it can't read the runs or the review that it saved.
-import test_tabs { css, wait }
-import ./page_helpers { change_candidate, open_with, outcome, reasons }
+import test_tabs { BrowserTab, css, open_tab, wait }
+import ./page_helpers { change_candidate, open_with, outcome, press, reasons }
 
 with test_tabs
 
@@ -22,4 +22,66 @@ test "a review that can't be read withholds approval, and is kept until it's dis
   wait(1s)
   tab.reload()
   expect outcome(tab) == "Approved"
+}
+
+// A % stands for the record's own case, and a $ for the other record's.
+table Damage | text: Str {
+  empty      | ""
+  cut_short  | `{"%":{`
+  wrong_type | `{"%":{"masks":["newer"],"release":5}}`
+  new_case   | `{"newer":{}}`
+  swapped    | `{"$":{}}`
+}
+
+fn damaged(record: Str, damage: Damage) -> Text {
+  (own, other) = if record == "desk/runs" { ("pasted", "work") } else { ("work", "pasted") }
+  damage.text.replace("%", own).replace("$", other)
+}
+
+test "however a record is damaged, the page says so, now and after a reload" {
+  set_time_limit(120s)
+  record = each("desk/runs", "desk/review")
+  tab = open_with("PASS a", "PASS a")
+  wait(1s)
+  tab.store_file("desk/review", `{"work":{}}`.bytes)
+  sound = tab.stored_file(record)?.text() else panic("it was saved")
+  for damage in Damage.all {
+    tab.store_file(record, damaged(record, damage).bytes)
+    wait(1s)
+    expect outcome(tab) != "Approved" and tab.count(css("#unreadable")) == 1
+    tab.reload()
+    expect outcome(tab) != "Approved" and tab.count(css("#unreadable")) == 1
+    tab.store_file(record, sound.bytes)
+    wait(1s)
+    expect outcome(tab) == "Approved" and tab.count(css("#unreadable")) == 0
+  }
+}
+
+fn click_if_offered(tab: BrowserTab, button: Str) {
+  if tab.is_visible(button) and not tab.is_disabled(button) { tab.click(button) }
+}
+
+test "whatever else she does in either tab, a damaged record stays as it is" {
+  set_time_limit(120s)
+  record = each("desk/runs", "desk/review")
+  first = open_with("PASS a", "FAIL a | boom\nnot ok")
+  press(first, 1, "Blocking")
+  wait(1s)
+  second = open_tab("/")
+  second.click(each("Edit runs", "New comparison"))
+  second.type("Last release's results", "PASS b")
+  second.type("Candidate's results", "PASS b")
+  first.store_file(record, "damaged".bytes)
+  wait(1s)
+
+  first.press("ctrl+z")
+  first.press("ctrl+shift+z")
+  for button in [css("#group-0 .tolerated"), "These aren't test results"] {
+    click_if_offered(first, button)
+  }
+
+  for button in ["Compare", "Replace"] { click_if_offered(second, button) }
+  wait(1s)
+  expect first.stored_file(record)?.text() == "damaged"
+  expect outcome(first) != "Approved" and outcome(second) != "Approved"
 }
