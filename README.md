@@ -24,7 +24,9 @@ It opens on an example. Press **Paste your runs** for your own.
 3. Under **Renames**, confirm or reject the guesses, or pair a vanished test by hand. **Masks** chooses which details don't count as a difference.
 4. Copy or download the report. For the next candidate, use **Edit runs**, which keeps your decisions.
 
-Ctrl+Z and Ctrl+Shift+Z undo and redo, back to the last reload or change of runs. Runs are saved when you press Compare. Until then the browser asks before it leaves them, and Compare asks first if another tab has changed the runs meanwhile. A saved review that this version can't read, as may happen after a rollback, is taken for a blank one with no warning.
+Ctrl+Z and Ctrl+Shift+Z undo and redo, back to the last reload or change of runs. Runs are saved when you press Compare. Until then the browser asks before it leaves them, and Compare asks first if another tab has changed the runs meanwhile.
+
+If the saved review or runs can't be read, as may happen after a rollback, the page says so and withholds approval. Nothing can be decided, and nothing overwrites what can't be read, until you discard it. Without its review, the page still compares runs and lets you edit them. Without its runs, it shows no verdict, and discarding them leaves an empty desk with your decisions. A browser that refuses to read its storage counts as unable to read both.
 
 ## How a run is read
 
@@ -81,7 +83,7 @@ Masking is a guess from a detail's shape. The **Masks** tab shows what it hid in
 
 The owner has accepted the first three of these choices.
 
-- **What else withholds approval?** Besides an undecided new failure: an undecided changed failure, an undecided test that ran before and is now skipped or missing, an unconfirmed rename of a test that was failing or whose browser or platform differs, a pasted line that wasn't understood and hasn't been dismissed, or a candidate in which nothing ran. An old failure doesn't, unless it's marked blocking, or is undecided and has a shared name, or no message in one run or both, since nobody can then tell whether it's the same failure. Any other guessed rename is taken on trust.
+- **What else withholds approval?** Besides an undecided new failure: an undecided changed failure, an undecided test that ran before and is now skipped or missing, an unconfirmed rename of a test that was failing or whose browser or platform differs, a pasted line that wasn't understood and hasn't been dismissed, a saved review or runs that can't be read, or a candidate in which nothing ran. An old failure doesn't, unless it's marked blocking, or is undecided and has a shared name, or no message in one run or both, since nobody can then tell whether it's the same failure. Any other guessed rename is taken on trust.
 - **What's a different kind of error?** Any difference that's left once stack traces, spacing and masked details are taken out. So "got 404" and "got 500" differ, unless you mask all numbers.
 - **How long does a decision last?** It's kept for each test. A test that joins a tolerated group is undecided, and so is a tolerated one whose error or category changes, or whose name is shared when a run changes. Only two runs are ever compared, so a test that one candidate adds and the next drops leaves no trace, unless it was marked blocking.
 - **How long does a dismissal last?** It holds just for the two texts that it was made for. So a reload keeps it, as does renaming a run, or comparing the same two texts again. Those that an earlier version saved have lapsed.

@@ -38,3 +38,12 @@ mark {
   border-radius: 12px;
   background: var(--card);
 }
+
+.notice {
+  display: grid;
+  gap: 0.6rem;
+  border-color: var(--warning-mark);
+  background: var(--warning-soft);
+}
+
+.notice button { justify-self: start; border: 1px solid var(--input); background: var(--card) }

@@ -68,7 +68,7 @@ def snapshots():
 class Browser:
     """Speaks the DevTools protocol, which Chromium reads from descriptor 3 and writes to 4."""
 
-    def __init__(self, program, profile, address):
+    def __init__(self, program, profile, address, prelude):
         flags = ["--headless", "--remote-debugging-pipe", f"--user-data-dir={profile}"]
         flags += ["--window-size=1360,900"] + (["--no-sandbox"] if os.geteuid() == 0 else [])
         command = ["sh", "-c", 'exec "$@" 3<&0 4>&1 >/dev/null 2>&1', "sh", program, *flags]
@@ -77,7 +77,7 @@ class Browser:
         target = self.call("Target.createTarget", url="about:blank")
         self.session = self.call("Target.attachToTarget", flatten=True, **target)
         self.call("Page.enable")
-        self.call("Page.addScriptToEvaluateOnNewDocument", source=HELPERS)
+        self.call("Page.addScriptToEvaluateOnNewDocument", source=HELPERS + prelude)
         self.call("Page.navigate", url=address)
 
     def call(self, method, **params):
@@ -139,7 +139,7 @@ def work_through(step):
     assert joining < reading, "joining two groups took longer than reading every message"
 
 
-def main():
+def main(work, prelude=""):
     program = os.environ.get("CHROME_PATH") or shutil.which("chromium")
     if not program:
         with open(os.environ["SKIP_FILE"], "w") as skip:
@@ -150,13 +150,13 @@ def main():
     server = http.server.ThreadingHTTPServer(("127.0.0.1", 0), files)
     threading.Thread(target=server.serve_forever, daemon=True).start()
     with tempfile.TemporaryDirectory(ignore_cleanup_errors=True) as profile:
-        browser = Browser(program, profile, f"http://127.0.0.1:{server.server_port}/")
+        browser = Browser(program, profile, f"http://127.0.0.1:{server.server_port}/", prelude)
         try:
-            work_through(browser.step)
+            work(browser.step)
         finally:
             browser.process.terminate()
             browser.process.wait()
 
 
 if __name__ == "__main__":
-    main()
+    main(work_through)

@@ -8,6 +8,7 @@ import ./desk
 import ./saved
 import ./views/comparison { Comparison }
 import ./views/run_editor { RunEditor }
+import ./views/unreadable { UnreadableNotice }
 
 type Screen = comparison | editor(is_new: Bool)
 type Step = back | forward
@@ -30,11 +31,14 @@ view Page() {
   <div class="desk" on.keydown={press(event)}>
     <header class="top-bar">
       <h1><Icon name={icons.git_compare_arrows}/>"Test Run Comparison Desk"</h1>
-      if @screen == :comparison and not saved.is_loading { <Toolbar/> }
+      if @screen == :comparison and not saved.is_loading and not saved.are_runs_unreadable {
+        <Toolbar/>
+      }
     </header>
+    <UnreadableNotice/>
     match @screen {
       :comparison if saved.is_loading => <p class="empty">"Opening the desk…"</p>
-      :comparison => <Comparison/>
+      :comparison => if not saved.are_runs_unreadable { <Comparison/> }
       :editor(is_new) => <RunEditor is_new={is_new} on.close={@screen = :comparison}/>
     }
     <dialog.ConfirmDialog/>

@@ -9,7 +9,7 @@ import ./rules/masks { Mask }
 import ./rules/pairs { Rename }
 import ./rules/results
 import ./rules/rows { Category, Row }
-import ./rules/verdict { judge }
+import ./rules/verdict { Unseen, judge }
 import ./runs
 import ./saved { revise }
 
@@ -44,7 +44,11 @@ pub live all_rows =
 
 pub live all_groups = @grouping.groups(@all_rows)
 pub live vocabulary = Vocabulary(@all_groups)
-pub live judgement = judge(@all_rows, @decided, @answers, @unread_count)
+
+pub live judgement = judge(@all_rows, @decided, @answers, Unseen {
+  lines: @unread_count,
+  has_saved_part: saved.has_unreadable,
+})
 
 pub live is_example = saved.pasted == runs.example
 
@@ -52,7 +56,7 @@ pub fn count_of(category: Category) -> Int { @all_rows.count(row => row.category
 
 // This runs as the page opens, before the runs that those decisions were made for can be replaced.
 task complete_old_decisions {
-  run while @decided.has_old_marks()
+  run while @decided.has_old_marks() and not saved.has_unreadable
 
   witnesses = @all_rows
   revise(it => it.decisions.complete_old_marks(witnesses), continues_step: true)

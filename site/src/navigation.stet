@@ -58,6 +58,7 @@ pub fn go_to_group_of(row_key: RowKey) {
 pub fn go_to_reason(ground: Ground) {
   match ground {
     :blocking if not desk.judgement.holds.is_empty() => Window.focus("holds")
+    :unreadable_save => Window.focus("unreadable")
     :unread_lines => Window.focus("unread")
     :fixed => show_category(:fixed)
     :nothing_ran => show_category(:skipped)

@@ -2,6 +2,7 @@
 import json { Json }
 import storage
 import extra/undo
+import widgets/toasts
 import ./rules/review { Review }
 import ./runs { Runs }
 
@@ -25,36 +26,75 @@ pub live pasted: Runs = if @parts.all.get("runs") is some(:pasted(kept)) {
 
 pub live work: Review = if @parts.all.get("review") is some(:work(kept)) { kept } else { Review {} }
 
+// A browser that allows no storage refuses every read, so discarding has to get past that too.
+var ignores_refusal = false
+live is_refused = @parts.is_unavailable and not @ignores_refusal
+
+task heed_next_refusal {
+  run while not @parts.is_unavailable
+
+  @ignores_refusal = false
+}
+
+pub live are_runs_unreadable =
+  @is_refused or @parts.unreadable.has("runs") or @parts.all.get("runs") is some(:work(_))
+
+pub live is_review_unreadable =
+  @is_refused or @parts.unreadable.has("review") or @parts.all.get("review") is some(:pasted(_))
+
+pub live has_unreadable = @are_runs_unreadable or @is_review_unreadable
+
 pub live can_undo = @history.can_undo()
 pub live can_redo = @history.can_redo()
 
+// Only `discard_unreadable` saves without going through this.
+fn keep(take part: Part) {
+  match part {
+    :pasted(_) => if not @are_runs_unreadable { @parts.set("runs", part) }
+    :work(_) => if not @is_review_unreadable { @parts.set("review", part) }
+  }
+}
+
+// The runs are left empty, since pasting over the example would start a blank review.
+pub fn discard_unreadable() {
+  if @are_runs_unreadable { @parts.set("runs", :pasted(Runs {})) }
+  if @is_review_unreadable { @parts.set("review", :work(Review {})) }
+  @ignores_refusal = @parts.is_unavailable
+  @history.clear()
+}
+
 pub fn change_runs(edited: Runs) {
   if edited == @pasted { return }
-  @parts.set("runs", :pasted(edited))
+  keep(:pasted(edited))
   @history.clear()
 }
 
 pub fn start_over(fresh: Runs) {
-  @parts.set("review", :work(Review {}))
-  @parts.set("runs", :pasted(fresh))
+  keep(:work(Review {}))
+  keep(:pasted(fresh))
   @history.clear()
 }
 
 // Makes a change to the review, as one step for Undo, or as more of the latest step.
 pub fn revise(change: fn(edit Review), continues_step: Bool = false) {
+  if @has_unreadable {
+    toasts.show("Nothing can be changed while what was saved can't be read.", kind: :warning)
+    return
+  }
+
   var revised = @work
   change(edit revised)
   if revised == @work { return }
   if not continues_step { @history.record(@work) }
-  @parts.set("review", :work(revised))
+  keep(:work(revised))
 }
 
 pub fn step_back() {
   var revised = @work
-  if @history.undo(edit revised) { @parts.set("review", :work(revised)) }
+  if @history.undo(edit revised) { keep(:work(revised)) }
 }
 
 pub fn step_forward() {
   var revised = @work
-  if @history.redo(edit revised) { @parts.set("review", :work(revised)) }
+  if @history.redo(edit revised) { keep(:work(revised)) }
 }

@@ -85,3 +85,36 @@ test "whatever else she does in either tab, a damaged record stays as it is" {
   expect first.stored_file(record)?.text() == "damaged"
   expect outcome(first) != "Approved" and outcome(second) != "Approved"
 }
+
+test "she's told that a decision can't be made, and may think better of discarding" {
+  set_time_limit(120s)
+  tab = open_with("PASS a", "FAIL a | boom")
+  wait(1s)
+  tab.store_file("desk/review", [0xff, 0xfe])
+  tab.reload()
+  press(tab, 1, "Tolerated")
+  expect tab.is_visible("Nothing can be changed while what was saved can't be read.")
+  expect reasons(tab) == ["What was saved can't be read", "1 new failure is undecided"]
+  tab.click("Discard the saved review")
+  tab.press("escape")
+  wait(1s)
+  expect tab.stored_file("desk/review")?.body == [0xff, 0xfe]
+}
+
+test "runs that can't be read get no verdict, and discarding them keeps her blocks" {
+  set_time_limit(120s)
+  tab = open_with("PASS a", "PASS a\nFAIL b | boom")
+  press(tab, 1, "Blocking")
+  wait(1s)
+  tab.store_file("desk/runs", "damaged".bytes)
+  tab.reload()
+  expect tab.has_text(css("#unreadable"), "The saved runs can't be read.")
+  expect tab.count(css(".verdict")) == 0
+  tab.click("Discard the saved runs")
+  tab.click("Discard")
+  tab.click("Edit runs")
+  tab.type("Last release's results", "PASS a")
+  tab.type("Candidate's results", "PASS a")
+  tab.click("Compare")
+  expect outcome(tab) == "Blocked" and tab.is_visible("b (missing)")
+}

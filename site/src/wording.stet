@@ -24,6 +24,7 @@ pub fn reason(given: Reason) -> Text {
       "tests' changes of browser or platform are unconfirmed",
     )
     :unread_lines => ("pasted line wasn't understood", "pasted lines weren't understood")
+    :unreadable_save => return "What was saved can't be read"
     :nothing_ran => return "No test ran in the candidate"
     :tolerated => ("test is tolerated", "tests are tolerated")
     :old_failure => ("old failure carries over", "old failures carry over")

@@ -4,7 +4,7 @@ import ../rules/masks { Mask }
 import ../rules/pairs { Rename }
 import ../rules/results { Status }
 import ../rules/rows { Category }
-import ../rules/verdict { Ground, judge }
+import ../rules/verdict { Ground, Unseen, judge }
 
 table Frame   | text: Str {
   named       | "at load (shop.js:4:7)"
@@ -128,7 +128,7 @@ const message_places: List<Text> = [
 
 fn grounds_between(release: Str, candidate: Str, enabled: [Mask]) -> List<Ground> {
   all = rows_of(read(release).results, read(candidate).results, enabled)
-  judge(all, Decisions(), Map(), 0).reasons.map(reason => reason.ground)
+  judge(all, Decisions(), Map(), Unseen {}).reasons.map(reason => reason.ground)
 }
 
 test "in every format, a failure carries over just if it says more than that it failed" (
@@ -358,7 +358,7 @@ test "a guess withholds approval just if the test was failing, or its browser or
         all = rows.compare(before, after, Map.of_pairs([(0, 0), (1, 1)]), answers, [], "")
         var decided = Decisions()
         decided.decide(all, :tolerated)
-        expect (judge(all, decided, answers, 0).outcome == :approved)
+        expect (judge(all, decided, answers, Unseen {}).outcome == :approved)
           == (is_confirmed or not (is_moved or old_status == :failed))
       }
     }

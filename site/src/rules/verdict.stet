@@ -13,6 +13,7 @@ pub table Outcome | label: Str {
 // What can be said for or against a release. `allows` is the best outcome that it leaves open.
 pub table Ground     | allows: Outcome {
   blocking           | :blocked
+  unreadable_save    | :on_hold
   undecided_new      | :on_hold
   undecided_changed  | :on_hold
   undecided_stopped  | :on_hold
@@ -38,12 +39,16 @@ pub fn doubt_about(pair: Pair) -> Ground? {
   if pair.before?.target != pair.after?.target { :unconfirmed_move } else { none }
 }
 
-// `unread_lines` counts the pasted lines that weren't understood, and haven't been waved through.
-pub fn judge(all: [Row], decided: Decisions, answers: Answers, unread_lines: Size) -> Verdict {
+// What couldn't be read: the pasted lines that haven't been dismissed, and the saved runs or
+// review.
+pub data Unseen { lines: Size = 0, has_saved_part: Bool = false }
+
+pub fn judge(all: [Row], decided: Decisions, answers: Answers, unseen: Unseen) -> Verdict {
   claim (result.outcome == :blocked)
     == (all.any(row => decided.about(row) == :blocking) or not passes_blocks(all, decided, answers))
   claim (result.outcome == :approved)
-    == (unread_lines == 0
+    == (unseen.lines == 0
+      and not unseen.has_saved_part
       and passes_blocks(all, decided, answers)
       and all.any(row => row.pair.runs_now())
       and all.all(row => is_settled(row, decided)))
@@ -100,7 +105,7 @@ pub fn judge(all: [Row], decided: Decisions, answers: Answers, unread_lines: Siz
     all.any(row => decided.about(row) == :blocking)
   }
 
-  reasons = reasons_for(all, decided, holds, unread_lines)
+  reasons = reasons_for(all, decided, holds, unseen)
   Verdict { outcome: outcome_of(reasons), reasons, holds }
 }
 
@@ -112,7 +117,7 @@ spec fn passes_blocks(all: [Row], decided: Decisions, answers: Answers) -> Bool 
 // Skipping or deleting a test that she marked blocking never gets a release approved. In any later
 // runs, it has to pass under a name that it had, or under one that she has confirmed for it.
 pub proof fn blocks_until_it_passes(marked: Row, later: [Row], answers: Answers) {
-  claim if judge(later, blocking_only(marked), answers, 0).outcome != :blocked {
+  claim if judge(later, blocking_only(marked), answers, Unseen {}).outcome != :blocked {
     (every row in later {
       row.pair.after?.id != marked.pair.id() or row.pair.is_now(:passed)
     }) and any row in later { row.pair.is_now(:passed) and is_later_form_of(row, marked) }
@@ -166,15 +171,15 @@ fn outcome_of(reasons: [Reason]) -> Outcome {
   if reasons.any(reason => reason.ground.allows == :on_hold) { :on_hold } else { :approved }
 }
 
-fn reasons_for(all: [Row], decided: Decisions, holds: [Hold], unread_lines: Size) -> List<Reason> {
+fn reasons_for(all: [Row], decided: Decisions, holds: [Hold], unseen: Unseen) -> List<Reason> {
   claim every ground: Ground {
     result.any(reason => reason.ground == ground)
-      == (count_for(ground, all, decided, holds, unread_lines) > 0)
+      == (count_for(ground, all, decided, holds, unseen) > 0)
   }
 
   counted = Ground.all.map(ground => Reason {
     ground,
-    count: count_for(ground, all, decided, holds, unread_lines),
+    count: count_for(ground, all, decided, holds, unseen),
   })
 
   prove every ground: Ground {
@@ -184,22 +189,18 @@ fn reasons_for(all: [Row], decided: Decisions, holds: [Hold], unread_lines: Size
   counted.filter(reason => reason.count > 0)
 }
 
-fn count_for(
-  ground: Ground,
-  all: [Row],
-  decided: Decisions,
-  holds: [Hold],
-  unread_lines: Size,
-) -> Int {
+fn count_for(ground: Ground, all: [Row], decided: Decisions, holds: [Hold], unseen: Unseen) -> Int {
   claim (result > 0)
     == (all.any(row => ground.applies_to(row, decided))
       or (ground == :blocking and not holds.is_empty())
-      or (ground == :unread_lines and unread_lines > 0)
+      or (ground == :unread_lines and unseen.lines > 0)
+      or (ground == :unreadable_save and unseen.has_saved_part)
       or (ground == :nothing_ran and not all.any(row => row.pair.runs_now())))
 
   match ground {
     :blocking => all.count(row => ground.applies_to(row, decided)) + holds.size
-    :unread_lines => unread_lines
+    :unread_lines => unseen.lines
+    :unreadable_save => Int(unseen.has_saved_part)
     :nothing_ran => if all.any(row => row.pair.runs_now()) { 0 } else { 1 }
     else => all.count(row => ground.applies_to(row, decided))
   }
@@ -218,7 +219,7 @@ pub fn Ground.applies_to(self, row: Row, decided: Decisions) -> Bool {
     :tolerated => decided.about(row) == :tolerated
     :old_failure => has_undecided_old_error(row, decided) and not row.has_shared_name
     :fixed => row.category == :fixed
-    :unread_lines | :nothing_ran => false
+    :unreadable_save | :unread_lines | :nothing_ran => false
   }
 }
 

@@ -9,37 +9,42 @@ test "one undecided new failure is enough to withhold approval" {
   all = rows_of([Result("one", :passed)], [Result("one", :failed), Result("two", :failed)])
   var decided = Decisions()
   decided.decide(all[..1], :tolerated)
-  expect judge(all, decided, Map(), 0).outcome == :on_hold
-  expect grounds(judge(all, decided, Map(), 0)) == [(:undecided_new, 1), (:tolerated, 1)]
+  expect judge(all, decided, Map(), Unseen {}).outcome == :on_hold
+  expect grounds(judge(all, decided, Map(), Unseen {})) == [(:undecided_new, 1), (:tolerated, 1)]
   decided.decide(all[1..], :blocking)
-  expect judge(all, decided, Map(), 0).outcome == :blocked
+  expect judge(all, decided, Map(), Unseen {}).outcome == :blocked
   decided.decide(all[1..], :tolerated)
-  expect judge(all, decided, Map(), 0).outcome == :approved
+  expect judge(all, decided, Map(), Unseen {}).outcome == :approved
 }
 
 test "an old failure needs no decision, unless its rename is only a guess" {
   before = [Result("adds item", :failed, "boom")]
-  expect judge(rows_of(before, before), Decisions(), Map(), 0).outcome == :approved
+  expect judge(rows_of(before, before), Decisions(), Map(), Unseen {}).outcome == :approved
   expect judge(
     rows_of(before, [Result("adds items", :failed, "boom")]),
     Decisions(),
     Map(),
-    0,
+    Unseen {},
   ).outcome == :on_hold
 }
 
 test "a message in just one run is a change, and in neither is a reason of its own" {
   (silent, told) = ([Result("a", :failed)], [Result("a", :failed, "boom")])
-  expect grounds(judge(rows_of(silent, told), Decisions(), Map(), 0)) == [(:undecided_changed, 1)]
-  expect grounds(judge(rows_of(told, silent), Decisions(), Map(), 0)) == [(:undecided_changed, 1)]
-  expect grounds(judge(rows_of(silent, silent), Decisions(), Map(), 0)) == [(:no_message, 1)]
+  expect grounds(judge(rows_of(silent, told), Decisions(), Map(), Unseen {}))
+    == [(:undecided_changed, 1)]
+  expect grounds(judge(rows_of(told, silent), Decisions(), Map(), Unseen {}))
+    == [(:undecided_changed, 1)]
+  expect grounds(judge(rows_of(silent, silent), Decisions(), Map(), Unseen {}))
+    == [(:no_message, 1)]
 }
 
 test "nothing is approved on no evidence, or on evidence that wasn't all read" {
   (skipped, passed) = ([Result("a", :skipped)], [Result("a", :passed)])
-  expect grounds(judge([], Decisions(), Map(), 0)) == [(:nothing_ran, 1)]
-  expect grounds(judge(rows_of(skipped, skipped), Decisions(), Map(), 0)) == [(:nothing_ran, 1)]
-  expect grounds(judge(rows_of(passed, passed), Decisions(), Map(), 2)) == [(:unread_lines, 2)]
+  expect grounds(judge([], Decisions(), Map(), Unseen {})) == [(:nothing_ran, 1)]
+  expect grounds(judge(rows_of(skipped, skipped), Decisions(), Map(), Unseen {}))
+    == [(:nothing_ran, 1)]
+  expect grounds(judge(rows_of(passed, passed), Decisions(), Map(), Unseen { lines: 2 }))
+    == [(:unread_lines, 2)]
 }
 
 test "either run, and either name of a renamed test, can make a name shared" {
@@ -50,7 +55,7 @@ test "either run, and either name of a renamed test, can make a name shared" {
     ([was, Result("adds item", :skipped)].list(), [now].list()),
     ([was].list(), [now, Result("adds items", :passed)].list()),
   )
-  found = grounds(judge(rows_of(before, after), Decisions(), Map(), 0))
+  found = grounds(judge(rows_of(before, after), Decisions(), Map(), Unseen {}))
   expect found.filter(ground => ground.0 != :unconfirmed_rename) == [(:shared_name, 1)]
 }
 
@@ -71,7 +76,7 @@ test "in any next candidate, a blocking test blocks unless it's there and passes
   for row in rows_of(run_of(was), run_of(now)).filter(one => one.cause is not none) {
     var decided = Decisions()
     decided.decide([row], :blocking)
-    is_blocked = judge(later, decided, Map(), 0).outcome == :blocked
+    is_blocked = judge(later, decided, Map(), Unseen {}).outcome == :blocked
 
     found = run_of(next).filter(one => one.id == row.pair.id() or one.id == row.pair.rename()?.from)
     if found.is_empty() or found.any(one => one.status != :passed) {

@@ -30,6 +30,7 @@ pub view RunEditor(is_new: Bool, on.close) {
 
     if is_new and not desk.is_example and not await confirm_replacing() { return }
     if not is_new and saved.pasted != @opened_with and not await confirm_overwriting() { return }
+    if saved.are_runs_unreadable { return }
     if is_new { saved.start_over(@draft) } else { saved.change_runs(@draft) }
     navigation.reset()
     await on.close()
@@ -54,7 +55,13 @@ pub view RunEditor(is_new: Bool, on.close) {
       <RunField side={:candidate} run={edit @draft.candidate} found={@candidate}/>
     </div>
     <div class="row">
-      <button class="primary" disabled={not @is_ready} on.click={compare()}>"Compare"</button>
+      <button
+        class="primary"
+        disabled={not @is_ready or saved.are_runs_unreadable}
+        on.click={compare()}
+      >
+        "Compare"
+      </button>
       <button on.click={on.close()}>"Cancel"</button>
       if not @is_ready {
         <span class="muted">"Each run needs at least one result."</span>
