@@ -283,3 +283,8 @@ test "a change in a message's line that starts with PENDING is a changed error" 
   expect outcome(tab) == "Not approved yet" and counts(tab) == ["Changed 1"]
   expect tab.texts(css(".run-title small")) == ["1 result", "1 result"]
 }
+
+test "a failure that's now Blocked or XFAIL is skipped, and isn't fixed" {
+  tab = open_with("name,status\na,fail\nb,fail\nc,pass", "name,status\na,Blocked\nb,XFAIL\nc,pass")
+  expect outcome(tab) == "Not approved yet" and counts(tab) == ["Skipped 2", "Passing 1"]
+}

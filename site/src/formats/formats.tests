@@ -364,3 +364,48 @@ test "a guess withholds approval just if the test was failing, or its browser or
     }
   }
 }
+
+// These are written out here, so that a slip in the reader's own list can't change both.
+table spellings_of(status: Status) -> Str {
+  :passed  => "pass,passed,ok,success,xpass,✓,✔,√"
+  :failed  => "fail,failed,failure,error,broken,✗,✘,✕,✖,×"
+  :skipped => "skip,skipped,ignored,pending,disabled,xfail,○,not run,untested,blocked"
+}
+
+table after_failing(status: Status) -> Category {
+  :passed  => :fixed
+  :failed  => :old_failure
+  :skipped => :skipped
+}
+
+test "in every format, each status word and sign has its own meaning, and only a pass fixes" {
+  status = each(Status.all)
+  word = each(spellings_of(status).split(',').list().map(one => Text(one)))
+  var reports: List<Text> = [
+    "name,status\na,{word}",
+    "a\t{word.upper_ascii()}",
+    "<testcase name='a' status='{word}'/>",
+    "<testcase name='a' result='{word.upper_ascii()}'/>",
+  ]
+
+  // A list's status is one word.
+  if not word.has(' ') { reports.extend(["{word.upper_ascii()} a", "a ... {word}"]) }
+  for report in reports {
+    found = read(report)
+    expect found.unread.is_empty()
+    expect rows_of(read("FAIL a").results, found.results).map(row => row.category)
+      == [after_failing(status)]
+  }
+}
+
+test "nor does any other way of saying that a test didn't run" {
+  report = each(
+    ["skip", "skipped", "skipping", "todo"].map(word => "ok 1 - a # {word}") + [
+      "skip a",
+      "<testcase name='a' status='notrun'/>",
+      "<testcase name='a'><skipped/></testcase>",
+    ]
+  )
+  expect rows_of(read("FAIL a").results, read(report).results).map(row => row.category)
+    == [:skipped]
+}
