@@ -142,7 +142,7 @@ The rest is only tested:
 
 One test has the result lines of real runs of unittest, Rust's test harness and `go test`. The other lists, and all the JUnit reports and tables, are written by hand or generated.
 
-test/large_runs.py drives the built page with two runs of 10,000 tests, as JUnit and then as nested lists with blocks, and with 500 messages of 4 KB. Pasting, comparing or editing those takes up to about five seconds, and each other step well under one.
+test/large_runs.py drives the built page with two runs of 10,000 tests, as JUnit, as nested lists with blocks and as tables, and with 500 messages of 4 KB, 10,000 blocking tests that are deleted, and 10,000 crashed suites. Pasting, comparing or editing those takes up to about five seconds, and each other step well under one. test/refused_storage.py opens the page in a browser that refuses it storage.
 
 ## The code
 

@@ -65,6 +65,18 @@ def snapshots():
     return "\n".join(f"FAIL page {n}\n  snapshot {n} differs{rows}" for n in range(500))
 
 
+def browser_table(browser, new_failures):
+    """Every test of the release runs in this browser, beside some new ones that fail."""
+    rows = [f"case {n},{browser},Passed," for n in range(TESTS)]
+    rows += [f"extra{n},Edge,Failed,boom" for n in range(new_failures)]
+    return "\n".join(["Test,Browser,Result,Error", *rows])
+
+
+def crashed_suites():
+    suites = "\n".join(f"<testsuite name='suite {n}' errors='1'/>" for n in range(TESTS))
+    return f"<testsuites errors='{TESTS}'><testcase name='a'/>{suites}</testsuites>"
+
+
 class Browser:
     """Speaks the DevTools protocol, which Chromium reads from descriptor 3 and writes to 4."""
 
@@ -137,6 +149,22 @@ def work_through(step):
     step("compare snapshots", "press('Compare')", "500 new failures are undecided")
     joining = step("join", "press('Join them')", "Regroup by message")
     assert joining < reading, "joining two groups took longer than reading every message"
+
+    step("edit", "press('Edit runs')", "Edit the runs")
+    step("paste table", fill("Last release's results", browser_table("Safari", 0)), "10,000 passed")
+    step("paste table", fill("Candidate's results", browser_table("Safari", TESTS)), "10,000 failed")
+    step("compare tables", "press('Compare')", "10,000 new failures are undecided")
+    step("block", "press('Blocking')", "10,000 tests are marked blocking")
+    step("edit", "press('Edit runs')", "Edit the runs")
+    step("paste table", fill("Candidate's results", browser_table("Firefox", 0)), "0 failed")
+    step("compare tables", "press('Compare')", "10,000 tests' changes of browser")
+    step("lift one", "press('Lift the block')", "9,999 tests are marked blocking")
+    step("lift all", "press('Lift all 9,999')", "Not approved yet")
+
+    step("edit", "press('Edit runs')", "Edit the runs")
+    step("paste suites", fill("Candidate's results", crashed_suites()), "1 result:")
+    step("compare suites", "press('Compare')", "10,000 pasted lines weren't understood")
+    step("dismiss", """press("These aren't test results")""", "stopped running are undecided")
 
 
 def main(work, prelude=""):
