@@ -5,15 +5,15 @@ The last release has failing tests, and so does today's candidate. This page pai
     stet run --watch    # serves it at http://127.0.0.1:8080
     stet prove --thorough && stet test --thorough --scripts
 
-## Open questions
+## Limits
 
-Each of these is Approved today, so settle them before relying on an approval. The likeliest come first.
+Each of these can end in Approved, and the owner has accepted it.
 
-7. **Should an indented line that may be a test or a message be listed as not understood?** Under a failure or a skip, `b ... ok` is message text, so b isn't counted.
-8. **Is `FAIL cart: pays` a test with no message?** It's read as "cart", failing with "pays", so it carries over with no decision. A bar or a tab could be required before a message.
-9. **Should a failure be looked for in a comment, in the block of a passing or skipped test, or after PASS or SKIP?** `# of items ... FAILED` is a comment, a block's `not ok` is only output, and `PASS payment: failed` is a pass. Listing them would list harmless lines too.
-10. **Is a number after "status" an error code?** `status #1045` and `status #2013` are masked alike, since only err, error, errno and code count.
-11. **Should all that an early version tolerated for other runs lapse?** One wrong decision can survive, if it was copied to a renamed test's former name and the new name's was changed before this version opened. It can be taken back by hand.
+- **Under a failure or a skip, an indented `b ... ok` is message text,** so b isn't counted.
+- **`FAIL cart: pays` is read as "cart", failing with "pays",** so it carries over with no decision, though it may be a test with no message.
+- **No failure is looked for in a comment, in the block of a passing or skipped test, or after PASS or SKIP.** `# of items ... FAILED` is a comment, a block's `not ok` is only output, and `PASS payment: failed` is a pass.
+- **A number after "status" isn't an error code.** `status #1045` and `status #2013` are masked alike, since only err, error, errno and code count.
+- **One wrong decision that an early version tolerated can survive,** if it was copied to a renamed test's former name and the new name's was changed before a later version opened. It can be taken back by hand.
 
 ## Using it
 
@@ -46,7 +46,7 @@ If the saved review or runs can't be read, as may happen after a rollback, the p
 - **These aren't understood either:** a line that looks like a pass or a skip but may have another status, such as `OK button closes: failed` or `pays SKIPPED (gateway not OK)`, and any text outside a JUnit report's tags.
 - **A failure has no message** if all that's compared of it is "Failed", "Failure", "Error" or "Test failed", in any case. That includes a block's one compared `error` or `message` entry, and the word with a colon after it, which is how a JUnit `type` alone is read. A test's `<system-out>` is never compared.
 
-**A limit:** no failure is looked for in a comment, a block, a stack frame, a quoted cell or an ignored column. A name isn't expected to start with PASS or SKIP, so `PASS payment: failed` is a pass. A name with ERROR in it, as in `logs ERROR lines ... ok`, makes a failure unless the status comes first.
+**A limit:** no failure is looked for in a comment, a block, a stack frame, a quoted cell or an ignored column. A name with ERROR in it, as in `logs ERROR lines ... ok`, makes a failure unless the status comes first.
 
 ## How long a block lasts
 
@@ -81,7 +81,7 @@ Masking is a guess from a detail's shape. The **Masks** tab shows what it hid in
 
 ## Where the brief is silent
 
-The owner has accepted the first three of these choices.
+The owner has accepted these choices.
 
 - **What else withholds approval?** Besides an undecided new failure: an undecided changed failure, an undecided test that ran before and is now skipped or missing, an unconfirmed rename of a test that was failing or whose browser or platform differs, a pasted line that wasn't understood and hasn't been dismissed, a saved review or runs that can't be read, or a candidate in which nothing ran. An old failure doesn't, unless it's marked blocking, or is undecided and has a shared name, or no message in one run or both, since nobody can then tell whether it's the same failure. Any other guessed rename is taken on trust.
 - **What's a different kind of error?** Any difference that's left once stack traces, spacing and masked details are taken out. So "got 404" and "got 500" differ, unless you mask all numbers.
@@ -138,6 +138,8 @@ The rest is only tested:
 - masking, leaving out stacks and a test's own duration, and finding a message's kind of error and its error names
 - which group a test is in, its title, the joins that are suggested, and the counts in the verdict's reasons
 - that desk.stet hands each step's answer to the next, and counts the lines that haven't been dismissed
+- noticing that the saved runs or review can't be read, and leaving them as they are
+- whether a listed block is called skipped or missing, and its note
 - all that the page draws, the report, saving, two tabs at once and undo
 
 One test has the result lines of real runs of unittest, Rust's test harness and `go test`. The other lists, and all the JUnit reports and tables, are written by hand or generated.
