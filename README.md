@@ -58,7 +58,7 @@ A test that's marked blocking blocks whenever the candidate fails it, skips it, 
 - **A namesake goes by its number** in the candidate, as in `a (#2)`. If that one fails where its group doesn't show the block, it's listed too.
 - **A block that an earlier version saved** may be listed although its test was decided again, or passes under its other name. Lift it if so.
 
-**A limit:** if namesakes change places, or one goes, a passing one may take the blocking one's number. The block then counts as met.
+**A limit:** if namesakes change places, or one goes, a passing one may take the blocking one's number. The block then counts as met. A group may also show the block on another namesake, and deciding about that one ends it.
 
 ## Tests that share a name
 
@@ -119,7 +119,7 @@ These are proved, in site/src/, for any text, any two lists of results and any d
 | After any series of decisions about any runs, a test is tolerated only if the tester tolerated one of that name and category, with that kind of error or that very message, or that stopped in that way. So it lapses when one of those changes. This leaves out what an earlier version saved. | decisions |
 | A tolerated test stays so in later runs if those and its keys are the same, and its name is shared in neither. | decisions |
 | A blocking test blocks in any later runs, under either of its keys, for as long as it fails, or ran in the last release and doesn't now, or until it's decided again. | decisions |
-| Marking a test blocking puts a block on its name and number, and on no other but its former name. Lifting a block tolerates nothing, and changes no other decision. Which blocks end when a test is decided again is only tested, as is finding a renamed test's two names in what an earlier version saved. | decisions |
+| Marking a test blocking puts a block on its name and number, and on no other but its former name. Neither is filed under another test. Lifting a block tolerates nothing, and changes no other decision. Which blocks end when a test is decided again is only tested, as is finding a renamed test's two names in what an earlier version saved. | decisions |
 | No line starts out dismissed. Dismissing lines covers just those, and just for runs with that fingerprint. | dismissals |
 | Taking over an earlier version's decisions tolerates nothing more, and changes no blocking. Which of them it keeps is only tested. | decisions |
 

@@ -51,8 +51,8 @@ test "a namesake that was marked blocking goes by its number" {
 
 test "a block is lifted for one test, or for all that are listed" {
   set_time_limit(120s)
-  tab = open_blocked("PASS a", "PASS a\nFAIL b | boom\nFAIL c | boom\nFAIL d | boom")
-  change_candidate(tab, "PASS a\nSKIP c")
+  tab = open_blocked("PASS a", "PASS a\nFAIL b | boom\nFAIL c | boom\nFAIL d | boom\nFAIL e | boom")
+  change_candidate(tab, "PASS a\nSKIP c\nPASS e")
   expect reasons(tab) == ["3 tests are marked blocking"]
   tab.click("Lift the block on b")
   expect holds(tab) == ["c (skipped)", "SHOP-9", "d (missing)", "SHOP-9"]

@@ -114,6 +114,7 @@ proof fn only_bearer_is_paired(all: [Row], before: [Result], after: [Result], ro
       if other.pair.after is some(later) { after.count(each => each == later) > 0 }
     }
 
+    // That result is the only one in the candidate with its name.
     prove every later in after { later.id.name != one.id.name or later == one }
 
     // So no other row has that name in the candidate, for the release's result to be paired in.

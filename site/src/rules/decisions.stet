@@ -147,15 +147,18 @@ pub fn Decisions.decide(edit self, chosen: [Row], decision: Decision?) {
   claim every answers: Answers {
     if decision == :blocking and rows.have_own_keys(chosen) {
       every row in chosen {
-        any block in @blocks(answers) { block.id == row.pair.id() }
+        any block in @blocks(answers) { block.id == row.pair.id() and block.test == block.id }
       }
     }
   }
 
+  // No other name gets a block, and no other test's pass can meet one.
   claim every answers: Answers {
     every block in @blocks(answers) {
-      (old self).blocks(answers).has(block)
-        or any row in chosen { block.id == row.pair.id() or block.id == row.old_key.id }
+      (old self).blocks(answers).has(block) or any row in chosen {
+        (block.id == row.pair.id() or block.id == row.old_key.id)
+          and (block.test == row.pair.id() or block.test == block.id)
+      }
     }
   }
 

@@ -45,7 +45,7 @@ pub fn Pair.name_in_trouble(self) -> Text {
 }
 
 // Whether both runs say something about the test that can be compared.
-pub fn Pair.has_both_messages(self) -> Bool {
+pub spec fn Pair.has_both_messages(self) -> Bool {
   before = @before else return false
   after = @after else return false
   before.has_message() and after.has_message()

@@ -232,7 +232,8 @@ fn Row.new(
   Row {
     pair,
     category,
-    lacks_message: category == :old_failure and not pair.has_both_messages(),
+    lacks_message: category == :old_failure
+      and (pair.before?.has_message() == false or pair.after?.has_message() == false),
     cause: cause_of(pair, error),
     headline: if error is some(kind) { headline_of(pair.after, kind, masks) } else { Headline {} },
     has_shared_name: pair.has_name_in(shared),
