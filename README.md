@@ -19,7 +19,7 @@ Each of these can end in Approved, and the owner has accepted it.
 
 It opens on an example. Press **Paste your runs** for your own.
 
-1. Paste or drop each run as JUnit XML, as CSV or spreadsheet cells, or as a plain list (`PASS name`, `name ... FAILED`, `not ok 3 - name`) with messages indented below. It doesn't read whole console logs.
+1. Paste or drop each run, in one file or many, as JUnit XML, as CSV or spreadsheet cells, or as a plain list (`PASS name`, `name ... FAILED`, `not ok 3 - name`) with messages indented below. Add any reruns below it. It doesn't read whole console logs.
 2. Under **Groups**, split or join the groups, and mark each blocking or tolerated, with a note if you like. A test's name opens its messages.
 3. Under **Renames**, confirm or reject the guesses, or pair a vanished test by hand. **Masks** chooses which details don't count as a difference.
 4. Copy or download the report. For the next candidate, use **Edit runs**, which keeps your decisions.
@@ -28,11 +28,31 @@ Ctrl+Z and Ctrl+Shift+Z undo and redo, back to the last reload or change of runs
 
 If the saved review or runs can't be read, as may happen after a rollback, the page says so and withholds approval. Nothing can be decided, and nothing overwrites what can't be read, until you discard it. Without its review, the page still compares runs and lets you edit them. Without its runs, it shows no verdict, and discarding them leaves an empty desk with your decisions. A browser that refuses to read its storage counts as unable to read both.
 
+## Files and reruns
+
+- **Opening or dropping files replaces the whole run,** reruns too, wherever on the run they're dropped. The buttons under it add files or a rerun, opened or pasted. Pressing a file's name puts its text in the field, to edit.
+- **Files given together go in order of name,** character by character, so `10.xml` is before `2.xml`. Added files go after those that are there, even if one has the same name. Each is read in its own format, and a test's name in two files is shared.
+- **A file that's damaged, isn't UTF-8 or gives no result** is listed as not understood, by its name. That includes a pasted one that's left blank, unless it's all that the run has. A pasted file is called "Pasted text".
+- **A rerun's result is another attempt** at the test with that whole name, or else one more test. If the run so far, or the rerun, has the name more than once, its results are further namesakes. Removing a rerun's last file removes the rerun.
+- **Two comparisons are of the same runs** if they have the same texts in the same files and reruns, in the same order. The names of runs and files don't count. A file that isn't UTF-8 goes by its bytes. What an earlier version saved opens as one file for each run, with its decisions and dismissals.
+
+## Attempts, and flaky tests
+
+A test's attempts make one result. A skip isn't an attempt, so a test is skipped only if it never ran. One that both failed and passed, in any order, is flaky.
+
+- **A test that's flaky in the candidate** is in the category Flaky, whatever it was before. It's never fixed, and it doesn't meet a block.
+- **One that was flaky in the release** counts as having passed there, so failing every attempt now is a new failure. A guessed rename of it withholds approval until it's confirmed or rejected.
+- **An error is known** if that test had the same kind in any of the release's attempts. A test that failed every attempt in both runs is an old failure if all its errors now are known, and is otherwise changed.
+- **A flaky test whose errors are all known carries over,** as an old failure does. Neither does if its name is shared, if one of the candidate's failed attempts has no message, or if an error is known only from attempts that had none. They're then counted under those reasons. Any other flaky test needs a decision, as a reason of its own.
+- **A test is grouped by its first error that isn't known,** or else by its first. Its group and the report show its other kinds, and say "failed 1 of 2 attempts" if it has several in the candidate. Its dialog has each attempt in both runs, with its file and message.
+- **Tolerating covers the kinds of error that the test had then.** It lasts if some of them go. It lapses if any other comes, even a known one, or if the category changes. A place in a group that was made by hand lasts just as long.
+
 ## How a run is read
 
 - **A JUnit test's name** is its enclosing suites, outermost first, then its class name, then its own, joined by " > ". That leaves out an empty part, a part equal to the next, and a suite that's just the class name with a dash and digits after it. The `<testsuites>` around a report isn't a suite.
 - **A JUnit test's status** is the worst that its tags, its `status` and its `result` give. An unknown word there is a skip.
-- **A JUnit suite that crashed** is listed as not understood, with its name. That's a `<testsuite>` or `<testsuites>` whose `errors` or `failures` is above zero, when nothing inside it, at any depth, failed or is listed. No other count is checked.
+- **`<flakyFailure>`, `<flakyError>`, `<rerunFailure>` and `<rerunError>`** are each a further failed attempt, read as a `<failure>` is, but without any `<system-out>` or `<system-err>` in it. They come after the test's own failure, or before its pass. One outside any test isn't understood.
+- **A JUnit suite that crashed** is listed as not understood, with its name. That's a `<testsuite>` or `<testsuites>` whose `errors` or `failures` is above zero, when nothing inside it, at any depth, failed an attempt or is listed. No other count is checked.
 - **A table's test** is named by its browser, platform, file, suite and class, in that order whatever the columns' order, and then its own name, joined by " > ". A title matches one of those five words once case, spaces, underscores, a leading "test" and a trailing "name" are set aside. Two columns that match one word both count, left first. An empty part, and a part equal to the next, are left out.
 - **A table's browser and platform** are what its columns for those two words hold. A blank cell, or a run with no such column, has none, and that differs from any that's given. If either differs between a guessed rename's two tests, it withholds approval until it's confirmed or rejected, whatever their statuses. One that was also failing is counted only under that reason.
 - **A table's message** is every column, in order, whose title contains message, error, exception, failure, reason or detail, in any case. The paste screen names the columns that it ignored. A cell with the separator in it needs quotes, unless it's a message in the last column.
@@ -50,7 +70,7 @@ If the saved review or runs can't be read, as may happen after a rollback, the p
 
 ## How long a block lasts
 
-A test that's marked blocking blocks whenever the candidate fails it, skips it, or has it under neither of its names, until it's decided again.
+A test that's marked blocking blocks whenever the candidate fails any attempt at it, skips it, or has it under neither of its names, until it's decided again.
 
 - **If no group shows the block,** as when a new test is skipped or deleted, it's listed under **Still blocking** and in the report, with its note and whether it's skipped or missing. It can be lifted there, and Undo puts it back. A test in neither run isn't a result, so it's in no category.
 - **Its names** are the two that it had when it was marked, even if that rename was only a guess. Rejecting the rename makes them two tests, each with a block. A later guess doesn't give it another name until that's confirmed.
@@ -65,7 +85,7 @@ A test that's marked blocking blocks whenever the candidate fails it, skips it, 
 A name is shared if either run has it more than once. For a renamed test, either of its names counts. Each namesake is a result of its own, and a failure is paired with a pass of its own name only if there's no other partner for either. Renamed namesakes are guessed in order, whatever their statuses. The runs can't say which is which, so the tester must.
 
 - An old failure with a shared name withholds approval until it's decided. That's a reason of its own in the verdict and the report, and its group says why. One that also has no message is counted only under that reason.
-- When either run's text changes, a tolerated decision carries over only if the name wasn't shared when it was made, and isn't now. Otherwise it holds for just the two texts that it was made for. So a reload loses none, and nor does renaming a run, or comparing the same two texts again, even after others.
+- When either run's texts, files or reruns change, a tolerated decision carries over only if the name wasn't shared when it was made, and isn't now. Otherwise it holds for just the runs that it was made for. So a reload loses none, and nor does renaming a run or a file, or comparing the same runs again, even after others.
 - A confirmed rename carries over just as a tolerated decision does. Otherwise it's a guess again, or its two tests are unpaired.
 
 **A limit:** where nothing that the page reads tells namesakes apart, one that's replaced by another can still look fixed.
@@ -83,10 +103,10 @@ Masking is a guess from a detail's shape. The **Masks** tab shows what it hid in
 
 The owner has accepted these choices.
 
-- **What else withholds approval?** Besides an undecided new failure: an undecided changed failure, an undecided test that ran before and is now skipped or missing, an unconfirmed rename of a test that was failing or whose browser or platform differs, a pasted line that wasn't understood and hasn't been dismissed, a saved review or runs that can't be read, or a candidate in which nothing ran. An old failure doesn't, unless it's marked blocking, or is undecided and has a shared name, or no message in one run or both, since nobody can then tell whether it's the same failure. Any other guessed rename is taken on trust.
+- **What else withholds approval?** Besides an undecided new failure: an undecided changed failure, an undecided flaky test that doesn't carry over, an undecided test that ran before and is now skipped or missing, an unconfirmed rename of a test that was failing or flaky or whose browser or platform differs, a line or a file that wasn't understood and hasn't been dismissed, a saved review or runs that can't be read, or a candidate in which nothing ran. An old failure doesn't, unless it's marked blocking, or is undecided and has a shared name, or no message in one run or both, since nobody can then tell whether it's the same failure. Any other guessed rename is taken on trust.
 - **What's a different kind of error?** Any difference that's left once stack traces, spacing and masked details are taken out. So "got 404" and "got 500" differ, unless you mask all numbers.
-- **How long does a decision last?** It's kept for each test. A test that joins a tolerated group is undecided, and so is a tolerated one whose error or category changes, or whose name is shared when a run changes. Only two runs are ever compared, so a test that one candidate adds and the next drops leaves no trace, unless it was marked blocking.
-- **How long does a dismissal last?** It holds just for the two texts that it was made for. So a reload keeps it, as does renaming a run, or comparing the same two texts again. Those that an earlier version saved have lapsed.
+- **How long does a decision last?** It's kept for each test. A test that joins a tolerated group is undecided, and so is a tolerated one that has another kind of error or another category, or whose name is shared when a run changes. Only two runs are ever compared, so a test that one candidate adds and the next drops leaves no trace, unless it was marked blocking.
+- **How long does a dismissal last?** It holds just for the runs that it was made for. So a reload keeps it, as does renaming a run or a file, or comparing the same runs again. The oldest don't record their runs, and have lapsed.
 - **Which name is a renamed test's decision for?** Blocking is for both of the names that it had when it was marked. Tolerating a failure is for the name that failed, so a later failure under the former name is undecided. Tolerating a skip is for that pair of names.
 - **What about decisions that an earlier version of the page saved?** Blocking ones are kept. A tolerated one is kept if it covers a test on the desk when this version first opens, unless it was made for other runs and may be a copy from a renamed test. The oldest don't record their runs, so those lapse if the name is shared.
 
