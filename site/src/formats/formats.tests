@@ -219,7 +219,7 @@ type Few = Int where 0 <= it <= 3
 test "a message's end is compared or unread, even with no quotes" (commas: Few, after: Few) {
   header = "name,status,message{",time".repeat(after)}"
   found = read("{header}\na,fail,{"no, ".repeat(commas)}IOError{each(",5", ",").repeat(after)}")
-  expect found.results[0].gist().contains("IOError") == found.unread.is_empty()
+  expect found.results[0].message().gist().contains("IOError") == found.unread.is_empty()
 }
 
 // The categories when a % in a run stands for one error, and then for another.
@@ -314,7 +314,8 @@ test "any two pasted texts can be compared, with any masks" (
 test "a space that isn't ASCII is no message, and no line to understand" {
   space = each("\u{a0}", "\u{2028}", "\u{3000}")
   for report in reports_of(space) + ["a,fail,{space}", "FAIL a | {space}"] {
-    expect read(report).results[0].gist() == read(report.replace(space, "")).results[0].gist()
+    expect read(report).results[0].message().gist()
+      == read(report.replace(space, "")).results[0].message().gist()
   }
 
   expect read("{space}\nFaIL a\n{space}") == read("FAIL a")

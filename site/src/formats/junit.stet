@@ -1,6 +1,7 @@
 // Reads JUnit XML, which nearly every test runner can write.
 import scan
 import ../rules/errors
+import ../rules/messages { Message }
 import ../rules/results { Result, Status }
 import ./reading { Reading, Unread }
 import ./xml_tokens { Tag, Token }
@@ -146,17 +147,20 @@ fn own_status(word: Str, usual_word: Str) -> Status {
 fn result_of(name: Str, status: Status, inside: [Token]) -> Result {
   claim result.status == status
 
-  var messages = List<Text>(), pieces = List<Text>()
+  var described = List<Text>(), pieces = List<Text>()
   for at, token in inside {
     if token is :open(tag) and tag.name is "failure" | "error" | "skipped" {
       text = text_in(contents(inside[at + 1..], tag))
-      messages.push(describe(tag, text))
+      described.push(describe(tag, text))
       pieces.extend([tag.get("type"), tag.get("message"), text.trim()])
     }
   }
 
-  message = messages.join("\n")
-  Result { ..Result.of_parts(name, status, errors.parts_of(message, pieces)), message }
+  whole = described.join("\n")
+  Result.of(name, status, Message {
+    ..Message.of_parts(errors.parts_of(whole, pieces)),
+    text: whole,
+  })
 }
 
 fn text_in(inside: [Token]) -> Text {

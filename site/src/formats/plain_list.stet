@@ -1,7 +1,8 @@
 // Reads a list with a test on each line, and its message either there or indented below.
 import ../rules/errors { indent_of }
 import ../rules/headlines
-import ../rules/results { Result, Status, TestId }
+import ../rules/messages { Message }
+import ../rules/results { Result, Status }
 import ./blocks
 import ./headings { Heading, heading_of, is_test_under, without_duration }
 import ./reading { Reading, Unread }
@@ -33,13 +34,13 @@ fn Listing.reading(self) -> Reading {
 }
 
 spec fn differ_only_in_name(a: [Result], b: [Result]) -> Bool {
-  a.size == b.size and every at in 0..a.size { a[at] == Result { ..b[at], id: a[at].id } }
+  a.size == b.size and every at in 0..a.size { a[at].differs_only_in_id(b[at]) }
 }
 
 // Whether this is a failure, and the line is its own or a compared part of its message.
 spec fn Entry.fails_by(self, lines: [Str], at: Int) -> Bool {
   @found.status == :failed
-    and (at == @start or (@start < at < @end and is_part_of(@found.gist(), lines[at])))
+    and (at == @start or (@start < at < @end and is_part_of(@found.message().gist(), lines[at])))
 }
 
 spec fn is_in_block(lines: [Str], at: Int) -> Bool {
@@ -80,7 +81,7 @@ fn listing_of(lines: [Str]) -> Listing {
     at += comments_before_block(lines[at..], indent)
     (end, suspects) = message_from(lines, at, indent, heading.status)
     found = result_of(heading, lines[at..end])
-    unread.append(left_out_of(found, lines, suspects))
+    unread.append(left_out_of(found.message(), lines, suspects))
     entries.push(Entry { found, start, end })
     at = end
   }
@@ -172,7 +173,7 @@ fn message_from(lines: [Str], from: Int, indent: Int, status: Status) -> (Int, L
 }
 
 // Another test's failure is noticed in a message only if it changes the kind of error.
-fn left_out_of(failure: Result, lines: [Str], suspects: [Int]) -> List<Unread> {
+fn left_out_of(failure: Message, lines: [Str], suspects: [Int]) -> List<Unread> {
   require every at in suspects { 0 <= at < lines.size }
   claim every at in suspects {
     is_part_of(failure.gist(), lines[at]) or any one in result { one.line == at + 1 }
@@ -205,17 +206,15 @@ fn result_of(heading: Heading, below: [Str]) -> Result {
     split_off_message(heading, below)
   }
 
-  id = TestId { name: without_duration(name.trim()) }
-  if heading.status == :passed { return Result(id.name, :passed, opening.trim()) }
+  test_name = without_duration(name.trim())
+  if heading.status == :passed { return Result(test_name, :passed, opening.trim()) }
   (outside, entries) = split_off_blocks(opening, below)
   parts = errors.parts_of(outside, [opening.trim()]) + entries.map(of_block => of_block.join("\n"))
-  Result {
-    id,
-    status: heading.status,
-    message: text_of(opening, below),
+  Result.of(test_name, heading.status, Message {
+    text: text_of(opening, below),
     error_parts: parts.filter(part => not part.is_empty()),
     outline: headlines.outline_of(outside, entries.flatten()),
-  }
+  })
 }
 
 fn text_of(opening: Str, below: [Str]) -> Text {

@@ -81,7 +81,7 @@ test "a nested test isn't taken for a message" {
 
 test "a block that's never closed swallows no test" {
   found = read("ok 1 - a\n  ---\n  duration_ms: 1\nnot ok 2 - b\n  ---\n  error: boom\n  ...")
-  expect found.results.map(one => one.gist()) == ["", "error: boom"]
+  expect found.results.map(one => one.message().gist()) == ["", "error: boom"]
   expect found.unread.map(unread => unread.line) == [2, 3]
 }
 
@@ -185,7 +185,7 @@ test "wherever a failure is added, there's one more, or an unread line, or anoth
 }
 
 fn errors_in(found: Reading) -> List<Text> {
-  found.results.filter(one => one.status == :failed).map(one => one.gist())
+  found.results.filter(one => one.status == :failed).map(one => one.message().gist())
 }
 
 test "a skipped test keeps its reason, and a failure under it has its own message" {

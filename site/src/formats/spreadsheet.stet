@@ -1,5 +1,6 @@
 // Reads CSV, or cells that were copied from a spreadsheet.
 import csv
+import ../rules/messages { Message }
 import ../rules/results { Result, Status, Target }
 import ./headings
 import ./reading { Column, Reading, Unread }
@@ -134,13 +135,13 @@ fn Layout.result_in(self, cells: [Text]) -> Result? {
   status = try reading.status_named(try cells.get(@status))
   name = (try cells.get(@name)).trim()
   if name.is_empty() { return none }
-  found = Result.of_parts(
+  var found = Result.of(
     name_in(cells, @scopes + [@name]),
     status,
-    @messages.map(at => Text(@message_at(cells, at).trim())),
+    Message.of_parts(@messages.map(at => Text(@message_at(cells, at).trim()))),
   )
-  target = Target { browser: name_in(cells, @browsers), platform: name_in(cells, @platforms) }
-  Result { ..found, target }
+  found.target = Target { browser: name_in(cells, @browsers), platform: name_in(cells, @platforms) }
+  found
 }
 
 fn name_in(cells: [Text], columns: [Int]) -> Text {

@@ -23,7 +23,9 @@ test "a table needs no header" {
 
 expect layout_of("FAIL a | got 1, not 2") is none
 expect read_table("a,fail,\"never closed\nb,fail") fails csv.ParseError { line: 1, .. }
-expect read_table("name,status,error\na,fail,got 1, not 2").results[0].message == "got 1, not 2"
+
+expect read_table("name,status,error\na,fail,got 1, not 2").results[0].message().text
+  == "got 1, not 2"
 
 table Title | text: Str          | is_message: Bool {
   message   | "message"          | true
@@ -57,7 +59,7 @@ test "a difference counts just when it's in a message's column" (titles: List<Ti
     expect rows.map(row => row.category) == [if title.is_message { :changed } else { :old_failure }]
   }
 
-  expect before.map(one => one.message) == [wanted.join("\n")]
+  expect before.map(one => one.message().text) == [wanted.join("\n")]
 }
 
 test "every column is read, or is named as ignored" (titles: List<Title>, lead: u8) {
@@ -122,7 +124,9 @@ test "a test is named by every column that says where it ran" (left: [Scoped], r
   }
 
   target = Target { browser: scope_in(drawn, :browser), platform: scope_in(drawn, :platform) }
-  expect found.results == [Result { ..Result(name, :passed), target }]
+  var wanted = Result(name, :passed)
+  wanted.target = target
+  expect found.results == [wanted]
   expect found.ignored_columns.map(ignored => ignored.title)
     == drawn.filter(one => not one.spelling.is_match).map(one => one.title())
 }

@@ -264,7 +264,8 @@ spec fn Mark.records(self, row: Row, decision: Decision?) -> Bool {
 pub spec fn is_same_trouble(seen: Row, later: Row) -> Bool {
   is_same_result = if later.pair.is_now(:failed) {
     seen.pair.after?.id.name == later.pair.after?.id.name
-      and (seen.cause == later.cause or seen.pair.after?.message == later.pair.after?.message)
+      and (seen.cause == later.cause
+        or seen.pair.after?.message().text == later.pair.after?.message().text)
   } else {
     seen.pair.before?.id.name == later.pair.before?.id.name and seen.cause == later.cause
   }

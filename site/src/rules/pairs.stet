@@ -33,7 +33,7 @@ pub fn Pair.runs_now(self) -> Bool { @is_now(:passed) or @is_now(:failed) }
 
 // The candidate's error message, if the test fails there.
 pub fn Pair.failure(self) -> Str? {
-  if @after is some(after) and after.status == :failed { after.message } else { none }
+  if @after is some(after) and after.status == :failed { after.message().text } else { none }
 }
 
 // Whether the test ran in the last release, and is now skipped or missing.
@@ -48,7 +48,7 @@ pub fn Pair.name_in_trouble(self) -> Text {
 pub spec fn Pair.has_both_messages(self) -> Bool {
   before = @before else return false
   after = @after else return false
-  before.has_message() and after.has_message()
+  before.message().is_telling() and after.message().is_telling()
 }
 
 // Whether a pair has both results, and they're known to be of one test.

@@ -1,6 +1,5 @@
 // What one run says about each of its tests.
-import ./errors
-import ./headlines { Outline }
+import ./messages { Message }
 
 pub table Status | label: Str {
   failed         | "Failed"
@@ -18,44 +17,40 @@ pub fn TestId.label(self) -> Text {
 // What a table says that a test ran on.
 pub data Target { browser: Text = "", platform: Text = "" }
 
-// `message` is what's shown. `error_parts` has the parts of it that are compared, such as each of a
-// table's cells, so that what's in one can't hide another. A block's error also has an `outline`.
-pub data Result {
-  id: TestId,
-  status: Status,
-  message: Text,
-  error_parts: List<Text>,
-  outline: Outline? = none,
-  target: Target = Target {},
+pub data Attempt { has_failed: Bool, message: Message = Message {} }
+
+// A skip isn't an attempt, so only a test that has none has a `skip_reason`.
+pub type Result {
+  pub id: TestId,
+  pub readonly status: Status,
+  pub readonly attempts: List<Attempt>,
+  pub readonly skip_reason: Message = Message {},
+  pub target: Target = Target {},
 }
+  claim (@status == :skipped) == @attempts.is_empty()
+  claim (@status == :failed) == @attempts.any(attempt => attempt.has_failed)
 
 pub fn Result.new(name: Str, status: Status, message: Str = "") -> Result {
-  Result.of_parts(name, status, [message])
+  Result.of(name, status, Message.of_parts([message]))
 }
 
-pub fn Result.of_parts(name: Str, status: Status, parts: [Text]) -> Result {
-  error_parts = parts.filter(part => not part.is_empty())
-  Result { id: TestId { name }, status, message: error_parts.join("\n"), error_parts }
-}
-
-pub fn Result.gist(self) -> Text {
-  @error_parts.map(part => errors.gist(part)).filter(part => not part.is_empty()).join(" ")
-}
-
-// Whether its message says more than that it failed.
-pub fn Result.has_message(self) -> Bool {
-  claim if result {
-    not @gist().is_empty()
-      and @gist().lower_ascii() is not "failed" | "failure" | "error" | "test failed"
+pub fn Result.of(name: Str, status: Status, take message: Message) -> Result {
+  id = TestId { name }
+  if status == :skipped {
+    return Result { id, status, attempts: [], skip_reason: message }
   }
 
-  not is_bare(@gist()) and not (@outline?.sole_text() is some(text) and is_bare(text))
+  Result { id, status, attempts: [Attempt { has_failed: status == :failed, message }] }
 }
 
-// A JUnit error that has only a type is read with a colon after it.
-fn is_bare(text: Str) -> Bool {
-  text.is_empty()
-    or text.lower_ascii().trim_suffix(":") is "failed" | "failure" | "error" | "test failed"
+// What's said of its first failure, or else of its first pass, or else of why it was skipped.
+pub fn Result.message(self) -> read Message {
+  if @attempts.first_where(attempt => attempt.has_failed) is some(failed) { return failed.message }
+  if @attempts.first() is some(passed) { passed.message } else { @skip_reason }
+}
+
+pub spec fn Result.differs_only_in_id(self, other: Result) -> Bool {
+  self == Result { ..other, id: @id }
 }
 
 pub spec fn have_own_ids(run: [Result]) -> Bool {

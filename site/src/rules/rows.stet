@@ -85,10 +85,12 @@ pub spec fn Row.is_changed_just_by_kind(self, masks: [Mask]) -> Bool {
       and before.status == :failed
       and @pair.after is some(after)
       and after.status == :failed {
-    if errors.kind_of(before.gist(), masks) != errors.kind_of(after.gist(), masks) {
+    if errors.kind_of(before.message().gist(), masks)
+        != errors.kind_of(after.message().gist(), masks) {
       @category == :changed
     } else {
-      @category == :old_failure and errors.names_in(before.gist()) == errors.names_in(after.gist())
+      @category == :old_failure
+        and errors.names_in(before.message().gist()) == errors.names_in(after.message().gist())
     }
   } else {
     @category is not :changed | :old_failure
@@ -97,7 +99,7 @@ pub spec fn Row.is_changed_just_by_kind(self, masks: [Mask]) -> Bool {
 
 pub spec fn Row.has_its_error_as_cause(self, masks: [Mask]) -> Bool {
   after = @pair.after else return true
-  after.status != :failed or @cause == Cause.error(errors.kind_of(after.gist(), masks))
+  after.status != :failed or @cause == Cause.error(errors.kind_of(after.message().gist(), masks))
 }
 
 pub fn compare(
@@ -215,14 +217,15 @@ fn Row.new(
       and pair.was(:failed)
       and pair.is_now(:failed) {
     (result.category == :changed)
-      == (errors.kind_of(before.gist(), masks) != errors.kind_of(after.gist(), masks))
+      == (errors.kind_of(before.message().gist(), masks)
+        != errors.kind_of(after.message().gist(), masks))
   }
 
   // Whichever masks are on, a TypeError that has become a TimeoutError is never an old failure.
   claim if result.category == :old_failure
       and pair.before is some(before)
       and pair.after is some(after) {
-    errors.names_in(before.gist()) == errors.names_in(after.gist())
+    errors.names_in(before.message().gist()) == errors.names_in(after.message().gist())
   }
 
   error = error_of(pair.after, masks)
@@ -233,7 +236,8 @@ fn Row.new(
     pair,
     category,
     lacks_message: category == :old_failure
-      and (pair.before?.has_message() == false or pair.after?.has_message() == false),
+      and (pair.before?.message().is_telling() == false
+        or pair.after?.message().is_telling() == false),
     cause: cause_of(pair, error),
     headline: if error is some(kind) { headline_of(pair.after, kind, masks) } else { Headline {} },
     has_shared_name: pair.has_name_in(shared),
@@ -245,12 +249,12 @@ fn Row.new(
 
 pub fn error_of(outcome: Result?, masks: [Mask]) -> ErrorKind? {
   found = try outcome
-  if found.status == :failed { errors.kind_of(found.gist(), masks) } else { none }
+  if found.status == :failed { errors.kind_of(found.message().gist(), masks) } else { none }
 }
 
 // How to show a failure whose error is of this kind.
 pub fn headline_of(failure: Result?, kind: ErrorKind, masks: [Mask]) -> Headline {
-  failure?.outline?.masked(masks) else Headline { lead: kind.pattern }
+  failure?.message().outline?.masked(masks) else Headline { lead: kind.pattern }
 }
 
 fn category_of(pair: Pair, is_same_error: Bool) -> Category {

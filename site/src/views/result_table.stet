@@ -3,7 +3,8 @@ import fields
 import extra/data_table { DataTable, FilterOption }
 import ../desk
 import ../navigation
-import ../rules/results { Result, TestId }
+import ../rules/messages { Message }
+import ../rules/results { TestId }
 import ../rules/rows { Category, Row, RowKey }
 import ../wording
 import ./marks { CategoryBadge, TestLink }
@@ -29,15 +30,15 @@ fn entry_for(row: Row) -> Entry {
     category: row.category,
     before: wording.status(row.pair.before?.status),
     after: wording.status(row.pair.after?.status),
-    message: row.pair.after?.message else "",
-    preview: if row.pair.after is some(after) { preview_of(after) } else { "" },
+    message: row.pair.after?.message().text else "",
+    preview: if row.pair.after is some(after) { preview_of(after.message()) } else { "" },
   }
 }
 
 // The line that opens a block says nothing.
-fn preview_of(outcome: Result) -> Text {
-  (first_line, _) = outcome.message.cut('\n')
-  if first_line == "---" { outcome.gist() } else { first_line }
+fn preview_of(message: Message) -> Text {
+  (first_line, _) = message.text.cut('\n')
+  if first_line == "---" { message.gist() } else { first_line }
 }
 
 live entries = desk.all_rows.map(entry_for)

@@ -30,7 +30,10 @@ pub view TestDialog() {
         <Standing side={:release} outcome={row.pair.before}/>
         <Standing side={:candidate} outcome={row.pair.after}/>
       </dl>
-      <Messages before={row.pair.before?.message else ""} after={row.pair.after?.message else ""}/>
+      <Messages
+        before={row.pair.before?.message().text else ""}
+        after={row.pair.after?.message().text else ""}
+      />
     </div>
   </Dialog>
 }
