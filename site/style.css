@@ -14,6 +14,7 @@ body { background: var(--page) }
 /* Each category and status has one color, wherever it's drawn. */
 .is-new_failure, .is-failed { --hue: #e0393e }
 .is-changed { --hue: #f07c1e }
+.is-flaky { --hue: #d946a8 }
 .is-old_failure { --hue: #a5697c }
 .is-skipped { --hue: #d4a617 }
 .is-vanished { --hue: #8b5cf6 }

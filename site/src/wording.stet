@@ -12,6 +12,7 @@ pub fn reason(given: Reason) -> Text {
     :blocking => ("test is marked blocking", "tests are marked blocking")
     :undecided_new => ("new failure is undecided", "new failures are undecided")
     :undecided_changed => ("changed failure is undecided", "changed failures are undecided")
+    :undecided_flaky => ("flaky test is undecided", "flaky tests are undecided")
     :undecided_stopped =>
       ("test that stopped running is undecided", "tests that stopped running are undecided")
     :no_message => ("failure has no message to compare", "failures have no message to compare")
@@ -28,6 +29,7 @@ pub fn reason(given: Reason) -> Text {
     :nothing_ran => return "No test ran in the candidate"
     :tolerated => ("test is tolerated", "tests are tolerated")
     :old_failure => ("old failure carries over", "old failures carry over")
+    :old_flaky => ("flaky test carries over", "flaky tests carry over")
     :fixed => ("test is fixed", "tests are fixed")
   }
 
@@ -40,7 +42,9 @@ pub fn status(given: Status?) -> Str { given?.label else "Absent" }
 
 pub fn totals(found: Reading) -> Text {
   if found.results.is_empty() { return "No results yet" }
-  parts = Status.all.map(each => "{found.count(each).with_commas()} {each.name}")
+  parts = Status.all
+    .filter(each => each != :flaky or found.count(each) > 0)
+    .map(each => "{found.count(each).with_commas()} {each.name}")
   "{found.results.size.with_noun("result", "results")}: {parts.join(", ")}"
 }
 
@@ -99,6 +103,10 @@ pub fn history(row: Row) -> Text? {
   match row.pair.tie {
     :guessed => "probably renamed from {before.id.label()}"
     :confirmed => "renamed from {before.id.label()}"
-    :same_name | :alone => if before.status == :skipped { "was skipped" } else { none }
+    :same_name | :alone => if before.status is :skipped | :flaky {
+      "was {before.status.name}"
+    } else {
+      none
+    }
   }
 }

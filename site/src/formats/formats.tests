@@ -168,6 +168,9 @@ test "a block's other entries say more, and no mask passes one run's message off
   expect grounds_between(coded, coded, []) == [:old_failure]
 }
 
+// What one line can say of a test. It takes several attempts to be flaky.
+type Stated = Status where it != :flaky
+
 // A $ stands for the test's name.
 table Style | header: Str      | passed: Str            | skipped: Str                               | failed: Str {
   first     | ""               | "PASS $"               | "SKIP $"                                   | "FAIL $ | blocked"
@@ -179,27 +182,27 @@ table Style | header: Str      | passed: Str            | skipped: Str          
   xml       | "<?xml?>"        | "<testcase name='$'/>" | "<testcase name='$'><skipped/></testcase>" | "<testcase name='$'><error/></testcase>"
 }
 
-fn Style.line(self, status: Status, name: Str) -> Text {
+fn Style.line(self, status: Stated, name: Str) -> Text {
   form = match status {
     :passed => @passed
     :skipped => @skipped
-    :failed => @failed
+    else => @failed
   }
 
   form.replace("$", name)
 }
 
-test "in every format, each test is read with its own status" (first: Status, rest: List<Status>) {
+test "in every format, each test is read with its own status" (first: Stated, rest: List<Stated>) {
   (style, line_end) = (each(Style.all), each("\n", "\r\n", "\r", "\n\n"))
   statuses = [first].list() + rest
-  wanted = List.filled_by(statuses.size, at => (Text("t{at}"), statuses[at]))
+  wanted: List<(Text, Status)> = List.filled_by(statuses.size, at => (Text("t{at}"), statuses[at]))
   lines = wanted.map(((name, status)) => style.line(status, name))
   found = read("{style.header}{line_end}{lines.join(line_end)}")
   expect found.results.map(one => (one.id.name, one.status)) == wanted
   expect found.unread.is_empty()
 }
 
-test "a result with two statuses has the worse one, or is unread" (first: Status, second: Status) {
+test "a result with two statuses has the worse one, or is unread" (first: Stated, second: Stated) {
   found = read(
     each(
       "<testcase name='a' status='%1' result='%2'/>",
@@ -337,10 +340,16 @@ fn Place.run(self, name: Str, status: Status) -> List<results.Result> {
   )
   titles = columns.map(column => ",{column.0}").join("")
   cells = columns.map(column => ",{column.1.text}").join("")
-  read("Test,Result{titles}\n{name},{status.name}{cells}\nother,passed").results
+  word = if status == :flaky { "failed" } else { status.name }
+  var found = read("Test,Result{titles}\n{name},{word}{cells}\nother,passed").results
+  if status == :flaky {
+    found[0] = found[0].followed_by([results.Attempt { has_failed: false }])
+  }
+
+  found
 }
 
-test "a guess withholds approval just if the test was failing, or its browser or platform differs" (
+test "a guess withholds approval just if the test had failed, or its browser or platform differs" (
   was: Place,
   now: Place,
 ) {
@@ -360,7 +369,7 @@ test "a guess withholds approval just if the test was failing, or its browser or
         var decided = Decisions()
         decided.decide(all, :tolerated)
         expect (judge(all, decided, answers, Unseen {}).outcome == :approved)
-          == (is_confirmed or not (is_moved or old_status == :failed))
+          == (is_confirmed or not (is_moved or old_status is :failed | :flaky))
       }
     }
   }
@@ -370,17 +379,19 @@ test "a guess withholds approval just if the test was failing, or its browser or
 table spellings_of(status: Status) -> Str {
   :passed  => "pass,passed,ok,success,xpass,✓,✔,√"
   :failed  => "fail,failed,failure,error,broken,✗,✘,✕,✖,×"
+  :flaky   => ""
   :skipped => "skip,skipped,ignored,pending,disabled,xfail,○,not run,untested,blocked"
 }
 
 table after_failing(status: Status) -> Category {
   :passed  => :fixed
   :failed  => :old_failure
+  :flaky   => :flaky
   :skipped => :skipped
 }
 
 test "in every format, each status word and sign has its own meaning, and only a pass fixes" {
-  status = each(Status.all)
+  status = each(Status.failed, :skipped, :passed)
   word = each(spellings_of(status).split(',').list().map(one => Text(one)))
   var reports: List<Text> = [
     "name,status\na,{word}",

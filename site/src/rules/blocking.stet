@@ -64,6 +64,7 @@ pub fn holds(blocks: [Block], all: [Row]) -> List<Hold> {
 pub spec fn has_passed(test: TestId, blocks: [Block], all: [Row]) -> Bool {
   has_status(test, :passed, blocks, all)
     and not has_status(test, :skipped, blocks, all)
+    and not has_status(test, :flaky, blocks, all)
     and not has_status(test, :failed, blocks, all)
 }
 
@@ -113,7 +114,7 @@ fn statuses_in(all: [Row]) -> Set<(TestId, Status)> {
 }
 
 fn worst_status(own: [Block], found: Set<(TestId, Status)>) -> Status? {
-  [Status.failed, :skipped, :passed].first_where(
+  [Status.failed, :flaky, :skipped, :passed].first_where(
     status => own.any(block => found.has((block.id, status)))
   )
 }

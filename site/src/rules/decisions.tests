@@ -117,7 +117,7 @@ fn runs_of_lookalikes() -> List<List<Result>> {
 }
 
 fn failing_name(row: Row) -> Text? {
-  if row.pair.is_now(:failed) { row.pair.after?.id.name } else { none }
+  if row.pair.fails_now() { row.pair.after?.id.name } else { none }
 }
 
 fn names_on(row: Row) -> List<Text> {

@@ -96,7 +96,7 @@ pub fn Group.causes(self) -> List<(Cause, Headline)> {
 pub type Vocabulary { words: Map<RowKey, Set<Text>> }
 
 pub fn Vocabulary.new(all: [Group]) -> Vocabulary {
-  failing = all.map(group => group.rows[0]).filter(row => row.pair.is_now(:failed))
+  failing = all.map(group => group.rows[0]).filter(row => row.pair.fails_now())
   Vocabulary { words: Map.of(failing, row => (row.new_key, likeness.words_of(row.headline.lead))) }
 }
 

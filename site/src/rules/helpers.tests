@@ -11,3 +11,14 @@ pub fn rows_of(
 ) -> List<Row> {
   rows.compare(before, after, partners.propose(before, after, Map()), Map(), enabled, fingerprint)
 }
+
+// A test with an attempt for each of these errors. "ok" stands for a pass.
+pub fn tried(name: Str, outcomes: [Str]) -> Result {
+  attempts = outcomes.flat_map(text => if text == "ok" {
+    Result(name, :passed).attempts
+  } else {
+    Result(name, :failed, text).attempts
+  })
+
+  Result(name, :skipped).followed_by(attempts)
+}

@@ -29,26 +29,19 @@ pub fn Pair.has_name_in(self, names: Set<Text>) -> Bool {
 
 pub fn Pair.was(self, status: Status) -> Bool { @before?.status == status }
 pub fn Pair.is_now(self, status: Status) -> Bool { @after?.status == status }
-pub fn Pair.runs_now(self) -> Bool { @is_now(:passed) or @is_now(:failed) }
+pub fn Pair.runs_now(self) -> Bool { @is_now(:passed) or @fails_now() }
 
-// The candidate's error message, if the test fails there.
-pub fn Pair.failure(self) -> Str? {
-  if @after is some(after) and after.status == :failed { after.message().text } else { none }
-}
+// Whether any of the candidate's attempts failed.
+pub fn Pair.fails_now(self) -> Bool { @is_now(:failed) or @is_now(:flaky) }
 
 // Whether the test ran in the last release, and is now skipped or missing.
-pub fn Pair.has_stopped(self) -> Bool { (@was(:passed) or @was(:failed)) and not @runs_now() }
+pub fn Pair.has_stopped(self) -> Bool {
+  (@was(:passed) or @was(:flaky) or @was(:failed)) and not @runs_now()
+}
 
 // A rename may be wrong. It's the candidate's test that fails, and the release's that has stopped.
 pub fn Pair.name_in_trouble(self) -> Text {
   if @before is some(before) and not @runs_now() { before.id.name } else { @id().name }
-}
-
-// Whether both runs say something about the test that can be compared.
-pub spec fn Pair.has_both_messages(self) -> Bool {
-  before = @before else return false
-  after = @after else return false
-  before.message().is_telling() and after.message().is_telling()
 }
 
 // Whether a pair has both results, and they're known to be of one test.

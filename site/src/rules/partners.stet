@@ -10,13 +10,20 @@ part proofs/partners
 // this order, so that a failure is paired with a pass only if nothing else explains either.
 const status_order: List<(Status, Status)> = [
   (:failed, :failed),
+  (:flaky, :flaky),
+  (:failed, :flaky),
   (:failed, :skipped),
   (:passed, :passed),
+  (:flaky, :passed),
+  (:flaky, :failed),
   (:passed, :failed),
+  (:passed, :flaky),
   (:skipped, :skipped),
   (:passed, :skipped),
+  (:flaky, :skipped),
   (:skipped, :passed),
   (:skipped, :failed),
+  (:skipped, :flaky),
   (:failed, :passed),
 ]
 

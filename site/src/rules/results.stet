@@ -3,6 +3,7 @@ import ./messages { Message }
 
 pub table Status | label: Str {
   failed         | "Failed"
+  flaky          | "Flaky"
   skipped        | "Skipped"
   passed         | "Passed"
 }
@@ -27,8 +28,9 @@ pub type Result {
   pub readonly skip_reason: Message = Message {},
   pub target: Target = Target {},
 }
-  claim (@status == :skipped) == @attempts.is_empty()
-  claim (@status == :failed) == @attempts.any(attempt => attempt.has_failed)
+  // So a test is flaky just if it both failed and passed, and skipped just if it never ran.
+  claim (@status is :failed | :flaky) == @attempts.any(attempt => attempt.has_failed)
+  claim (@status is :passed | :flaky) == @attempts.any(attempt => not attempt.has_failed)
 
 pub fn Result.new(name: Str, status: Status, message: Str = "") -> Result {
   Result.of(name, status, Message.of_parts([message]))
@@ -40,7 +42,30 @@ pub fn Result.of(name: Str, status: Status, take message: Message) -> Result {
     return Result { id, status, attempts: [], skip_reason: message }
   }
 
-  Result { id, status, attempts: [Attempt { has_failed: status == :failed, message }] }
+  var attempts: List<Attempt> = [Attempt { has_failed: status != :passed, message }]
+  if status == :flaky { attempts.push(Attempt { has_failed: false }) }
+  Result { id, status, attempts }
+}
+
+// The same test, with these attempts after its own.
+pub fn Result.followed_by(take self, further: [Attempt]) -> Result {
+  claim result.id == @id and result.attempts == @attempts + further
+
+  if further.is_empty() { return self }
+  attempts = @attempts + further
+  Result { id: @id, status: status_of(attempts), attempts, target: @target }
+}
+
+fn status_of(attempts: [Attempt]) -> Status {
+  match (
+    attempts.any(attempt => attempt.has_failed),
+    attempts.any(attempt => not attempt.has_failed),
+  ) {
+    (true, true) => :flaky
+    (true, false) => :failed
+    (false, true) => :passed
+    (false, false) => :skipped
+  }
 }
 
 // What's said of its first failure, or else of its first pass, or else of why it was skipped.

@@ -1,14 +1,16 @@
 // Gives each pair of results its one category.
 import ./errors { ErrorKind }
+import ./failures { Failure, failures_of }
 import ./headlines { Headline }
 import ./masks { Mask }
 import ./pairs { Answers, Pair }
-import ./results { Result, TestId }
+import ./results { Attempt, Result, TestId }
 
 // The most pressing come first.
 pub table Category | label: Str    | meaning: Str {
   new_failure      | "New failure" | "Fails now, and didn't before"
   changed          | "Changed"     | "Still fails, but with a different kind of error"
+  flaky            | "Flaky"       | "Both failed and passed in the candidate"
   skipped          | "Skipped"     | "Is in the candidate, but wasn't run"
   vanished         | "Vanished"    | "Is missing from the candidate"
   old_failure      | "Old failure" | "Fails just as it did before"
@@ -30,9 +32,14 @@ pub type Row {
   pub readonly pair: Pair,
   pub readonly category: Category,
   pub readonly cause: Cause?,
+  // The failed attempts in the candidate, and those in the last release.
+  pub readonly failures: List<Failure>,
+  pub readonly former_failures: List<Failure>,
   // This is empty unless the test fails now.
   pub readonly headline: Headline,
-  // It's an old failure, but with no message to compare, nobody can tell whether its error changed.
+  // It's an old failure, or a flaky test whose errors are all known.
+  pub readonly may_carry_over: Bool,
+  // It would carry over, but with no message to compare, nobody can tell whether its error changed.
   pub readonly lacks_message: Bool,
   // Nothing in the runs says which of several namesakes this is.
   pub readonly has_shared_name: Bool,
@@ -48,12 +55,33 @@ pub type Row {
     == (@pair.was(:failed) and @pair.is_now(:passed) and @pair.tie != :guessed)
   claim (@category == :new_failure) == (@pair.is_now(:failed) and not @pair.was(:failed))
   claim (@category is :changed | :old_failure) == (@pair.is_now(:failed) and @pair.was(:failed))
+  claim (@category == :flaky) == @pair.is_now(:flaky)
   claim (@category == :vanished) == (@pair.after is none)
   claim (@category == :skipped) == @pair.is_now(:skipped)
   // There's something to decide about each test that fails, or that ran before and doesn't now.
-  claim (@cause is not none) == (@pair.is_now(:failed) or @pair.has_stopped())
+  claim (@cause is not none) == (@pair.fails_now() or @pair.has_stopped())
+  claim @failures.is_empty() == not @pair.fails_now()
   claim @new_key.id.name == @pair.id().name
-  claim @lacks_message == (@category == :old_failure and not @pair.has_both_messages())
+  claim @may_carry_over
+    == (((@pair.was(:failed) and @pair.is_now(:failed)) or @pair.is_now(:flaky))
+      and @has_only_known_errors())
+  claim (@category == :old_failure) == (@may_carry_over and @pair.is_now(:failed))
+  claim @lacks_message == (@may_carry_over and not @has_both_messages())
+
+pub spec fn Row.has_only_known_errors(self) -> Bool {
+  every failure in @failures {
+    any earlier in @former_failures { earlier.kind == failure.kind }
+  }
+}
+
+// Whether both runs say something about each of its errors that can be compared.
+pub spec fn Row.has_both_messages(self) -> Bool {
+  every failure in @failures {
+    failure.message.is_telling() and any earlier in @former_failures {
+      earlier.kind == failure.kind and earlier.message.is_telling()
+    }
+  }
+}
 
 pub spec fn have_different_keys(a: Row, b: Row) -> Bool {
   a.old_key != b.old_key
@@ -78,28 +106,46 @@ pub spec fn Row.has_key(self, id: TestId) -> Bool {
   @old_key == RowKey { id } or @new_key == RowKey { id }
 }
 
-// A test that fails in both runs is changed if its kind of error differs. Otherwise it's an old
-// failure, and has the same error names whichever masks are on. No other test is either.
+// A test that fails every attempt in both runs is changed if it has a new kind of error. Otherwise
+// it's an old failure, and has no new error names whichever masks are on. No other test is either.
 pub spec fn Row.is_changed_just_by_kind(self, masks: [Mask]) -> Bool {
   if @pair.before is some(before)
       and before.status == :failed
       and @pair.after is some(after)
       and after.status == :failed {
-    if errors.kind_of(before.message().gist(), masks)
-        != errors.kind_of(after.message().gist(), masks) {
-      @category == :changed
+    if every attempt in after.attempts { has_failed_like(before, attempt, masks) } {
+      @category == :old_failure and every attempt in after.attempts {
+        any earlier in before.attempts {
+          errors.names_in(earlier.message.gist()) == errors.names_in(attempt.message.gist())
+        }
+      }
     } else {
-      @category == :old_failure
-        and errors.names_in(before.message().gist()) == errors.names_in(after.message().gist())
+      @category == :changed
     }
   } else {
     @category is not :changed | :old_failure
   }
 }
 
+// Whether one of a result's attempts failed with the same kind of error as this one.
+pub spec fn has_failed_like(outcome: Result, attempt: Attempt, masks: [Mask]) -> Bool {
+  any other in outcome.attempts {
+    other.has_failed
+      and errors.kind_of(other.message.gist(), masks)
+        == errors.kind_of(attempt.message.gist(), masks)
+  }
+}
+
+// Its failures are those of its results, and its cause is the first that isn't known, or else the
+// first.
 pub spec fn Row.has_its_error_as_cause(self, masks: [Mask]) -> Bool {
-  after = @pair.after else return true
-  after.status != :failed or @cause == Cause.error(errors.kind_of(after.message().gist(), masks))
+  unknown = @failures.find_where(failure => not any earlier in @former_failures {
+    earlier.kind == failure.kind
+  })
+
+  failures.are_those_of(@failures, @pair.after, masks)
+    and failures.are_those_of(@former_failures, @pair.before, masks)
+    and (@failures.is_empty() or @cause == Cause.error(@failures[unknown else 0].kind))
 }
 
 pub fn compare(
@@ -212,34 +258,24 @@ fn Row.new(
     or (pair.before?.id.name else pair.id().name) == pair.id().name
   claim identical(result.pair, pair)
   claim result.is_keyed_by(old_ids)
-  claim if pair.before is some(before)
-      and pair.after is some(after)
-      and pair.was(:failed)
-      and pair.is_now(:failed) {
-    (result.category == :changed)
-      == (errors.kind_of(before.message().gist(), masks)
-        != errors.kind_of(after.message().gist(), masks))
-  }
+  claim result.is_changed_just_by_kind(masks) and result.has_its_error_as_cause(masks)
 
-  // Whichever masks are on, a TypeError that has become a TimeoutError is never an old failure.
-  claim if result.category == :old_failure
-      and pair.before is some(before)
-      and pair.after is some(after) {
-    errors.names_in(before.message().gist()) == errors.names_in(after.message().gist())
-  }
-
-  error = error_of(pair.after, masks)
+  (now, former) = (failures_of(pair.after, masks), failures_of(pair.before, masks))
+  lead = failures.leading(now, former)
+  are_known = now.all(failure => failure.is_known(former))
+  category = category_of(pair, are_known)
+  may_carry_over = are_known and category is :old_failure | :flaky
   own_key = RowKey { id: pair.id(), is_extra: old_ids.has(pair.id()) }
   old_key = if pair.before is some(earlier) { RowKey { id: earlier.id } } else { own_key }
-  category = category_of(pair, error == error_of(pair.before, masks))
   Row {
     pair,
     category,
-    lacks_message: category == :old_failure
-      and (pair.before?.message().is_telling() == false
-        or pair.after?.message().is_telling() == false),
-    cause: cause_of(pair, error),
-    headline: if error is some(kind) { headline_of(pair.after, kind, masks) } else { Headline {} },
+    may_carry_over,
+    lacks_message: may_carry_over and not can_be_compared(now, former),
+    cause: cause_of(pair, lead),
+    headline: lead?.headline(masks) else Headline {},
+    failures: now,
+    former_failures: former,
     has_shared_name: pair.has_name_in(shared),
     fingerprint,
     old_key,
@@ -247,33 +283,30 @@ fn Row.new(
   }
 }
 
-pub fn error_of(outcome: Result?, masks: [Mask]) -> ErrorKind? {
-  found = try outcome
-  if found.status == :failed { errors.kind_of(found.message().gist(), masks) } else { none }
+fn can_be_compared(now: [Failure], former: [Failure]) -> Bool {
+  told = former.filter(earlier => earlier.message.is_telling())
+  now.all(failure => failure.message.is_telling() and failure.is_known(told))
 }
 
-// How to show a failure whose error is of this kind.
-pub fn headline_of(failure: Result?, kind: ErrorKind, masks: [Mask]) -> Headline {
-  failure?.message().outline?.masked(masks) else Headline { lead: kind.pattern }
-}
-
-fn category_of(pair: Pair, is_same_error: Bool) -> Category {
+// A test that was flaky in the last release counts as having passed there.
+fn category_of(pair: Pair, are_errors_known: Bool) -> Category {
   after = pair.after else return :vanished
   match after.status {
     :skipped => :skipped
+    :flaky => :flaky
     :failed if not pair.was(:failed) => :new_failure
-    :failed => if is_same_error { :old_failure } else { :changed }
+    :failed => if are_errors_known { :old_failure } else { :changed }
     :passed if pair.before is none => :added
     :passed if pair.was(:failed) and pair.tie != :guessed => :fixed
     :passed => if pair.tie == :same_name { :passing } else { :renamed }
   }
 }
 
-fn cause_of(pair: Pair, error: ErrorKind?) -> Cause? {
-  proved require (error is not none) == pair.is_now(:failed)
-  claim (result is not none) == (pair.is_now(:failed) or pair.has_stopped())
+fn cause_of(pair: Pair, lead: read Failure?) -> Cause? {
+  proved require (lead is not none) == pair.fails_now()
+  claim (result is not none) == (pair.fails_now() or pair.has_stopped())
 
-  if error is some(kind) { return :error(kind) }
+  if lead is some(failure) { return :error(failure.kind) }
   if not pair.has_stopped() { return none }
   if pair.after is none { :vanished(pair.was(:failed)) } else { :skipped(pair.was(:failed)) }
 }
@@ -282,12 +315,16 @@ fn cause_of(pair: Pair, error: ErrorKind?) -> Cause? {
 pub data Sighting { category: Category, cause: Cause?, message: Text? }
 
 pub fn Row.sighting(self) -> Sighting {
-  Sighting { category: @category, cause: @cause, message: @pair.failure().map(text => Text(text)) }
+  Sighting {
+    category: @category,
+    cause: @cause,
+    message: failures.leading(@failures, @former_failures)?.message.text,
+  }
 }
 
 // A later run may have other details in the same error, and other masks may give another cause for
 // the same message. Neither is news.
 pub fn Row.looks_like(self, seen: Sighting) -> Bool {
-  is_same_message = seen.message is some(message) and @pair.failure() == message
+  is_same_message = seen.message is some(message) and @sighting().message == message
   @category == seen.category and (@cause == seen.cause or is_same_message)
 }

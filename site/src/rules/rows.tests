@@ -1,3 +1,4 @@
+import ./helpers { rows_of, tried }
 import ./pairs { Rename }
 import ./results { Status }
 
@@ -6,15 +7,16 @@ fn categories(before: [Result], after: [Result], answers: Answers = Map()) -> Li
 }
 
 test "each way that a test's status can change has its category" {
-  statuses = [Status.passed, :failed, :skipped]
+  statuses = [Status.passed, :failed, :skipped, :flaky]
   grid = statuses.map(
     was => statuses.flat_map(now => categories([Result("a", was)], [Result("a", now)]))
   )
-  expect grid[0] == [:passing, :new_failure, :skipped]
-  expect grid[1] == [:fixed, :old_failure, :skipped]
-  expect grid[2] == [:passing, :new_failure, :skipped]
+  expect grid[0] == [:passing, :new_failure, :skipped, :flaky]
+  expect grid[1] == [:fixed, :old_failure, :skipped, :flaky]
+  expect grid[2] == [:passing, :new_failure, :skipped, :flaky]
+  expect grid[3] == [:passing, :new_failure, :skipped, :flaky]
   expect statuses.flat_map(now => categories([], [Result("a", now)]))
-    == [:added, :new_failure, :skipped]
+    == [:added, :new_failure, :skipped, :flaky]
   expect statuses.all(was => categories([Result("a", was)], []) == [:vanished])
 }
 
@@ -29,4 +31,17 @@ test "a failure that passes under a new name is fixed only once the rename is co
   confirmed = Map.of_pairs([(Rename { from: before.id, to: after.id }, true)])
   expect categories([before], [after]) == [:renamed]
   expect categories([before], [after], confirmed) == [:fixed]
+}
+
+test "a failure is an old one just if each of its errors is known, from any attempt" {
+  before = [tried("a", ["x", "y"])]
+  expect categories(before, [tried("a", ["y"])]) == [:old_failure]
+  expect categories(before, [tried("a", ["y", "x", "y"])]) == [:old_failure]
+  expect categories(before, [tried("a", ["x", "y", "z"])]) == [:changed]
+}
+
+test "a test goes by its first error that isn't known, or else by its first" {
+  before = [tried("a", ["x", "ok", "y"])]
+  expect rows_of(before, [tried("a", ["y", "ok", "z", "w"])])[0].headline.lead == "z"
+  expect rows_of(before, [tried("a", ["ok", "y", "x"])])[0].headline.lead == "y"
 }

@@ -16,6 +16,7 @@ pub table Ground     | allows: Outcome {
   unreadable_save    | :on_hold
   undecided_new      | :on_hold
   undecided_changed  | :on_hold
+  undecided_flaky    | :on_hold
   undecided_stopped  | :on_hold
   no_message         | :on_hold
   shared_name        | :on_hold
@@ -25,6 +26,7 @@ pub table Ground     | allows: Outcome {
   nothing_ran        | :on_hold
   tolerated          | :approved
   old_failure        | :approved
+  old_flaky          | :approved
   fixed              | :approved
 }
 
@@ -32,10 +34,10 @@ pub data Reason { key ground: Ground, count: Int }
 pub data Verdict { outcome: Outcome, reasons: List<Reason>, holds: List<Hold> }
 
 // Why a guess about this pair can't be taken on trust. If it's wrong, then a failing test has
-// vanished and an old failure may be a new one, or else a browser or a platform is no longer
+// vanished and a known error may be a new one, or else a browser or a platform is no longer
 // tested.
 pub fn doubt_about(pair: Pair) -> Ground? {
-  if pair.was(:failed) { return :unconfirmed_rename }
+  if pair.was(:failed) or pair.was(:flaky) { return :unconfirmed_rename }
   if pair.before?.target != pair.after?.target { :unconfirmed_move } else { none }
 }
 
@@ -65,14 +67,14 @@ pub fn judge(all: [Row], decided: Decisions, answers: Answers, unseen: Unseen) -
   // A release is never approved on an undecided failure whose error wasn't read in both runs.
   claim if result.outcome == :approved {
     every row in all {
-      if row.pair.is_now(:failed) and decided.about(row) is none { row.pair.has_both_messages() }
+      if row.pair.fails_now() and decided.about(row) is none { row.has_both_messages() }
     }
   }
 
   // Nor on a failure with a shared name, unless it was tolerated for these very two runs.
   claim if result.outcome == :approved {
     every row in all {
-      if row.pair.is_now(:failed) and row.has_shared_name {
+      if row.pair.fails_now() and row.has_shared_name {
         decided.about(row) == :tolerated and decided.is_firsthand(row)
       }
     }
@@ -81,7 +83,7 @@ pub fn judge(all: [Row], decided: Decisions, answers: Answers, unseen: Unseen) -
   // Nobody gets an approval just by deleting or skipping a test that ran in the last release.
   claim if result.outcome == :approved {
     every row in all {
-      if row.pair.before?.status is some(:passed | :failed)
+      if row.pair.before?.status is some(:passed | :flaky | :failed)
           and row.pair.after?.status is none | some(:skipped) {
         decided.about(row) == :tolerated
       }
@@ -145,13 +147,17 @@ spec fn is_later_form_of(row: Row, marked: Row) -> Bool {
 spec fn is_settled(row: Row, decided: Decisions) -> Bool {
   needs_decision = row.category is :new_failure | :changed
     or row.pair.has_stopped()
-    or (row.category == :old_failure and (row.has_shared_name or not row.pair.has_both_messages()))
+    or (row.category == :flaky and not row.has_only_known_errors())
+    or (row.category is :old_failure | :flaky
+      and (row.has_shared_name or not row.has_both_messages()))
   is_accepted = match decided.about(row) {
     some(decision) => decision == :tolerated
     none => not needs_decision
   }
 
-  is_doubtful = row.pair.was(:failed) or row.pair.before?.target != row.pair.after?.target
+  is_doubtful = row.pair.was(:failed)
+    or row.pair.was(:flaky)
+    or row.pair.before?.target != row.pair.after?.target
   is_accepted and not (is_doubtful and row.pair.tie == :guessed)
 }
 
@@ -211,19 +217,26 @@ pub fn Ground.applies_to(self, row: Row, decided: Decisions) -> Bool {
     :blocking => decided.about(row) == :blocking
     :undecided_new => row.category == :new_failure and decided.about(row) is none
     :undecided_changed => row.category == :changed and decided.about(row) is none
+    :undecided_flaky =>
+      row.category == :flaky and not row.may_carry_over and decided.about(row) is none
     :undecided_stopped => row.pair.has_stopped() and decided.about(row) is none
     :no_message => row.lacks_message and decided.about(row) is none
     :shared_name => has_undecided_old_error(row, decided) and row.has_shared_name
     :unconfirmed_rename | :unconfirmed_move =>
       row.pair.tie == :guessed and doubt_about(row.pair) == self
     :tolerated => decided.about(row) == :tolerated
-    :old_failure => has_undecided_old_error(row, decided) and not row.has_shared_name
+    :old_failure => row.category == :old_failure and carries_over(row, decided)
+    :old_flaky => row.category == :flaky and carries_over(row, decided)
     :fixed => row.category == :fixed
     :unreadable_save | :unread_lines | :nothing_ran => false
   }
 }
 
-// An error that was read in both runs is the same in each, and nobody has decided about it.
+fn carries_over(row: Row, decided: Decisions) -> Bool {
+  has_undecided_old_error(row, decided) and not row.has_shared_name
+}
+
+// Each of its errors was read in both runs, and nobody has decided about it.
 fn has_undecided_old_error(row: Row, decided: Decisions) -> Bool {
-  row.category == :old_failure and not row.lacks_message and decided.about(row) is none
+  row.may_carry_over and not row.lacks_message and decided.about(row) is none
 }

@@ -1,4 +1,4 @@
-import ./helpers { rows_of }
+import ./helpers { rows_of, tried }
 import ./results { Result, Status }
 
 fn grounds(verdict: Verdict) -> List<(Ground, Int)> {
@@ -85,4 +85,31 @@ test "in any next candidate, a blocking test blocks unless it's there and passes
       expect not is_blocked
     }
   }
+}
+
+fn undecided(before: [Result], after: [Result]) -> List<Ground> {
+  judge(rows_of(before, after), Decisions(), Map(), Unseen {}).reasons.map(reason => reason.ground)
+}
+
+test "a flaky test carries over just if its errors are all known" {
+  before = [tried("a", each(["x"].list(), ["ok", "x"].list(), ["", "y", "x"].list()))]
+  expect undecided(before, [tried("a", ["x", "ok"])]) == [:old_flaky]
+  expect undecided(before, [tried("a", ["x", "ok", "z"])]) == [:undecided_flaky]
+  expect undecided([], [tried("a", ["x", "ok"])]) == [:undecided_flaky]
+}
+
+test "nothing carries over with a shared name, or with an attempt that has no message" {
+  last = each("ok", "x")
+  silent = tried("a", ["x", each("", "Failed"), last])
+  expect undecided([silent], [silent]) == [:no_message]
+  namesakes = [tried("a", ["x", last]), tried("a", ["ok"])]
+  expect undecided(namesakes, namesakes) == [:shared_name]
+}
+
+test "a test that was flaky counts as having passed, but its rename waits for her word" {
+  before = [tried("adds item", ["x", "ok"]), tried("b", ["ok"])]
+  expect undecided(before, [tried("adds item", ["x", "x"]), before[1]]) == [:undecided_new]
+  expect undecided(before, [tried("adds item", ["ok"]), before[1]]) == []
+  expect undecided(before, [before[1]]) == [:undecided_stopped]
+  expect undecided(before, [tried("adds items", ["ok"]), before[1]]) == [:unconfirmed_rename]
 }

@@ -58,7 +58,7 @@ view TabLabel(tab: Tab) {
 
 table settles(tab: Tab, ground: Ground) -> Bool {
   :groups  | :undecided_new or :undecided_changed or :undecided_stopped => true
-  :groups  | :no_message or :shared_name              => true
+  :groups  | :undecided_flaky or :no_message or :shared_name => true
   :renames | :unconfirmed_rename or :unconfirmed_move => true
   _        | _                                        => false
 }

@@ -11,7 +11,7 @@ const widest = 24.0
 const narrowest = 1.5
 
 // A status of none is for the tests that the run doesn't have.
-const statuses: List<Status?> = [:failed, :skipped, none, :passed]
+const statuses: List<Status?> = [:failed, :flaky, :skipped, none, :passed]
 
 // `top` is at the status's end, and `category_top` at the other.
 pub data Ribbon {

@@ -2,6 +2,7 @@
 import icons { Icon }
 import ../desk
 import ../rules/decisions { Decision }
+import ../rules/failures { Failure }
 import ../rules/groups { Group }
 import ../rules/rows { Category, Row, RowKey }
 import ../rules/verdict { Ground }
@@ -52,7 +53,7 @@ pub view GroupCard(group: Group, id: HtmlName) {
   </article>
 }
 
-// Why a group's old failures can't just carry over.
+// Why a group's old failures and flaky tests can't just carry over.
 view Doubts(group: Group) {
   live lacks_message = group.rows.any(row => Ground.no_message.applies_to(row, desk.decided))
   live shares_name = group.rows.any(row => Ground.shared_name.applies_to(row, desk.decided))
@@ -130,10 +131,15 @@ view Member(row: Row, shows_category: Bool, shows_decision: Bool) {
       <span class="badge">{desk.decided.about(row)?.label else "Undecided"}</span>
     }
     if wording.history(row) is some(history) { <small>{history}</small> }
-    if row.category != :old_failure
-        and rows.error_of(row.pair.before, desk.enabled_masks) is some(kind) {
-      headline = rows.headline_of(row.pair.before, kind, desk.enabled_masks)
-      <small class="was">"Before: " <CauseText cause={:error(kind)} headline={headline}/></small>
-    }
+    if not row.may_carry_over { <Kinds label="Before" all={row.former_failures}/> }
   </li>
+}
+
+view Kinds(label: Str, all: [Failure]) {
+  for at, failure in failures.one_of_each_kind(all) key at {
+    <small class="was">
+      "{label}: "
+      <CauseText cause={:error(failure.kind)} headline={failure.headline(desk.enabled_masks)}/>
+    </small>
+  }
 }

@@ -9,8 +9,8 @@ live hidden = hidden_in(desk.candidate.results + desk.release.results, desk.enab
 
 fn hidden_in(all: [Result], enabled: [Mask]) -> Map<Mask, Set<Text>> {
   var found = Map<Mask, Set<Text>>()
-  for failure in all.filter(one => one.status == :failed) {
-    for piece in masks.pieces_of(failure.message().gist(), enabled) {
+  for failed in all.flat_map(one => one.attempts.filter(attempt => attempt.has_failed)) {
+    for piece in masks.pieces_of(failed.message.gist(), enabled) {
       if piece.mask is some(mask) { found.get_or_insert(mask, Set()).add(piece.text) }
     }
   }

@@ -26,8 +26,8 @@ pub view RenameList() {
         <hgroup>
           <h2>"Paired under a new name"</h2>
           <p>
-            "These are guessed from the names. If the test was failing, or its browser or platform "
-            "differs, the verdict waits for your word."
+            "These are guessed from the names. If the test was failing or flaky, or its browser or "
+            "platform differs, the verdict waits for your word."
           </p>
         </hgroup>
         if @guesses.size > 1 {
@@ -51,7 +51,13 @@ view PairedTest(row: Row) {
   <NameChange from={rename.from.label()} to={rename.to.label()}/>
   if row.pair.tie == :guessed and verdict.doubt_about(row.pair) is some(doubt) {
     <span class="badge warning">
-      if doubt == :unconfirmed_move { "Other browser or platform" } else { "Was failing" }
+      if doubt == :unconfirmed_move {
+        "Other browser or platform"
+      } else if row.pair.was(:flaky) {
+        "Was flaky"
+      } else {
+        "Was failing"
+      }
     </span>
   }
   <CategoryBadge category={row.category}/>

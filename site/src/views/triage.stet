@@ -8,6 +8,7 @@ import ./group_card { GroupCard }
 table Section | title: Str         | advice: Str {
   new         | "New breakage"     | "Each group has tests that didn't fail before, and needs a decision."
   changed     | "Changed failures" | "These failed before, but not like this. Each needs a decision."
+  flaky       | "Flaky tests"      | "These both failed and passed. One with an error that it didn't have before needs a decision."
   stopped     | "Stopped running"  | "A missing or skipped test isn't fixed. Each needs a decision."
   known       | "Old failures"     | "These hold up the release only if they have no message or a shared name, or you mark them blocking."
 }
@@ -15,6 +16,7 @@ table Section | title: Str         | advice: Str {
 table section_of(category: Category) -> Section {
   :new_failure => :new
   :changed     => :changed
+  :flaky       => :flaky
   :old_failure => :known
   else         => :stopped
 }

@@ -18,7 +18,7 @@ test "the verdict and its report give each decided group, with the tester's note
 
     Last release has 4 results: 2 failed, 0 skipped, 2 passed
     Candidate has 3 results: 2 failed, 0 skipped, 1 passed
-    New failure 2, Changed 0, Skipped 0, Vanished 1, Old failure 0, Fixed 1, Renamed 0, Added 0, Passing 0
+    New failure 2, Changed 0, Flaky 0, Skipped 0, Vanished 1, Old failure 0, Fixed 1, Renamed 0, Added 0, Passing 0
 
     2 tests are marked blocking
     - slow: ‹duration›
