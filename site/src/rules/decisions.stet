@@ -262,10 +262,12 @@ spec fn Mark.records(self, row: Row, decision: Decision?) -> Bool {
 // Whether `later` shows the tester nothing that she didn't see in `seen`. It's worded by the
 // results themselves, and uses none of the code that matches a mark to a row.
 pub spec fn is_same_trouble(seen: Row, later: Row) -> Bool {
-  is_same_result = if later.pair.is_now(:failed) {
-    seen.pair.after?.id.name == later.pair.after?.id.name
-      and (seen.cause == later.cause
-        or seen.pair.after?.message().text == later.pair.after?.message().text)
+  is_same_result = if later.pair.fails_now() {
+    seen.pair.after?.id.name == later.pair.after?.id.name and every failure in later.failures {
+      any earlier in seen.failures {
+        earlier.kind == failure.kind or earlier.message.text == failure.message.text
+      }
+    }
   } else {
     seen.pair.before?.id.name == later.pair.before?.id.name and seen.cause == later.cause
   }

@@ -1,4 +1,5 @@
-import ./helpers { rows_of }
+import ./helpers { rows_of, tried }
+import ./masks
 import ./results { Result, Status }
 
 fn newly_failing(message: Str) -> Row { rows_of([], [Result("a", :failed, message)])[0] }
@@ -19,6 +20,24 @@ test "a tolerated failure stays so in a later run, unless its error changes" {
 test "a failure that was tolerated as an old one isn't tolerated as a new one" {
   run = [Result("a", :failed, "slow")]
   expect decided(rows_of(run, run)[0], :tolerated).about(newly_failing("slow")) is none
+}
+
+fn after_trying(outcomes: [Str], enabled: [masks.Mask] = masks.usual) -> Row {
+  rows_of([tried("a", ["old", "ok"])], [tried("a", outcomes)], enabled)[0]
+}
+
+test "tolerating covers just the kinds of error that the test had, in the same category" {
+  made = decided(after_trying(["slow: 5 ms", "lost"]), :tolerated)
+  expect made.about(after_trying(["lost", "slow: 7 ms", "lost"])) == :tolerated
+  expect made.about(after_trying(["lost"])) == :tolerated
+  expect made.about(after_trying(["slow: 5 ms", "lost", each("disk full", "old", "", "ok")]))
+    is none
+}
+
+test "it covers each of the messages that she saw, whichever masks are on" {
+  made = decided(after_trying(["slow: 5 ms", "slow: 6 ms"]), :tolerated)
+  expect made.about(after_trying(["slow: 5 ms", "slow: 6 ms"], [])) == :tolerated
+  expect made.about(after_trying(["slow: 5 ms", "slow: 7 ms"], [])) is none
 }
 
 test "a decision outlasts a change of masks" {

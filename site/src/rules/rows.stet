@@ -61,6 +61,11 @@ pub type Row {
   // There's something to decide about each test that fails, or that ran before and doesn't now.
   claim (@cause is not none) == (@pair.fails_now() or @pair.has_stopped())
   claim @failures.is_empty() == not @pair.fails_now()
+  claim if failures.leading(@failures, @former_failures) is some(lead) {
+    @cause == Cause.error(lead.kind)
+  } else {
+    @cause is not some(:error(_))
+  }
   claim @new_key.id.name == @pair.id().name
   claim @may_carry_over
     == (((@pair.was(:failed) and @pair.is_now(:failed)) or @pair.is_now(:flaky))
@@ -311,20 +316,47 @@ fn cause_of(pair: Pair, lead: read Failure?) -> Cause? {
   if pair.after is none { :vanished(pair.was(:failed)) } else { :skipped(pair.was(:failed)) }
 }
 
-// What the tester had in front of her when she dealt with a test.
-pub data Sighting { category: Category, cause: Cause?, message: Text? }
-
-pub fn Row.sighting(self) -> Sighting {
-  Sighting {
-    category: @category,
-    cause: @cause,
-    message: failures.leading(@failures, @former_failures)?.message.text,
-  }
+// What the tester had in front of her when she dealt with a test. `cause` and `message` are those
+// of the failure that it went by, and `others` has the rest.
+pub data Sighting {
+  category: Category,
+  cause: Cause?,
+  message: Text?,
+  others: List<SeenError> = [],
 }
 
-// A later run may have other details in the same error, and other masks may give another cause for
+pub data SeenError { kind: ErrorKind, message: Text }
+
+pub fn Row.sighting(self) -> Sighting {
+  claim result.category == @category and result.cause == @cause
+  claim every later: Failure {
+    result.has(later) == any seen in @failures {
+      seen.kind == later.kind or seen.message.text == later.message.text
+    }
+  }
+
+  lead = failures.leading(@failures, @former_failures)
+    else return Sighting { category: @category, cause: @cause, message: none }
+
+  others = @failures
+    .filter(failure => failure != lead)
+    .map(failure => SeenError { kind: failure.kind, message: failure.message.text })
+  Sighting { category: @category, cause: @cause, message: lead.message.text, others }
+}
+
+// A later run may have other details in the same error, and other masks may give another kind for
 // the same message. Neither is news.
+pub fn Sighting.has(self, failure: Failure) -> Bool {
+  (@cause is some(:error(kind)) and kind == failure.kind)
+    or @message == failure.message.text
+    or @others.any(other => other.kind == failure.kind or other.message == failure.message.text)
+}
+
 pub fn Row.looks_like(self, seen: Sighting) -> Bool {
-  is_same_message = seen.message is some(message) and @sighting().message == message
-  @category == seen.category and (@cause == seen.cause or is_same_message)
+  @category == seen.category
+    and if @failures.is_empty() {
+      @cause == seen.cause
+    } else {
+      @failures.all(failure => seen.has(failure))
+    }
 }
