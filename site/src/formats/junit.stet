@@ -2,7 +2,7 @@
 import scan
 import ../rules/errors
 import ../rules/messages { Message }
-import ../rules/results { Result, Status }
+import ../rules/results { Attempt, Result, Status }
 import ./reading { Reading, Unread }
 import ./xml_tokens { Tag, Token }
 
@@ -13,9 +13,11 @@ fn read_tokens(source: Str, tokens: [Token]) -> Reading {
   claim result.results.size == tokens.count(token => token is :open(tag) and tag.name == "testcase")
   claim if tokens.any(opens_failure) { result.count(:failed) > 0 or not result.unread.is_empty() }
 
-  // Nor does one in which a suite counts an error or a failure.
-  claim if tokens.any(token => token is :open(tag) and counts_failures(tag)) {
-    result.count(:failed) > 0 or not result.unread.is_empty()
+  // Nor does one with a further failed attempt, or in which a suite counts an error or a failure.
+  claim if tokens.any(
+    token => token is :open(tag) and (is_further_attempt(tag) or counts_failures(tag))
+  ) {
+    shows_trouble(result)
   }
 
   lines = scan.LineIndex(source)
@@ -25,8 +27,12 @@ fn read_tokens(source: Str, tokens: [Token]) -> Reading {
       if opens_failure(tokens[done]) { found.count(:failed) > 0 or not found.unread.is_empty() }
     }
 
+    invariant every done in 0..min(max(at, case_end), tokens.size) {
+      if opens_further_attempt(tokens[done]) { shows_trouble(found) }
+    }
+
     invariant if tokens[..at].any(tells_of_failure) {
-      found.count(:failed) > 0 or not found.unread.is_empty() or tokens[at..].any(tells_of_failure)
+      shows_trouble(found) or tokens[at..].any(tells_of_failure)
     }
 
     if token is :open(tag) and counts_failures(tag) and not has_failure_inside(tokens[at + 1..]) {
@@ -41,8 +47,9 @@ fn read_tokens(source: Str, tokens: [Token]) -> Reading {
         found.results.push(result_of(full_name(tag, suites), status_of(tag, inside), inside))
         case_end = max(case_end, at + 1 + inside.size)
       }
-      :open(tag) if tag.name is "failure" | "error" and at >= case_end =>
-        found.unread.push(stray_failure(source, tag, contents(tokens[at + 1..], tag)))
+      :open(tag)
+        if (tag.name is "failure" | "error" or is_further_attempt(tag)) and at >= case_end =>
+          found.unread.push(stray_failure(source, tag, contents(tokens[at + 1..], tag)))
       :stray(text, offset) => found.unread.append(stray_lines(source, text, offset))
       else => {}
     }
@@ -55,15 +62,28 @@ spec fn opens_failure(token: Token) -> Bool {
   token is :open(tag) and tag.name is "failure" | "error"
 }
 
+spec fn opens_further_attempt(token: Token) -> Bool {
+  token is :open(tag) and tag.name is "flakyFailure" | "flakyError" | "rerunFailure" | "rerunError"
+}
+
+spec fn shows_trouble(found: Reading) -> Bool {
+  found.count(:failed) > 0 or found.count(:flaky) > 0 or not found.unread.is_empty()
+}
+
+fn is_further_attempt(tag: Tag) -> Bool {
+  tag.name is "flakyFailure" | "flakyError" | "rerunFailure" | "rerunError"
+}
+
 fn counts_failures(tag: Tag) -> Bool {
   tag.name is "testsuite" | "testsuites"
     and ["errors", "failures"].any(count => tag.get(count).trim().to_float() is some(n) and n > 0.0)
 }
 
-// Each of these leads to a failed result, or to a line that isn't understood.
+// Each of these leads to a failed attempt, or to a line that isn't understood.
 fn tells_of_failure(token: Token) -> Bool {
   :open(tag) = token else return false
   tag.name is "failure" | "error"
+    or is_further_attempt(tag)
     or counts_failures(tag)
     or (tag.name == "testcase" and status_of(tag, []) == :failed)
 }
@@ -145,22 +165,54 @@ fn own_status(word: Str, usual_word: Str) -> Status {
 }
 
 fn result_of(name: Str, status: Status, inside: [Token]) -> Result {
-  claim result.status == status
+  claim if status == :failed { result.status == :failed }
+  claim if inside.any(opens_further_attempt) {
+    result.status is :failed | :flaky
+  } else {
+    result.status == status
+  }
 
-  var described = List<Text>(), pieces = List<Text>()
+  var own = List<(read Tag, Text)>(), further = List<Attempt>()
   for at, token in inside {
-    if token is :open(tag) and tag.name is "failure" | "error" | "skipped" {
-      text = text_in(contents(inside[at + 1..], tag))
-      described.push(describe(tag, text))
-      pieces.extend([tag.get("type"), tag.get("message"), text.trim()])
+    :open(tag) = token else continue
+    if tag.name is "failure" | "error" | "skipped" {
+      own.push((tag, text_in(contents(inside[at + 1..], tag))))
+    } else if is_further_attempt(tag) {
+      text = text_without_output(contents(inside[at + 1..], tag))
+      further.push(Attempt { has_failed: true, message: message_of([(tag, text)]) })
     }
   }
 
-  whole = described.join("\n")
-  Result.of(name, status, Message {
-    ..Message.of_parts(errors.parts_of(whole, pieces)),
-    text: whole,
-  })
+  stated = Result.of(name, status, message_of(own))
+  if further.is_empty() or status == :failed { return stated.followed_by(further) }
+
+  // A runner stops trying once a test has passed.
+  Result(name, :skipped).followed_by(further + stated.attempts)
+}
+
+// Each tag comes with its text.
+fn message_of(tags: [(read Tag, Text)]) -> Message {
+  whole = tags.map(((tag, text)) => describe(tag, text)).join("\n")
+  var pieces = List<Text>()
+  for (tag, text) in tags {
+    pieces.extend([tag.get("type"), tag.get("message"), text.trim()])
+  }
+
+  Message { ..Message.of_parts(errors.parts_of(whole, pieces)), text: whole }
+}
+
+fn text_without_output(inside: [Token]) -> Text {
+  var text = "", open_outputs = 0
+  for token in inside {
+    match token {
+      :open(tag) if tag.name is "system-out" | "system-err" => open_outputs += 1
+      :close("system-out" | "system-err") => open_outputs -= 1
+      :text(part) if open_outputs == 0 => text.add(part)
+      else => {}
+    }
+  }
+
+  text
 }
 
 fn text_in(inside: [Token]) -> Text {

@@ -102,14 +102,15 @@ table Counts | text: Str                       | is_above_zero: Bool {
   huge       | "errors='99999999999999999999'" | true
 }
 
-table Content | text: Str                                  | is_noticed: Bool {
-  passes      | "<testcase name='a' errors='1'/>"          | false
-  skips       | "<testcase name='a'><skipped/></testcase>" | false
-  output      | "<system-err>crashed</system-err>"         | false
-  breaks      | "<testcase name='a'><failure/></testcase>" | true
-  has_status  | "<testcase name='a' status='failed'/>"     | true
-  has_result  | "<testcase name='a' result='error'/>"      | true
-  stray_error | "<error>no database</error>"               | true
+table Content | text: Str                                     | is_noticed: Bool {
+  passes      | "<testcase name='a' errors='1'/>"             | false
+  skips       | "<testcase name='a'><skipped/></testcase>"    | false
+  output      | "<system-err>crashed</system-err>"            | false
+  breaks      | "<testcase name='a'><failure/></testcase>"    | true
+  has_status  | "<testcase name='a' status='failed'/>"        | true
+  has_result  | "<testcase name='a' result='error'/>"         | true
+  flakes      | "<testcase name='a'><flakyError/></testcase>" | true
+  stray_error | "<error>no database</error>"                  | true
 }
 
 // Each piece of a report is on a line of its own.
@@ -147,4 +148,37 @@ test "a suite is listed just if nothing inside it explains its counts" (pieces: 
 
   listed = read(lines.join("\n")).unread.filter(one => not one.text.starts_with("<error>"))
   expect listed.map(one => (one.line, Text(one.text.cut_text(" counts").0))) == wanted
+}
+
+const further_tags: List<Text> = ["flakyFailure", "flakyError", "rerunFailure", "rerunError"]
+
+fn outcomes(case: Result) -> List<Text> {
+  case.attempts.map(attempt => if attempt.has_failed { attempt.message.gist() } else { "ok" })
+}
+
+test "each of four tags is a further failed attempt, whatever else the test did" {
+  further = "<% message='x'/><%>y</%>".replace("%", each(further_tags))
+  (own, status, wanted) = each(
+    ("", Status.flaky, "x y ok"),
+    ("<failure>w</failure>", :failed, "w x y"),
+    ("<skipped message='w'/>", :failed, "x y"),
+  )
+  found = read("<testcase name='a'>{each(own + further, further + own)}</testcase>")
+  expect found.results.map(one => (one.status, outcomes(one).join(" "))) == [(status, Text(wanted))]
+  expect found.unread.is_empty()
+}
+
+test "a further attempt has the error that a failure would, whatever its output is" {
+  (tag, trace) = (each(further_tags), "IOError: boom\n\tat shop.Cart.pay(Cart.java:4)")
+  output = "<system-out>try <b>1</b></system-out><system-err><![CDATA[TypeError]]></system-err>"
+  inside = each("{trace}{output}", "\n {output}\n <stackTrace>{trace}</stackTrace>\n")
+  found =
+    read("<testcase name='a'><{tag} type='IOError' message='boom'>{inside}</{tag}></testcase>")
+  expect outcomes(found.results[0]) == ["IOError: boom", "ok"]
+}
+
+test "a further attempt outside any test is unread" {
+  tag = each(further_tags)
+  expect read("<testsuite><testcase name='a'/><{tag} message='boom'/></testsuite>").unread
+    == [Unread { line: 1, text: "<{tag}> outside any test: boom" }]
 }
