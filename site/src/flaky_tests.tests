@@ -1,6 +1,6 @@
 // What the page makes of a test that has several attempts.
-import test_tabs { css }
-import ./page_helpers { counts, open_with, outcome, reasons }
+import test_tabs { becomes_true, css }
+import ./page_helpers { counts, open_with, members, outcome, reasons }
 
 with test_tabs
 
@@ -16,6 +16,7 @@ test "a test that's flaky with a known error carries over" {
   expect counts(tab) == ["Flaky 1"] and outcome(tab) == "Approved"
   expect reasons(tab) == ["1 flaky test carries over"]
   expect tab.texts(css(".triage h2")) == ["Flaky tests"]
+  expect tab.texts(css(".member > *")) == ["a", "failed 1 of 2 attempts"]
   expect tab.texts(css(".source")) == ["1 failed", "1 flaky"]
 }
 
@@ -23,4 +24,43 @@ test "an old failure with a new error in a further attempt is changed" {
   tab = open_with(case("a", boom), case("a", "{boom}<rerunError message='disk full'/>"))
   expect counts(tab) == ["Changed 1"] and outcome(tab) == "Not approved yet"
   expect tab.texts(css(".group h3")) == ["disk full"]
+  expect tab.texts(css(".member > *"))
+    == ["a", "failed 2 of 2 attempts", "Also: boom", "Before: boom"]
+  tab.click("Copy report")
+  copied = tab.copied() else panic("the report was copied")
+  expect copied.split_text("\n\n")[2].lines() == [
+    "1 changed failure is undecided",
+    "- disk full",
+    "  - a (changed, failed 2 of 2 attempts)",
+    "    Also: boom",
+  ]
+}
+
+test "a group says that it has other kinds of error, even in a test that it doesn't show at first" {
+  plain = List.filled_by(6, n => case("t{n}", boom)).join("")
+  tab = open_with("PASS t0", plain + case("last", "{boom}<rerunFailure message='disk full'/>"))
+  expect not members(tab, 1).has("last")
+  expect tab.texts(css(".other-kinds")) == ["1 test here has other kinds of error too."]
+}
+
+test "a test's dialog has each attempt in both runs, and the table finds it by any of them" {
+  set_time_limit(120s)
+  tab = open_with(
+    case("a", "<flakyError message='boom'/>"),
+    case("a", "{boom}<rerunError message='disk full'/>") + case("b", ""),
+  )
+  expect tab.texts(css(".member small")).has("was flaky")
+  tab.click("a")
+  expect tab.texts(css(".release .attempt strong")) == ["Attempt 1 failed", "Attempt 2 passed"]
+  expect tab.texts(css(".candidate .attempt strong")) == ["Attempt 1 failed", "Attempt 2 failed"]
+  expect tab.has_text(css(".attempts.release"), "boom")
+    and not tab.has_text(css(".attempts.release"), "disk")
+  expect tab.has_text(css(".attempts.candidate"), "boom")
+    and tab.has_text(css(".attempts.candidate"), "disk full")
+  tab.click("Close")
+
+  tab.click("All results")
+  tab.type(css(".results input[type=search]"), "boom")
+  expect becomes_true(2s, () => tab.texts(css(".results .test-name")) == ["a"])
+  expect tab.texts(css(".results samp")) == ["disk full"]
 }

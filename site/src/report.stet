@@ -36,7 +36,14 @@ fn paragraph_on(reason: Reason) -> List<Text> {
   for citation in evidence.citations(reason.ground, desk.all_groups, desk.decided) {
     lines.push("- {wording.title(citation.part)}")
     if not citation.note.is_empty() { lines.push("  Why: {citation.note}") }
-    for row in citation.part.rows { lines.push("  - {name_of(row)}") }
+    for row in citation.part.rows {
+      lines.push("  - {name_of(row)}")
+      for other in row.other_kinds() {
+        lines.push(
+          "    Also: {wording.whole_cause(:error(other.kind), other.headline(desk.enabled_masks))}"
+        )
+      }
+    }
   }
 
   if reason.ground == :blocking {
@@ -50,8 +57,8 @@ fn paragraph_on(reason: Reason) -> List<Text> {
 }
 
 fn name_of(row: Row) -> Text {
-  history = if wording.history(row) is some(words) { ", {words}" } else { "" }
-  "{row.pair.id().label()} ({row.category.label.lower_ascii()}{history})"
+  facts = [some(row.category.label.lower_ascii()), wording.attempts(row), wording.history(row)]
+  "{row.pair.id().label()} ({facts.filter_map(fact => fact).join(", ")})"
 }
 
 // A reader should know what was overlooked on the way to the verdict.

@@ -81,10 +81,13 @@ pub fn shortened(text: Str) -> Text {
   if start.size < text.size { "{start}…" } else { text }
 }
 
+pub fn whole_cause(given: Cause, headline: Headline) -> Text {
+  cause(given, headline) + rest_of(headline)
+}
+
 pub fn title(group: Group) -> Text {
   causes = group.causes()
-  (given, headline) = causes[0]
-  first = cause(given, headline) + rest_of(headline)
+  first = whole_cause(causes[0].0, causes[0].1)
   if causes.size == 1 { first } else { "{first} (and {causes.size - 1} more)" }
 }
 
@@ -94,7 +97,20 @@ pub fn some_names(members: [Row]) -> Text {
 }
 
 pub fn meaning(row: Row) -> Str {
-  if row.lacks_message { "Still fails, with no message to compare" } else { row.category.meaning }
+  if row.lacks_message and row.category == :old_failure {
+    "Still fails, with no message to compare"
+  } else {
+    row.category.meaning
+  }
+}
+
+pub fn attempts(row: Row) -> Text? {
+  made = (try row.pair.after).attempts.size
+  if made > 1 and row.pair.fails_now() {
+    "failed {row.failures.size} of {made} attempts"
+  } else {
+    none
+  }
 }
 
 // What's worth knowing about a test, beyond its category.

@@ -316,6 +316,11 @@ fn cause_of(pair: Pair, lead: read Failure?) -> Cause? {
   if pair.after is none { :vanished(pair.was(:failed)) } else { :skipped(pair.was(:failed)) }
 }
 
+// A failure of each kind that it has, besides the one that it goes by.
+pub fn Row.other_kinds(self) -> List<Failure> {
+  failures.one_of_each_kind(@failures.filter(failure => @cause != Cause.error(failure.kind)))
+}
+
 // What the tester had in front of her when she dealt with a test. `cause` and `message` are those
 // of the failure that it went by, and `others` has the rest.
 pub data Sighting {

@@ -20,6 +20,8 @@ h3 { display: grid; gap: 0.25rem; font-size: 0.95rem; font-weight: 600; line-hei
 
 .needs-decision { padding: 0.5rem 0.75rem; border-radius: 0.4rem; background: var(--warning-soft) }
 
+.other-kinds { color: var(--warning); font-weight: 500 }
+
 .members { display: grid; gap: 0.35rem; margin: 0; padding: 0; list-style: none }
 
 .member {
@@ -31,7 +33,7 @@ h3 { display: grid; gap: 0.25rem; font-size: 0.95rem; font-weight: 600; line-hei
 }
 
 .member small { color: var(--muted-foreground); overflow-wrap: anywhere }
-.was { flex-basis: 100% }
+.kind { flex-basis: 100% }
 
 @media (max-width: 40rem) {
   .decision { flex-basis: 100% }

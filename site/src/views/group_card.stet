@@ -37,6 +37,7 @@ pub view GroupCard(group: Group, id: HtmlName) {
         <CauseText cause={cause} headline={headline}/>
       }
     </h3>
+    <OtherKinds group={group}/>
     <Doubts group={group}/>
     if @is_splitting {
       <Splitter group={group} on.close={@is_splitting = false}/>
@@ -51,6 +52,17 @@ pub view GroupCard(group: Group, id: HtmlName) {
     if @shared is some(decision) { <NoteField group={group} decision={decision}/> }
     <Suggestion group={group}/>
   </article>
+}
+
+// A decision covers these too, and their tests may be among those that a long group doesn't show.
+view OtherKinds(group: Group) {
+  live count = group.rows.count(row => not row.other_kinds().is_empty())
+
+  if @count > 0 {
+    <p class="other-kinds">
+      "{@count.with_noun("test here has", "tests here have")} other kinds of error too."
+    </p>
+  }
 }
 
 // Why a group's old failures and flaky tests can't just carry over.
@@ -130,14 +142,18 @@ view Member(row: Row, shows_category: Bool, shows_decision: Bool) {
     if shows_decision {
       <span class="badge">{desk.decided.about(row)?.label else "Undecided"}</span>
     }
+    if wording.attempts(row) is some(attempts) { <small>{attempts}</small> }
     if wording.history(row) is some(history) { <small>{history}</small> }
-    if not row.may_carry_over { <Kinds label="Before" all={row.former_failures}/> }
+    <Kinds label="Also" all={row.other_kinds()}/>
+    if not row.may_carry_over {
+      <Kinds label="Before" all={failures.one_of_each_kind(row.former_failures)}/>
+    }
   </li>
 }
 
 view Kinds(label: Str, all: [Failure]) {
-  for at, failure in failures.one_of_each_kind(all) key at {
-    <small class="was">
+  for at, failure in all key at {
+    <small class="kind">
       "{label}: "
       <CauseText cause={:error(failure.kind)} headline={failure.headline(desk.enabled_masks)}/>
     </small>

@@ -3,6 +3,7 @@ import fields
 import extra/data_table { DataTable, FilterOption }
 import ../desk
 import ../navigation
+import ../rules/failures
 import ../rules/messages { Message }
 import ../rules/results { TestId }
 import ../rules/rows { Category, Row, RowKey }
@@ -23,6 +24,7 @@ data Entry {
 Entry is fields.Fields
 
 fn entry_for(row: Row) -> Entry {
+  said = messages_of(row)
   Entry {
     row_key: row.new_key,
     id: row.pair.id(),
@@ -30,9 +32,18 @@ fn entry_for(row: Row) -> Entry {
     category: row.category,
     before: wording.status(row.pair.before?.status),
     after: wording.status(row.pair.after?.status),
-    message: row.pair.after?.message().text else "",
-    preview: if row.pair.after is some(after) { preview_of(after.message()) } else { "" },
+    message: said.map(message => message.text).join("\n"),
+    preview: if said.is_empty() { "" } else { preview_of(said[0]) },
   }
+}
+
+// The candidate's messages, starting with the one that the test goes by.
+fn messages_of(row: Row) -> List<Message> {
+  after = row.pair.after else return []
+  lead = failures.leading(row.failures, row.former_failures)?.message else after.message()
+  var said = after.attempts.map(attempt => attempt.message).filter(message => message != lead)
+  said.insert(0, lead)
+  said
 }
 
 // The line that opens a block says nothing.

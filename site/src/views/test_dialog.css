@@ -1,7 +1,7 @@
 .test-dialog { width: 54rem }
 header { display: flex; align-items: center; justify-content: space-between; gap: 1rem }
 
-dl { display: grid; grid-template-columns: 1fr 1fr; gap: 1rem; margin: 0 }
+dl, .both-runs { display: grid; grid-template-columns: repeat(2, minmax(0, 1fr)); gap: 1rem; margin: 0 }
 
 dl div {
   display: block;
@@ -11,6 +11,10 @@ dl div {
 }
 
 dd { margin: 0; font-weight: 600 }
+
+.attempts { display: grid; grid-template-columns: minmax(0, 1fr); align-content: start; gap: 0.5rem }
+.attempt { overflow-wrap: anywhere }
+.attempt strong { color: color-mix(in oklab, var(--hue) 60%, var(--foreground)) }
 
 /* The diff's toolbar counts files, which means nothing for a message. */
 .message-diff > :global(:first-child) { display: none }

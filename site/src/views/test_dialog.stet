@@ -1,4 +1,4 @@
-// One test's two results, with their messages as they were pasted.
+// One test's two results, with their attempts and messages as they were pasted.
 import icons { Icon }
 import extra/code_view { Code }
 import extra/diff_view { Diff }
@@ -24,16 +24,24 @@ pub view TestDialog() {
       <p class="row">
         <CategoryBadge category={row.category}/>
         <span>{wording.meaning(row)}</span>
+        if wording.attempts(row) is some(attempts) { <small class="muted">{attempts}</small> }
         if wording.history(row) is some(history) { <small class="muted">{history}</small> }
       </p>
       <dl>
         <Standing side={:release} outcome={row.pair.before}/>
         <Standing side={:candidate} outcome={row.pair.after}/>
       </dl>
-      <Messages
-        before={row.pair.before?.message().text else ""}
-        after={row.pair.after?.message().text else ""}
-      />
+      if [row.pair.before, row.pair.after].any(outcome => (outcome?.attempts.size else 0) > 1) {
+        <div class="both-runs">
+          <Attempts side={:release} outcome={row.pair.before}/>
+          <Attempts side={:candidate} outcome={row.pair.after}/>
+        </div>
+      } else {
+        <Messages
+          before={row.pair.before?.message().text else ""}
+          after={row.pair.after?.message().text else ""}
+        />
+      }
     </div>
   </Dialog>
 }
@@ -43,6 +51,28 @@ view Standing(side: Side, outcome: Result?) {
     <dt>{saved.pasted.name_of(side)}</dt>
     <dd>{wording.status(outcome?.status)}</dd>
   </div>
+}
+
+view Attempts(side: Side, outcome: Result?) {
+  <section class="attempts {side.name}" aria-label="Attempts in {saved.pasted.name_of(side)}">
+    if outcome is some(found) {
+      for at, attempt in found.attempts key at {
+        <p
+          class="attempt"
+          class.is-failed={attempt.has_failed}
+          class.is-passed={not attempt.has_failed}
+        >
+          <strong>"Attempt {at + 1} {if attempt.has_failed { "failed" } else { "passed" }}"</strong>
+        </p>
+        if not attempt.message.text.is_empty() {
+          <Message title="Its message" text={attempt.message.text}/>
+        }
+      }
+      if not found.skip_reason.text.is_empty() {
+        <Message title="Why it was skipped" text={found.skip_reason.text}/>
+      }
+    }
+  </section>
 }
 
 view Messages(before: Str, after: Str) {

@@ -24,7 +24,7 @@ test "the example's failures are grouped by their masked messages" {
   ]
   expect members(tab, 2)
     == ["cart > shows tax for EU addresses", "cart > shows tax for US addresses"]
-  expect tab.texts(css(in_group(4, ".was")))
+  expect tab.texts(css(in_group(4, ".kind")))
     == ["Before: AssertionError: expected 1 email but got 2"]
 }
 
@@ -112,5 +112,5 @@ test "one error with two codes is two groups, and a join is suggested" {
 test "a changed failure's earlier error reads as its title does" {
   tab = open_with(node_failure("a", "no printer"), node_failure("a", "stalled for 51 ms"))
   expect tab.texts(css(".group h3")) == ["stalled for duration · {usual_entries}"]
-  expect tab.texts(css(".was")) == ["Before: no printer · {usual_entries}"]
+  expect tab.texts(css(".kind")) == ["Before: no printer · {usual_entries}"]
 }
