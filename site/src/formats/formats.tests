@@ -343,7 +343,7 @@ fn Place.run(self, name: Str, status: Status) -> List<results.Result> {
   word = if status == :flaky { "failed" } else { status.name }
   var found = read("Test,Result{titles}\n{name},{word}{cells}\nother,passed").results
   if status == :flaky {
-    found[0] = found[0].followed_by([results.Attempt { has_failed: false }])
+    found[0].add_attempts([results.Attempt { has_failed: false }])
   }
 
   found

@@ -183,11 +183,15 @@ fn result_of(name: Str, status: Status, inside: [Token]) -> Result {
     }
   }
 
-  stated = Result.of(name, status, message_of(own))
-  if further.is_empty() or status == :failed { return stated.followed_by(further) }
+  var found = Result.of(name, status, message_of(own))
+  if status == :passed and not further.is_empty() {
+    // A runner stops trying once a test has passed, so that attempt is the last.
+    further.extend(found.attempts)
+    found = Result(name, :skipped)
+  }
 
-  // A runner stops trying once a test has passed.
-  Result(name, :skipped).followed_by(further + stated.attempts)
+  found.add_attempts(further)
+  found
 }
 
 // Each tag comes with its text.

@@ -14,11 +14,12 @@ pub fn rows_of(
 
 // A test with an attempt for each of these errors. "ok" stands for a pass.
 pub fn tried(name: Str, outcomes: [Str]) -> Result {
-  attempts = outcomes.flat_map(text => if text == "ok" {
-    Result(name, :passed).attempts
-  } else {
-    Result(name, :failed, text).attempts
-  })
+  var found = Result(name, :skipped)
+  for text in outcomes {
+    found.add_attempts(
+      (if text == "ok" { Result(name, :passed) } else { Result(name, :failed, text) }).attempts
+    )
+  }
 
-  Result(name, :skipped).followed_by(attempts)
+  found
 }

@@ -47,13 +47,13 @@ pub fn Result.of(name: Str, status: Status, take message: Message) -> Result {
   Result { id, status, attempts }
 }
 
-// The same test, with these attempts after its own.
-pub fn Result.followed_by(take self, further: [Attempt]) -> Result {
-  claim result.id == @id and result.attempts == @attempts + further
+pub fn Result.add_attempts(edit self, further: [Attempt]) {
+  claim @id == old @id and @attempts == old @attempts + further
 
-  if further.is_empty() { return self }
-  attempts = @attempts + further
-  Result { id: @id, status: status_of(attempts), attempts, target: @target }
+  if further.is_empty() { return }
+  @attempts.extend(further)
+  @status = status_of(@attempts)
+  @skip_reason = Message {}
 }
 
 fn status_of(attempts: [Attempt]) -> Status {
