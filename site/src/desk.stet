@@ -1,5 +1,5 @@
 // All that follows from the saved runs and review, and the changes that the tester can make.
-import ./formats/formats
+import ./formats/whole_run
 import ./rules/blocking { Hold }
 import ./rules/comparison
 import ./rules/confirmations { Setting }
@@ -19,8 +19,8 @@ live occasions = saved.work.occasions
 live grouping = saved.work.grouping
 pub live decided = saved.work.decisions
 
-pub live release = formats.read(saved.pasted.release.text)
-pub live candidate = formats.read(saved.pasted.candidate.text)
+pub live release = whole_run.read(saved.pasted.release.rounds)
+pub live candidate = whole_run.read(saved.pasted.candidate.rounds)
 
 live fingerprint = saved.pasted.fingerprint()
 

@@ -37,3 +37,9 @@ pub fn reasons(tab: BrowserTab) -> List<Text> { tab.texts(css(".reason")) }
 pub fn counts(tab: BrowserTab) -> List<Text> {
   tab.texts(css(".categories button")).filter(text => not text.ends_with(" 0"))
 }
+
+// Drops files, each a name and a text, on the "release" or the "candidate".
+pub fn drop_on(tab: BrowserTab, side: Str, files: [(Str, Str)]) {
+  for (name, text) in files { tab.add_file(name, "text/plain", text.bytes) }
+  tab.drop_files(css(".run.{side}"), files.map(file => file.0))
+}

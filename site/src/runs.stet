@@ -1,5 +1,6 @@
-// The two runs, as they were pasted.
+// The two runs, as they were pasted or opened.
 import codec
+import json { Json }
 import sha256
 
 pub table Side | title: Str {
@@ -7,7 +8,52 @@ pub table Side | title: Str {
   candidate    | "Candidate"
 }
 
-pub data Run { name: Text = "", text: Text = "" }
+pub const pasted_name = "Pasted text"
+
+// One that was pasted has no name. One that wasn't UTF-8 has no text, and a digest of its bytes as
+// `undecoded`.
+pub data RunFile { name: Text = "", text: Text = "", undecoded: Text? = none }
+
+pub fn RunFile.not_utf8(name: Str, bytes: [u8]) -> RunFile {
+  RunFile { name, undecoded: codec.hex(sha256.sha256(bytes)) }
+}
+
+// The files of a run's first go, or of one rerun.
+pub type Round = List<RunFile> where not it.is_empty()
+pub type Rounds = List<Round> where not it.is_empty()
+
+pub data Run { name: Text = "", rounds: Rounds = [[RunFile {}]] }
+
+pub Run is Json {
+  version = 2
+  fn upgrade(take old: RunV1) -> Run {
+    Run { name: old.name, rounds: [[RunFile { text: old.text }]] }
+  }
+}
+
+data RunV1 { name: Text = "", text: Text = "" }
+pub RunV1 is Json
+
+pub fn Run.pasted(name: Str, text: Str) -> Run { Run { name, rounds: [[RunFile { text }]] } }
+
+// Where a file is in a run. Round 0 is the first go, and round 1 the first rerun.
+pub data Place { round: Int = 0, file: Int = 0 }
+
+// Whether there's nothing but one pasted text, which then needs no name.
+pub fn is_one_paste(rounds: [Round]) -> Bool { rounds is [[file]] and file.name.is_empty() }
+
+pub fn is_blank(rounds: [Round]) -> Bool { is_one_paste(rounds) and rounds[0][0].text.is_blank() }
+
+pub fn file_name(round: [RunFile], at: Int) -> Text {
+  if not round[at].name.is_empty() { return round[at].name }
+  if round.size == 1 { pasted_name } else { "{pasted_name} {at + 1}" }
+}
+
+// Names a file, with its rerun if it's in one.
+pub fn label_at(rounds: [Round], place: Place) -> Text {
+  name = file_name(rounds[place.round], place.file)
+  if place.round == 0 { name } else { "{name} (rerun {place.round})" }
+}
 
 pub data Runs { release: Run = Run {}, candidate: Run = Run {} }
 
@@ -16,22 +62,34 @@ pub fn Runs.name_of(self, side: Side) -> Text {
   if name.is_empty() { side.title } else { name }
 }
 
-// Stands for the two texts, whatever the runs are called. The size says where the first one ends.
+// Stands for the texts, in their files and reruns, whatever anything is called. Runs of one file
+// each have the fingerprint that the page's earlier versions gave them, and saved decisions under.
 pub fn Runs.fingerprint(self) -> Text {
-  codec.hex(sha256.sha256("{@release.text.size} {@release.text}{@candidate.text}"))
+  contents = if sole_text(@release) is some(release) and sole_text(@candidate) is some(candidate) {
+    "{release.size} {release}{candidate}"
+  } else {
+    contents_of(@release) + contents_of(@candidate)
+  }
+
+  codec.hex(sha256.sha256(contents))
+}
+
+fn sole_text(run: Run) -> Str? {
+  if run.rounds is [[file]] and file.undecoded is none { file.text } else { none }
+}
+
+// A size says where each text ends.
+fn contents_of(run: Run) -> Text {
+  rounds = run.rounds.map(
+    round => round.map(file => "{file.text.size} {file.text}{file.undecoded else ""};").join("")
+  )
+  "[{rounds.join("/")}]"
 }
 
 const example_release: Str = embed "example/release.txt"
 const example_candidate: Str = embed "example/candidate.txt"
 
 pub const example = Runs {
-  release: Run { name: "v2.3.0", text: example_release },
-  candidate: Run { name: "v2.4.0-rc1", text: example_candidate },
-}
-
-test "runs have one fingerprint just when they have the same two texts" {
-  (release, candidate) = (each("", "a", "b", "ab"), each("", "a", "b", "ab"))
-  first = Runs { release: Run { name: "v1", text: "a" }, candidate: Run { name: "v2", text: "b" } }
-  second = Runs { release: Run { text: release }, candidate: Run { text: candidate } }
-  expect (first.fingerprint() == second.fingerprint()) == (release == "a" and candidate == "b")
+  release: Run.pasted("v2.3.0", example_release),
+  candidate: Run.pasted("v2.4.0-rc1", example_candidate),
 }

@@ -9,7 +9,7 @@ import ./runs { Runs }
 // Runs can be too large for a slot. Each part is a record of its own, so that a decision doesn't
 // write the runs again.
 type Part = pasted(Runs) | work(Review)
-Part is Json
+Part is Json { is_saved = true }
 
 var history = undo.History<Review>.new(max_steps: 100)
 

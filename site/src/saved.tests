@@ -87,3 +87,29 @@ test "what the last version marked blocking blocks while it has neither of its n
   change_candidate(tab, "PASS pays\nPASS {each("Safari", "Firefox")} > login")
   expect outcome(tab) == "Approved"
 }
+
+test "runs that were saved as one text each open as one file each, with their decisions and dismissals" {
+  set_time_limit(120s)
+  runs_text = `{"pasted":{"release":{"name":"v1","text":"PASS a\nPASS a"},`
+    + `"candidate":{"name":"","text":"FAIL a | x\nPASS a\nnot ok"}}}`
+  review_text = `{"work":{"decisions":{"marks":[[{"id":{"name":"a","repeat":1},"is_extra":false},`
+    + `{"decision":"tolerated","seen":{"category":"new_failure",`
+    + `"cause":{"error":{"names":[],"pattern":"x"}},"message":"x"},"note":"","fingerprint":"%",`
+    + `"was_shared":true,"name":"a","id":{"name":"a","repeat":0}}]]},`
+    + `"dismissals":{"by_fingerprint":{"%":["not ok"]}}}}`
+  fingerprint = "d811ec3e20fb7e1f14837a4c93d024da468093b1e58e91a60cada5a89595a585"
+  tab = open_tab("/")
+  tab.store_file("desk/runs", runs_text.bytes)
+  tab.store_file("desk/review", review_text.replace("%", fingerprint).bytes)
+  tab.reload()
+  expect outcome(tab) == "Approved" and reasons(tab) == ["1 test is tolerated"]
+
+  tab.click("Edit runs")
+  expect tab.value("Last release's name") == "v1"
+    and tab.value("Last release's results") == "PASS a\nPASS a"
+  tab.type("Candidate's name", "rc2")
+  tab.click("Compare")
+  wait(1s)
+  tab.reload()
+  expect outcome(tab) == "Approved" and reasons(tab) == ["1 test is tolerated"]
+}

@@ -1,11 +1,12 @@
 // The sentences that the page and its report share.
-import ./formats/reading { Column, Reading }
+import ./formats/reading { Column, Reading, Unread }
 import ./rules/blocking { Hold }
 import ./rules/groups { Group }
 import ./rules/headlines { Headline }
 import ./rules/results { Status }
 import ./rules/rows { Cause, Row }
 import ./rules/verdict { Reason }
+import ./runs { Side }
 
 pub fn reason(given: Reason) -> Text {
   (one, many) = match given.ground {
@@ -46,6 +47,13 @@ pub fn totals(found: Reading) -> Text {
     .filter(each => each != :flaky or found.count(each) > 0)
     .map(each => "{found.count(each).with_commas()} {each.name}")
   "{found.results.size.with_noun("result", "results")}: {parts.join(", ")}"
+}
+
+pub fn whereabouts(side: Side, unread: Unread) -> Text {
+  var words = Text(side.title)
+  if not unread.file.is_empty() { words.add(", {unread.file}") }
+  if unread.line is some(line) { words.add(", line {line}") }
+  words
 }
 
 pub fn ignored(columns: [Column]) -> Text {

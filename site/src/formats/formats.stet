@@ -1,4 +1,4 @@
-// Reads a pasted run, in whichever format it seems to be.
+// Reads one of a run's files, in whichever format it seems to be.
 import csv
 import scan
 import ../rules/results

@@ -118,7 +118,7 @@ type Piece = open(is_plural: Bool, counts: Counts) | content(Content) | close
 data OpenSuite { tag: Text, line: Int, counts: Counts, is_explained: Bool = false }
 
 test "a suite is listed just if nothing inside it explains its counts" (pieces: List<Piece>) {
-  var lines = List<Text>(), unclosed = List<OpenSuite>(), wanted = List<(Int, Text)>()
+  var lines = List<Text>(), unclosed = List<OpenSuite>(), wanted = List<(Int?, Text)>()
   for piece in pieces + List.filled(pieces.size, Piece.close) {
     var is_noticed = false
     match piece {

@@ -2,7 +2,8 @@
 import ../rules/results { Result, Status }
 
 // Something in the text that wasn't understood. It might be a failure, so it's never just dropped.
-pub data Unread { line: Int, text: Text }
+// It has no `line` if it's the whole file.
+pub data Unread { line: Int?, text: Text, file: Text = "" }
 
 // A table's column, counted from 1.
 pub data Column { number: Int, title: Text }

@@ -18,7 +18,8 @@ pub fn TestId.label(self) -> Text {
 // What a table says that a test ran on.
 pub data Target { browser: Text = "", platform: Text = "" }
 
-pub data Attempt { has_failed: Bool, message: Message = Message {} }
+// `file` is empty in a run that's just one pasted text.
+pub data Attempt { has_failed: Bool, message: Message = Message {}, file: Text = "" }
 
 // A skip isn't an attempt, so only a test that has none has a `skip_reason`.
 pub type Result {
@@ -54,6 +55,10 @@ pub fn Result.add_attempts(edit self, further: [Attempt]) {
   @attempts.extend(further)
   @status = status_of(@attempts)
   @skip_reason = Message {}
+}
+
+pub fn Result.set_file(edit self, file: Str) {
+  for edit attempt in @attempts { attempt.file = file }
 }
 
 fn status_of(attempts: [Attempt]) -> Status {

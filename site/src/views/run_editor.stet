@@ -4,7 +4,7 @@ import icons { Icon }
 import router
 import widgets/dialog
 import ../desk
-import ../formats/formats
+import ../formats/whole_run
 import ../navigation
 import ../runs { Runs }
 import ../saved
@@ -14,9 +14,12 @@ import ./run_field { RunField }
 pub view RunEditor(is_new: Bool, on.close) {
   var opened_with = if is_new { Runs {} } else { saved.pasted }
   var draft = @opened_with
+  var files_being_read = 0
 
-  live release = formats.read(@draft.release.text)
-  live candidate = formats.read(@draft.candidate.text)
+  live release_files = whole_run.read_files(@draft.release.rounds)
+  live candidate_files = whole_run.read_files(@draft.candidate.rounds)
+  live release = whole_run.combined(@release_files)
+  live candidate = whole_run.combined(@candidate_files)
   live is_ready = not @release.results.is_empty() and not @candidate.results.is_empty()
 
   task guard_draft {
@@ -45,25 +48,39 @@ pub view RunEditor(is_new: Bool, on.close) {
         if is_new {
           "They're compared in this browser, and aren't sent anywhere."
         } else {
-          "Your decisions are kept, but a tolerated test is asked about again if its error changes, "
+          "Your decisions are kept, but a tolerated test is asked about again if it has a new error, "
           "or if its name is shared and either run changes."
         }
       </p>
     </hgroup>
     <div class="pair">
-      <RunField side={:release} run={edit @draft.release} found={@release}/>
-      <RunField side={:candidate} run={edit @draft.candidate} found={@candidate}/>
+      <RunField
+        side={:release}
+        run={edit @draft.release}
+        found={@release}
+        found_in_files={@release_files}
+        being_read={edit @files_being_read}
+      />
+      <RunField
+        side={:candidate}
+        run={edit @draft.candidate}
+        found={@candidate}
+        found_in_files={@candidate_files}
+        being_read={edit @files_being_read}
+      />
     </div>
     <div class="row">
       <button
         class="primary"
-        disabled={not @is_ready or saved.are_runs_unreadable}
+        disabled={not @is_ready or @files_being_read > 0 or saved.are_runs_unreadable}
         on.click={compare()}
       >
         "Compare"
       </button>
       <button on.click={on.close()}>"Cancel"</button>
-      if not @is_ready {
+      if @files_being_read > 0 {
+        <span class="muted">"Reading {@files_being_read.with_noun("file", "files")}…"</span>
+      } else if not @is_ready {
         <span class="muted">"Each run needs at least one result."</span>
       }
       <button
@@ -72,7 +89,7 @@ pub view RunEditor(is_new: Bool, on.close) {
       >
         <Icon name={icons.arrow_left_right}/>"Swap them"
       </button>
-      if @draft.release.text.is_blank() and @draft.candidate.text.is_blank() {
+      if runs.is_blank(@draft.release.rounds) and runs.is_blank(@draft.candidate.rounds) {
         <button class="ghost" on.click={@draft = runs.example}>"Fill in the example"</button>
       }
     </div>

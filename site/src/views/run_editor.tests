@@ -1,4 +1,5 @@
 import test_tabs { css, open_tab, wait }
+import ../formats/formats
 import ../page_helpers { change_candidate, members, open_with, outcome, press, reasons }
 import ../rules/results { Result }
 
@@ -86,7 +87,8 @@ test "a file can be dropped on a run, and one that's cut short is refused" {
   tab.click("Edit runs")
   tab.add_file("cut.xml", "text/xml", `<testsuite><testcase name="a"/>`.bytes)
   tab.drop_files(css(".run.candidate"), ["cut.xml"])
-  expect tab.texts(css(".unread li")) == ["Candidate, line 1: the report ends before </testsuite>"]
+  expect tab.texts(css(".unread li"))
+    == ["Candidate, cut.xml, line 1: the report ends before </testsuite>"]
   expect tab.is_disabled("Compare")
 }
 

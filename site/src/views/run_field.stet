@@ -2,34 +2,41 @@
 import icons { Icon }
 import uploads { DropZone, FileButton }
 import extra/code_view { CodeField }
-import widgets/toasts
 import ../formats/reading { Reading }
-import ../runs { Run, Side }
+import ../runs { Place, Round, Run, RunFile, Side }
 import ../wording
+import ./file_list { FileList }
 import ./unread { UnreadList }
 
-pub view RunField(side: Side, edit run: Run, found: Reading) {
-  action open(file: File) {
-    restart if running
+pub view RunField(
+  side: Side,
+  edit run: Run,
+  found: Reading,
+  found_in_files: [List<Reading>],
+  edit being_read: Int,
+) {
+  var chosen = Place {}
 
-    text = await Files.read_text(file) else {
-      toasts.show("{Files.name(file)} couldn't be read as UTF-8 text.", kind: :error)
-      return
-    }
-
-    @run.text = text
-    if @run.name.is_blank() { @run.name = Files.name(file) }
+  // Swapping the runs may leave no file where she chose one.
+  live shown = if @run.rounds.get(@chosen.round)?.get(@chosen.file) is none {
+    Place {}
+  } else {
+    @chosen
   }
 
-  fn take_files(files: [File]) {
-    if files is [file] {
-      open(file)
-    } else {
-      toasts.show("Give each run one file.", kind: :warning)
-    }
+  action open(files: List<File>) {
+    queue if running
+
+    @being_read += files.size
+    opened = Round.of(await read_all(files))
+    @being_read -= files.size
+    round = opened else return
+    if round is [file] and @run.name.is_blank() { @run.name = file.name }
+    @run.rounds = [round]
+    @chosen = Place {}
   }
 
-  <DropZone class="sheet run {side.name}" on.files={take_files(value)}>
+  <DropZone class="sheet run {side.name}" on.files={open(value)}>
     <header>
       <h3>{side.title}</h3>
       <input
@@ -37,19 +44,25 @@ pub view RunField(side: Side, edit run: Run, found: Reading) {
         placeholder="Its name, such as v2.3"
         value={edit @run.name}
       />
-      <FileButton
-        multiple={false}
-        aria-label="Open a file as the {side.name}"
-        on.files={take_files(value)}
-      >
-        <Icon name={icons.folder_open}/>"Open a file"
+      <FileButton aria-label="Open files as the {side.name}" on.files={open(value)}>
+        <Icon name={icons.folder_open}/>"Open files"
       </FileButton>
     </header>
+    if not runs.is_one_paste(@run.rounds) {
+      <FileList
+        rounds={@run.rounds}
+        found={found_in_files}
+        shown={@shown}
+        on.choose={@chosen = value}
+      />
+    }
+    // allow(old-index): the field writes as she types, and is replaced when its file moves.
     <CodeField
-      aria-label="{side.title}'s results"
-      placeholder="Paste results or drop a file"
+      key={@shown}
+      aria-label={field_label(side, @run.rounds, @shown)}
+      placeholder="Paste results or drop files"
       autofocus={side == :release}
-      value={edit @run.text}
+      value={edit @run.rounds[@shown.round][@shown.file].text}
     />
     <p class="found" role="status">{wording.totals(found)}</p>
     if not found.ignored_columns.is_empty() {
@@ -62,4 +75,27 @@ pub view RunField(side: Side, edit run: Run, found: Reading) {
       </div>
     }
   </DropZone>
+}
+
+fn field_label(side: Side, rounds: [Round], place: Place) -> Text {
+  if rounds is [[_]] {
+    "{side.title}'s results"
+  } else {
+    "{side.title}'s results in {runs.label_at(rounds, place)}"
+  }
+}
+
+// Files that are given together go in order of name.
+fn read_all(files: [File]) -> List<RunFile> {
+  var all = List<RunFile>()
+  for file in files {
+    name = Files.name(file)
+    if await Files.read_text(file) is some(text) {
+      all.push(RunFile { name, text })
+    } else {
+      all.push(RunFile.not_utf8(name, await Files.read_bytes(file) else []))
+    }
+  }
+
+  all.sorted_by(file => file.name[..])
 }

@@ -11,6 +11,7 @@ dl div {
 }
 
 dd { margin: 0; font-weight: 600 }
+.file { font-size: 0.85em; font-weight: 400 }
 
 .attempts { display: grid; grid-template-columns: minmax(0, 1fr); align-content: start; gap: 0.5rem }
 .attempt { overflow-wrap: anywhere }

@@ -5,7 +5,7 @@ import extra/diff_view { Diff }
 import widgets/dialog { Dialog }
 import ../navigation
 import ../rules/results { Result }
-import ../runs { Side }
+import ../runs { Side, pasted_name }
 import ../saved
 import ../wording
 import ./marks { CategoryBadge, TestName }
@@ -50,6 +50,9 @@ view Standing(side: Side, outcome: Result?) {
   <div class="is-{outcome?.status.name else "absent"}">
     <dt>{saved.pasted.name_of(side)}</dt>
     <dd>{wording.status(outcome?.status)}</dd>
+    if outcome?.attempts is some([sole]) and not sole.file.is_empty() {
+      <dd class="file muted">"in {sole.file}"</dd>
+    }
   </div>
 }
 
@@ -63,6 +66,9 @@ view Attempts(side: Side, outcome: Result?) {
           class.is-passed={not attempt.has_failed}
         >
           <strong>"Attempt {at + 1} {if attempt.has_failed { "failed" } else { "passed" }}"</strong>
+          <small class="muted">
+            " in {if attempt.file.is_empty() { pasted_name } else { attempt.file }}"
+          </small>
         </p>
         if not attempt.message.text.is_empty() {
           <Message title="Its message" text={attempt.message.text}/>

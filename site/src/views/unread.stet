@@ -8,7 +8,7 @@ pub view UnreadList(side: Side, lines: [Unread]) {
   if lines.is_empty() { return }
   <ul class="unread" tabindex="0">
     for at, unread in lines key at row_height 22 {
-      <li>"{side.title}, line {unread.line}: " <samp>{wording.shortened(unread.text)}</samp></li>
+      <li>"{wording.whereabouts(side, unread)}: " <samp>{wording.shortened(unread.text)}</samp></li>
     }
   </ul>
 }
