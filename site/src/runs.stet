@@ -39,6 +39,39 @@ pub fn Run.pasted(name: Str, text: Str) -> Run { Run { name, rounds: [[RunFile {
 // Where a file is in a run. Round 0 is the first go, and round 1 the first rerun.
 pub data Place { round: Int = 0, file: Int = 0 }
 
+// Puts files at the end of a round, or in a new rerun after the last. They take the place of a
+// field that she hasn't filled in. Returns where the first of them is.
+pub fn Run.add(edit self, round: Int, take files: Round) -> Place {
+  if round == @rounds.size {
+    @rounds.push(files)
+  } else if is_blank([@rounds[round]]) {
+    @rounds[round] = files
+  } else {
+    first = Place { round, file: @rounds[round].size }
+    @rounds[round].extend(files)
+    return first
+  }
+
+  Place { round }
+}
+
+// A rerun goes with its last file. The first go is left with a blank field.
+pub fn Run.remove(edit self, place: Place) {
+  if @rounds[place.round].size > 1 {
+    @rounds[place.round].remove(place.file)
+  } else if place.round > 0 {
+    @remove_rerun(place.round)
+  } else {
+    @rounds[0] = [RunFile {}]
+  }
+}
+
+pub fn Run.remove_rerun(edit self, round: Int) {
+  require round > 0
+
+  @rounds.remove(round)
+}
+
 // Whether there's nothing but one pasted text, which then needs no name.
 pub fn is_one_paste(rounds: [Round]) -> Bool { rounds is [[file]] and file.name.is_empty() }
 

@@ -1,16 +1,27 @@
-.files { max-height: 16rem; overflow: auto }
-ul { margin: 0; padding: 0; list-style: none }
+.rounds { display: grid; grid-template-columns: minmax(0, 1fr); gap: 0.4rem; min-width: 0; margin: 0; padding: 0; border: 0 }
+.row { --gap: 0.15rem }
+h4 { margin: 0; margin-inline-end: auto; font-size: 0.9rem }
+ul { max-height: 12rem; margin: 0; padding: 0; overflow: auto; list-style: none }
 
 .file {
   display: flex;
-  flex-wrap: wrap;
   align-items: center;
-  gap: 0 0.6rem;
-  padding: 0.15rem 0.5rem;
+  gap: 0.6rem;
+  padding-inline-start: 0.5rem;
   border-radius: 6px;
 }
 
 .shown { background: var(--selected) }
-.name { flex: 1 8rem; width: auto; text-align: start; white-space: normal; overflow-wrap: anywhere; cursor: pointer }
+
+.name {
+  flex: 1 0 6rem;
+  width: auto;
+  text-align: start;
+  white-space: normal;
+  overflow-wrap: anywhere;
+  cursor: pointer;
+}
+
 .name:hover { text-decoration: underline }
-.counts { color: var(--muted-foreground) }
+.counts { color: var(--muted-foreground); text-align: end }
+.icon { flex: none }

@@ -85,6 +85,7 @@ pub view RunEditor(is_new: Bool, on.close) {
       }
       <button
         class="ghost end"
+        disabled={@files_being_read > 0}
         on.click={@draft = Runs { release: @draft.candidate, candidate: @draft.release }}
       >
         <Icon name={icons.arrow_left_right}/>"Swap them"

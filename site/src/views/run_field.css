@@ -11,3 +11,4 @@ header { display: flex; flex-wrap: wrap; align-items: center; gap: 0.6rem }
 header input { flex: 1 11rem; width: auto }
 .ignored { overflow-wrap: anywhere }
 .found { color: var(--muted-foreground) }
+.editing { margin-bottom: -0.4rem; font-weight: 600; overflow-wrap: anywhere }

@@ -17,26 +17,37 @@ pub view RunField(
 ) {
   var chosen = Place {}
 
-  // Swapping the runs may leave no file where she chose one.
+  // Swapping the runs, or removing a file, may leave no file where she chose one.
   live shown = if @run.rounds.get(@chosen.round)?.get(@chosen.file) is none {
     Place {}
   } else {
     @chosen
   }
 
-  action open(files: List<File>) {
+  fn show(place: Place) {
+    @chosen = place
+    Window.focus("text-{side.name}")
+  }
+
+  // Files that are for no round replace the whole run.
+  action open(files: List<File>, round: Int?) {
     queue if running
 
     @being_read += files.size
-    opened = Round.of(await read_all(files))
+    all = await read_all(files)
     @being_read -= files.size
-    round = opened else return
-    if round is [file] and @run.name.is_blank() { @run.name = file.name }
-    @run.rounds = [round]
+    opened = Round.of(all) else return
+    if round is some(at) {
+      @chosen = @run.add(at, opened)
+      return
+    }
+
+    if opened is [file] and @run.name.is_blank() { @run.name = file.name }
+    @run.rounds = [opened]
     @chosen = Place {}
   }
 
-  <DropZone class="sheet run {side.name}" on.files={open(value)}>
+  <DropZone class="sheet run {side.name}" on.files={open(value, none)}>
     <header>
       <h3>{side.title}</h3>
       <input
@@ -44,21 +55,17 @@ pub view RunField(
         placeholder="Its name, such as v2.3"
         value={edit @run.name}
       />
-      <FileButton aria-label="Open files as the {side.name}" on.files={open(value)}>
+      <FileButton aria-label="Open files as the {side.name}" on.files={open(value, none)}>
         <Icon name={icons.folder_open}/>"Open files"
       </FileButton>
     </header>
     if not runs.is_one_paste(@run.rounds) {
-      <FileList
-        rounds={@run.rounds}
-        found={found_in_files}
-        shown={@shown}
-        on.choose={@chosen = value}
-      />
+      <p class="editing">{runs.label_at(@run.rounds, @shown)}</p>
     }
     // allow(old-index): the field writes as she types, and is replaced when its file moves.
     <CodeField
       key={@shown}
+      id="text-{side.name}"
       aria-label={field_label(side, @run.rounds, @shown)}
       placeholder="Paste results or drop files"
       autofocus={side == :release}
@@ -74,6 +81,24 @@ pub view RunField(
         <UnreadList side={side} lines={found.unread}/>
       </div>
     }
+    <FileList
+      side={side}
+      rounds={@run.rounds}
+      found={found_in_files}
+      shown={@shown}
+      is_busy={@being_read > 0}
+      on.choose={show(value)}
+      on.remove={
+        @run.remove(value)
+        show(Place { round: value.round, file: max(0, value.file - 1) })
+      }
+      on.remove_rerun={
+        @run.remove_rerun(value)
+        show(Place {})
+      }
+      on.open={open(value.1, value.0)}
+      on.paste={show(@run.add(value, [RunFile {}]))}
+    />
   </DropZone>
 }
 

@@ -25,6 +25,20 @@ test "files that are dropped together are one run, in order of name, each with i
   wait(1s)
   tab.reload()
   expect outcome(tab) == "Approved" and counts(tab) == ["New failure 1", "Passing 1"]
+
+  tab.click("Edit runs")
+  tab.add_file("0-cut.xml", "text/xml", "<testsuite>".bytes)
+  tab.type("Add files to the candidate", "0-cut.xml")
+  expect file_names(tab) == ["a.xml", "new.csv", "0-cut.xml"]
+  expect tab.texts(css(".candidate .counts"))[2] == "No results, 1 not understood"
+  tab.click("Compare")
+  expect outcome(tab) == "Not approved yet"
+  expect tab.texts(css(".unread li"))
+    == ["Candidate, 0-cut.xml, line 1: the report ends before </testsuite>"]
+  tab.click("Edit runs")
+  tab.click("Remove 0-cut.xml")
+  tab.click("Compare")
+  expect outcome(tab) == "Approved"
 }
 
 test "the file that's pressed is the one that's edited, even after a swap" {
@@ -57,4 +71,31 @@ test "a file that isn't UTF-8 withholds approval, and its dismissal goes by its 
     expect outcome(tab) == wanted
     if wanted != "Approved" { tab.click("These aren't test results") }
   }
+}
+
+test "files and reruns can be pasted, opened and removed, and an empty field gives way to a file" {
+  set_time_limit(120s)
+  tab = open_tab("/")
+  tab.click("Paste your runs")
+  expect file_names(tab).is_empty() and tab.count(css(".unread li")) == 0
+  for name in ["a.txt", "b.txt", "c.txt"] { tab.add_file(name, "text/plain", "FAIL {name}".bytes) }
+  tab.type("Add files to the candidate", "a.txt")
+  tab.click("Paste another file for the candidate")
+  expect tab.is_focused("Candidate's results in Pasted text 2")
+  expect tab.texts(css(".unread li")) == ["Candidate, Pasted text 2: it has no results"]
+  tab.type("Candidate's results in Pasted text 2", "PASS d")
+
+  tab.type("Open a rerun of the candidate", "b.txt")
+  tab.click("Paste a rerun of the candidate")
+  tab.type("Candidate's results in Pasted text (rerun 2)", "PASS a.txt")
+  tab.type("Add files to the candidate's rerun 1", "c.txt")
+  expect file_names(tab) == ["a.txt", "Pasted text 2", "b.txt", "c.txt", "Pasted text"]
+  expect tab.texts(css(".candidate .found"))
+    == ["4 results: 2 failed, 1 flaky, 0 skipped, 1 passed"]
+
+  tab.click("Remove the candidate's rerun 1")
+  expect tab.texts(css(".candidate .found"))
+    == ["2 results: 0 failed, 1 flaky, 0 skipped, 1 passed"]
+  for label in ["Pasted text (rerun 1)", "Pasted text 2", "a.txt"] { tab.click("Remove {label}") }
+  expect file_names(tab).is_empty() and tab.value("Candidate's results") == ""
 }
