@@ -105,10 +105,11 @@ pub fn some_names(members: [Row]) -> Text {
 }
 
 pub fn meaning(row: Row) -> Str {
-  if row.lacks_message and row.category == :old_failure {
-    "Still fails, with no message to compare"
-  } else {
-    row.category.meaning
+  match row.category {
+    :old_failure if row.lacks_message => "Still fails, with no message to compare"
+    :new_failure if row.pair.was(:flaky) => "Fails every attempt, and didn't before"
+    :passing if row.pair.was(:flaky) => "Passes every attempt"
+    else => row.category.meaning
   }
 }
 

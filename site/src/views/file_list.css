@@ -22,6 +22,12 @@ ul { max-height: 12rem; margin: 0; padding: 0; overflow: auto; list-style: none 
   cursor: pointer;
 }
 
+.name :global(svg) { margin-inline-end: 0.4rem; color: var(--muted-foreground) }
 .name:hover { text-decoration: underline }
 .counts { color: var(--muted-foreground); text-align: end }
 .icon { flex: none }
+
+@media (max-width: 40rem) {
+  .file { flex-wrap: wrap; row-gap: 0; padding-bottom: 0.3rem }
+  .counts { flex-basis: 100%; order: 1; text-align: start }
+}

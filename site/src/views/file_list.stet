@@ -96,7 +96,7 @@ view FileRow(name: Str, label: Str, found: Reading, is_shown: Bool, on.choose, o
       aria-pressed={is_shown}
       on.click={on.choose()}
     >
-      {name}
+      <Icon name={icons.pencil}/>{name}
     </button>
     <small class="counts">
       if not found.results.is_empty() { {wording.totals(found)} } else { "No results" }

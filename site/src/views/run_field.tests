@@ -99,3 +99,15 @@ test "files and reruns can be pasted, opened and removed, and an empty field giv
   for label in ["Pasted text (rerun 1)", "Pasted text 2", "a.txt"] { tab.click("Remove {label}") }
   expect file_names(tab).is_empty() and tab.value("Candidate's results") == ""
 }
+
+test "a run's files and reruns fit a phone" {
+  tab = open_tab("/")
+  tab.resize(360, 740)
+  tab.click("Edit runs")
+  drop_on(tab, "candidate", [
+    ("TEST-com.example.{"checkout".repeat(8)}.xml", report),
+    ("b.txt", ""),
+  ])
+  tab.click("Paste a rerun of the candidate")
+  expect not tab.overflows_horizontally(css("html"))
+}

@@ -12,6 +12,7 @@ import ./marks { CategoryBadge, TestName }
 
 pub view TestDialog() {
   row = navigation.inspected else return
+  was_retried = [row.pair.before, row.pair.after].any(outcome => (outcome?.attempts.size else 0) > 1)
 
   <Dialog class="test-dialog" aria-label={row.pair.id().label()} on.close={navigation.close_test()}>
     <div class="stack">
@@ -28,10 +29,10 @@ pub view TestDialog() {
         if wording.history(row) is some(history) { <small class="muted">{history}</small> }
       </p>
       <dl>
-        <Standing side={:release} outcome={row.pair.before}/>
-        <Standing side={:candidate} outcome={row.pair.after}/>
+        <Standing side={:release} outcome={row.pair.before} shows_file={not was_retried}/>
+        <Standing side={:candidate} outcome={row.pair.after} shows_file={not was_retried}/>
       </dl>
-      if [row.pair.before, row.pair.after].any(outcome => (outcome?.attempts.size else 0) > 1) {
+      if was_retried {
         <div class="both-runs">
           <Attempts side={:release} outcome={row.pair.before}/>
           <Attempts side={:candidate} outcome={row.pair.after}/>
@@ -46,11 +47,11 @@ pub view TestDialog() {
   </Dialog>
 }
 
-view Standing(side: Side, outcome: Result?) {
+view Standing(side: Side, outcome: Result?, shows_file: Bool) {
   <div class="is-{outcome?.status.name else "absent"}">
     <dt>{saved.pasted.name_of(side)}</dt>
     <dd>{wording.status(outcome?.status)}</dd>
-    if outcome?.attempts is some([sole]) and not sole.file.is_empty() {
+    if shows_file and outcome?.attempts is some([sole]) and not sole.file.is_empty() {
       <dd class="file muted">"in {sole.file}"</dd>
     }
   </div>

@@ -22,7 +22,7 @@ pub view UnreadNotice() {
     aria-label="Lines that weren't understood"
   >
     <p>
-      <strong>"Some lines weren't understood. "</strong>
+      <strong>"Some lines or files weren't understood. "</strong>
       "One might be a failure, so edit the runs, or else say that none is."
     </p>
     <UnreadList side={:release} lines={desk.release_unread}/>
