@@ -165,6 +165,8 @@ fn own_status(word: Str, usual_word: Str) -> Status {
 }
 
 fn result_of(name: Str, status: Status, inside: [Token]) -> Result {
+  claim result.attempts.count(attempt => attempt.has_failed)
+    == Int(status is :failed | :flaky) + inside.count(opens_further_attempt)
   claim if status == :failed { result.status == :failed }
   claim if inside.any(opens_further_attempt) {
     result.status is :failed | :flaky
@@ -174,6 +176,9 @@ fn result_of(name: Str, status: Status, inside: [Token]) -> Result {
 
   var own = List<(read Tag, Text)>(), further = List<Attempt>()
   for at, token in inside {
+    invariant further.size == inside[..at].count(opens_further_attempt)
+    invariant every attempt in further { attempt.has_failed }
+
     :open(tag) = token else continue
     if tag.name is "failure" | "error" | "skipped" {
       own.push((tag, text_in(contents(inside[at + 1..], tag))))

@@ -15,7 +15,9 @@ pub fn rows_for(
   // Every result is in exactly one row, and so in exactly one category.
   claim holds_each_result(result, before, after)
 
-  claim every row in result { row.is_changed_just_by_kind(masks) }
+  claim every row in result {
+    row.is_changed_just_by_kind(masks) and row.has_its_error_as_cause(masks)
+  }
 
   // The rest of what `rows.compare` claims holds of these rows too.
   claim identical(

@@ -17,7 +17,8 @@ pub fn failures_of(outcome: Result?, masks: [Mask]) -> List<Failure> {
   })
 }
 
-// Whether each failed attempt is among these, with its own kind of error, and nothing else is.
+// Whether each failed attempt is among these, with its own kind of error and its own error names,
+// and nothing else is.
 pub spec fn are_those_of(all: [Failure], outcome: Result?, masks: [Mask]) -> Bool {
   found = outcome else return all.is_empty()
   has_each = every attempt in found.attempts {
@@ -28,6 +29,7 @@ pub spec fn are_those_of(all: [Failure], outcome: Result?, masks: [Mask]) -> Boo
 
   has_each and every failure in all {
     failure.kind == errors.kind_of(failure.message.gist(), masks)
+      and failure.kind.names == errors.names_in(failure.message.gist())
       and any attempt in found.attempts {
         attempt.has_failed and attempt.message == failure.message
       }

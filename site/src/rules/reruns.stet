@@ -30,7 +30,31 @@ pub fn with_rerun(run: [Result], rerun: [Result]) -> List<Result> {
   shared = results.shared_names(run, rerun)
   positions = positions_of(run)
   var all = run.list()
-  for again in rerun {
+  for done, again in rerun {
+    invariant all.size >= run.size and every at in 0..run.size {
+      all[at].id == run[at].id
+        and if is_retried(run[at].id.name, run, rerun)
+            and rerun[..done].any(one => one.id.name == run[at].id.name) {
+              any one in rerun {
+                one.id.name == run[at].id.name
+                  and all[at].attempts == run[at].attempts + one.attempts
+              }
+            } else {
+              all[at] == run[at]
+            }
+    }
+
+    invariant all[run.size..]
+      == rerun[..done].filter(one => not is_retried(one.id.name, run, rerun))
+    invariant every name: Text {
+      every attempt: Attempt {
+        times_in(all, name, attempt)
+          == times_in(run, name, attempt) + times_in(rerun[..done], name, attempt)
+      }
+    }
+
+    prove (not shared.has(again.id.name) and positions.has(again.id.name))
+      == is_retried(again.id.name, run, rerun)
     if not shared.has(again.id.name) and positions.get(again.id.name) is some(at) {
       all[at].add_attempts(again.attempts)
     } else {
@@ -42,6 +66,9 @@ pub fn with_rerun(run: [Result], rerun: [Result]) -> List<Result> {
 }
 
 fn positions_of(run: [Result]) -> Map<Text, Int> {
+  claim every name, at in result { 0 <= at < run.size and run[at].id.name == name }
+  claim every at in 0..run.size { result.has(run[at].id.name) }
+
   Map.of(List.filled_by(run.size, at => at), at => (run[at].id.name, at))
 }
 

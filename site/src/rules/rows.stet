@@ -61,6 +61,7 @@ pub type Row {
   // There's something to decide about each test that fails, or that ran before and doesn't now.
   claim (@cause is not none) == (@pair.fails_now() or @pair.has_stopped())
   claim @failures.is_empty() == not @pair.fails_now()
+  claim @former_failures.is_empty() == not (@pair.was(:failed) or @pair.was(:flaky))
   claim if failures.leading(@failures, @former_failures) is some(lead) {
     @cause == Cause.error(lead.kind)
   } else {
@@ -119,10 +120,8 @@ pub spec fn Row.is_changed_just_by_kind(self, masks: [Mask]) -> Bool {
       and @pair.after is some(after)
       and after.status == :failed {
     if every attempt in after.attempts { has_failed_like(before, attempt, masks) } {
-      @category == :old_failure and every attempt in after.attempts {
-        any earlier in before.attempts {
-          errors.names_in(earlier.message.gist()) == errors.names_in(attempt.message.gist())
-        }
+      @category == :old_failure and every failure in @failures {
+        any earlier in @former_failures { earlier.kind.names == failure.kind.names }
       }
     } else {
       @category == :changed
@@ -175,6 +174,12 @@ pub fn compare(
       == (row.pair.was(:failed)
         and row.pair.is_now(:passed)
         and pairs.is_certain(row.pair, answers))
+  }
+
+  claim every row in result {
+    row.pair.before is none
+      or row.pair.after is none
+      or (row.pair.tie != :guessed) == pairs.is_certain(row.pair, answers)
   }
 
   claim every row in result { row.is_changed_just_by_kind(masks) }
@@ -268,6 +273,12 @@ fn Row.new(
   (now, former) = (failures_of(pair.after, masks), failures_of(pair.before, masks))
   lead = failures.leading(now, former)
   are_known = now.all(failure => failure.is_known(former))
+  if pair.before is some(before) and pair.after is some(after) {
+    prove are_known == every attempt in after.attempts {
+      not attempt.has_failed or has_failed_like(before, attempt, masks)
+    }
+  }
+
   category = category_of(pair, are_known)
   may_carry_over = are_known and category is :old_failure | :flaky
   own_key = RowKey { id: pair.id(), is_extra: old_ids.has(pair.id()) }
@@ -276,7 +287,7 @@ fn Row.new(
     pair,
     category,
     may_carry_over,
-    lacks_message: may_carry_over and not can_be_compared(now, former),
+    lacks_message: may_carry_over and not now.all(failure => can_be_compared(failure, former)),
     cause: cause_of(pair, lead),
     headline: lead?.headline(masks) else Headline {},
     failures: now,
@@ -288,9 +299,9 @@ fn Row.new(
   }
 }
 
-fn can_be_compared(now: [Failure], former: [Failure]) -> Bool {
-  told = former.filter(earlier => earlier.message.is_telling())
-  now.all(failure => failure.message.is_telling() and failure.is_known(told))
+fn can_be_compared(failure: Failure, former: [Failure]) -> Bool {
+  failure.message.is_telling()
+    and former.any(earlier => earlier.kind == failure.kind and earlier.message.is_telling())
 }
 
 // A test that was flaky in the last release counts as having passed there.

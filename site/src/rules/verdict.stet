@@ -1,7 +1,11 @@
 // Decides whether the candidate may be released, and why.
 import ./blocking { Hold }
-import ./decisions { Decisions }
-import ./pairs { Answers, Pair }
+import ./comparison
+import ./decisions { Decisions, Step }
+import ./errors
+import ./masks { Mask }
+import ./pairs { Answers, Pair, Rename }
+import ./results { Attempt, Result }
 import ./rows { Row }
 
 pub table Outcome | label: Str {
@@ -60,6 +64,16 @@ pub fn judge(all: [Row], decided: Decisions, answers: Answers, unseen: Unseen) -
     every row in all {
       if row.pair.is_now(:failed) {
         decided.about(row) == :tolerated or (row.pair.was(:failed) and row.pair.tie != :guessed)
+      }
+    }
+  }
+
+  // Nor is any failed attempt, unless its test is tolerated, or had that kind of error before.
+  claim if result.outcome == :approved {
+    every row in all {
+      if row.pair.fails_now() {
+        decided.about(row) == :tolerated
+          or (row.has_only_known_errors() and row.pair.tie != :guessed)
       }
     }
   }
@@ -129,6 +143,107 @@ pub proof fn blocks_until_it_passes(marked: Row, later: [Row], answers: Answers)
   prove any block in blocks { block.id == marked.pair.id() }
   prove every block in blocks {
     block.id == marked.pair.id() or block.id == marked.old_key.id
+  }
+}
+
+// No rerun hides a failure. In an approved release, after any session at the desk, she tolerated
+// each failed attempt's error, or that very test had it in the last release.
+pub proof fn hides_no_failure(
+  before: [Result],
+  after: [Result],
+  answers: Answers,
+  masks: [Mask],
+  fingerprint: Str,
+  steps: [Step],
+  all: List<Row>,
+  decided: Decisions,
+) {
+  require identical(all, comparison.rows_for(before, after, answers, masks, fingerprint))
+  require identical(decided, decisions.after_session(steps))
+  require judge(all, decided, answers, Unseen {}).outcome == :approved
+  claim every one in after {
+    any row in all { row.pair.after == one }
+  }
+
+  claim every row in all {
+    if row.pair.after is some(one) { is_accounted_for(one, before, answers, masks, steps) }
+  }
+
+  prove every one in after { all.count(row => row.pair.after == one) > 0 }
+  prove every row in all {
+    if row.pair.before is some(earlier) { before.count(other => other == earlier) > 0 }
+  }
+
+  prove every row in all { row.has_its_error_as_cause(masks) }
+  prove every row in all {
+    if row.pair.fails_now() {
+      decided.about(row) == :tolerated or (row.has_only_known_errors() and row.pair.tie != :guessed)
+    }
+  }
+
+  prove every row in all {
+    if decided.about(row) == :tolerated {
+      any step in steps { step.tolerates(row) }
+    }
+  }
+
+  prove every row in all {
+    if row.pair.fails_now() and row.has_only_known_errors() and row.pair.tie != :guessed {
+      pairs.is_certain(row.pair, answers)
+    }
+  }
+
+  prove every row in all {
+    if row.pair.after is some(one) { is_accounted_for(one, before, answers, masks, steps) }
+  } by {
+    row_is_accounted_for(row, before, answers, masks, steps)
+  }
+}
+
+spec fn is_accounted_for(
+  one: Result,
+  before: [Result],
+  answers: Answers,
+  masks: [Mask],
+  steps: [Step],
+) -> Bool {
+  every attempt in one.attempts {
+    not attempt.has_failed
+      or was_tolerated(one.id.name, attempt, masks, steps)
+      or any earlier in before {
+        is_same_test(earlier, one, answers) and rows.has_failed_like(earlier, attempt, masks)
+      }
+  }
+}
+
+proof fn row_is_accounted_for(
+  row: Row,
+  before: [Result],
+  answers: Answers,
+  masks: [Mask],
+  steps: [Step],
+) {
+  require row.has_its_error_as_cause(masks)
+  require if row.pair.before is some(earlier) { before.has(earlier) }
+  require not row.pair.fails_now()
+    or (any step in steps { step.tolerates(row) })
+    or (row.has_only_known_errors() and pairs.is_certain(row.pair, answers))
+  claim if row.pair.after is some(one) { is_accounted_for(one, before, answers, masks, steps) }
+}
+
+spec fn is_same_test(earlier: Result, later: Result, answers: Answers) -> Bool {
+  earlier.id.name == later.id.name or answers.get(Rename { from: earlier.id, to: later.id }) == true
+}
+
+// Whether she tolerated a test of this name that had this kind of error, or this very message.
+spec fn was_tolerated(name: Str, attempt: Attempt, masks: [Mask], steps: [Step]) -> Bool {
+  any step in steps {
+    step is :decide(chosen, some(:tolerated)) and any seen in chosen {
+      seen.pair.after?.id.name == name and any failure in seen.failures {
+        failure.kind == errors.kind_of(attempt.message.gist(), masks)
+          or failure.message.text == attempt.message.text
+      }
+    }
   }
 }
 

@@ -12,7 +12,8 @@ import ./marks { CategoryBadge, TestName }
 
 pub view TestDialog() {
   row = navigation.inspected else return
-  was_retried = [row.pair.before, row.pair.after].any(outcome => (outcome?.attempts.size else 0) > 1)
+  was_retried =
+    [row.pair.before, row.pair.after].any(outcome => (outcome?.attempts.size else 0) > 1)
 
   <Dialog class="test-dialog" aria-label={row.pair.id().label()} on.close={navigation.close_test()}>
     <div class="stack">
