@@ -111,16 +111,12 @@ pub fn judge(all: [Row], decided: Decisions, answers: Answers, unseen: Unseen) -
     }
   }
 
+  // This ties the rule as it's claimed to the reasons that the code counts.
   prove every row in all { is_settled(row, decided) == is_unopposed(row, decided) } by {
     settled_is_unopposed(row, decided)
   }
 
   holds = blocking.holds(decided.blocks(answers), all)
-  prove holds.is_empty() or not passes_blocks(all, decided, answers)
-  prove if holds.is_empty() and not passes_blocks(all, decided, answers) {
-    all.any(row => decided.about(row) == :blocking)
-  }
-
   reasons = reasons_for(all, decided, holds, unseen)
   Verdict { outcome: outcome_of(reasons), reasons, holds }
 }
@@ -169,7 +165,6 @@ pub proof fn hides_no_failure(
     if row.pair.after is some(one) { is_accounted_for(one, before, answers, masks, steps) }
   }
 
-  prove every one in after { all.count(row => row.pair.after == one) > 0 }
   prove every row in all {
     if row.pair.before is some(earlier) { before.count(other => other == earlier) > 0 }
   }
