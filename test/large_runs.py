@@ -141,10 +141,11 @@ def drop(side, texts):
 
 def compare_files(step, count):
     """Returns the time that it takes to open and compare two runs of this many files each."""
+    release, candidate = report_files(False, count), report_files(True, count)
     step("edit", "press('Edit runs')", "Edit the runs")
     return sum([
-        step(f"drop {count}", drop("release", report_files(False, count)), "10,000 results: 500 failed"),
-        step(f"drop {count}", drop("candidate", report_files(True, count)), "10,000 results: 1,000 failed"),
+        step(f"drop {count}", drop("release", release), "10,000 results: 500 failed"),
+        step(f"drop {count}", drop("candidate", candidate), "10,000 results: 1,000 failed"),
         step(f"compare {count}", "press('Compare')", "500 new failures are undecided"),
     ])
 
@@ -214,6 +215,17 @@ def work_with_files(step):
     step("compare rerun", "press('Compare')", "500 flaky tests are undecided")
     step("decide", "press('Tolerated')", "499 flaky tests are undecided")
     step("table", "press('All results')", "Columns")
+
+    # Drops that are read at the same time each land, and on one run the later one wins.
+    drops = [
+        drop("candidate", report_files(True, 500)),
+        drop("release", ["PASS a"] * 499 + ["PASS b"]),
+        drop("candidate", ["PASS a"] * 499 + ["FAIL b | boom"]),
+    ]
+    step("edit", "press('Edit runs')", "Edit the runs")
+    step("drop at once", ";".join(drops), "500 results: 1 failed")
+    step("drop at once", "", "500 results: 0 failed")
+    step("compare drops", "press('Compare')", "1 new failure is undecided")
 
 
 def main(work, prelude=""):
