@@ -31,10 +31,10 @@ If the saved review or runs can't be read, as may happen after a rollback, the p
 ## Files and reruns
 
 - **Opening or dropping files replaces the whole run,** reruns too, wherever on the run they're dropped. The buttons under it add files or a rerun, opened or pasted. Pressing a file's name puts its text in the field, to edit.
-- **Files given together go in order of name,** character by character, so `10.xml` is before `2.xml`. Added files go after those that are there, even if one has the same name. Each is read in its own format, and a test's name in two files is shared.
-- **A file that's damaged, isn't UTF-8 or gives no result** is listed as not understood, by its name. That includes a pasted one that's left blank, unless it's all that the run has. A pasted file is called "Pasted text".
+- **Files given together go in order of name,** character by character, so `10.xml` is before `2.xml`, and capitals come first. Added files go after those that are there, even if one has the same name. Each is read in its own format, and a test's name in two files is shared.
+- **A file that's damaged, isn't UTF-8 or gives no result** is listed as not understood, by its name, and the verdict counts it as a line. That includes a pasted one that's left blank, unless it's all that the run has. A pasted file is called "Pasted text".
 - **A rerun's result is another attempt** at the test with that whole name, or else one more test. If the run so far, or the rerun, has the name more than once, its results are further namesakes. Removing a rerun's last file removes the rerun.
-- **Two comparisons are of the same runs** if they have the same texts in the same files and reruns, in the same order. The names of runs and files don't count. A file that isn't UTF-8 goes by its bytes. What an earlier version saved opens as one file for each run, with its decisions and dismissals.
+- **Two comparisons are of the same runs** if they have the same texts in the same files and reruns, in the same order. The names of runs and files don't count. A file that isn't UTF-8 goes by its bytes. What an earlier version saved opens as one file for each run, with its decisions and dismissals. A tolerated test is asked about again if its JUnit report has a further attempt with another kind of error, since that version never showed it. That version can't read the runs that this one saves, and says so.
 
 ## Attempts, and flaky tests
 
@@ -117,8 +117,11 @@ These are proved, in site/src/, for any text, any two lists of results and any d
 | Reading | Where |
 |-|-|
 | In a list, each line outside a block that may be a failure is a failed result, a compared part of one's message, or not understood. Telling which lines may be failures, and where a block ends, is only tested. | formats/plain_list |
-| A JUnit report has a result for each `<testcase>`. If it has a `<failure>`, an `<error>` or a suite that counts one, it has a failed result or a line that isn't understood. Finding its tags, reading a suite's counts and choosing which suites to list are only tested. | formats/junit |
-| No two results of a run have the same name and number. That it keeps all that its format's reader found is only tested. | formats/formats |
+| A JUnit report has a result for each `<testcase>`. Each of the four tags for a further attempt adds a failed attempt to the test that it's in. If a report has a `<failure>` or an `<error>`, it has a failed result or a line that isn't understood. If it has one of those four, or a suite that counts a failure, it has one of those or a flaky result. Finding its tags, reading a suite's counts and choosing which suites to list are only tested. | formats/junit |
+| Each file gives a result or something that isn't understood, and the run lists all of the latter. | formats/whole_run |
+| Each attempt that's read from a run's files and reruns is in exactly one result, under its test's name. No two results have the same name and number. That a file keeps all that its format's reader found is only tested. | formats/whole_run |
+| A rerun's result adds its attempts to a test just if the run so far and the rerun each have that name once. Otherwise it's one more test. The other tests stay as they were. | rules/reruns |
+| A result is flaky just when it has a failed attempt and a passed one, and skipped just when it has neither. | rules/results |
 
 | Comparing | Where, in rules/ |
 |-|-|
@@ -126,35 +129,39 @@ These are proved, in site/src/, for any text, any two lists of results and any d
 | A name that's in both runs is paired with itself. It's never vanished or renamed in one row while it's new in another. | comparison |
 | Among namesakes that weren't renamed, a failure is paired with a pass only if neither has a partner of another status left. | partners |
 | Two results whose names differ are paired only as a rename, and never once the tester has called them different tests. Putting a browser, platform, file, suite, class or enclosing result in a name is only tested. | pairs, partners |
-| A test is fixed just when it failed, and now passes under the same name or a confirmed rename. So a missing or skipped test never is. | rows |
+| A test is fixed just when it failed, and now passes under the same name or a confirmed rename. So a missing, skipped or flaky test never is. | rows |
+| A test is in Flaky just when it's flaky in the candidate. It's a new failure just when it failed every attempt, and didn't do that in the release. | rows |
 | A confirmed rename holds for runs with the fingerprint that it was given for, and for others just if neither name is shared, then or now. A rejected one always holds. For one that an earlier version saved, it's only proved that it lapses if a name is shared now. | confirmations |
-| A test that fails in both runs is changed just when its kind of error differs. No choice of masks makes it an old failure if the error names that were found, such as TypeError, differ. | comparison |
+| A test that fails every attempt in both runs is changed just when it has a kind of error that none of the release's attempts had. No choice of masks makes an error known if the error names that were found, such as TypeError, differ. | comparison, failures |
+| A test's cause is its first error that isn't known, or else its first. That its errors are in the order of its attempts is only tested. | comparison |
 | A test's name counts as shared just when either run has it, or its former name, more than once. | rows |
 | No two rows, and so no two in a group, have a key in common. A key is the name and number that a decision is filed under. A name that isn't shared has the same key in any runs. | comparison, groups |
-| After any splits and joins, each test that fails or stopped running is in a group, and the groups hold no more tests than those. | groups |
+| After any splits and joins, each test that fails, is flaky or stopped running is in a group, and the groups hold no more tests than those. | groups |
 
 | Deciding | Where, in rules/ |
 |-|-|
 | Nothing starts out decided. A decision reaches each test that it's made for, and changes no test with other keys. A note changes no decision. | decisions |
-| After any series of decisions about any runs, a test is tolerated only if the tester tolerated one of that name and category, with that kind of error or that very message, or that stopped in that way. So it lapses when one of those changes. This leaves out what an earlier version saved. | decisions |
-| A tolerated test stays so in later runs if those and its keys are the same, and its name is shared in neither. | decisions |
-| A blocking test blocks in any later runs, under either of its keys, for as long as it fails, or ran in the last release and doesn't now, or until it's decided again. | decisions |
+| After any series of decisions about any runs, a test is tolerated only if the tester tolerated one of that name and category, that had each of its kinds of error or those very messages, or that stopped in that way. So it lapses when one of those changes. This leaves out what an earlier version saved. | decisions |
+| A tolerated test stays so in later runs if that holds of it, its keys are the same, and its name is shared in neither. | decisions |
+| A blocking test blocks in any later runs, under either of its keys, for as long as it fails any attempt, or ran in the last release and doesn't now, or until it's decided again. | decisions |
 | Marking a test blocking puts a block on its name and number, and on no other but its former name. Neither is filed under another test. Lifting a block tolerates nothing, and changes no other decision. Which blocks end when a test is decided again is only tested, as is finding a renamed test's two names in what an earlier version saved. | decisions |
 | No line starts out dismissed. Dismissing lines covers just those, and just for runs with that fingerprint. | dismissals |
 | Taking over an earlier version's decisions tolerates nothing more, and changes no blocking. Which of them it keeps is only tested. | decisions |
 
 | The verdict | Where, in rules/ |
 |-|-|
-| An undecided old failure needs a decision just when its name is shared or a run has no message for it, whichever masks are on. An empty one counts as none, and so do "Failed" and its like. That those count in a block too, and that other messages don't, is only tested. | results, rows, verdict |
-| The release is blocked just when a test in a group is marked blocking, or the candidate fails, skips or lacks a test that has a block. It's approved just when it isn't blocked and nothing above withholds it. So an undecided new failure always prevents approval. | verdict, blocking |
-| Once a test is marked blocking, any later runs are blocked unless it passes there, under a name that it had or a confirmed rename. This is proved for a review with that one decision. | verdict |
-| In an approved release, each failing test is tolerated or is known to have failed before, with a message in both runs, and each that stopped running is tolerated. | verdict |
+| An undecided old failure, or a flaky test whose errors are all known, needs a decision just when its name is shared or a run has no message for one of its errors, whichever masks are on. Any other flaky test needs one too. An empty message counts as none, and so do "Failed" and its like. That those count in a block too, and that other messages don't, is only tested. | messages, rows, verdict |
+| The release is blocked just when a test in a group is marked blocking, or the candidate fails any attempt at, skips or lacks a test that has a block. It's approved just when it isn't blocked and nothing above withholds it. So an undecided new failure always prevents approval. | verdict, blocking |
+| Once a test is marked blocking, any later runs are blocked unless it passes every attempt there, under a name that it had or a confirmed rename. This is proved for a review with that one decision. | verdict |
+| In an approved release, each failing or flaky test is tolerated or is known to have had its errors before, with a message in both runs, and each that stopped running is tolerated. | verdict |
+| No rerun hides a failure. In an approved release, after any series of decisions, the tester tolerated a test of that name with each failed attempt's kind of error or its very message, or else the test had that kind in the last release, under the same name or a confirmed rename. This leaves out what an earlier version saved, and any line that was dismissed. | verdict |
 | In an approved release, no guessed rename joins two browsers or two platforms. Reading those from a table is only tested. | verdict |
-| In an approved release, each failure with a shared name was tolerated for runs with the same fingerprint, a SHA-256 of their two texts. Tolerating a test covers an undecided one in runs with another fingerprint only if the name is shared in neither. Making the fingerprint is only tested. | verdict, decisions |
+| In an approved release, each failing or flaky test with a shared name was tolerated for runs with the same fingerprint, a SHA-256 of their texts in their files and reruns. Tolerating a test covers an undecided one in runs with another fingerprint only if the name is shared in neither. Making the fingerprint is only tested. | verdict, decisions |
 
 The rest is only tested:
 
-- choosing a run's format, reading a table, reading names and messages, and guessing renames
+- adding, ordering and removing files, which file an attempt or a line is said to be from, and opening the runs that an earlier version saved
+- choosing a file's format, reading a table, reading names and messages, and guessing renames
 - masking, leaving out stacks and a test's own duration, and finding a message's kind of error and its error names
 - which group a test is in, its title, the joins that are suggested, and the counts in the verdict's reasons
 - that desk.stet hands each step's answer to the next, and counts the lines that haven't been dismissed
@@ -162,17 +169,19 @@ The rest is only tested:
 - whether a listed block is called skipped or missing, and its note
 - all that the page draws, the report, saving, two tabs at once and undo
 
-One test has the result lines of real runs of unittest, Rust's test harness and `go test`. The other lists, and all the JUnit reports and tables, are written by hand or generated.
+A plain model of files, reruns, categories and the verdict is compared with the rules on generated runs. One test has the result lines of real runs of unittest, Rust's test harness and `go test`. The other lists, and all the JUnit reports and tables, are written by hand or generated.
 
-test/large_runs.py drives the built page with two runs of 10,000 tests, as JUnit, as nested lists with blocks and as tables, and with 500 messages of 4 KB, 10,000 blocking tests that are deleted, and 10,000 crashed suites. Pasting, comparing or editing those takes up to about five seconds, and each other step well under one. test/refused_storage.py opens the page in a browser that refuses it storage.
+test/large_runs.py drives the built page with two runs of 10,000 tests, as JUnit, as nested lists with blocks and as tables, and with 500 messages of 4 KB, 10,000 blocking tests that are deleted, and 10,000 crashed suites. It also drops those runs as 500 files each, which is about as quick as one, and reruns every test. Pasting, comparing or editing those takes up to about five seconds, and each other step well under one. test/refused_storage.py opens the page in a browser that refuses it storage.
 
 ## The code
 
-In site/src/, formats/ reads a run and rules/ compares two. Neither has vars or views. saved.stet keeps the runs and the review, desk.stet derives the rest, and views/ draws it.
+In site/src/, runs.stet holds a run's files and reruns, formats/ reads them and rules/ compares two runs. Neither has vars or views. saved.stet keeps the runs and the review, desk.stet derives the rest, and views/ draws it.
 
 The page uses Stet's look, data_table, code_view, diff_view, undo, uploads, icons, dialog, toasts, tabs, tooltips, shortcuts and combobox. It leaves out:
 
-- **sortable,** since tests have no order within a group, and the group to join may be pages away.
+- **sortable,** since files and reruns keep the order that they're given in, tests have no order within a group, and the group to join may be pages away.
 - **menus,** since that group is picked from a list that needs a search.
+- **tree_view and data_table for a run's files,** which are a short row each in a fixed order, under buttons for each rerun. Nothing there folds, sorts or filters.
+- **uploads' list,** since no file is sent anywhere.
 - **panes,** since the page scrolls as one, and the verdict needs only one width.
 - **diff_view for a renamed test's name,** which is a few words in a row of a list. Those are marked with `diff.words`.
