@@ -171,7 +171,7 @@ The rest is only tested:
 
 A plain model of files, reruns, categories and the verdict is compared with the rules on generated runs. One test has the result lines of real runs of unittest, Rust's test harness and `go test`. The other lists, and all the JUnit reports and tables, are written by hand or generated.
 
-test/large_runs.py drives the built page with two runs of 10,000 tests, as JUnit, as nested lists with blocks and as tables, and with 500 messages of 4 KB, 10,000 blocking tests that are deleted, and 10,000 crashed suites. It also drops those runs as 500 files each, which is about as quick as one, and reruns every test. Pasting, comparing or editing those takes up to about five seconds, and each other step well under one. test/refused_storage.py opens the page in a browser that refuses it storage.
+test/large_runs.py drives the built page with two runs of 10,000 tests, as JUnit, as nested lists with blocks and as tables, and with 500 messages of 4 KB, 10,000 blocking tests that are deleted, and 10,000 crashed suites. Pasting, comparing or editing those takes up to about five seconds, and each other step well under one. test/many_files.py drops 10,000 tests as 500 files, which is about as quick as one, and reruns them all. test/refused_storage.py opens the page in a browser that refuses it storage.
 
 ## The code
 

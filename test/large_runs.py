@@ -4,7 +4,6 @@ import functools
 import http.server
 import json
 import os
-import re
 import shutil
 import subprocess
 import sys
@@ -49,12 +48,6 @@ def report(is_candidate):
         names = f'classname="com.{package}.Suite{n // 50}" name="handlesCase_{n}"'
         cases.append(f"<testcase {names}>{failure}</testcase>")
     return "<testsuite name='é'>\n" + "\n".join(cases) + "\n</testsuite>"
-
-
-def report_files(is_candidate, count):
-    opening, *cases, closing = re.split(r"\n(?=<test|</testsuite)", report(is_candidate))
-    size = len(cases) // count
-    return ["\n".join([opening, *cases[at : at + size], closing]) for at in range(0, TESTS, size)]
 
 
 def nested_list(is_candidate):
@@ -135,21 +128,6 @@ def fill(label, text):
     return f"fill({json.dumps(label)}, {json.dumps(text)})"
 
 
-def drop(side, texts):
-    return f"drop({json.dumps(side)}, {json.dumps(texts)})"
-
-
-def compare_files(step, count):
-    """Returns the time that it takes to open and compare two runs of this many files each."""
-    release, candidate = report_files(False, count), report_files(True, count)
-    step("edit", "press('Edit runs')", "Edit the runs")
-    return sum([
-        step(f"drop {count}", drop("release", release), "10,000 results: 500 failed"),
-        step(f"drop {count}", drop("candidate", candidate), "10,000 results: 1,000 failed"),
-        step(f"compare {count}", "press('Compare')", "500 new failures are undecided"),
-    ])
-
-
 def work_through(step):
     step("open", "", "Paste your runs")
     step("edit", "press('Paste your runs')", "No results yet")
@@ -196,38 +174,6 @@ def work_through(step):
     step("dismiss", """press("These aren't test results")""", "stopped running are undecided")
 
 
-def work_with_files(step):
-    step("open", "", "Paste your runs")
-    in_one = compare_files(step, 1)
-    step("new", "press('New comparison')", "No results yet")
-    step("example", "press('Fill in the example')", "34 results")
-    step("compare", "press('Compare')", "Replace the comparison")
-    step("replace", "press('Replace')", "7 new failures are undecided")
-    in_many = compare_files(step, 500)
-    assert in_many < 3 * in_one, "500 files took far longer than one"
-
-    # Every test is run again, and those that had started to fail now pass.
-    step("edit", "press('Edit runs')", "Edit the runs")
-    step("choose", "pressLabeled('Edit part-99.xml')", "part-99.xml")
-    step("add rerun", "pressLabeled('Paste a rerun of the candidate')", "Pasted text (rerun 1)")
-    passing = re.sub("<failure>AssertionError.*?</failure>", "", report(True), flags=re.DOTALL)
-    step("paste rerun", fill("Candidate's results in Pasted text (rerun 1)", passing), "500 flaky")
-    step("compare rerun", "press('Compare')", "500 flaky tests are undecided")
-    step("decide", "press('Tolerated')", "499 flaky tests are undecided")
-    step("table", "press('All results')", "Columns")
-
-    # Drops that are read at the same time each land, and on one run the later one wins.
-    drops = [
-        drop("candidate", report_files(True, 500)),
-        drop("release", ["PASS a"] * 499 + ["PASS b"]),
-        drop("candidate", ["PASS a"] * 499 + ["FAIL b | boom"]),
-    ]
-    step("edit", "press('Edit runs')", "Edit the runs")
-    step("drop at once", ";".join(drops), "500 results: 1 failed")
-    step("drop at once", "", "500 results: 0 failed")
-    step("compare drops", "press('Compare')", "1 new failure is undecided")
-
-
 def main(work, prelude=""):
     program = os.environ.get("CHROME_PATH") or shutil.which("chromium")
     if not program:
@@ -249,4 +195,3 @@ def main(work, prelude=""):
 
 if __name__ == "__main__":
     main(work_through)
-    main(work_with_files)

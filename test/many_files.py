@@ -1,0 +1,65 @@
+#!/usr/bin/env python3
+"""Drives the built page with runs of 10,000 tests in 500 files, and with a rerun of them all."""
+import json
+import re
+import sys
+
+sys.dont_write_bytecode = True
+from large_runs import TESTS, fill, main, report
+
+
+def report_files(is_candidate, count):
+    opening, *cases, closing = re.split(r"\n(?=<test|</testsuite)", report(is_candidate))
+    size = len(cases) // count
+    return ["\n".join([opening, *cases[at : at + size], closing]) for at in range(0, TESTS, size)]
+
+
+def drop(side, texts):
+    return f"drop({json.dumps(side)}, {json.dumps(texts)})"
+
+
+def compare_files(step, count):
+    """Returns the time that it takes to open and compare two runs of this many files each."""
+    release, candidate = report_files(False, count), report_files(True, count)
+    step("edit", "press('Edit runs')", "Edit the runs")
+    return sum([
+        step(f"drop {count}", drop("release", release), "10,000 results: 500 failed"),
+        step(f"drop {count}", drop("candidate", candidate), "10,000 results: 1,000 failed"),
+        step(f"compare {count}", "press('Compare')", "500 new failures are undecided"),
+    ])
+
+
+def work_through(step):
+    step("open", "", "Paste your runs")
+    in_one = compare_files(step, 1)
+    step("new", "press('New comparison')", "No results yet")
+    step("example", "press('Fill in the example')", "34 results")
+    step("compare", "press('Compare')", "Replace the comparison")
+    step("replace", "press('Replace')", "7 new failures are undecided")
+    in_many = compare_files(step, 500)
+    assert in_many < 3 * in_one, "500 files took far longer than one"
+
+    # Every test is run again, and those that had started to fail now pass.
+    step("edit", "press('Edit runs')", "Edit the runs")
+    step("choose", "pressLabeled('Edit part-99.xml')", "part-99.xml")
+    step("add rerun", "pressLabeled('Paste a rerun of the candidate')", "Pasted text (rerun 1)")
+    passing = re.sub("<failure>AssertionError.*?</failure>", "", report(True), flags=re.DOTALL)
+    step("paste rerun", fill("Candidate's results in Pasted text (rerun 1)", passing), "500 flaky")
+    step("compare rerun", "press('Compare')", "500 flaky tests are undecided")
+    step("decide", "press('Tolerated')", "499 flaky tests are undecided")
+    step("table", "press('All results')", "Columns")
+
+    # Drops that are read at the same time each land, and on one run the later one wins.
+    drops = [
+        drop("candidate", report_files(True, 500)),
+        drop("release", ["PASS a"] * 499 + ["PASS b"]),
+        drop("candidate", ["PASS a"] * 499 + ["FAIL b | boom"]),
+    ]
+    step("edit", "press('Edit runs')", "Edit the runs")
+    step("drop at once", ";".join(drops), "500 results: 1 failed")
+    step("drop at once", "", "500 results: 0 failed")
+    step("compare drops", "press('Compare')", "1 new failure is undecided")
+
+
+if __name__ == "__main__":
+    main(work_through)
