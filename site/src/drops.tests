@@ -65,3 +65,127 @@ test "a file that's dropped as another of the run's is added to it" {
   tab.click("Compare")
   expect counts(tab) == ["New failure 1", "Passing 1"] and outcome(tab) == "Not approved yet"
 }
+
+// A run has each of these in turn, as its first go and its reruns. An empty name is a blank text.
+const given: List<List<Text>> = [["a", "", "b"], ["", "c", "empty"], ["d"], [""]]
+
+fn text_of(name: Str) -> Text {
+  if name is "" | "empty" { "" } else { "FAIL {name} | x" }
+}
+
+fn owner_of(round: Int) -> Text {
+  if round == 0 { "the candidate" } else { "the candidate's rerun {round}" }
+}
+
+fn name_in(names: [Text], at: Int) -> Text {
+  if names[at] != "" { return names[at] }
+  if names.size == 1 { "Pasted text" } else { "Pasted text {at + 1}" }
+}
+
+fn label_of(round: Int, at: Int) -> Text {
+  name_in(given[round], at) + if round == 0 { "" } else { " (rerun {round})" }
+}
+
+fn open_given() -> BrowserTab {
+  tab = open_with("PASS a", "PASS a")
+  tab.click("Edit runs")
+  tab.type(css(field), "")
+  for round, names in given {
+    for at, name in names {
+      is_rerun = round > 0 and at == 0
+      if name != "" {
+        tab.add_file(name, "text/plain", text_of(name).bytes)
+        tab.type(
+          if is_rerun { "Open a rerun of the candidate" } else { "Add files to {owner_of(round)}" },
+          name,
+        )
+      } else if is_rerun {
+        tab.click("Paste a rerun of the candidate")
+      } else {
+        tab.click("Paste another file for {owner_of(round)}")
+      }
+    }
+  }
+
+  tab.click("Compare")
+  tab.click("Edit runs")
+  tab
+}
+
+// Drops two files, which should leave the run with these, and then puts the given run back.
+fn expect_drop(tab: BrowserTab, target: Str, wanted: [List<Text>]) {
+  for name in ["y", "x"] { tab.add_file(name, "text/plain", text_of(name).bytes) }
+  tab.drop_files(target, ["y", "x"])
+  var lines = List<Text>()
+  for round, names in wanted {
+    lines.push(if round == 0 { "Files" } else { "Rerun {round}" })
+    lines.extend(List.filled_by(names.size, at => name_in(names, at)))
+  }
+
+  expect (target, listed(tab)) == (target, lines)
+  failed = wanted.sum(names => names.count(name => text_of(name) != ""))
+  expect tab.texts(css(".candidate .found"))
+    == ["{failed} results: {failed} failed, 0 skipped, 0 passed"]
+  tab.click("Cancel")
+  tab.click("Edit runs")
+}
+
+// The given run, with the dropped files in place of the blank text at `at`, or else at the end.
+fn added_to(round: Int, at: Int? = none) -> List<List<Text>> {
+  var all = given
+  if at is some(file) and given[round][file] == "" {
+    all[round] = given[round][..file] + ["x", "y"] + given[round][file + 1..]
+  } else {
+    all[round].extend(["x", "y"])
+  }
+
+  all
+}
+
+const replaced: List<List<Text>> = [["x", "y"]]
+
+test "a drop on any part of a rerun adds to it, and takes nothing but a blank text" {
+  set_time_limit(120s)
+  tab = open_given()
+  round = each(1..given.size)
+
+  // A rerun that has only a blank text is filled in, as it is by its Add files.
+  wanted = added_to(round, at: if given[round].size == 1 { 0 } else { none })
+  expect_drop(tab, css("h4", text: "Rerun {round}"), wanted)
+  for button in ["Add files to", "Paste another file for", "Remove"] {
+    expect_drop(tab, "{button} {owner_of(round)}", wanted)
+  }
+
+  for at in 0..given[round].size {
+    expect_drop(tab, "Edit {label_of(round, at)}", added_to(round, at: at))
+    expect_drop(tab, "Remove {label_of(round, at)}", added_to(round, at: at))
+  }
+}
+
+test "a drop on the field replaces the run just if it shows a text of the first go that isn't blank" {
+  set_time_limit(120s)
+  tab = open_given()
+  for round, names in given {
+    for at, name in names {
+      tab.click("Edit {label_of(round, at)}")
+      replaces = round == 0 and name != ""
+      expect_drop(tab, css(field), if replaces { replaced } else { added_to(round, at: at) })
+    }
+  }
+}
+
+test "a drop on Add files or Open a rerun adds, and any other replaces, whatever the field shows" {
+  set_time_limit(120s)
+  tab = open_given()
+  tab.click("Edit c (rerun 1)")
+  expect_drop(tab, "Add files to the candidate", added_to(0))
+  expect_drop(tab, "Open a rerun of the candidate", given + [["x", "y"]])
+  for target in [
+    css(".candidate h3"), "Candidate's name", "Open files as the candidate",
+    css(".candidate .found"), css("h4", text: "Files"), "Paste another file for the candidate",
+    "Edit a", "Edit Pasted text 2", "Paste a rerun of the candidate",
+  ] {
+    tab.click("Edit c (rerun 1)")
+    expect_drop(tab, target, replaced)
+  }
+}
