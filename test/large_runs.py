@@ -24,11 +24,11 @@ window.fill = (label, text) => {
   field.dispatchEvent(new InputEvent("input", { bubbles: true }))
 }
 window.pressLabeled = label => all("button").find(button => button.ariaLabel == label).click()
-window.drop = (side, texts) => {
+window.drop = (selector, texts) => {
   const dataTransfer = new DataTransfer()
   texts.forEach((text, n) => dataTransfer.items.add(new File([text], `part-${n}.xml`)))
   const event = new DragEvent("drop", { bubbles: true, cancelable: true, dataTransfer })
-  document.querySelector(`.run.${side}`).dispatchEvent(event)
+  document.querySelector(selector).dispatchEvent(event)
 }
 """
 

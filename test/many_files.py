@@ -14,8 +14,8 @@ def report_files(is_candidate, count):
     return ["\n".join([opening, *cases[at : at + size], closing]) for at in range(0, TESTS, size)]
 
 
-def drop(side, texts):
-    return f"drop({json.dumps(side)}, {json.dumps(texts)})"
+def drop(side, texts, part=""):
+    return f"drop({json.dumps(f'.run.{side} {part}')}, {json.dumps(texts)})"
 
 
 def compare_files(step, count):
@@ -59,6 +59,17 @@ def work_through(step):
     step("drop at once", ";".join(drops), "500 results: 1 failed")
     step("drop at once", "", "500 results: 0 failed")
     step("compare drops", "press('Compare')", "1 new failure is undecided")
+
+    # Of two drops on one blank text, the later doesn't take the earlier's place.
+    step("edit", "press('Edit runs')", "Edit the runs")
+    step("add rerun", "pressLabeled('Paste a rerun of the candidate')", "added to rerun 1")
+    drops = [drop("candidate", texts, "textarea") for texts in [report_files(True, 500), ["PASS b"]]]
+    step("drop on a rerun", ";".join(drops), "10,500 results: 1,000 failed, 1 flaky")
+
+    # Files whose rerun is replaced while they wait make a new one.
+    step("add rerun", "pressLabeled('Paste a rerun of the candidate')", "added to rerun 2")
+    drops = [drop("candidate", ["FAIL b | boom"]), drop("candidate", ["PASS b"], "textarea")]
+    step("drop on no rerun", ";".join(drops), "1 result: 0 failed, 1 flaky")
 
 
 if __name__ == "__main__":

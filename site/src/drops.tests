@@ -67,7 +67,7 @@ test "a file that's dropped as another of the run's is added to it" {
 }
 
 // A run has each of these in turn, as its first go and its reruns. An empty name is a blank text.
-const given: List<List<Text>> = [["a", "", "b"], ["", "c", "empty"], ["d"], [""]]
+const given: List<List<Text>> = [["a", "", "b"], ["c", "", "empty"], ["d"], [""]]
 
 fn text_of(name: Str) -> Text {
   if name is "" | "empty" { "" } else { "FAIL {name} | x" }
@@ -123,6 +123,7 @@ fn expect_drop(tab: BrowserTab, target: Str, wanted: [List<Text>]) {
   }
 
   expect (target, listed(tab)) == (target, lines)
+  expect tab.count(css(".dropping")) == 0
   failed = wanted.sum(names => names.count(name => text_of(name) != ""))
   expect tab.texts(css(".candidate .found"))
     == ["{failed} results: {failed} failed, 0 skipped, 0 passed"]
@@ -169,6 +170,15 @@ test "a drop on the field replaces the run just if it shows a text of the first 
     for at, name in names {
       tab.click("Edit {label_of(round, at)}")
       replaces = round == 0 and name != ""
+      expect tab.texts(css(".candidate .drop-hint")) == [
+        if replaces {
+          "Files dropped here replace the whole run."
+        } else if round == 0 {
+          "Files dropped here are added to the run, in place of this blank text."
+        } else {
+          "Files dropped here are added to rerun {round}."
+        },
+      ]
       expect_drop(tab, css(field), if replaces { replaced } else { added_to(round, at: at) })
     }
   }

@@ -18,6 +18,9 @@ pub fn RunFile.not_utf8(name: Str, bytes: [u8]) -> RunFile {
   RunFile { name, undecoded: codec.hex(sha256.sha256(bytes)) }
 }
 
+// An empty file that was opened isn't one, since it may be all that's left of a crash.
+fn RunFile.is_blank_paste(self) -> Bool { @name.is_empty() and @text.is_blank() }
+
 // The files of a run's first go, or of one rerun.
 pub type Round = List<RunFile> where not it.is_empty()
 pub type Rounds = List<Round> where not it.is_empty()
@@ -39,20 +42,69 @@ pub fn Run.pasted(name: Str, text: Str) -> Run { Run { name, rounds: [[RunFile {
 // Where a file is in a run. Round 0 is the first go, and round 1 the first rerun.
 pub data Place { round: Int = 0, file: Int = 0 }
 
-// Puts files at the end of a round, or in a new rerun after the last. They take the place of a
-// field that she hasn't filled in. Returns where the first of them is.
-pub fn Run.add(edit self, round: Int, take files: Round) -> Place {
-  if round == @rounds.size {
-    @rounds.push(files)
-  } else if is_blank([@rounds[round]]) {
-    @rounds[round] = files
-  } else {
-    first = Place { round, file: @rounds[round].size }
-    @rounds[round].extend(files)
-    return first
+// What files are given to: the whole run, which they replace, or else a round, one of a round's
+// files, or a rerun that they start.
+pub type Target = whole_run | round(Int) | file(Place) | new_rerun
+
+// What a drop on the field is given to, while it shows this file.
+pub fn field_target(rounds: [Round], shown: Place) -> Target {
+  claim if shown.round > 0 { result == :file(shown) }
+
+  is_to_fill_in = rounds[shown.round][shown.file].is_blank_paste() and not is_one_paste(rounds)
+  if shown.round > 0 or is_to_fill_in { :file(shown) } else { :whole_run }
+}
+
+// Files take the place of a blank text that they're given to, or that's all their round has.
+// Otherwise they go at its end. Returns where the first of them is.
+pub fn Run.put(edit self, target: Target, take files: Round) -> Place {
+  // Unless the whole run is replaced, no round loses anything but a blank text.
+  claim if target != :whole_run {
+    @rounds.size >= old @rounds.size and every round in 0..(old @rounds).size {
+      every file: RunFile {
+        file.is_blank_paste()
+          or @rounds[round].count(it => it == file) >= (old @rounds)[round].count(it => it == file)
+      }
+    }
   }
 
-  Place { round }
+  claim @rounds[result.round][result.file..].starts_with(files)
+
+  match target {
+    :whole_run => {
+      if files is [file] and @name.is_blank() { @name = file.name }
+      @rounds = [files]
+      Place {}
+    }
+    :file(place) if @file_at(place)?.is_blank_paste() == true => {
+      round = @rounds[place.round]
+      @rounds[place.round] = round[..place.file] + files + round[place.file + 1..]
+      place
+    }
+    :file(place) => @add(place.round, files)
+    :round(round) => @add(round, files)
+    :new_rerun => @add(@rounds.size, files)
+  }
+}
+
+// The run may have been replaced while the files were read, so their rerun may be gone.
+fn Run.add(edit self, round: Int, take files: Round) -> Place {
+  if round >= @rounds.size {
+    @rounds.push(files)
+    return Place { round: @rounds.size - 1 }
+  }
+
+  if is_blank([@rounds[round]]) {
+    @rounds[round] = files
+    return Place { round }
+  }
+
+  first = Place { round, file: @rounds[round].size }
+  @rounds[round].extend(files)
+  first
+}
+
+pub fn Run.file_at(self, place: Place) -> read RunFile? {
+  @rounds.get(place.round)?.get(place.file)
 }
 
 // A rerun goes with its last file. The first go is left with a blank field.
@@ -75,7 +127,7 @@ pub fn Run.remove_rerun(edit self, round: Int) {
 // Whether there's nothing but one pasted text, which then needs no name.
 pub fn is_one_paste(rounds: [Round]) -> Bool { rounds is [[file]] and file.name.is_empty() }
 
-pub fn is_blank(rounds: [Round]) -> Bool { is_one_paste(rounds) and rounds[0][0].text.is_blank() }
+pub fn is_blank(rounds: [Round]) -> Bool { rounds is [[file]] and file.is_blank_paste() }
 
 pub fn file_name(round: [RunFile], at: Int) -> Text {
   if not round[at].name.is_empty() { return round[at].name }

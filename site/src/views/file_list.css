@@ -1,4 +1,8 @@
-.rounds { display: grid; grid-template-columns: minmax(0, 1fr); gap: 0.4rem; min-width: 0; margin: 0; padding: 0; border: 0 }
+.rounds { display: grid; grid-template-columns: minmax(0, 1fr); min-width: 0; margin: 0; padding: 0; border: 0 }
+
+/* A drop in a gap between two reruns would replace the run. */
+.rounds > :global(*) { padding-block: 0.2rem }
+
 .row { --gap: 0.15rem }
 h4 { margin: 0; margin-inline-end: auto; font-size: 0.9rem }
 ul { max-height: 12rem; margin: 0; padding: 0; overflow: auto; list-style: none }

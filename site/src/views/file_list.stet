@@ -2,10 +2,10 @@
 import icons { Icon }
 import uploads { FileButton }
 import ../formats/reading { Reading }
-import ../runs { Place, Round, Side }
+import ../runs { Place, Round, Side, Target }
 import ../wording
+import ./drop_part { DropPart }
 
-// `on.open` and `on.paste` are given the round to add to, which may be the next rerun.
 pub view FileList(
   side: Side,
   rounds: [Round],
@@ -15,37 +15,33 @@ pub view FileList(
   on.choose: Place,
   on.remove: Place,
   on.remove_rerun: Int,
-  on.open: (Int, List<File>),
-  on.paste: Int,
+  on.open: (Target, List<File>),
+  on.paste: Target,
 ) {
   <fieldset class="rounds" aria-label="{side.title}'s files" disabled={is_busy}>
     for round, files in rounds key round {
-      target = if round == 0 { "the {side.name}" } else { "the {side.name}'s rerun {round}" }
-      <section>
+      owner = if round == 0 { "the {side.name}" } else { "the {side.name}'s rerun {round}" }
+      <DropPart takes_files={round > 0} on.files={on.open((:round(round), value))}>
         <div class="row">
           if round > 0 {
             <h4>"Rerun {round}"</h4>
           } else if not runs.is_one_paste(rounds) {
             <h4>"Files"</h4>
           }
-          <FileButton
-            class="small ghost"
-            aria-label="Add files to {target}"
-            on.files={on.open((round, value))}
-          >
+          <OpenButton label="Add files to {owner}" on.files={on.open((:round(round), value))}>
             <Icon name={icons.file_plus}/>"Add files"
-          </FileButton>
+          </OpenButton>
           <button
             class="small ghost"
-            aria-label="Paste another file for {target}"
-            on.click={on.paste(round)}
+            aria-label="Paste another file for {owner}"
+            on.click={on.paste(:round(round))}
           >
             <Icon name={icons.clipboard_paste}/>"Paste another"
           </button>
           if round > 0 {
             <button
               class="small ghost"
-              aria-label="Remove {target}"
+              aria-label="Remove {owner}"
               on.click={on.remove_rerun(round)}
             >
               <Icon name={icons.x}/>"Remove"
@@ -56,31 +52,31 @@ pub view FileList(
           <ul>
             for file in 0..files.size {
               place = Place { round, file }
-              <FileRow
-                name={runs.file_name(files, file)}
-                label={runs.label_at(rounds, place)}
-                found={found[round][file]}
-                is_shown={place == shown}
-                on.choose={on.choose(place)}
-                on.remove={on.remove(place)}
-              />
+              <li>
+                <DropPart takes_files={round > 0} on.files={on.open((:file(place), value))}>
+                  <FileRow
+                    name={runs.file_name(files, file)}
+                    label={runs.label_at(rounds, place)}
+                    found={found[round][file]}
+                    is_shown={place == shown}
+                    on.choose={on.choose(place)}
+                    on.remove={on.remove(place)}
+                  />
+                </DropPart>
+              </li>
             }
           </ul>
         }
-      </section>
+      </DropPart>
     }
     <div class="row">
-      <FileButton
-        class="small ghost"
-        aria-label="Open a rerun of the {side.name}"
-        on.files={on.open((rounds.size, value))}
-      >
+      <OpenButton label="Open a rerun of the {side.name}" on.files={on.open((:new_rerun, value))}>
         <Icon name={icons.rotate_cw}/>"Open a rerun"
-      </FileButton>
+      </OpenButton>
       <button
         class="small ghost"
         aria-label="Paste a rerun of the {side.name}"
-        on.click={on.paste(rounds.size)}
+        on.click={on.paste(:new_rerun)}
       >
         <Icon name={icons.clipboard_paste}/>"Paste a rerun"
       </button>
@@ -88,8 +84,17 @@ pub view FileList(
   </fieldset>
 }
 
+// Dropping files on it is like choosing them with it.
+view OpenButton(label: Str, children: view(), on.files: List<File>) {
+  <DropPart on.files={on.files(value)}>
+    <FileButton class="small ghost" aria-label={label} on.files={on.files(value)}>
+      children()
+    </FileButton>
+  </DropPart>
+}
+
 view FileRow(name: Str, label: Str, found: Reading, is_shown: Bool, on.choose, on.remove) {
-  <li class="file" class.shown={is_shown}>
+  <div class="file" class.shown={is_shown}>
     <button
       class="plain name"
       aria-label="Edit {label}"
@@ -107,5 +112,5 @@ view FileRow(name: Str, label: Str, found: Reading, is_shown: Bool, on.choose, o
     <button class="small ghost icon" aria-label="Remove {label}" on.click={on.remove()}>
       <Icon name={icons.x}/>
     </button>
-  </li>
+  </div>
 }

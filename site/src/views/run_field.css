@@ -11,4 +11,5 @@ header { display: flex; flex-wrap: wrap; align-items: center; gap: 0.6rem }
 header input { flex: 1 11rem; width: auto }
 .ignored { overflow-wrap: anywhere }
 .found { color: var(--muted-foreground) }
-.editing { margin-bottom: -0.4rem; font-weight: 600; overflow-wrap: anywhere }
+.drop-hint { margin-top: 0.35rem; color: var(--muted-foreground); font-size: 0.85rem }
+.editing { margin-bottom: 0.35rem; font-weight: 600; overflow-wrap: anywhere }

@@ -3,8 +3,9 @@ import icons { Icon }
 import uploads { DropZone, FileButton }
 import extra/code_view { CodeField }
 import ../formats/reading { Reading }
-import ../runs { Place, Round, Run, RunFile, Side }
+import ../runs { Place, Round, Run, RunFile, Side, Target }
 import ../wording
+import ./drop_part { DropPart }
 import ./file_list { FileList }
 import ./unread { UnreadList }
 
@@ -18,36 +19,25 @@ pub view RunField(
   var chosen = Place {}
 
   // Swapping the runs, or removing a file, may leave no file where she chose one.
-  live shown = if @run.rounds.get(@chosen.round)?.get(@chosen.file) is none {
-    Place {}
-  } else {
-    @chosen
-  }
+  live shown = if @run.file_at(@chosen) is none { Place {} } else { @chosen }
+  live field_target = runs.field_target(@run.rounds, @shown)
 
   fn show(place: Place) {
     @chosen = place
     Window.focus("text-{side.name}")
   }
 
-  // Files that are for no round replace the whole run.
-  action open(files: List<File>, round: Int?) {
+  action open(files: List<File>, target: Target) {
     queue if running
 
     @being_read += files.size
     all = await read_all(files)
     @being_read -= files.size
     opened = Round.of(all) else return
-    if round is some(at) {
-      @chosen = @run.add(at, opened)
-      return
-    }
-
-    if opened is [file] and @run.name.is_blank() { @run.name = file.name }
-    @run.rounds = [opened]
-    @chosen = Place {}
+    @chosen = @run.put(target, opened)
   }
 
-  <DropZone class="sheet run {side.name}" on.files={open(value, none)}>
+  <DropZone class="sheet run {side.name}" on.files={open(value, :whole_run)}>
     <header>
       <h3>{side.title}</h3>
       <input
@@ -55,22 +45,25 @@ pub view RunField(
         placeholder="Its name, such as v2.3"
         value={edit @run.name}
       />
-      <FileButton aria-label="Open files as the {side.name}" on.files={open(value, none)}>
+      <FileButton aria-label="Open files as the {side.name}" on.files={open(value, :whole_run)}>
         <Icon name={icons.folder_open}/>"Open files"
       </FileButton>
     </header>
-    if not runs.is_one_paste(@run.rounds) {
-      <p class="editing">{runs.label_at(@run.rounds, @shown)}</p>
-    }
-    // allow(old-index): the field writes as she types, and is replaced when its file moves.
-    <CodeField
-      key={@shown}
-      id="text-{side.name}"
-      aria-label={field_label(side, @run.rounds, @shown)}
-      placeholder="Paste results or drop files"
-      autofocus={side == :release}
-      value={edit @run.rounds[@shown.round][@shown.file].text}
-    />
+    <DropPart on.files={open(value, @field_target)}>
+      if not runs.is_one_paste(@run.rounds) {
+        <p class="editing">{runs.label_at(@run.rounds, @shown)}</p>
+      }
+      // allow(old-index): the field writes as she types, and is replaced when its file moves.
+      <CodeField
+        key={@shown}
+        id="text-{side.name}"
+        aria-label={field_label(side, @run.rounds, @shown)}
+        placeholder="Paste results or drop files"
+        autofocus={side == :release}
+        value={edit @run.rounds[@shown.round][@shown.file].text}
+      />
+      <p class="drop-hint">{drop_hint(@field_target)}</p>
+    </DropPart>
     <p class="found" role="status">{wording.totals(found)}</p>
     if not found.ignored_columns.is_empty() {
       <p class="ignored" role="status">{wording.ignored(found.ignored_columns)}</p>
@@ -97,7 +90,7 @@ pub view RunField(
         show(Place {})
       }
       on.open={open(value.1, value.0)}
-      on.paste={show(@run.add(value, [RunFile {}]))}
+      on.paste={show(@run.put(value, [RunFile {}]))}
     />
   </DropZone>
 }
@@ -107,6 +100,15 @@ fn field_label(side: Side, rounds: [Round], place: Place) -> Text {
     "{side.title}'s results"
   } else {
     "{side.title}'s results in {runs.label_at(rounds, place)}"
+  }
+}
+
+fn drop_hint(target: Target) -> Text {
+  :file(place) = target else return "Files dropped here replace the whole run."
+  if place.round == 0 {
+    "Files dropped here are added to the run, in place of this blank text."
+  } else {
+    "Files dropped here are added to rerun {place.round}."
   }
 }
 

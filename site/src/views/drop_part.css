@@ -1,0 +1,1 @@
+.part:global(.dropping) { border-radius: 6px; outline-offset: 3px }
