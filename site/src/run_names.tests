@@ -1,0 +1,53 @@
+// What a run is called, as its files come and go.
+import test_tabs { BrowserTab, css, wait }
+import ./page_helpers { counts, drop_on, open_with, outcome }
+
+with test_tabs
+
+const opening = "Open files as the candidate"
+
+fn choose(tab: BrowserTab, button: Str, name: Str, text: Str) {
+  tab.add_file(name, "text/plain", text.bytes)
+  tab.type(button, name)
+}
+
+// Compares the runs, and returns the first line of the report.
+fn verdict(tab: BrowserTab) -> Text {
+  tab.click("Compare")
+  tab.click("Copy report")
+  line = (tab.copied() else panic("the report was copied")).lines()[0]
+  expect line == "{tab.texts(css(".verdict header small"))[0]}: {outcome(tab)}"
+  line
+}
+
+test "the verdict names the candidate that was opened last, for as long as its file is there" {
+  set_time_limit(120s)
+  tab = open_with("PASS a", "PASS a")
+  tab.click("Edit runs")
+  choose(tab, opening, "rc1.txt", "FAIL a | x")
+  expect verdict(tab) == "Verdict on rc1.txt: Not approved yet"
+  wait(1s)
+  tab.reload()
+
+  tab.click("Edit runs")
+  choose(tab, opening, "rc2.txt", "PASS a")
+  expect verdict(tab) == "Verdict on rc2.txt: Approved"
+  tab.click("Edit runs")
+  choose(tab, "Add files to the candidate", "more.txt", "PASS b")
+  expect verdict(tab) == "Verdict on rc2.txt: Approved"
+  tab.click("Edit runs")
+  tab.click("Remove rc2.txt")
+  expect verdict(tab) == "Verdict on Candidate: Not approved yet"
+  expect counts(tab) == ["Vanished 1", "Added 1"]
+}
+
+test "a candidate that's replaced by two files keeps just a name that was typed" {
+  set_time_limit(120s)
+  tab = open_with("PASS a\nPASS b", "PASS a")
+  tab.click("Edit runs")
+  choose(tab, opening, "rc1.txt", "FAIL a | x")
+  is_typed = each(false, true)
+  if is_typed { tab.type("Candidate's name", "v2.4") }
+  drop_on(tab, "candidate", [("a.txt", "PASS a"), ("b.txt", "PASS b")])
+  expect verdict(tab) == "Verdict on {if is_typed { "v2.4" } else { "Candidate" }}: Approved"
+}
