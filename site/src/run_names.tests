@@ -51,3 +51,30 @@ test "a candidate that's replaced by two files keeps just a name that was typed"
   drop_on(tab, "candidate", [("a.txt", "PASS a"), ("b.txt", "PASS b")])
   expect verdict(tab) == "Verdict on {if is_typed { "v2.4" } else { "Candidate" }}: Approved"
 }
+
+test "however a file is taken out, its name goes with it, and any other name stays" {
+  set_time_limit(120s)
+  tab = open_with("PASS a", "PASS a")
+  tab.click("Edit runs")
+  drop_on(tab, "candidate", [("a", "PASS a"), ("b", "PASS b")])
+  choose(tab, "Open a rerun of the candidate", "c", "PASS c")
+  choose(tab, "Add files to the candidate's rerun 1", "d", "PASS d")
+  choose(tab, "Open a rerun of the candidate", "a", "PASS a")
+  tab.click("Compare")
+
+  // Each has the files that it takes out, and what a run that's named after one is then called.
+  (button, gone, renamed) = each(
+    ("Remove a", "a", ""),
+    ("Remove c (rerun 1)", "c", ""),
+    ("Remove a (rerun 2)", "a", ""),
+    ("Remove the candidate's rerun 1", "cd", ""),
+    (opening, "abcd", "next"),
+  )
+  for name in ["a", " b ", "c", "d", "v2"] {
+    tab.click("Edit runs")
+    tab.type("Candidate's name", name)
+    if button == opening { choose(tab, opening, "next", "PASS a") } else { tab.click(button) }
+    expect tab.value("Candidate's name") == if gone.contains(name.trim()) { renamed } else { name }
+    tab.click("Cancel")
+  }
+}

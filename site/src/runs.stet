@@ -42,6 +42,18 @@ pub fn Run.pasted(name: Str, text: Str) -> Run { Run { name, rounds: [[RunFile {
 // Where a file is in a run. Round 0 is the first go, and round 1 the first rerun.
 pub data Place { round: Int = 0, file: Int = 0 }
 
+// A run's name is shown without the spaces around it.
+spec fn has_file_named(files: [RunFile], name: Str) -> Bool {
+  any file in files { not file.name.is_empty() and file.name.trim() == name.trim() }
+}
+
+// Whether a change has left a run named after a file that it had, and no longer has.
+spec fn has_stale_name(before: Run, after: Run) -> Bool {
+  not after.name.trim().is_empty()
+    and (any files in before.rounds { has_file_named(files, after.name) })
+    and not (any files in after.rounds { has_file_named(files, after.name) })
+}
+
 // What files are given to: the whole run, which they replace, or else a round, one of a round's
 // files, or a rerun that they start.
 pub type Target = whole_run | round(Int) | file(Place) | new_rerun
@@ -68,6 +80,17 @@ pub fn Run.put(edit self, target: Target, take files: Round) -> Place {
   }
 
   claim @rounds[result.round][result.file..].starts_with(files)
+  claim not has_stale_name(old self, self)
+
+  // Only replacing the run changes its name, and only if that's blank or one of its files'.
+  spec was_after_file = any round in old @rounds { has_file_named(round, old @name) }
+  claim if target != :whole_run or not (was_after_file or (old @name).is_blank()) {
+    @name == old @name
+  } else if files.size == 1 {
+    @name == files[0].name
+  } else {
+    @name.is_blank()
+  }
 
   match target {
     :whole_run => {
@@ -109,6 +132,11 @@ pub fn Run.file_at(self, place: Place) -> read RunFile? {
 
 // A rerun goes with its last file. The first go is left with a blank field.
 pub fn Run.remove(edit self, place: Place) {
+  require @file_at(place) is not none
+  claim not has_stale_name(old self, self)
+  spec removed = (old @rounds)[place.round][place.file]
+  claim @name == if has_file_named([removed], old @name) { "" } else { old @name }
+
   if @rounds[place.round].size > 1 {
     @rounds[place.round].remove(place.file)
   } else if place.round > 0 {
@@ -120,6 +148,8 @@ pub fn Run.remove(edit self, place: Place) {
 
 pub fn Run.remove_rerun(edit self, round: Int) {
   require round > 0
+  claim not has_stale_name(old self, self)
+  claim @name == if has_file_named((old @rounds)[round], old @name) { "" } else { old @name }
 
   @rounds.remove(round)
 }
