@@ -34,6 +34,7 @@ If the saved review or runs can't be read, as may happen after a rollback, the p
 - **Files that are dropped on a rerun are added to it.** That's its heading, its buttons, its list, or the field while that shows one of its texts. A drop on Add files or Open a rerun is like choosing the files with that button. If a rerun has gone by the time its files are read, they make a new one.
 - **Files that are dropped on a blank text take its place,** in the field or in a rerun's list. That's any pasted text with nothing in it, however it came to be blank, unless it's all that the run has. An empty file isn't one, and stays.
 - **Any other drop on a run replaces all of it.** A line under the field says what a drop there will do. That line and the file's name above count as the field. Files that are pasted count as dropped where the focus is.
+- **A run with no name that's opened from one file** takes that file's name. A name that's one of its files', typed or not, is cleared when that file is removed, alone or with its rerun, or when the run is replaced. That's so even if another file has the same name. Any other name stays, and adding files or editing their text changes none. In what an earlier version saved, the name of a file that had already gone, or that wasn't recorded, counts as any other name.
 - **Files given together go in order of name,** character by character, so `10.xml` is before `2.xml`, and capitals come first. Added files go after those that are there, even if one has the same name. Each is read in its own format, and a test's name in two files is shared.
 - **A file that's damaged, isn't UTF-8 or gives no result** is listed as not understood, by its name, and the verdict counts it as a line. That includes a pasted one that's left blank, unless it's all that the run has. A pasted file is called "Pasted text".
 - **A rerun's result is another attempt** at the test with that whole name, or else one more test. If the run so far, or the rerun, has the name more than once, its results are further namesakes. Removing a rerun's last file removes the rerun.

@@ -94,6 +94,7 @@ pub fn Run.put(edit self, target: Target, take files: Round) -> Place {
 
   match target {
     :whole_run => {
+      if @rounds.any(round => @is_named_after(round)) { @name = "" }
       if files is [file] and @name.is_blank() { @name = file.name }
       @rounds = [files]
       Place {}
@@ -137,6 +138,7 @@ pub fn Run.remove(edit self, place: Place) {
   spec removed = (old @rounds)[place.round][place.file]
   claim @name == if has_file_named([removed], old @name) { "" } else { old @name }
 
+  if @is_named_after([@rounds[place.round][place.file]]) { @name = "" }
   if @rounds[place.round].size > 1 {
     @rounds[place.round].remove(place.file)
   } else if place.round > 0 {
@@ -151,7 +153,12 @@ pub fn Run.remove_rerun(edit self, round: Int) {
   claim not has_stale_name(old self, self)
   claim @name == if has_file_named((old @rounds)[round], old @name) { "" } else { old @name }
 
+  if @is_named_after(@rounds[round]) { @name = "" }
   @rounds.remove(round)
+}
+
+fn Run.is_named_after(self, files: [RunFile]) -> Bool {
+  files.any(file => not file.name.is_empty() and file.name.trim() == @name.trim())
 }
 
 // Whether there's nothing but one pasted text, which then needs no name.
