@@ -1,5 +1,5 @@
-import test_tabs { css, wait }
-import ../page_helpers { change_candidate, open_with, outcome, reasons }
+import test_tabs { BrowserTab, css, wait }
+import ../page_helpers { change_candidate, drop_on, open_with, outcome, reasons }
 
 with test_tabs
 
@@ -47,4 +47,39 @@ test "what an earlier version dismissed lapses, and the rest of its review is ke
   expect reasons(tab) == ["1 pasted line wasn't understood"]
   tab.click("Copy report")
   expect tab.copied()?.ends_with("Masked: nothing\n") == true
+}
+
+// The report's lines under this one, to the end of its paragraph.
+fn reported_from(tab: BrowserTab, heading: Str) -> List<Text> {
+  tab.click("Copy report")
+  copied = tab.copied() else panic("the report was copied")
+  rest = copied.cut_text("\n{heading}\n").1 else panic("the report lacks {heading}")
+  rest.cut_text("\n\n").0.lines().map(line => Text(line))
+}
+
+// The report has this list while they withhold approval, and again once they're dismissed.
+fn expect_reported(tab: BrowserTab, count: Int, wanted: [Text]) {
+  (things, were) = if count == 1 {
+    ("line or file", "wasn't")
+  } else {
+    ("lines or files", "weren't")
+  }
+
+  expect reasons(tab) == ["{count} {things} {were} understood"]
+  expect reported_from(tab, reasons(tab)[0]) == wanted
+  tab.click("These aren't test results")
+  expect outcome(tab) == "Approved"
+  expect reported_from(tab, "Set aside as not being results: {count} {things}") == wanted
+}
+
+test "the report names a file that was left out, before any line" {
+  set_time_limit(120s)
+  tab = open_with("PASS a", "PASS a")
+  tab.click("Edit runs")
+  drop_on(tab, "candidate", [("a.txt", "PASS a\nnot ok"), ("crashed.xml", "")])
+  tab.click("Compare")
+  expect_reported(tab, 2, [
+    "- Candidate, crashed.xml: it has no results",
+    "- Candidate, a.txt, line 2: not ok",
+  ])
 }
