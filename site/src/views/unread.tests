@@ -83,3 +83,39 @@ test "the report names a file that was left out, before any line" {
     "- Candidate, a.txt, line 2: not ok",
   ])
 }
+
+test "the report lists all that the page does, with each kind of file that gave no result first" {
+  set_time_limit(120s)
+  tab = open_with("PASS a", "PASS a")
+  tab.click("Edit runs")
+  drop_on(tab, "release", [("a", "PASS a\n{"x".repeat(300)}"), ("cut", "<testsuite>")])
+  drop_on(tab, "candidate", [
+    ("a", "name,status\na,pass\nb,\"two\nlines\""),
+    ("b", "hm"),
+    ("suite", "<testsuite name='s' errors='1'/>"),
+  ])
+  tab.add_file("wide", "text/plain", [0xff, 0xfe])
+  tab.type("Open a rerun of the candidate", "wide")
+  tab.click("Paste a rerun of the candidate")
+  tab.click("Compare")
+  on_page = tab.texts(css(".unread li"))
+  expect on_page.map(line => Text(line.cut(':').0)) == [
+    "Last release, a, line 2", "Last release, cut, line 1", "Candidate, a, line 3",
+    "Candidate, b, line 1", "Candidate, suite, line 1", "Candidate, wide (rerun 1)",
+    "Candidate, Pasted text (rerun 2)",
+  ]
+  expect_reported(tab, 7, [1, 3, 4, 5, 6, 0, 2].map(at => "- {on_page[at]}"))
+}
+
+test "the report lists up to 20, and says how many more there are" {
+  set_time_limit(120s)
+  (count, last) = each((1, ""), (20, ""), (21, "and 1 more"), (25, "and 5 more"))
+  names = List.filled_by(count, n => "{n.zero_pad(2)}.xml")
+  tab = open_with("PASS a", "PASS a")
+  tab.click("Edit runs")
+  drop_on(tab, "candidate", names.map(name => (name[..], "")) + [("a.txt", "PASS a")])
+  tab.click("Compare")
+  var wanted = names.first_items(20).map(name => "- Candidate, {name}: it has no results")
+  if last != "" { wanted.push(last) }
+  expect_reported(tab, count, wanted)
+}
