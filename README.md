@@ -36,7 +36,8 @@ If the saved review or runs can't be read, as may happen after a rollback, the p
 - **Any other drop on a run replaces all of it.** A line under the field says what a drop there will do. That line and the file's name above count as the field. Files that are pasted count as dropped where the focus is.
 - **A run with no name that's opened from one file** takes that file's name. A name that's one of its files', typed or not, is cleared when that file is removed, alone or with its rerun, or when the run is replaced. That's so even if another file has the same name. Any other name stays, and adding files or editing their text changes none. In what an earlier version saved, the name of a file that had already gone, or that wasn't recorded, counts as any other name.
 - **Files given together go in order of name,** character by character, so `10.xml` is before `2.xml`, and capitals come first. Added files go after those that are there, even if one has the same name. Each is read in its own format, and a test's name in two files is shared.
-- **A file that's damaged, isn't UTF-8 or gives no result** is listed as not understood, by its name, and the verdict counts it as a line. That includes a pasted one that's left blank, unless it's all that the run has. A pasted file is called "Pasted text".
+- **A file that's damaged, isn't UTF-8 or gives no result** is listed as not understood, by its name, and the verdict counts it among the "lines or files" that weren't. That includes a pasted one that's left blank, unless it's all that the run has. A pasted file is called "Pasted text".
+- **The report lists what wasn't understood, and what was set aside,** as the page does. Those from files that gave no result come first, and otherwise the release's are before the candidate's. Each list stops at 20, and says how many more there are.
 - **A rerun's result is another attempt** at the test with that whole name, or else one more test. If the run so far, or the rerun, has the name more than once, its results are further namesakes. Removing a rerun's last file removes the rerun.
 - **Two comparisons are of the same runs** if they have the same texts in the same files and reruns, in the same order. The names of runs and files don't count. A file that isn't UTF-8 goes by its bytes. What an earlier version saved opens as one file for each run, with its decisions and dismissals. A tolerated test is asked about again if its JUnit report has a further attempt with another kind of error, since that version never showed it. That version can't read the runs that this one saves, and says so.
 

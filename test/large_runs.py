@@ -170,7 +170,7 @@ def work_through(step):
 
     step("edit", "press('Edit runs')", "Edit the runs")
     step("paste suites", fill("Candidate's results", crashed_suites()), "1 result:")
-    step("compare suites", "press('Compare')", "10,000 pasted lines weren't understood")
+    step("compare suites", "press('Compare')", "10,000 lines or files weren't understood")
     step("dismiss", """press("These aren't test results")""", "stopped running are undecided")
 
 

@@ -1,4 +1,5 @@
 // All that follows from the saved runs and review, and the changes that the tester can make.
+import ./formats/reading { Unread }
 import ./formats/whole_run
 import ./rules/blocking { Hold }
 import ./rules/comparison
@@ -24,12 +25,10 @@ pub live candidate = whole_run.read(saved.pasted.candidate.rounds)
 
 live fingerprint = saved.pasted.fingerprint()
 
-pub live release_unread =
-  @release.unread.filter(line => not saved.work.dismissals.cover(@fingerprint, line.text))
+pub fn is_dismissed(line: Unread) -> Bool { saved.work.dismissals.cover(@fingerprint, line.text) }
 
-pub live candidate_unread =
-  @candidate.unread.filter(line => not saved.work.dismissals.cover(@fingerprint, line.text))
-
+pub live release_unread = @release.unread.filter(line => not is_dismissed(line))
+pub live candidate_unread = @candidate.unread.filter(line => not is_dismissed(line))
 pub live unread_count = @release_unread.size + @candidate_unread.size
 
 live setting = Setting {

@@ -1,10 +1,14 @@
 // The verdict in full, as plain text for a ticket or a message.
 import ./desk
+import ./formats/reading { Unread }
 import ./rules/evidence
 import ./rules/rows { Category, Row }
 import ./rules/verdict { Reason }
+import ./runs { Side }
 import ./saved
 import ./wording
+
+const most_unread_listed = 20
 
 pub fn text() -> Text {
   paragraphs = [opening()] + desk.judgement.reasons.map(paragraph_on) + [method()]
@@ -24,6 +28,10 @@ fn opening() -> List<Text> {
 
 fn paragraph_on(reason: Reason) -> List<Text> {
   var lines: List<Text> = [wording.reason(reason)]
+  if reason.ground == :unread_lines {
+    return lines + unread_list(desk.release_unread, desk.candidate_unread)
+  }
+
   if reason.ground is :fixed | :unconfirmed_rename | :unconfirmed_move {
     // Tests that pass are in no group.
     for row in desk.all_rows {
@@ -65,10 +73,26 @@ fn name_of(row: Row) -> Text {
 fn method() -> List<Text> {
   masked = desk.enabled_masks.map(mask => mask.label).join("; ")
   var lines: List<Text> = ["Masked: {if masked.is_empty() { "nothing" } else { masked }}"]
-  dismissed = desk.release.unread.size + desk.candidate.unread.size - desk.unread_count
+  in_release = desk.release.unread.filter(line => desk.is_dismissed(line))
+  in_candidate = desk.candidate.unread.filter(line => desk.is_dismissed(line))
+  dismissed = in_release.size + in_candidate.size
   if dismissed > 0 {
-    lines.push("Set aside as not being results: {dismissed.with_noun("line", "lines")}")
+    count = dismissed.with_noun("line or file", "lines or files")
+    lines.push("Set aside as not being results: {count}")
+    lines.extend(unread_list(in_release, in_candidate))
   }
 
+  lines
+}
+
+// A whole file that's missing matters more than a line, so those come first.
+fn unread_list(in_release: [Unread], in_candidate: [Unread]) -> List<Text> {
+  var all = in_release.map(one => (Side.release, one))
+  all.extend(in_candidate.map(one => (Side.candidate, one)))
+  all.sort_by(((_, one)) => not one.file_gave_no_result)
+  var lines = all.first_items(most_unread_listed).map(((side, one)) => {
+    "- {wording.whereabouts(side, one)}: {wording.shortened(one.text).replace("\n", " ")}"
+  })
+  if all.size > lines.size { lines.push("and {(all.size - lines.size).with_commas()} more") }
   lines
 }

@@ -25,7 +25,7 @@ pub fn reason(given: Reason) -> Text {
       "test's change of browser or platform is unconfirmed",
       "tests' changes of browser or platform are unconfirmed",
     )
-    :unread_lines => ("pasted line wasn't understood", "pasted lines weren't understood")
+    :unread_lines => ("line or file wasn't understood", "lines or files weren't understood")
     :unreadable_save => return "What was saved can't be read"
     :nothing_ran => return "No test ran in the candidate"
     :tolerated => ("test is tolerated", "tests are tolerated")

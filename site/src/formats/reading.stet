@@ -3,7 +3,7 @@ import ../rules/results { Result, Status }
 
 // Something in the text that wasn't understood. It might be a failure, so it's never just dropped.
 // It has no `line` if it's the whole file.
-pub data Unread { line: Int?, text: Text, file: Text = "" }
+pub data Unread { line: Int?, text: Text, file: Text = "", file_gave_no_result: Bool = false }
 
 // A table's column, counted from 1.
 pub data Column { number: Int, title: Text }

@@ -37,7 +37,11 @@ fn read_file(file: RunFile, label: Str) -> Reading {
   }
 
   for edit one in found.results { one.set_file(label) }
-  for edit one in found.unread { one.file = label }
+  for edit one in found.unread {
+    one.file = label
+    one.file_gave_no_result = found.results.is_empty()
+  }
+
   found
 }
 

@@ -71,7 +71,7 @@ test "a new comparison asks first, and then starts with nothing decided" {
 test "a line that wasn't understood withholds approval until it's dismissed" {
   tab = open_with("PASS a", "PASS a\nFIAL b")
   expect tab.texts(css(".unread li")) == ["Candidate, line 2: FIAL b"]
-  expect reasons(tab) == ["1 pasted line wasn't understood"]
+  expect reasons(tab) == ["1 line or file wasn't understood"]
   tab.click("These aren't test results")
   expect outcome(tab) == "Approved"
   change_candidate(tab, "PASS a\nFIAL b\nFIAL c")
@@ -79,7 +79,7 @@ test "a line that wasn't understood withholds approval until it's dismissed" {
 }
 
 test "so does one in the last release" {
-  expect reasons(open_with("PASS a\nPSAS b", "PASS a")) == ["1 pasted line wasn't understood"]
+  expect reasons(open_with("PASS a\nPSAS b", "PASS a")) == ["1 line or file wasn't understood"]
 }
 
 test "a file can be dropped on a run, and one that's cut short is refused" {

@@ -1,4 +1,4 @@
-// The pasted lines that weren't understood.
+// The lines and files that weren't understood.
 import ../desk
 import ../formats/reading { Unread }
 import ../runs { Side }

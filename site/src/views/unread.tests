@@ -44,7 +44,7 @@ test "what an earlier version dismissed lapses, and the rest of its review is ke
   wait(1s)
   tab.store_file("desk/review", `{"work":{"masks":[],"dismissed_lines":["not ok"]}}`.bytes)
   tab.reload()
-  expect reasons(tab) == ["1 pasted line wasn't understood"]
+  expect reasons(tab) == ["1 line or file wasn't understood"]
   tab.click("Copy report")
   expect tab.copied()?.ends_with("Masked: nothing\n") == true
 }

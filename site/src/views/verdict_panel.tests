@@ -34,7 +34,8 @@ test "the verdict and its report give each decided group, with the tester's note
     - three (fixed)
 
     Masked: Dates and times; Ids and hashes; IP addresses, random ports; Durations; Temporary paths; Line numbers
-    Set aside as not being results: 1 line
+    Set aside as not being results: 1 line or file
+    - Candidate, line 4: Done
 
     """
   expect tab.copied() == expected
