@@ -1,4 +1,5 @@
-import test_tabs { css, open_tab }
+import test_tabs { BrowserTab, css, open_tab, wait }
+import ./page_helpers { drop_on }
 
 with test_tabs
 
@@ -22,6 +23,35 @@ test "every tab fits a phone" {
     tab.click(name)
     expect not tab.overflows_horizontally(css("html"))
   }
+}
+
+// Gives each run 30 files, of a test each, which fail in the candidate.
+fn drop_many(tab: BrowserTab) {
+  for (side, status) in [("release", "PASS"), ("candidate", "FAIL")] {
+    files = List.filled_by(30, n => ("{n}.txt", "{status} t{n}"))
+    drop_on(tab, side, files.map(file => (file.0[..], file.1[..])))
+  }
+}
+
+fn scrolled_by(tab: BrowserTab) -> F64 { -tab.bounding_box(css("html")).y }
+
+fn scroll_down(tab: BrowserTab) {
+  tab.scroll_by(css("h1"), 0, 5000)
+  wait(1s)
+  expect scrolled_by(tab) > 100
+}
+
+test "the comparison opens at its top, however far down Compare was" {
+  set_time_limit(120s)
+  tab = open_tab("/")
+  tab.resize(1280, 800)
+  tab.click("Paste your runs")
+  drop_many(tab)
+  scroll_down(tab)
+  tab.click("Compare")
+  expect scrolled_by(tab) == 0
+  (bar, category) = (tab.bounding_box(css(".top-bar")), tab.bounding_box("New failure 30"))
+  expect bar.y + bar.height <= category.y and category.y + category.height <= 800
 }
 
 test "clicking and typing at random breaks nothing" {
