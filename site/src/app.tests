@@ -54,6 +54,21 @@ test "the comparison opens at its top, however far down Compare was" {
   expect bar.y + bar.height <= category.y and category.y + category.height <= 800
 }
 
+test "so does every screen, by whichever button it's reached" {
+  set_time_limit(120s)
+  tab = open_tab("/")
+  tab.resize(each(1280, 360), 600)
+  for buttons in [
+    "Edit runs", "Cancel", "Paste your runs", "Compare", "Edit runs", "Compare",
+    "New comparison", "Compare/Replace",
+  ] {
+    scroll_down(tab)
+    for button in buttons.split('/') { tab.click(button) }
+    expect "{buttons}: {scrolled_by(tab).abs().to_fixed(0)}" == "{buttons}: 0"
+    if buttons is "Paste your runs" | "New comparison" { drop_many(tab) }
+  }
+}
+
 test "clicking and typing at random breaks nothing" {
   set_time_limit(120s)
   open_tab("/").run_random_steps(60)
