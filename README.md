@@ -22,7 +22,7 @@ It opens on an example. Press **Paste your runs** for your own.
 1. Paste or drop each run, in one file or many, as JUnit XML, as CSV or spreadsheet cells, or as a plain list (`PASS name`, `name ... FAILED`, `not ok 3 - name`) with messages indented below. Add any reruns below it. It doesn't read whole console logs.
 2. Under **Groups**, split or join the groups, and mark each blocking or tolerated, with a note if you like. A test's name opens its messages.
 3. Under **Renames**, confirm or reject the guesses, or pair a vanished test by hand. **Masks** chooses which details don't count as a difference.
-4. Copy or download the report. For the next candidate, use **Edit runs**, which keeps your decisions.
+4. Copy or download the report. For the next candidate, use **Edit runs**, which keeps your decisions. Each screen opens at its top.
 
 Ctrl+Z and Ctrl+Shift+Z undo and redo, back to the last reload or change of runs. Runs are saved when you press Compare. Until then the browser asks before it leaves them, and Compare asks first if another tab has changed the runs meanwhile.
 

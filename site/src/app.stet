@@ -21,6 +21,12 @@ const commands = [
 var screen = Screen.comparison
 var listener = shortcuts.Listener()
 
+// The screens share one page, which would otherwise stay scrolled as the last one left it.
+fn show(next: Screen) {
+  @screen = next
+  Window.scroll("html", 0, 0)
+}
+
 fn press(key: KeyEvent) {
   if @screen != :comparison { return }
   step = @listener.press(key, commands) else return
@@ -39,7 +45,7 @@ view Page() {
     match @screen {
       :comparison if saved.is_loading => <p class="empty">"Opening the desk…"</p>
       :comparison => if not saved.are_runs_unreadable { <Comparison/> }
-      :editor(is_new) => <RunEditor is_new={is_new} on.close={@screen = :comparison}/>
+      :editor(is_new) => <RunEditor is_new={is_new} on.close={show(:comparison)}/>
     }
     <dialog.ConfirmDialog/>
     <toasts.ToastList/>
@@ -67,10 +73,10 @@ view Toolbar() {
     >
       <Icon name={icons.redo_2}/>
     </button>
-    <button class="ghost" on.click={@screen = :editor(false)}>
+    <button class="ghost" on.click={show(:editor(false))}>
       <Icon name={icons.pencil}/>"Edit runs"
     </button>
-    <button class="primary" on.click={@screen = :editor(true)}>
+    <button class="primary" on.click={show(:editor(true))}>
       <Icon name={icons.clipboard_paste}/>
       if desk.is_example { "Paste your runs" } else { "New comparison" }
     </button>
