@@ -50,6 +50,7 @@ A test's attempts make one result. A skip isn't an attempt, so a test is skipped
 - **An error is known** if that test had the same kind in any of the release's attempts. A test that failed every attempt in both runs is an old failure if all its errors now are known, and is otherwise changed.
 - **A flaky test whose errors are all known carries over,** as an old failure does. Neither does if its name is shared, if one of the candidate's failed attempts has no message, or if an error is known only from attempts that had none. They're then counted under those reasons. Any other flaky test needs a decision, as a reason of its own.
 - **A test is grouped by its first error that isn't known,** or else by its first. Its group and the report show its other kinds, and say "failed 1 of 2 attempts" if it has several in the candidate. Its dialog has each attempt in both runs, with its file and message.
+- **A group names each of those other kinds above its tests,** with how many of them have it. In a joined group, that includes any that are grouped by it. The commonest comes first, and ties go by the text that's shown, character by character. After five, it says how many more there are.
 - **Tolerating covers the kinds of error that the test had then.** It lasts if some of them go. It lapses if any other comes, even a known one, or if the category changes. A place in a group that was made by hand lasts just as long.
 
 ## How a run is read

@@ -1,6 +1,6 @@
 // What the page makes of a test that has several attempts.
-import test_tabs { becomes_true, css }
-import ./page_helpers { counts, open_with, members, outcome, reasons }
+import test_tabs { BrowserTab, becomes_true, css }
+import ./page_helpers { counts, open_with, members, outcome, press, reasons }
 
 with test_tabs
 
@@ -41,6 +41,58 @@ test "a group says that it has other kinds of error, even in a test that it does
   tab = open_with("PASS t0", plain + case("last", "{boom}<rerunFailure message='disk full'/>"))
   expect not members(tab, 1).has("last")
   expect tab.texts(css(".other-kinds")) == ["1 test here has other kinds of error too."]
+}
+
+fn other_kinds(tab: BrowserTab) -> List<Text> { tab.texts(css(".kind-counts li")) }
+
+test "a group names its other kinds of error, without showing all its tests" {
+  set_time_limit(120s)
+  names = List.filled_by(9, n => "t{n + 1}")
+  tab = open_with(
+    names.map(name => "PASS {name}").join("\n"),
+    names.map(name => "FAIL {name} | timeout").join("\n"),
+  )
+  expect other_kinds(tab).is_empty()
+  tab.click("Edit runs")
+  tab.click("Paste a rerun of the candidate")
+  tab.type(css("#text-candidate"), "FAIL t7 | refused\nFAIL t8 | disk full\nFAIL t9 | refused")
+  tab.click("Compare")
+  expect counts(tab) == ["New failure 9"] and tab.count(css(".group")) == 1
+  expect members(tab, 1) == names[..6]
+  expect other_kinds(tab) == ["refused (2 tests)", "disk full (1 test)"]
+}
+
+fn failing_again(name: Str, messages: [Str]) -> Text {
+  case(name, boom + messages.map(message => "<rerunFailure message='{message}'/>").join(""))
+}
+
+test "it names the five commonest, ties in order of text, and counts a test once for each" {
+  set_time_limit(120s)
+  (rarest, more) = each(("", ""), ("x", "and 1 more kind"), ("y x", "and 2 more kinds"))
+  tab = open_with(
+    "PASS one",
+    [
+      failing_again("one", ["slow: 1s", "b", "b", "b", "boom", ""]),
+      failing_again("two", ["slow: 2s", "a", "A"]),
+      failing_again("three", ["slow: 3s"] + rarest.words().list()),
+    ].join(""),
+  )
+  wanted: List<Text> = [
+    "slow: duration (3 tests)", "A (1 test)", "Failed with no message (1 test)", "a (1 test)",
+    "b (1 test)", more,
+  ]
+  expect other_kinds(tab) == wanted.filter(line => line != "")
+}
+
+test "in a joined group, a test counts for a kind whether or not it goes by it" {
+  set_time_limit(120s)
+  tab = open_with(
+    "PASS a",
+    failing_again("a", ["boom boom"]) + case("b", "<failure message='boom boom'/>"),
+  )
+  expect other_kinds(tab) == ["boom boom (1 test)"]
+  press(tab, 1, "Join them")
+  expect other_kinds(tab) == ["boom boom (2 tests)"]
 }
 
 test "a test's dialog has each attempt in both runs, and the table finds it by any of them" {

@@ -1,7 +1,7 @@
 // The sentences that the page and its report share.
 import ./formats/reading { Column, Reading, Unread }
 import ./rules/blocking { Hold }
-import ./rules/groups { Group }
+import ./rules/groups { Group, OtherKind }
 import ./rules/headlines { Headline }
 import ./rules/results { Status }
 import ./rules/rows { Cause, Row }
@@ -97,6 +97,11 @@ pub fn title(group: Group) -> Text {
   causes = group.causes()
   first = whole_cause(causes[0].0, causes[0].1)
   if causes.size == 1 { first } else { "{first} (and {causes.size - 1} more)" }
+}
+
+// Ties go in order of the text that's shown.
+pub fn commonest_first(kinds: [OtherKind]) -> List<OtherKind> {
+  kinds.sorted_by(kind => (-kind.tests, whole_cause(kind.cause, kind.headline)))
 }
 
 pub fn some_names(members: [Row]) -> Text {

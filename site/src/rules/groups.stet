@@ -1,7 +1,10 @@
 // Groups the tests whose trouble seems to have one cause, and lets the tester regroup them.
 import json { Json }
+import ./errors { ErrorKind }
+import ./failures
 import ./headlines { Headline }
 import ./likeness
+import ./masks { Mask }
 import ./rows { Category, Cause, Row, RowKey, Sighting }
 
 // Two groups' errors have to be this alike, in percent, for a join to be suggested.
@@ -90,6 +93,26 @@ pub fn Group.causes(self) -> List<(Cause, Headline)> {
   }
 
   found.map((cause, headline) => (cause, headline))
+}
+
+// `tests` counts all that have it, though in a joined group some may go by it.
+pub data OtherKind { cause: Cause, headline: Headline, tests: Int }
+
+// Each kind of error that one of its tests has, besides the one that it goes by.
+pub fn Group.other_kinds(self, enabled: [Mask]) -> List<OtherKind> {
+  others = failures.one_of_each_kind(@rows.flat_map(row => row.other_kinds()))
+  var tests = Map<ErrorKind, Int>()
+  for row in @rows {
+    for kind in Set.of(row.failures.map(failure => failure.kind)) {
+      tests.get_or_insert(kind, 0) += 1
+    }
+  }
+
+  others.map(failure => OtherKind {
+    cause: :error(failure.kind),
+    headline: failure.headline(enabled),
+    tests: tests[failure.kind],
+  })
 }
 
 // The words of each group's first error. A message may be long, so they're found just once.

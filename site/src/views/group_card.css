@@ -22,6 +22,18 @@ h3 { display: grid; gap: 0.25rem; font-size: 0.95rem; font-weight: 600; line-hei
 
 .other-kinds { color: var(--warning); font-weight: 500 }
 
+.kind-counts {
+  display: grid;
+  gap: 0.15rem;
+  margin: -0.3rem 0 0;
+  padding: 0;
+  padding-inline-start: 0.75rem;
+  border-inline-start: 2px solid var(--warning-mark);
+  list-style: none;
+}
+
+.kind-counts small { color: var(--muted-foreground); white-space: nowrap }
+
 .members { display: grid; gap: 0.35rem; margin: 0; padding: 0; list-style: none }
 
 .member {

@@ -12,6 +12,7 @@ import ./regrouping { RegroupButtons, Splitter, Suggestion }
 
 // A long group shows this many of its tests, and of its messages, until it's opened.
 const preview_size = 6
+const most_other_kinds = 5
 
 pub view GroupCard(group: Group, id: HtmlName) {
   var is_open = false
@@ -57,11 +58,24 @@ pub view GroupCard(group: Group, id: HtmlName) {
 // A decision covers these too, and their tests may be among those that a long group doesn't show.
 view OtherKinds(group: Group) {
   live count = group.rows.count(row => not row.other_kinds().is_empty())
+  live kinds = wording.commonest_first(group.other_kinds(desk.enabled_masks))
 
   if @count > 0 {
     <p class="other-kinds">
       "{@count.with_noun("test here has", "tests here have")} other kinds of error too."
     </p>
+    <ul class="kind-counts">
+      for at, kind in @kinds.first_items(most_other_kinds) key at {
+        <li>
+          <CauseText cause={kind.cause} headline={kind.headline}/>
+          " "
+          <small>"({kind.tests.with_noun("test", "tests")})"</small>
+        </li>
+      }
+      if @kinds.size > most_other_kinds {
+        <li><small>"and {(@kinds.size - most_other_kinds).with_noun("more kind", "more kinds")}"</small></li>
+      }
+    </ul>
   }
 }
 
