@@ -17,7 +17,7 @@ TESTS = 10_000
 HELPERS = """
 window.all = selector => [...document.querySelectorAll(selector)]
 window.press = text => all("button").find(button => button.textContent.trim() == text).click()
-window.shows = text => all("p, button, h2").some(it => it.textContent.includes(text))
+window.shows = text => all("p, button, h2, .kind-counts").some(it => it.textContent.includes(text))
 window.fill = (label, text) => {
   const field = all("input, textarea").find(it => it.ariaLabel == label)
   field.value = text

@@ -7,6 +7,11 @@ import sys
 sys.dont_write_bytecode = True
 from large_runs import TESTS, fill, main, report
 
+SHOW_WHAT_IS_COPIED = """
+navigator.clipboard.writeText = async text => {
+  document.body.append(Object.assign(document.createElement("p"), { textContent: text, hidden: true }))
+}"""
+
 
 def report_files(is_candidate, count):
     opening, *cases, closing = re.split(r"\n(?=<test|</testsuite)", report(is_candidate))
@@ -70,6 +75,18 @@ def work_through(step):
     step("add rerun", "pressLabeled('Paste a rerun of the candidate')", "added to rerun 2")
     drops = [drop("candidate", ["FAIL b | boom"]), drop("candidate", ["PASS b"], "textarea")]
     step("drop on no rerun", ";".join(drops), "1 result: 0 failed, 1 flaky")
+
+    # One group has 10,000 other kinds of error, and 500 files give no result.
+    first = "\n".join(f"FAIL t{n} | timeout" for n in range(TESTS))
+    again = "\n".join(f"FAIL t{n} | code {n}" for n in range(TESTS))
+    step("drop empty", drop("release", ["PASS t0"] + [""] * 500), "1 result: 0 failed, 0 skipped")
+    step("drop", drop("candidate", [first]), "10,000 results")
+    rerun = drop("candidate", [again], "[aria-label^='Open a rerun']")
+    step("drop a rerun", rerun, "added to rerun 1")
+    step("compare kinds", "press('Compare')", "and 9,995 more kinds")
+    step("decide", "press('Tolerated')", "10,000 tests are tolerated")
+    step("dismiss", """press("These aren't test results")""", "Approved")
+    step("report", f"{SHOW_WHAT_IS_COPIED}; press('Copy report')", "and 480 more")
 
 
 if __name__ == "__main__":
