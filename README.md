@@ -120,6 +120,11 @@ The owner has accepted these choices.
 
 These are proved, in site/src/, for any text, any two lists of results and any decisions. A proof covers the calls that return, so that the page never panics is only tested. None of these rules rests on a check at run time.
 
+| Giving files | Where |
+|-|-|
+| Files that are given to a rerun, a blank text or a button that adds go there, or make a new rerun if theirs has gone. They take nothing out of the run but a blank pasted text. The field gives its files to a rerun whenever it shows one of that rerun's texts. That each drop on the page reaches the right part is only tested. | runs |
+| Replacing a run, or removing a file or a rerun, never leaves the run named after a file that it then lacks. A name changes only if it's that of a file that's taken out, or if it's blank and the run is replaced. It's then blank, or the name of the one file that replaced the run. That the page takes files out in no other way is only tested. | runs |
+
 | Reading | Where |
 |-|-|
 | In a list, each line outside a block that may be a failure is a failed result, a compared part of one's message, or not understood. Telling which lines may be failures, and where a block ends, is only tested. | formats/plain_list |
@@ -166,10 +171,10 @@ These are proved, in site/src/, for any text, any two lists of results and any d
 
 The rest is only tested:
 
-- adding, ordering and removing files, which file an attempt or a line is said to be from, and opening the runs that an earlier version saved
+- the order of files, which one is removed, which file an attempt or a line is said to be from, and opening the runs that an earlier version saved
 - choosing a file's format, reading a table, reading names and messages, and guessing renames
 - masking, leaving out stacks and a test's own duration, and finding a message's kind of error and its error names
-- which group a test is in, its title, the joins that are suggested, and the counts in the verdict's reasons
+- which group a test is in, its title, its other kinds of error, the joins that are suggested, and the counts in the verdict's reasons
 - that desk.stet hands each step's answer to the next, and counts the lines that haven't been dismissed
 - noticing that the saved runs or review can't be read, and leaving them as they are
 - whether a listed block is called skipped or missing, and its note
@@ -177,7 +182,7 @@ The rest is only tested:
 
 A plain model of files, reruns, categories and the verdict is compared with the rules on generated runs. One test has the result lines of real runs of unittest, Rust's test harness and `go test`. The other lists, and all the JUnit reports and tables, are written by hand or generated.
 
-test/large_runs.py drives the built page with two runs of 10,000 tests, as JUnit, as nested lists with blocks and as tables, and with 500 messages of 4 KB, 10,000 blocking tests that are deleted, and 10,000 crashed suites. Pasting, comparing or editing those takes up to about five seconds, and each other step well under one. test/many_files.py drops 10,000 tests as 500 files, which is about as quick as one, and reruns them all. test/refused_storage.py opens the page in a browser that refuses it storage.
+test/large_runs.py drives the built page with two runs of 10,000 tests, as JUnit, as nested lists with blocks and as tables, and with 500 messages of 4 KB, 10,000 blocking tests that are deleted, and 10,000 crashed suites. Pasting, comparing or editing those takes up to about five seconds, and each other step well under one. test/many_files.py drops 10,000 tests as 500 files, which is about as quick as one, and reruns them all. It also makes several drops at once, and a group with 10,000 other kinds of error. test/refused_storage.py opens the page in a browser that refuses it storage.
 
 ## The code
 

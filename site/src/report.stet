@@ -93,6 +93,10 @@ fn unread_list(in_release: [Unread], in_candidate: [Unread]) -> List<Text> {
   var lines = all.first_items(most_unread_listed).map(((side, one)) => {
     "- {wording.whereabouts(side, one)}: {wording.shortened(one.text).replace("\n", " ")}"
   })
-  if all.size > lines.size { lines.push("and {(all.size - lines.size).with_commas()} more") }
+
+  if all.size > lines.size {
+    lines.push("and {(all.size - lines.size).with_commas()} more")
+  }
+
   lines
 }

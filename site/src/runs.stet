@@ -73,16 +73,22 @@ pub fn Run.put(edit self, target: Target, take files: Round) -> Place {
   claim if target != :whole_run {
     @rounds.size >= old @rounds.size and every round in 0..(old @rounds).size {
       every file: RunFile {
-        file.is_blank_paste()
+        (file.name.is_empty() and file.text.is_blank())
           or @rounds[round].count(it => it == file) >= (old @rounds)[round].count(it => it == file)
       }
     }
   }
 
   claim @rounds[result.round][result.file..].starts_with(files)
-  claim not has_stale_name(old self, self)
+  claim result.round == match target {
+    :whole_run => 0
+    :round(round) => min(round, (old @rounds).size)
+    :file(place) => min(place.round, (old @rounds).size)
+    :new_rerun => (old @rounds).size
+  }
 
   // Only replacing the run changes its name, and only if that's blank or one of its files'.
+  claim not has_stale_name(old self, self)
   spec was_after_file = any round in old @rounds { has_file_named(round, old @name) }
   claim if target != :whole_run or not (was_after_file or (old @name).is_blank()) {
     @name == old @name

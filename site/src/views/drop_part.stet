@@ -3,8 +3,7 @@ import uploads { DropZone }
 
 pub view DropPart(children: view(), on.files: List<File>, takes_files: Bool = true) {
   if takes_files {
-    // The zones around this one never hear of its drop, so they'd stay lit if they saw files over
-    // it.
+    // The zones around this one never hear of its drop, so if they lit up they'd stay lit.
     <DropZone class="part" on.dragover={event.stop_propagation()} on.files={on.files(value)}>
       children()
     </DropZone>

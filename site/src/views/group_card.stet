@@ -73,7 +73,11 @@ view OtherKinds(group: Group) {
         </li>
       }
       if @kinds.size > most_other_kinds {
-        <li><small>"and {(@kinds.size - most_other_kinds).with_noun("more kind", "more kinds")}"</small></li>
+        <li>
+          <small>
+            "and {(@kinds.size - most_other_kinds).with_noun("more kind", "more kinds")}"
+          </small>
+        </li>
       }
     </ul>
   }
