@@ -5,6 +5,10 @@ The last release has failing tests, and so does today's candidate. This page pai
     stet run --watch    # serves it at http://127.0.0.1:8080
     stet prove --thorough && stet test --thorough --scripts
 
+## An open question
+
+**Should a block outlast Next release?** The ticket lists what goes, and blocks aren't in that list. So they stay, with their notes, even on a test that has since passed. Otherwise a failure that was marked blocking would become an old failure, and the next candidate would be approved with it. A block that's no longer wanted has to be lifted, or decided again.
+
 ## Limits
 
 Each of these can end in Approved, and the owner has accepted it.
@@ -22,16 +26,39 @@ It opens on an example. Press **Paste your runs** for your own.
 1. Paste or drop each run, in one file or many, as JUnit XML, as CSV or spreadsheet cells, or as a plain list (`PASS name`, `name ... FAILED`, `not ok 3 - name`) with messages indented below. Add any reruns below it. It doesn't read whole console logs.
 2. Under **Groups**, split or join the groups, and mark each blocking or tolerated, with a note if you like. A test's name opens its messages.
 3. Under **Renames**, confirm or reject the guesses, or pair a vanished test by hand. **Masks** chooses which details don't count as a difference.
-4. Copy or download the report. For the next candidate, use **Edit runs**, which keeps your decisions. Each screen opens at its top.
+4. Copy or download the report.
 
-Ctrl+Z and Ctrl+Shift+Z undo and redo, back to the last reload or change of runs. Runs are saved when you press Compare. Until then the browser asks before it leaves them, and Compare asks first if another tab has changed the runs meanwhile.
+Three buttons lead back to the paste screen. Each screen opens at its top.
+
+| Use | When | The runs | What's kept |
+|-|-|-|-|
+| **Edit runs** | There's another candidate for the same release, a rerun, or a mistake to mend | Both, as they are | Your masks, decisions, groups and answers |
+| **Next release** | The candidate has shipped, and the next is to be measured against it | The candidate as the last release, and a blank candidate | Your masks and blocks |
+| **New comparison** | The runs have nothing to do with those on the desk | Both blank | Nothing |
+
+Ctrl+Z and Ctrl+Shift+Z undo and redo, back to the last reload, change of runs or move to the next release. Runs are saved when you press Compare. Until then the browser asks before it leaves them, and Compare asks first if another tab has changed the runs meanwhile.
 
 If the saved review or runs can't be read, as may happen after a rollback, the page says so and withholds approval. Nothing can be decided, and nothing overwrites what can't be read, until you discard it. Without its review, the page still compares runs and lets you edit them. Without its runs, it shows no verdict, and discarding them leaves an empty desk with your decisions. A browser that refuses to read its storage counts as unable to read both.
+
+## Moving on to the next release
+
+Two rules must always hold:
+
+- **The new last release has exactly the results and attempts that the candidate had,** unless you edit it. It has the same name, files and reruns, in the same order.
+- **Nothing on the desk changes until you press Compare and agree.** Declining leaves you on the paste screen, and Cancel goes back to the desk as you left it.
+
+The rest:
+
+- **The candidate starts blank,** with no name, and its field has the focus. Either run can be edited as usual.
+- **What you tolerated goes,** with its notes. So do the groups that you made by hand, your answers about renames, and what you set aside as not being results. A failure that shipped is then an old failure, by the usual rules.
+- **The masks stay, and so do blocks,** with their notes. A blocked test also keeps the name that you confirmed for it in the candidate that shipped, unless another block has that name. Two tests whose rename you rejected keep a block each.
+- **If another tab has changed the runs meanwhile,** Compare's question says so. The masks and blocks are those on the desk when you agree.
+- **The example has no Next release.** Nor can you move on while the saved review can't be read, since what it tolerates couldn't be cleared.
 
 ## Files and reruns
 
 - **Open files replaces the whole run,** reruns too. The buttons under it add files or a rerun, opened or pasted. Pressing a file's name puts its text in the field, to edit.
-- **Files that are dropped on a rerun are added to it.** That's its heading, its buttons, its list, or the field while that shows one of its texts. A drop on Add files or Open a rerun is like choosing the files with that button. If a rerun has gone by the time its files are read, they make a new one.
+- **Files that are dropped on a rerun are added to it.** That's its heading, its buttons, its list, or the field while that shows one of its texts. A drop on Add files or Open a rerun is like choosing the files with that button, and so is one on the Paste another or Paste a rerun beside it, or between the two. If a rerun has gone by the time its files are read, they make a new one.
 - **Files that are dropped on a blank text take its place,** in the field or in a rerun's list. That's any pasted text with nothing in it, however it came to be blank, unless it's all that the run has. An empty file isn't one, and stays.
 - **Any other drop on a run replaces all of it.** A line under the field says what a drop there will do. That line and the file's name above count as the field. Files that are pasted count as dropped where the focus is.
 - **A run with no name that's opened from one file** takes that file's name. A name that's one of its files', typed or not, is cleared when that file is removed, alone or with its rerun, or when the run is replaced. That's so even if another file has the same name. Any other name stays, and adding files or editing their text changes none. In what an earlier version saved, the name of a file that had already gone, or that wasn't recorded, counts as any other name.
