@@ -66,6 +66,22 @@ test "a file that's dropped as another of the run's is added to it" {
   expect counts(tab) == ["New failure 1", "Passing 1"] and outcome(tab) == "Not approved yet"
 }
 
+test "a file that's dropped on Paste a rerun is a rerun" {
+  tab = open_with("PASS a", "FAIL a | x")
+  tab.click("Edit runs")
+  drop(tab, "Paste a rerun of the candidate", "again.txt", "PASS a")
+  tab.click("Compare")
+  expect counts(tab) == ["Flaky 1"] and outcome(tab) == "Not approved yet"
+}
+
+test "a file that's dropped on Paste another is added to the run" {
+  tab = open_with("PASS a", "FAIL a | x")
+  tab.click("Edit runs")
+  drop(tab, "Paste another file for the candidate", "b.txt", "PASS b")
+  tab.click("Compare")
+  expect counts(tab) == ["New failure 1", "Added 1"] and outcome(tab) == "Not approved yet"
+}
+
 // A run has each of these in turn, as its first go and its reruns. An empty name is a blank text.
 const given: List<List<Text>> = [["a", "", "b"], ["c", "", "empty"], ["d"], [""]]
 
@@ -184,16 +200,17 @@ test "a drop on the field replaces the run just if it shows a text of the first 
   }
 }
 
-test "a drop on Add files or Open a rerun adds, and any other replaces, whatever the field shows" {
+test "a drop on a button that adds files does so, and any other replaces, whatever the field shows" {
   set_time_limit(120s)
   tab = open_given()
   tab.click("Edit c (rerun 1)")
   expect_drop(tab, "Add files to the candidate", added_to(0))
+  expect_drop(tab, "Paste another file for the candidate", added_to(0))
   expect_drop(tab, "Open a rerun of the candidate", given + [["x", "y"]])
+  expect_drop(tab, "Paste a rerun of the candidate", given + [["x", "y"]])
   for target in [
     css(".candidate h3"), "Candidate's name", "Open files as the candidate",
-    css(".candidate .found"), css("h4", text: "Files"), "Paste another file for the candidate",
-    "Edit a", "Edit Pasted text 2", "Paste a rerun of the candidate",
+    css(".candidate .found"), css("h4", text: "Files"), "Edit a", "Edit Pasted text 2",
   ] {
     tab.click("Edit c (rerun 1)")
     expect_drop(tab, target, replaced)

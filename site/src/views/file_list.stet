@@ -28,16 +28,15 @@ pub view FileList(
           } else if not runs.is_one_paste(rounds) {
             <h4>"Files"</h4>
           }
-          <OpenButton label="Add files to {owner}" on.files={on.open((:round(round), value))}>
-            <Icon name={icons.file_plus}/>"Add files"
-          </OpenButton>
-          <button
-            class="small ghost"
-            aria-label="Paste another file for {owner}"
-            on.click={on.paste(:round(round))}
+          <OpenOrPaste
+            open_label="Add files to {owner}"
+            paste_label="Paste another file for {owner}"
+            paste_text="Paste another"
+            on.files={on.open((:round(round), value))}
+            on.paste={on.paste(:round(round))}
           >
-            <Icon name={icons.clipboard_paste}/>"Paste another"
-          </button>
+            <Icon name={icons.file_plus}/>"Add files"
+          </OpenOrPaste>
           if round > 0 {
             <button
               class="small ghost"
@@ -70,26 +69,37 @@ pub view FileList(
       </DropPart>
     }
     <div class="row">
-      <OpenButton label="Open a rerun of the {side.name}" on.files={on.open((:new_rerun, value))}>
-        <Icon name={icons.rotate_cw}/>"Open a rerun"
-      </OpenButton>
-      <button
-        class="small ghost"
-        aria-label="Paste a rerun of the {side.name}"
-        on.click={on.paste(:new_rerun)}
+      <OpenOrPaste
+        open_label="Open a rerun of the {side.name}"
+        paste_label="Paste a rerun of the {side.name}"
+        paste_text="Paste a rerun"
+        on.files={on.open((:new_rerun, value))}
+        on.paste={on.paste(:new_rerun)}
       >
-        <Icon name={icons.clipboard_paste}/>"Paste a rerun"
-      </button>
+        <Icon name={icons.rotate_cw}/>"Open a rerun"
+      </OpenOrPaste>
     </div>
   </fieldset>
 }
 
-// Dropping files on it is like choosing them with it.
-view OpenButton(label: Str, children: view(), on.files: List<File>) {
+// Dropping files on either button, or between them, is like choosing them with the first.
+view OpenOrPaste(
+  open_label: Str,
+  paste_label: Str,
+  paste_text: Str,
+  children: view(),
+  on.files: List<File>,
+  on.paste,
+) {
   <DropPart on.files={on.files(value)}>
-    <FileButton class="small ghost" aria-label={label} on.files={on.files(value)}>
-      children()
-    </FileButton>
+    <div class="row">
+      <FileButton class="small ghost" aria-label={open_label} on.files={on.files(value)}>
+        children()
+      </FileButton>
+      <button class="small ghost" aria-label={paste_label} on.click={on.paste()}>
+        <Icon name={icons.clipboard_paste}/>{paste_text}
+      </button>
+    </div>
   </DropPart>
 }
 
