@@ -190,6 +190,14 @@ pub fn Runs.name_of(self, side: Side) -> Text {
   if name.is_empty() { side.title } else { name }
 }
 
+// The runs that the next release starts from, once this candidate has shipped.
+pub fn Runs.for_next_release(self) -> Runs {
+  claim identical(result.release, @candidate)
+  claim result.candidate.name.is_empty() and is_blank(result.candidate.rounds)
+
+  Runs { release: @candidate }
+}
+
 // Stands for the texts, in their files and reruns, whatever anything is called. Runs of one file
 // each have the fingerprint that the page's earlier versions gave them, and saved decisions under.
 pub fn Runs.fingerprint(self) -> Text {

@@ -1,11 +1,16 @@
 // Reads each of a run's files in its own format, and makes one run of them and their reruns.
 import ../rules/reruns
 import ../rules/results
-import ../runs { Place, Round, RunFile }
+import ../runs { Place, Round, RunFile, Runs }
 import ./formats
 import ./reading { Reading, Unread }
 
 pub fn read(rounds: [Round]) -> Reading { combined(read_files(rounds)) }
+
+// Moving on loses no result or attempt of the candidate that shipped, and adds none.
+pub proof fn next_release_reads_as_the_candidate(shipped: Runs) {
+  claim identical(read(shipped.for_next_release().release.rounds), read(shipped.candidate.rounds))
+}
 
 // What's in each file of each round.
 pub fn read_files(rounds: [Round]) -> List<List<Reading>> {

@@ -289,6 +289,56 @@ pub fn Decisions.explain(edit self, chosen: [Row], note: Str) {
   }
 }
 
+// What's left once the candidate in `all` has shipped. Her answers go then, so each block has to
+// record what they said of its test.
+pub fn Decisions.for_next_release(self, answers: Answers, all: [Row]) -> Decisions {
+  // Nothing is tolerated, in any runs.
+  claim every row: Row { not result.excuses(row) and result.about(row) != :tolerated }
+
+  // Each name and number that had a block still has one, and hasn't become another test's name.
+  claim every block in @blocks(answers) {
+    any kept in result.blocks(Map()) {
+      kept.id == block.id and (kept.test == block.test or kept.test == kept.id)
+    }
+  }
+
+  // No test that's shown as blocking can carry over as an old failure, or be skipped unseen.
+  claim every row in all {
+    if @about(row) == :blocking and row.pair.after is some(shipped) {
+      any block in result.blocks(Map()) { block.id == shipped.id }
+    }
+  }
+
+  var next = Decisions()
+  blocks = @blocks(answers)
+  for block in blocks {
+    // Two blocks on one name and number become one, which a pass under no other name can meet.
+    is_second = next.marks.swap_remove(RowKey { id: block.id }) is not none
+    next.carry(@marks[block.row_key], block.id, if is_second { block.id } else { block.test })
+  }
+
+  confirmed = all.filter(row => row.pair.tie == :confirmed).filter_map(row => row.pair.rename())
+  new_names = Map.of(confirmed, rename => (rename.from, rename.to))
+  for block in blocks {
+    if new_names.get(block.id) is some(id) { next.carry(@marks[block.row_key], id, block.test) }
+  }
+
+  // A group may also show a block through a guessed rename, or on another namesake.
+  for row in all {
+    id = row.pair.after?.id else continue
+    if @mark_on(row) is some(mark) and mark.decision == :blocking { next.carry(mark, id, id) }
+  }
+
+  next
+}
+
+// Files a block under the key that `id` has once the candidate is the last release, unless there's
+// one there. `test` is the test that `id` is a name of, which can't be a namesake.
+fn Decisions.carry(edit self, mark: Mark, id: TestId, test: TestId) {
+  if @marks.has(RowKey { id }) { return }
+  @marks[RowKey { id }] = Mark { ..mark, id: if test.name == id.name { id } else { test } }
+}
+
 // An earlier version of the page didn't save which test it was that she tolerated.
 fn Mark.is_old(self) -> Bool { @decision == :tolerated and @name is none }
 

@@ -7,6 +7,7 @@ import ./dismissals { Dismissals }
 import ./groups { Grouping }
 import ./masks { Mask }
 import ./pairs { Answers }
+import ./rows { Row }
 
 pub data Review {
   masks: List<Mask> = masks.usual,
@@ -19,3 +20,19 @@ pub data Review {
 
 // An earlier version didn't save which runs its dismissals were for.
 pub Review is Json { removed = ["dismissed_lines"] }
+
+// The review that the next release starts with. `all` compares the runs on the desk, and `standing`
+// has the answers that hold for them.
+pub fn Review.for_next_release(self, standing: Answers, all: [Row]) -> Review {
+  claim result.masks == @masks
+  claim identical(result.decisions, @decisions.for_next_release(standing, all))
+
+  // No answer, group or dismissal is left.
+  claim result.answers.is_empty()
+  claim every row: Row { result.grouping.id_for(row) is :by_cause(_) }
+  claim every fingerprint: Text {
+    every line: Text { not result.dismissals.cover(fingerprint, line) }
+  }
+
+  Review { masks: @masks, decisions: @decisions.for_next_release(standing, all) }
+}
