@@ -7,10 +7,10 @@ import widgets/tooltips
 import ./desk
 import ./saved
 import ./views/comparison { Comparison }
-import ./views/run_editor { RunEditor }
+import ./views/run_editor { Purpose, RunEditor }
 import ./views/unreadable { UnreadableNotice }
 
-type Screen = comparison | editor(is_new: Bool)
+type Screen = comparison | editor(Purpose)
 type Step = back | forward
 
 const commands = [
@@ -45,7 +45,7 @@ view Page() {
     match @screen {
       :comparison if saved.is_loading => <p class="empty">"Opening the desk…"</p>
       :comparison => if not saved.are_runs_unreadable { <Comparison/> }
-      :editor(is_new) => <RunEditor is_new={is_new} on.close={show(:comparison)}/>
+      :editor(purpose) => <RunEditor purpose={purpose} on.close={show(:comparison)}/>
     }
     <dialog.ConfirmDialog/>
     <toasts.ToastList/>
@@ -73,10 +73,19 @@ view Toolbar() {
     >
       <Icon name={icons.redo_2}/>
     </button>
-    <button class="ghost" on.click={show(:editor(false))}>
+    <button class="ghost" on.click={show(:editor(:edit_runs))}>
       <Icon name={icons.pencil}/>"Edit runs"
     </button>
-    <button class="primary" on.click={show(:editor(true))}>
+    if not desk.is_example {
+      <button
+        class="ghost"
+        disabled={saved.is_review_unreadable}
+        on.click={show(:editor(:next_release))}
+      >
+        <Icon name={icons.step_forward}/>"Next release"
+      </button>
+    }
+    <button class="primary" on.click={show(:editor(:new_comparison))}>
       <Icon name={icons.clipboard_paste}/>
       if desk.is_example { "Paste your runs" } else { "New comparison" }
     </button>

@@ -11,7 +11,7 @@ import ./rules/pairs { Rename }
 import ./rules/results
 import ./rules/rows { Category, Row }
 import ./rules/verdict { Unseen, judge }
-import ./runs
+import ./runs { Runs }
 import ./saved { revise }
 
 pub live enabled_masks = saved.work.masks
@@ -59,6 +59,10 @@ task complete_old_decisions {
 
   witnesses = @all_rows
   revise(it => it.decisions.complete_old_marks(witnesses), continues_step: true)
+}
+
+pub fn move_on(next: Runs) {
+  saved.start_over(next, review: saved.work.for_next_release(@answers, @all_rows))
 }
 
 pub fn decide(chosen: [Row], decision: Decision?) {

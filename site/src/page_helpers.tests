@@ -19,6 +19,13 @@ pub fn change_candidate(tab: BrowserTab, candidate: Str) {
   tab.click("Compare")
 }
 
+pub fn move_on(tab: BrowserTab, candidate: Str) {
+  tab.click("Next release")
+  tab.type("Candidate's results", candidate)
+  tab.click("Compare")
+  tab.click("Replace")
+}
+
 pub fn in_group(number: Int, selector: Str) -> Text { "#group-{number - 1} {selector}" }
 
 pub fn press(tab: BrowserTab, group: Int, button: Str) {

@@ -69,8 +69,8 @@ pub fn change_runs(edited: Runs) {
   @history.clear()
 }
 
-pub fn start_over(fresh: Runs) {
-  keep(:work(Review {}))
+pub fn start_over(fresh: Runs, review: Review = Review {}) {
+  keep(:work(review))
   keep(:pasted(fresh))
   @history.clear()
 }

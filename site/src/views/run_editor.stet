@@ -10,9 +10,21 @@ import ../runs { Runs }
 import ../saved
 import ./run_field { RunField }
 
-// A new comparison starts with a blank review, but one whose runs are edited keeps its own.
-pub view RunEditor(is_new: Bool, on.close) {
-  var opened_with = if is_new { Runs {} } else { saved.pasted }
+// A new comparison starts with a blank review, and one whose runs are edited keeps its own. The next
+// release keeps just the masks and the blocks.
+pub table Purpose | title: Str {
+  new_comparison  | "Paste two test runs"
+  edit_runs       | "Edit the runs"
+  next_release    | "Paste the next candidate"
+}
+
+pub view RunEditor(purpose: Purpose, on.close) {
+  var opened_with = match purpose {
+    :new_comparison => Runs {}
+    :edit_runs => saved.pasted
+    :next_release => saved.pasted.for_next_release()
+  }
+  var desk_runs = saved.pasted
   var draft = @opened_with
   var files_being_read = 0
 
@@ -21,6 +33,10 @@ pub view RunEditor(is_new: Bool, on.close) {
   live release = whole_run.combined(@release_files)
   live candidate = whole_run.combined(@candidate_files)
   live is_ready = not @release.results.is_empty() and not @candidate.results.is_empty()
+
+  // Moving on has to clear what she tolerated, so it needs the review too.
+  live can_save =
+    not if purpose == :next_release { saved.has_unreadable } else { saved.are_runs_unreadable }
 
   task guard_draft {
     run while @draft != @opened_with
@@ -31,31 +47,44 @@ pub view RunEditor(is_new: Bool, on.close) {
   action compare() {
     skip if running
 
-    if is_new and not desk.is_example and not await confirm_replacing() { return }
-    if not is_new and saved.pasted != @opened_with and not await confirm_overwriting() { return }
-    if saved.are_runs_unreadable { return }
-    if is_new { saved.start_over(@draft) } else { saved.change_runs(@draft) }
+    is_agreed = match purpose {
+      :new_comparison => desk.is_example or await confirm_replacing()
+      :edit_runs => saved.pasted == @opened_with or await confirm_overwriting()
+      :next_release => await confirm_moving_on(is_stale: saved.pasted != @desk_runs)
+    }
+
+    if not is_agreed or not @can_save { return }
+    match purpose {
+      :new_comparison => saved.start_over(@draft)
+      :edit_runs => saved.change_runs(@draft)
+      :next_release => desk.move_on(@draft)
+    }
+
     navigation.reset()
     await on.close()
   }
 
   <main class="editor">
     <hgroup>
-      <h2>
-        if is_new { "Paste two test runs" } else { "Edit the runs" }
-      </h2>
+      <h2>{purpose.title}</h2>
       <p>
-        if is_new {
-          "They're compared in this browser, and aren't sent anywhere."
-        } else {
-          "Your decisions are kept, but a tolerated test is asked about again if it has a new error, "
-          "or if its name is shared and either run changes."
+        match purpose {
+          :new_comparison => "They're compared in this browser, and aren't sent anywhere."
+          :edit_runs => {
+            "Your decisions are kept, but a tolerated test is asked about again if it has a new error, "
+            "or if its name is shared and either run changes."
+          }
+          :next_release => {
+            "The candidate that shipped becomes the last release. "
+            "Your masks and blocks are kept, but not what you tolerated."
+          }
         }
       </p>
     </hgroup>
     <div class="pair">
       <RunField
         side={:release}
+        starts_focused={purpose != :next_release}
         run={edit @draft.release}
         found={@release}
         found_in_files={@release_files}
@@ -63,6 +92,7 @@ pub view RunEditor(is_new: Bool, on.close) {
       />
       <RunField
         side={:candidate}
+        starts_focused={purpose == :next_release}
         run={edit @draft.candidate}
         found={@candidate}
         found_in_files={@candidate_files}
@@ -72,7 +102,7 @@ pub view RunEditor(is_new: Bool, on.close) {
     <div class="row">
       <button
         class="primary"
-        disabled={not @is_ready or @files_being_read > 0 or saved.are_runs_unreadable}
+        disabled={not @is_ready or @files_being_read > 0 or not @can_save}
         on.click={compare()}
       >
         "Compare"
@@ -102,6 +132,17 @@ fn confirm_replacing() -> Bool {
   await dialog.confirm(
     "Replace the comparison on the desk?",
     detail: "Its runs and your decisions about them will be gone.",
+    accept: "Replace",
+    is_destructive: true,
+  )
+}
+
+fn confirm_moving_on(is_stale: Bool) -> Bool {
+  warning = if is_stale { "Another tab has changed its runs since you began. " } else { "" }
+  await dialog.confirm(
+    "Replace the comparison on the desk?",
+    detail: "{warning}Its runs will be replaced by these. What you tolerated, grouped by hand, "
+      + "answered about renames or set aside will be gone. Your masks and blocks stay.",
     accept: "Replace",
     is_destructive: true,
   )

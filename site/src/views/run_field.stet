@@ -11,6 +11,7 @@ import ./unread { UnreadList }
 
 pub view RunField(
   side: Side,
+  starts_focused: Bool,
   edit run: Run,
   found: Reading,
   found_in_files: [List<Reading>],
@@ -59,7 +60,7 @@ pub view RunField(
         id="text-{side.name}"
         aria-label={field_label(side, @run.rounds, @shown)}
         placeholder="Paste results or drop files"
-        autofocus={side == :release}
+        autofocus={starts_focused}
         value={edit @run.rounds[@shown.round][@shown.file].text}
       />
       <p class="drop-hint">{drop_hint(@field_target)}</p>
