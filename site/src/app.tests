@@ -60,12 +60,12 @@ test "so does every screen, by whichever button it's reached" {
   tab.resize(each(1280, 360), 600)
   for buttons in [
     "Edit runs", "Cancel", "Paste your runs", "Compare", "Edit runs", "Compare",
-    "New comparison", "Compare/Replace",
+    "New comparison", "Compare/Replace", "Next release", "Compare/Replace",
   ] {
     scroll_down(tab)
     for button in buttons.split('/') { tab.click(button) }
     expect "{buttons}: {scrolled_by(tab).abs().to_fixed(0)}" == "{buttons}: 0"
-    if buttons is "Paste your runs" | "New comparison" { drop_many(tab) }
+    if buttons is "Paste your runs" | "New comparison" | "Next release" { drop_many(tab) }
   }
 }
 

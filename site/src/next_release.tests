@@ -1,6 +1,8 @@
 // Moving on, so that the candidate becomes the last release.
 import test_tabs { BrowserTab, css, open_tab, wait }
-import ./page_helpers { counts, drop_on, move_on, open_with, outcome, press, reasons }
+import ./page_helpers {
+  change_candidate, counts, drop_on, members, move_on, open_with, outcome, press, reasons,
+}
 
 with test_tabs
 
@@ -24,6 +26,18 @@ fn open_tolerated() -> BrowserTab {
 fn report(tab: BrowserTab) -> Text {
   tab.click("Copy report")
   tab.copied() else panic("the report was copied")
+}
+
+data SavedRuns { release: Text, candidate: Text }
+
+// The JSON that's stored for each run.
+fn saved_runs(tab: BrowserTab) -> SavedRuns {
+  text = tab.stored_file("desk/runs")?.text() else panic("they were saved")
+  (release, candidate) = text.cut_text(`,"candidate":`)
+  SavedRuns {
+    release: release.strip_prefix(`{"pasted":{"release":`) else panic("it has a release"),
+    candidate: candidate?.strip_suffix("}}") else panic("it has a candidate"),
+  }
 }
 
 test "the candidate becomes the last release, and the next is measured against it" {
@@ -119,6 +133,125 @@ test "a line that was set aside is asked about again, in the last release" {
   move_on(tab, "PASS a")
   expect counts(tab) == ["Passing 1"] and outcome(tab) == "Not approved yet"
   expect tab.texts(css(".unread li")) == ["Last release, line 2: not ok"]
+}
+
+test "groups that were made by hand go, and so does a decision, even if the runs are the same" {
+  set_time_limit(120s)
+  run = "FAIL one | x\nFAIL two | x"
+  tab = open_with(run, run)
+  press(tab, 1, "Split…")
+  tab.click("Split off two")
+  tab.click("Split off 1 test")
+  press(tab, 2, "Tolerated")
+  expect members(tab, 1) == ["one"]
+  move_on(tab, run)
+  expect members(tab, 1) == ["one", "two"] and reasons(tab) == ["2 old failures carry over"]
+  expect tab.is_disabled("Undo")
+}
+
+test "answers about renames go, and the last release can be edited on the way" {
+  set_time_limit(120s)
+  tab = open_with("FAIL cart > pays | x", "PASS shop > pays")
+  tab.click("Renames")
+  tab.click("{each("Same test", "Different tests")}: shop > pays")
+  tab.click("Next release")
+  tab.type("Last release's results", "FAIL cart > pays | x")
+  tab.type("Candidate's results", "PASS shop > pays")
+  tab.click("Compare")
+  tab.click("Replace")
+  expect reasons(tab) == ["1 failing test's rename is unconfirmed"]
+}
+
+test "a block stays, with its note, until its test passes" {
+  set_time_limit(120s)
+  tab = open_with("PASS a\nPASS b", "FAIL a | x\nPASS b")
+  press(tab, 1, "Blocking")
+  tab.type("Why it's blocking", "SHOP-9")
+  move_on(tab, "FAIL a | x\nPASS b")
+  expect counts(tab) == ["Old failure 1", "Passing 1"] and outcome(tab) == "Blocked"
+  expect tab.value("Why it's blocking") == "SHOP-9"
+  move_on(tab, "PASS b")
+  expect outcome(tab) == "Blocked"
+  move_on(tab, "PASS b")
+  expect tab.texts(css(".hold > *")) == ["a (missing)", "SHOP-9"]
+  change_candidate(tab, "PASS a\nPASS b")
+  expect outcome(tab) == "Approved"
+}
+
+test "a blocked test that shipped under a confirmed name isn't missing in the next release" {
+  set_time_limit(120s)
+  tab = open_with("PASS cart > pays", "FAIL cart > pays | boom")
+  press(tab, 1, "Blocking")
+  change_candidate(tab, "PASS shop > pays")
+  tab.click("Renames")
+  tab.click("Same test: shop > pays")
+  move_on(tab, "PASS shop > pays")
+  expect outcome(tab) == "Approved"
+  change_candidate(tab, "FAIL shop > pays | boom")
+  expect reasons(tab) == ["1 test is marked blocking"]
+  press(tab, 1, "Tolerated")
+  expect outcome(tab) == "Approved"
+}
+
+test "the last release is saved just as the candidate was, whatever its files hold" {
+  set_time_limit(120s)
+  tab = open_with("PASS a", "PASS a")
+  tab.click("Edit runs")
+  tab.add_file("b.txt", "text/plain", [0xff, 0xfe])
+  tab.add_file("a.txt", "text/plain", "PASS a\r\nFAIL b\r\n\tboom \r\n".bytes)
+  tab.drop_files(css(".run.candidate"), ["a.txt", "b.txt"])
+  tab.click("Paste a rerun of the candidate")
+  tab.click("Compare")
+  wait(1s)
+  shipped = saved_runs(tab).candidate
+  expect shipped.contains(`FAIL b\r\n`) and shipped.contains("b.txt")
+  move_on(tab, "PASS a")
+  wait(1s)
+  expect saved_runs(tab).release == shipped
+}
+
+test "another tab sees nothing until she agrees, and what it did meanwhile isn't lost unseen" {
+  set_time_limit(120s)
+  first = open_tolerated()
+  wait(1s)
+  second = open_tab("/")
+  second.click("Next release")
+  second.type("Candidate's results", "FAIL a | x")
+  second.click("Compare")
+  wait(1s)
+  warning = "Another tab has changed its runs"
+  expect reasons(first) == ["1 test is tolerated"] and not second.has_text(css("dialog"), warning)
+  second.press("escape")
+
+  change_candidate(first, "FAIL a | y")
+  press(first, 1, "Blocking")
+  wait(1s)
+  second.click("Compare")
+  expect second.has_text(css("dialog"), warning)
+  second.click("Replace")
+  wait(1s)
+  for tab in [first, second] {
+    expect counts(tab) == ["Old failure 1"] and outcome(tab) == "Blocked"
+    expect tab.is_disabled("Undo")
+  }
+}
+
+test "she can't move on while the review can't be read, even once she has been asked" {
+  set_time_limit(120s)
+  tab = open_tolerated()
+  wait(1s)
+  shipped = saved_runs(tab)
+  tab.click("Next release")
+  tab.type("Candidate's results", "PASS a")
+  tab.click("Compare")
+  tab.store_file("desk/review", "damaged".bytes)
+  wait(1s)
+  tab.click("Replace")
+  expect tab.is_disabled("Compare")
+  tab.click("Cancel")
+  wait(1s)
+  expect tab.is_disabled("Next release") and saved_runs(tab) == shipped
+  expect tab.stored_file("desk/review")?.text() == "damaged"
 }
 
 test "the example has no Next release" {

@@ -68,7 +68,7 @@ test "whatever else she does in either tab, a damaged record stays as it is" {
   press(first, 1, "Blocking")
   wait(1s)
   second = open_tab("/")
-  second.click(each("Edit runs", "New comparison"))
+  second.click(each("Edit runs", "New comparison", "Next release"))
   second.type("Last release's results", "PASS b")
   second.type("Candidate's results", "PASS b")
   first.store_file(record, "damaged".bytes)
