@@ -49,9 +49,10 @@ Two rules must always hold:
 
 The rest:
 
-- **The candidate starts blank,** with no name, and its field has the focus. Either run can be edited as usual.
+- **The candidate starts blank,** with no name, and its field has the focus. On a phone that's below the last release, since the screen opens at its top. Either run can be edited as usual.
 - **What you tolerated goes,** with its notes. So do the groups that you made by hand, your answers about renames, and what you set aside as not being results. A failure that shipped is then an old failure, by the usual rules.
 - **The masks stay, and so do blocks,** with their notes. A blocked test also keeps the name that you confirmed for it in the candidate that shipped, unless another block has that name. Two tests whose rename you rejected keep a block each.
+- **A test in the candidate that its group shows as blocking stays so.** If that was through a guessed rename, or another namesake's block, it gets a block of its own. Two blocks on one name and number become one, with one of their notes.
 - **If another tab has changed the runs meanwhile,** Compare's question says so. The masks and blocks are those on the desk when you agree.
 - **The example has no Next release.** Nor can you move on while the saved review can't be read, since what it tolerates couldn't be cleared.
 
@@ -138,8 +139,8 @@ The owner has accepted these choices.
 
 - **What else withholds approval?** Besides an undecided new failure: an undecided changed failure, an undecided flaky test that doesn't carry over, an undecided test that ran before and is now skipped or missing, an unconfirmed rename of a test that was failing or flaky or whose browser or platform differs, a line or a file that wasn't understood and hasn't been dismissed, a saved review or runs that can't be read, or a candidate in which nothing ran. An old failure doesn't, unless it's marked blocking, or is undecided and has a shared name, or no message in one run or both, since nobody can then tell whether it's the same failure. Any other guessed rename is taken on trust.
 - **What's a different kind of error?** Any difference that's left once stack traces, spacing and masked details are taken out. So "got 404" and "got 500" differ, unless you mask all numbers.
-- **How long does a decision last?** It's kept for each test. A test that joins a tolerated group is undecided, and so is a tolerated one that has another kind of error or another category, or whose name is shared when a run changes. Only two runs are ever compared, so a test that one candidate adds and the next drops leaves no trace, unless it was marked blocking.
-- **How long does a dismissal last?** It holds just for the runs that it was made for. So a reload keeps it, as does renaming a run or a file, or comparing the same runs again. The oldest don't record their runs, and have lapsed.
+- **How long does a decision last?** It's kept for each test, and tolerating ends at Next release. A test that joins a tolerated group is undecided, and so is a tolerated one that has another kind of error or another category, or whose name is shared when a run changes. Only two runs are ever compared, so a test that one candidate adds and the next drops leaves no trace, unless it was marked blocking.
+- **How long does a dismissal last?** It holds just for the runs that it was made for. So a reload keeps it, as does renaming a run or a file, or comparing the same runs again, until Next release. The oldest don't record their runs, and have lapsed.
 - **Which name is a renamed test's decision for?** Blocking is for both of the names that it had when it was marked. Tolerating a failure is for the name that failed, so a later failure under the former name is undecided. Tolerating a skip is for that pair of names.
 - **What about decisions that an earlier version of the page saved?** Blocking ones are kept. A tolerated one is kept if it covers a test on the desk when this version first opens, unless it was made for other runs and may be a copy from a renamed test. The oldest don't record their runs, so those lapse if the name is shared.
 
@@ -186,6 +187,13 @@ These are proved, in site/src/, for any text, any two lists of results and any d
 | No line starts out dismissed. Dismissing lines covers just those, and just for runs with that fingerprint. | dismissals |
 | Taking over an earlier version's decisions tolerates nothing more, and changes no blocking. Which of them it keeps is only tested. | decisions |
 
+| Moving on | Where |
+|-|-|
+| The next release's runs start with the candidate as the last release, with its name, files and reruns, so it has just the same results and attempts. The new candidate is blank. That the paste screen shows those runs, and saves them as they are, is only tested. | runs, formats/whole_run |
+| The page moves on only once a question has been answered yes, and nothing on the paste screen but Compare changes the desk's runs. That the screen changes no decision, and that after Next release its Compare does nothing but move on, are only tested. | app, views/run_editor |
+| The next release's review has the same masks. It has nothing tolerated, no group made by hand, no answer about a rename and no dismissal. | rules/review, rules/decisions |
+| Each name and number that had a block still has one, as a name of the same test or as a test by itself. So has each test in the candidate that was shown as blocking. That notes are kept, that a block follows a confirmed rename, and that no other test gets one, are only tested. | rules/decisions |
+
 | The verdict | Where, in rules/ |
 |-|-|
 | An undecided old failure, or a flaky test whose errors are all known, needs a decision just when its name is shared or a run has no message for one of its errors, whichever masks are on. Any other flaky test needs one too. An empty message counts as none, and so do "Failed" and its like. That those count in a block too, and that other messages don't, is only tested. | messages, rows, verdict |
@@ -209,7 +217,7 @@ The rest is only tested:
 
 A plain model of files, reruns, categories and the verdict is compared with the rules on generated runs. One test has the result lines of real runs of unittest, Rust's test harness and `go test`. The other lists, and all the JUnit reports and tables, are written by hand or generated.
 
-test/large_runs.py drives the built page with two runs of 10,000 tests, as JUnit, as nested lists with blocks and as tables, and with 500 messages of 4 KB, 10,000 blocking tests that are deleted, and 10,000 crashed suites. Pasting, comparing or editing those takes up to about five seconds, and each other step well under one. test/many_files.py drops 10,000 tests as 500 files, which is about as quick as one, and reruns them all. It also makes several drops at once, and a group with 10,000 other kinds of error. test/refused_storage.py opens the page in a browser that refuses it storage.
+test/large_runs.py drives the built page with two runs of 10,000 tests, as JUnit, as nested lists with blocks and as tables, and with 500 messages of 4 KB, 10,000 blocking tests that are deleted, and 10,000 crashed suites. Pasting, comparing or editing those takes up to about five seconds, and each other step well under one. test/many_files.py drops 10,000 tests as 500 files, which is about as quick as one, and reruns them all. It also makes several drops at once, and a group with 10,000 other kinds of error. test/next_release.py moves on from a candidate of 500 files, and with 10,000 blocked tests that were renamed, in about two seconds a step. test/refused_storage.py opens the page in a browser that refuses it storage.
 
 ## The code
 

@@ -18,6 +18,9 @@ const commands = [
   Command { id: Step.forward, label: "Redo", keys: "mod+shift+z" },
 ]
 
+// The desk never moves on to the next release unless she has agreed to that.
+claim before desk.move_on(_) { dialog.confirm returned true }
+
 var screen = Screen.comparison
 var listener = shortcuts.Listener()
 

@@ -311,7 +311,10 @@ pub fn Decisions.for_next_release(self, answers: Answers, all: [Row]) -> Decisio
 
   var next = Decisions()
   blocks = @blocks(answers)
-  for block in blocks {
+  for at, block in blocks {
+    invariant next.has_only_carried_blocks()
+    invariant every done in blocks[..at] { next.has_carried(done) }
+
     // Two blocks on one name and number become one, which a pass under no other name can meet.
     is_second = next.marks.swap_remove(RowKey { id: block.id }) is not none
     next.carry(@marks[block.row_key], block.id, if is_second { block.id } else { block.test })
@@ -320,13 +323,28 @@ pub fn Decisions.for_next_release(self, answers: Answers, all: [Row]) -> Decisio
   confirmed = all.filter(row => row.pair.tie == :confirmed).filter_map(row => row.pair.rename())
   new_names = Map.of(confirmed, rename => (rename.from, rename.to))
   for block in blocks {
+    invariant next.has_only_carried_blocks()
+    invariant every done in blocks { next.has_carried(done) }
+
     if new_names.get(block.id) is some(id) { next.carry(@marks[block.row_key], id, block.test) }
   }
 
   // A group may also show a block through a guessed rename, or on another namesake.
-  for row in all {
+  for at, row in all {
+    invariant next.has_only_carried_blocks()
+    invariant every done in blocks { next.has_carried(done) }
+    invariant every done in all[..at] {
+      if @about(done) == :blocking and done.pair.after is some(shipped) {
+        next.marks.has(RowKey { id: shipped.id })
+      }
+    }
+
     id = row.pair.after?.id else continue
     if @mark_on(row) is some(mark) and mark.decision == :blocking { next.carry(mark, id, id) }
+  }
+
+  prove every row_key, _ in next.marks {
+    any block in next.blocks(Map()) { block.id == row_key.id }
   }
 
   next
@@ -337,6 +355,19 @@ pub fn Decisions.for_next_release(self, answers: Answers, all: [Row]) -> Decisio
 fn Decisions.carry(edit self, mark: Mark, id: TestId, test: TestId) {
   if @marks.has(RowKey { id }) { return }
   @marks[RowKey { id }] = Mark { ..mark, id: if test.name == id.name { id } else { test } }
+}
+
+spec fn Decisions.has_only_carried_blocks(self) -> Bool {
+  every row_key, mark in @marks {
+    mark.decision == :blocking
+      and mark.id is some(test)
+      and (test == row_key.id or test.name != row_key.id.name)
+  }
+}
+
+spec fn Decisions.has_carried(self, block: Block) -> Bool {
+  @marks.get(RowKey { id: block.id }) is some(mark)
+    and (mark.id == block.test or mark.id == block.id)
 }
 
 // An earlier version of the page didn't save which test it was that she tolerated.

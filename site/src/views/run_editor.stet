@@ -10,8 +10,8 @@ import ../runs { Runs }
 import ../saved
 import ./run_field { RunField }
 
-// A new comparison starts with a blank review, and one whose runs are edited keeps its own. The next
-// release keeps just the masks and the blocks.
+// A new comparison starts with a blank review, and one whose runs are edited keeps its own. The
+// next release keeps just the masks and the blocks.
 pub table Purpose | title: Str {
   new_comparison  | "Paste two test runs"
   edit_runs       | "Edit the runs"
@@ -24,6 +24,7 @@ pub view RunEditor(purpose: Purpose, on.close) {
     :edit_runs => saved.pasted
     :next_release => saved.pasted.for_next_release()
   }
+
   var desk_runs = saved.pasted
   var draft = @opened_with
   var files_being_read = 0
@@ -36,7 +37,11 @@ pub view RunEditor(purpose: Purpose, on.close) {
 
   // Moving on has to clear what she tolerated, so it needs the review too.
   live can_save =
-    not if purpose == :next_release { saved.has_unreadable } else { saved.are_runs_unreadable }
+    not saved.are_runs_unreadable and not (purpose == :next_release and saved.is_review_unreadable)
+
+  // Nothing on this screen but Compare changes the runs on the desk.
+  claim never uses saved.start_over except [compare]
+  claim never uses saved.change_runs except [compare]
 
   task guard_draft {
     run while @draft != @opened_with
@@ -49,7 +54,7 @@ pub view RunEditor(purpose: Purpose, on.close) {
 
     is_agreed = match purpose {
       :new_comparison => desk.is_example or await confirm_replacing()
-      :edit_runs => saved.pasted == @opened_with or await confirm_overwriting()
+      :edit_runs => saved.pasted == @desk_runs or await confirm_overwriting()
       :next_release => await confirm_moving_on(is_stale: saved.pasted != @desk_runs)
     }
 
