@@ -180,8 +180,8 @@ These are proved, in site/src/, for any text, any two lists of results and any d
 | Deciding | Where, in rules/ |
 |-|-|
 | Nothing starts out decided. A decision reaches each test that it's made for, and changes no test with other keys. A note changes no decision. | decisions |
-| After any series of decisions about any runs, a test is tolerated only if the tester tolerated one of that name and category, that had each of its kinds of error or those very messages, or that stopped in that way. So it lapses when one of those changes. This leaves out what an earlier version saved. | decisions |
-| A tolerated test stays so in later runs if that holds of it, its keys are the same, and its name is shared in neither. | decisions |
+| After any series of decisions about any runs, and moves to a next release, a test is tolerated only if the tester tolerated one of that name and category, that had each of its kinds of error or those very messages, or that stopped in that way. So it lapses when one of those changes. This leaves out what an earlier version saved. | decisions |
+| Until Next release, a tolerated test stays so in later runs if that holds of it, its keys are the same, and its name is shared in neither. | decisions |
 | A blocking test blocks in any later runs, under either of its keys, for as long as it fails any attempt, or ran in the last release and doesn't now, or until it's decided again. | decisions |
 | Marking a test blocking puts a block on its name and number, and on no other but its former name. Neither is filed under another test. Lifting a block tolerates nothing, and changes no other decision. Which blocks end when a test is decided again is only tested, as is finding a renamed test's two names in what an earlier version saved. | decisions |
 | No line starts out dismissed. Dismissing lines covers just those, and just for runs with that fingerprint. | dismissals |
@@ -190,7 +190,7 @@ These are proved, in site/src/, for any text, any two lists of results and any d
 | Moving on | Where |
 |-|-|
 | The next release's runs start with the candidate as the last release, with its name, files and reruns, so it has just the same results and attempts. The new candidate is blank. That the paste screen shows those runs, and saves them as they are, is only tested. | runs, formats/whole_run |
-| The page moves on only once a question has been answered yes, and nothing on the paste screen but Compare changes the desk's runs. That the screen changes no decision, and that after Next release its Compare does nothing but move on, are only tested. | app, views/run_editor |
+| The page moves on only once a question has been answered yes, and nothing on the paste screen but Compare changes the desk's runs, apart from discarding what can't be read. That the screen changes no decision, and that after Next release its Compare does nothing but move on, are only tested. | app, views/run_editor |
 | The next release's review has the same masks. It has nothing tolerated, no group made by hand, no answer about a rename and no dismissal. | rules/review, rules/decisions |
 | Each name and number that had a block still has one, as a name of the same test or as a test by itself. So has each test in the candidate that was shown as blocking. That notes are kept, that a block follows a confirmed rename, and that no other test gets one, are only tested. | rules/decisions |
 

@@ -417,6 +417,7 @@ pub type Step =
   | explain(List<Row>, Text)
   | lift(List<Block>)
   | open_page(List<Row>)
+  | move_on(Answers, List<Row>)
 
 // The page never calls this. It states the rule for a whole session at the desk.
 pub fn after_session(steps: [Step]) -> Decisions {
@@ -440,6 +441,7 @@ pub fn after_session(steps: [Step]) -> Decisions {
       :explain(chosen, note) => decided.explain(chosen, note)
       :lift(lifted) => decided.lift(lifted)
       :open_page(all) => decided.complete_old_marks(all)
+      :move_on(answers, all) => decided = decided.for_next_release(answers, all)
     }
   }
 
