@@ -146,7 +146,13 @@ The owner has accepted these choices.
 
 ## The rules, and how they're checked
 
-These are proved, in site/src/, for any text, any two lists of results and any decisions. A proof covers the calls that return, so that the page never panics is only tested. None of these rules rests on a check at run time.
+The rules in these tables are proved, in site/src/, for any text, any two lists of results and any decisions. None rests on a check at run time. Three gaps apply to them all:
+
+- **Each step is proved by itself.** That the page hands each step's answer to the next, and then shows and saves it, is only tested. So is that it never panics.
+- **A failure that's misread escapes the later rules.** Choosing a file's format, reading a table, and reading a line's name, status and message are only tested. A list's first line can make it pass for a table, and turn a failure into a pass (REVIEWS.md).
+- **"The same kind of error" is whatever the masks make of two messages.** Masking, leaving out stacks, and finding error names such as TypeError are only tested.
+
+Namesakes are tests that share a name, and are told apart by number, as in `a (#2)`. A rule that follows a test into later runs follows that name and number, which another namesake may have taken. "The same runs" are those with the same SHA-256 of their texts, and working that out is only tested.
 
 | Giving files | Where |
 |-|-|
@@ -155,65 +161,63 @@ These are proved, in site/src/, for any text, any two lists of results and any d
 
 | Reading | Where |
 |-|-|
-| In a list, each line outside a block that may be a failure is a failed result, a compared part of one's message, or not understood. Telling which lines may be failures, and where a block ends, is only tested. | formats/plain_list |
-| A JUnit report has a result for each `<testcase>`. Each of the four tags for a further attempt adds a failed attempt to the test that it's in. If a report has a `<failure>` or an `<error>`, it has a failed result or a line that isn't understood. If it has one of those four, or a suite that counts a failure, it has one of those or a flaky result. Finding its tags, reading a suite's counts and choosing which suites to list are only tested. | formats/junit |
-| Each file gives a result or something that isn't understood, and the run lists all of the latter. | formats/whole_run |
-| Each attempt that's read from a run's files and reruns is in exactly one result, under its test's name. No two results have the same name and number. That a file keeps all that its format's reader found is only tested. | formats/whole_run |
+| In a file that's read as a list, a line that may be a failure is never dropped, unless it's in a `---` block. It's a failed result, a compared part of one's message, or listed as not understood. Telling which lines may be failures, and where a block ends, is only tested. | formats/plain_list |
+| A JUnit report that isn't damaged has a result for each `<testcase>`. If it has a `<failure>` or an `<error>`, it gives at least one failed result or line that isn't understood. If it has a further attempt, such as `<rerunFailure>`, or a suite that counts a failure, it gives one of those or a flaky result. Each further attempt that's found in a test is a failed attempt at it. Finding the tags and which test each is in, reading a suite's counts and choosing which suites to list are only tested. | formats/junit |
+| Each file that's read gives a result or something that isn't understood, and the run lists all of the latter. Each attempt from those files is in exactly one result, under its test's name. No two results have the same name and number. That every file is read, and keeps all that was found in it, is only tested. | formats/whole_run |
 | A rerun's result adds its attempts to a test just if the run so far and the rerun each have that name once. Otherwise it's one more test. The other tests stay as they were. | rules/reruns |
 | A result is flaky just when it has a failed attempt and a passed one, and skipped just when it has neither. | rules/results |
 
 | Comparing | Where, in rules/ |
 |-|-|
-| Every result of either run is in exactly one row, which has one category. | comparison |
-| A name that's in both runs is paired with itself. It's never vanished or renamed in one row while it's new in another. | comparison |
+| Every result of either run is in exactly one category. | comparison |
+| A name that's in both runs is paired with itself. It's never both vanished or renamed, and new. | comparison |
 | Among namesakes that weren't renamed, a failure is paired with a pass only if neither has a partner of another status left. | partners |
-| Two results whose names differ are paired only as a rename, and never once the tester has called them different tests. Putting a browser, platform, file, suite, class or enclosing result in a name is only tested. | pairs, partners |
+| Two results whose names differ are paired only as a rename, and never once you've called them different tests. That a rename you confirmed does get paired is only tested, as is guessing renames. | pairs, partners |
 | A test is fixed just when it failed, and now passes under the same name or a confirmed rename. So a missing, skipped or flaky test never is. | rows |
 | A test is in Flaky just when it's flaky in the candidate. It's a new failure just when it failed every attempt, and didn't do that in the release. | rows |
-| A confirmed rename holds for runs with the fingerprint that it was given for, and for others just if neither name is shared, then or now. A rejected one always holds. For one that an earlier version saved, it's only proved that it lapses if a name is shared now. | confirmations |
-| A test that fails every attempt in both runs is changed just when it has a kind of error that none of the release's attempts had. No choice of masks makes an error known if the error names that were found, such as TypeError, differ. | comparison, failures |
-| A test's cause is its first error that isn't known, or else its first. That its errors are in the order of its attempts is only tested. | comparison |
+| Your confirmation of a rename stands for the same runs. For others, it stands just if neither name is shared, then or now. A rejection always stands. For a confirmation that an earlier version saved, it's only proved that it lapses if a name is shared now. | confirmations |
+| A test that fails every attempt in both runs is changed just when it has a kind of error that none of the release's attempts had. No choice of masks makes two errors alike if their error names differ. | comparison, failures |
+| The error that a test goes by is its first that isn't known, or else its first. That its errors are in the order of its attempts is only tested. | comparison |
 | A test's name counts as shared just when either run has it, or its former name, more than once. | rows |
-| No two rows, and so no two in a group, have a key in common. A key is the name and number that a decision is filed under. A name that isn't shared has the same key in any runs. | comparison, groups |
+| No two tests on the desk have their decisions filed in the same place. A name that isn't shared has the same place in any runs. | comparison, groups |
 | After any splits and joins, each test that fails, is flaky or stopped running is in a group, and the groups hold no more tests than those. | groups |
 
 | Deciding | Where, in rules/ |
 |-|-|
-| Nothing starts out decided. A decision reaches each test that it's made for, and changes no test with other keys. A note changes no decision. | decisions |
-| After any series of decisions about any runs, and moves to a next release, a test is tolerated only if the tester tolerated one of that name and category, that had each of its kinds of error or those very messages, or that stopped in that way. So it lapses when one of those changes. This leaves out what an earlier version saved. | decisions |
-| Until Next release, a tolerated test stays so in later runs if that holds of it, its keys are the same, and its name is shared in neither. | decisions |
-| A blocking test blocks in any later runs, under either of its keys, for as long as it fails any attempt, or ran in the last release and doesn't now, or until it's decided again. | decisions |
-| Marking a test blocking puts a block on its name and number, and on no other but its former name. Neither is filed under another test. Lifting a block tolerates nothing, and changes no other decision. Which blocks end when a test is decided again is only tested, as is finding a renamed test's two names in what an earlier version saved. | decisions |
-| No line starts out dismissed. Dismissing lines covers just those, and just for runs with that fingerprint. | dismissals |
+| Nothing starts out decided. A decision reaches each test that it's made for, and changes no other test on the desk. A note changes no decision. | decisions |
+| A test is tolerated only if you tolerated one of that name and category. That one had each of its kinds of error, or those very messages, or else stopped running in the same way. This holds after any series of decisions and moves to a next release, but leaves out what an earlier version saved. | decisions |
+| Until Next release, a tolerated test stays so in later runs while all that holds. Its names have to be the same, and not shared then or now. | decisions |
+| A test that's marked blocking shows as blocking in later runs, under either of its names, whenever it fails any attempt or stops running. That lasts until it's decided again. | decisions |
+| Marking a test blocking puts a block on its name and number, and on no other but its former name. Lifting a block tolerates nothing, and changes no other decision. Which blocks end when a test is decided again is only tested, as is finding a renamed test's two names in what an earlier version saved. | decisions |
+| No line starts out dismissed. Dismissing lines covers just those, and just for the same runs. | dismissals |
 | Taking over an earlier version's decisions tolerates nothing more, and changes no blocking. Which of them it keeps is only tested. | decisions |
 
 | Moving on | Where |
 |-|-|
-| The next release's runs start with the candidate as the last release, with its name, files and reruns, so it has just the same results and attempts. The new candidate is blank. That the paste screen shows those runs, and saves them as they are, is only tested. | runs, formats/whole_run |
-| The page moves on only once a question has been answered yes, and nothing on the paste screen but Compare changes the desk's runs, apart from discarding what can't be read. That the screen changes no decision, and that after Next release its Compare does nothing but move on, are only tested. | app, views/run_editor |
-| The next release's review has the same masks. It has nothing tolerated, no group made by hand, no answer about a rename and no dismissal. | rules/review, rules/decisions |
-| Each name and number that had a block still has one, as a name of the same test or as a test by itself. So has each test in the candidate that was shown as blocking. That notes are kept, that a block follows a confirmed rename, and that no other test gets one, are only tested. | rules/decisions |
+| The next release starts with the candidate as the last release, with its name, files and reruns, so it has just the same results and attempts. The new candidate is blank. | runs, formats/whole_run |
+| The page moves on only after a yes to a question. On the paste screen, only Compare changes the desk's runs, apart from discarding what can't be read. That the screen changes no decision, and that after Next release its Compare does nothing but move on, are only tested. | app, views/run_editor |
+| The review that's made for the next release has the same masks. It has nothing tolerated, no group made by hand, no answer about a rename and no dismissal. | rules/review, rules/decisions |
+| In that review, each name and number that had a block still has one. So has each test in the candidate that was shown as blocking. That notes are kept, that a block follows a confirmed rename, and that no other test gets one, are only tested. | rules/decisions |
 
 | The verdict | Where, in rules/ |
 |-|-|
-| An undecided old failure, or a flaky test whose errors are all known, needs a decision just when its name is shared or a run has no message for one of its errors, whichever masks are on. Any other flaky test needs one too. An empty message counts as none, and so do "Failed" and its like. That those count in a block too, and that other messages don't, is only tested. | messages, rows, verdict |
-| The release is blocked just when a test in a group is marked blocking, or the candidate fails any attempt at, skips or lacks a test that has a block. It's approved just when it isn't blocked and nothing above withholds it. So an undecided new failure always prevents approval. | verdict, blocking |
-| Once a test is marked blocking, any later runs are blocked unless it passes every attempt there, under a name that it had or a confirmed rename. This is proved for a review with that one decision. | verdict |
-| In an approved release, each failing or flaky test is tolerated or is known to have had its errors before, with a message in both runs, and each that stopped running is tolerated. | verdict |
-| No rerun hides a failure. In an approved release, after any series of decisions, the tester tolerated a test of that name with each failed attempt's kind of error or its very message, or else the test had that kind in the last release, under the same name or a confirmed rename. This leaves out what an earlier version saved, and any line that was dismissed. | verdict |
-| In an approved release, no guessed rename joins two browsers or two platforms. Reading those from a table is only tested. | verdict |
-| In an approved release, each failing or flaky test with a shared name was tolerated for runs with the same fingerprint, a SHA-256 of their texts in their files and reruns. Tolerating a test covers an undecided one in runs with another fingerprint only if the name is shared in neither. Making the fingerprint is only tested. | verdict, decisions |
+| An undecided old failure, or a flaky test whose errors are all known, needs a decision just when its name is shared or a run has no message for one of its errors, whichever masks are on. Any other flaky test needs one too. An empty message counts as none, and so do "Failed", "Failure", "Error" and "Test failed". That they count so in a `---` block too, and that other messages don't, is only tested. | messages, rows, verdict |
+| The release is blocked just when a test in a group is marked blocking, or the candidate fails any attempt at, skips or lacks a test that has a block. It's approved just when it isn't blocked, and nothing under "What else withholds approval?" applies. So an undecided new failure always prevents approval. | verdict, blocking |
+| Once a test is marked blocking, later runs are blocked unless a test passes every attempt under its name, its former name or a confirmed rename. The former name counts even if it was only guessed, so that pass may be another test's. This is proved for a review with that one decision. | verdict |
+| In an approved release, each failing or flaky test is tolerated, or had its errors before, with a message in both runs. Each test that stopped running is tolerated. A passing test that's guessed to have been renamed doesn't count as having stopped. | verdict |
+| No rerun hides a failure. In an approved release, each failed attempt is accounted for in one of two ways. You tolerated a test of that name with that kind of error or that very message. Or the test had that kind in the last release, under the same name or a confirmed rename. This leaves out what an earlier version saved, and any line that was dismissed. | verdict |
+| In an approved release, no guessed rename joins two browsers or two platforms, as read from a table's columns. | verdict |
+| In an approved release, each failing or flaky test with a shared name was tolerated for the same runs. Tolerating a test carries over to other runs only if its name is shared in neither. | verdict, decisions |
 
 The rest is only tested:
 
 - the order of files, which one is removed, which file an attempt or a line is said to be from, and opening the runs that an earlier version saved
-- choosing a file's format, reading a table, reading names and messages, and guessing renames
-- masking, leaving out stacks and a test's own duration, and finding a message's kind of error and its error names
+- putting a browser, platform, file, suite, class or enclosing result in a name, and leaving out a test's own duration
 - which group a test is in, its title, its other kinds of error, the joins that are suggested, and the counts in the verdict's reasons
-- that desk.stet hands each step's answer to the next, and counts the lines that haven't been dismissed
+- counting the lines that haven't been dismissed
 - noticing that the saved runs or review can't be read, and leaving them as they are
 - whether a listed block is called skipped or missing, and its note
-- all that the page draws, the report, saving, two tabs at once and undo
+- the report, two tabs at once and undo
 
 A plain model of files, reruns, categories and the verdict is compared with the rules on generated runs. One test has the result lines of real runs of unittest, Rust's test harness and `go test`. The other lists, and all the JUnit reports and tables, are written by hand or generated.
 
