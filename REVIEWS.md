@@ -58,3 +58,78 @@ Two more don't lead to a wrong approval:
 - **An NUnit report, which the page doesn't read, can freeze it.** With 10,000 failures (12 MB), it took 49 seconds to find no results. With 1,000 failures it took 2, and a table of 11 MB took 6.
 
 The first four limits that README.md lists as accepted behave as it says.
+
+## 2027-01-08, at bbd15eb
+
+The code is as it was for the review above, so its bugs are still open. I drove the built page in Chromium, and looked elsewhere:
+
+- **What earlier versions saved.** I built six of them, made decisions on a list, a JUnit report and a table in each, and opened those in this one. No run or block was lost, and nothing became Approved.
+- **Input.** I tried failures' lines that have a second status word, some fifty pairs of messages against the masks, a real paste of cells with a picture, a dropped folder, and Ctrl+Z in the fields.
+- **Working on the desk.** I tried splits, joins, notes, pairing by hand, the report, and going back to an earlier candidate. About 7,800 random presses, edits, undos and reloads gave no panic, and no reload changed the report.
+- **Size.** I tried splitting a group of 10,000, 10,000 namesakes, messages of nearly 1 MB, and reports of 56 MB.
+
+I saw no proved rule fail.
+
+### Bugs, worst first
+
+**1. A list's line that says "failed" is read as a pass or a skip if its message ends in a word such as OK. The release is then Approved, with no warning.** Unlike bug 1 above, this happens after the first line, among lines that are read correctly.
+
+- **Input:** the release is `logs in: passed` / `pays by saved card: passed`. The candidate is `logs in: passed` / `pays by saved card: failed - expected 200 OK`.
+- **Right answer:** Not approved yet, with a new failure or else a line that isn't understood. README.md says that "a line that looks like a pass or a skip but may have another status" isn't understood, and SPEC.md that an undecided new failure blocks approval. The page does withhold approval for `: failed`, `: failed - boom` and `: FAILED - expected 200 OK`.
+- **What it did:** Passing 1, Renamed 1, **Approved**, with nothing listed as not understood.
+
+Each of these, as the candidate's second line, was Approved too. For the last four, the release was just `logs in: passed`.
+
+| The line | Counted as |
+|-|-|
+| `pays by saved card: error - response was not OK` | Renamed |
+| `pays by saved card: failed \| status: ok` | Renamed |
+| `Failed pays by saved card \| expected 200 OK` | Renamed |
+| `refunds: failed - expected 200 OK` | Added |
+| `refunds: failed (order still PENDING)` | Skipped |
+| `OK button closes: failed (timeout)` | Added |
+| `shows the SKIP button: failed - timeout` | Skipped |
+
+**2. Two large reports freeze the page for nearly two minutes, though it can read them in seconds.**
+
+- **Input:** a JUnit report of 2,000 passing tests, each with 500 lines in its `<system-out>` (56 MB). With runs on the desk, press New comparison, drop it on each run, and press Compare and Replace.
+- **Right answer:** a few seconds. The same steps took under 6 in all when a.txt, holding `PASS a`, was dropped along with big.xml.
+- **What it did:** 19 and 29 seconds for the drops, 38 for Compare to ask, and 20 for Replace. A report of 19 MB took 9 seconds a drop, or half a second along with a.txt.
+
+The rest are small, and none leads to a wrong approval.
+
+**3. A namesake's decision and note can be lost when the same runs are compared again.**
+
+- **Input:** the release is `PASS a` / `PASS a`, and the candidate is `FAIL a | x` / `PASS a`. Tolerate it, with a note. Under Edit runs, add `PASS z` to the candidate, and tolerate it again, as the page asks. Then put the first candidate back.
+- **Right answer:** Approved, with the note. README.md says that none is lost by "comparing the same runs again, even after others". That holds if nothing is decided in between.
+- **What it did:** "1 new failure is undecided", Not approved yet, and no note.
+
+**4. A date with its month in full isn't masked.**
+
+- **Input:** the release is `FAIL a | due January 7, 2027`, and the candidate is `FAIL a | due January 8, 2027`.
+- **Right answer:** Old failure 1, Approved, as with `Jan 7, 2027` and `May 7, 2027`. README.md says that timestamps are masked whole, and that English names of days and months are known.
+- **What it did:** Changed 1, Not approved yet. In `January 8, 2027 10:20:00`, only the time is masked.
+
+**5. On a phone, a long test name runs out of its group, and the page scrolls sideways.**
+
+- **Input:** in a window 360 wide, the release is `PASS k`, and the candidate is `FAIL com.example.shop.CardPaymentServiceIntegrationTest.rejectsAPaymentWhenTheCardHasExpired | x`.
+- **Right answer:** the name wraps, as names do under Renames. TICKET.md expects no sideways scrolling at that width, though its case has short names.
+- **What it did:** the page was 653 wide.
+
+### For the owner to decide
+
+I saw each of these, and they may be deliberate. All of the first list end in **Approved**.
+
+- **A tolerated test that's fixed and then breaks again isn't asked about.** With the release `PASS a`, tolerate `FAIL a | x`. Under Edit runs, compare `PASS a`, and then `FAIL a | x`. It's tolerated again, though README.md says that tolerating lapses if the category changes.
+- **A cell that isn't an error counts as a message, so its failure carries over.** That's so for `N/A` or `-` under Error, a count under Errors, a test's description under Details, and a duration in the third column of a table with no titles. With no message, the page would have asked.
+- **A table with no titles can have a second status that goes unseen.** With tabs between the cells, `a passed passed` / `b passed failed` is two passes.
+- **A name with commas and no quotes can turn a row's failure into a pass.** Under `name,status,message`, the row `shows loading, success, and empty states,failed,boom` is a pass, and isn't listed.
+- **A list's name loses a leading minus, and a time in brackets at its end.** So `FAIL 1 is refused | x` carries over from `FAIL -1 is refused | x`, and `FAIL waits (30 s) | x` from `FAIL waits (5 s) | x`, with no rename to confirm.
+- **More real differences that the masks hide:** the colors `#111111` and `#999999`, the numbers `1.2345678e10` and `1.9999999e22`, `/tmp/x/config.json` and `/tmp/x/invoice.pdf`, and the ports in `localhost:27017` and `localhost:11211`.
+
+These can mislead the tester, or whoever reads her report:
+
+- **The report gives only the first error of a joined group.** Join `FAIL a | TimeoutError: no answer from the printer` with `FAIL b | DataLossError: orders deleted`, and tolerate them. Both are listed under the timeout, with "(and 1 more)". DataLossError is nowhere in the report.
+- **A note spreads to tests that it wasn't written for.** Tolerate a with "a is retired". If b later fails alike and the group is tolerated, the report gives that reason for both. Where a group's tests have different notes, typing one character gives each test all of them.
+- **Names with the same words in another order can be paired crosswise.** The release is `FAIL Cart > converts EUR to USD | x` / `PASS Cart > converts USD to EUR`, and the candidate is `FAIL Basket > converts USD to EUR | x` / `PASS Basket > converts EUR to USD`. The new failure is called an old one, though approval waits for its rename to be confirmed.
+- **A block from one of the two oldest versions that I built can lose its test.** A table's `s > b` is now read as `Edge > s > b`. It's shown as an old failure that carries over, while the block is listed as missing and can only be lifted.
