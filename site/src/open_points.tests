@@ -1,0 +1,48 @@
+// Moving on waits until nothing but a block withholds approval.
+import test_tabs { BrowserTab, css, open_tab, wait }
+import ./page_helpers { counts, move_on, open_with, outcome, press }
+
+with test_tabs
+
+// What the page gives as its reasons for not moving on.
+fn refusal(tab: BrowserTab) -> List<Text> { tab.texts(css(".open-points li")) }
+
+test "she can't move on from an undecided failure until she has decided it" {
+  set_time_limit(120s)
+  tab = open_with("PASS a", "FAIL a | x")
+  expect refusal(tab).is_empty()
+  tab.click("Next release")
+  expect not tab.is_visible("Compare") and refusal(tab) == ["1 new failure is undecided"]
+  expect counts(tab) == ["New failure 1"] and outcome(tab) == "Not approved yet"
+
+  (decision, wanted) = each(("Tolerated", "Approved"), ("Blocking", "Blocked"))
+  press(tab, 1, decision)
+  expect refusal(tab).is_empty()
+  move_on(tab, "FAIL a | x")
+  expect counts(tab) == ["Old failure 1"] and outcome(tab) == wanted
+}
+
+test "nor if another tab takes a decision back, before she's asked or while she is" {
+  set_time_limit(120s)
+  first = open_with("PASS a", "FAIL a | x")
+  press(first, 1, "Tolerated")
+  wait(1s)
+  second = open_tab("/")
+  first.click("Next release")
+  first.type("Candidate's results", "FAIL a | x")
+  is_asked_first = each(false, true)
+  if is_asked_first { first.click("Compare") }
+  press(second, 1, "Tolerated")
+  wait(1s)
+  if not is_asked_first { first.click("Compare") }
+  first.click("Replace")
+  expect refusal(first) == ["1 new failure is undecided"]
+  expect first.value("Candidate's results") == "FAIL a | x"
+
+  first.click("Cancel")
+  for _ in 0..2 {
+    expect counts(first) == ["New failure 1"] and outcome(first) == "Not approved yet"
+    wait(1s)
+    first.reload()
+  }
+}
