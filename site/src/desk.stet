@@ -44,10 +44,8 @@ pub live all_rows =
 pub live all_groups = @grouping.groups(@all_rows)
 pub live vocabulary = Vocabulary(@all_groups)
 
-pub live judgement = judge(@all_rows, @decided, @answers, Unseen {
-  lines: @unread_count,
-  has_saved_part: saved.has_unreadable,
-})
+live unseen = Unseen { lines: @unread_count, has_saved_part: saved.has_unreadable }
+pub live judgement = judge(@all_rows, @decided, @answers, @unseen)
 
 pub live is_example = saved.pasted == runs.example
 
@@ -61,8 +59,11 @@ task complete_old_decisions {
   revise(it => it.decisions.complete_old_marks(witnesses), continues_step: true)
 }
 
-pub fn move_on(next: Runs) {
-  saved.start_over(next, review: saved.work.for_next_release(@answers, @all_rows))
+// Returns false, and changes nothing, if something on the desk still needs her answer.
+pub fn move_on(next: Runs) -> Bool {
+  review = saved.work.after_shipping(@answers, @all_rows, @unseen) else return false
+  saved.start_over(next, review: review)
+  true
 }
 
 pub fn decide(chosen: [Row], decision: Decision?) {

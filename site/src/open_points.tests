@@ -1,6 +1,6 @@
 // Moving on waits until nothing but a block withholds approval.
 import test_tabs { BrowserTab, css, open_tab, wait }
-import ./page_helpers { counts, move_on, open_with, outcome, press }
+import ./page_helpers { counts, move_on, open_with, outcome, press, reasons }
 
 with test_tabs
 
@@ -45,4 +45,39 @@ test "nor if another tab takes a decision back, before she's asked or while she 
     wait(1s)
     first.reload()
   }
+}
+
+table Desk | release: Str           | candidate: Str                                | reason: Str {
+  changed  | "FAIL a | x"           | "FAIL a | y"                                  | "1 changed failure is undecided"
+  flaky    | "PASS a"               | "<testcase name='a'><flakyError/></testcase>" | "1 flaky test is undecided"
+  vanished | "PASS a\nPASS b"       | "PASS b"                                      | "1 test that stopped running is undecided"
+  skipped  | "PASS a\nPASS b"       | "SKIP a\nPASS b"                              | "1 test that stopped running is undecided"
+  silent   | "FAIL a"               | "FAIL a"                                      | "1 failure has no message to compare"
+  namesake | "FAIL a | x\nPASS a"   | "FAIL a | x\nPASS a"                          | "1 failure shares its name with another test"
+  renamed  | "FAIL cart > pays | x" | "FAIL shop > pays | x"                        | "1 failing test's rename is unconfirmed"
+  unread   | "PASS a"               | "PASS a\nnot ok"                              | "1 line or file wasn't understood"
+  idle     | "SKIP a"               | "SKIP a"                                      | "No test ran in the candidate"
+}
+
+test "nor from anything else that withholds approval" {
+  set_time_limit(120s)
+  desk = each(Desk.all)
+  tab = open_with(desk.release, desk.candidate)
+  tab.click("Next release")
+  expect not tab.is_visible("Compare") and refusal(tab) == [desk.reason]
+}
+
+test "a block hides no open point, and isn't one" {
+  set_time_limit(120s)
+  tab = open_with("PASS a\nPASS b", "FAIL a | x\nFAIL b | y")
+  press(tab, 1, "Blocking")
+  tab.click("Next release")
+  expect outcome(tab) == "Blocked" and refusal(tab) == ["1 new failure is undecided"]
+}
+
+test "nor is an old failure" {
+  set_time_limit(120s)
+  tab = open_with("FAIL a | x", "FAIL a | x")
+  move_on(tab, "PASS a")
+  expect reasons(tab) == ["1 test is fixed"]
 }

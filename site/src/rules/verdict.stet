@@ -254,21 +254,28 @@ spec fn is_later_form_of(row: Row, marked: Row) -> Bool {
   }
 }
 
+// Whether nothing withholds approval, apart from blocks.
+pub spec fn needs_no_answer(all: [Row], decided: Decisions, unseen: Unseen) -> Bool {
+  unseen.lines == 0
+    and not unseen.has_saved_part
+    and all.any(row => row.pair.runs_now())
+    and all.all(row => is_answered(row, decided))
+}
+
 spec fn is_settled(row: Row, decided: Decisions) -> Bool {
+  is_answered(row, decided) and decided.about(row) != :blocking
+}
+
+spec fn is_answered(row: Row, decided: Decisions) -> Bool {
   needs_decision = row.category is :new_failure | :changed
     or row.pair.has_stopped()
     or (row.category == :flaky and not row.has_only_known_errors())
     or (row.category is :old_failure | :flaky
       and (row.has_shared_name or not row.has_both_messages()))
-  is_accepted = match decided.about(row) {
-    some(decision) => decision == :tolerated
-    none => not needs_decision
-  }
-
   is_doubtful = row.pair.was(:failed)
     or row.pair.was(:flaky)
     or row.pair.before?.target != row.pair.after?.target
-  is_accepted and not (is_doubtful and row.pair.tie == :guessed)
+  (decided.about(row) is not none or not needs_decision) and not (is_doubtful and row.pair.tie == :guessed)
 }
 
 spec fn is_unopposed(row: Row, decided: Decisions) -> Bool {

@@ -62,7 +62,7 @@ pub view RunEditor(purpose: Purpose, on.close) {
     match purpose {
       :new_comparison => saved.start_over(@draft)
       :edit_runs => saved.change_runs(@draft)
-      :next_release => desk.move_on(@draft)
+      :next_release => if not desk.move_on(@draft) { return }
     }
 
     navigation.reset()
