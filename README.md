@@ -5,10 +5,6 @@ The last release has failing tests, and so does today's candidate. This page pai
     stet run --watch    # serves it at http://127.0.0.1:8080
     stet prove --thorough && stet test --thorough --scripts
 
-## An open question
-
-**Should a block outlast Next release?** The ticket lists what goes, and blocks aren't in that list. So they stay, with their notes, even on a test that has since passed. Otherwise a failure that was marked blocking would become an old failure, and the next candidate would be approved with it. A block that's no longer wanted has to be lifted, or decided again.
-
 ## Limits
 
 Each of these can end in Approved, and the owner has accepted it.
@@ -42,8 +38,9 @@ If the saved review or runs can't be read, as may happen after a rollback, the p
 
 ## Moving on to the next release
 
-Two rules must always hold:
+Three rules must always hold:
 
+- **Moving on never clears anything that still needed your answer.** You can move on only when nothing withholds approval, apart from blocks. Otherwise the page stays where it is, and lists the reasons at its top until they're settled. That goes for the desk as it is when you agree, since another tab may have changed it. If you're refused then, the desk stays as it is, and so does what you pasted.
 - **The new last release has exactly the results and attempts that the candidate had,** unless you edit it. It has the same name, files and reruns, in the same order.
 - **Nothing on the desk changes until you press Compare and agree.** Declining leaves you on the paste screen, and Cancel goes back to the desk as you left it.
 
@@ -51,7 +48,7 @@ The rest:
 
 - **The candidate starts blank,** with no name, and its field has the focus. On a phone that's below the last release, since the screen opens at its top. Either run can be edited as usual.
 - **What you tolerated goes,** with its notes. So do the groups that you made by hand, your answers about renames, and what you set aside as not being results. A failure that shipped is then an old failure, by the usual rules.
-- **The masks stay, and so do blocks,** with their notes. A blocked test also keeps the name that you confirmed for it in the candidate that shipped, unless another block has that name. Two tests whose rename you rejected keep a block each.
+- **The masks stay, and so do blocks,** with their notes, even on a test that has since passed. A blocked test also keeps the name that you confirmed for it in the candidate that shipped, unless another block has that name. Two tests whose rename you rejected keep a block each.
 - **A test in the candidate that its group shows as blocking stays so.** If that was through a guessed rename, or another namesake's block, it gets a block of its own. Two blocks on one name and number become one, with one of their notes.
 - **If another tab has changed the runs meanwhile,** Compare's question says so. The masks and blocks are those on the desk when you agree.
 - **The example has no Next release.** Nor can you move on while the saved review can't be read, since what it tolerates couldn't be cleared.
@@ -195,6 +192,7 @@ Namesakes are tests that share a name, and are told apart by number, as in `a (#
 | Moving on | Where |
 |-|-|
 | The next release starts with the candidate as the last release, with its name, files and reruns, so it has just the same results and attempts. The new candidate is blank. | runs, formats/whole_run |
+| There's a review for the next release just when nothing under "What else withholds approval?" applies, and no new failure is undecided. Blocks don't count. So each test that has an error it didn't have before, or that stopped running, has a decision. That the page passes in the desk as it is when you agree, and says why it refuses, is only tested. | rules/review, rules/verdict |
 | The page moves on only after a yes to a question. On the paste screen, only Compare changes the desk's runs, apart from discarding what can't be read. That the screen changes no decision, and that after Next release its Compare does nothing but move on, are only tested. | app, views/run_editor |
 | The review that's made for the next release has the same masks. It has nothing tolerated, no group made by hand, no answer about a rename and no dismissal. | rules/review, rules/decisions |
 | In that review, each name and number that had a block still has one. So has each test in the candidate that was shown as blocking. That notes are kept, that a block follows a confirmed rename, and that no other test gets one, are only tested. | rules/decisions |

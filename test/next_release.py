@@ -21,9 +21,11 @@ def move_on(step, shipped, candidate, verdict):
 def work_through(step):
     step("open", "", "Paste your runs")
     step("edit", "press('Paste your runs')", "No results yet")
-    step("paste", fill("Last release's results", "PASS a"), "1 result:")
+    step("drop", drop("release", [report(True), "PASS a"]), "10,001 results")
     step("drop", drop("candidate", report_files(True, 500)), "10,000 results: 1,000 failed")
-    step("compare", "press('Compare')", "1,000 new failures are undecided")
+    step("compare", "press('Compare')", "1 test that stopped running is undecided")
+    step("too soon", "press('Next release')", "You can't move on")
+    step("decide", "press('Tolerated')", "1 test is tolerated")
     move_on(step, "10,000 results: 1,000 failed", report(True), "1,000 old failures carry over")
 
     # Every test is blocked, and then passes under a new name, which is confirmed.

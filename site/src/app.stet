@@ -7,6 +7,7 @@ import widgets/tooltips
 import ./desk
 import ./saved
 import ./views/comparison { Comparison }
+import ./views/open_points { OpenPointsNotice }
 import ./views/run_editor { Purpose, RunEditor }
 import ./views/unreadable { UnreadableNotice }
 
@@ -22,12 +23,25 @@ const commands = [
 claim before desk.move_on(_) { dialog.confirm returned true }
 
 var screen = Screen.comparison
+var is_refused = false
 var listener = shortcuts.Listener()
 
 // The screens share one page, which would otherwise stay scrolled as the last one left it.
 fn show(next: Screen) {
   @screen = next
+  @is_refused = false
   Window.scroll("html", 0, 0)
+}
+
+fn refuse_to_move_on() {
+  @is_refused = true
+  Window.scroll("html", 0, 0)
+}
+
+task drop_refusal {
+  run while @is_refused and desk.open_points.is_empty()
+
+  @is_refused = false
 }
 
 fn press(key: KeyEvent) {
@@ -45,10 +59,15 @@ view Page() {
       }
     </header>
     <UnreadableNotice/>
+    if @is_refused { <OpenPointsNotice is_pasting={@screen != :comparison}/> }
     match @screen {
       :comparison if saved.is_loading => <p class="empty">"Opening the desk…"</p>
       :comparison => if not saved.are_runs_unreadable { <Comparison/> }
-      :editor(purpose) => <RunEditor purpose={purpose} on.close={show(:comparison)}/>
+      :editor(purpose) => <RunEditor
+        purpose={purpose}
+        on.close={show(:comparison)}
+        on.refuse={refuse_to_move_on()}
+      />
     }
     <dialog.ConfirmDialog/>
     <toasts.ToastList/>
@@ -83,7 +102,13 @@ view Toolbar() {
       <button
         class="ghost"
         disabled={saved.is_review_unreadable}
-        on.click={show(:editor(:next_release))}
+        on.click={
+          if desk.open_points.is_empty() {
+            show(:editor(:next_release))
+          } else {
+            refuse_to_move_on()
+          }
+        }
       >
         <Icon name={icons.step_forward}/>"Next release"
       </button>

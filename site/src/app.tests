@@ -62,6 +62,7 @@ test "so does every screen, by whichever button it's reached" {
     "Edit runs", "Cancel", "Paste your runs", "Compare", "Edit runs", "Compare",
     "New comparison", "Compare/Replace", "Next release", "Compare/Replace",
   ] {
+    if buttons == "Next release" { tab.click("Tolerated") }
     scroll_down(tab)
     for button in buttons.split('/') { tab.click(button) }
     expect "{buttons}: {scrolled_by(tab).abs().to_fixed(0)}" == "{buttons}: 0"

@@ -46,6 +46,7 @@ pub live vocabulary = Vocabulary(@all_groups)
 
 live unseen = Unseen { lines: @unread_count, has_saved_part: saved.has_unreadable }
 pub live judgement = judge(@all_rows, @decided, @answers, @unseen)
+pub live open_points = @judgement.open_points()
 
 pub live is_example = saved.pasted == runs.example
 

@@ -153,7 +153,13 @@ test "answers about renames go, and the last release can be edited on the way" {
   set_time_limit(120s)
   tab = open_with("FAIL cart > pays | x", "PASS shop > pays")
   tab.click("Renames")
-  tab.click("{each("Same test", "Different tests")}: shop > pays")
+  answer = each("Same test", "Different tests")
+  tab.click("{answer}: shop > pays")
+  if answer == "Different tests" {
+    tab.click("Groups")
+    press(tab, 1, "Tolerated")
+  }
+
   tab.click("Next release")
   tab.type("Last release's results", "FAIL cart > pays | x")
   tab.type("Candidate's results", "PASS shop > pays")
@@ -202,6 +208,8 @@ test "the last release is saved just as the candidate was, whatever its files ho
   tab.drop_files(css(".run.candidate"), ["a.txt", "b.txt"])
   tab.click("Paste a rerun of the candidate")
   tab.click("Compare")
+  press(tab, 1, "Tolerated")
+  tab.click("These aren't test results")
   wait(1s)
   shipped = saved_runs(tab).candidate
   expect shipped.contains(`FAIL b\r\n`) and shipped.contains("b.txt")

@@ -81,3 +81,28 @@ test "nor is an old failure" {
   move_on(tab, "PASS a")
   expect reasons(tab) == ["1 test is fixed"]
 }
+
+fn is_in_view(tab: BrowserTab, target: Str) -> Bool {
+  box = tab.bounding_box(target)
+  0 <= box.y and box.y + box.height <= 600 and not tab.overflows_horizontally(css("html"))
+}
+
+test "the reasons are in view on either screen, however far down she was, on a phone too" {
+  set_time_limit(120s)
+  first = open_with("PASS a", "FAIL a | x")
+  first.resize(each(1280, 360), 600)
+  first.scroll_by(css("h1"), 0, 5000)
+  first.click("Next release")
+  expect is_in_view(first, css(".open-points"))
+
+  press(first, 1, "Tolerated")
+  wait(1s)
+  first.click("Next release")
+  first.type("Candidate's results", "FAIL a | x")
+  press(open_tab("/"), 1, "Tolerated")
+  wait(1s)
+  first.click("Compare")
+  first.click("Replace")
+  wait(1s)
+  expect is_in_view(first, css(".open-points"))
+}

@@ -66,9 +66,11 @@ test "whatever else she does in either tab, a damaged record stays as it is" {
   record = each("desk/runs", "desk/review")
   first = open_with("PASS a", "FAIL a | boom\nnot ok")
   press(first, 1, "Blocking")
+  purpose = each("Edit runs", "New comparison", "Next release")
+  if purpose == "Next release" { first.click("These aren't test results") }
   wait(1s)
   second = open_tab("/")
-  second.click(each("Edit runs", "New comparison", "Next release"))
+  second.click(purpose)
   second.type("Last release's results", "PASS b")
   second.type("Candidate's results", "PASS b")
   first.store_file(record, "damaged".bytes)

@@ -8,7 +8,7 @@ import ./groups { Grouping }
 import ./masks { Mask }
 import ./pairs { Answers }
 import ./rows { Row }
-import ./verdict { Unseen }
+import ./verdict { Unseen, judge }
 
 pub data Review {
   masks: List<Mask> = masks.usual,
@@ -36,6 +36,7 @@ pub fn Review.after_shipping(self, standing: Answers, all: [Row], unseen: Unseen
     }
   }
 
+  if not judge(all, @decisions, standing, unseen).open_points().is_empty() { return none }
   @for_next_release(standing, all)
 }
 

@@ -37,6 +37,11 @@ pub table Ground     | allows: Outcome {
 pub data Reason { key ground: Ground, count: Int }
 pub data Verdict { outcome: Outcome, reasons: List<Reason>, holds: List<Hold> }
 
+// What withholds approval, apart from blocks.
+pub fn Verdict.open_points(self) -> List<Reason> {
+  @reasons.filter(reason => reason.ground.allows == :on_hold)
+}
+
 // Why a guess about this pair can't be taken on trust. If it's wrong, then a failing test has
 // vanished and a known error may be a new one, or else a browser or a platform is no longer
 // tested.
@@ -58,6 +63,7 @@ pub fn judge(all: [Row], decided: Decisions, answers: Answers, unseen: Unseen) -
       and passes_blocks(all, decided, answers)
       and all.any(row => row.pair.runs_now())
       and all.all(row => is_settled(row, decided)))
+  claim result.open_points().is_empty() == needs_no_answer(all, decided, unseen)
 
   // A failure is never released unless it was tolerated, or that very test failed before.
   claim if result.outcome == :approved {

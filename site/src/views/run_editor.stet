@@ -18,7 +18,7 @@ pub table Purpose | title: Str {
   next_release    | "Paste the next candidate"
 }
 
-pub view RunEditor(purpose: Purpose, on.close) {
+pub view RunEditor(purpose: Purpose, on.close, on.refuse) {
   var opened_with = match purpose {
     :new_comparison => Runs {}
     :edit_runs => saved.pasted
@@ -62,7 +62,10 @@ pub view RunEditor(purpose: Purpose, on.close) {
     match purpose {
       :new_comparison => saved.start_over(@draft)
       :edit_runs => saved.change_runs(@draft)
-      :next_release => if not desk.move_on(@draft) { return }
+      :next_release => if not desk.move_on(@draft) {
+        await on.refuse()
+        return
+      }
     }
 
     navigation.reset()

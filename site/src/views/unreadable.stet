@@ -34,7 +34,7 @@ pub view UnreadableNotice() {
   <section id="unreadable" tabindex="-1" class="sheet notice" role="alert">
     <p>
       <strong>"The saved {@subject} can't be read. "</strong>
-      "Until that changes, nothing can be decided and no release is approved. "
+      "Until that changes, nothing can be decided, no release is approved and you can't move on. "
       "What's saved is left as it is, in case a reload or a newer version of this page can read it."
     </p>
     <button on.click={discard()}>"Discard the saved {@subject}"</button>

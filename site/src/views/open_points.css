@@ -1,0 +1,1 @@
+ul { margin: 0 }
