@@ -5,6 +5,7 @@ import widgets/shortcuts { Command }
 import widgets/toasts
 import widgets/tooltips
 import ./desk
+import ./rules/decisions
 import ./saved
 import ./views/comparison { Comparison }
 import ./views/open_points { OpenPointsNotice }
@@ -21,6 +22,13 @@ const commands = [
 
 // The desk never moves on to the next release unless she has agreed to that.
 claim before desk.move_on(_) { dialog.confirm returned true }
+
+// Nor does a decision end the blocks in a group that's only partly blocking, unless she has agreed.
+claim before desk.decide(chosen, decision) {
+  decision == :blocking
+    or decisions.Decisions.is_partly_blocking(_, chosen) returned false
+    or dialog.confirm returned true
+}
 
 var screen = Screen.comparison
 var is_refused = false

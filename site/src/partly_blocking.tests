@@ -38,3 +38,54 @@ test "a group shows its one block first, and Tolerated asks before it ends that"
   tab.click("Undo")
   expect outcome(tab) == "Blocked"
 }
+
+test "Tolerated asks just when some tests are blocking and some aren't, and the group counts them" {
+  set_time_limit(120s)
+  blocked = each([], [0].list(), [3, 7].list(), everyone[1..].list(), everyone)
+  is_partly = 0 < blocked.size < 9
+  tab = open_blocking(blocked)
+  listed = blocked + everyone.filter(n => not blocked.has(n))
+  expect members(tab, 1) == listed[..6].map(n => Text("t{n}"))
+  expect tab.texts(css(".blocking-count")).map(text => Text(text.cut(' ').0))
+    == if is_partly { ["{blocked.size}"].list() } else { [] }
+
+  press(tab, 1, "Tolerated")
+  expect (tab.count(css("dialog")) == 1) == is_partly
+  if is_partly {
+    expect outcome(tab) == "Blocked" and tab.has_text(css("dialog"), "{blocked.size} block")
+    answer(tab, "Tolerate all")
+  }
+
+  expect reasons(tab) == ["9 tests are tolerated"]
+}
+
+test "Blocking takes one press, and keeps the note" {
+  set_time_limit(120s)
+  tab = open_with(failing([]), failing([8]))
+  press(tab, 1, "Blocking")
+  tab.type("Why it's blocking", "SHOP-9")
+  change_candidate(tab, failing(everyone))
+  press(tab, 1, "Blocking")
+  expect reasons(tab) == ["9 tests are marked blocking"]
+  expect tab.value("Why it's blocking") == "SHOP-9"
+}
+
+test "her yes ends no block if another tab has changed the group while she was asked" {
+  set_time_limit(120s)
+  first = open_blocking([8])
+  wait(1s)
+  second = open_tab("/")
+  press(first, 1, "Tolerated")
+  if each(true, false) {
+    press(second, 1, "Blocking")
+  } else {
+    change_candidate(second, failing(everyone).replace("t8 | x", "t8 | data lost"))
+  }
+
+  wait(1s)
+  wanted = reasons(second)
+  answer(first, "Tolerate all")
+  expect first.is_visible("Another tab has changed that group, so nothing was tolerated.")
+  wait(1s)
+  for tab in [first, second] { expect reasons(tab) == wanted and outcome(tab) == "Blocked" }
+}

@@ -115,6 +115,17 @@ pub fn Decisions.shared_by(self, chosen: [Row]) -> Decision? {
   if chosen.all(row => @about(row) == first) { first } else { none }
 }
 
+pub fn Decisions.blocking_among(self, chosen: [Row]) -> List<Row> {
+  chosen.filter(row => @about(row) == :blocking)
+}
+
+pub fn Decisions.is_partly_blocking(self, chosen: [Row]) -> Bool {
+  claim result
+    == (chosen.any(row => @about(row) == :blocking) and chosen.any(row => @about(row) != :blocking))
+
+  0 < @blocking_among(chosen).size < chosen.size
+}
+
 pub fn Decisions.notes_on(self, chosen: [Row]) -> Text {
   Set.of(chosen.map(row => @note_on(row)).filter(note => not note.is_empty())).keys().join("; ")
 }
@@ -126,6 +137,14 @@ pub fn Decisions.decide(edit self, chosen: [Row], decision: Decision?) {
   claim every other: Row {
     if chosen.all(row => have_different_keys(row, other)) {
       @about(other) == (old self).about(other)
+    }
+  }
+
+  // No block ends unless it's on one of these.
+  claim every row_key, mark in old @marks {
+    mark.decision != :blocking or @marks.get(row_key) == mark or any row in chosen {
+      (row_key == row.old_key or row_key == row.new_key)
+        and (row.cause is none or (old self).about(row) == :blocking)
     }
   }
 
@@ -195,6 +214,11 @@ pub fn Decisions.decide(edit self, chosen: [Row], decision: Decision?) {
         kept.records(one, decision)
           and (row_key == one.new_key or (decision == :blocking and row_key == one.old_key))
       }
+    }
+
+    invariant every row_key, mark in old @marks {
+      @marks.get(row_key) == mark
+        or any one in chosen { row_key == one.old_key or row_key == one.new_key }
     }
 
     invariant if rows.have_own_keys(chosen) {

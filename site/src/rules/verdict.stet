@@ -281,7 +281,8 @@ spec fn is_answered(row: Row, decided: Decisions) -> Bool {
   is_doubtful = row.pair.was(:failed)
     or row.pair.was(:flaky)
     or row.pair.before?.target != row.pair.after?.target
-  (decided.about(row) is not none or not needs_decision) and not (is_doubtful and row.pair.tie == :guessed)
+  (decided.about(row) is not none or not needs_decision)
+    and not (is_doubtful and row.pair.tie == :guessed)
 }
 
 spec fn is_unopposed(row: Row, decided: Decisions) -> Bool {
