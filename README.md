@@ -103,6 +103,7 @@ A test's attempts make one result. A skip isn't an attempt, so a test is skipped
 
 A test that's marked blocking blocks whenever the candidate fails any attempt at it, skips it, or has it under neither of its names, until it's decided again.
 
+- **Tolerating a partly blocking group ends no block unless you're asked and agree.** That must always hold. Such a group says how many of its tests are blocking, and lists those first. Tolerated asks, saying how many blocks would end, and declining changes nothing. Nor does agreeing, if the group or its blocks have changed meanwhile, as in another tab. Any other decision takes one press.
 - **If no group shows the block,** as when a new test is skipped or deleted, it's listed under **Still blocking** and in the report, with its note and whether it's skipped or missing. It can be lifted there, and Undo puts it back. A test in neither run isn't a result, so it's in no category.
 - **Its names** are the two that it had when it was marked, even if that rename was only a guess. Rejecting the rename makes them two tests, each with a block. A later guess doesn't give it another name until that's confirmed.
 - **Deciding again** ends the block under both names, unless another test on the desk has the other one.
@@ -185,7 +186,8 @@ Namesakes are tests that share a name, and are told apart by number, as in `a (#
 | A test is tolerated only if you tolerated one of that name and category. That one had each of its kinds of error, or those very messages, or else stopped running in the same way. This holds after any series of decisions and moves to a next release, but leaves out what an earlier version saved. | decisions |
 | Until Next release, a tolerated test stays so in later runs while all that holds. Its names have to be the same, and not shared then or now. | decisions |
 | A test that's marked blocking shows as blocking in later runs, under either of its names, whenever it fails any attempt or stops running. That lasts until it's decided again. | decisions |
-| Marking a test blocking puts a block on its name and number, and on no other but its former name. Lifting a block tolerates nothing, and changes no other decision. Which blocks end when a test is decided again is only tested, as is finding a renamed test's two names in what an earlier version saved. | decisions |
+| Marking a test blocking puts a block on its name and number, and on no other but its former name. Lifting a block tolerates nothing, and changes no other decision. Which of its other names' blocks end when a test is decided again is only tested, as is finding a renamed test's two names in what an earlier version saved. | decisions |
+| Tests of which some are blocking and some aren't are tolerated together only after a yes to a question. Filing a decision ends no block but those on the tests that it's for. What the question says, that the group hasn't changed since, and what the group shows, are only tested. | decisions, ../app |
 | No line starts out dismissed. Dismissing lines covers just those, and just for the same runs. | dismissals |
 | Taking over an earlier version's decisions tolerates nothing more, and changes no blocking. Which of them it keeps is only tested. | decisions |
 

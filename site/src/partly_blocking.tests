@@ -85,7 +85,7 @@ test "her yes ends no block if another tab has changed the group while she was a
   wait(1s)
   wanted = reasons(second)
   answer(first, "Tolerate all")
-  expect first.is_visible("Another tab has changed that group, so nothing was tolerated.")
+  expect first.is_visible("That group has changed meanwhile, so nothing was tolerated.")
   wait(1s)
   for tab in [first, second] { expect reasons(tab) == wanted and outcome(tab) == "Blocked" }
 }

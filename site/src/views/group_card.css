@@ -20,6 +20,7 @@ h3 { display: grid; gap: 0.25rem; font-size: 0.95rem; font-weight: 600; line-hei
 
 .needs-decision { padding: 0.5rem 0.75rem; border-radius: 0.4rem; background: var(--warning-soft) }
 
+.blocking-count { color: var(--destructive); font-weight: 600 }
 .other-kinds { color: var(--warning); font-weight: 500 }
 
 .kind-counts {

@@ -1,5 +1,7 @@
 // One group: what its tests share, the decision about them, and the tests themselves.
 import icons { Icon }
+import widgets/dialog
+import widgets/toasts
 import ../desk
 import ../rules/decisions { Decision }
 import ../rules/failures { Failure }
@@ -20,6 +22,10 @@ pub view GroupCard(group: Group, id: HtmlName) {
 
   live shared = desk.decided.shared_by(group.rows)
   live limit = if @is_open { group.rows.size } else { preview_size }
+  live listed = Group {
+    ..group,
+    rows: group.rows.sorted_by(row => desk.decided.about(row) != :blocking),
+  }
 
   <article
     id={id}
@@ -40,10 +46,17 @@ pub view GroupCard(group: Group, id: HtmlName) {
     </h3>
     <OtherKinds group={group}/>
     <Doubts group={group}/>
+    if desk.decided.is_partly_blocking(group.rows) {
+      count = desk.decided.blocking_among(group.rows).size
+      <p class="blocking-count">
+        {count.with_noun("test is blocking here, and is", "tests are blocking here, and are")}
+        " listed first."
+      </p>
+    }
     if @is_splitting {
-      <Splitter group={group} on.close={@is_splitting = false}/>
+      <Splitter group={@listed} on.close={@is_splitting = false}/>
     } else {
-      <Members group={group} limit={@limit}/>
+      <Members group={@listed} limit={@limit}/>
       if group.rows.size > preview_size {
         <button class="link" on.click={@is_open = not @is_open}>
           if @is_open { "Show fewer" } else { "Show all {group.rows.size.with_commas()} tests" }
@@ -121,6 +134,30 @@ view Tally(group: Group) {
   </div>
 }
 
+action decide(group: Group, decision: Decision?) {
+  skip if running
+
+  if decision != :blocking and desk.decided.is_partly_blocking(group.rows) {
+    ending = desk.decided.blocking_among(group.rows)
+    is_agreed = await dialog.confirm(
+      "Tolerate all {group.rows.size.with_commas()} tests?",
+      detail: "{ending.size.with_noun("block", "blocks")} would end, along with any notes on why.",
+      accept: "Tolerate all",
+      is_destructive: true,
+    )
+
+    if not is_agreed { return }
+
+    // Her yes was for these tests and these blocks.
+    if not desk.all_groups.has(group) or desk.decided.blocking_among(group.rows) != ending {
+      toasts.show("That group has changed meanwhile, so nothing was tolerated.", kind: :warning)
+      return
+    }
+  }
+
+  desk.decide(group.rows, decision)
+}
+
 // Pressing the decision that's been made takes it back.
 view DecisionButtons(group: Group, shared: Decision?) {
   <div class="decision" role="group" aria-label="Decision">
@@ -128,7 +165,7 @@ view DecisionButtons(group: Group, shared: Decision?) {
       <button
         class="small {decision.name}"
         aria-pressed={shared == decision}
-        on.click={desk.decide(group.rows, if shared == decision { none } else { decision })}
+        on.click={decide(group, if shared == decision { none } else { decision })}
       >
         <Icon name={if decision == :blocking { icons.octagon_x } else { icons.check }}/>
         {decision.label}

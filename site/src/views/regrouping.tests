@@ -15,7 +15,7 @@ test "a test that's split off gets a decision of its own" {
 
   press(tab, 3, "Regroup by message")
   expect tab.texts(css(in_group(1, ".badge")))
-    == ["Undecided", "Undecided", "Undecided", "Blocking"]
+    == ["Blocking", "Undecided", "Undecided", "Undecided"]
   expect not tab.is_visible("Split off 1 test")
 }
 
