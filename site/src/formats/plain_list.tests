@@ -300,3 +300,85 @@ test "anywhere else it's a test, as is any other status under a failure" {
   found = read("{above}{start} b")
   expect found.results.map(one => one.id.name) == ["t", "b"] and found.unread.is_empty()
 }
+
+// A $ stands for a test's name, and a % for a word that says it failed.
+const failing_starts: List<Text> = [
+  "$: %", "$ - %", "$ ... %", "$ | %", "$\t%", "$ — %", "$ [%]", "$ %", "% $", "[%] $", "%: $",
+]
+
+// A % stands for a message.
+const message_ends: List<Text> = [" - %", ": %", " | %", "\t%", " (%)", ", %", " ... %"]
+
+const misleading_messages: List<Text> = [
+  "expected 200 OK", "status: ok", "state - pending", "order still PENDING", "expected PASSED",
+  "3 were SKIPPED today", "got: success", "timeout",
+]
+
+// The list itself, unless its second line is read as a failure or is unread.
+fn unnoticed(list: Str) -> Str {
+  found = read(list)
+  if found.results[1..].count(one => one.status == :failed) + found.unread.size == 1 {
+    ""
+  } else {
+    list
+  }
+}
+
+test "a line that says its test failed is a failure or is unread, whatever its name and message" {
+  set_time_limit(120s)
+  name = each("pays", "OK button closes", "shows the SKIP button", "pass through", "cart: pays")
+  word = each("failed", "Failed", "FAILED", "error", "fail", "not ok")
+  for start in failing_starts {
+    // Nothing sets these apart from a name, as in "shows an error, then retries: ok".
+    if start == "$ %" and word is "error" | "fail" { continue }
+    for end in message_ends {
+      for message in misleading_messages {
+        line = start.replace("$", name).replace("%", word) + end.replace("%", message)
+        expect unnoticed("PASS a\n{line}") == ""
+      }
+    }
+  }
+}
+
+test "nor is it taken for the reason for a skip above it" {
+  start = each("b: failed", "b - error", "b ... failed", "b | Failed")
+  for end in message_ends {
+    for message in misleading_messages {
+      expect unnoticed("SKIP a\n  {start}{end.replace("%", message)}") == ""
+    }
+  }
+}
+
+test "a word for a failure in a name changes no pass or skip" {
+  name = each(
+    "failed login is logged",
+    "error page loads",
+    "retries a failed upload",
+    "shows an error",
+    "auth: logs failed logins",
+    "handles 404, error, and timeout",
+    "error page (mobile)",
+    "error::tests::failed",
+    "src/lib.rs - error::Error (line 9)",
+    "test_a.py::test_log[x=ERROR]",
+  )
+  for form in ["$ ... ok", "$: passed", "$: ok", "$ PASSED [ 5%]", "PASS $", "ok 1 - $", "✓ $"] {
+    expect read(form.replace("$", name)) == Reading { results: [Result(name, :passed)] }
+  }
+
+  for form in ["$ ... ignored", "$: skipped", "$ SKIPPED"] {
+    expect read(form.replace("$", name)) == Reading { results: [Result(name, :skipped)] }
+  }
+}
+
+test "nor does one after a plainer status" {
+  line = each(
+    "OK retries a failed upload",
+    "pass shows an error",
+    "ok error page loads",
+    "shows an error OK",
+    "a SKIPPED (broken on Windows)",
+    "a XFAIL (known failure)",
+  )
+  expect read(line).unread.is_empty() and read(line).count(:failed) == 0
+}
