@@ -95,6 +95,10 @@ A test's attempts make one result. A skip isn't an attempt, so a test is skipped
 - **In a list, a failure that's indented under a passing or skipped test** is a result of its own. Under a failing test, a line such as `b ... FAILED` is part of the message, unless it starts as a test does, with `FAIL` or `not ok`. If that part isn't compared, being in a traceback or beside pytest's `E` lines, it's also listed as not understood.
 - **Under a failure, an indented line that starts with OK, SUCCESS, PENDING, DISABLED, BLOCKED, IGNORED or UNTESTED** is part of the message, which ends at the next test. A lowercase `ok` line is a test, and so is `[OK] b`.
 - **These aren't understood either:** a line that looks like a pass or a skip but may have another status, such as `OK button closes: failed` or `pays SKIPPED (gateway not OK)`, and any text outside a JUnit report's tags.
+- **A line that may say that its test failed never counts as a pass or a skip without being listed,** wherever it stands in its list. That must always hold, apart from the limits at the top. The words for a failure are fail, failed, failure, error, broken, "not ok" and "not passed", in any case, and a cross. Such a line has one of them:
+  - next to a colon, a dash, an arrow, three dots, a bar or a tab, as in `pays: failed - expected 200 OK`. The end of a name doesn't count, so `shows an error: ok` is a pass.
+  - in capitals or in square brackets, as in `pays FAILED, status: ok`.
+  - as its first word, or "failed" further on, where a message may follow, as in `Failed pays | expected 200 OK` or `pays failed: pending`. So `failed login is logged ... ok` and `error page loads: passed` are passes, but `failed login: shows a hint ... ok` is listed.
 - **A failure has no message** if all that's compared of it is "Failed", "Failure", "Error" or "Test failed", in any case. That includes a block's one compared `error` or `message` entry, and the word with a colon after it, which is how a JUnit `type` alone is read. A test's `<system-out>` is never compared.
 
 **A limit:** no failure is looked for in a comment, a block, a stack frame, a quoted cell or an ignored column. A name with ERROR in it, as in `logs ERROR lines ... ok`, makes a failure unless the status comes first.

@@ -1,6 +1,7 @@
 // Finds the status and the name on one line of a plain list.
 import ../rules/masks
 import ../rules/results { Status }
+import ./failure_words
 import ./reading
 
 const brackets = ascii_set("[]():")
@@ -20,24 +21,52 @@ pub data Heading { status: Status, name: Str, message: Str? = none, is_tap: Bool
 // status inside a line, and a line that may have another status isn't taken for a pass or a skip.
 pub fn heading_of(whole_line: Str) -> Heading? {
   line = whole_line.trim_prefix("--- ").trim()
-  heading = try (tap_heading(line)
-    else status_first(line)
-    else status_inside(line, :failed)
-    else status_last(without_progress(line))
-    else lowercase_first(line)
-    else status_inside(line, :skipped))
-
+  heading = try likeliest_heading(line)
   if heading.name.is_blank() { return none }
   if heading.status == :failed { return heading }
-  if hints_at_failure(line, heading.name) { return none }
+  if hints_at_failure(line, heading.name) or may_hide_failure(line, heading) { return none }
   if statuses_after_name(line).any(status => status != heading.status) { return none }
   heading
 }
 
+fn likeliest_heading(line: Str) -> Heading? {
+  tap_heading(line)
+    else status_first(line)
+    else status_inside(line, :failed)
+    else status_last(without_progress(line))
+    else lowercase_first(line)
+    else status_inside(line, :skipped)
+}
+
 // Whether a line, if it stood alone, would be read as a failure or left unread as a possible one.
 pub fn may_be_failure(line: Str) -> Bool {
-  heading = heading_of(line) else return hints_at_failure(line, line)
-  heading.status == :failed
+  if heading_of(line) is some(heading) { return heading.status == :failed }
+  if hints_at_failure(line, line) { return true }
+  doubted = likeliest_heading(line) else return failure_words.one_is_set_apart(line)
+  may_hide_failure(line, doubted)
+}
+
+// Whether the status that was found may be just a word in a failure's name or message.
+fn may_hide_failure(line: Str, heading: Heading) -> Bool {
+  if surely_starts_with_status(line) { return false }
+  if failure_words.one_stands_out(line) { return true }
+  starts_with_status = not line.starts_with(heading.name)
+  if not starts_with_status and ends_in_plain_status(without_progress(line)) {
+    failure_words.one_is_in_name(heading.name)
+  } else {
+    failure_words.one_is_in_line(line, starts_with_status)
+  }
+}
+
+// Whether it ends as few messages do. "pays: ok" and "pays PASSED" are plain, but not "got 200 OK",
+// "pays NOT PASSED", "pays (status: ok)" or "pays failed: pending".
+fn ends_in_plain_status(line: Str) -> Bool {
+  [.., before, word] = line.words().list() else return false
+  if status_last(line) is none or word.has(')') != word.has('(') { return false }
+  start = line.trim_suffix(word)
+  if before.ends_with("...") or start.ends_with("\t") { return true }
+  if not everyday_words.has(word.upper_ascii()) { return not before.equals_no_case_ascii("not") }
+  is_set_apart(start.trim_end()) and not failure_words.starts_or_ends_in_failed(start)
 }
 
 fn hints_at_failure(line: Str, name: Str) -> Bool {
@@ -145,9 +174,12 @@ fn status_inside(line: Str, status: Status) -> Heading? {
 fn status_last(line: Str) -> Heading? {
   word = try line.words().list().last()
   start = line.trim_suffix(word).trim_end()
-  is_set_apart = start.ends_with("...") or start.ends_with(":") or start.ends_with(" -")
-  status = try if is_set_apart { status_of(word) } else { loud_status(word) }
+  status = try if is_set_apart(start) { status_of(word) } else { loud_status(word) }
   Heading { status, name: start.trim_end_chars(punctuation), message: "" }
+}
+
+fn is_set_apart(start: Str) -> Bool {
+  start.ends_with("...") or start.ends_with(":") or start.ends_with(" -")
 }
 
 // "pass name". Only the short words count, since "Failed to connect" is a stray message.

@@ -362,7 +362,9 @@ test "a word for a failure in a name changes no pass or skip" {
     "src/lib.rs - error::Error (line 9)",
     "test_a.py::test_log[x=ERROR]",
   )
-  for form in ["$ ... ok", "$: passed", "$: ok", "$ PASSED [ 5%]", "PASS $", "ok 1 - $", "✓ $"] {
+  for form in [
+    "$ ... ok", "$: passed", "$ - passed", "$ PASSED [ 5%]", "PASS $", "ok 1 - $", "✓ $",
+  ] {
     expect read(form.replace("$", name)) == Reading { results: [Result(name, :passed)] }
   }
 
@@ -377,8 +379,23 @@ test "nor does one after a plainer status" {
     "pass shows an error",
     "ok error page loads",
     "shows an error OK",
+    "shows an error: ok",
+    "error page loads - ok",
+    "success page shows an error ... ok",
     "a SKIPPED (broken on Windows)",
     "a XFAIL (known failure)",
   )
   expect read(line).unread.is_empty() and read(line).count(:failed) == 0
+}
+
+test "a message may be just a word such as pending, and a pass may be denied" {
+  line = each(
+    "pays failed: pending",
+    "Failed pays - ok",
+    "Failed pays | OK",
+    "pays: NOT OK",
+    "pays NOT PASSED",
+    "pays:failed, expected 200 OK",
+  )
+  expect read(line) == Reading { unread: [Unread { line: 1, text: line }] }
 }
