@@ -1,6 +1,6 @@
 // Lists whose lines could be taken for something else.
-import test_tabs { css }
-import ./page_helpers { counts, open_with, outcome }
+import test_tabs { css, open_tab }
+import ./page_helpers { counts, drop_on, open_with, outcome }
 
 with test_tabs
 
@@ -24,4 +24,47 @@ test "a pass may still have a word for a failure in its name" {
   run = "failed login is logged ... ok\nerror page loads: passed\nPASS payment: failed"
   tab = open_with(run, run)
   expect counts(tab) == ["Passing 3"] and outcome(tab) == "Approved"
+}
+
+test "a failure that's alone in its file is no table's row" {
+  name = "shows loading, success, and empty states"
+  tab = open_with("{name} ... ok", "{name} ... FAILED")
+  expect counts(tab) == ["New failure 1"] and outcome(tab) == "Not approved yet"
+}
+
+test "nor is one in a second file" {
+  set_time_limit(120s)
+  line = each(
+    "ERROR pays | state not in (new, ok, done)",
+    "test_api.py::test_state FAILED - assert state in (new, ok, done)",
+    "pays FAILED | pending",
+  )
+  tab = open_tab("/")
+  tab.click("Paste your runs")
+  tab.type("Last release's results", "PASS a")
+  drop_on(tab, "candidate", [("1.txt", "PASS a"), ("2.txt", line)])
+  tab.click("Compare")
+  expect counts(tab) == ["New failure 1", "Passing 1"] and outcome(tab) == "Not approved yet"
+}
+
+test "a list's first line doesn't spoil the rest" {
+  set_time_limit(120s)
+  (candidate, wanted) = each(
+    ("SKIP export | disabled\nPASS a\nFAIL b | x", "New failure 1, Skipped 1, Passing 1"),
+    ("PASS handles 404, error, and timeout\nPASS a", "Added 1, Passing 1"),
+    ("FAIL form shows id, name, status, and date\nPASS a", "New failure 1, Passing 1"),
+    ("<Button /> renders ... ok\na ... ok", "Added 1, Passing 1"),
+  )
+  tab = open_with("PASS a", candidate)
+  expect counts(tab).join(", ") == wanted and tab.count(css(".unread li")) == 0
+}
+
+test "tables with no titles are still read" {
+  separator = each(",", " | ")
+  tab = open_with(
+    "a,passed\nb,passed".replace(",", separator),
+    "a,passed\nb,failed,boom".replace(",", separator),
+  )
+  expect counts(tab) == ["New failure 1", "Passing 1"] and tab.count(css(".unread li")) == 0
+  expect tab.texts(css(".group h3")) == ["boom"]
 }
