@@ -421,3 +421,81 @@ test "nor does any other way of saying that a test didn't run" {
   expect rows_of(read("FAIL a").results, read(report).results).map(row => row.category)
     == [:skipped]
 }
+
+// Lines of a list, most of which have the look of a row, of titles or of XML.
+table Lookalike | text: Str {
+  plain_pass    | "a ... ok"
+  plain_failure | "FAIL b\n  got new, ok"
+  commas        | "shows loading, success, and empty states ... FAILED"
+  commas_pass   | "shows loading, success, and empty states ... ok"
+  commas_error  | "handles 404, error, and timeout ... FAILED"
+  commas_first  | "PASS handles 404, error, and timeout"
+  commas_lead   | "ok, then cancel ... FAILED"
+  semicolons    | "✕ saves; ok; closes"
+  parameters    | "test_a[1,ok,2] FAILED"
+  in_message    | "ERROR pays | state not in (new, ok, done)"
+  after_bar     | "pays FAILED | pending"
+  after_tab     | "pays FAILED\tok"
+  skip_reason   | "SKIP export | disabled"
+  same_status   | "ERROR ships | failed"
+  quoted        | "FAIL c | \"never closed"
+  titles        | "FAIL form shows id, name, status, and date"
+  titles_last   | "form shows id, name, status, and date ... FAILED"
+  tag           | "<Button /> renders ... ok"
+  tags          | "<Menu> opens FAILED - expected <ul>"
+  unread_commas | "shows loading, success, and empty states: failed - timeout"
+  unread_bar    | "pays: failed | pending"
+  unread_first  | "Failed pays | pending"
+}
+
+test "a list's lines are read alike wherever they stand" (first: Lookalike, rest: [Lookalike]) {
+  text = ([first].list() + rest).map(line => line.text).join("\n")
+  (found, below_another) = (read("\n{text}"), read("first ... ok\n{text}"))
+  expect found.results == below_another.results[1..] and found.unread == below_another.unread
+}
+
+test "among rows too, a first line that says it failed is a failure or is unread" (rows: Few) {
+  (line, row) = each(
+    (Lookalike.commas, "a, ok"),
+    (:parameters, "a,ok"),
+    (:after_bar, "a | ok"),
+    (:unread_bar, "a | ok"),
+  )
+  found = read(line.text + "\n{row}".repeat(rows))
+  expect found.results.first()?.status == :failed or found.unread.first()?.line == 1
+}
+
+// Rows that a list could read in some way too. A ~ parts the cells.
+table TableRow | text: Str                        | status: Status | message: Str {
+  pass         | "a~passed"                       | :passed        | ""
+  loud_pass    | "shows an error~PASS"            | :passed        | ""
+  error_name   | "error page loads~passed"        | :passed        | ""
+  skip         | "a~skipped~broken on CI"         | :skipped       | "broken on CI"
+  failure      | "a~failed~boom"                  | :failed        | "boom"
+  loud_failure | "cart: pays~FAILED"              | :failed        | ""
+  ends_in_ok   | "a~failed~expected 200 OK"       | :failed        | "expected 200 OK"
+  has_error    | "a~failed~db ERROR: no table"    | :failed        | "db ERROR: no table"
+  two_lines    | "a~FAIL~\"boom\n  FAIL b\n  c\"" | :failed        | "boom\n  FAIL b\n  c"
+}
+
+test "and a table's rows are, with or without titles" (first: TableRow, rest: [TableRow]) {
+  rows = [first].list() + rest
+  titles = each("", "name~status~message\n", "TEST~STATUS~ERROR\n")
+  text = titles + rows.map(row => row.text).join("\n")
+  found = read(text.replace("~", each(",", "\t", " | ", ";")))
+  expect found.unread.is_empty()
+  expect found.results.map(one => (one.id.name[..], one.status, one.message().text[..]))
+    == rows.map(row => (row.text.cut('~').0, row.status, row.message))
+}
+
+test "a report is XML whatever it has on its first line, even if it's damaged or has no tests" {
+  found = read(
+    each(
+      "<testsuite><testcase name='a'><system-out>status: ok",
+      "<testsuite\n  name='a'>\nPASS a",
+      "<?xml version='1.0'?>\n<run>\nPASS a\n</run>",
+      "<run>the order is PENDING now</run>",
+    )
+  )
+  expect found.results.is_empty()
+}
