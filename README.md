@@ -80,6 +80,9 @@ A test's attempts make one result. A skip isn't an attempt, so a test is skipped
 
 ## How a run is read
 
+- **A file is XML** if it starts with `<`, and has `<testsuite` or `<testcase` in it, or a first line that ends in `>` and can't be a list's failure. So `<Button /> renders ... ok` starts a list.
+- **A file may be a table** if its first line has titles for a name and a status, or a status in one of its first two cells. Plain titles settle it, and any other file is a list.
+- **Where a file could be either, it's a list if more of its lines fit only a list than fit only a table.** A row fits only a list if it has a status of a list's in its first cell, or after a comma and a space, or if it passes or skips what may be a list's failure. So `SKIP export | disabled` is a list and `a | passed` a table. **The limit** is that the minority is misread. A table of just `SKIP link | failed` is a list's skip, though not if it has commas with no spaces, and `pays FAILED | pending` among as many rows such as `a | passed` is a table's skip. That's also listed as not understood only if it's the first row.
 - **A JUnit test's name** is its enclosing suites, outermost first, then its class name, then its own, joined by " > ". That leaves out an empty part, a part equal to the next, and a suite that's just the class name with a dash and digits after it. The `<testsuites>` around a report isn't a suite.
 - **A JUnit test's status** is the worst that its tags, its `status` and its `result` give. An unknown word there is a skip.
 - **`<flakyFailure>`, `<flakyError>`, `<rerunFailure>` and `<rerunError>`** are each a further failed attempt, read as a `<failure>` is, but without any `<system-out>` or `<system-err>` in it. They come after the test's own failure, or before its pass. One outside any test isn't understood.
@@ -151,7 +154,7 @@ The owner has accepted these choices.
 The rules in these tables are proved, in site/src/, for any text, any two lists of results and any decisions. None rests on a check at run time. Three gaps apply to them all:
 
 - **Each step is proved by itself.** That the page hands each step's answer to the next, and then shows and saves it, is only tested. So is that it never panics.
-- **A failure that's misread escapes the later rules.** Choosing a file's format, reading a table, and reading a line's name, status and message are only tested. A list's first line can make it pass for a table, and turn a failure into a pass (REVIEWS.md).
+- **A failure that's misread escapes the later rules.** Choosing a file's format, reading a table, and reading a line's name, status and message are only tested.
 - **"The same kind of error" is whatever the masks make of two messages.** Masking, leaving out stacks, and finding error names such as TypeError are only tested.
 
 Namesakes are tests that share a name, and are told apart by number, as in `a (#2)`. A rule that follows a test into later runs follows that name and number, which another namesake may have taken. "The same runs" are those with the same SHA-256 of their texts, and working that out is only tested.

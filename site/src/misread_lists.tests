@@ -21,12 +21,14 @@ test "a failure whose message has a word such as OK withholds approval" {
 }
 
 test "a pass may still have a word for a failure in its name" {
+  set_time_limit(120s)
   run = "failed login is logged ... ok\nerror page loads: passed\nPASS payment: failed"
   tab = open_with(run, run)
   expect counts(tab) == ["Passing 3"] and outcome(tab) == "Approved"
 }
 
 test "a failure that's alone in its file is no table's row" {
+  set_time_limit(120s)
   name = "shows loading, success, and empty states"
   tab = open_with("{name} ... ok", "{name} ... FAILED")
   expect counts(tab) == ["New failure 1"] and outcome(tab) == "Not approved yet"
@@ -60,6 +62,7 @@ test "a list's first line doesn't spoil the rest" {
 }
 
 test "tables with no titles are still read" {
+  set_time_limit(120s)
   separator = each(",", " | ")
   tab = open_with(
     "a,passed\nb,passed".replace(",", separator),

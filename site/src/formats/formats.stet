@@ -2,6 +2,7 @@
 import csv
 import scan
 import ../rules/results
+import ./headings
 import ./junit
 import ./plain_list
 import ./reading { Reading, Unread }
@@ -24,9 +25,18 @@ pub fn read(pasted: Str) -> Reading {
 }
 
 fn read_clean(text: Str) -> Reading {
-  if text.trim_start().starts_with("<") { return junit.read(text) }
+  if is_xml(text) { return junit.read(text) }
   if spreadsheet.layout_of(text) is some(layout) { return spreadsheet.read(text, layout) }
   plain_list.read(text)
+}
+
+// A test's name may start with a tag too, as in "<Button /> renders ... ok".
+fn is_xml(text: Str) -> Bool {
+  first_line = text.trim_start().cut('\n').0.trim()
+  if not first_line.starts_with("<") { return false }
+  text.contains("<testsuite")
+    or text.contains("<testcase")
+    or (first_line.ends_with(">") and not headings.may_be_failure(first_line))
 }
 
 fn damaged(line: Int, why: Str) -> Reading { Reading { unread: [Unread { line, text: why }] } }

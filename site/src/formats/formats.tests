@@ -499,3 +499,8 @@ test "a report is XML whatever it has on its first line, even if it's damaged or
   )
   expect found.results.is_empty()
 }
+
+test "a CSV row's failure isn't lost for a name that starts as a list's pass or skip does" {
+  name = each("SKIP link", "PASS rate", "OK button", "pass through")
+  expect read("{name}{each(",", ";")}failed").results == [results.Result(name, :failed)]
+}

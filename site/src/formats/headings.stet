@@ -99,7 +99,7 @@ fn statuses_after_dots(line: Str) -> List<Status> {
 
 fn first_word(text: Str) -> Str { text.words_n(2).first() else "" }
 
-pub fn is_plainly_test(line: Str) -> Bool {
+fn is_plainly_test(line: Str) -> Bool {
   word = line.trim_prefix("--- ").words_n(2).first() else return false
   tap_heading(line) is not none or (loud_status(word) is not none and not word.contains("ERROR"))
 }

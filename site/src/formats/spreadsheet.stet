@@ -3,6 +3,7 @@ import csv
 import ../rules/messages { Message }
 import ../rules/results { Result, Status, Target }
 import ./headings
+import ./plain_list
 import ./reading { Column, Reading, Unread }
 
 const separators: List<csv.Separator> = ['\t', ',', ';', '|']
@@ -28,25 +29,89 @@ pub type Layout {
 }
 
 // Returns none unless the first line is a header, or has a status in one of its first two cells.
+// Even then, it's a list if more of its lines fit only a list than fit only the table.
 pub fn layout_of(text: Str) -> Layout? {
   first_line = try text.lines().first_where(line => not line.is_blank())
   for separator in separators {
     cells = cells_of(first_line, separator)
     if cells.size < 2 { continue }
-    if named_layout(titles_in(first_line, separator), separator) is some(layout) { return layout }
-    status =
-      cells[..2].find_last_where(cell => reading.status_named(cell) is not none) else continue
-
-    // "FAIL a | blocked" is a list's failure, whose message happens to be a status.
-    if status == 1 and is_failure_line(cells[0]) { continue }
-    return Layout { separator, columns: 3, name: 1 - status, status, messages: [2] }
+    layout = named_layout(titles_in(first_line, separator), separator)
+      else untitled_layout(cells, separator)
+      else continue
+    is_header = not layout.titles.is_empty() and not has_list_status(first_line, separator)
+    if is_header or layout.lead_of_list(text) <= 0 { return layout }
   }
 
   none
 }
 
-fn is_failure_line(cell: Str) -> Bool {
-  headings.is_plainly_test(cell) and headings.heading_of(cell)?.status == :failed
+fn untitled_layout(cells: [Text], separator: csv.Separator) -> Layout? {
+  status = try cells[..2].find_last_where(cell => reading.status_named(cell) is not none)
+  Layout { separator, columns: 3, name: 1 - status, status, messages: [2] }
+}
+
+// How many more of the lines fit only a list than fit only this table.
+fn Layout.lead_of_list(self, text: Str) -> Int {
+  lines = text.lines()
+  unread_in_list = Set.of(plain_list.read(text).unread.filter_map(one => one.line))
+  var lead = 0
+  for at, (number, cells) in rows_in(text, @separator) {
+    (line, status) = (lines[number - 1], @result_in(cells)?.status)
+    if status is none and (at > 0 or @titles.is_empty()) {
+      if not unread_in_list.has(number) { lead += 1 }
+    } else if fits_only_list(line, @separator, status) {
+      lead += 1
+    } else if unread_in_list.has(number) {
+      lead -= 1
+    }
+  }
+
+  lead
+}
+
+// Each row that isn't blank, with the number of its first line. A list may have a quote that's
+// never closed, and then each line is a row.
+fn rows_in(text: Str, separator: csv.Separator) -> List<(Int, List<Text>)> {
+  var rows = List<(Int, List<Text>)>()
+  repaired = csv.repair(text, separator, leniency)
+  var reader = csv.reader(repaired, separator)
+  {
+    while reader.next() { rows.push((reader.line, reader.row)) }
+  } catch _ {
+    lines = text.lines()
+    rows = List.filled_by(lines.size, at => (at + 1, cells_of(lines[at], separator)))
+  }
+
+  rows.filter(((_, cells)) => not cells.all(cell => cell.is_blank()))
+}
+
+// A list can't see the failure in "SKIP link,failed", so that's left to the table.
+fn fits_only_list(row: Str, separator: csv.Separator, status: Status?) -> Bool {
+  is_plain_csv = separator is ',' | ';' and not is_sentence(row, separator)
+  if status == :failed and is_plain_csv and headings.heading_of(row)?.status != :failed {
+    return false
+  }
+
+  has_list_status(row, separator) or hides_failure(status, row)
+}
+
+fn is_sentence(line: Str, separator: csv.Separator) -> Bool {
+  separator is ',' | ';' and line.cut(separator).1?.starts_with(" ") == true
+}
+
+// Whether a cell is a list's line by itself, as "SKIP export" is in "SKIP export | disabled". A
+// bar or a tab ends a list's name, but one that's a sentence goes on past its commas.
+fn has_list_status(line: Str, separator: csv.Separator) -> Bool {
+  cells = cells_of(line, separator)
+  cells.first_items(if is_sentence(line, separator) { cells.size } else { 1 }).any(
+    cell => reading.status_named(cell) is none
+      and (headings.heading_of(cell) is not none or headings.may_be_failure(cell))
+  )
+}
+
+// Whether a row that passed or was skipped may be a list's failure.
+fn hides_failure(status: Status?, line: Str) -> Bool {
+  status is some(:passed | :skipped) and headings.may_be_failure(line.trim())
 }
 
 fn cells_of(line: Str, separator: csv.Separator) -> List<Text> {
@@ -109,8 +174,12 @@ pub fn read(text: Str, layout: Layout) -> Reading {
   while reader.next() {
     if reader.row.all(cell => cell.is_blank()) or replace(edit is_header, false) { continue }
     if layout.result_in(reader.row) is some(one) {
+      // With no titles, it was the first row that made this look like a table at all.
+      is_doubtful = layout.titles.is_empty()
+        and found.results.is_empty()
+        and hides_failure(one.status, layout.joined(reader.row))
       found.results.push(one)
-      if not layout.says_more(reader.row, one.status) { continue }
+      if not is_doubtful and not layout.says_more(reader.row, one.status) { continue }
     }
 
     found.unread.push(Unread { line: reader.line, text: layout.joined(reader.row) })
