@@ -34,6 +34,23 @@ def work_through(untimed):
     step("count", "", "Not approved yet")
     step("edit", "press('Edit runs')", "1 failed, 0 skipped, 1,999 passed")
 
+    # Each other way for a large text to reach the field.
+    step("swap", "press('Swap them')", "too large to show")
+    step("add rerun", "pressLabeled('Paste a rerun of the release')", "added to rerun 1")
+    step("drop on it", "drop('.run.release textarea', [logged(2000, false)])", "1 flaky")
+    step("choose", "pressLabeled('Edit part-0.xml')", "replace the whole run")
+    step("cancel", "press('Cancel')", "1 new failure is undecided")
+    step("decide", "press('Tolerated')", "1 test is tolerated")
+    step("next release", "press('Next release')", "1 failed, 0 skipped, 1,999 passed")
+
+    # A million short lines are as slow to lay out, though they're only 2 MB.
+    short_lines = r"""[`<testcase name="a"><system-out>${"x\n".repeat(1e6)}</system-out></testcase>`]"""
+    step("drop lines", f"drop('.run.candidate', {short_lines})", "1 result:")
+    step("remove", "all('.candidate .file .icon')[0].click()", "No results yet")
+    step("paste", """fill("Candidate's results", logged(2000, false))""", "2,000 passed")
+    step("compare", "press('Compare')", "Replace the comparison")
+    step("move on", "press('Replace')", "1 test is fixed")
+
 
 if __name__ == "__main__":
     main(work_through, REPORTS)
