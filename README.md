@@ -56,6 +56,7 @@ The rest:
 ## Files and reruns
 
 - **Open files replaces the whole run,** reruns too. The buttons under it add files or a rerun, opened or pasted. Pressing a file's name puts its text in the field, to edit.
+- **A text of over 5 MB (5,000,000 bytes) or 150,000 lines** isn't shown in the field, and can't be edited. The field says so, and still takes drops. The text is read and saved whole, and can be removed, or cleared if it was pasted. Drop or open so large a text, since the browser lays out a paste before the page hears of it, at about 2 MB a second.
 - **Files that are dropped on a rerun are added to it.** That's its heading, its buttons, its list, or the field while that shows one of its texts. A drop on Add files or Open a rerun is like choosing the files with that button, and so is one on the Paste another or Paste a rerun beside it, or between the two. If a rerun has gone by the time its files are read, they make a new one.
 - **Files that are dropped on a blank text take its place,** in the field or in a rerun's list. That's any pasted text with nothing in it, however it came to be blank, unless it's all that the run has. An empty file isn't one, and stays.
 - **Any other drop on a run replaces all of it.** A line under the field says what a drop there will do. That line and the file's name above count as the field. Files that are pasted count as dropped where the focus is.
@@ -228,7 +229,7 @@ The rest is only tested:
 
 A plain model of files, reruns, categories and the verdict is compared with the rules on generated runs. One test has the result lines of real runs of unittest, Rust's test harness and `go test`. The other lists, and all the JUnit reports and tables, are written by hand or generated.
 
-test/large_runs.py drives the built page with two runs of 10,000 tests, as JUnit, as nested lists with blocks and as tables, and with 500 messages of 4 KB, 10,000 blocking tests that are deleted, and 10,000 crashed suites. Pasting, comparing or editing those takes up to about five seconds, and each other step well under one. test/many_files.py drops 10,000 tests as 500 files, which is about as quick as one, and reruns them all. It also makes several drops at once, and a group with 10,000 other kinds of error. test/next_release.py moves on from a candidate of 500 files, and with 10,000 blocked tests that were renamed, in about two seconds a step. test/refused_storage.py opens the page in a browser that refuses it storage.
+test/large_runs.py drives the built page with two runs of 10,000 tests, as JUnit, as nested lists with blocks and as tables, and with 500 messages of 4 KB, 10,000 blocking tests that are deleted, and 10,000 crashed suites. Pasting, comparing or editing those takes up to about five seconds, and each other step well under one. test/many_files.py drops 10,000 tests as 500 files, which is about as quick as one, and reruns them all. It also makes several drops at once, and a group with 10,000 other kinds of error. test/next_release.py moves on from a candidate of 500 files, and with 10,000 blocked tests that were renamed, in about two seconds a step. test/large_reports.py gives it two JUnit reports of 57 MB, by each way that they can reach the field, and allows no step ten seconds. test/refused_storage.py opens the page in a browser that refuses it storage.
 
 ## The code
 

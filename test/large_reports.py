@@ -31,7 +31,8 @@ def work_through(untimed):
     step("drop", "drop('.run.candidate', [logged(2000, true)])", "1 failed, 0 skipped, 1,999 passed")
     step("compare", "press('Compare')", "Replace the comparison")
     step("replace", "press('Replace')", "1 new failure is undecided")
-    step("count", "", "Not approved yet")
+    step("count", "", "Passing 1,999")
+    step("verdict", "", "Not approved yet")
     step("edit", "press('Edit runs')", "1 failed, 0 skipped, 1,999 passed")
 
     # Each other way for a large text to reach the field.
@@ -47,7 +48,9 @@ def work_through(untimed):
     short_lines = r"""[`<testcase name="a"><system-out>${"x\n".repeat(1e6)}</system-out></testcase>`]"""
     step("drop lines", f"drop('.run.candidate', {short_lines})", "1 result:")
     step("remove", "all('.candidate .file .icon')[0].click()", "No results yet")
-    step("paste", """fill("Candidate's results", logged(2000, false))""", "2,000 passed")
+    step("paste", """fill("Candidate's results", logged(200, false))""", "200 passed")
+    step("clear", "press('Clear it')", "No results yet")
+    step("drop", "drop('.run.candidate', [logged(2000, false)])", "0 skipped, 2,000 passed")
     step("compare", "press('Compare')", "Replace the comparison")
     step("move on", "press('Replace')", "1 test is fixed")
 

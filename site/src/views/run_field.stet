@@ -9,6 +9,10 @@ import ./drop_part { DropPart }
 import ./file_list { FileList }
 import ./unread { UnreadList }
 
+// The browser takes seconds to lay out a field with more than this in it.
+const most_megabytes = 5
+const most_lines = 150_000
+
 pub view RunField(
   side: Side,
   starts_focused: Bool,
@@ -22,6 +26,7 @@ pub view RunField(
   // Swapping the runs, or removing a file, may leave no file where she chose one.
   live shown = if @run.file_at(@chosen) is none { Place {} } else { @chosen }
   live field_target = runs.field_target(@run.rounds, @shown)
+  live is_too_large = is_too_large_to_show(@run.rounds[@shown.round][@shown.file].text)
 
   fn show(place: Place) {
     @chosen = place
@@ -54,15 +59,37 @@ pub view RunField(
       if not runs.is_one_paste(@run.rounds) {
         <p class="editing">{runs.label_at(@run.rounds, @shown)}</p>
       }
-      // allow(old-index): the field writes as she types, and is replaced when its file moves.
-      <CodeField
-        key={@shown}
-        id="text-{side.name}"
-        aria-label={field_label(side, @run.rounds, @shown)}
-        placeholder="Paste results or drop files"
-        autofocus={starts_focused}
-        value={edit @run.rounds[@shown.round][@shown.file].text}
-      />
+      if @is_too_large {
+        <div id="text-{side.name}" tabindex="-1" class="too-large" autofocus={starts_focused}>
+          <p role="status">
+            <strong>"This text is too large to show or edit here. "</strong>
+            "It's over {most_megabytes} MB or {most_lines.with_commas()} lines, "
+            "and is still read whole."
+          </p>
+          // A file has a button that removes it, but a run that's one pasted text lists none.
+          if runs.is_one_paste(@run.rounds) {
+            <button
+              aria-label="Clear the {side.name}'s text"
+              on.click={
+                @run.remove(@shown)
+                show(Place {})
+              }
+            >
+              "Clear it"
+            </button>
+          }
+        </div>
+      } else {
+        // allow(old-index): the field writes as she types, and is replaced when its file moves.
+        <CodeField
+          key={@shown}
+          id="text-{side.name}"
+          aria-label={field_label(side, @run.rounds, @shown)}
+          placeholder="Paste results or drop files"
+          autofocus={starts_focused}
+          value={edit @run.rounds[@shown.round][@shown.file].text}
+        />
+      }
       <p class="drop-hint">{drop_hint(@field_target)}</p>
     </DropPart>
     <p class="found" role="status">{wording.totals(found)}</p>
@@ -94,6 +121,10 @@ pub view RunField(
       on.paste={show(@run.put(value, [RunFile {}]))}
     />
   </DropZone>
+}
+
+fn is_too_large_to_show(text: Str) -> Bool {
+  text.size > most_megabytes * 1_000_000 or text.lines().size > most_lines
 }
 
 fn field_label(side: Side, rounds: [Round], place: Place) -> Text {

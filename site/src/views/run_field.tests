@@ -111,3 +111,22 @@ test "a run's files and reruns fit a phone" {
   tab.click("Paste a rerun of the candidate")
   expect not tab.overflows_horizontally(css("html"))
 }
+
+test "the field's limits are those that it names" {
+  expect not is_too_large_to_show("x".repeat(5_000_000))
+    and is_too_large_to_show("x".repeat(5_000_001))
+  expect not is_too_large_to_show("x\n".repeat(150_000))
+    and is_too_large_to_show("x\n".repeat(150_001))
+}
+
+test "a text that's too large to show says so, is read to its end, and can be removed" {
+  set_time_limit(120s)
+  tab = open_tab("/")
+  tab.click("Paste your runs")
+  drop_on(tab, "candidate", [("big.txt", "PASS a{"\n".repeat(150_000)}PASS b")])
+  expect tab.count(css(".candidate textarea")) == 0
+  expect tab.has_text(css(".too-large"), "too large to show or edit")
+  expect tab.texts(css(".candidate .found")) == ["2 results: 0 failed, 0 skipped, 2 passed"]
+  tab.click("Remove big.txt")
+  expect tab.is_focused("Candidate's results") and tab.value("Candidate's results") == ""
+}
