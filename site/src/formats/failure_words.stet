@@ -8,6 +8,12 @@ const separators: List<Text> = ["...", ": ", " - ", "|", " – ", " — ", " -> 
 const word_ends = ascii_set(" ,;:=()[]<>\{}\"'`!?*")
 const stops = ascii_set(".,;!")
 
+// A quick look, which spares most lines the others.
+pub fn may_have_one(line: Str) -> Bool {
+  lowercase = line.lower_ascii()
+  ["fail", "error", "broken", "not ", "✗", "✘", "✕", "✖", "×"].any(part => lowercase.contains(part))
+}
+
 // "pays [failed] status: ok" or "pays FAILED, status: ok".
 pub fn one_stands_out(line: Str) -> Bool {
   line.words().list().any(word => {

@@ -504,3 +504,9 @@ test "a CSV row's failure isn't lost for a name that starts as a list's pass or 
   name = each("SKIP link", "PASS rate", "OK button", "pass through")
   expect read("{name}{each(",", ";")}failed").results == [results.Result(name, :failed)]
 }
+
+test "each word and sign for a failure is noticed before a message, and under a skip" {
+  word = each(spellings_of(:failed).split(',').list().map(one => Text(one)))
+  found = read("{each("", "SKIP a\n  ")}b: {word} - expected 200 OK")
+  expect found.count(:failed) + found.unread.size == 1
+}

@@ -40,6 +40,7 @@ fn likeliest_heading(line: Str) -> Heading? {
 
 // Whether a line, if it stood alone, would be read as a failure or left unread as a possible one.
 pub fn may_be_failure(line: Str) -> Bool {
+  if not failure_words.may_have_one(line) { return false }
   if heading_of(line) is some(heading) { return heading.status == :failed }
   if hints_at_failure(line, line) { return true }
   doubted = likeliest_heading(line) else return failure_words.one_is_set_apart(line)
@@ -48,7 +49,7 @@ pub fn may_be_failure(line: Str) -> Bool {
 
 // Whether the status that was found may be just a word in a failure's name or message.
 fn may_hide_failure(line: Str, heading: Heading) -> Bool {
-  if surely_starts_with_status(line) { return false }
+  if surely_starts_with_status(line) or not failure_words.may_have_one(line) { return false }
   if failure_words.one_stands_out(line) { return true }
   starts_with_status = not line.starts_with(heading.name)
   if not starts_with_status and ends_in_plain_status(without_progress(line)) {
