@@ -2,7 +2,7 @@
 import ./reading
 
 // Each of these may come between a name, a status and a message.
-const separators: List<Text> = ["...", ": ", " - ", "|", " – ", " — ", " -> ", " => "]
+const separators: List<Text> = ["...", ": ", " - ", "|", "–", "—", "…", "→", " -> ", " => "]
 
 // "test_error", "src/error.rs" and "error-page" are one word each.
 const word_ends = ascii_set(" ,;:=()[]<>\{}\"'`!?*")
@@ -84,7 +84,8 @@ fn parts_of(text: Str) -> List<List<Text>> {
 }
 
 fn split(text: Str) -> List<Text> {
-  var marked = text.lower_ascii().replace("not ok", "failed").replace("not passed", "failed")
+  spaced = text.lower_ascii().replace("\u{a0}", " ")
+  var marked = spaced.replace("not ok", "failed").replace("not passed", "failed")
   for separator in separators { marked = marked.replace(separator, "\t") }
   marked.split('\t').list().map(part => Text(part))
 }

@@ -423,29 +423,32 @@ test "nor does any other way of saying that a test didn't run" {
 }
 
 // Lines of a list, most of which have the look of a row, of titles or of XML.
-table Lookalike | text: Str {
-  plain_pass    | "a ... ok"
-  plain_failure | "FAIL b\n  got new, ok"
-  commas        | "shows loading, success, and empty states ... FAILED"
-  commas_pass   | "shows loading, success, and empty states ... ok"
-  commas_error  | "handles 404, error, and timeout ... FAILED"
-  commas_first  | "PASS handles 404, error, and timeout"
-  commas_lead   | "ok, then cancel ... FAILED"
-  semicolons    | "✕ saves; ok; closes"
-  parameters    | "test_a[1,ok,2] FAILED"
-  in_message    | "ERROR pays | state not in (new, ok, done)"
-  after_bar     | "pays FAILED | pending"
-  after_tab     | "pays FAILED\tok"
-  skip_reason   | "SKIP export | disabled"
-  same_status   | "ERROR ships | failed"
-  quoted        | "FAIL c | \"never closed"
-  titles        | "FAIL form shows id, name, status, and date"
-  titles_last   | "form shows id, name, status, and date ... FAILED"
-  tag           | "<Button /> renders ... ok"
-  tags          | "<Menu> opens FAILED - expected <ul>"
-  unread_commas | "shows loading, success, and empty states: failed - timeout"
-  unread_bar    | "pays: failed | pending"
-  unread_first  | "Failed pays | pending"
+table Lookalike   | text: Str {
+  plain_pass      | "a ... ok"
+  plain_failure   | "FAIL b\n  got new, ok"
+  commas          | "shows loading, success, and empty states ... FAILED"
+  commas_pass     | "shows loading, success, and empty states ... ok"
+  commas_error    | "handles 404, error, and timeout ... FAILED"
+  commas_first    | "PASS handles 404, error, and timeout"
+  commas_lead     | "ok, then cancel ... FAILED"
+  semicolons      | "✕ saves; ok; closes"
+  parameters      | "test_a[1,ok,2] FAILED"
+  in_message      | "ERROR pays | state not in (new, ok, done)"
+  after_bar       | "pays FAILED | pending"
+  after_tab       | "pays FAILED\tok"
+  skip_reason     | "SKIP export | disabled"
+  same_status     | "ERROR ships | failed"
+  quoted          | "FAIL c | \"never closed"
+  titles          | "FAIL form shows id, name, status, and date"
+  titles_last     | "form shows id, name, status, and date ... FAILED"
+  tag             | "<Button /> renders ... ok"
+  tags            | "<Menu> opens FAILED - expected <ul>"
+  unread_commas   | "shows loading, success, and empty states: failed - timeout"
+  unread_bar      | "pays: failed | pending"
+  unread_first    | "Failed pays | pending"
+  unread_sentence | "shows loading, success, and empty states: failed with a timeout"
+  unread_name     | "pays: error in setup | ok"
+  unread_verb     | "pays failed | pending"
 }
 
 test "a list's lines are read alike wherever they stand" (first: Lookalike, rest: [Lookalike]) {
@@ -510,3 +513,6 @@ test "each word and sign for a failure is noticed before a message, and under a 
   found = read("{each("", "SKIP a\n  ")}b: {word} - expected 200 OK")
   expect found.count(:failed) + found.unread.size == 1
 }
+
+expect read("login - error page loads,passed")
+  == Reading { results: [results.Result("login - error page loads", :passed)] }

@@ -307,7 +307,17 @@ const failing_starts: List<Text> = [
 ]
 
 // A % stands for a message.
-const message_ends: List<Text> = [" - %", ": %", " | %", "\t%", " (%)", ", %", " ... %"]
+const message_ends: List<Text> = [
+  " - %",
+  ": %",
+  " | %",
+  "\t%",
+  " (%)",
+  ", %",
+  " ... %",
+  "—%",
+  "\u{a0}- %",
+]
 
 const misleading_messages: List<Text> = [
   "expected 200 OK", "status: ok", "state - pending", "order still PENDING", "expected PASSED",

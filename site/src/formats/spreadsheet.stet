@@ -38,7 +38,7 @@ pub fn layout_of(text: Str) -> Layout? {
     layout = named_layout(titles_in(first_line, separator), separator)
       else untitled_layout(cells, separator)
       else continue
-    is_header = not layout.titles.is_empty() and not has_list_status(first_line, separator)
+    is_header = not layout.titles.is_empty() and not layout.has_list_status(first_line)
     if is_header or layout.lead_of_list(text) <= 0 { return layout }
   }
 
@@ -59,7 +59,7 @@ fn Layout.lead_of_list(self, text: Str) -> Int {
     (line, status) = (lines[number - 1], @result_in(cells)?.status)
     if status is none and (at > 0 or @titles.is_empty()) {
       if not unread_in_list.has(number) { lead += 1 }
-    } else if fits_only_list(line, @separator, status) {
+    } else if @fits_only_list(line, status) {
       lead += 1
     } else if unread_in_list.has(number) {
       lead -= 1
@@ -86,32 +86,42 @@ fn rows_in(text: Str, separator: csv.Separator) -> List<(Int, List<Text>)> {
 }
 
 // A list can't see the failure in "SKIP link,failed", so that's left to the table.
-fn fits_only_list(row: Str, separator: csv.Separator, status: Status?) -> Bool {
-  is_plain_csv = separator is ',' | ';' and not is_sentence(row, separator)
-  if status == :failed and is_plain_csv and headings.heading_of(row)?.status != :failed {
+fn Layout.fits_only_list(self, row: Str, status: Status?) -> Bool {
+  if status == :failed and @is_plain_csv(row) and headings.heading_of(row)?.status != :failed {
     return false
   }
 
-  has_list_status(row, separator) or hides_failure(status, row)
+  @has_list_status(row) or (status is some(:passed | :skipped) and @may_be_list_failure(row))
 }
 
-fn is_sentence(line: Str, separator: csv.Separator) -> Bool {
-  separator is ',' | ';' and line.cut(separator).1?.starts_with(" ") == true
+// Whether a cell is a list's line by itself, as "SKIP export" is in "SKIP export | disabled".
+fn Layout.has_list_status(self, line: Str) -> Bool {
+  @name_cells(line)
+    .any(cell => headings.heading_of(cell) is not none or headings.may_be_failure(cell))
 }
 
-// Whether a cell is a list's line by itself, as "SKIP export" is in "SKIP export | disabled". A
-// bar or a tab ends a list's name, but one that's a sentence goes on past its commas.
-fn has_list_status(line: Str, separator: csv.Separator) -> Bool {
-  cells = cells_of(line, separator)
-  cells.first_items(if is_sentence(line, separator) { cells.size } else { 1 }).any(
-    cell => reading.status_named(cell) is none
-      and (headings.heading_of(cell) is not none or headings.may_be_failure(cell))
-  )
+// A name is doubted beside its status, as it would be in a list's "pays failed: pending".
+fn Layout.may_be_list_failure(self, row: Str) -> Bool {
+  if headings.may_be_failure(row.trim()) { return true }
+  status = cells_of(row, @separator).get(@status) else ""
+  not @is_plain_csv(row)
+    and @name_cells(row).any(cell => headings.may_be_failure("{cell}: {status}"))
 }
 
-// Whether a row that passed or was skipped may be a list's failure.
-fn hides_failure(status: Status?, line: Str) -> Bool {
-  status is some(:passed | :skipped) and headings.may_be_failure(line.trim())
+// The cells that a list could have its name and status in. A bar or a tab ends a list's name, but
+// a sentence goes on past its commas.
+fn Layout.name_cells(self, line: Str) -> List<Text> {
+  cells = cells_of(line, @separator)
+  cells.first_items(if @is_sentence(line) { cells.size } else { 1 })
+    .filter(cell => reading.status_named(cell) is none)
+}
+
+fn Layout.is_sentence(self, line: Str) -> Bool {
+  @separator is ',' | ';' and line.cut(@separator).1?.starts_with(" ") == true
+}
+
+fn Layout.is_plain_csv(self, line: Str) -> Bool {
+  @separator is ',' | ';' and not @is_sentence(line)
 }
 
 fn cells_of(line: Str, separator: csv.Separator) -> List<Text> {
@@ -177,7 +187,8 @@ pub fn read(text: Str, layout: Layout) -> Reading {
       // With no titles, it was the first row that made this look like a table at all.
       is_doubtful = layout.titles.is_empty()
         and found.results.is_empty()
-        and hides_failure(one.status, layout.joined(reader.row))
+        and one.status != :failed
+        and layout.may_be_list_failure(layout.joined(reader.row))
       found.results.push(one)
       if not is_doubtful and not layout.says_more(reader.row, one.status) { continue }
     }
