@@ -7,19 +7,44 @@ The last release has failing tests, and so does today's candidate. This page pai
 
 ## Limits
 
-Each of these can end in Approved, and the owner has accepted it.
+Each of these can end in Approved. The owner has accepted the first five.
 
 - **Under a failure or a skip, an indented `b ... ok` is message text,** so b isn't counted.
 - **`FAIL cart: pays` is read as "cart", failing with "pays",** so it carries over with no decision, though it may be a test with no message.
-- **No failure is looked for in a comment, in the block of a passing or skipped test, or after PASS or SKIP.** `# of items ... FAILED` is a comment, a block's `not ok` is only output, and `PASS payment: failed` is a pass.
+- **No failure is looked for in a comment, in the block of a passing or skipped test, or after PASS or SKIP.** `# of items ... FAILED` is a comment, a block's `not ok` is only output, and `PASS payment: failed` is a pass. The same goes for a line that starts with a tick, `[OK]`, `OK:` or `ok 1`.
 - **A number after "status" isn't an error code.** `status #1045` and `status #2013` are masked alike, since only err, error, errno and code count.
 - **One wrong decision that an early version tolerated can survive,** if it was copied to a renamed test's former name and the new name's was changed before a later version opened. It can be taken back by hand.
+
+In reading a list:
+
+- **A failure that reads just as a name does is missed.** `pays failed with status: ok`, `OK button failed with a timeout` and `Error pays: pending` are passes or skips. So is one in words that the page doesn't know, as `pays: timed out - expected 200 OK` is. Indented under a skip, `b failed` and `b: failed with a timeout` are its reason.
+- **A file that could be a list or a table goes by most of its lines,** so a failure among the others can be misread. "How a run is read" has the rule.
+- **A name loses a leading minus, and a time in brackets at its end.** So `FAIL 1 is refused | x` carries over from `FAIL -1 is refused | x`, and `waits (30 s)` is the same test as `waits (5 s)`.
+- **A run that was cut short isn't noticed if the lost tests are new.** A plan such as `1..3` isn't checked. Nor is a JUnit suite's `tests="5" errors="3"`, if it shows any failure.
+
+In reading a table or a report:
+
+- **A name with commas and no quotes can turn a row's failure into a pass,** as in `shows loading, success, and empty states,failed,boom`.
+- **Two stray quotes swallow the rows between them,** failures included.
+- **With no titles, a second status goes unseen** after the first row, so `b,passed,failed` is a pass. With commas, it's unseen in the first row too.
+- **A cell that isn't an error counts as a message, so its failure carries over.** That's so for `N/A` or `-` under Error, a count under Errors, a description under Details, and a duration in the third column of a table with no titles.
+- **`<failure type="failure" message="Failed"/>` counts as having a message,** so it carries over too.
+- **A JUnit status that the page doesn't know, such as `timedOut`, is a skip,** which needs no decision if the test is new.
+
+In comparing and deciding:
+
+- **The masks hide some real differences.** `paid=2000`, the color `#111111` and the digits of `1.2345678e10` are masked as ids, and `2.3.0.0` and `localhost:27017` as addresses. All paths under `/tmp/` are alike. A line such as `at index(3)` or `at 10:42` is left out as a stack frame, whichever masks are on.
+- **A passing test can vanish behind a guess.** `PASS cart > pays by card` against `PASS cart > pays by cash` needs no confirmation.
+- **Names with the same words in another order can be paired crosswise,** as `converts EUR to USD` and `converts USD to EUR` can when their suite is renamed. If you confirm that guess, a new failure may be an old one.
+- **Deleting a failing namesake can look like a fix,** as `FAIL a | x` and `PASS a` do against two of `PASS a`.
+- **Deleting a blocked test can meet its block,** if a namesake passes, or the test that it was guessed to be a rename of.
+- **A tolerated test that's fixed and then breaks in the same way again is tolerated without asking,** until Next release.
 
 ## Using it
 
 It opens on an example. Press **Paste your runs** for your own.
 
-1. Paste or drop each run, in one file or many, as JUnit XML, as CSV or spreadsheet cells, or as a plain list (`PASS name`, `name ... FAILED`, `not ok 3 - name`) with messages indented below. Add any reruns below it. It doesn't read whole console logs.
+1. Paste or drop each run, in one file or many, as JUnit XML, as CSV or spreadsheet cells, or as a plain list (`PASS name`, `name ... FAILED`, `not ok 3 - name`) with messages indented below. Add any reruns below it. It doesn't read whole console logs, or other XML. A large NUnit report can freeze it for a minute, and gives no results.
 2. Under **Groups**, split or join the groups, and mark each blocking or tolerated, with a note if you like. A test's name opens its messages.
 3. Under **Renames**, confirm or reject the guesses, or pair a vanished test by hand. **Masks** chooses which details don't count as a difference.
 4. Copy or download the report.
@@ -77,13 +102,14 @@ A test's attempts make one result. A skip isn't an attempt, so a test is skipped
 - **A flaky test whose errors are all known carries over,** as an old failure does. Neither does if its name is shared, if one of the candidate's failed attempts has no message, or if an error is known only from attempts that had none. They're then counted under those reasons. Any other flaky test needs a decision, as a reason of its own.
 - **A test is grouped by its first error that isn't known,** or else by its first. Its group and the report show its other kinds, and say "failed 1 of 2 attempts" if it has several in the candidate. Its dialog has each attempt in both runs, with its file and message.
 - **A group names each of those other kinds above its tests,** with how many of them have it. In a joined group, that includes any that are grouped by it. The commonest comes first, and ties go by the text that's shown, character by character. After five, it says how many more there are.
-- **Tolerating covers the kinds of error that the test had then.** It lasts if some of them go. It lapses if any other comes, even a known one, or if the category changes. A place in a group that was made by hand lasts just as long.
+- **In the report, a joined group has only its first error as a title,** with "(and 1 more)". A group's note is shared too: the report gives its tests' notes as one, and typing in it gives each test all of them.
+- **Tolerating covers the kinds of error that the test had then.** It lasts if some of them go. It doesn't hold while any other is there, even a known one, or while the category differs. If the test goes back to how it was, and you haven't decided it since, it holds again. A place in a group that was made by hand lasts just as long.
 
 ## How a run is read
 
 - **A file is XML** if it starts with `<`, and has `<testsuite` or `<testcase` in it, or a first line that ends in `>` and can't be a list's failure. So `<Button /> renders ... ok` starts a list.
 - **A file may be a table** if its first line has titles for a name and a status, or a status in one of its first two cells. Plain titles settle it, and any other file is a list.
-- **Where a file could be either, it's a list if more of its lines fit only a list than fit only a table.** A row fits only a list if it has a status of a list's in its first cell, or after a comma and a space, or if it passes or skips what may be a list's failure. So `SKIP export | disabled` is a list and `a | passed` a table. **The limit** is that the minority is misread. A table of just `SKIP link | failed` is a list's skip, though not if it has commas with no spaces, and `pays FAILED | pending` among as many rows such as `a | passed` is a table's skip. That's also listed as not understood only if it's the first row.
+- **Where a file could be either, it's a list if more of its lines fit only a list than fit only a table.** A row fits only a list if its first cell, or one after a comma and a space, is a list's line by itself, or if it would pass or skip what may be a list's failure. So `SKIP export | disabled` is a list and `a | passed` a table. **The limit** is that the minority is misread. A table of just `SKIP link | failed` is a list's skip, though not if it has commas with no spaces, and `pays FAILED | pending` among as many rows such as `a | passed` is a table's skip. That's also listed as not understood only if it's the first row.
 - **A JUnit test's name** is its enclosing suites, outermost first, then its class name, then its own, joined by " > ". That leaves out an empty part, a part equal to the next, and a suite that's just the class name with a dash and digits after it. The `<testsuites>` around a report isn't a suite.
 - **A JUnit test's status** is the worst that its tags, its `status` and its `result` give. An unknown word there is a skip.
 - **`<flakyFailure>`, `<flakyError>`, `<rerunFailure>` and `<rerunError>`** are each a further failed attempt, read as a `<failure>` is, but without any `<system-out>` or `<system-err>` in it. They come after the test's own failure, or before its pass. One outside any test isn't understood.
@@ -91,7 +117,7 @@ A test's attempts make one result. A skip isn't an attempt, so a test is skipped
 - **A table's test** is named by its browser, platform, file, suite and class, in that order whatever the columns' order, and then its own name, joined by " > ". A title matches one of those five words once case, spaces, underscores, a leading "test" and a trailing "name" are set aside. Two columns that match one word both count, left first. An empty part, and a part equal to the next, are left out.
 - **A table's browser and platform** are what its columns for those two words hold. A blank cell, or a run with no such column, has none, and that differs from any that's given. If either differs between a guessed rename's two tests, it withholds approval until it's confirmed or rejected, whatever their statuses. One that was also failing is counted only under that reason.
 - **A table's message** is every column, in order, whose title contains message, error, exception, failure, reason or detail, in any case. The paste screen names the columns that it ignored. A cell with the separator in it needs quotes, unless it's a message in the last column.
-- **A table's status** is in the first column titled status, result or outcome. If another of those gives a different one, or the row has cells beyond the titles, it's read and also listed as not understood. Blank cells there count only in a failure's row.
+- **A table's status** is in the first column titled status, result or outcome. If another of those gives a different one, or the row has cells beyond the titles and the last column isn't a message, it's read and also listed as not understood. Blank cells there count only in a failure's row.
 - **In a list, an indented `ok` or `not ok` result** is inside the next such result that's indented less. Its name is that result's whole name, " > ", and its own. If none follows, it keeps its name. The enclosing line is a result too, and other kinds of line keep their names.
 - **An `ok` or `not ok` result is a skip** if it has `# SKIP`, `# skipped`, `# skipping` or `# TODO`, in any case. The hash needs a space before it, and one after it unless the word is in capitals. So `\# TODO`, `C# todo` and `#skip()` are part of a name.
 - **In a list, an indented block** from `---` to `...` belongs to the result above it, whatever its status. Its `duration_ms`, `location` and `stack` entries are no part of the kind of error, and its other entries are. A failing test's dialog shows them all.
@@ -112,11 +138,12 @@ A test's attempts make one result. A skip isn't an attempt, so a test is skipped
 A test that's marked blocking blocks whenever the candidate fails any attempt at it, skips it, or has it under neither of its names, until it's decided again.
 
 - **Tolerating a partly blocking group ends no block unless you're asked and agree.** That must always hold. Such a group says how many of its tests are blocking, and lists those first. Tolerated asks, saying how many blocks would end, and declining changes nothing. Nor does agreeing, if the group or its blocks have changed meanwhile, as in another tab. Any other decision takes one press.
-- **If no group shows the block,** as when a new test is skipped or deleted, it's listed under **Still blocking** and in the report, with its note and whether it's skipped or missing. It can be lifted there, and Undo puts it back. A test in neither run isn't a result, so it's in no category.
+- **If its test doesn't pass and no group shows the block,** as when a new test is skipped or deleted, it's listed under **Still blocking** and in the report, with its note and whether it's skipped or missing. It can be lifted there, and Undo puts it back. A test in neither run isn't a result, so it's in no category.
+- **While its test passes,** a block is shown nowhere, and can't be lifted. It blocks again, with its note, if a later candidate fails, skips or drops that test.
 - **Its names** are the two that it had when it was marked, even if that rename was only a guess. Rejecting the rename makes them two tests, each with a block. A later guess doesn't give it another name until that's confirmed.
 - **Deciding again** ends the block under both names, unless another test on the desk has the other one.
 - **A namesake goes by its number** in the candidate, as in `a (#2)`. If that one fails where its group doesn't show the block, it's listed too.
-- **A block that an earlier version saved** may be listed although its test was decided again, or passes under its other name. Lift it if so.
+- **A block that an earlier version saved** may be listed although its test was decided again, or passes under its other name. Lift it if so. One of the oldest can also be listed as missing because its test's name is now read differently, as with a table's browser. That test is then no longer blocking, so mark it again.
 
 **A limit:** if namesakes change places, or one goes, a passing one may take the blocking one's number. The block then counts as met. A group may also show the block on another namesake, and deciding about that one ends it.
 
@@ -125,7 +152,7 @@ A test that's marked blocking blocks whenever the candidate fails any attempt at
 A name is shared if either run has it more than once. For a renamed test, either of its names counts. Each namesake is a result of its own, and a failure is paired with a pass of its own name only if there's no other partner for either. Renamed namesakes are guessed in order, whatever their statuses. The runs can't say which is which, so the tester must.
 
 - An old failure with a shared name withholds approval until it's decided. That's a reason of its own in the verdict and the report, and its group says why. One that also has no message is counted only under that reason.
-- When either run's texts, files or reruns change, a tolerated decision carries over only if the name wasn't shared when it was made, and isn't now. Otherwise it holds for just the runs that it was made for. So a reload loses none, and nor does renaming a run or a file, or comparing the same runs again, even after others.
+- When either run's texts, files or reruns change, a tolerated decision carries over only if the name wasn't shared when it was made, and isn't now. Otherwise it holds for just the runs that it was made for. So a reload loses none, and nor does renaming a run or a file, or comparing the same runs again, even after others. But a test keeps only its latest decision and note, so deciding it for those others ends the earlier one.
 - A confirmed rename carries over just as a tolerated decision does. Otherwise it's a guess again, or its two tests are unpaired.
 
 **A limit:** where nothing that the page reads tells namesakes apart, one that's replaced by another can still look fixed.
@@ -134,8 +161,8 @@ A name is shared if either run has it more than once. For a renamed test, either
 
 Masking is a guess from a detail's shape. The **Masks** tab shows what it hid in your runs. It can hide a real difference, such as a wrong date, and a detail that it misses makes an old failure Changed.
 
-- **Timestamps** are masked whole, as in `2027-01-07 09:15`, `2027-01-07T09:15Z`, `07.01.2027 09:15:00` and `Fri Dec 18 09:15:02 UTC 2026`. A time without seconds needs a date before it, and a date with dots needs a time after it. Only English names of days and months are known. A zone's name has to be UTC or GMT, though the last form takes other common ones too.
-- **Ids** are UUIDs, hashes, long `0x` numbers, and numbers of four or more digits after `#`, `_`, "id" or "pid". A number whose preceding word is err, error, errno or code, in any case, isn't one. That includes `errorCode_1045`, and eight hex digits, as in `exit code C0000005`. A code after any other word, as in `status #1045`, is still hidden. A change in that is missed unless you switch the mask off.
+- **Timestamps** are masked whole, as in `2027-01-07 09:15`, `2027-01-07T09:15Z`, `07.01.2027 09:15:00` and `Fri Dec 18 09:15:02 UTC 2026`. A time without seconds needs a date before it, and a date with dots needs a time after it. Days and months are known only by their three-letter English names, so `Jan 8, 2027` is masked and `January 8, 2027` isn't. A zone's name has to be UTC or GMT, though the last form takes other common ones too.
+- **Ids** are UUIDs, hashes, long `0x` numbers, and numbers of four or more digits after `#`, `_` or `id=`. So are those after "id", "id:" or "pid" with a space on each side, as in `worker pid 4821`, but not in `pid 4821 exited`, `(pid 4821)` or `pid: 4821`. A number whose preceding word is err, error, errno or code, in any case, isn't one. That includes `errorCode_1045`, and eight hex digits, as in `exit code C0000005`. A code after any other word, as in `status #1045`, is still hidden. A change in that is missed unless you switch the mask off.
 - **Stack traces** of two shapes are left out, whichever masks are on: Python's tracebacks, and lines such as `at load (shop.js:4:7)`, even if they end in " {". A message that's only a stack counts as no message. Stacks of other shapes, such as Go's, Ruby's and a traceback on one line, are compared as text. A sentence that has just a frame's shape, as `at startup (db:5432)` does, is left out too.
 - **Of pytest's output,** only the lines marked `E` are compared. It's known by a `def`, a `>` line or a `.py:` beside them. A message on the test's own line, a JUnit attribute, another tag and another cell are still compared.
 
@@ -145,10 +172,10 @@ The owner has accepted these choices.
 
 - **What else withholds approval?** Besides an undecided new failure: an undecided changed failure, an undecided flaky test that doesn't carry over, an undecided test that ran before and is now skipped or missing, an unconfirmed rename of a test that was failing or flaky or whose browser or platform differs, a line or a file that wasn't understood and hasn't been dismissed, a saved review or runs that can't be read, or a candidate in which nothing ran. An old failure doesn't, unless it's marked blocking, or is undecided and has a shared name, or no message in one run or both, since nobody can then tell whether it's the same failure. Any other guessed rename is taken on trust.
 - **What's a different kind of error?** Any difference that's left once stack traces, spacing and masked details are taken out. So "got 404" and "got 500" differ, unless you mask all numbers.
-- **How long does a decision last?** It's kept for each test, and tolerating ends at Next release. A test that joins a tolerated group is undecided, and so is a tolerated one that has another kind of error or another category, or whose name is shared when a run changes. Only two runs are ever compared, so a test that one candidate adds and the next drops leaves no trace, unless it was marked blocking.
+- **How long does a decision last?** It's kept for each test, and tolerating ends at Next release. A test that joins a tolerated group is undecided. So is a tolerated one while it has another kind of error or another category, or one whose name is shared when a run changes. Only two runs are ever compared, so a test that one candidate adds and the next drops leaves no trace, unless it was marked blocking.
 - **How long does a dismissal last?** It holds just for the runs that it was made for. So a reload keeps it, as does renaming a run or a file, or comparing the same runs again, until Next release. The oldest don't record their runs, and have lapsed.
 - **Which name is a renamed test's decision for?** Blocking is for both of the names that it had when it was marked. Tolerating a failure is for the name that failed, so a later failure under the former name is undecided. Tolerating a skip is for that pair of names.
-- **What about decisions that an earlier version of the page saved?** Blocking ones are kept. A tolerated one is kept if it covers a test on the desk when this version first opens, unless it was made for other runs and may be a copy from a renamed test. The oldest don't record their runs, so those lapse if the name is shared.
+- **What about decisions that an earlier version of the page saved?** Blocking ones are kept, under the names that their tests had then. A tolerated one is kept if it covers a test on the desk when this version first opens, unless it was made for other runs and may be a copy from a renamed test. The oldest don't record their runs, so those lapse if the name is shared.
 
 ## The rules, and how they're checked
 
@@ -227,7 +254,7 @@ The rest is only tested:
 - whether a listed block is called skipped or missing, and its note
 - the report, two tabs at once and undo
 
-A plain model of files, reruns, categories and the verdict is compared with the rules on generated runs. One test has the result lines of real runs of unittest, Rust's test harness and `go test`. The other lists, and all the JUnit reports and tables, are written by hand or generated.
+A plain model of files, reruns, categories and the verdict is compared with the rules on generated runs. Lists are drawn from lines that look like rows, titles or XML, and must read the same wherever each stands. Each way to say that a test failed is tried with each of some messages that could hide it. One test has the result lines of real runs of unittest, Rust's test harness and `go test`. The other lists, and all the JUnit reports and tables, are written by hand or generated.
 
 test/large_runs.py drives the built page with two runs of 10,000 tests, as JUnit, as nested lists with blocks and as tables, and with 500 messages of 4 KB, 10,000 blocking tests that are deleted, and 10,000 crashed suites. Pasting, comparing or editing those takes up to about five seconds, and each other step well under one. test/many_files.py drops 10,000 tests as 500 files, which is about as quick as one, and reruns them all. It also makes several drops at once, and a group with 10,000 other kinds of error. test/next_release.py moves on from a candidate of 500 files, and with 10,000 blocked tests that were renamed, in about two seconds a step. test/large_reports.py gives it two JUnit reports of 57 MB, by each way that they can reach the field, and allows no step ten seconds. test/refused_storage.py opens the page in a browser that refuses it storage.
 
