@@ -31,7 +31,9 @@ pub fn one_stands_out(line: Str) -> Bool {
 pub fn one_is_in_name(name: Str) -> Bool {
   parts = parts_of(name)
   clauses = parts_of(name.replace(", ", "|"))
-  one_starts_a_part(parts) or one_ends_a_part(parts) or reads_as_failure(clauses[..clauses.size - 1])
+  one_starts_a_part(parts)
+    or one_ends_a_part(parts)
+    or reads_as_failure(clauses[..clauses.size - 1])
 }
 
 // The same for a line whose status may be any word in a message, as OK is in "expected 200 OK".
@@ -79,7 +81,9 @@ fn is_failure(word: Str) -> Bool { reading.status_named(word) == :failed }
 // The words of each part, in lowercase. There's always at least one part.
 fn parts_of(text: Str) -> List<List<Text>> {
   split(text.replace("::", "_")).map(
-    part => part.split_in(word_ends).map(word => Text(word.trim_end_chars(stops))).filter(word => not word.is_empty())
+    part => part.split_in(word_ends)
+      .map(word => Text(word.trim_end_chars(stops)))
+      .filter(word => not word.is_empty())
   )
 }
 
