@@ -71,3 +71,42 @@ test "tables with no titles are still read" {
   expect counts(tab) == ["New failure 1", "Passing 1"] and tab.count(css(".unread li")) == 0
   expect tab.texts(css(".group h3")) == ["boom"]
 }
+
+test "a pass or a skip is counted if its word for a failure can only be part of a name" {
+  (line, wanted) = each(
+    ("shows an error: ok", "Added 1"),
+    ("errors: shows a hint - passed", "Added 1"),
+    ("t.py::test_x SKIPPED (no printer)", "Skipped 1"),
+  )
+  tab = open_with("PASS a", "PASS a\n{line}")
+  expect counts(tab) == [wanted, "Passing 1"] and outcome(tab) == "Approved"
+}
+
+test "it's listed if the line can't settle that, though it may be honest" {
+  line = each(
+    "auth: error page loads ... ok",
+    "error handling: retries ... ok",
+    "t.py::test_x SKIPPED (known failure: bug 12)",
+  )
+  tab = open_with("PASS a", "PASS a\n{line}")
+  expect counts(tab) == ["Passing 1"] and outcome(tab) == "Not approved yet"
+  expect tab.texts(css(".unread li")) == ["Candidate, line 2: {line}"]
+}
+
+test "a file with as many rows as list's lines is a table, whose first row is doubted" {
+  tab = open_with("PASS a", "pays FAILED | pending\na | passed")
+  expect counts(tab) == ["Skipped 1", "Passing 1"] and outcome(tab) == "Not approved yet"
+  expect tab.texts(css(".unread li")) == ["Candidate, line 1: pays FAILED | pending"]
+}
+
+test "one with fewer rows is a list" {
+  tab = open_with("PASS a", "a | passed\npays FAILED | pending\nships FAILED | pending")
+  expect counts(tab) == ["New failure 2", "Vanished 1"] and outcome(tab) == "Not approved yet"
+  expect tab.texts(css(".unread li")) == ["Candidate, line 1: a | passed"]
+}
+
+test "with no titles, a message is the rest of its row" {
+  tab = open_with("PASS a", "a;passed\nb;failed;no; really")
+  expect counts(tab) == ["New failure 1", "Passing 1"] and outcome(tab) == "Not approved yet"
+  expect tab.texts(css(".group h3")) == ["no; really"] and tab.count(css(".unread li")) == 0
+}

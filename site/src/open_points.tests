@@ -47,6 +47,28 @@ test "nor if another tab takes a decision back, before she's asked or while she 
   }
 }
 
+test "once that tab has decided again, the notice goes and she can go on with what she pasted" {
+  first = open_with("PASS a", "FAIL a | x")
+  press(first, 1, "Tolerated")
+  wait(1s)
+  second = open_tab("/")
+  first.click("Next release")
+  first.type("Candidate's results", "FAIL a | x")
+  press(second, 1, "Tolerated")
+  wait(1s)
+  first.click("Compare")
+  first.click("Replace")
+  expect first.has_text(css(".open-points"), "The desk has changed since you began.")
+
+  press(second, 1, "Tolerated")
+  wait(1s)
+  expect first.count(css(".open-points")) == 0
+  expect first.value("Candidate's results") == "FAIL a | x"
+  first.click("Compare")
+  first.click("Replace")
+  expect counts(first) == ["Old failure 1"] and outcome(first) == "Approved"
+}
+
 table Desk | release: Str           | candidate: Str                                | reason: Str {
   changed  | "FAIL a | x"           | "FAIL a | y"                                  | "1 changed failure is undecided"
   flaky    | "PASS a"               | "<testcase name='a'><flakyError/></testcase>" | "1 flaky test is undecided"

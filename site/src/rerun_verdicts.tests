@@ -129,3 +129,19 @@ test "a rerun ends a dismissal" {
   add_rerun(tab, "PASS a")
   expect counts(tab) == ["Passing 1"] and outcome(tab) == "Not approved yet"
 }
+
+test "the dialog of a test that was flaky says so, and what it does now" {
+  (line, category, meaning) = each(
+    ("FAIL a | x", "New failure", "Fails every attempt, and didn't before"),
+    ("PASS a", "Passing", "Passes every attempt"),
+    ("SKIP a | no printer", "Skipped", "Is in the candidate, but wasn't run"),
+  )
+  tab = open_with("FAIL a | x\nPASS b", "{line}\nPASS b")
+  add_rerun(tab, "PASS a", side: "release")
+  tab.click("All results")
+  tab.click(css(".results .test-link", text: "a"))
+  expect tab.texts(css("dialog p.row > *")) == [category, meaning, "was flaky"]
+  for text in ["Why it was skipped", "no printer"] {
+    expect tab.has_text(css(".attempts.candidate"), text) == (category == "Skipped")
+  }
+}

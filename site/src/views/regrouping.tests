@@ -1,5 +1,5 @@
 import test_tabs { css, open_tab }
-import ../page_helpers { in_group, members, press, reasons }
+import ../page_helpers { in_group, members, open_with, outcome, press, reasons }
 
 with test_tabs
 
@@ -49,4 +49,28 @@ test "any two groups can be joined, and each test keeps its category" {
   tab.press("enter")
   expect tab.texts(css(in_group(1, ".tally > *"))) == ["New failure × 4", "Old failure × 1"]
   expect tab.count(css(".group")) == 8 and tab.count(css("dialog")) == 0
+}
+
+test "two tolerated groups stay so when they're joined, and the report has both notes" {
+  tab = open_with("PASS a\nPASS b", "FAIL a | timeout\nFAIL b | disk full")
+  for group in 1..=2 {
+    press(tab, group, "Tolerated")
+    tab.type(css(in_group(group, "input")), "bug {group}")
+  }
+
+  press(tab, 1, "Join…")
+  tab.type("Find", "zzz")
+  expect tab.is_visible("There's nothing to choose.")
+  tab.type("Find", "disk full")
+  tab.press("enter")
+  expect outcome(tab) == "Approved"
+  tab.click("Copy report")
+  copied = tab.copied() else panic("the report was copied")
+  expect copied.split_text("\n\n")[2].lines() == [
+    "2 tests are tolerated",
+    "- timeout (and 1 more)",
+    "  Why: bug 1; bug 2",
+    "  - a (new failure)",
+    "  - b (new failure)",
+  ]
 }

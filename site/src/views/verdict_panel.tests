@@ -1,5 +1,5 @@
 import test_tabs { css, open_tab }
-import ../page_helpers { open_with, press }
+import ../page_helpers { open_with, outcome, press }
 
 with test_tabs
 
@@ -72,4 +72,19 @@ test "a reason finds its group on a later page" {
   expect tab.count(css(".group")) == 6 and tab.is_focused(css("#group-25"))
   tab.click(css(".triage nav button", text: "1"))
   expect tab.is_focused(css("#group-0"))
+}
+
+test "the verdict names four tolerated groups, and leaves the rest to the report" {
+  tab = open_with(
+    "PASS a\nPASS b\nPASS c\nPASS d\nPASS e",
+    "FAIL a | red\nFAIL b | green\nFAIL c | blue\nFAIL d | black\nFAIL e | white",
+  )
+  for group in 1..=5 { press(tab, group, "Tolerated") }
+  expect outcome(tab) == "Approved"
+  expect tab.texts(css(".citation"))
+    == ["1 × red", "1 × green", "1 × blue", "1 × black", "and 1 more group, in the report"]
+  tab.click("Copy report")
+  copied = tab.copied() else panic("the report was copied")
+  expect copied.lines().filter(line => line.starts_with("- "))
+    == ["- red", "- green", "- blue", "- black", "- white"]
 }
