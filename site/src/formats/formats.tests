@@ -516,3 +516,9 @@ test "each word and sign for a failure is noticed before a message, and under a 
 
 expect read("login - error page loads,passed")
   == Reading { results: [results.Result("login - error page loads", :passed)] }
+
+test "a row that starts with a tab can be read, though its first word isn't ASCII" {
+  name = each("café error page", "✗")
+  expect read("a,passed\n\t{name},passed").results
+    == [results.Result("a", :passed), results.Result(name, :passed)]
+}

@@ -100,6 +100,9 @@ fn statuses_after_dots(line: Str) -> List<Status> {
 
 fn first_word(text: Str) -> Str { text.words_n(2).first() else "" }
 
+// A table's cell may start with a tab, and then its first word's size may end inside a character.
+fn after(word: Str, text: Str) -> Str { text[text.first_bytes(word.size).size..] }
+
 fn is_plainly_test(line: Str) -> Bool {
   word = line.trim_prefix("--- ").words_n(2).first() else return false
   tap_heading(line) is not none or (loud_status(word) is not none and not word.contains("ERROR"))
@@ -154,7 +157,7 @@ fn cut_at_directive(title: Str) -> (Str, Str)? {
 // "FAIL name" or "✓ name".
 fn status_first(line: Str) -> Heading? {
   word = try line.words_n(2).first()
-  Heading { status: try loud_status(word), name: line[word.size..].trim_start_chars(punctuation) }
+  Heading { status: try loud_status(word), name: after(word, line).trim_start_chars(punctuation) }
 }
 
 // "name FAILED message".
@@ -162,7 +165,7 @@ fn status_inside(line: Str, status: Status) -> Heading? {
   var rest = line
   while rest.words_n(2).first() is some(word) {
     name = line[..line.size - rest.size].trim_end_chars(punctuation)
-    rest = rest[word.size..].trim_start()
+    rest = after(word, rest).trim_start()
     if loud_status(word) == status {
       return Heading { status, name, message: without_progress(rest.trim_start_chars(punctuation)) }
     }
