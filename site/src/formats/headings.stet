@@ -1,7 +1,7 @@
 // Finds the status and the name on one line of a plain list.
 import ../rules/masks
 import ../rules/results { Status }
-import ./failure_words
+import ./failure_words { Shape }
 import ./reading
 
 const brackets = ascii_set("[]():")
@@ -24,9 +24,18 @@ pub fn heading_of(whole_line: Str) -> Heading? {
   heading = try likeliest_heading(line)
   if heading.name.is_blank() { return none }
   if heading.status == :failed { return heading }
-  if hints_at_failure(line, heading.name) or may_hide_failure(line, heading) { return none }
+  if may_say_it_failed(line, heading.name, heading) { return none }
   if statuses_after_name(line).any(status => status != heading.status) { return none }
   heading
+}
+
+// Whether a line, if it stood alone, would be read as a failure or left unread as a possible one.
+pub fn may_be_failure(line: Str) -> Bool {
+  if not failure_words.may_have_one(line) { return false }
+  if heading_of(line) is some(heading) { return heading.status == :failed }
+
+  // It isn't understood, so any of it may be the name.
+  may_say_it_failed(line, line, likeliest_heading(line))
 }
 
 fn likeliest_heading(line: Str) -> Heading? {
@@ -38,24 +47,31 @@ fn likeliest_heading(line: Str) -> Heading? {
     else status_inside(line, :skipped)
 }
 
-// Whether a line, if it stood alone, would be read as a failure or left unread as a possible one.
-pub fn may_be_failure(line: Str) -> Bool {
-  if not failure_words.may_have_one(line) { return false }
-  if heading_of(line) is some(heading) { return heading.status == :failed }
-  if hints_at_failure(line, line) { return true }
-  doubted = likeliest_heading(line) else return failure_words.one_is_set_apart(line)
-  may_hide_failure(line, doubted)
+// README.md's rule: a line that may say that its test failed never counts as a pass or a skip
+// without being listed. `name` leaves out a skip's reason, which may well have FAILED in it.
+fn may_say_it_failed(line: Str, name: Str, likeliest: Heading?) -> Bool {
+  failure_words.may_have_one(line)
+    and (has_failed_status(line, name)
+      or failure_words.one_may_be_status(line, shape_of(line, likeliest)))
 }
 
-// Whether the status that was found may be just a word in a failure's name or message.
-fn may_hide_failure(line: Str, heading: Heading) -> Bool {
-  if surely_starts_with_status(line) or not failure_words.may_have_one(line) { return false }
-  if failure_words.one_stands_out(line) { return true }
-  starts_with_status = not line.starts_with(heading.name)
-  if not starts_with_status and ends_in_plain_status(without_progress(line)) {
-    failure_words.one_is_in_name(heading.name)
+// Whether a failure is written just as a list gives one, whatever other status the line has.
+fn has_failed_status(line: Str, name: Str) -> Bool {
+  first_word(line).trim_chars(brackets).equals_no_case_ascii("fail")
+    or line == "not ok"
+    or statuses_after_dots(line).has(:failed)
+    or statuses_after_name(line).has(:failed)
+    or name.words().list().any(word => word.trim_chars(brackets) is "FAIL" | "FAILED")
+}
+
+fn shape_of(line: Str, likeliest: Heading?) -> Shape {
+  heading = likeliest else return :no_status
+  if surely_starts_with_status(line) { return :sure_status_first }
+  is_first = not line.starts_with(heading.name)
+  if not is_first and ends_in_plain_status(without_progress(line)) {
+    :plain_status_last(heading.name)
   } else {
-    failure_words.one_is_in_line(line, starts_with_status)
+    :doubtful_status(is_first)
   }
 }
 
@@ -67,15 +83,7 @@ fn ends_in_plain_status(line: Str) -> Bool {
   start = line.trim_suffix(word)
   if before.ends_with("...") or start.ends_with("\t") { return true }
   if not everyday_words.has(word.upper_ascii()) { return not before.equals_no_case_ascii("not") }
-  is_set_apart(start.trim_end()) and not failure_words.starts_or_ends_in_failed(start)
-}
-
-fn hints_at_failure(line: Str, name: Str) -> Bool {
-  first_word(line).trim_chars(brackets).equals_no_case_ascii("fail")
-    or line == "not ok"
-    or statuses_after_dots(line).has(:failed)
-    or statuses_after_name(line).has(:failed)
-    or name.words().list().any(word => word.trim_chars(brackets) is "FAIL" | "FAILED")
+  ends_in_dots_colon_or_dash(start.trim_end()) and not failure_words.starts_or_ends_in_failed(start)
 }
 
 // The statuses that a line may have, if it may start with its name.
@@ -178,11 +186,11 @@ fn status_inside(line: Str, status: Status) -> Heading? {
 fn status_last(line: Str) -> Heading? {
   word = try line.words().list().last()
   start = line.trim_suffix(word).trim_end()
-  status = try if is_set_apart(start) { status_of(word) } else { loud_status(word) }
+  status = try if ends_in_dots_colon_or_dash(start) { status_of(word) } else { loud_status(word) }
   Heading { status, name: start.trim_end_chars(punctuation), message: "" }
 }
 
-fn is_set_apart(start: Str) -> Bool {
+fn ends_in_dots_colon_or_dash(start: Str) -> Bool {
   start.ends_with("...") or start.ends_with(":") or start.ends_with(" -")
 }
 

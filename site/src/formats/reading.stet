@@ -23,11 +23,16 @@ pub fn joined_name(parts: [Text]) -> Text {
   kept.join(" > ")
 }
 
+pub const words_for_failure: List<Text> = [
+  "fail", "failed", "failure", "error", "broken", "✗", "✘", "✕", "✖", "×",
+]
+
 // An expected failure counts as skipped, since it certainly hasn't passed.
 pub fn status_named(word: Str) -> Status? {
-  match word.trim().lower_ascii() {
+  lowercase = word.trim().lower_ascii()
+  if words_for_failure.has(lowercase) { return :failed }
+  match lowercase {
     "pass" | "passed" | "ok" | "success" | "xpass" | "✓" | "✔" | "√" => :passed
-    "fail" | "failed" | "failure" | "error" | "broken" | "✗" | "✘" | "✕" | "✖" | "×" => :failed
     "skip" | "skipped" | "ignored" | "pending" | "disabled" | "xfail" | "○" => :skipped
     "not run" | "untested" | "blocked" => :skipped
     else => none
