@@ -2,7 +2,7 @@
 import csv
 import scan
 import ../rules/results
-import ./headings
+import ./choice
 import ./junit
 import ./plain_list
 import ./reading { Reading, Unread }
@@ -25,18 +25,14 @@ pub fn read(pasted: Str) -> Reading {
 }
 
 fn read_clean(text: Str) -> Reading {
-  if is_xml(text) { return junit.read(text) }
-  if spreadsheet.layout_of(text) is some(layout) { return spreadsheet.read(text, layout) }
-  plain_list.read(text)
-}
-
-// A test's name may start with a tag too, as in "<Button /> renders ... ok".
-fn is_xml(text: Str) -> Bool {
-  first_line = text.trim_start().cut('\n').0.trim()
-  if not first_line.starts_with("<") { return false }
-  text.contains("<testsuite")
-    or text.contains("<testcase")
-    or (first_line.ends_with(">") and not headings.may_be_failure(first_line))
+  match choice.format_of(text) {
+    :xml => junit.read(text)
+    :table(layout) => {
+      rows = layout.rows_in(text)
+      spreadsheet.read(rows, layout, choice.doubtful_line(rows, layout))
+    }
+    :list => plain_list.read(text)
+  }
 }
 
 fn damaged(line: Int, why: Str) -> Reading { Reading { unread: [Unread { line, text: why }] } }

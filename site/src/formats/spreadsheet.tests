@@ -1,6 +1,11 @@
 import ../rules/helpers { rows_of }
+import ./choice
 
-fn read_table(text: Str) -> Reading { read(text, layout_of(text) else panic("it's a table")) }
+fn read_table(text: Str) -> Reading {
+  :table(layout) = choice.format_of(text) else panic("it's a table")
+  rows = layout.rows_in(text)
+  read(rows, layout, choice.doubtful_line(rows, layout))
+}
 
 test "columns are found by their titles, and a message can have several lines" {
   text = """
@@ -21,7 +26,7 @@ test "a table needs no header" {
   expect read_table(text).results == [Result("a", :failed, "got 1, not 2")]
 }
 
-expect layout_of("FAIL a | got 1, not 2") is none
+expect choice.format_of("FAIL a | got 1, not 2") is :list
 expect read_table("a,fail,\"never closed\nb,fail") fails csv.ParseError { line: 1, .. }
 
 expect read_table("name,status,error\na,fail,got 1, not 2").results[0].message().text
