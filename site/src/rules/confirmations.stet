@@ -1,5 +1,6 @@
 // How long the tester's word on a rename lasts.
 import json { Json }
+import ./occasions { Occasion, still_holds }
 import ./pairs { Answers, Rename }
 
 // Two runs, as far as an answer depends on them.
@@ -8,9 +9,6 @@ pub data Setting { fingerprint: Text, shared_names: Set<Text> }
 fn Setting.shares(self, rename: Rename) -> Bool {
   @shared_names.has(rename.from.name) or @shared_names.has(rename.to.name)
 }
-
-// The runs that an answer was given for. The page's earlier versions didn't save this.
-data Occasion { fingerprint: Text, was_shared: Bool }
 
 pub type Occasions { of_rename: Map<Rename, Occasion> = Map() }
 pub Occasions is Json
@@ -40,8 +38,7 @@ pub fn Occasions.standing(self, given: Answers, setting: Setting) -> Answers {
 }
 
 fn Occasions.still_confirms(self, rename: Rename, setting: Setting) -> Bool {
-  occasion = @of_rename.get(rename) else return not setting.shares(rename)
-  occasion.fingerprint == setting.fingerprint or not (occasion.was_shared or setting.shares(rename))
+  still_holds(@of_rename.get(rename), setting.fingerprint, setting.shares(rename))
 }
 
 // In other runs, a namesake's number may be another's. So a confirmation holds there just if

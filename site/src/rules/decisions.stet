@@ -2,6 +2,7 @@
 // joins a tolerated group later isn't tolerated unseen.
 import json { Json }
 import ./blocking { Block }
+import ./occasions { Occasion, still_holds }
 import ./pairs { Answers, Rename }
 import ./results { TestId }
 import ./rows { Row, RowKey, Sighting, have_different_keys }
@@ -15,18 +16,23 @@ data Mark {
   decision: Decision,
   seen: Sighting,
   note: Text,
-  // The runs and the test that it was made for. The page's earlier versions didn't save these.
+  // Its occasion, and the test that it was made for. The page's earlier versions didn't save these.
   fingerprint: Text? = none,
   was_shared: Bool = false,
   name: Text? = none,
   id: TestId? = none,
 }
 
-// A key isn't enough. A renamed test's may come to stand for another that has stopped running, and
-// in other runs, a shared name's may belong to any of its namesakes.
+// A mark is saved with these two as fields of its own, which is how every version reads them.
+fn Mark.occasion(self) -> Occasion? {
+  Occasion { fingerprint: try @fingerprint, was_shared: @was_shared }
+}
+
+// A key isn't enough. It may come to stand for a namesake, and a renamed test's for another test
+// that has stopped running.
 fn Mark.is_surely_about(self, row: Row) -> Bool {
   if @name is some(name) and name != row.pair.name_in_trouble() { return false }
-  @fingerprint == row.fingerprint or not (@was_shared or row.has_shared_name)
+  still_holds(@occasion(), row.fingerprint, row.has_shared_name)
 }
 
 pub type Decisions { marks: Map<RowKey, Mark> = Map() }
