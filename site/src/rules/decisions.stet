@@ -7,6 +7,9 @@ import ./pairs { Answers, Rename }
 import ./results { TestId }
 import ./rows { Row, RowKey, Sighting, have_different_keys }
 
+part decisions/notes, decisions/blocks, decisions/next_release, decisions/old_marks
+part proofs/decisions
+
 pub table Decision | label: Str {
   blocking         | "Blocking"
   tolerated        | "Tolerated"
@@ -57,83 +60,10 @@ fn Decisions.mark_on(self, row: Row) -> read Mark? {
 
 pub fn Decisions.about(self, row: Row) -> Decision? { @mark_on(row)?.decision }
 
-// Whether the row is tolerated, or would be if its former name weren't marked blocking.
-pub spec fn Decisions.excuses(self, row: Row) -> Bool {
-  row.cause is not none
-    and @marks.get(row.new_key) is some(mark)
-    and mark.decision == :tolerated
-    and row.looks_like(mark.seen)
-    and mark.is_surely_about(row)
-}
-
-// Whether the row's decision was made for the very runs that it's from.
-pub spec fn Decisions.is_firsthand(self, row: Row) -> Bool {
-  @marks.get(row.new_key) is some(mark) and mark.fingerprint == row.fingerprint
-}
-
-pub fn Decisions.note_on(self, row: Row) -> Text { @mark_on(row)?.note else "" }
-
-// Each blocking mark, whether or not its test is in the runs.
-pub fn Decisions.blocks(self, answers: Answers) -> List<Block> {
-  // A test in trouble is blocking just when there's a block under one of its keys.
-  claim every row: Row {
-    (@about(row) == :blocking)
-      == (row.cause is not none
-        and any block in result { block.row_key == row.old_key or block.row_key == row.new_key })
-  }
-
-  @marks
-    .filter((_, mark) => mark.decision == :blocking)
-    .map((row_key, mark) => mark.block_at(row_key, answers))
-}
-
-// A key has a namesake's number in the release, and it's the one in the candidate that she saw. A
-// renamed test's two names are two tests once she has rejected the rename.
-fn Mark.block_at(self, row_key: RowKey, answers: Answers) -> Block {
-  test = @id else @likely_id(row_key)
-  id = if row_key.id.name == test.name { test } else { row_key.id }
-  is_rejected = answers.get(Rename { from: id, to: test }) == false
-    or answers.get(Rename { from: test, to: id }) == false
-  Block { row_key, id, test: if is_rejected { id } else { test }, note: @note }
-}
-
-// An earlier version saved no id, but may have saved one name in both of a renamed test's marks.
-fn Mark.likely_id(self, row_key: RowKey) -> TestId {
-  if @name is some(name) and not @was_shared { TestId { name } } else { row_key.id }
-}
-
-pub fn Decisions.lift(edit self, lifted: [Block]) {
-  // Only these blocks end, and nothing becomes tolerated.
-  claim every row_key, mark in old @marks {
-    @marks.get(row_key) == mark or any block in lifted { block.row_key == row_key }
-  }
-
-  claim every row: Row {
-    if @excuses(row) { (old self).excuses(row) }
-  }
-
-  for block in lifted { @marks.swap_remove(block.row_key) }
-}
-
 // The decision that all of these rows have, if they have the same one.
 pub fn Decisions.shared_by(self, chosen: [Row]) -> Decision? {
   first = @about(try chosen.first())
   if chosen.all(row => @about(row) == first) { first } else { none }
-}
-
-pub fn Decisions.blocking_among(self, chosen: [Row]) -> List<Row> {
-  chosen.filter(row => @about(row) == :blocking)
-}
-
-pub fn Decisions.is_partly_blocking(self, chosen: [Row]) -> Bool {
-  claim result
-    == (chosen.any(row => @about(row) == :blocking) and chosen.any(row => @about(row) != :blocking))
-
-  0 < @blocking_among(chosen).size < chosen.size
-}
-
-pub fn Decisions.notes_on(self, chosen: [Row]) -> Text {
-  Set.of(chosen.map(row => @note_on(row)).filter(note => not note.is_empty())).keys().join("; ")
 }
 
 // A decision of none makes the rows undecided again. A note goes with the decision that it
@@ -267,217 +197,4 @@ fn Decisions.decide_one(edit self, row: Row, decision: Decision?) {
   // A renamed test's former name may come back as another test, which she hasn't seen fail.
   if made == :blocking { @marks[row.old_key] = mark } else { @marks.swap_remove(row.old_key) }
   @marks[row.new_key] = mark
-}
-
-spec fn Decisions.has_filed(self, row: Row, decision: Decision?) -> Bool {
-  (former, latest) = (@marks.get(row.old_key), @marks.get(row.new_key))
-  mark = latest else return decision is none and former is none
-  mark.records(row, decision)
-    and if decision == :blocking or row.old_key == row.new_key {
-      former == mark
-    } else {
-      former is none
-    }
-}
-
-spec fn Mark.records(self, row: Row, decision: Decision?) -> Bool {
-  decision == @decision
-    and @seen == row.sighting()
-    and @fingerprint == row.fingerprint
-    and @was_shared == row.has_shared_name
-    and @name == row.pair.name_in_trouble()
-    and @id == row.pair.id()
-}
-
-// Whether `later` shows the tester nothing that she didn't see in `seen`. It's worded by the
-// results themselves, and uses none of the code that matches a mark to a row.
-pub spec fn is_same_trouble(seen: Row, later: Row) -> Bool {
-  is_same_result = if later.pair.fails_now() {
-    seen.pair.after?.id.name == later.pair.after?.id.name and every failure in later.failures {
-      any earlier in seen.failures {
-        earlier.kind == failure.kind or earlier.message.text == failure.message.text
-      }
-    }
-  } else {
-    seen.pair.before?.id.name == later.pair.before?.id.name and seen.cause == later.cause
-  }
-
-  is_same_result
-    and seen.category == later.category
-    and seen.new_key == later.new_key
-    and (seen.fingerprint == later.fingerprint
-      or not (seen.has_shared_name or later.has_shared_name))
-}
-
-pub fn Decisions.explain(edit self, chosen: [Row], note: Str) {
-  claim every other: Row { @about(other) == (old self).about(other) }
-  claim every other: Row { @excuses(other) == (old self).excuses(other) }
-
-  for row in chosen {
-    if edit @marks.get(row.old_key) is some(mark) { mark.note = note }
-    if edit @marks.get(row.new_key) is some(mark) { mark.note = note }
-  }
-}
-
-// What's left once the candidate in `all` has shipped. Her answers go then, so each block has to
-// record what they said of its test.
-pub fn Decisions.for_next_release(self, answers: Answers, all: [Row]) -> Decisions {
-  // Nothing is tolerated, in any runs.
-  claim every row: Row { not result.excuses(row) and result.about(row) != :tolerated }
-
-  // Each name and number that had a block still has one, and hasn't become another test's name.
-  claim every block in @blocks(answers) {
-    any kept in result.blocks(Map()) {
-      kept.id == block.id and (kept.test == block.test or kept.test == kept.id)
-    }
-  }
-
-  // No test that's shown as blocking can carry over as an old failure, or be skipped unseen.
-  claim every row in all {
-    if @about(row) == :blocking and row.pair.after is some(shipped) {
-      any block in result.blocks(Map()) { block.id == shipped.id }
-    }
-  }
-
-  var next = Decisions()
-  blocks = @blocks(answers)
-  for at, block in blocks {
-    invariant next.has_only_carried_blocks()
-    invariant every done in blocks[..at] { next.has_carried(done) }
-
-    // Two blocks on one name and number become one, which a pass under no other name can meet.
-    is_second = next.marks.swap_remove(RowKey { id: block.id }) is not none
-    next.carry(@marks[block.row_key], block.id, if is_second { block.id } else { block.test })
-  }
-
-  confirmed = all.filter(row => row.pair.tie == :confirmed).filter_map(row => row.pair.rename())
-  new_names = Map.of(confirmed, rename => (rename.from, rename.to))
-  for block in blocks {
-    invariant next.has_only_carried_blocks()
-    invariant every done in blocks { next.has_carried(done) }
-
-    if new_names.get(block.id) is some(id) { next.carry(@marks[block.row_key], id, block.test) }
-  }
-
-  // A group may also show a block through a guessed rename, or on another namesake.
-  for at, row in all {
-    invariant next.has_only_carried_blocks()
-    invariant every done in blocks { next.has_carried(done) }
-    invariant every done in all[..at] {
-      if @about(done) == :blocking and done.pair.after is some(shipped) {
-        next.marks.has(RowKey { id: shipped.id })
-      }
-    }
-
-    id = row.pair.after?.id else continue
-    if @mark_on(row) is some(mark) and mark.decision == :blocking { next.carry(mark, id, id) }
-  }
-
-  prove every row_key, _ in next.marks {
-    any block in next.blocks(Map()) { block.id == row_key.id }
-  }
-
-  next
-}
-
-// Files a block under the key that `id` has once the candidate is the last release, unless there's
-// one there. `test` is the test that `id` is a name of, which can't be a namesake.
-fn Decisions.carry(edit self, mark: Mark, id: TestId, test: TestId) {
-  if @marks.has(RowKey { id }) { return }
-  @marks[RowKey { id }] = Mark { ..mark, id: if test.name == id.name { id } else { test } }
-}
-
-spec fn Decisions.has_only_carried_blocks(self) -> Bool {
-  every row_key, mark in @marks {
-    mark.decision == :blocking
-      and mark.id is some(test)
-      and (test == row_key.id or test.name != row_key.id.name)
-  }
-}
-
-spec fn Decisions.has_carried(self, block: Block) -> Bool {
-  @marks.get(RowKey { id: block.id }) is some(mark)
-    and (mark.id == block.test or mark.id == block.id)
-}
-
-// An earlier version of the page didn't save which test it was that she tolerated.
-fn Mark.is_old(self) -> Bool { @decision == :tolerated and @name is none }
-
-pub fn Decisions.has_old_marks(self) -> Bool { @marks.any((_, mark) => mark.is_old()) }
-
-// The rows on the desk are the only witness of what an old mark was for, so one that covers none of
-// them lapses. So does one from other runs that may be a renamed test's, since those versions filed
-// a copy under the former name.
-pub fn Decisions.complete_old_marks(edit self, all: [Row]) {
-  claim not @has_old_marks()
-  claim every row: Row {
-    if @excuses(row) { (old self).excuses(row) }
-  }
-
-  claim every row: Row {
-    (@about(row) == :blocking) == ((old self).about(row) == :blocking)
-  }
-
-  maybe_copied = @seen_under_new_names(all)
-  for row in all {
-    if @about(row) == :tolerated and edit @marks.get(row.new_key) is some(mark) {
-      is_doubtful = row.pair.tie == :same_name
-        and mark.fingerprint != row.fingerprint
-        and maybe_copied.has(mark.seen)
-      if not is_doubtful { mark.name = row.pair.name_in_trouble() }
-    }
-  }
-
-  @marks.retain((_, mark) => not mark.is_old())
-}
-
-fn Decisions.seen_under_new_names(self, all: [Row]) -> Set<Sighting> {
-  released = Set.of(all.filter(row => row.pair.before is not none).map(row => row.old_key))
-  var found = Set<Sighting>()
-  for row_key, mark in @marks {
-    if not released.has(row_key) { found.add(mark.seen) }
-  }
-
-  found
-}
-
-// Each way in which decisions can change. The rows may be of any runs, and differ at every step.
-pub type Step =
-  | decide(List<Row>, Decision?)
-  | explain(List<Row>, Text)
-  | lift(List<Block>)
-  | open_page(List<Row>)
-  | move_on(Answers, List<Row>)
-
-// The page never calls this. It states the rule for a whole session at the desk.
-pub fn after_session(steps: [Step]) -> Decisions {
-  // A tolerated test is one that the tester tolerated, in the trouble that it has now.
-  claim every row: Row {
-    if result.about(row) == :tolerated {
-      any step in steps { step.tolerates(row) }
-    }
-  }
-
-  var decided = Decisions()
-  for at, step in steps {
-    invariant every row: Row {
-      if decided.excuses(row) {
-        any done in steps[..at] { done.tolerates(row) }
-      }
-    }
-
-    match step {
-      :decide(chosen, decision) => decided.decide(chosen, decision)
-      :explain(chosen, note) => decided.explain(chosen, note)
-      :lift(lifted) => decided.lift(lifted)
-      :open_page(all) => decided.complete_old_marks(all)
-      :move_on(answers, all) => decided = decided.for_next_release(answers, all)
-    }
-  }
-
-  decided
-}
-
-pub spec fn Step.tolerates(self, row: Row) -> Bool {
-  self is :decide(chosen, some(:tolerated)) and any seen in chosen { is_same_trouble(seen, row) }
 }

@@ -1,12 +1,13 @@
 // Decides whether the candidate may be released, and why.
 import ./blocking { Hold }
 import ./comparison
-import ./decisions { Decisions, Step }
+import ./decisions { Decisions }
 import ./errors
 import ./masks { Mask }
 import ./pairs { Answers, Pair, Rename }
 import ./results { Attempt, Result }
 import ./rows { Row }
+import ./session { Step }
 
 pub table Outcome | label: Str {
   blocked         | "Blocked"
@@ -161,7 +162,7 @@ pub proof fn hides_no_failure(
   decided: Decisions,
 ) {
   require identical(all, comparison.rows_for(before, after, answers, masks, fingerprint))
-  require identical(decided, decisions.after_session(steps))
+  require identical(decided, session.after_session(steps))
   require judge(all, decided, answers, Unseen {}).outcome == :approved
   claim every one in after {
     any row in all { row.pair.after == one }
