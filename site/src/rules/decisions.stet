@@ -128,19 +128,11 @@ pub fn Decisions.decide(edit self, chosen: [Row], decision: Decision?) {
     }
   }
 
-  // Nothing else becomes tolerated, under any key.
+  // Nothing else becomes tolerated, under any key. So nothing does in other runs, unless its name
+  // is unshared both here and there.
   claim every other: Row {
     if @excuses(other) and not (old self).excuses(other) {
       decision == :tolerated and any row in chosen { is_same_trouble(row, other) }
-    }
-  }
-
-  // Nothing becomes tolerated in other runs, unless its name is unshared both here and there.
-  claim every other: Row {
-    if (old self).about(other) is none and @about(other) == :tolerated {
-      any row in chosen {
-        row.fingerprint == other.fingerprint or not (row.has_shared_name or other.has_shared_name)
-      }
     }
   }
 
