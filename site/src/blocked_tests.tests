@@ -1,6 +1,8 @@
 // How long a test that was marked blocking holds up the release.
 import test_tabs { BrowserTab, css }
-import ./page_helpers { change_candidate, counts, open_with, outcome, press, reasons }
+import ./page_helpers {
+  change_candidate, counts, open_with, outcome, press, reasons, report_paragraphs,
+}
 
 with test_tabs
 
@@ -24,9 +26,7 @@ test "a new test that was marked blocking blocks whenever it's skipped or missin
   change_candidate(tab, "PASS a")
   expect outcome(tab) == "Blocked" and counts(tab) == ["Passing 1"]
   expect reasons(tab) == ["1 test is marked blocking"] and holds(tab) == ["b (missing)", "SHOP-9"]
-  tab.click("Copy report")
-  copied = tab.copied() else panic("the report was copied")
-  expect copied.split_text("\n\n")[2] == "1 test is marked blocking\n- b (missing)\n  Why: SHOP-9"
+  expect report_paragraphs(tab)[2] == "1 test is marked blocking\n- b (missing)\n  Why: SHOP-9"
   tab.click("1 test is marked blocking")
   expect tab.is_focused(css("#holds"))
 

@@ -1,6 +1,6 @@
 // What the page makes of a test that has several attempts.
 import test_tabs { BrowserTab, becomes_true, css }
-import ./page_helpers { counts, open_with, members, outcome, press, reasons }
+import ./page_helpers { counts, members, open_with, outcome, press, reasons, report_paragraphs }
 
 with test_tabs
 
@@ -26,9 +26,7 @@ test "an old failure with a new error in a further attempt is changed" {
   expect tab.texts(css(".group h3")) == ["disk full"]
   expect tab.texts(css(".member > *"))
     == ["a", "failed 2 of 2 attempts", "Also: boom", "Before: boom"]
-  tab.click("Copy report")
-  copied = tab.copied() else panic("the report was copied")
-  expect copied.split_text("\n\n")[2].lines() == [
+  expect report_paragraphs(tab)[2].lines() == [
     "1 changed failure is undecided",
     "- disk full",
     "  - a (changed, failed 2 of 2 attempts)",

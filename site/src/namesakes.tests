@@ -1,6 +1,8 @@
 // What the tester has to decide about tests that share a name, and how long that lasts.
 import test_tabs { css, open_tab, wait }
-import ./page_helpers { change_candidate, open_with, outcome, press, reasons }
+import ./page_helpers {
+  change_candidate, open_with, outcome, press, reasons, report, report_paragraphs,
+}
 
 with test_tabs
 
@@ -27,10 +29,8 @@ test "an old failure with a shared name withholds approval until it's decided" {
 test "the report gives each old failure under one reason, and a missing message comes first" {
   run = "FAIL a\nPASS a\nFAIL b | boom\nPASS b\nFAIL c | boom"
   tab = open_with(run, run)
-  tab.click("Copy report")
-  copied = tab.copied() else panic("the report was copied")
-  expect copied.contains("Old failure 3, Fixed 0, Renamed 0, Added 0, Passing 2")
-  expect copied.split_text("\n\n")[2..5] == [
+  expect report(tab).contains("Old failure 3, Fixed 0, Renamed 0, Added 0, Passing 2")
+  expect report_paragraphs(tab)[2..5] == [
     "1 failure has no message to compare\n- Failed with no message\n  - a (old failure)",
     "1 failure shares its name with another test\n- boom\n  - b (old failure)",
     "1 old failure carries over\n- boom\n  - c (old failure)",

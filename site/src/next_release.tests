@@ -1,7 +1,7 @@
 // Moving on, so that the candidate becomes the last release.
 import test_tabs { BrowserTab, css, open_tab, wait }
 import ./page_helpers {
-  change_candidate, counts, drop_on, members, move_on, open_with, outcome, press, reasons,
+  change_candidate, counts, drop_on, members, move_on, open_with, outcome, press, reasons, report,
 }
 
 with test_tabs
@@ -21,11 +21,6 @@ fn open_tolerated() -> BrowserTab {
   tab.type("Why it's tolerated", "bug 12")
   tab.press("enter")
   tab
-}
-
-fn report(tab: BrowserTab) -> Text {
-  tab.click("Copy report")
-  tab.copied() else panic("the report was copied")
 }
 
 data SavedRuns { release: Text, candidate: Text }

@@ -45,6 +45,16 @@ pub fn counts(tab: BrowserTab) -> List<Text> {
   tab.texts(css(".categories button")).filter(text => not text.ends_with(" 0"))
 }
 
+pub fn report(tab: BrowserTab) -> Text {
+  tab.click("Copy report")
+  tab.copied() else panic("the report was copied")
+}
+
+// The first two have the verdict and the counts. Each reason then has one.
+pub fn report_paragraphs(tab: BrowserTab) -> List<Text> {
+  report(tab).split_text("\n\n").map(paragraph => Text(paragraph))
+}
+
 // Drops files, each a name and a text, on the "release" or the "candidate".
 pub fn drop_on(tab: BrowserTab, side: Str, files: [(Str, Str)]) {
   for (name, text) in files { tab.add_file(name, "text/plain", text.bytes) }

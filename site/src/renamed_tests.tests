@@ -1,6 +1,8 @@
 // Which renames need confirming, and which tests a decision about a renamed one covers.
 import test_tabs { css }
-import ./page_helpers { change_candidate, counts, open_with, outcome, press, reasons }
+import ./page_helpers {
+  change_candidate, counts, open_with, outcome, press, reasons, report_paragraphs,
+}
 
 with test_tabs
 
@@ -51,9 +53,7 @@ test "a test that's guessed to have moved to another browser waits for her word"
   )
   expect outcome(tab) == "Not approved yet" and counts(tab) == ["Renamed 1"]
   expect tab.texts(css(".waiting")) == ["Renames"]
-  tab.click("Copy report")
-  copied = tab.copied() else panic("the report was copied")
-  expect copied.split_text("\n\n")[2].lines() == [
+  expect report_paragraphs(tab)[2].lines() == [
     "1 test's change of browser or platform is unconfirmed",
     "- Firefox > login (renamed, probably renamed from Safari > login)",
   ]

@@ -1,7 +1,8 @@
 // From a run and its reruns to the verdict that's shown.
 import test_tabs { BrowserTab, css, wait }
 import ./page_helpers {
-  change_candidate, counts, drop_on, members, open_with, outcome, press, reasons,
+  change_candidate, counts, drop_on, members, open_with, outcome, press, reasons, report,
+  report_paragraphs,
 }
 
 with test_tabs
@@ -24,10 +25,8 @@ test "a rerun tells a broken test from a flaky one, and only a new error in anot
   expect outcome(tab) == "Not approved yet" and members(tab, 1) == ["b", "c"]
   expect reasons(tab)
     == ["1 new failure is undecided", "1 flaky test is undecided", "1 old failure carries over"]
-  tab.click("Copy report")
-  copied = tab.copied() else panic("the report was copied")
-  expect copied.contains("Candidate has 4 results: 2 failed, 1 flaky, 0 skipped, 1 passed")
-  expect copied.split_text("\n\n")[3]
+  expect report(tab).contains("Candidate has 4 results: 2 failed, 1 flaky, 0 skipped, 1 passed")
+  expect report_paragraphs(tab)[3]
     == "1 flaky test is undecided\n- timeout\n  - b (flaky, failed 1 of 2 attempts)"
 
   tab.click("b")

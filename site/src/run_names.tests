@@ -1,6 +1,6 @@
 // What a run is called, as its files come and go.
 import test_tabs { BrowserTab, css, wait }
-import ./page_helpers { counts, drop_on, open_with, outcome }
+import ./page_helpers { counts, drop_on, open_with, outcome, report }
 
 with test_tabs
 
@@ -14,8 +14,7 @@ fn choose(tab: BrowserTab, button: Str, name: Str, text: Str) {
 // Compares the runs, and returns the first line of the report.
 fn verdict(tab: BrowserTab) -> Text {
   tab.click("Compare")
-  tab.click("Copy report")
-  line = (tab.copied() else panic("the report was copied")).lines()[0]
+  line = report(tab).lines()[0]
   expect line == "{tab.texts(css(".verdict header small"))[0]}: {outcome(tab)}"
   line
 }

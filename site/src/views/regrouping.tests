@@ -1,5 +1,5 @@
 import test_tabs { css, open_tab }
-import ../page_helpers { in_group, members, open_with, outcome, press, reasons }
+import ../page_helpers { in_group, members, open_with, outcome, press, reasons, report_paragraphs }
 
 with test_tabs
 
@@ -64,9 +64,7 @@ test "two tolerated groups stay so when they're joined, and the report has both 
   tab.type("Find", "disk full")
   tab.press("enter")
   expect outcome(tab) == "Approved"
-  tab.click("Copy report")
-  copied = tab.copied() else panic("the report was copied")
-  expect copied.split_text("\n\n")[2].lines() == [
+  expect report_paragraphs(tab)[2].lines() == [
     "2 tests are tolerated",
     "- timeout (and 1 more)",
     "  Why: bug 1; bug 2",

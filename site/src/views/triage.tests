@@ -1,5 +1,5 @@
 import test_tabs { css, open_tab }
-import ../page_helpers { in_group, members, open_with, outcome, press, reasons }
+import ../page_helpers { in_group, members, open_with, outcome, press, reasons, report }
 
 with test_tabs
 
@@ -90,9 +90,7 @@ test "a block's error leads its group's title, and the other entries suggest no 
     == ["sync stalled · {usual_entries}", "no printer · {usual_entries}"]
   expect tab.texts(css(".group h3 .rest")) == ["· {usual_entries}", "· {usual_entries}"]
   expect tab.count(css(".suggestion")) == 0
-  tab.click("Copy report")
-  copied = tab.copied() else panic("the report was copied")
-  expect copied.lines().filter(line => line.starts_with("- "))
+  expect report(tab).lines().filter(line => line.starts_with("- "))
     == ["- sync stalled · {usual_entries}", "- no printer · {usual_entries}"]
 }
 

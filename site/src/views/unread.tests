@@ -1,5 +1,5 @@
 import test_tabs { BrowserTab, css, wait }
-import ../page_helpers { change_candidate, drop_on, open_with, outcome, reasons }
+import ../page_helpers { change_candidate, drop_on, open_with, outcome, reasons, report }
 
 with test_tabs
 
@@ -45,15 +45,12 @@ test "what an earlier version dismissed lapses, and the rest of its review is ke
   tab.store_file("desk/review", `{"work":{"masks":[],"dismissed_lines":["not ok"]}}`.bytes)
   tab.reload()
   expect reasons(tab) == ["1 line or file wasn't understood"]
-  tab.click("Copy report")
-  expect tab.copied()?.ends_with("Masked: nothing\n") == true
+  expect report(tab).ends_with("Masked: nothing\n")
 }
 
 // The report's lines under this one, to the end of its paragraph.
 fn reported_from(tab: BrowserTab, heading: Str) -> List<Text> {
-  tab.click("Copy report")
-  copied = tab.copied() else panic("the report was copied")
-  rest = copied.cut_text("\n{heading}\n").1 else panic("the report lacks {heading}")
+  rest = report(tab).cut_text("\n{heading}\n").1 else panic("the report lacks {heading}")
   rest.cut_text("\n\n").0.lines().map(line => Text(line))
 }
 

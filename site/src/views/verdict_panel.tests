@@ -1,5 +1,5 @@
 import test_tabs { css, open_tab }
-import ../page_helpers { open_with, outcome, press }
+import ../page_helpers { open_with, outcome, press, report, report_paragraphs }
 
 with test_tabs
 
@@ -11,7 +11,6 @@ test "the verdict and its report give each decided group, with the tester's note
   tab.click("These aren't test results")
   press(tab, 1, "Blocking")
   tab.type("Why it's blocking", "SHOP-9")
-  tab.click("Copy report")
   expect tab.texts(css(".citation > *")) == ["2 × slow: ‹duration›", "SHOP-9"]
   expected = """
     Verdict on Candidate: Blocked
@@ -38,7 +37,7 @@ test "the verdict and its report give each decided group, with the tester's note
     - Candidate, line 4: Done
 
     """
-  expect tab.copied() == expected
+  expect report(tab) == expected
   tab.click("Download")
   expect tab.downloads().map(file => file.text()) == [expected]
 }
@@ -46,9 +45,7 @@ test "the verdict and its report give each decided group, with the tester's note
 test "failures with no message are reported apart from the old failures that carry over" {
   run = "FAIL one\nFAIL two\nFAIL three | boom"
   tab = open_with(run, run)
-  tab.click("Copy report")
-  copied = tab.copied() else panic("the report was copied")
-  expect copied.split_text("\n\n")[2..4] == [
+  expect report_paragraphs(tab)[2..4] == [
     "2 failures have no message to compare\n- Failed with no message\n  - one (old failure)\n  - two (old failure)",
     "1 old failure carries over\n- boom\n  - three (old failure)",
   ]
@@ -83,8 +80,6 @@ test "the verdict names four tolerated groups, and leaves the rest to the report
   expect outcome(tab) == "Approved"
   expect tab.texts(css(".citation"))
     == ["1 × red", "1 × green", "1 × blue", "1 × black", "and 1 more group, in the report"]
-  tab.click("Copy report")
-  copied = tab.copied() else panic("the report was copied")
-  expect copied.lines().filter(line => line.starts_with("- "))
+  expect report(tab).lines().filter(line => line.starts_with("- "))
     == ["- red", "- green", "- blue", "- black", "- white"]
 }
