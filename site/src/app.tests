@@ -1,5 +1,5 @@
 import test_tabs { BrowserTab, css, open_tab, wait }
-import ./page_helpers { drop_on }
+import ./page_helpers { drop, run_zone }
 
 with test_tabs
 
@@ -29,7 +29,7 @@ test "every tab fits a phone" {
 fn drop_many(tab: BrowserTab) {
   for (side, status) in [("release", "PASS"), ("candidate", "FAIL")] {
     files = List.filled_by(30, n => ("{n}.txt", "{status} t{n}"))
-    drop_on(tab, side, files.map(file => (file.0[..], file.1[..])))
+    drop(tab, run_zone(side), files.map(file => (file.0[..], file.1.bytes)))
   }
 }
 

@@ -1,15 +1,10 @@
 // What becomes of files that are dropped on each part of a run.
 import test_tabs { BrowserTab, css }
-import ./page_helpers { counts, open_with, outcome }
+import ./page_helpers { choose, counts, drop, open_with, outcome }
 
 with test_tabs
 
 const field = "#text-candidate"
-
-fn drop(tab: BrowserTab, target: Str, name: Str, text: Str) {
-  tab.add_file(name, "text/plain", text.bytes)
-  tab.drop_files(target, [name])
-}
 
 // The candidate's headings, each followed by its files.
 fn listed(tab: BrowserTab) -> List<Text> { tab.texts(css(".candidate h4, .candidate .file .name")) }
@@ -20,9 +15,9 @@ test "a file that's dropped as a rerun doesn't wipe out the failure" {
   tab.click("Edit runs")
   if each(true, false) {
     tab.click("Paste a rerun of the candidate")
-    drop(tab, css(field), "again.txt", "PASS a")
+    drop(tab, css(field), [("again.txt", "PASS a")])
   } else {
-    drop(tab, "Open a rerun of the candidate", "again.txt", "PASS a")
+    drop(tab, "Open a rerun of the candidate", [("again.txt", "PASS a")])
   }
 
   expect listed(tab) == ["Files", "Pasted text", "Rerun 1", "again.txt"]
@@ -37,14 +32,14 @@ test "a drop on a rerun's heading adds to it, and one on the first text replaces
   tab.click("Edit runs")
   tab.click("Paste a rerun of the candidate")
   tab.type(css(field), "PASS a")
-  drop(tab, css("h4", text: "Rerun 1"), "b.txt", "PASS b")
+  drop(tab, css("h4", text: "Rerun 1"), [("b.txt", "PASS b")])
   expect listed(tab) == ["Files", "Pasted text", "Rerun 1", "Pasted text 1", "b.txt"]
   tab.click("Compare")
   expect counts(tab) == ["Flaky 2"] and outcome(tab) == "Not approved yet"
 
   tab.click("Edit runs")
   tab.click("Edit Pasted text")
-  drop(tab, css(field), "next.txt", "PASS a\nPASS b")
+  drop(tab, css(field), [("next.txt", "PASS a\nPASS b")])
   expect listed(tab) == ["Files", "next.txt"]
   tab.click("Compare")
   expect counts(tab) == ["Passing 2"] and outcome(tab) == "Approved"
@@ -56,9 +51,9 @@ test "a file that's dropped as another of the run's is added to it" {
   tab.click("Edit runs")
   if each(true, false) {
     tab.click("Paste another file for the candidate")
-    drop(tab, css(field), "m.txt", "FAIL m | boom")
+    drop(tab, css(field), [("m.txt", "FAIL m | boom")])
   } else {
-    drop(tab, "Add files to the candidate", "m.txt", "FAIL m | boom")
+    drop(tab, "Add files to the candidate", [("m.txt", "FAIL m | boom")])
   }
 
   expect listed(tab) == ["Files", "Pasted text 1", "m.txt"] and tab.count(css(".unread li")) == 0
@@ -69,7 +64,7 @@ test "a file that's dropped as another of the run's is added to it" {
 test "a file that's dropped on Paste a rerun is a rerun" {
   tab = open_with("PASS a", "FAIL a | x")
   tab.click("Edit runs")
-  drop(tab, "Paste a rerun of the candidate", "again.txt", "PASS a")
+  drop(tab, "Paste a rerun of the candidate", [("again.txt", "PASS a")])
   tab.click("Compare")
   expect counts(tab) == ["Flaky 1"] and outcome(tab) == "Not approved yet"
 }
@@ -77,7 +72,7 @@ test "a file that's dropped on Paste a rerun is a rerun" {
 test "a file that's dropped on Paste another is added to the run" {
   tab = open_with("PASS a", "FAIL a | x")
   tab.click("Edit runs")
-  drop(tab, "Paste another file for the candidate", "b.txt", "PASS b")
+  drop(tab, "Paste another file for the candidate", [("b.txt", "PASS b")])
   tab.click("Compare")
   expect counts(tab) == ["New failure 1", "Added 1"] and outcome(tab) == "Not approved yet"
 }
@@ -110,10 +105,11 @@ fn open_given() -> BrowserTab {
     for at, name in names {
       is_rerun = round > 0 and at == 0
       if name != "" {
-        tab.add_file(name, "text/plain", text_of(name).bytes)
-        tab.type(
+        choose(
+          tab,
           if is_rerun { "Open a rerun of the candidate" } else { "Add files to {owner_of(round)}" },
           name,
+          text_of(name),
         )
       } else if is_rerun {
         tab.click("Paste a rerun of the candidate")
@@ -130,8 +126,7 @@ fn open_given() -> BrowserTab {
 
 // Drops two files, which should leave the run with these, and then puts the given run back.
 fn expect_drop(tab: BrowserTab, target: Str, wanted: [List<Text>]) {
-  for name in ["y", "x"] { tab.add_file(name, "text/plain", text_of(name).bytes) }
-  tab.drop_files(target, ["y", "x"])
+  drop(tab, target, [("y", text_of("y")), ("x", text_of("x"))])
   var lines = List<Text>()
   for round, names in wanted {
     lines.push(if round == 0 { "Files" } else { "Rerun {round}" })

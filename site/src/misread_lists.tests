@@ -1,6 +1,6 @@
 // Lists whose lines could be taken for something else.
 import test_tabs { css, open_tab }
-import ./page_helpers { counts, drop_on, open_with, outcome }
+import ./page_helpers { counts, drop, open_with, outcome, run_zone }
 
 with test_tabs
 
@@ -44,7 +44,7 @@ test "nor is one in a second file" {
   tab = open_tab("/")
   tab.click("Paste your runs")
   tab.type("Last release's results", "PASS a")
-  drop_on(tab, "candidate", [("1.txt", "PASS a"), ("2.txt", line)])
+  drop(tab, run_zone("candidate"), [("1.txt", "PASS a"), ("2.txt", line)])
   tab.click("Compare")
   expect counts(tab) == ["New failure 1", "Passing 1"] and outcome(tab) == "Not approved yet"
 }

@@ -1,7 +1,8 @@
 // Moving on, so that the candidate becomes the last release.
 import test_tabs { BrowserTab, css, open_tab, wait }
 import ./page_helpers {
-  change_candidate, counts, drop_on, members, move_on, open_with, outcome, press, reasons, report,
+  change_candidate, choose, counts, drop, members, move_on, open_with, outcome, press, reasons,
+  report, run_zone,
 }
 
 with test_tabs
@@ -93,9 +94,8 @@ test "the candidate's files and reruns go with it, in order" {
   set_time_limit(120s)
   tab = open_with("PASS a\nPASS b", "PASS a")
   tab.click("Edit runs")
-  drop_on(tab, "candidate", [("one.txt", "PASS a"), ("two.txt", "FAIL b | x")])
-  tab.add_file("again.txt", "text/plain", "PASS b".bytes)
-  tab.type("Open a rerun of the candidate", "again.txt")
+  drop(tab, run_zone("candidate"), [("one.txt", "PASS a"), ("two.txt", "FAIL b | x")])
+  choose(tab, "Open a rerun of the candidate", "again.txt", "PASS b")
   tab.click("Compare")
   press(tab, 1, "Tolerated")
   tab.click("Next release")
@@ -198,9 +198,10 @@ test "the last release is saved just as the candidate was, whatever its files ho
   set_time_limit(120s)
   tab = open_with("PASS a", "PASS a")
   tab.click("Edit runs")
-  tab.add_file("b.txt", "text/plain", [0xff, 0xfe])
-  tab.add_file("a.txt", "text/plain", "PASS a\r\nFAIL b\r\n\tboom \r\n".bytes)
-  tab.drop_files(css(".run.candidate"), ["a.txt", "b.txt"])
+  drop(tab, run_zone("candidate"), [
+    ("a.txt", "PASS a\r\nFAIL b\r\n\tboom \r\n"),
+    ("b.txt", [0xff, 0xfe]),
+  ])
   tab.click("Paste a rerun of the candidate")
   tab.click("Compare")
   press(tab, 1, "Tolerated")

@@ -55,8 +55,21 @@ pub fn report_paragraphs(tab: BrowserTab) -> List<Text> {
   report(tab).split_text("\n\n").map(paragraph => Text(paragraph))
 }
 
-// Drops files, each a name and a text, on the "release" or the "candidate".
-pub fn drop_on(tab: BrowserTab, side: Str, files: [(Str, Str)]) {
-  for (name, text) in files { tab.add_file(name, "text/plain", text.bytes) }
-  tab.drop_files(css(".run.{side}"), files.map(file => file.0))
+// All of the "release" or the "candidate" on the paste screen, as a place to drop files.
+pub fn run_zone(side: Str) -> Text { css(".run.{side}") }
+
+// A file is handed to the page by dropping it, or by choosing it with a button. Each file here is a
+// name and its contents.
+pub fn drop(tab: BrowserTab, target: Str, files: [(Str, [u8])]) {
+  for (name, contents) in files { put_on_device(tab, name, contents) }
+  tab.drop_files(target, files.map(file => file.0))
+}
+
+pub fn choose(tab: BrowserTab, button: Str, name: Str, contents: [u8]) {
+  put_on_device(tab, name, contents)
+  tab.type(button, name)
+}
+
+fn put_on_device(tab: BrowserTab, name: Str, contents: [u8]) {
+  tab.add_file(name, if name.ends_with(".xml") { "text/xml" } else { "text/plain" }, contents)
 }

@@ -1,8 +1,8 @@
 // From a run and its reruns to the verdict that's shown.
 import test_tabs { BrowserTab, css, wait }
 import ./page_helpers {
-  change_candidate, counts, drop_on, members, open_with, outcome, press, reasons, report,
-  report_paragraphs,
+  change_candidate, choose, counts, drop, members, open_with, outcome, press, reasons, report,
+  report_paragraphs, run_zone,
 }
 
 with test_tabs
@@ -102,10 +102,9 @@ test "a pass in a rerun doesn't meet a block, and opening the next candidate dro
 
   tab.click("Edit runs")
   if each(true, false) {
-    drop_on(tab, "candidate", [("next.txt", "PASS a")])
+    drop(tab, run_zone("candidate"), [("next.txt", "PASS a")])
   } else {
-    tab.add_file("next.txt", "text/plain", "PASS a".bytes)
-    tab.type("Open files as the candidate", "next.txt")
+    choose(tab, "Open files as the candidate", "next.txt", "PASS a")
   }
 
   expect tab.texts(css(".candidate .file .name")) == ["next.txt"]

@@ -1,15 +1,10 @@
 // What a run is called, as its files come and go.
 import test_tabs { BrowserTab, css, wait }
-import ./page_helpers { counts, drop_on, open_with, outcome, report }
+import ./page_helpers { choose, counts, drop, open_with, outcome, report, run_zone }
 
 with test_tabs
 
 const opening = "Open files as the candidate"
-
-fn choose(tab: BrowserTab, button: Str, name: Str, text: Str) {
-  tab.add_file(name, "text/plain", text.bytes)
-  tab.type(button, name)
-}
 
 // Compares the runs, and returns the first line of the report.
 fn verdict(tab: BrowserTab) -> Text {
@@ -47,7 +42,7 @@ test "a candidate that's replaced by two files keeps just a name that was typed"
   choose(tab, opening, "rc1.txt", "FAIL a | x")
   is_typed = each(false, true)
   if is_typed { tab.type("Candidate's name", "v2.4") }
-  drop_on(tab, "candidate", [("a.txt", "PASS a"), ("b.txt", "PASS b")])
+  drop(tab, run_zone("candidate"), [("a.txt", "PASS a"), ("b.txt", "PASS b")])
   expect verdict(tab) == "Verdict on {if is_typed { "v2.4" } else { "Candidate" }}: Approved"
 }
 
@@ -55,7 +50,7 @@ test "however a file is taken out, its name goes with it, and any other name sta
   set_time_limit(120s)
   tab = open_with("PASS a", "PASS a")
   tab.click("Edit runs")
-  drop_on(tab, "candidate", [("a", "PASS a"), ("b", "PASS b")])
+  drop(tab, run_zone("candidate"), [("a", "PASS a"), ("b", "PASS b")])
   choose(tab, "Open a rerun of the candidate", "c", "PASS c")
   choose(tab, "Add files to the candidate's rerun 1", "d", "PASS d")
   choose(tab, "Open a rerun of the candidate", "a", "PASS a")

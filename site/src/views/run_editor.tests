@@ -1,6 +1,8 @@
 import test_tabs { css, open_tab, wait }
 import ../formats/formats
-import ../page_helpers { change_candidate, members, open_with, outcome, press, reasons }
+import ../page_helpers {
+  change_candidate, drop, members, open_with, outcome, press, reasons, run_zone,
+}
 import ../rules/results { Result }
 
 with test_tabs
@@ -85,8 +87,7 @@ test "so does one in the last release" {
 test "a file can be dropped on a run, and one that's cut short is refused" {
   tab = open_tab("/")
   tab.click("Edit runs")
-  tab.add_file("cut.xml", "text/xml", `<testsuite><testcase name="a"/>`.bytes)
-  tab.drop_files(css(".run.candidate"), ["cut.xml"])
+  drop(tab, run_zone("candidate"), [("cut.xml", `<testsuite><testcase name="a"/>`)])
   expect tab.texts(css(".unread li"))
     == ["Candidate, cut.xml, line 1: the report ends before </testsuite>"]
   expect tab.is_disabled("Compare")

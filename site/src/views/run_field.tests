@@ -1,5 +1,5 @@
 import test_tabs { BrowserTab, css, open_tab, wait }
-import ../page_helpers { counts, drop_on, open_with, outcome, press }
+import ../page_helpers { choose, counts, drop, open_with, outcome, press, run_zone }
 
 with test_tabs
 
@@ -11,8 +11,11 @@ test "files that are dropped together are one run, in order of name, each with i
   set_time_limit(120s)
   tab = open_tab("/")
   tab.click("Paste your runs")
-  drop_on(tab, "release", [("old.csv", "name,status\nb,pass"), ("a.xml", report)])
-  drop_on(tab, "candidate", [("new.csv", "status,name,message\nfail,b,boom"), ("a.xml", report)])
+  drop(tab, run_zone("release"), [("old.csv", "name,status\nb,pass"), ("a.xml", report)])
+  drop(tab, run_zone("candidate"), [
+    ("new.csv", "status,name,message\nfail,b,boom"),
+    ("a.xml", report),
+  ])
   expect file_names(tab) == ["a.xml", "new.csv"] and tab.value("Candidate's name") == ""
   expect tab.texts(css(".candidate .counts"))
     == ["1 result: 0 failed, 0 skipped, 1 passed", "1 result: 1 failed, 0 skipped, 0 passed"]
@@ -27,8 +30,7 @@ test "files that are dropped together are one run, in order of name, each with i
   expect outcome(tab) == "Approved" and counts(tab) == ["New failure 1", "Passing 1"]
 
   tab.click("Edit runs")
-  tab.add_file("0-cut.xml", "text/xml", "<testsuite>".bytes)
-  tab.type("Add files to the candidate", "0-cut.xml")
+  choose(tab, "Add files to the candidate", "0-cut.xml", "<testsuite>")
   expect file_names(tab) == ["a.xml", "new.csv", "0-cut.xml"]
   expect tab.texts(css(".candidate .counts"))[2] == "No results, 1 not understood"
   tab.click("Compare")
@@ -45,7 +47,7 @@ test "the file that's pressed is the one that's edited, even after a swap" {
   set_time_limit(120s)
   tab = open_with("PASS a\nPASS b", "PASS a")
   tab.click("Edit runs")
-  drop_on(tab, "candidate", [("a.txt", "PASS a"), ("b.txt", "PASS b")])
+  drop(tab, run_zone("candidate"), [("a.txt", "PASS a"), ("b.txt", "PASS b")])
   tab.click("Edit b.txt")
   expect tab.value("Candidate's results in b.txt") == "PASS b"
   tab.type("Candidate's results in b.txt", "FAIL b | boom")
@@ -58,14 +60,12 @@ test "the file that's pressed is the one that's edited, even after a swap" {
 test "a file that isn't UTF-8 withholds approval, and its dismissal goes by its bytes and not its name" {
   set_time_limit(120s)
   tab = open_with("PASS a", "PASS a")
-  tab.add_file("a.txt", "text/plain", "PASS a".bytes)
   for (name, last_byte, wanted) in [
     ("b.txt", u8(0), "Not approved yet"), ("c.txt", 0, "Approved"),
     ("d.txt", 1, "Not approved yet"),
   ] {
     tab.click("Edit runs")
-    tab.add_file(name, "text/plain", [0xff, 0xfe, last_byte])
-    tab.drop_files(css(".run.candidate"), ["a.txt", name])
+    drop(tab, run_zone("candidate"), [("a.txt", "PASS a"), (name, [0xff, 0xfe, last_byte])])
     expect tab.texts(css(".unread li")) == ["Candidate, {name}: it couldn't be read as UTF-8 text"]
     tab.click("Compare")
     expect outcome(tab) == wanted
@@ -78,17 +78,16 @@ test "files and reruns can be pasted, opened and removed, and an empty field giv
   tab = open_tab("/")
   tab.click("Paste your runs")
   expect file_names(tab).is_empty() and tab.count(css(".unread li")) == 0
-  for name in ["a.txt", "b.txt", "c.txt"] { tab.add_file(name, "text/plain", "FAIL {name}".bytes) }
-  tab.type("Add files to the candidate", "a.txt")
+  choose(tab, "Add files to the candidate", "a.txt", "FAIL a.txt")
   tab.click("Paste another file for the candidate")
   expect tab.is_focused("Candidate's results in Pasted text 2")
   expect tab.texts(css(".unread li")) == ["Candidate, Pasted text 2: it has no results"]
   tab.type("Candidate's results in Pasted text 2", "PASS d")
 
-  tab.type("Open a rerun of the candidate", "b.txt")
+  choose(tab, "Open a rerun of the candidate", "b.txt", "FAIL b.txt")
   tab.click("Paste a rerun of the candidate")
   tab.type("Candidate's results in Pasted text (rerun 2)", "PASS a.txt")
-  tab.type("Add files to the candidate's rerun 1", "c.txt")
+  choose(tab, "Add files to the candidate's rerun 1", "c.txt", "FAIL c.txt")
   expect file_names(tab) == ["a.txt", "Pasted text 2", "b.txt", "c.txt", "Pasted text"]
   expect tab.texts(css(".candidate .found"))
     == ["4 results: 2 failed, 1 flaky, 0 skipped, 1 passed"]
@@ -104,7 +103,7 @@ test "a run's files and reruns fit a phone" {
   tab = open_tab("/")
   tab.resize(360, 740)
   tab.click("Edit runs")
-  drop_on(tab, "candidate", [
+  drop(tab, run_zone("candidate"), [
     ("TEST-com.example.{"checkout".repeat(8)}.xml", report),
     ("b.txt", ""),
   ])
@@ -123,7 +122,7 @@ test "a text that's too large to show says so, is read to its end, and can be re
   set_time_limit(120s)
   tab = open_tab("/")
   tab.click("Paste your runs")
-  drop_on(tab, "candidate", [("big.txt", "PASS a{"\n".repeat(150_000)}PASS b")])
+  drop(tab, run_zone("candidate"), [("big.txt", "PASS a{"\n".repeat(150_000)}PASS b")])
   expect tab.count(css(".candidate textarea")) == 0
   expect tab.has_text(css(".too-large"), "too large to show or edit")
   expect tab.texts(css(".candidate .found")) == ["2 results: 0 failed, 0 skipped, 2 passed"]

@@ -1,5 +1,7 @@
 import test_tabs { BrowserTab, css, wait }
-import ../page_helpers { change_candidate, drop_on, open_with, outcome, reasons, report }
+import ../page_helpers {
+  change_candidate, choose, drop, open_with, outcome, reasons, report, run_zone,
+}
 
 with test_tabs
 
@@ -73,7 +75,7 @@ test "the report names a file that was left out, before any line" {
   set_time_limit(120s)
   tab = open_with("PASS a", "PASS a")
   tab.click("Edit runs")
-  drop_on(tab, "candidate", [("a.txt", "PASS a\nnot ok"), ("crashed.xml", "")])
+  drop(tab, run_zone("candidate"), [("a.txt", "PASS a\nnot ok"), ("crashed.xml", "")])
   tab.click("Compare")
   expect_reported(tab, 2, [
     "- Candidate, crashed.xml: it has no results",
@@ -85,14 +87,13 @@ test "the report lists all that the page does, with each kind of file that gave 
   set_time_limit(120s)
   tab = open_with("PASS a", "PASS a")
   tab.click("Edit runs")
-  drop_on(tab, "release", [("a", "PASS a\n{"x".repeat(300)}"), ("cut", "<testsuite>")])
-  drop_on(tab, "candidate", [
+  drop(tab, run_zone("release"), [("a", "PASS a\n{"x".repeat(300)}"), ("cut", "<testsuite>")])
+  drop(tab, run_zone("candidate"), [
     ("a", "name,status\na,pass\nb,\"two\nlines\""),
     ("b", "hm"),
     ("suite", "<testsuite name='s' errors='1'/>"),
   ])
-  tab.add_file("wide", "text/plain", [0xff, 0xfe])
-  tab.type("Open a rerun of the candidate", "wide")
+  choose(tab, "Open a rerun of the candidate", "wide", [0xff, 0xfe])
   tab.click("Paste a rerun of the candidate")
   tab.click("Compare")
   on_page = tab.texts(css(".unread li"))
@@ -110,7 +111,11 @@ test "the report lists up to 20, and says how many more there are" {
   names = List.filled_by(count, n => "{n.zero_pad(2)}.xml")
   tab = open_with("PASS a", "PASS a")
   tab.click("Edit runs")
-  drop_on(tab, "candidate", names.map(name => (name[..], "")) + [("a.txt", "PASS a")])
+  drop(
+    tab,
+    run_zone("candidate"),
+    names.map(name => (name[..], "".bytes)) + [("a.txt", "PASS a".bytes)],
+  )
   tab.click("Compare")
   var wanted = names.first_items(20).map(name => "- Candidate, {name}: it has no results")
   if last != "" { wanted.push(last) }
