@@ -1,4 +1,4 @@
-import ./helpers { rows_of, tried }
+import ./helpers { rows_of, run_of, tried }
 import ./masks
 import ./results { Result, Status }
 
@@ -72,13 +72,9 @@ test "a blocking test still blocks when it's renamed" {
   expect decided(rows_of(before, after)[0], :blocking).about(rows_of(after, after)[0]) == :blocking
 }
 
-// The two names are alike, so these runs have both namesakes and renames.
-fn run_of(tests: [(Bool, Status)]) -> List<Result> {
-  var run = tests.map(
-    ((is_plural, status)) => Result(if is_plural { "adds items" } else { "adds item" }, status)
-  )
-  results.number_repeats(edit run)
-  run
+// The two names are alike, so runs of them have both namesakes and renames.
+fn item_name(is_plural: Bool) -> Text {
+  if is_plural { "adds items" } else { "adds item" }
 }
 
 test "a decision covers its own test and no other" (
@@ -86,7 +82,8 @@ test "a decision covers its own test and no other" (
   now: List<(Bool, Status)>,
   decision: Decision,
 ) {
-  troubled = rows_of(run_of(was), run_of(now)).filter(row => row.cause is not none)
+  troubled =
+    rows_of(run_of(was, item_name), run_of(now, item_name)).filter(row => row.cause is not none)
   for row in troubled {
     made = decided(row, decision)
     expect made.about(row) == decision
@@ -96,8 +93,11 @@ test "a decision covers its own test and no other" (
 
 // A new failure, beside a skipped namesake in neither run, in one or in both.
 fn beside_namesakes(in_release: Bool, in_candidate: Bool, fingerprint: Str) -> Row {
-  before = run_of([(false, :passed), (false, :skipped)]).first_items(1 + Int(in_release)).list()
-  after = run_of([(false, :failed), (false, :skipped)]).first_items(1 + Int(in_candidate)).list()
+  before =
+    run_of([(false, :passed), (false, :skipped)], item_name).first_items(1 + Int(in_release)).list()
+  after = run_of([(false, :failed), (false, :skipped)], item_name)
+    .first_items(1 + Int(in_candidate))
+    .list()
   rows_of(before, after, fingerprint: fingerprint)[0]
 }
 

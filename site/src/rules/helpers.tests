@@ -1,6 +1,6 @@
 import ./masks { Mask }
 import ./partners
-import ./results { Result }
+import ./results { Result, Status }
 import ./rows { Row }
 
 pub fn rows_of(
@@ -10,6 +10,18 @@ pub fn rows_of(
   fingerprint: Str = "",
 ) -> List<Row> {
   rows.compare(before, after, partners.propose(before, after, Map()), Map(), enabled, fingerprint)
+}
+
+// A run of these tests, with its namesakes numbered. A generated test draws each name from a small
+// type, so that names repeat, and `spell` gives its text.
+pub fn run_of<Name>(
+  tests: [(Name, Status)],
+  spell: fn(Name) -> Text,
+  message: Str = "",
+) -> List<Result> {
+  var run = tests.map(((name, status)) => Result(spell(name), status, message))
+  results.number_repeats(edit run)
+  run
 }
 
 // A test with an attempt for each of these errors. "ok" stands for a pass.

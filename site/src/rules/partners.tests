@@ -1,3 +1,4 @@
+import ./helpers { run_of }
 import ./results { TestId }
 
 fn passing(names: [Str]) -> List<Result> { names.map(name => Result(name, :passed)) }
@@ -47,17 +48,13 @@ test "if a failing test goes and its passing namesake stays, the failure has no 
 
 type Letter = a | b | c
 
-fn run_of(tests: [(Letter, Status)]) -> List<Result> {
-  var run = tests.map(((letter, status)) => Result("case_{letter.name}{letter.name}", status))
-  results.number_repeats(edit run)
-  run
-}
+fn case_name(letter: Letter) -> Text { "case_{letter.name}{letter.name}" }
 
 test "no test is left alone while a namesake is too" (
   was: List<(Letter, Status)>,
   now: List<(Letter, Status)>,
 ) {
-  (before, after) = (run_of(was), run_of(now))
+  (before, after) = (run_of(was, case_name), run_of(now, case_name))
   found = propose(before, after, Map())
   for letter in Letter.all {
     paired = found.count((to, from) => now[to].0 == letter and was[from].0 == letter)
@@ -66,6 +63,6 @@ test "no test is left alone while a namesake is too" (
 }
 
 test "a run is paired with itself, result by result" (tests: List<(Letter, Status)>) {
-  run = run_of(tests)
+  run = run_of(tests, case_name)
   expect propose(run, run, Map()) == Map.of(up_to(run.size), n => (n, n))
 }

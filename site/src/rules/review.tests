@@ -1,5 +1,6 @@
 import ./comparison
 import ./decisions { Decision }
+import ./helpers { run_of }
 import ./pairs
 import ./results { Result, Status }
 import ./verdict { Outcome, Unseen, judge }
@@ -8,11 +9,9 @@ import ./verdict { Outcome, Unseen, judge }
 const former = "cart > pays"
 const latest = "shop > pays"
 
-fn run_of(tests: [(Str, Status)]) -> List<Result> {
-  var all = tests.map(((name, status)) => Result(name, status, "boom"))
-  all.push(Result("other", :passed))
-  results.number_repeats(edit all)
-  all
+// Another test passes beside these, so that something always ran.
+fn with_a_pass(tests: [(Str, Status)]) -> List<Result> {
+  run_of(tests, name => Text(name), message: "boom") + [Result("other", :passed)]
 }
 
 fn rows_in(review: Review, before: [Result], after: [Result]) -> List<Row> {
@@ -44,49 +43,50 @@ fn answering(take review: Review, is_same_test: Bool) -> Review {
 }
 
 test "a failure that was tolerated is undecided if it's new again in a later release" {
-  (passing, failing) = (run_of([(former, :passed)]), run_of([(former, :failed)]))
+  (passing, failing) = (with_a_pass([(former, :passed)]), with_a_pass([(former, :failed)]))
   review = deciding(:tolerated, passing, failing)
   expect outcome_of(review, passing, failing) == :approved
   expect outcome_of(moved_on(review, passing, passing), passing, failing) == :on_hold
 }
 
 test "a blocked test follows its confirmed rename into the next release, but not a guess" {
-  (before, shipped) = (run_of([(former, :passed)]), run_of([(latest, :passed)]))
-  review = deciding(:blocking, before, run_of([(former, :failed)]))
+  (before, shipped) = (with_a_pass([(former, :passed)]), with_a_pass([(latest, :passed)]))
+  review = deciding(:blocking, before, with_a_pass([(former, :failed)]))
   expect outcome_of(moved_on(review, before, shipped), shipped, shipped) == :blocked
 
   next = moved_on(answering(review, true), before, shipped)
   expect outcome_of(next, shipped, shipped) == :approved
-  expect outcome_of(next, shipped, run_of([(latest, each(Status.failed, :skipped))])) == :blocked
-  expect outcome_of(next, shipped, run_of([])) == :blocked
+  expect outcome_of(next, shipped, with_a_pass([(latest, each(Status.failed, :skipped))]))
+    == :blocked
+  expect outcome_of(next, shipped, with_a_pass([])) == :blocked
 }
 
 test "two blocked tests whose rename was rejected don't become one again" {
-  (before, shipped) = (run_of([(former, :passed)]), run_of([(latest, :failed)]))
+  (before, shipped) = (with_a_pass([(former, :passed)]), with_a_pass([(latest, :failed)]))
   review = deciding(:blocking, before, shipped)
-  fixed = run_of([(latest, :passed)])
+  fixed = with_a_pass([(latest, :passed)])
   expect outcome_of(moved_on(review, before, shipped), shipped, fixed) == :approved
   expect outcome_of(moved_on(answering(review, false), before, shipped), shipped, fixed) == :blocked
 }
 
 test "a namesake that's shown as blocking still is, though its number in the release changes" {
-  before = run_of([(former, :failed)])
-  shipped = run_of([(former, :passed), (former, :failed)])
-  review = deciding(:blocking, before, run_of([]))
+  before = with_a_pass([(former, :failed)])
+  shipped = with_a_pass([(former, :passed), (former, :failed)])
+  review = deciding(:blocking, before, with_a_pass([]))
   expect outcome_of(moved_on(review, before, shipped), shipped, shipped) == :blocked
 }
 
 test "so is one that's skipped, where the block was made for the namesake that passes now" {
-  before = run_of([(former, :flaky), (former, :flaky)])
-  shipped = run_of([(former, :passed), (former, :skipped)])
-  review = deciding(:blocking, before, run_of([(former, :failed), (former, :passed)]))
+  before = with_a_pass([(former, :flaky), (former, :flaky)])
+  shipped = with_a_pass([(former, :passed), (former, :skipped)])
+  review = deciding(:blocking, before, with_a_pass([(former, :failed), (former, :passed)]))
   expect outcome_of(moved_on(review, before, shipped), shipped, shipped) == :blocked
 }
 
 test "a name that has two tests' blocks isn't let off when one of them passes under another" {
-  before = run_of([(latest, :skipped), (latest, :flaky)])
-  shipped = run_of([(former, :passed), (former, :passed)])
-  review = deciding(:blocking, before, run_of([(former, :flaky), (latest, :failed)]))
+  before = with_a_pass([(latest, :skipped), (latest, :flaky)])
+  shipped = with_a_pass([(former, :passed), (former, :passed)])
+  review = deciding(:blocking, before, with_a_pass([(former, :flaky), (latest, :failed)]))
   expect outcome_of(moved_on(review, before, shipped), shipped, shipped) == :blocked
 }
 
@@ -94,7 +94,7 @@ type Name = former_name | latest_name
 type Drawn = List<(Name, Status)> where it.size <= 3
 
 fn drawn_run(drawn: Drawn) -> List<Result> {
-  run_of(
+  with_a_pass(
     drawn.map(((name, status)) => (if name == :former_name { former } else { latest }, status))
   )
 }

@@ -1,4 +1,4 @@
-import ./helpers { rows_of, tried }
+import ./helpers { rows_of, run_of, tried }
 import ./results { Result, Status }
 
 fn grounds(verdict: Verdict) -> List<(Ground, Int)> {
@@ -59,12 +59,9 @@ test "either run, and either name of a renamed test, can make a name shared" {
   expect found.filter(ground => ground.0 != :unconfirmed_rename) == [(:shared_name, 1)]
 }
 
-// The two names are alike, so these runs have both namesakes and renames.
-fn run_of(tests: [(Bool, Status)]) -> List<Result> {
-  var run = tests.first_items(3)
-    .map(((is_moved, status)) => Result("{if is_moved { "shop" } else { "cart" }} > pays", status))
-  results.number_repeats(edit run)
-  run
+// The two names are alike, so runs of them have both namesakes and renames.
+fn suite_name(is_moved: Bool) -> Text {
+  if is_moved { "shop > pays" } else { "cart > pays" }
 }
 
 test "in any next candidate, a blocking test blocks unless it's there and passes" (
@@ -72,13 +69,17 @@ test "in any next candidate, a blocking test blocks unless it's there and passes
   now: List<(Bool, Status)>,
   next: List<(Bool, Status)>,
 ) {
-  later = rows_of(run_of(was), run_of(next), fingerprint: "next")
-  for row in rows_of(run_of(was), run_of(now)).filter(one => one.cause is not none) {
+  release = run_of(was.first_items(3), suite_name)
+  candidate = run_of(now.first_items(3), suite_name)
+  next_candidate = run_of(next.first_items(3), suite_name)
+  later = rows_of(release, next_candidate, fingerprint: "next")
+  for row in rows_of(release, candidate).filter(one => one.cause is not none) {
     var decided = Decisions()
     decided.decide([row], :blocking)
     is_blocked = judge(later, decided, Map(), Unseen {}).outcome == :blocked
 
-    found = run_of(next).filter(one => one.id == row.pair.id() or one.id == row.pair.rename()?.from)
+    found =
+      next_candidate.filter(one => one.id == row.pair.id() or one.id == row.pair.rename()?.from)
     if found.is_empty() or found.any(one => one.status != :passed) {
       expect is_blocked
     } else if not row.has_shared_name and later.all(one => not one.has_shared_name) {
