@@ -31,25 +31,25 @@ claim before desk.decide(chosen, decision) {
 }
 
 var screen = Screen.comparison
-var is_refused = false
+var shows_open_points = false
 var listener = shortcuts.Listener()
 
 // The screens share one page, which would otherwise stay scrolled as the last one left it.
 fn show(next: Screen) {
   @screen = next
-  @is_refused = false
+  @shows_open_points = false
   Window.scroll("html", 0, 0)
 }
 
 fn refuse_to_move_on() {
-  @is_refused = true
+  @shows_open_points = true
   Window.scroll("html", 0, 0)
 }
 
 task drop_refusal {
-  run while @is_refused and desk.open_points.is_empty()
+  run while @shows_open_points and desk.open_points.is_empty()
 
-  @is_refused = false
+  @shows_open_points = false
 }
 
 fn press(key: KeyEvent) {
@@ -67,7 +67,7 @@ view Page() {
       }
     </header>
     <UnreadableNotice/>
-    if @is_refused { <OpenPointsNotice is_pasting={@screen != :comparison}/> }
+    if @shows_open_points { <OpenPointsNotice is_pasting={@screen != :comparison}/> }
     match @screen {
       :comparison if saved.is_loading => <p class="empty">"Opening the desk…"</p>
       :comparison => if not saved.are_runs_unreadable { <Comparison/> }

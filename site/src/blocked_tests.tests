@@ -13,27 +13,28 @@ fn open_blocked(release: Str, candidate: Str) -> BrowserTab {
   tab
 }
 
-fn holds(tab: BrowserTab) -> List<Text> { tab.texts(css(".hold > *")) }
+fn still_blocking(tab: BrowserTab) -> List<Text> { tab.texts(css(".blocked-test > *")) }
 
 test "a new test that was marked blocking blocks whenever it's skipped or missing" {
   set_time_limit(120s)
   tab = open_blocked("PASS a", "PASS a\nFAIL b | boom")
   change_candidate(tab, "PASS a\nSKIP b")
   expect outcome(tab) == "Blocked" and counts(tab) == ["Skipped 1", "Passing 1"]
-  expect holds(tab) == ["b (skipped)", "SHOP-9"]
+  expect still_blocking(tab) == ["b (skipped)", "SHOP-9"]
   change_candidate(tab, "PASS a\nPASS b")
   expect outcome(tab) == "Approved"
   change_candidate(tab, "PASS a")
   expect outcome(tab) == "Blocked" and counts(tab) == ["Passing 1"]
-  expect reasons(tab) == ["1 test is marked blocking"] and holds(tab) == ["b (missing)", "SHOP-9"]
+  expect reasons(tab) == ["1 test is marked blocking"]
+    and still_blocking(tab) == ["b (missing)", "SHOP-9"]
   expect report_paragraphs(tab)[2] == "1 test is marked blocking\n- b (missing)\n  Why: SHOP-9"
   tab.click("1 test is marked blocking")
-  expect tab.is_focused(css("#holds"))
+  expect tab.is_focused(css("#still-blocking"))
 
   tab.click("Lift the block on b")
-  expect outcome(tab) == "Approved" and holds(tab).is_empty()
+  expect outcome(tab) == "Approved" and still_blocking(tab).is_empty()
   tab.click("Undo")
-  expect outcome(tab) == "Blocked" and holds(tab) == ["b (missing)", "SHOP-9"]
+  expect outcome(tab) == "Blocked" and still_blocking(tab) == ["b (missing)", "SHOP-9"]
 }
 
 test "a renamed test that was marked blocking may pass under its former name" {
@@ -46,7 +47,7 @@ test "a namesake that was marked blocking goes by its number" {
   tab = open_blocked("FAIL a | x", "FAIL a | y\nFAIL a | x")
   expect tab.texts(css("#group-0 .test-name")) == ["a (#2)"]
   change_candidate(tab, "FAIL a | x")
-  expect outcome(tab) == "Blocked" and holds(tab) == ["a (#2) (missing)", "SHOP-9"]
+  expect outcome(tab) == "Blocked" and still_blocking(tab) == ["a (#2) (missing)", "SHOP-9"]
 }
 
 test "a block is lifted for one test, or for all that are listed" {
@@ -55,7 +56,7 @@ test "a block is lifted for one test, or for all that are listed" {
   change_candidate(tab, "PASS a\nSKIP c\nPASS e")
   expect reasons(tab) == ["3 tests are marked blocking"]
   tab.click("Lift the block on b")
-  expect holds(tab) == ["c (skipped)", "SHOP-9", "d (missing)", "SHOP-9"]
+  expect still_blocking(tab) == ["c (skipped)", "SHOP-9", "d (missing)", "SHOP-9"]
   tab.click("Lift all 2")
   expect outcome(tab) == "Approved"
 }
@@ -64,7 +65,7 @@ test "a blocking test isn't taken for one with a similar name until she confirms
   set_time_limit(120s)
   tab = open_blocked("PASS cart > pays", "FAIL cart > pays | boom")
   change_candidate(tab, "PASS shop > pays")
-  expect outcome(tab) == "Blocked" and holds(tab) == ["cart > pays (missing)", "SHOP-9"]
+  expect outcome(tab) == "Blocked" and still_blocking(tab) == ["cart > pays (missing)", "SHOP-9"]
   tab.click("Renames")
   tab.click("Same test: shop > pays")
   expect outcome(tab) == "Approved"
@@ -76,7 +77,7 @@ test "once its rename is rejected, a blocking test has no former name to pass un
   tab.click("Renames")
   tab.click("Different tests: shop > pays")
   change_candidate(tab, "PASS cart > pays")
-  expect outcome(tab) == "Blocked" and holds(tab) == ["shop > pays (missing)", "SHOP-9"]
+  expect outcome(tab) == "Blocked" and still_blocking(tab) == ["shop > pays (missing)", "SHOP-9"]
 }
 
 test "a test that's decided again has no block left, whatever it was when it was marked" {
@@ -88,7 +89,7 @@ test "a test that's decided again has no block left, whatever it was when it was
   )
   tab = open_blocked("PASS cart > pays", marked)
   change_candidate(tab, next)
-  expect reasons(tab) == ["1 test is marked blocking"] and holds(tab).is_empty()
+  expect reasons(tab) == ["1 test is marked blocking"] and still_blocking(tab).is_empty()
   press(tab, 1, "Tolerated")
   expect outcome(tab) == "Approved"
 }
@@ -98,5 +99,5 @@ test "tolerating the test that has one of its names leaves the block on the othe
   tab = open_blocked("PASS cart > pays", "FAIL shop > pays | boom")
   change_candidate(tab, "FAIL cart > pays | boom\nSKIP shop > pays")
   press(tab, 1, "Tolerated")
-  expect outcome(tab) == "Blocked" and holds(tab) == ["shop > pays (skipped)", "SHOP-9"]
+  expect outcome(tab) == "Blocked" and still_blocking(tab) == ["shop > pays (skipped)", "SHOP-9"]
 }

@@ -1,7 +1,7 @@
 // All that follows from the saved runs and review, and the changes that the tester can make.
 import ./formats/reading { Unread }
 import ./formats/whole_run
-import ./rules/blocking { Hold }
+import ./rules/blocking { BlockedTest }
 import ./rules/comparison
 import ./rules/confirmations { Setting }
 import ./rules/decisions { Decision }
@@ -75,8 +75,8 @@ pub fn decide(chosen: [Row], decision: Decision?) {
   })
 }
 
-pub fn lift(holds: [Hold]) {
-  revise(it => it.decisions.lift(holds.flat_map(hold => hold.blocks)))
+pub fn lift(lifted: [BlockedTest]) {
+  revise(it => it.decisions.lift(lifted.flat_map(blocked => blocked.blocks)))
 }
 
 pub fn explain(chosen: [Row], note: Str, continues_step: Bool) {
@@ -84,7 +84,7 @@ pub fn explain(chosen: [Row], note: Str, continues_step: Bool) {
 }
 
 pub fn gather(chosen: [Row]) { revise(it => it.grouping.gather(chosen)) }
-pub fn release_group(chosen: [Row]) { revise(it => it.grouping.release(chosen)) }
+pub fn regroup_by_cause(chosen: [Row]) { revise(it => it.grouping.regroup_by_cause(chosen)) }
 
 pub fn answer(renames: [Rename], is_same_test: Bool) {
   revise(it => {

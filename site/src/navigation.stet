@@ -57,7 +57,7 @@ pub fn go_to_group_of(row_key: RowKey) {
 // Goes to where one of the verdict's reasons can be seen or settled.
 pub fn go_to_reason(ground: Ground) {
   match ground {
-    :blocking if not desk.judgement.holds.is_empty() => Window.focus("holds")
+    :blocking if not desk.judgement.still_blocking.is_empty() => Window.focus("still-blocking")
     :unreadable_save => Window.focus("unreadable")
     :unread_lines => Window.focus("unread")
     :fixed => show_category(:fixed)

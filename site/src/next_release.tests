@@ -174,7 +174,7 @@ test "a block stays, with its note, until its test passes" {
   move_on(tab, "PASS b")
   expect outcome(tab) == "Blocked"
   move_on(tab, "PASS b")
-  expect tab.texts(css(".hold > *")) == ["a (missing)", "SHOP-9"]
+  expect tab.texts(css(".blocked-test > *")) == ["a (missing)", "SHOP-9"]
   change_candidate(tab, "PASS a\nPASS b")
   expect outcome(tab) == "Approved"
 }

@@ -55,9 +55,9 @@ fn paragraph_on(reason: Reason) -> List<Text> {
   }
 
   if reason.ground == :blocking {
-    for hold in desk.judgement.holds {
-      lines.push("- {wording.hold(hold)}")
-      if not hold.note().is_empty() { lines.push("  Why: {hold.note()}") }
+    for blocked in desk.judgement.still_blocking {
+      lines.push("- {wording.blocked_test(blocked)}")
+      if not blocked.note().is_empty() { lines.push("  Why: {blocked.note()}") }
     }
   }
 

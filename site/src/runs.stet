@@ -56,10 +56,10 @@ spec fn has_stale_name(before: Run, after: Run) -> Bool {
 
 // What files are given to: the whole run, which they replace, or else a round, one of a round's
 // files, or a rerun that they start.
-pub type Target = whole_run | round(Int) | file(Place) | new_rerun
+pub type Destination = whole_run | round(Int) | file(Place) | new_rerun
 
 // What a drop on the field is given to, while it shows this file.
-pub fn field_target(rounds: [Round], shown: Place) -> Target {
+pub fn field_destination(rounds: [Round], shown: Place) -> Destination {
   claim if shown.round > 0 { result == :file(shown) }
 
   is_to_fill_in = rounds[shown.round][shown.file].is_blank_paste() and not is_one_paste(rounds)
@@ -68,9 +68,9 @@ pub fn field_target(rounds: [Round], shown: Place) -> Target {
 
 // Files take the place of a blank text that they're given to, or that's all their round has.
 // Otherwise they go at its end. Returns where the first of them is.
-pub fn Run.put(edit self, target: Target, take files: Round) -> Place {
+pub fn Run.put(edit self, destination: Destination, take files: Round) -> Place {
   // Unless the whole run is replaced, no round loses anything but a blank text.
-  claim if target != :whole_run {
+  claim if destination != :whole_run {
     @rounds.size >= old @rounds.size and every round in 0..(old @rounds).size {
       every file: RunFile {
         (file.name.is_empty() and file.text.is_blank())
@@ -80,7 +80,7 @@ pub fn Run.put(edit self, target: Target, take files: Round) -> Place {
   }
 
   claim @rounds[result.round][result.file..].starts_with(files)
-  claim result.round == match target {
+  claim result.round == match destination {
     :whole_run => 0
     :round(round) => min(round, (old @rounds).size)
     :file(place) => min(place.round, (old @rounds).size)
@@ -90,7 +90,7 @@ pub fn Run.put(edit self, target: Target, take files: Round) -> Place {
   // Only replacing the run changes its name, and only if that's blank or one of its files'.
   claim not has_stale_name(old self, self)
   spec was_after_file = any round in old @rounds { has_file_named(round, old @name) }
-  claim if target != :whole_run or not (was_after_file or (old @name).is_blank()) {
+  claim if destination != :whole_run or not (was_after_file or (old @name).is_blank()) {
     @name == old @name
   } else if files.size == 1 {
     @name == files[0].name
@@ -98,7 +98,7 @@ pub fn Run.put(edit self, target: Target, take files: Round) -> Place {
     @name.is_blank()
   }
 
-  match target {
+  match destination {
     :whole_run => {
       if @rounds.any(round => @is_named_after(round)) { @name = "" }
       if files is [file] and @name.is_blank() { @name = file.name }

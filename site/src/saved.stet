@@ -28,7 +28,7 @@ pub live work: Review = if @parts.all.get("review") is some(:work(kept)) { kept 
 
 // A browser that allows no storage refuses every read, so discarding has to get past that too.
 var ignores_refusal = false
-live is_refused = @parts.is_unavailable and not @ignores_refusal
+live is_storage_refused = @parts.is_unavailable and not @ignores_refusal
 
 task heed_next_refusal {
   run while not @parts.is_unavailable
@@ -37,10 +37,11 @@ task heed_next_refusal {
 }
 
 pub live are_runs_unreadable =
-  @is_refused or @parts.unreadable.has("runs") or @parts.all.get("runs") is some(:work(_))
+  @is_storage_refused or @parts.unreadable.has("runs") or @parts.all.get("runs") is some(:work(_))
 
-pub live is_review_unreadable =
-  @is_refused or @parts.unreadable.has("review") or @parts.all.get("review") is some(:pasted(_))
+pub live is_review_unreadable = @is_storage_refused
+  or @parts.unreadable.has("review")
+  or @parts.all.get("review") is some(:pasted(_))
 
 pub live has_unreadable = @are_runs_unreadable or @is_review_unreadable
 

@@ -1,6 +1,6 @@
 // The sentences that the page and its report share.
 import ./formats/reading { Column, Reading, Unread }
-import ./rules/blocking { Hold }
+import ./rules/blocking { BlockedTest }
 import ./rules/groups { Group, OtherKind }
 import ./rules/headlines { Headline }
 import ./rules/results { Status }
@@ -37,7 +37,9 @@ pub fn reason(given: Reason) -> Text {
   given.count.with_noun(one, many)
 }
 
-pub fn hold(given: Hold) -> Text { "{given.label()} ({given.status?.name else "missing"})" }
+pub fn blocked_test(given: BlockedTest) -> Text {
+  "{given.label()} ({given.status?.name else "missing"})"
+}
 
 pub fn status(given: Status?) -> Str { given?.label else "Absent" }
 

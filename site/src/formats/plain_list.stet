@@ -3,9 +3,9 @@ import ../rules/errors { indent_of }
 import ../rules/headlines
 import ../rules/messages { Message }
 import ../rules/results { Result, Status }
-import ./blocks
 import ./headings { Heading, heading_of, is_test_under, without_duration }
 import ./reading { Reading, Unread }
+import ./yaml_blocks
 
 // A result, whose own line is at `start`. The lines before `end` belong to it.
 type Entry { found: Result, start: Int, end: Int }
@@ -45,7 +45,7 @@ spec fn Entry.fails_by(self, lines: [Str], at: Int) -> Bool {
 
 spec fn is_in_block(lines: [Str], at: Int) -> Bool {
   any start in 0..=at {
-    blocks.size_at(lines[start..]) is some(size) and at < start + size
+    yaml_blocks.size_at(lines[start..]) is some(size) and at < start + size
   }
 }
 
@@ -133,7 +133,7 @@ fn comments_before_block(lines: [Str], indent: Int) -> Int {
 
   size =
     lines.find_where(line => indent_of(line) > indent or not is_comment(line.trim())) else return 0
-  if blocks.size_at(lines[size..]) is none { 0 } else { size }
+  if yaml_blocks.size_at(lines[size..]) is none { 0 } else { size }
 }
 
 // Finds the end of the lines that belong to the test above `from`. A block always does. Unless the
@@ -150,7 +150,7 @@ fn message_from(lines: [Str], from: Int, indent: Int, status: Status) -> (Int, L
 
   var end = from, suspects = List<Int>()
   while lines.get(end) is some(line) {
-    if blocks.size_at(lines[end..]) is some(size) {
+    if yaml_blocks.size_at(lines[end..]) is some(size) {
       end += size
       continue
     }
@@ -227,8 +227,8 @@ fn text_of(opening: Str, below: [Str]) -> Text {
 fn split_off_blocks(opening: Str, below: [Str]) -> (Text, List<List<Text>>) {
   var outside = List<Str>(), entries = List<List<Text>>(), at = 0
   while at < below.size {
-    if blocks.size_at(below[at..]) is some(size) {
-      entries.push(blocks.compared_entries(below[at..at + size]))
+    if yaml_blocks.size_at(below[at..]) is some(size) {
+      entries.push(yaml_blocks.compared_entries(below[at..at + size]))
       at += size
     } else {
       outside.push(below[at])

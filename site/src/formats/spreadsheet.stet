@@ -1,7 +1,7 @@
 // Reads CSV, or cells that were copied from a spreadsheet.
 import csv
 import ../rules/messages { Message }
-import ../rules/results { Result, Status, Target }
+import ../rules/results { Result, Status, Environment }
 import ./reading { Column, Reading, Unread }
 
 pub const separators: List<csv.Separator> = ['\t', ',', ';', '|']
@@ -152,7 +152,11 @@ pub fn Layout.result_in(self, cells: [Text]) -> Result? {
     status,
     Message.of_parts(@messages.map(at => Text(@message_at(cells, at).trim()))),
   )
-  found.target = Target { browser: name_in(cells, @browsers), platform: name_in(cells, @platforms) }
+  found.environment = Environment {
+    browser: name_in(cells, @browsers),
+    platform: name_in(cells, @platforms),
+  }
+
   found
 }
 

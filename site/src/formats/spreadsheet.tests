@@ -128,9 +128,12 @@ test "a test is named by every column that says where it ran" (left: [Scoped], r
     }
   }
 
-  target = Target { browser: scope_in(drawn, :browser), platform: scope_in(drawn, :platform) }
   var wanted = Result(name, :passed)
-  wanted.target = target
+  wanted.environment = Environment {
+    browser: scope_in(drawn, :browser),
+    platform: scope_in(drawn, :platform),
+  }
+
   expect found.results == [wanted]
   expect found.ignored_columns.map(ignored => ignored.title)
     == drawn.filter(one => not one.spelling.is_match).map(one => one.title())

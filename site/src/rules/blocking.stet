@@ -7,17 +7,17 @@ import ./rows { Row, RowKey }
 pub data Block { row_key: RowKey, id: TestId, test: TestId, note: Text }
 
 // A test that blocks, though no group shows that. It has no `status` if the candidate lacks it.
-pub data Hold { key test: TestId, blocks: List<Block>, status: Status? }
+pub data BlockedTest { key test: TestId, blocks: List<Block>, status: Status? }
 
-pub fn Hold.label(self) -> Text {
+pub fn BlockedTest.label(self) -> Text {
   Set.of(@blocks.map(block => block.id.label())).keys().join(" or ")
 }
 
-pub fn Hold.note(self) -> Text {
+pub fn BlockedTest.note(self) -> Text {
   Set.of(@blocks.map(block => block.note).filter(note => not note.is_empty())).keys().join("; ")
 }
 
-pub fn holds(blocks: [Block], all: [Row]) -> List<Hold> {
+pub fn still_blocking(blocks: [Block], all: [Row]) -> List<BlockedTest> {
   claim result.is_empty() == every block in blocks {
     has_passed(block.test, blocks, all) or is_in_group(block.test, blocks, all)
   }
@@ -27,37 +27,40 @@ pub fn holds(blocks: [Block], all: [Row]) -> List<Hold> {
   found = statuses_in(all)
   tests = blocks
     .group_by(block => block.test)
-    .map((test, own) => Hold { test, blocks: own, status: worst_status(own, found) })
-  prove every hold in tests {
-    hold.blocks == blocks.filter(block => block.test == hold.test)
+    .map((test, own) => BlockedTest { test, blocks: own, status: worst_status(own, found) })
+  prove every blocked in tests {
+    blocked.blocks == blocks.filter(block => block.test == blocked.test)
   }
 
-  prove every hold in tests {
+  prove every blocked in tests {
     every status: Status {
-      hold.blocks.any(block => found.has((block.id, status)))
-        == has_status(hold.test, status, blocks, all)
+      blocked.blocks.any(block => found.has((block.id, status)))
+        == has_status(blocked.test, status, blocks, all)
     }
   }
 
-  prove every hold in tests {
-    (hold.status == :passed) == has_passed(hold.test, blocks, all)
+  prove every blocked in tests {
+    (blocked.status == :passed) == has_passed(blocked.test, blocks, all)
   }
 
-  prove every hold in tests {
-    hold.blocks.any(one => grouped.has(one.row_key)) == is_in_group(hold.test, blocks, all)
+  prove every blocked in tests {
+    blocked.blocks.any(one => grouped.has(one.row_key)) == is_in_group(blocked.test, blocks, all)
   }
 
-  prove every hold in tests {
-    any block in blocks { block.test == hold.test }
+  prove every blocked in tests {
+    any block in blocks { block.test == blocked.test }
   }
 
   prove every block in blocks {
-    any hold in tests { block.test == hold.test }
+    any blocked in tests { block.test == blocked.test }
   }
 
   tests
-    .filter(hold => hold.status != :passed and not hold.blocks.any(one => grouped.has(one.row_key)))
-    .sorted_by(hold => (hold.test.name[..], hold.test.repeat))
+    .filter(
+      blocked => blocked.status != :passed
+        and not blocked.blocks.any(one => grouped.has(one.row_key))
+    )
+    .sorted_by(blocked => (blocked.test.name[..], blocked.test.repeat))
 }
 
 // Whether the candidate has the test under one of its names, and passes it under each that it has.

@@ -46,7 +46,7 @@ pub fn rows_for(
     }
   }
 
-  // No two rows have a key in common. `formats.read` claims that a run's ids differ.
+  // No two rows have a key in common. `whole_run.combined` claims that a run's ids differ.
   claim if results.have_own_ids(before) and results.have_own_ids(after) {
     rows.have_own_keys(result)
   }

@@ -38,7 +38,8 @@ pub fn Grouping.gather(edit self, chosen: [Row]) {
   }
 }
 
-pub fn Grouping.release(edit self, chosen: [Row]) {
+// Undoes any split or join of these rows.
+pub fn Grouping.regroup_by_cause(edit self, chosen: [Row]) {
   for row in chosen { @placed.swap_remove(row.new_key) }
 }
 

@@ -20,7 +20,7 @@ test "groups can be split, joined and put back" {
   expect names(grouping.groups(all)) == ["t0", "t1", "t2"]
   grouping.gather(all[1..])
   expect names(grouping.groups(all)) == ["t1 t2", "t0"]
-  grouping.release(all)
+  grouping.regroup_by_cause(all)
   expect names(grouping.groups(all)) == ["t0 t1", "t2"]
 }
 
@@ -44,7 +44,7 @@ test "after any regrouping, each test is in one group" (steps: List<(Bool, List<
   var grouping = Grouping()
   for (gathers, positions) in steps {
     chosen = positions.map(at => all[at])
-    if gathers { grouping.gather(chosen) } else { grouping.release(chosen) }
+    if gathers { grouping.gather(chosen) } else { grouping.regroup_by_cause(chosen) }
   }
 
   expect grouping.groups(all).flat_map(group => group.rows).sorted_by(row => row.pair.id().name)

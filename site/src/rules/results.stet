@@ -16,7 +16,7 @@ pub fn TestId.label(self) -> Text {
 }
 
 // What a table says that a test ran on.
-pub data Target { browser: Text = "", platform: Text = "" }
+pub data Environment { browser: Text = "", platform: Text = "" }
 
 // `file` is empty in a run that's just one pasted text.
 pub data Attempt { has_failed: Bool, message: Message = Message {}, file: Text = "" }
@@ -27,7 +27,7 @@ pub type Result {
   pub readonly status: Status,
   pub readonly attempts: List<Attempt>,
   pub readonly skip_reason: Message = Message {},
-  pub target: Target = Target {},
+  pub environment: Environment = Environment {},
 }
   // So a test is flaky just if it both failed and passed, and skipped just if it never ran.
   claim (@status is :failed | :flaky) == @attempts.any(attempt => attempt.has_failed)

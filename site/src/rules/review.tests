@@ -110,11 +110,12 @@ test "a candidate that was blocked still is, once she has moved on and pasted it
   if answer is some(is_same_test) { review = answering(review, is_same_test) }
   all = rows_in(review, release, candidate)
   shown = all.filter(row => review.decisions.about(row) == :blocking)
-  has_holds = not judge(all, review.decisions, review.answers, Unseen {}).holds.is_empty()
+  has_listed_block =
+    not judge(all, review.decisions, review.answers, Unseen {}).still_blocking.is_empty()
 
   // The block on one that has gone is met by a pass under its other name, or under its number.
   may_be_met = shipped.any(((_, status)) => status == :passed)
-  if has_holds or shown.any(row => row.pair.after is not none or not may_be_met) {
+  if has_listed_block or shown.any(row => row.pair.after is not none or not may_be_met) {
     expect outcome_of(moved_on(review, release, candidate), candidate, candidate) == :blocked
   }
 }

@@ -1,5 +1,5 @@
 // Decides whether the candidate may be released, and why.
-import ./blocking { Hold }
+import ./blocking { BlockedTest }
 import ./comparison
 import ./decisions { Decisions }
 import ./errors
@@ -36,7 +36,7 @@ pub table Ground     | allows: Outcome {
 }
 
 pub data Reason { key ground: Ground, count: Int }
-pub data Verdict { outcome: Outcome, reasons: List<Reason>, holds: List<Hold> }
+pub data Verdict { outcome: Outcome, reasons: List<Reason>, still_blocking: List<BlockedTest> }
 
 // What withholds approval, apart from blocks.
 pub fn Verdict.open_points(self) -> List<Reason> {
@@ -48,7 +48,7 @@ pub fn Verdict.open_points(self) -> List<Reason> {
 // tested.
 pub fn doubt_about(pair: Pair) -> Ground? {
   if pair.was(:failed) or pair.was(:flaky) { return :unconfirmed_rename }
-  if pair.before?.target != pair.after?.target { :unconfirmed_move } else { none }
+  if pair.before?.environment != pair.after?.environment { :unconfirmed_move } else { none }
 }
 
 // What couldn't be read: the pasted lines that haven't been dismissed, and the saved runs or
@@ -114,7 +114,7 @@ pub fn judge(all: [Row], decided: Decisions, answers: Answers, unseen: Unseen) -
   // Nor by a guess that a test on one browser or platform is a test on another.
   claim if result.outcome == :approved {
     every row in all {
-      row.pair.tie != :guessed or row.pair.before?.target == row.pair.after?.target
+      row.pair.tie != :guessed or row.pair.before?.environment == row.pair.after?.environment
     }
   }
 
@@ -123,9 +123,9 @@ pub fn judge(all: [Row], decided: Decisions, answers: Answers, unseen: Unseen) -
     settled_is_unopposed(row, decided)
   }
 
-  holds = blocking.holds(decided.blocks(answers), all)
-  reasons = reasons_for(all, decided, holds, unseen)
-  Verdict { outcome: outcome_of(reasons), reasons, holds }
+  still_blocking = blocking.still_blocking(decided.blocks(answers), all)
+  reasons = reasons_for(all, decided, still_blocking, unseen)
+  Verdict { outcome: outcome_of(reasons), reasons, still_blocking }
 }
 
 spec fn passes_blocks(all: [Row], decided: Decisions, answers: Answers) -> Bool {
@@ -281,7 +281,7 @@ spec fn is_answered(row: Row, decided: Decisions) -> Bool {
       and (row.has_shared_name or not row.has_both_messages()))
   is_doubtful = row.pair.was(:failed)
     or row.pair.was(:flaky)
-    or row.pair.before?.target != row.pair.after?.target
+    or row.pair.before?.environment != row.pair.after?.environment
   (decided.about(row) is not none or not needs_decision)
     and not (is_doubtful and row.pair.tie == :guessed)
 }
@@ -302,15 +302,20 @@ fn outcome_of(reasons: [Reason]) -> Outcome {
   if reasons.any(reason => reason.ground.allows == :on_hold) { :on_hold } else { :approved }
 }
 
-fn reasons_for(all: [Row], decided: Decisions, holds: [Hold], unseen: Unseen) -> List<Reason> {
+fn reasons_for(
+  all: [Row],
+  decided: Decisions,
+  still_blocking: [BlockedTest],
+  unseen: Unseen,
+) -> List<Reason> {
   claim every ground: Ground {
     result.any(reason => reason.ground == ground)
-      == (count_for(ground, all, decided, holds, unseen) > 0)
+      == (count_for(ground, all, decided, still_blocking, unseen) > 0)
   }
 
   counted = Ground.all.map(ground => Reason {
     ground,
-    count: count_for(ground, all, decided, holds, unseen),
+    count: count_for(ground, all, decided, still_blocking, unseen),
   })
 
   prove every ground: Ground {
@@ -320,16 +325,22 @@ fn reasons_for(all: [Row], decided: Decisions, holds: [Hold], unseen: Unseen) ->
   counted.filter(reason => reason.count > 0)
 }
 
-fn count_for(ground: Ground, all: [Row], decided: Decisions, holds: [Hold], unseen: Unseen) -> Int {
+fn count_for(
+  ground: Ground,
+  all: [Row],
+  decided: Decisions,
+  still_blocking: [BlockedTest],
+  unseen: Unseen,
+) -> Int {
   claim (result > 0)
     == (all.any(row => ground.applies_to(row, decided))
-      or (ground == :blocking and not holds.is_empty())
+      or (ground == :blocking and not still_blocking.is_empty())
       or (ground == :unread_lines and unseen.lines > 0)
       or (ground == :unreadable_save and unseen.has_saved_part)
       or (ground == :nothing_ran and not all.any(row => row.pair.runs_now())))
 
   match ground {
-    :blocking => all.count(row => ground.applies_to(row, decided)) + holds.size
+    :blocking => all.count(row => ground.applies_to(row, decided)) + still_blocking.size
     :unread_lines => unseen.lines
     :unreadable_save => Int(unseen.has_saved_part)
     :nothing_ran => if all.any(row => row.pair.runs_now()) { 0 } else { 1 }

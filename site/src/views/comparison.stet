@@ -4,10 +4,10 @@ import ../desk
 import ../navigation { Tab }
 import ../rules/verdict { Ground }
 import ./flow_chart { FlowChart }
-import ./holds { HoldNotice }
 import ./mask_settings { MaskSettings }
 import ./rename_list { RenameList }
 import ./result_table { ResultTable }
+import ./still_blocking { StillBlocking }
 import ./test_dialog { TestDialog }
 import ./triage { Triage }
 import ./unread { UnreadNotice }
@@ -24,7 +24,7 @@ pub view Comparison() {
   <main class="comparison">
     <VerdictPanel/>
     <div class="work">
-      <HoldNotice/>
+      <StillBlocking/>
       <UnreadNotice/>
       <FlowChart/>
       <tabs.Tabs

@@ -2,7 +2,7 @@
 import icons { Icon }
 import uploads { FileButton }
 import ../formats/reading { Reading }
-import ../runs { Place, Round, Side, Target }
+import ../runs { Place, Round, Side, Destination }
 import ../wording
 import ./drop_part { DropPart }
 
@@ -15,8 +15,8 @@ pub view FileList(
   on.choose: Place,
   on.remove: Place,
   on.remove_rerun: Int,
-  on.open: (Target, List<File>),
-  on.paste: Target,
+  on.open: (Destination, List<File>),
+  on.paste: Destination,
 ) {
   <fieldset class="rounds" aria-label="{side.title}'s files" disabled={is_busy}>
     for round, files in rounds key round {

@@ -15,9 +15,9 @@ fn gather(chosen: [Row]) {
   navigation.go_to_group_of(first)
 }
 
-fn release(chosen: [Row]) {
+fn regroup_by_cause(chosen: [Row]) {
   first = chosen[0].new_key
-  desk.release_group(chosen)
+  desk.regroup_by_cause(chosen)
   navigation.go_to_group_of(first)
 }
 
@@ -66,7 +66,7 @@ pub view RegroupButtons(group: Group, edit is_splitting: Bool) {
   var is_picking = false
 
   if group.id is :by_hand(_) {
-    <button class="small ghost" on.click={release(group.rows)}>
+    <button class="small ghost" on.click={regroup_by_cause(group.rows)}>
       <Icon name={icons.rotate_ccw}/>"Regroup by message"
     </button>
   }

@@ -3,7 +3,7 @@ import icons { Icon }
 import uploads { DropZone, FileButton }
 import extra/code_view { CodeField }
 import ../formats/reading { Reading }
-import ../runs { Place, Round, Run, RunFile, Side, Target }
+import ../runs { Place, Round, Run, RunFile, Side, Destination }
 import ../wording
 import ./drop_part { DropPart }
 import ./file_list { FileList }
@@ -25,7 +25,7 @@ pub view RunField(
 
   // Swapping the runs, or removing a file, may leave no file where she chose one.
   live shown = if @run.file_at(@chosen) is none { Place {} } else { @chosen }
-  live field_target = runs.field_target(@run.rounds, @shown)
+  live field_destination = runs.field_destination(@run.rounds, @shown)
   live is_too_large = is_too_large_to_show(@run.rounds[@shown.round][@shown.file].text)
 
   fn show(place: Place) {
@@ -33,14 +33,14 @@ pub view RunField(
     Window.focus("text-{side.name}")
   }
 
-  action open(files: List<File>, target: Target) {
+  action open(files: List<File>, destination: Destination) {
     queue if running
 
     @being_read += files.size
     all = await read_all(files)
     @being_read -= files.size
     opened = Round.of(all) else return
-    @chosen = @run.put(target, opened)
+    @chosen = @run.put(destination, opened)
   }
 
   <DropZone class="sheet run {side.name}" on.files={open(value, :whole_run)}>
@@ -55,7 +55,7 @@ pub view RunField(
         <Icon name={icons.folder_open}/>"Open files"
       </FileButton>
     </header>
-    <DropPart on.files={open(value, @field_target)}>
+    <DropPart on.files={open(value, @field_destination)}>
       if not runs.is_one_paste(@run.rounds) {
         <p class="editing">{runs.label_at(@run.rounds, @shown)}</p>
       }
@@ -90,7 +90,7 @@ pub view RunField(
           value={edit @run.rounds[@shown.round][@shown.file].text}
         />
       }
-      <p class="drop-hint">{drop_hint(@field_target)}</p>
+      <p class="drop-hint">{drop_hint(@field_destination)}</p>
     </DropPart>
     <p class="found" role="status">{wording.totals(found)}</p>
     if not found.ignored_columns.is_empty() {
@@ -135,8 +135,8 @@ fn field_label(side: Side, rounds: [Round], place: Place) -> Text {
   }
 }
 
-fn drop_hint(target: Target) -> Text {
-  :file(place) = target else return "Files dropped here replace the whole run."
+fn drop_hint(destination: Destination) -> Text {
+  :file(place) = destination else return "Files dropped here replace the whole run."
   if place.round == 0 {
     "Files dropped here are added to the run, in place of this blank text."
   } else {

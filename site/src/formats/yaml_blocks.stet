@@ -1,4 +1,4 @@
-// Reads the indented block, from `---` to `...`, that a list may have under a result.
+// Reads the indented block of YAML, from `---` to `...`, that a list may have under a result.
 import ../rules/errors { indent_of }
 
 // These differ from run to run and from test to test, whatever the error is.
