@@ -256,7 +256,7 @@ The rest is only tested:
 
 A plain model of files, reruns, categories and the verdict is compared with the rules on generated runs. Lists are drawn from lines that look like rows, titles or XML, and must read the same wherever each stands. Each way to say that a test failed is tried with each of some messages that could hide it. One test has the result lines of real runs of unittest, Rust's test harness and `go test`. The other lists, and all the JUnit reports and tables, are written by hand or generated.
 
-test/large_runs.py drives the built page with two runs of 10,000 tests, as JUnit, as nested lists with blocks and as tables, and with 500 messages of 4 KB, 10,000 blocking tests that are deleted, and 10,000 crashed suites. Pasting, comparing or editing those takes up to about five seconds, and each other step well under one. test/many_files.py drops 10,000 tests as 500 files, which is about as quick as one, and reruns them all. It also makes several drops at once, and a group with 10,000 other kinds of error. test/next_release.py moves on from a candidate of 500 files, and with 10,000 blocked tests that were renamed, in about two seconds a step. test/large_reports.py gives it two JUnit reports of 57 MB, by each way that they can reach the field, and allows no step ten seconds. test/refused_storage.py opens the page in a browser that refuses it storage.
+test/many_tests.py drives the built page with two runs of 10,000 tests, as JUnit, as nested lists with blocks and as tables, and with 500 messages of 4 KB, 10,000 blocking tests that are deleted, and 10,000 crashed suites. Pasting, comparing or editing those takes up to about five seconds, and each other step well under one. test/many_files.py drops 10,000 tests as 500 files, which is about as quick as one, and reruns them all. It also makes several drops at once, and a group with 10,000 other kinds of error. test/next_release.py moves on from a candidate of 500 files, and with 10,000 blocked tests that were renamed, in about two seconds a step. test/huge_files.py gives it two JUnit reports of 57 MB, by each way that they can reach the field, and allows no step ten seconds. test/refused_storage.py opens the page in a browser that refuses it storage.
 
 ## The code
 

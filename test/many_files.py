@@ -1,26 +1,16 @@
 #!/usr/bin/env python3
 """Drives the built page with runs of 10,000 tests in 500 files, and with a rerun of them all."""
-import json
 import re
 import sys
 
 sys.dont_write_bytecode = True
-from large_runs import TESTS, fill, main, report
+from support.browser import drop, fill, main
+from support.sample_runs import TESTS, report, report_files
 
 SHOW_WHAT_IS_COPIED = """
 navigator.clipboard.writeText = async text => {
   document.body.append(Object.assign(document.createElement("p"), { textContent: text, hidden: true }))
 }"""
-
-
-def report_files(is_candidate, count):
-    opening, *cases, closing = re.split(r"\n(?=<test|</testsuite)", report(is_candidate))
-    size = len(cases) // count
-    return ["\n".join([opening, *cases[at : at + size], closing]) for at in range(0, TESTS, size)]
-
-
-def drop(side, texts, part=""):
-    return f"drop({json.dumps(f'.run.{side} {part}')}, {json.dumps(texts)})"
 
 
 def compare_files(step, count):

@@ -3,8 +3,8 @@
 import sys
 
 sys.dont_write_bytecode = True
-from large_runs import TESTS, fill, main, report
-from many_files import drop, report_files
+from support.browser import drop, fill, main
+from support.sample_runs import TESTS, report, report_files
 
 
 def listed(line):

@@ -3,7 +3,7 @@
 import sys
 
 sys.dont_write_bytecode = True
-from large_runs import fill, main
+from support.browser import fill, main
 
 REFUSAL = "IDBFactory.prototype.open = () => { throw new DOMException('no', 'SecurityError') }"
 

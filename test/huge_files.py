@@ -3,7 +3,7 @@
 import sys
 
 sys.dont_write_bytecode = True
-from large_runs import main
+from support.browser import main
 
 # The reports are made in the page, since sending them there would take longer than any step.
 REPORTS = r"""
