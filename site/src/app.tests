@@ -42,7 +42,6 @@ fn scroll_down(tab: BrowserTab) {
 }
 
 test "the comparison opens at its top, however far down Compare was" {
-  set_time_limit(120s)
   tab = open_tab("/")
   tab.resize(1280, 800)
   tab.click("Paste your runs")
@@ -55,6 +54,7 @@ test "the comparison opens at its top, however far down Compare was" {
 }
 
 test "so does every screen, by whichever button it's reached" {
+  // It visits ten screens in Chromium, and drops 60 files on three of them.
   set_time_limit(120s)
   tab = open_tab("/")
   tab.resize(each(1280, 360), 600)
@@ -71,6 +71,7 @@ test "so does every screen, by whichever button it's reached" {
 }
 
 test "clicking and typing at random breaks nothing" {
+  // It takes 60 steps in Chromium.
   set_time_limit(120s)
   open_tab("/").run_random_steps(60)
 }

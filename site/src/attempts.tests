@@ -15,7 +15,6 @@ fn add_rerun(tab: BrowserTab, text: Str, side: Str = "candidate") {
 }
 
 test "a rerun tells a broken test from a flaky one, and only a new error in another undoes a decision" {
-  set_time_limit(120s)
   tab = open_with(
     "PASS a\nPASS b\nPASS c\nFAIL d | old",
     "PASS a\nFAIL b | timeout\nFAIL c | timeout\nFAIL d | old",
@@ -48,7 +47,6 @@ test "a rerun tells a broken test from a flaky one, and only a new error in anot
 }
 
 test "an old failure's rerun carries over just if it adds no error, and there's a message" {
-  set_time_limit(120s)
   (error, rerun, category, wanted, group) = each(
     ("x", "PASS a", "Flaky 1", "Approved", "x"),
     ("x", "FAIL a | y", "Changed 1", "Not approved yet", "y"),
@@ -61,7 +59,6 @@ test "an old failure's rerun carries over just if it adds no error, and there's 
 }
 
 test "a test that was flaky in the release has passed there, and its error is known" {
-  set_time_limit(120s)
   tab = open_with("FAIL a | x", "FAIL a | x")
   add_rerun(tab, "PASS a", side: "release")
   expect counts(tab) == ["New failure 1"] and outcome(tab) == "Not approved yet"
@@ -72,7 +69,6 @@ test "a test that was flaky in the release has passed there, and its error is kn
 }
 
 test "a guessed rename of a test that was flaky waits for her word" {
-  set_time_limit(120s)
   tab = open_with("FAIL cart > pays | x", "PASS shop > pays")
   add_rerun(tab, "PASS cart > pays", side: "release")
   expect counts(tab) == ["Renamed 1"] and outcome(tab) == "Not approved yet"
@@ -83,7 +79,6 @@ test "a guessed rename of a test that was flaky waits for her word" {
 }
 
 test "a skip in a rerun hides no failure, and a test that only a rerun ran has passed" {
-  set_time_limit(120s)
   tab = open_with("PASS a\nPASS b\nPASS c", "FAIL a | x\nSKIP b")
   add_rerun(tab, "SKIP a\nPASS b\nPASS c")
   expect counts(tab) == ["New failure 1", "Passing 2"] and outcome(tab) == "Not approved yet"
@@ -91,7 +86,6 @@ test "a skip in a rerun hides no failure, and a test that only a rerun ran has p
 }
 
 test "a pass in a rerun doesn't meet a block, and opening the next candidate drops the rerun" {
-  set_time_limit(120s)
   tab = open_with("PASS a", "FAIL a | x")
   press(tab, 1, "Blocking")
   add_rerun(tab, "PASS a")
@@ -113,14 +107,12 @@ test "a pass in a rerun doesn't meet a block, and opening the next candidate dro
 }
 
 test "a rerun of a shared name is another namesake" {
-  set_time_limit(120s)
   tab = open_with("PASS a\nPASS a", "FAIL a | x\nPASS a")
   add_rerun(tab, "PASS a")
   expect counts(tab) == ["New failure 1", "Passing 2"] and outcome(tab) == "Not approved yet"
 }
 
 test "a rerun ends a dismissal" {
-  set_time_limit(120s)
   tab = open_with("PASS a", "PASS a\nnot ok")
   tab.click("These aren't test results")
   expect outcome(tab) == "Approved"
@@ -186,7 +178,6 @@ test "a group says that it has other kinds of error, even in a test that it does
 fn other_kinds(tab: BrowserTab) -> List<Text> { tab.texts(css(".kind-counts li")) }
 
 test "a group names its other kinds of error, without showing all its tests" {
-  set_time_limit(120s)
   names = List.filled_by(9, n => "t{n + 1}")
   tab = open_with(
     names.map(name => "PASS {name}").join("\n"),
@@ -207,7 +198,6 @@ fn failing_again(name: Str, messages: [Str]) -> Text {
 }
 
 test "it names the five commonest, ties in order of text, and counts a test once for each" {
-  set_time_limit(120s)
   (rarest, more) = each(("", ""), ("x", "and 1 more kind"), ("y x", "and 2 more kinds"))
   tab = open_with(
     "PASS one",
@@ -225,7 +215,6 @@ test "it names the five commonest, ties in order of text, and counts a test once
 }
 
 test "in a joined group, a test counts for a kind whether or not it goes by it" {
-  set_time_limit(120s)
   tab = open_with(
     "PASS a",
     failing_again("a", ["boom boom"]) + case("b", "<failure message='boom boom'/>"),
@@ -236,7 +225,6 @@ test "in a joined group, a test counts for a kind whether or not it goes by it" 
 }
 
 test "a test's dialog has each attempt in both runs, and the table finds it by any of them" {
-  set_time_limit(120s)
   tab = open_with(
     case("a", "<flakyError message='boom'/>"),
     case("a", "{boom}<rerunError message='disk full'/>") + case("b", ""),

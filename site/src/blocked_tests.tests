@@ -16,7 +16,6 @@ fn open_blocked(release: Str, candidate: Str) -> BrowserTab {
 fn still_blocking(tab: BrowserTab) -> List<Text> { tab.texts(css(".blocked-test > *")) }
 
 test "a new test that was marked blocking blocks whenever it's skipped or missing" {
-  set_time_limit(120s)
   tab = open_blocked("PASS a", "PASS a\nFAIL b | boom")
   change_candidate(tab, "PASS a\nSKIP b")
   expect outcome(tab) == "Blocked" and counts(tab) == ["Skipped 1", "Passing 1"]
@@ -51,7 +50,6 @@ test "a namesake that was marked blocking goes by its number" {
 }
 
 test "a block is lifted for one test, or for all that are listed" {
-  set_time_limit(120s)
   tab = open_blocked("PASS a", "PASS a\nFAIL b | boom\nFAIL c | boom\nFAIL d | boom\nFAIL e | boom")
   change_candidate(tab, "PASS a\nSKIP c\nPASS e")
   expect reasons(tab) == ["3 tests are marked blocking"]
@@ -62,7 +60,6 @@ test "a block is lifted for one test, or for all that are listed" {
 }
 
 test "a blocking test isn't taken for one with a similar name until she confirms that" {
-  set_time_limit(120s)
   tab = open_blocked("PASS cart > pays", "FAIL cart > pays | boom")
   change_candidate(tab, "PASS shop > pays")
   expect outcome(tab) == "Blocked" and still_blocking(tab) == ["cart > pays (missing)", "SHOP-9"]
@@ -72,7 +69,6 @@ test "a blocking test isn't taken for one with a similar name until she confirms
 }
 
 test "once its rename is rejected, a blocking test has no former name to pass under" {
-  set_time_limit(120s)
   tab = open_blocked("PASS cart > pays", "FAIL shop > pays | boom")
   tab.click("Renames")
   tab.click("Different tests: shop > pays")
@@ -81,7 +77,6 @@ test "once its rename is rejected, a blocking test has no former name to pass un
 }
 
 test "a test that's decided again has no block left, whatever it was when it was marked" {
-  set_time_limit(120s)
   (marked, next) = each(
     ("FAIL shop > pays | boom", "PASS other"),
     ("FAIL shop > pays | boom", "FAIL cart > pays | boom"),
@@ -95,7 +90,6 @@ test "a test that's decided again has no block left, whatever it was when it was
 }
 
 test "tolerating the test that has one of its names leaves the block on the other" {
-  set_time_limit(120s)
   tab = open_blocked("PASS cart > pays", "FAIL shop > pays | boom")
   change_candidate(tab, "FAIL cart > pays | boom\nSKIP shop > pays")
   press(tab, 1, "Tolerated")

@@ -10,7 +10,6 @@ const field = "#text-candidate"
 fn listed(tab: BrowserTab) -> List<Text> { tab.texts(css(".candidate h4, .candidate .file .name")) }
 
 test "a file that's dropped as a rerun doesn't wipe out the failure" {
-  set_time_limit(120s)
   tab = open_with("PASS a", "FAIL a | x")
   tab.click("Edit runs")
   if each(true, false) {
@@ -27,7 +26,6 @@ test "a file that's dropped as a rerun doesn't wipe out the failure" {
 }
 
 test "a drop on a rerun's heading adds to it, and one on the first text replaces the run" {
-  set_time_limit(120s)
   tab = open_with("PASS a\nPASS b", "FAIL a | x\nFAIL b | y")
   tab.click("Edit runs")
   tab.click("Paste a rerun of the candidate")
@@ -46,7 +44,6 @@ test "a drop on a rerun's heading adds to it, and one on the first text replaces
 }
 
 test "a file that's dropped as another of the run's is added to it" {
-  set_time_limit(120s)
   tab = open_with("PASS a", "PASS a")
   tab.click("Edit runs")
   if each(true, false) {
@@ -157,6 +154,7 @@ fn added_to(round: Int, at: Int? = none) -> List<List<Text>> {
 const replaced: List<List<Text>> = [["x", "y"]]
 
 test "a drop on any part of a rerun adds to it, and takes nothing but a blank text" {
+  // Each of its many drops reopens the paste screen.
   set_time_limit(120s)
   tab = open_given()
   round = each(1..given.size)
@@ -175,6 +173,7 @@ test "a drop on any part of a rerun adds to it, and takes nothing but a blank te
 }
 
 test "a drop on the field replaces the run just if it shows a text of the first go that isn't blank" {
+  // Each of its many drops reopens the paste screen.
   set_time_limit(120s)
   tab = open_given()
   for round, names in given {
@@ -196,6 +195,7 @@ test "a drop on the field replaces the run just if it shows a text of the first 
 }
 
 test "a drop on a button that adds files does so, and any other replaces, whatever the field shows" {
+  // Each of its many drops reopens the paste screen.
   set_time_limit(120s)
   tab = open_given()
   tab.click("Edit c (rerun 1)")

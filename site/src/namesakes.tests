@@ -44,7 +44,6 @@ const release = "PASS a\nPASS a\nPASS b"
 const candidate = "FAIL a | boom\nPASS a\nFAIL b | boom"
 
 test "a namesake that was tolerated is undecided once either run's text changes" {
-  set_time_limit(120s)
   (field, text) = each(("Last release's results", release), ("Candidate's results", candidate))
   tab = open_with(release, candidate)
   press(tab, 1, "Tolerated")
@@ -77,7 +76,6 @@ test "in the next candidate, a namesake that was blocking still blocks" {
 }
 
 test "a namesake tolerated in one tab isn't tolerated for the runs that another tab pastes" {
-  set_time_limit(120s)
   first = open_with(release, candidate)
   wait(1s)
   second = open_tab("/")

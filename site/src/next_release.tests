@@ -37,7 +37,6 @@ fn saved_runs(tab: BrowserTab) -> SavedRuns {
 }
 
 test "the candidate becomes the last release, and the next is measured against it" {
-  set_time_limit(120s)
   tab = open_v2()
   tab.click("Next release")
   expect tab.value("Last release's name") == "v2"
@@ -56,7 +55,6 @@ test "the candidate becomes the last release, and the next is measured against i
 }
 
 test "a failure that shipped is an old one, with nothing tolerated and nothing to undo" {
-  set_time_limit(120s)
   tab = open_tolerated()
   expect report(tab).contains("bug 12") and not tab.is_disabled("Undo")
   move_on(tab, "FAIL a | x")
@@ -66,14 +64,12 @@ test "a failure that shipped is an old one, with nothing tolerated and nothing t
 }
 
 test "one that shipped with another error is changed" {
-  set_time_limit(120s)
   tab = open_tolerated()
   move_on(tab, "FAIL a | y")
   expect counts(tab) == ["Changed 1"] and outcome(tab) == "Not approved yet"
 }
 
 test "declining keeps what was pasted, and Cancel leaves the desk as it was" {
-  set_time_limit(120s)
   tab = open_tolerated()
   tab.click("Next release")
   tab.type("Candidate's results", "PASS a")
@@ -91,7 +87,6 @@ test "declining keeps what was pasted, and Cancel leaves the desk as it was" {
 }
 
 test "the candidate's files and reruns go with it, in order" {
-  set_time_limit(120s)
   tab = open_with("PASS a\nPASS b", "PASS a")
   tab.click("Edit runs")
   drop(tab, run_zone("candidate"), [("one.txt", "PASS a"), ("two.txt", "FAIL b | x")])
@@ -109,7 +104,6 @@ test "the candidate's files and reruns go with it, in order" {
 }
 
 test "the masks stay as they were" {
-  set_time_limit(120s)
   tab = open_with("FAIL a | took 5 ms", "FAIL a | took 5 ms")
   (is_masked, count, wanted) =
     each((false, "Changed 1", "Not approved yet"), (true, "Old failure 1", "Approved"))
@@ -122,7 +116,6 @@ test "the masks stay as they were" {
 }
 
 test "a line that was set aside is asked about again, in the last release" {
-  set_time_limit(120s)
   tab = open_with("PASS a", "PASS a\nnot ok")
   tab.click("These aren't test results")
   move_on(tab, "PASS a")
@@ -131,7 +124,6 @@ test "a line that was set aside is asked about again, in the last release" {
 }
 
 test "groups that were made by hand go, and so does a decision, even if the runs are the same" {
-  set_time_limit(120s)
   run = "FAIL one | x\nFAIL two | x"
   tab = open_with(run, run)
   press(tab, 1, "Split…")
@@ -145,7 +137,6 @@ test "groups that were made by hand go, and so does a decision, even if the runs
 }
 
 test "answers about renames go, and the last release can be edited on the way" {
-  set_time_limit(120s)
   tab = open_with("FAIL cart > pays | x", "PASS shop > pays")
   tab.click("Renames")
   answer = each("Same test", "Different tests")
@@ -164,7 +155,6 @@ test "answers about renames go, and the last release can be edited on the way" {
 }
 
 test "a block stays, with its note, until its test passes" {
-  set_time_limit(120s)
   tab = open_with("PASS a\nPASS b", "FAIL a | x\nPASS b")
   press(tab, 1, "Blocking")
   tab.type("Why it's blocking", "SHOP-9")
@@ -180,7 +170,6 @@ test "a block stays, with its note, until its test passes" {
 }
 
 test "a blocked test that shipped under a confirmed name isn't missing in the next release" {
-  set_time_limit(120s)
   tab = open_with("PASS cart > pays", "FAIL cart > pays | boom")
   press(tab, 1, "Blocking")
   change_candidate(tab, "PASS shop > pays")
@@ -195,7 +184,6 @@ test "a blocked test that shipped under a confirmed name isn't missing in the ne
 }
 
 test "the last release is saved just as the candidate was, whatever its files hold" {
-  set_time_limit(120s)
   tab = open_with("PASS a", "PASS a")
   tab.click("Edit runs")
   drop(tab, run_zone("candidate"), [
@@ -215,7 +203,6 @@ test "the last release is saved just as the candidate was, whatever its files ho
 }
 
 test "another tab sees nothing until she agrees, and what it did meanwhile isn't lost unseen" {
-  set_time_limit(120s)
   first = open_tolerated()
   wait(1s)
   second = open_tab("/")
@@ -241,7 +228,6 @@ test "another tab sees nothing until she agrees, and what it did meanwhile isn't
 }
 
 test "she can't move on while the review can't be read, even once she has been asked" {
-  set_time_limit(120s)
   tab = open_tolerated()
   wait(1s)
   shipped = saved_runs(tab)
@@ -264,7 +250,6 @@ test "the example has no Next release" {
 }
 
 test "the top bar fits a phone with it, and so does its screen" {
-  set_time_limit(120s)
   tab = open_v2()
   tab.resize(360, 740)
   expect not tab.overflows_horizontally(css("html"))
@@ -278,7 +263,6 @@ test "the top bar fits a phone with it, and so does its screen" {
 fn refusal(tab: BrowserTab) -> List<Text> { tab.texts(css(".open-points li")) }
 
 test "she can't move on from an undecided failure until she has decided it" {
-  set_time_limit(120s)
   tab = open_with("PASS a", "FAIL a | x")
   expect refusal(tab).is_empty()
   tab.click("Next release")
@@ -293,7 +277,6 @@ test "she can't move on from an undecided failure until she has decided it" {
 }
 
 test "nor if another tab takes a decision back, before she's asked or while she is" {
-  set_time_limit(120s)
   first = open_with("PASS a", "FAIL a | x")
   press(first, 1, "Tolerated")
   wait(1s)
@@ -352,7 +335,6 @@ table Desk | release: Str           | candidate: Str                            
 }
 
 test "nor from anything else that withholds approval" {
-  set_time_limit(120s)
   desk = each(Desk.all)
   tab = open_with(desk.release, desk.candidate)
   tab.click("Next release")
@@ -360,7 +342,6 @@ test "nor from anything else that withholds approval" {
 }
 
 test "a block hides no open point, and isn't one" {
-  set_time_limit(120s)
   tab = open_with("PASS a\nPASS b", "FAIL a | x\nFAIL b | y")
   press(tab, 1, "Blocking")
   tab.click("Next release")
@@ -368,7 +349,6 @@ test "a block hides no open point, and isn't one" {
 }
 
 test "nor is an old failure" {
-  set_time_limit(120s)
   tab = open_with("FAIL a | x", "FAIL a | x")
   move_on(tab, "PASS a")
   expect reasons(tab) == ["1 test is fixed"]
@@ -380,7 +360,6 @@ fn is_in_view(tab: BrowserTab, target: Str) -> Bool {
 }
 
 test "the reasons are in view on either screen, however far down she was, on a phone too" {
-  set_time_limit(120s)
   first = open_with("PASS a", "FAIL a | x")
   first.resize(each(1280, 360), 600)
   first.scroll_by(css("h1"), 0, 5000)

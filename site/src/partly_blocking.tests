@@ -22,7 +22,6 @@ fn open_blocking(numbers: [Int]) -> BrowserTab {
 fn answer(tab: BrowserTab, button: Str) { tab.click(css("dialog button", text: button)) }
 
 test "a group shows its one block first, and Tolerated asks before it ends that" {
-  set_time_limit(120s)
   tab = open_blocking([8])
   press(tab, 1, "Tolerated")
   expect outcome(tab) == "Blocked"
@@ -40,7 +39,6 @@ test "a group shows its one block first, and Tolerated asks before it ends that"
 }
 
 test "Tolerated asks just when some tests are blocking and some aren't, and the group counts them" {
-  set_time_limit(120s)
   blocked = each([], [0].list(), [3, 7].list(), everyone[1..].list(), everyone)
   is_partly = 0 < blocked.size < 9
   tab = open_blocking(blocked)
@@ -60,7 +58,6 @@ test "Tolerated asks just when some tests are blocking and some aren't, and the 
 }
 
 test "Blocking takes one press, and keeps the note" {
-  set_time_limit(120s)
   tab = open_with(failing([]), failing([8]))
   press(tab, 1, "Blocking")
   tab.type("Why it's blocking", "SHOP-9")
@@ -71,7 +68,6 @@ test "Blocking takes one press, and keeps the note" {
 }
 
 test "her yes ends no block if another tab has changed the group while she was asked" {
-  set_time_limit(120s)
   first = open_blocking([8])
   wait(1s)
   second = open_tab("/")

@@ -6,8 +6,7 @@ import ./page_helpers {
 
 with test_tabs
 
-// Each test with its category, as the table of all results has them. That table needs Chromium, so
-// a test that calls this is given more time.
+// Each test with its category, as the table of all results has them.
 fn categories(tab: BrowserTab) -> List<Text> {
   tab.click("All results")
   names = tab.texts(css(".results .test-name"))
@@ -18,7 +17,6 @@ fn categories(tab: BrowserTab) -> List<Text> {
 fn suite(name: Str, inside: Str) -> Text { "<testsuite name='{name}'>{inside}</testsuite>" }
 
 test "namesakes in two suites are two tests" {
-  set_time_limit(120s)
   start = "<testcase classname='test' name='rejects bad input'>"
   passes = "{start}</testcase>"
   breaks = "{start}<failure message='Missing expected exception'/></testcase>"
@@ -32,7 +30,6 @@ test "namesakes in two suites are two tests" {
 }
 
 test "a suite that's stamped with the time of its run is no rename" {
-  set_time_limit(120s)
   adds = "<testcase classname='shop.Cart' name='adds'/>"
   tab = open_with(suite("shop.Cart", adds), suite("shop.Cart-20270108104200", adds))
   expect categories(tab) == ["shop.Cart > adds: Passing"]
@@ -66,7 +63,6 @@ test "an old failure with no message withholds approval until it's decided" {
 }
 
 test "another error code is a change, and another order number isn't" {
-  set_time_limit(120s)
   tab = open_with(
     "FAIL a | failed with ERR_1045\nFAIL b | error #1045\nFAIL c | order #48213 is late",
     "FAIL a | failed with ERR_2013\nFAIL b | error #1146\nFAIL c | order #50001 is late",
@@ -107,6 +103,7 @@ const tap_list = """
   """
 
 test "a block's duration, location and stack are shown, but only its other entries are compared" {
+  // It draws the table and a dialog in Chromium, and nears 30 s on a busy machine.
   set_time_limit(120s)
   rerun = tap_list
     .replace("3.249577", "2.5")
@@ -157,7 +154,6 @@ fn logins(cells: [Str]) -> Text {
 }
 
 test "a failure in a browser that's no longer run isn't fixed" {
-  set_time_limit(120s)
   tab = open_with(
     logins(["Safari,Failed,boom", "Chrome,Passed,"]),
     logins(["Chrome,Passed,", "Firefox,Passed,"]),
@@ -169,7 +165,6 @@ test "a failure in a browser that's no longer run isn't fixed" {
 }
 
 test "a failure that moves to another browser is a new one" {
-  set_time_limit(120s)
   tab = open_with(
     logins(["Safari,Failed,boom", "Chrome,Passed,"]),
     logins(["Safari,Passed,", "Chrome,Failed,boom"]),
@@ -179,7 +174,6 @@ test "a failure that moves to another browser is a new one" {
 }
 
 test "a test has one name, however its table's columns are titled and ordered" {
-  set_time_limit(120s)
   tab = open_with(
     "Class Name,name,File,status,Log file\nCart,adds,t.py,pass,a.log",
     "file,test_suite,classname,name,status\nt.py,Cart,Cart,adds,pass",
@@ -190,7 +184,6 @@ test "a test has one name, however its table's columns are titled and ordered" {
 }
 
 test "a failure that moves to another suite of a nested list is a new one" {
-  set_time_limit(120s)
   release = """
     # Subtest: cart
         not ok 1 - rejects
@@ -227,7 +220,6 @@ test "a failure that moves to another suite of a nested list is a new one" {
 }
 
 test "a nested result is named by all that enclose it, and a stray one keeps its name" {
-  set_time_limit(120s)
   run = """
     # Subtest: cart
             ok 1 - adds
@@ -294,7 +286,6 @@ test "a failure that's now Blocked or XFAIL is skipped, and isn't fixed" {
 // The rest are lists and tables whose lines could be taken for something else.
 
 test "a failure whose message has a word such as OK withholds approval" {
-  set_time_limit(120s)
   line = each(
     "pays by saved card: failed - expected 200 OK",
     "pays by saved card: error - response was not OK",
@@ -310,21 +301,18 @@ test "a failure whose message has a word such as OK withholds approval" {
 }
 
 test "a pass may still have a word for a failure in its name" {
-  set_time_limit(120s)
   run = "failed login is logged ... ok\nerror page loads: passed\nPASS payment: failed"
   tab = open_with(run, run)
   expect counts(tab) == ["Passing 3"] and outcome(tab) == "Approved"
 }
 
 test "a failure that's alone in its file is no table's row" {
-  set_time_limit(120s)
   name = "shows loading, success, and empty states"
   tab = open_with("{name} ... ok", "{name} ... FAILED")
   expect counts(tab) == ["New failure 1"] and outcome(tab) == "Not approved yet"
 }
 
 test "nor is one in a second file" {
-  set_time_limit(120s)
   line = each(
     "ERROR pays | state not in (new, ok, done)",
     "test_api.py::test_state FAILED - assert state in (new, ok, done)",
@@ -339,7 +327,6 @@ test "nor is one in a second file" {
 }
 
 test "a list's first line doesn't spoil the rest" {
-  set_time_limit(120s)
   (candidate, wanted) = each(
     ("SKIP export | disabled\nPASS a\nFAIL b | x", "New failure 1, Skipped 1, Passing 1"),
     ("PASS handles 404, error, and timeout\nPASS a", "Added 1, Passing 1"),
@@ -351,7 +338,6 @@ test "a list's first line doesn't spoil the rest" {
 }
 
 test "tables with no titles are still read" {
-  set_time_limit(120s)
   separator = each(",", " | ")
   tab = open_with(
     "a,passed\nb,passed".replace(",", separator),

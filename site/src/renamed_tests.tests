@@ -7,7 +7,6 @@ import ./page_helpers {
 with test_tabs
 
 test "tolerating a renamed test's failure doesn't tolerate one under its former name" {
-  set_time_limit(120s)
   tab = open_with("PASS Safari > login", "FAIL Firefox > login | boom")
   press(tab, 1, "Tolerated")
   expect outcome(tab) == "Approved"
@@ -34,7 +33,6 @@ test "tolerating that one test stopped doesn't cover another that's guessed to h
 }
 
 test "a confirmed rename of one namesake doesn't fix it when another passes in its place" {
-  set_time_limit(120s)
   candidate = "FAIL adds items | boom\nPASS adds items"
   tab = open_with("FAIL adds item | boom", candidate)
   tab.click("Renames")
@@ -46,7 +44,6 @@ test "a confirmed rename of one namesake doesn't fix it when another passes in i
 }
 
 test "a test that's guessed to have moved to another browser waits for her word" {
-  set_time_limit(120s)
   tab = open_with(
     "Test,Browser,Result\nlogin,Safari,Passed",
     "Test,Browser,Result\nlogin,Firefox,Passed",

@@ -15,7 +15,6 @@ fn verdict(tab: BrowserTab) -> Text {
 }
 
 test "the verdict names the candidate that was opened last, for as long as its file is there" {
-  set_time_limit(120s)
   tab = open_with("PASS a", "PASS a")
   tab.click("Edit runs")
   choose(tab, opening, "rc1.txt", "FAIL a | x")
@@ -36,7 +35,6 @@ test "the verdict names the candidate that was opened last, for as long as its f
 }
 
 test "a candidate that's replaced by two files keeps just a name that was typed" {
-  set_time_limit(120s)
   tab = open_with("PASS a\nPASS b", "PASS a")
   tab.click("Edit runs")
   choose(tab, opening, "rc1.txt", "FAIL a | x")
@@ -47,6 +45,7 @@ test "a candidate that's replaced by two files keeps just a name that was typed"
 }
 
 test "however a file is taken out, its name goes with it, and any other name stays" {
+  // It reopens the paste screen for each of five names.
   set_time_limit(120s)
   tab = open_with("PASS a", "PASS a")
   tab.click("Edit runs")

@@ -55,7 +55,6 @@ fn open_old_review(candidate: Str) -> BrowserTab {
 }
 
 test "what the last version tolerated still is, but not under a renamed test's former name" {
-  set_time_limit(120s)
   tab = open_old_review(firefox_fails)
   expect reasons(tab) == ["2 tests are tolerated"] and tab.is_disabled("Undo")
   change_candidate(tab, "{firefox_fails}\nPASS ships")
@@ -71,7 +70,6 @@ test "a failure that the last version wrongly showed as tolerated is undecided" 
 }
 
 test "what the last version marked blocking blocks while it has neither of its names" {
-  set_time_limit(120s)
   marks = ["Safari > login", "Firefox > login"].map(
     name => old_mark(name, "boom").replace(`"tolerated"`, `"blocking","name":"Firefox > login"`)
   )
@@ -89,7 +87,6 @@ test "what the last version marked blocking blocks while it has neither of its n
 }
 
 test "runs that were saved as one text each open as one file each, with their decisions and dismissals" {
-  set_time_limit(120s)
   runs_text = `{"pasted":{"release":{"name":"v1","text":"PASS a\nPASS a"},`
     + `"candidate":{"name":"","text":"FAIL a | x\nPASS a\nnot ok"}}}`
   review_text = `{"work":{"decisions":{"marks":[[{"id":{"name":"a","repeat":1},"is_extra":false},`

@@ -5,7 +5,6 @@ import ./page_helpers { change_candidate, open_with, outcome, press, reasons }
 with test_tabs
 
 test "a review that can't be read withholds approval, and is kept until it's discarded" {
-  set_time_limit(120s)
   tab = open_with("PASS a", "PASS a\nnot ok\nnot ok")
   wait(1s)
   tab.store_file("desk/review", "damaged".bytes)
@@ -39,7 +38,6 @@ fn damaged(record: Str, damage: Damage) -> Text {
 }
 
 test "however a record is damaged, the page says so, now and after a reload" {
-  set_time_limit(120s)
   record = each("desk/runs", "desk/review")
   tab = open_with("PASS a", "PASS a")
   wait(1s)
@@ -62,7 +60,6 @@ fn click_if_offered(tab: BrowserTab, button: Str) {
 }
 
 test "whatever else she does in either tab, a damaged record stays as it is" {
-  set_time_limit(120s)
   record = each("desk/runs", "desk/review")
   first = open_with("PASS a", "FAIL a | boom\nnot ok")
   press(first, 1, "Blocking")
@@ -89,7 +86,6 @@ test "whatever else she does in either tab, a damaged record stays as it is" {
 }
 
 test "she's told that a decision can't be made, and may think better of discarding" {
-  set_time_limit(120s)
   tab = open_with("PASS a", "FAIL a | boom")
   wait(1s)
   tab.store_file("desk/review", [0xff, 0xfe])
@@ -104,7 +100,6 @@ test "she's told that a decision can't be made, and may think better of discardi
 }
 
 test "runs that can't be read get no verdict, and discarding them keeps her blocks" {
-  set_time_limit(120s)
   tab = open_with("PASS a", "PASS a\nFAIL b | boom")
   press(tab, 1, "Blocking")
   wait(1s)

@@ -335,6 +335,7 @@ fn unnoticed(list: Str) -> Str {
 }
 
 test "a line that says its test failed is a failure or is unread, whatever its name and message" {
+  // Each run reads about 800 lists.
   set_time_limit(120s)
   name = each("pays", "OK button closes", "shows the SKIP button", "pass through", "cart: pays")
   word = each("failed", "Failed", "FAILED", "error", "fail", "not ok")

@@ -114,7 +114,6 @@ const fields: List<Text> = [
 ]
 
 test "whatever another tab changed in the runs is replaced only once she agrees" {
-  set_time_limit(120s)
   (first, second) = (open_tab("/"), open_tab("/"))
   second.click(each("Edit runs", "Paste your runs"))
   second.type("Last release's results", "FAIL mine")
@@ -133,7 +132,6 @@ test "whatever another tab changed in the runs is replaced only once she agrees"
 }
 
 test "the browser asks before a reload just while the editor has something to lose" {
-  set_time_limit(120s)
   tab = open_tab("/")
   button = each("Edit runs", "Paste your runs")
   tab.click(button)

@@ -8,7 +8,6 @@ const report = "<testsuite><testcase name='a'/></testsuite>"
 fn file_names(tab: BrowserTab) -> List<Text> { tab.texts(css(".candidate .file .name")) }
 
 test "files that are dropped together are one run, in order of name, each with its counts" {
-  set_time_limit(120s)
   tab = open_tab("/")
   tab.click("Paste your runs")
   drop(tab, run_zone("release"), [("old.csv", "name,status\nb,pass"), ("a.xml", report)])
@@ -44,7 +43,6 @@ test "files that are dropped together are one run, in order of name, each with i
 }
 
 test "the file that's pressed is the one that's edited, even after a swap" {
-  set_time_limit(120s)
   tab = open_with("PASS a\nPASS b", "PASS a")
   tab.click("Edit runs")
   drop(tab, run_zone("candidate"), [("a.txt", "PASS a"), ("b.txt", "PASS b")])
@@ -58,7 +56,6 @@ test "the file that's pressed is the one that's edited, even after a swap" {
 }
 
 test "a file that isn't UTF-8 withholds approval, and its dismissal goes by its bytes and not its name" {
-  set_time_limit(120s)
   tab = open_with("PASS a", "PASS a")
   for (name, last_byte, wanted) in [
     ("b.txt", u8(0), "Not approved yet"), ("c.txt", 0, "Approved"),
@@ -74,7 +71,6 @@ test "a file that isn't UTF-8 withholds approval, and its dismissal goes by its 
 }
 
 test "files and reruns can be pasted, opened and removed, and an empty field gives way to a file" {
-  set_time_limit(120s)
   tab = open_tab("/")
   tab.click("Paste your runs")
   expect file_names(tab).is_empty() and tab.count(css(".unread li")) == 0
@@ -119,6 +115,7 @@ test "the field's limits are those that it names" {
 }
 
 test "a text that's too large to show says so, is read to its end, and can be removed" {
+  // It reads 150,000 lines.
   set_time_limit(120s)
   tab = open_tab("/")
   tab.click("Paste your runs")

@@ -6,7 +6,6 @@ import ../page_helpers {
 with test_tabs
 
 test "dismissing one bare line doesn't dismiss those in the next candidate" {
-  set_time_limit(120s)
   tab = open_with("PASS a", "PASS a\nnot ok")
   tab.click("These aren't test results")
   expect outcome(tab) == "Approved"
@@ -19,7 +18,6 @@ test "dismissing one bare line doesn't dismiss those in the next candidate" {
 }
 
 test "a dismissal outlasts a change just if both texts stay the same" {
-  set_time_limit(120s)
   (release, candidate) = ("PASS a\nnot ok", "PASS a\nPASS b\nnot ok")
   (field, text) = each(
     ("Last release's name", "v1"),
@@ -72,7 +70,6 @@ fn expect_reported(tab: BrowserTab, count: Int, wanted: [Text]) {
 }
 
 test "the report names a file that was left out, before any line" {
-  set_time_limit(120s)
   tab = open_with("PASS a", "PASS a")
   tab.click("Edit runs")
   drop(tab, run_zone("candidate"), [("a.txt", "PASS a\nnot ok"), ("crashed.xml", "")])
@@ -84,7 +81,6 @@ test "the report names a file that was left out, before any line" {
 }
 
 test "the report lists all that the page does, with each kind of file that gave no result first" {
-  set_time_limit(120s)
   tab = open_with("PASS a", "PASS a")
   tab.click("Edit runs")
   drop(tab, run_zone("release"), [("a", "PASS a\n{"x".repeat(300)}"), ("cut", "<testsuite>")])
@@ -106,7 +102,6 @@ test "the report lists all that the page does, with each kind of file that gave 
 }
 
 test "the report lists up to 20, and says how many more there are" {
-  set_time_limit(120s)
   (count, last) = each((1, ""), (20, ""), (21, "and 1 more"), (25, "and 5 more"))
   names = List.filled_by(count, n => "{n.zero_pad(2)}.xml")
   tab = open_with("PASS a", "PASS a")

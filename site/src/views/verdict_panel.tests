@@ -61,7 +61,6 @@ test "a reason leads to where it can be settled" {
 }
 
 test "a reason finds its group on a later page" {
-  set_time_limit(120s)
   failures = List.filled_by(25, n => "FAIL t{n} | code {n}").join("\n")
   tab = open_with("FAIL old | boom", "{failures}\nFAIL old | boom")
   expect tab.count(css(".group")) == 20
