@@ -4,17 +4,26 @@ import ../rules/results { Status }
 import ./headings { heading_of, may_be_failure }
 import ./plain_list
 import ./reading
-import ./spreadsheet { Layout, TableRow, cells_of }
+import ./spreadsheet { Layout, cells_of }
 
-pub type Format = xml | table(Layout) | list
+pub type Format = xml | table(layout: Layout, doubtful_line: Int?) | list
+
+type TableRow { line: Int, cells: List<Text> }
 
 pub fn format_of(text: Str) -> Format {
   if is_xml(text) { return :xml }
   first_line = text.lines().first_where(line => not line.is_blank()) else return :list
   for separator in spreadsheet.separators {
     layout = spreadsheet.layout_of(first_line, separator) else continue
-    has_plain_titles = layout.has_titles() and not has_list_status(first_line, layout)
-    if has_plain_titles or lead_of_list(text, layout) <= 0 { return :table(layout) }
+    if layout.has_titles() and not has_list_status(first_line, layout) {
+      return :table(layout, none)
+    }
+
+    lines = text.lines()
+    rows = rows_in(text, lines, layout)
+    if lead_of_list(text, lines, rows, layout) <= 0 {
+      return :table(layout, doubtful_line(rows, layout))
+    }
   }
 
   :list
@@ -29,9 +38,24 @@ fn is_xml(text: Str) -> Bool {
     or (first_line.ends_with(">") and not may_be_failure(first_line))
 }
 
+// A list may have a quote that's never closed, and then each line is a row.
+fn rows_in(text: Str, lines: [Str], layout: Layout) -> List<TableRow> {
+  var rows = List<TableRow>()
+  layout.each_row(text, (line, cells) => rows.push(TableRow { line, cells })) catch _ {
+    return List
+      .filled_by(lines.size, at => TableRow {
+        line: at + 1,
+        cells: cells_of(lines[at], layout.separator),
+      })
+      .filter(row => not spreadsheet.is_blank_row(row.cells))
+  }
+
+  rows
+}
+
 // With no titles, it was the first result that made the file look like a table at all. This is that
 // row's line, if it passes or skips what may be a list's failure.
-pub fn doubtful_line(rows: [TableRow], layout: Layout) -> Int? {
+fn doubtful_line(rows: [TableRow], layout: Layout) -> Int? {
   if layout.has_titles() { return none }
   first = try rows.first_where(row => layout.result_in(row.cells) is not none)
   status = layout.result_in(first.cells)?.status
@@ -39,12 +63,8 @@ pub fn doubtful_line(rows: [TableRow], layout: Layout) -> Int? {
 }
 
 // How many more of the lines fit only a list than fit only this table.
-fn lead_of_list(text: Str, layout: Layout) -> Int {
-  lines = text.lines()
+fn lead_of_list(text: Str, lines: [Str], rows: [TableRow], layout: Layout) -> Int {
   unread_in_list = Set.of(plain_list.read(text).unread.filter_map(one => one.line))
-
-  // A list may have a quote that's never closed, and then each line is a row.
-  rows = layout.rows_in(text) catch _ { layout.lines_as_rows(lines) }
   var lead = 0
   for at, row in rows {
     status = layout.result_in(row.cells)?.status

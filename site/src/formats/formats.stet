@@ -27,10 +27,7 @@ pub fn read(pasted: Str) -> Reading {
 fn read_clean(text: Str) -> Reading {
   match choice.format_of(text) {
     :xml => junit.read(text)
-    :table(layout) => {
-      rows = layout.rows_in(text)
-      spreadsheet.read(rows, layout, choice.doubtful_line(rows, layout))
-    }
+    :table(layout, doubtful_line) => spreadsheet.read(text, layout, doubtful_line)
     :list => plain_list.read(text)
   }
 }

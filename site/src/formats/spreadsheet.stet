@@ -26,9 +26,6 @@ pub type Layout {
   platforms: List<Int> = [],
 }
 
-// A row that isn't blank. In quotes, a cell may go on past the row's first `line`.
-pub data TableRow { line: Int, cells: List<Text> }
-
 // Returns none unless the line has titles, or a status in one of its first two cells.
 pub fn layout_of(first_line: Str, separator: csv.Separator) -> Layout? {
   cells = cells_of(first_line, separator)
@@ -95,38 +92,31 @@ fn is_message_title(title: Str) -> Bool {
   message_words.any(word => title.lower_ascii().contains(word))
 }
 
-// This fails if a quote is never closed.
-pub fn Layout.rows_in(self, text: Str) -> List<TableRow> {
+// Visits each row that isn't blank, with the number of its first line. This fails if a quote is
+// never closed.
+pub fn Layout.each_row(self, text: Str, visit: fn(Int, [Text])) {
   repaired = csv.repair(text, @separator, leniency)
-  var reader = csv.reader(repaired, @separator), rows = List<TableRow>()
+  var reader = csv.reader(repaired, @separator)
   while reader.next() {
-    if not are_blank(reader.row) { rows.push(TableRow { line: reader.line, cells: reader.row }) }
+    if not is_blank_row(reader.row) { visit(reader.line, reader.row) }
   }
-
-  rows
 }
 
-// The rows as they'd be if quotes meant nothing.
-pub fn Layout.lines_as_rows(self, lines: [Str]) -> List<TableRow> {
-  List
-    .filled_by(lines.size, at => TableRow { line: at + 1, cells: cells_of(lines[at], @separator) })
-    .filter(row => not are_blank(row.cells))
-}
-
-fn are_blank(cells: [Text]) -> Bool { cells.all(cell => cell.is_blank()) }
+pub fn is_blank_row(cells: [Text]) -> Bool { cells.all(cell => cell.is_blank()) }
 
 // The row at `doubtful_line` is read, and is also listed as not understood.
-pub fn read(rows: [TableRow], layout: Layout, doubtful_line: Int?) -> Reading {
+pub fn read(text: Str, layout: Layout, doubtful_line: Int?) -> Reading {
   var found = Reading { ignored_columns: layout.ignored_columns() }
-  for at, row in rows {
-    if at == 0 and layout.has_titles() { continue }
-    if layout.result_in(row.cells) is some(one) {
+  var is_header = layout.has_titles()
+  layout.each_row(text, (line, cells) => {
+    if replace(edit is_header, false) { return }
+    if layout.result_in(cells) is some(one) {
       found.results.push(one)
-      if row.line != doubtful_line and not layout.says_more(row.cells, one.status) { continue }
+      if line != doubtful_line and not layout.says_more(cells, one.status) { return }
     }
 
-    found.unread.push(Unread { line: row.line, text: layout.joined(row.cells) })
-  }
+    found.unread.push(Unread { line, text: layout.joined(cells) })
+  })
 
   found
 }

@@ -2,9 +2,8 @@ import ../rules/helpers { rows_of }
 import ./choice
 
 fn read_table(text: Str) -> Reading {
-  :table(layout) = choice.format_of(text) else panic("it's a table")
-  rows = layout.rows_in(text)
-  read(rows, layout, choice.doubtful_line(rows, layout))
+  :table(layout, doubtful_line) = choice.format_of(text) else panic("it's a table")
+  read(text, layout, doubtful_line)
 }
 
 test "columns are found by their titles, and a message can have several lines" {
