@@ -1,10 +1,38 @@
 // From the text that's pasted to the verdict that's shown.
 import test_tabs { BrowserTab, css, open_tab }
 import ./page_helpers {
-  change_candidate, counts, drop, members, open_with, outcome, press, reasons, run_zone,
+  change_candidate, counts, drop, members, open_with, outcome, press, reasons, report, run_zone,
 }
 
 with test_tabs
+
+test "README.md's first comparison goes as it says" {
+  tab = open_with(
+    """
+      PASS logs in
+      PASS pays by card
+      FAIL prints a receipt | no printer
+      FAIL sends an email | timeout after 30 s
+      """,
+    """
+      PASS logs in
+      FAIL pays by card | card declined
+      PASS prints a receipt
+      FAIL sends an email | timeout after 31 s
+      """,
+  )
+  expect counts(tab) == ["New failure 1", "Old failure 1", "Fixed 1", "Passing 1"]
+  expect outcome(tab) == "Not approved yet"
+  expect reasons(tab)
+    == ["1 new failure is undecided", "1 old failure carries over", "1 test is fixed"]
+  expect tab.texts(css(".triage h2"))[0] == "New breakage"
+  expect tab.texts(css(".group h3"))[0] == "card declined"
+  press(tab, 1, "Blocking")
+  expect outcome(tab) == "Blocked" and reasons(tab)[0] == "1 test is marked blocking"
+  press(tab, 1, "Tolerated")
+  expect outcome(tab) == "Approved" and reasons(tab)[0] == "1 test is tolerated"
+  expect report(tab).lines()[0] == "Verdict on Candidate: Approved"
+}
 
 // Each test with its category, as the table of all results has them.
 fn categories(tab: BrowserTab) -> List<Text> {
